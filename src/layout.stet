@@ -1,0 +1,30 @@
+// Where the blocks of one area of memory lie, at one moment.
+
+// A number of bytes that can be asked for.
+pub type Amount = Int where 1 <= it <= 1 << 56
+
+// The bytes from `start` up to `end`, which were given to the request with this number.
+pub data Block { start: Size, end: Size, request: u32 } where start < end
+
+pub fn Block.size(self) -> Size { @end - @start }
+
+// The blocks are in order of address. There's a gap before each of them, with the same index, and
+// one more after the last. A gap may be empty.
+pub data Layout { start: Size, end: Size, blocks: List<Block> }
+  where start <= end,
+    every block in blocks { start <= block.start and block.end <= end },
+    every i in 1..blocks.size { blocks[i - 1].end <= blocks[i].start }
+
+pub fn Layout.gap_start(self, gap: Size) -> Size {
+  require gap <= @blocks.size
+
+  if gap == 0 { @start } else { @blocks[gap - 1].end }
+}
+
+pub fn Layout.gap_end(self, gap: Size) -> Size {
+  require gap <= @blocks.size
+
+  if gap == @blocks.size { @end } else { @blocks[gap].start }
+}
+
+pub fn Layout.free_bytes(self) -> Int { @end - @start - @blocks.sum(block => block.size()) }

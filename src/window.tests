@@ -1,0 +1,84 @@
+// Makes a layout from a picture with a character for each byte. A dot is free, and a run of one
+// letter is a block.
+fn drawn(picture: Str) -> Layout {
+  var blocks = List<Block>(), at = 0
+  for run in picture.bytes.chunks_by(byte => byte) {
+    if run[0] != '.' {
+      blocks.push(Block { start: at, end: at + run.size, request: run[0] })
+    }
+
+    at += run.size
+  }
+
+  Layout { start: 0, end: picture.size, blocks }
+}
+
+fn verdict(picture: Str, wanted: Amount) -> Text {
+  match diagnose(drawn(picture), wanted) {
+    :fits(hole) => "fits at {hole.start}"
+    :split(stretch) => "split {picture[stretch.start..stretch.end]}"
+    :shortage => "shortage"
+  }
+}
+
+expect verdict("....", 4) == "fits at 0"
+expect verdict("..a...b....", 3) == "fits at 3"
+expect verdict("aa...", 3) == "fits at 2"
+expect verdict("", 1) == "shortage"
+expect verdict("aaaa", 1) == "shortage"
+expect verdict("..a..", 5) == "shortage"
+expect verdict("..a..", 4) == "split ..a.."
+
+// One large block is fewer than two small ones.
+expect verdict(".a.b..cdddddd", 4) == "split .b.."
+expect verdict(".a.b.c.d.eeeee", 5) == "split .eeeee"
+
+// A tie goes to the fewest bytes, and then to the lowest address.
+expect verdict("..aa..bc..d..", 5) == "split ..d.."
+expect verdict("..a..b..", 5) == "split ..a.."
+
+type Small = Int where 0 <= it <= 5
+
+// Whether a run of `wanted` free bytes is left after freeing the blocks whose bits are set.
+fn has_room(layout: Layout, freed: Int, wanted: Int) -> Bool {
+  var memory = List.filled(layout.end, u8('.'))
+  memory[..layout.start].fill('x')
+  for i, block in layout.blocks {
+    if ((freed >> i) & 1) == 0 { memory[block.start..block.end].fill('x') }
+  }
+
+  memory.contains(".".repeat(wanted))
+}
+
+test "the answer agrees with trying every set of blocks" (
+  pieces: [(Small, Small); 7],
+  start: Small,
+  tail: Small,
+) {
+  var blocks = List<Block>(), at: Int = start, free: Int = tail
+  for (gap, size) in pieces {
+    if size > 0 {
+      blocks.push(Block { start: at + gap, end: at + gap + size, request: 0 })
+    }
+
+    at += gap + size
+    free += gap
+  }
+
+  layout = Layout { start, end: at + tail, blocks }
+  for wanted in 1..=layout.end + 1 {
+    match diagnose(layout, wanted) {
+      :shortage => expect free < wanted
+      :fits(_) => expect has_room(layout, 0, wanted)
+      :split(stretch) => {
+        expect free >= wanted
+        expect has_room(layout, (1 << stretch.last) - (1 << stretch.first), wanted)
+        for freed in 0..1 << layout.blocks.size {
+          if u64(freed).count_ones() < stretch.block_count() {
+            expect not has_room(layout, freed, wanted)
+          }
+        }
+      }
+    }
+  }
+}
