@@ -1,0 +1,211 @@
+// A first-fit allocator for one area of memory.
+//
+// The live blocks are kept in a B-tree, in order of address, and each has the hole that follows it.
+// A branch knows the widest hole under each of its children, so one descent finds the lowest hole
+// that's large enough. Nodes are dropped when they're empty but never merged, which still keeps the
+// height logarithmic in the number of allocations.
+import ./layout { Amount, Block, Layout }
+
+// Where a block was put, and what the allocator saw at that moment.
+pub data Landing {
+  start: Size,
+  hole_size: Size,  // The block took the lowest bytes of a hole this large.
+  widest_skipped: Size,  // This is the widest hole at a lower address, or 0.
+  below: u32?,  // This request's block was directly below it.
+  widened_by: u32?,  // Freeing this request's block was the last thing to open the hole further.
+}
+
+// A block and the hole after it, which may be empty. The first slot of an arena has no block, and
+// stands for the hole at the bottom. It's never removed.
+type Slot { start: Size, hole_start: Size, hole_size: Size, request: u32?, widened_by: u32? }
+
+type Node = leaf(List<Slot>) | branch(List<Child>)
+
+// `start` is the lowest address of any slot under the node.
+type Child { start: Size, widest: Size, node: Node }
+
+pub type Fanout = Int where 2 <= it <= 1024
+
+pub type Arena { pub readonly start: Size, pub readonly end: Size, root: Child, fanout: Fanout }
+
+// A node splits when it has more than `fanout` entries. Tests lower it to get a deep tree.
+pub fn Arena.new(start: Size, end: Size, fanout: Fanout = 32) -> Arena {
+  require start <= end
+
+  bottom = Slot {
+    start,
+    hole_start: start,
+    hole_size: end - start,
+    request: none,
+    widened_by: none,
+  }
+
+  Arena { start, end, root: Child.of(:leaf([bottom])), fanout }
+}
+
+pub fn Arena.widest_hole(self) -> Size { @root.widest }
+
+// Returns none if no hole is large enough.
+pub fn Arena.allocate(edit self, request: u32, size: Amount) -> Landing? {
+  if @root.widest < size { return none }
+  landing = @root.allocate(request, size, 0, @fanout)
+  if @root.node.size() > @fanout {
+    upper = @root.split()
+    lower = replace(edit @root, Child { start: @start, widest: 0, node: :leaf([]) })
+    @root = Child.of(:branch([lower, upper]))
+  }
+
+  landing
+}
+
+// Frees the live block that begins at `start`.
+pub fn Arena.free(edit self, start: Size) {
+  slot = @root.remove(start)
+  _ = @root.absorb(slot)
+}
+
+pub fn Arena.layout(self) -> Layout {
+  var blocks = List<Block>()
+  @root.node.add_blocks(edit blocks)
+  Layout { start: @start, end: @end, blocks }
+}
+
+fn Node.size(self) -> Size {
+  match self {
+    :leaf(slots) => slots.size
+    :branch(children) => children.size
+  }
+}
+
+fn Node.start(self) -> Size {
+  match self {
+    :leaf(slots) => slots[0].start
+    :branch(children) => children[0].start
+  }
+}
+
+fn Node.widest(self) -> Size {
+  var widest: Size = 0
+  match self {
+    :leaf(slots) => for slot in slots { widest = max(widest, slot.hole_size) }
+    :branch(children) => for child in children { widest = max(widest, child.widest) }
+  }
+
+  widest
+}
+
+fn Node.add_blocks(self, edit blocks: List<Block>) {
+  match self {
+    :leaf(slots) => for slot in slots {
+      request = slot.request else continue
+      blocks.push(Block { start: slot.start, end: slot.hole_start, request })
+    }
+    :branch(children) => for child in children { child.node.add_blocks(edit blocks) }
+  }
+}
+
+fn Child.of(take node: Node) -> Child { Child { start: node.start(), widest: node.widest(), node } }
+
+// Moves the upper half of the entries to a new child.
+fn Child.split(edit self) -> Child {
+  half = @node.size() / 2
+  upper: Node = match edit @node {
+    :leaf(slots) => :leaf(slots.split_off(half))
+    :branch(children) => :branch(children.split_off(half))
+  }
+
+  @widest = @node.widest()
+  Child.of(upper)
+}
+
+// Puts a block in the lowest hole that it fits, and leaves it to the caller to split this node.
+// `skipped_before` is the widest hole below the node.
+fn Child.allocate(
+  edit self,
+  request: u32,
+  size: Amount,
+  skipped_before: Size,
+  fanout: Fanout,
+) -> Landing {
+  require size <= @widest
+
+  var at = 0, skipped = skipped_before
+  landing = match edit @node {
+    :leaf(slots) => {
+      while slots[at].hole_size < size {
+        skipped = max(skipped, slots[at].hole_size)
+        at += 1
+      }
+
+      Slot { hole_start: start, hole_size, request: below, widened_by, .. } = slots[at]
+      slots[at].hole_size = 0
+      slots.insert(at + 1, Slot {
+        start,
+        hole_start: start + size,
+        hole_size: hole_size - size,
+        request,
+        widened_by,
+      })
+
+      Landing { start, hole_size, widest_skipped: skipped, below, widened_by }
+    }
+    :branch(children) => {
+      while children[at].widest < size {
+        skipped = max(skipped, children[at].widest)
+        at += 1
+      }
+
+      found = children[at].allocate(request, size, skipped, fanout)
+      if children[at].node.size() > fanout {
+        upper = children[at].split()
+        children.insert(at + 1, upper)
+      }
+
+      found
+    }
+  }
+
+  if landing.hole_size == @widest { @widest = @node.widest() }
+  landing
+}
+
+// Takes out the slot of the block at `start`. The caller has to drop this node if it's left empty.
+fn Child.remove(edit self, start: Size) -> Slot {
+  removed = match edit @node {
+    :leaf(slots) => {
+      at = slots.count(slot => slot.start <= start) - 1
+      if slots[at].start != start or slots[at].request is none { panic("no block begins there") }
+      slots.remove(at)
+    }
+    :branch(children) => {
+      at = children.count(child => child.start <= start) - 1
+      slot = children[at].remove(start)
+      if children[at].node.size() == 0 { _ = children.remove(at) }
+      slot
+    }
+  }
+
+  if @start == start and @node.size() > 0 { @start = @node.start() }
+  if removed.hole_size == @widest { @widest = @node.widest() }
+  removed
+}
+
+// Adds all the bytes of a removed slot to the hole before it, and returns that hole's new size.
+fn Child.absorb(edit self, removed: Slot) -> Size {
+  hole_size = match edit @node {
+    :leaf(slots) => {
+      at = slots.count(slot => slot.start <= removed.start) - 1
+      edit before = slots[at]
+      before.hole_size = removed.hole_start + removed.hole_size - before.hole_start
+      before.widened_by = removed.request
+      before.hole_size
+    }
+    :branch(children) => {
+      at = children.count(child => child.start <= removed.start) - 1
+      children[at].absorb(removed)
+    }
+  }
+
+  @widest = max(@widest, hole_size)
+  hole_size
+}
