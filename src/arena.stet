@@ -4,20 +4,27 @@
 // A branch knows the widest hole under each of its children, so one descent finds the lowest hole
 // that's large enough. Nodes are dropped when they're empty but never merged, which still keeps the
 // height logarithmic in the number of allocations.
-import ./layout { Amount, Block, Layout }
+import ./layout { Amount, Block, Layout, RequestId }
 
 // Where a block was put, and what the allocator saw at that moment.
 pub data Landing {
   start: Size,
-  hole_size: Size,  // The block took the lowest bytes of a hole this large.
+  hole_size: Size,       // The block took the lowest bytes of a hole this large.
   widest_skipped: Size,  // This is the widest hole at a lower address, or 0.
-  below: u32?,  // This request's block was directly below it.
-  widened_by: u32?,  // Freeing this request's block was the last thing to open the hole further.
+  below: RequestId?,     // This request's block was directly below it.
+  // Freeing this request's block was the last thing to open the hole further.
+  widened_by: RequestId?,
 }
 
 // A block and the hole after it, which may be empty. The first slot of an arena has no block, and
 // stands for the hole at the bottom. It's never removed.
-type Slot { start: Size, hole_start: Size, hole_size: Size, request: u32?, widened_by: u32? }
+type Slot {
+  start: Size,
+  hole_start: Size,
+  hole_size: Size,
+  request: RequestId?,
+  widened_by: RequestId?,
+}
 
 type Node = leaf(List<Slot>) | branch(List<Child>)
 
@@ -46,7 +53,7 @@ pub fn Arena.new(start: Size, end: Size, fanout: Fanout = 32) -> Arena {
 pub fn Arena.widest_hole(self) -> Size { @root.widest }
 
 // Returns none if no hole is large enough.
-pub fn Arena.allocate(edit self, request: u32, size: Amount) -> Landing? {
+pub fn Arena.allocate(edit self, request: RequestId, size: Amount) -> Landing? {
   if @root.widest < size { return none }
   landing = @root.allocate(request, size, 0, @fanout)
   if @root.node.size() > @fanout {
@@ -122,7 +129,7 @@ fn Child.split(edit self) -> Child {
 // `skipped_before` is the widest hole below the node.
 fn Child.allocate(
   edit self,
-  request: u32,
+  request: RequestId,
   size: Amount,
   skipped_before: Size,
   fanout: Fanout,

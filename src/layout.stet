@@ -3,8 +3,11 @@
 // A number of bytes that can be asked for.
 pub type Amount = Int where 1 <= it <= 1 << 56
 
-// The bytes from `start` up to `end`, which were given to the request with this number.
-pub data Block { start: Size, end: Size, request: u32 } where start < end
+// Requests are numbered from 0, in the order that they were made.
+pub type RequestId = u32
+
+// The bytes from `start` up to `end`, which were given to a request.
+pub data Block { start: Size, end: Size, request: RequestId } where start < end
 
 pub fn Block.size(self) -> Size { @end - @start }
 
