@@ -11,6 +11,8 @@ pub type LabelId = u32
 // `number` counts the label's requests from 1, so this one is known as label#number.
 pub data Request { label: LabelId, number: u32, size: Amount, asked_at: Step, freed_at: Step? }
 
+pub fn Request.is_freed_by(self, step: Step) -> Bool { @freed_at is some(freed) and freed <= step }
+
 pub type Event = ask(RequestId) | free(RequestId)
 
 // With no number, it stands for all of the label's requests that haven't been freed.
