@@ -1,0 +1,84 @@
+// Reads one line, whether it was typed or comes from a trace file.
+import ./layout { Amount }
+import ./sizes
+import ./trace { Name }
+
+pub type Command = heap(Amount) | alloc(label: Str, Amount) | free(List<Name>) | map | help | quit
+
+pub table Verb | usage: Str         | purpose: Str {
+  heap         | "heap SIZE"        | "start again with an empty heap"
+  alloc        | "alloc LABEL SIZE" | "ask for a block, which is named LABEL#1, LABEL#2, ..."
+  free         | "free NAME..."     | "free blocks, such as log#3, or all of a label"
+  map          | "map"              | "draw the heap"
+  help         | "help"             | "show this list"
+  quit         | "quit"             | "leave"
+}
+
+pub type Mistake =
+  | not_text
+  | unknown_verb(Text)
+  | wrong_words(Verb)
+  | bad_size(Text)
+  | bad_label(Text)
+  | bad_name(Text)
+
+pub fn Mistake.message(self) -> Text {
+  match self {
+    :not_text => "the line isn't UTF-8 text, or has a control character"
+    :unknown_verb(word) => "{word} isn't a command: try help"
+    :wrong_words(verb) => "expected: {verb.usage}"
+    :bad_size(word) => "{word} isn't a whole size from 1B to 65,536T, such as 512 or 4K"
+    :bad_label(word) => "{word} isn't a label, since a label has no #"
+    :bad_name(word) => "{word} isn't a block's name, such as log#3"
+  }
+}
+
+// Returns none if the line is blank or only a comment.
+pub fn parse(line: [u8]) -> Command? {
+  words = words_of(line)
+  first = try words.first()
+  verb = Verb.from_name(first) else fail Mistake.unknown_verb(first)
+  match (verb, words[1..]) {
+    (:heap, [size]) => :heap(parse_size(size))
+    (:alloc, [label, size]) => :alloc(parse_label(label), parse_size(size))
+    (:free, [_, ..]) => :free(words[1..].map(word => parse_name(word)))
+    (:map, []) => :map
+    (:help, []) => :help
+    (:quit, []) => :quit
+    else => fail Mistake.wrong_words(verb)
+  }
+}
+
+// A word that begins with # starts a comment. Words are printed again later, so one that could
+// steer the terminal is refused here.
+fn words_of(line: [u8]) -> List<Str> {
+  text = line.utf8() else fail Mistake.not_text
+  var words = List<Str>()
+  for word in text.words() {
+    if word.starts_with("#") { break }
+    if not is_printable(word) { fail Mistake.not_text }
+    words.push(word)
+  }
+
+  words
+}
+
+fn is_printable(word: Str) -> Bool {
+  word.bytes.all(byte => byte is '!'..='~') or not word.chars.any(c => c.is_unsafe_to_print())
+}
+
+fn parse_size(word: Str) -> Amount { sizes.parse(word) else fail Mistake.bad_size(word) }
+
+fn parse_label(word: Str) -> Str {
+  if word.has('#') { fail Mistake.bad_label(word) }
+  word
+}
+
+fn parse_name(word: Str) -> Name {
+  (label, digits) = word.cut('#')
+  if digits is some(text) {
+    Name { label, number: text.parse_digits(10) else fail Mistake.bad_name(word) }
+  } else {
+    Name { label, number: none }
+  }
+}

@@ -1,0 +1,23 @@
+expect parse("heap 64K") == :heap(65_536)
+expect parse("\talloc  café 12  # for the menu") == :alloc("café", 12)
+
+expect parse("free log#3 job")
+  == :free([Name { label: "log", number: 3 }, Name { label: "job", number: none }])
+
+expect parse("") is none and parse("  # alloc a 1") is none
+
+expect parse("malloc a 1") fails :unknown_verb(_)
+expect parse("alloc a") fails :wrong_words(:alloc)
+expect parse("free") fails :wrong_words(:free)
+expect parse("map it") fails :wrong_words(:map)
+expect parse("alloc a 0") fails :bad_size(_)
+expect parse("alloc a#1 1") fails :bad_label(_)
+expect parse("free a#") fails :bad_name(_)
+expect parse("free a#99999999999999999999") fails :bad_name(_)
+expect parse([0xff]) fails :not_text
+expect parse("alloc \u{1b}[2J 1") fails :not_text
+expect parse("alloc a\u{9b}2J 1") fails :not_text
+
+test "no line makes it panic" (verb: Verb, rest: List<u8>) {
+  _ = parse(concat(["{verb.name} ", rest])) catch _ { none }
+}
