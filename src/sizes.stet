@@ -27,3 +27,8 @@ pub fn text(bytes: Size) -> Text {
   unit = Unit.all.first_where(each => bytes % each.bytes == 0) else panic("a byte divides anything")
   "{(bytes / unit.bytes).with_commas()}{Char(unit.letter)}"
 }
+
+// Gives "1 block" or "1,200 blocks".
+pub fn count(number: Int, noun: Str) -> Text {
+  "{number.with_commas()} {noun}{if number == 1 { "" } else { "s" }}"
+}
