@@ -5,6 +5,8 @@ import ./trace { Name }
 
 pub type Command = heap(Amount) | alloc(label: Str, Amount) | free(List<Name>) | map | help | quit
 
+pub fn Command.is_change(self) -> Bool { self is :heap(_) | :alloc(_, _) | :free(_) }
+
 pub table Verb | usage: Str         | purpose: Str {
   heap         | "heap SIZE"        | "start again with an empty heap"
   alloc        | "alloc LABEL SIZE" | "ask for a block, which is named LABEL#1, LABEL#2, ..."
@@ -81,4 +83,10 @@ fn parse_name(word: Str) -> Name {
   } else {
     Name { label, number: none }
   }
+}
+
+pub fn help() -> Text {
+  width = Verb.all.map(verb => verb.usage.size).max() else 0
+  Verb.all.map(verb => "  {verb.usage.pad_end(width)}  {verb.purpose}\n").join("")
+    + "A size is a number of bytes, or has K, M, G or T after it. # starts a comment.\n"
 }

@@ -1,0 +1,40 @@
+// Describes a heap as a whole.
+import ./drawing { Key, Picture }
+import ./heap { Heap }
+import ./layout { RequestId }
+import ./sizes
+import ./trace { Step, Trace }
+
+pub const map_rows = 4
+
+pub fn step_text(step: Step) -> Text { "step {Int(step).with_commas()}" }
+
+// Gives "log#3 (64B)".
+pub fn block_text(trace: Trace, id: RequestId) -> Text {
+  "{trace.name_of(id)} ({sizes.text(trace.requests[id].size)})"
+}
+
+pub fn map(trace: Trace, heap: Heap, has_color: Bool) -> Text {
+  layout = heap.layout(trace, :main, heap.step)
+  key = Key.new(trace, layout, has_color)
+  picture = Picture.new(trace, layout, key, map_rows)
+  var text = "After {step_text(heap.step)}, {sizes.text(layout.free_bytes())} of "
+    + "{sizes.text(heap.size)} is free. The widest hole is {sizes.text(heap.widest_hole(:main))}.\n"
+
+  text += picture.rows(key) + picture.scale() + picture.legend(trace, key)
+  if heap.refusals.last() is some(id) {
+    text.add("Refused: {sizes.count(heap.refusals.size, "request")}, most recently ")
+    text.add("{block_text(trace, id)} at {step_text(trace.requests[id].asked_at)}.\n")
+  }
+
+  text
+}
+
+// Says in one line what became of a request.
+pub fn outcome(trace: Trace, heap: Heap, id: RequestId) -> Text {
+  if heap.landings[id] is some(landing) {
+    "{block_text(trace, id)} landed at {sizes.text(landing.start)}.\n"
+  } else {
+    "{block_text(trace, id)} was refused.\n"
+  }
+}
