@@ -3,17 +3,31 @@ import ./layout { Amount }
 import ./sizes
 import ./trace { Name }
 
-pub type Command = heap(Amount) | alloc(label: Str, Amount) | free(List<Name>) | map | help | quit
+// What `why` asks about.
+pub type Subject = size(Amount) | request(label: Str, number: Int) | last_refusal
+
+// `tells_all` asks for every blocker's story, however many there are.
+pub data Question { subject: Subject, tells_all: Bool }
+
+pub type Command =
+  | heap(Amount)
+  | alloc(label: Str, Amount)
+  | free(List<Name>)
+  | map
+  | why(Question)
+  | help
+  | quit
 
 pub fn Command.is_change(self) -> Bool { self is :heap(_) | :alloc(_, _) | :free(_) }
 
-pub table Verb | usage: Str         | purpose: Str {
-  heap         | "heap SIZE"        | "start again with an empty heap"
-  alloc        | "alloc LABEL SIZE" | "ask for a block, which is named LABEL#1, LABEL#2, ..."
-  free         | "free NAME..."     | "free blocks, such as log#3, or all of a label"
-  map          | "map"              | "draw the heap"
-  help         | "help"             | "show this list"
-  quit         | "quit"             | "leave"
+pub table Verb | usage: Str              | purpose: Str {
+  heap         | "heap SIZE"             | "start again with an empty heap"
+  alloc        | "alloc LABEL SIZE"      | "ask for a block, which is named LABEL#1, LABEL#2, ..."
+  free         | "free NAME..."          | "free blocks, such as log#3, or all of a label"
+  map          | "map"                   | "draw the heap"
+  why          | "why [SIZE|NAME] [all]" | "explain a size, a request, or else the last refusal"
+  help         | "help"                  | "show this list"
+  quit         | "quit"                  | "leave"
 }
 
 pub type Mistake =
@@ -45,6 +59,7 @@ pub fn parse(line: [u8]) -> Command? {
     (:alloc, [label, size]) => :alloc(parse_label(label), parse_size(size))
     (:free, [_, ..]) => :free(words[1..].map(word => parse_name(word)))
     (:map, []) => :map
+    (:why, _) => :why(parse_question(words[1..]))
     (:help, []) => :help
     (:quit, []) => :quit
     else => fail Mistake.wrong_words(verb)
@@ -83,6 +98,18 @@ fn parse_name(word: Str) -> Name {
   } else {
     Name { label, number: none }
   }
+}
+
+fn parse_question(words: [Str]) -> Question {
+  tells_all = words.last() == "all"
+  subject: Subject = match words[..words.size - Int(tells_all)] {
+    [] => :last_refusal
+    [word] if parse_name(word) is Name { label, number: some(number) } => :request(label, number)
+    [word] if word[0].is_digit() => :size(parse_size(word))
+    else => fail Mistake.wrong_words(:why)
+  }
+
+  Question { subject, tells_all }
 }
 
 pub fn help() -> Text {

@@ -5,7 +5,11 @@ expect parse("free log#3 job")
   == :free([Name { label: "log", number: 3 }, Name { label: "job", number: none }])
 
 expect parse("") is none and parse("  # alloc a 1") is none
+expect parse("why") == :why(Question { subject: :last_refusal, tells_all: false })
+expect parse("why 1K all") == :why(Question { subject: :size(1024), tells_all: true })
+expect parse("why 1K#2") == :why(Question { subject: :request("1K", 2), tells_all: false })
 
+expect parse("why log") fails :wrong_words(:why)
 expect parse("malloc a 1") fails :unknown_verb(_)
 expect parse("alloc a") fails :wrong_words(:alloc)
 expect parse("free") fails :wrong_words(:free)

@@ -31,3 +31,9 @@ pub fn Layout.gap_end(self, gap: Size) -> Size {
 }
 
 pub fn Layout.free_bytes(self) -> Int { @end - @start - @blocks.sum(block => block.size()) }
+
+pub fn Layout.widest_gap(self) -> Int {
+  var widest = 0
+  for gap in 0..=@blocks.size { widest = max(widest, @gap_end(gap) - @gap_start(gap)) }
+  widest
+}

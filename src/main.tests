@@ -4,7 +4,7 @@ import server/scenarios { CommandResult, HostProcess, becomes_true, run_command,
 const pinned = "heap 16\nalloc job 6\nalloc log 1\nalloc job 6\nalloc log 2\nfree job\n"
 
 const pinned_map = """
-  After step 6, 13B of 16B is free. The widest hole is 6B.
+  After step 6, 13B of 16B is free (81%). The widest hole is 6B.
        0 |......L......LL.|
   A cell is 1B: a capital is full, a small letter partly used, a dot free.
     L log: 3B in 2 blocks
@@ -29,7 +29,7 @@ test "a trace is drawn once, whether it's loaded or piped" with scenarios {
 test "the map names the last refusal" with scenarios {
   with_tool(() => {
     expect run_command("pinned", input: "alloc big 9\nalloc big 7").stdout
-      .ends_with("Refused: 2 requests, most recently big#2 (7B) at step 8.\n")
+      .ends_with("Refused: 2 requests, most recently big#2 (7B) at step 8. Type why.\n")
   })
 }
 

@@ -1,7 +1,7 @@
 // Describes a heap as a whole.
 import ./drawing { Key, Picture }
 import ./heap { Heap }
-import ./layout { RequestId }
+import ./layout { Layout, RequestId }
 import ./sizes
 import ./trace { Step, Trace }
 
@@ -14,17 +14,24 @@ pub fn block_text(trace: Trace, id: RequestId) -> Text {
   "{trace.name_of(id)} ({sizes.text(trace.requests[id].size)})"
 }
 
+// Gives "13B of 16B is free (81%)", with the percentage rounded down.
+pub fn room_text(layout: Layout) -> Text {
+  (free, total) = (layout.free_bytes(), layout.end - layout.start)
+  if total == 0 { return "there's no memory" }
+  "{sizes.text(free)} of {sizes.text(total)} is free ({free * 100 / total}%)"
+}
+
 pub fn map(trace: Trace, heap: Heap, has_color: Bool) -> Text {
   layout = heap.layout(trace, :main, heap.step)
   key = Key.new(trace, layout, has_color)
   picture = Picture.new(trace, layout, key, map_rows)
-  var text = "After {step_text(heap.step)}, {sizes.text(layout.free_bytes())} of "
-    + "{sizes.text(heap.size)} is free. The widest hole is {sizes.text(heap.widest_hole(:main))}.\n"
+  var text = "After {step_text(heap.step)}, {room_text(layout)}. "
+    + "The widest hole is {sizes.text(heap.widest_hole(:main))}.\n"
 
   text += picture.rows(key) + picture.scale() + picture.legend(trace, key)
   if heap.refusals.last() is some(id) {
     text.add("Refused: {sizes.count(heap.refusals.size, "request")}, most recently ")
-    text.add("{block_text(trace, id)} at {step_text(trace.requests[id].asked_at)}.\n")
+    text.add("{block_text(trace, id)} at {step_text(trace.requests[id].asked_at)}. Type why.\n")
   }
 
   text

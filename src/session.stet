@@ -1,5 +1,6 @@
 // The trace so far, the heap that it has made, and what each command does with them.
 import ./commands { Command }
+import ./explain
 import ./heap { Heap }
 import ./overview
 import ./trace { Trace }
@@ -19,6 +20,7 @@ pub fn Session.run(edit self, command: Command) -> Text? {
     :alloc(label, size) => _ = @trace.ask(label, size)
     :free(names) => @trace.free(names)
     :map => return @map()
+    :why(question) => return explain.answer(@trace, @heap, question, @has_color)
     :help => return commands.help()
     :quit => return none
   }

@@ -1,0 +1,157 @@
+// Answers `why`, by putting the window's diagnosis into words and pictures.
+import ./commands { Question }
+import ./drawing { Key, Picture }
+import ./heap { Area, Heap }
+import ./layout { Amount, Layout, RequestId }
+import ./overview { block_text, map_rows, room_text, step_text }
+import ./sizes
+import ./trace { Step, Trace }
+import ./window { Stretch }
+
+// More stories than this would push the picture off the screen, so they wait for `all`.
+const usual_stories = 6
+
+// A stretch that covers fewer of the map's cells than this is also drawn by itself.
+const legible_cells = 16
+
+// One area of a heap, as it was after some step.
+type Scene {
+  trace: read Trace,
+  heap: read Heap,
+  area: Area,
+  step: Step,
+  tells_all: Bool,
+  has_color: Bool,
+}
+
+pub fn answer(trace: Trace, heap: Heap, question: Question, has_color: Bool) -> Text {
+  now = Scene {
+    trace,
+    heap,
+    area: :main,
+    step: heap.step,
+    tells_all: question.tells_all,
+    has_color,
+  }
+
+  id = match question.subject {
+    :size(wanted) =>
+      return "Wanted: {sizes.text(wanted)}, after {step_text(now.step)}.\n" + now.explain(wanted)
+    :request(label, number) => trace.find_request(label, number)
+    :last_refusal => heap.refusals.last()
+      else return "Nothing has been refused. To try a size, type one, as in why 4K.\n"
+  }
+
+  if heap.landings[id] is not none { return now.story(id) }
+
+  // A refusal changes nothing, so the heap after its step is the one that refused it.
+  request = trace.requests[id]
+  then = Scene { ..now, area: heap.area_of(request.label), step: request.asked_at }
+  "{block_text(trace, id)} was refused at {step_text(then.step)}.\n" + then.explain(request.size)
+}
+
+fn Scene.explain(self, wanted: Amount) -> Text {
+  layout = @heap.layout(@trace, @area, @step)
+  key = Key.new(@trace, layout, @has_color)
+  var picture = Picture.new(@trace, layout, key, map_rows)
+  total = layout.end - layout.start
+  room = room_text(layout)
+  match window.diagnose(layout, wanted) {
+    :fits(hole) => {
+      picture.mark(hole.start, hole.start + wanted, '~')
+      "It fits, in {hole_text(hole)}.\n" + picture.rows(key)
+    }
+    :shortage => {
+      reason = if wanted > total {
+        "It wouldn't fit even if all {sizes.text(total)} were free."
+      } else {
+        "Only {room}, which is {sizes.text(wanted - layout.free_bytes())} too little."
+      }
+
+      "That's a plain shortage, and not fragmentation.\n{reason}\n"
+        + picture.rows(key)
+        + picture.legend(@trace, key)
+    }
+    :split(stretch) => {
+      "That's fragmentation: {room}, but the widest hole is {sizes.text(layout.widest_gap())}.\n"
+        + @blame(layout, stretch, key, picture)
+    }
+  }
+}
+
+fn hole_text(stretch: Stretch) -> Text {
+  "a hole of {sizes.text(stretch.end - stretch.start)} at {sizes.text(stretch.start)}"
+}
+
+fn Scene.blame(self, layout: Layout, stretch: Stretch, key: Key, take whole: Picture) -> Text {
+  blocks = layout.blocks[stretch.first..stretch.last]
+  inside = Layout { start: stretch.start, end: stretch.end, blocks }
+  is_legible =
+    stretch.end - stretch.start >= legible_cells * whole.cell_size or whole.cell_size == 1
+  var text = marked_rows(whole, inside, key)
+  if not is_legible {
+    text += "Up close:\n" + marked_rows(Picture.new(@trace, inside, key, 1), inside, key)
+  }
+
+  bytes = sizes.text(blocks.sum(block => block.size()))
+  text.add("The best stretch (~) is split by {sizes.count(blocks.size, "block")} (^) holding ")
+  text.add("{bytes}. No fewer would do.\n\n")
+
+  told = if @tells_all { blocks } else { blocks.first_items(usual_stories) }
+  for block in told { text.add(@story(block.request)) }
+
+  opens = if @step == @heap.step { "opens" } else { "before {step_text(@step)} would have opened" }
+  if told.size < blocks.size {
+    text.add("... and {(blocks.size - told.size).with_commas()} more. ")
+    text.add("Ask again with all at the end to have each one named.\n\n")
+    text.add("Freeing all {blocks.size.with_commas()} {opens} {hole_text(stretch)}.\n")
+  } else {
+    text.add("\nFreeing {if blocks.size == 1 { "it" } else { "them" }} {opens} ")
+    text.add("{hole_text(stretch)}:\n  free")
+    for block in blocks { text.add(" {@trace.name_of(block.request)}") }
+    text.add("\n")
+  }
+
+  text
+}
+
+fn marked_rows(take picture: Picture, stretch: Layout, key: Key) -> Text {
+  picture.mark(stretch.start, stretch.end, '~')
+  for block in stretch.blocks { picture.mark(block.start, block.end, '^') }
+  picture.rows(key)
+}
+
+// Tells when and why a block that was granted landed where it did.
+fn Scene.story(self, id: RequestId) -> Text {
+  landing = @heap.landings[id] else panic("only a block that was granted has a story")
+  var text = "{block_text(@trace, id)} landed at {sizes.text(landing.start)} in "
+    + "{step_text(@trace.requests[id].asked_at)}, "
+
+  if landing.below is some(below) {
+    text.add("right after {@trace.name_of(below)}, {@fate(below)}.\n")
+  } else {
+    text.add("at the very bottom.\n")
+  }
+
+  text.add("  The lowest hole that fit was {sizes.text(landing.hole_size)}")
+  if landing.widened_by is some(freed) {
+    text.add(", last widened by {@trace.name_of(freed)}, {@fate(freed)}.\n")
+  } else {
+    text.add(" of memory that had never been used.\n")
+  }
+
+  if landing.widest_skipped > 0 {
+    text.add("  The holes below it were too small: ")
+    text.add("the widest was {sizes.text(landing.widest_skipped)}.\n")
+  }
+
+  text
+}
+
+fn Scene.fate(self, id: RequestId) -> Text {
+  if @trace.requests[id].freed_at is some(step) and step <= @step {
+    "freed in {step_text(step)}"
+  } else {
+    "still there"
+  }
+}
