@@ -9,25 +9,30 @@ pub type Subject = size(Amount) | request(label: Str, number: Int) | last_refusa
 // `tells_all` asks for every blocker's story, however many there are.
 pub data Question { subject: Subject, tells_all: Bool }
 
+// With no `area_size`, the label gets what it needs. `question` is asked of the replayed heap.
+pub data Alternative { label: Str, area_size: Amount?, question: Question? }
+
 pub type Command =
   | heap(Amount)
   | alloc(label: Str, Amount)
   | free(List<Name>)
   | map
   | why(Question)
+  | replay(Alternative)
   | help
   | quit
 
 pub fn Command.is_change(self) -> Bool { self is :heap(_) | :alloc(_, _) | :free(_) }
 
-pub table Verb | usage: Str              | purpose: Str {
-  heap         | "heap SIZE"             | "start again with an empty heap"
-  alloc        | "alloc LABEL SIZE"      | "ask for a block, which is named LABEL#1, LABEL#2, ..."
-  free         | "free NAME..."          | "free blocks, such as log#3, or all of a label"
-  map          | "map"                   | "draw the heap"
-  why          | "why [SIZE|NAME] [all]" | "explain a size, a request, or else the last refusal"
-  help         | "help"                  | "show this list"
-  quit         | "quit"                  | "leave"
+pub table Verb | usage: Str                      | purpose: Str {
+  heap         | "heap SIZE"                     | "start again with an empty heap"
+  alloc        | "alloc LABEL SIZE"              | "ask for a block, named LABEL#1, LABEL#2, ..."
+  free         | "free NAME..."                  | "free blocks, such as log#3, or a whole label"
+  map          | "map"                           | "draw the heap"
+  why          | "why [SIZE|NAME] [all]"         | "explain a size, a block or the last refusal"
+  replay       | "replay LABEL [SIZE] [why ...]" | "try the label in a separate area"
+  help         | "help"                          | "show this list"
+  quit         | "quit"                          | "leave"
 }
 
 pub type Mistake =
@@ -60,6 +65,7 @@ pub fn parse(line: [u8]) -> Command? {
     (:free, [_, ..]) => :free(words[1..].map(word => parse_name(word)))
     (:map, []) => :map
     (:why, _) => :why(parse_question(words[1..]))
+    (:replay, [label, ..]) => :replay(parse_alternative(label, words[2..]))
     (:help, []) => :help
     (:quit, []) => :quit
     else => fail Mistake.wrong_words(verb)
@@ -110,6 +116,18 @@ fn parse_question(words: [Str]) -> Question {
   }
 
   Question { subject, tells_all }
+}
+
+fn parse_alternative(label: Str, words: [Str]) -> Alternative {
+  why_at = words.find("why") else words.size
+  area_size: Amount? = match words[..why_at] {
+    [] => none
+    [size] => parse_size(size)
+    else => fail Mistake.wrong_words(:replay)
+  }
+
+  question = if why_at < words.size { some(parse_question(words[why_at + 1..])) } else { none }
+  Alternative { label: parse_label(label), area_size, question }
 }
 
 pub fn help() -> Text {

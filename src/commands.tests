@@ -8,7 +8,15 @@ expect parse("") is none and parse("  # alloc a 1") is none
 expect parse("why") == :why(Question { subject: :last_refusal, tells_all: false })
 expect parse("why 1K all") == :why(Question { subject: :size(1024), tells_all: true })
 expect parse("why 1K#2") == :why(Question { subject: :request("1K", 2), tells_all: false })
+expect parse("replay why") == :replay(Alternative { label: "why", area_size: none, question: none })
 
+expect parse("replay log 2K why 9") == :replay(Alternative {
+  label: "log",
+  area_size: 2048,
+  question: Question { subject: :size(9), tells_all: false },
+})
+
+expect parse("replay log 1 2") fails :wrong_words(:replay)
 expect parse("why log") fails :wrong_words(:why)
 expect parse("malloc a 1") fails :unknown_verb(_)
 expect parse("alloc a") fails :wrong_words(:alloc)

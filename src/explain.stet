@@ -36,7 +36,8 @@ pub fn answer(trace: Trace, heap: Heap, question: Question, has_color: Bool) -> 
 
   id = match question.subject {
     :size(wanted) =>
-      return "Wanted: {sizes.text(wanted)}, after {step_text(now.step)}.\n" + now.explain(wanted)
+      return "Wanted: {sizes.text(wanted)}, after {step_text(now.step)}{now.place()}.\n"
+        + now.explain(wanted)
     :request(label, number) => trace.find_request(label, number)
     :last_refusal => heap.refusals.last()
       else return "Nothing has been refused. To try a size, type one, as in why 4K.\n"
@@ -47,7 +48,12 @@ pub fn answer(trace: Trace, heap: Heap, question: Question, has_color: Bool) -> 
   // A refusal changes nothing, so the heap after its step is the one that refused it.
   request = trace.requests[id]
   then = Scene { ..now, area: heap.area_of(request.label), step: request.asked_at }
-  "{block_text(trace, id)} was refused at {step_text(then.step)}.\n" + then.explain(request.size)
+  "{block_text(trace, id)} was refused at {step_text(then.step)}{then.place()}.\n"
+    + then.explain(request.size)
+}
+
+fn Scene.place(self) -> Text {
+  if @heap.apart is none { "" } else { ", in the {@area.name} area" }
 }
 
 fn Scene.explain(self, wanted: Amount) -> Text {
@@ -55,17 +61,18 @@ fn Scene.explain(self, wanted: Amount) -> Text {
   key = Key.new(@trace, layout, @has_color)
   var picture = Picture.new(@trace, layout, key, map_rows)
   total = layout.end - layout.start
-  room = room_text(layout)
   match window.diagnose(layout, wanted) {
     :fits(hole) => {
       picture.mark(hole.start, hole.start + wanted, '~')
       "It fits, in {hole_text(hole)}.\n" + picture.rows(key)
     }
     :shortage => {
-      reason = if wanted > total {
+      reason = if total == 0 {
+        "The other area has the whole heap."
+      } else if wanted > total {
         "It wouldn't fit even if all {sizes.text(total)} were free."
       } else {
-        "Only {room}, which is {sizes.text(wanted - layout.free_bytes())} too little."
+        "Only {room_text(layout)}, which is {sizes.text(wanted - layout.free_bytes())} too little."
       }
 
       "That's a plain shortage, and not fragmentation.\n{reason}\n"
@@ -73,7 +80,8 @@ fn Scene.explain(self, wanted: Amount) -> Text {
         + picture.legend(@trace, key)
     }
     :split(stretch) => {
-      "That's fragmentation: {room}, but the widest hole is {sizes.text(layout.widest_gap())}.\n"
+      "That's fragmentation: {room_text(layout)}, "
+        + "but the widest hole is {sizes.text(layout.widest_gap())}.\n"
         + @blame(layout, stretch, key, picture)
     }
   }
@@ -100,7 +108,14 @@ fn Scene.blame(self, layout: Layout, stretch: Stretch, key: Key, take whole: Pic
   told = if @tells_all { blocks } else { blocks.first_items(usual_stories) }
   for block in told { text.add(@story(block.request)) }
 
-  opens = if @step == @heap.step { "opens" } else { "before {step_text(@step)} would have opened" }
+  opens = if @step < @heap.step {
+    "before {step_text(@step)} would have opened"
+  } else if @heap.apart is none {
+    "opens"
+  } else {
+    "in the replay would open"
+  }
+
   if told.size < blocks.size {
     text.add("... and {(blocks.size - told.size).with_commas()} more. ")
     text.add("Ask again with all at the end to have each one named.\n\n")

@@ -6,6 +6,7 @@ import io
 import system
 import terminal
 import ./commands
+import ./replay
 import ./session { Session }
 import ./trace
 
@@ -38,6 +39,7 @@ fn Shell.try_line(edit self, line: [u8]) -> Text? {
     match failure {
       commands.Mistake(mistake) => return mistake.message()
       trace.Problem(problem) => return problem.message()
+      replay.AreaTooLarge(problem) => return problem.message()
       Stop(stop) => fail stop
     }
   }

@@ -16,8 +16,9 @@ pub fn block_text(trace: Trace, id: RequestId) -> Text {
 
 // Gives "13B of 16B is free (81%)", with the percentage rounded down.
 pub fn room_text(layout: Layout) -> Text {
+  require layout.start < layout.end
+
   (free, total) = (layout.free_bytes(), layout.end - layout.start)
-  if total == 0 { return "there's no memory" }
   "{sizes.text(free)} of {sizes.text(total)} is free ({free * 100 / total}%)"
 }
 

@@ -3,6 +3,7 @@ import ./commands { Command }
 import ./explain
 import ./heap { Heap }
 import ./overview
+import ./replay
 import ./trace { Trace }
 
 const default_heap_size = 64 << 10
@@ -21,6 +22,7 @@ pub fn Session.run(edit self, command: Command) -> Text? {
     :free(names) => @trace.free(names)
     :map => return @map()
     :why(question) => return explain.answer(@trace, @heap, question, @has_color)
+    :replay(alternative) => return replay.answer(@trace, @heap, alternative, @has_color)
     :help => return commands.help()
     :quit => return none
   }

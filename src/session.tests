@@ -181,3 +181,79 @@ fn check_answer(acts: [Act], model: Model, size: Int, answer: Str) {
   var session = session_after(acts)
   expect session.say("{advice}\nalloc wanted {size}\nwhy wanted#1").contains("B) landed at")
 }
+
+test "a replay shows that keeping a label apart lets the request in" {
+  expect answer_to(pinned + "alloc big 9\nreplay log") == """
+    Replaying 7 steps, with the top 3B of the same 16B kept for log.
+    Your session:
+         0 |......L......LL.|
+    The replay, with the separate area marked (=):
+         0 |BBBBBBBBB....LLL|
+                         ===
+      L log: 3B in 2 blocks
+      B big: 9B in 1 block
+    The widest hole goes from 6B to 4B in the main area, and refusals from 1 to 0.
+      Now granted: big#1 (9B) at step 7.
+    That was only a replay. Your session hasn't changed.
+
+    """
+}
+
+test "a replay reports the harm that it does, and can be asked why" {
+  lines = pinned + "alloc big 15\nreplay log 2"
+  expect answer_to(lines).contains("  Still refused: big#1 (15B) at step 7.\n")
+  expect answer_to(lines).contains("  Newly refused: log#2 (2B) at step 4.\n")
+  expect answer_to(lines + " why log#2")
+    .contains("refused at step 4, in the separate area.\nThat's a plain shortage")
+  expect answer_to(lines + " why 14").contains("in the main area.\nIt fits")
+  expect answer_to(pinned + "replay big") fails trace.Problem.unknown_label(_)
+  expect answer_to(pinned + "replay log 17") fails replay.AreaTooLarge { heap_size: 16 }
+}
+
+test "either area may have no bytes" {
+  expect answer_to(pinned + "replay log 16 why").contains("The other area has the whole heap.")
+  expect answer_to(pinned + "alloc big 17\nreplay big").contains("the top 0 of the same 16B")
+}
+
+test "a replay agrees with a model, and leaves the session as it was" (seed: u32, pick: u8) {
+  acts = random_acts(seed)
+  label = acts[0].name[..1]
+  area_size = 1 + Int(pick) % model_size
+  border = model_size - area_size
+  var session = session_after(acts), model = Model { owners: List<Text>.filled(model_size, "") }
+  _ = session.say("replay {label}\nreplay {label} {area_size}\nreplay {label} why 9")
+  for act in acts {
+    size = act.size else {
+      model.free(act.name)
+      continue
+    }
+
+    (from, to) = if act.name.starts_with(label) { (border, model_size) } else { (0, border) }
+    outcome = match model.allocate(act.name, size, from, to) {
+      some(0) => "landed at 0 "
+      some(start) => "landed at {start}B "
+      none => "was refused"
+    }
+
+    expect session.say("replay {label} {area_size} why {act.name}")
+      .contains("\n{act.name} ({size}B) {outcome}")
+  }
+
+  expect session == session_after(acts)
+}
+
+test "the usual area is as far as the label reaches by itself" (seed: u32) {
+  acts = random_acts(seed)
+  label = acts[0].name[..1]
+  var model = Model { owners: List<Text>.filled(model_size, "") }, reach = 0
+  for act in acts.filter(each => each.name.starts_with(label)) {
+    if act.size is some(size) {
+      if model.allocate(act.name, size, 0, model_size) is some(at) { reach = max(reach, at + size) }
+    } else {
+      model.free(act.name)
+    }
+  }
+
+  var session = session_after(acts)
+  expect session.say("replay {label}").contains("with the top {reach}B of")
+}
