@@ -67,8 +67,7 @@ pub fn Arena.allocate(edit self, request: RequestId, size: Amount) -> Landing? {
 
 // Frees the live block that begins at `start`.
 pub fn Arena.free(edit self, start: Size) {
-  slot = @root.remove(start)
-  _ = @root.absorb(slot)
+  if @root.free(start) is not none { panic("every block has a slot before it") }
 }
 
 pub fn Arena.layout(self) -> Layout {
@@ -176,43 +175,55 @@ fn Child.allocate(
   landing
 }
 
-// Takes out the slot of the block at `start`. The caller has to drop this node if it's left empty.
-fn Child.remove(edit self, start: Size) -> Slot {
-  removed = match edit @node {
+// Removes the slot of the block at `start`, and gives its bytes to the hole before it. If that hole
+// isn't under this node, it returns the slot instead, and the caller drops the node if it's empty.
+fn Child.free(edit self, start: Size) -> Slot? {
+  orphan = match edit @node {
     :leaf(slots) => {
       at = slots.count(slot => slot.start <= start) - 1
-      if slots[at].start != start or slots[at].request is none { panic("no block begins there") }
-      slots.remove(at)
+      slot = slots.remove(at)
+      if slot.start != start { panic("only a live block is freed") }
+      if at > 0 {
+        @widest = max(@widest, slots[at - 1].absorb(slot))
+        return none
+      }
+
+      slot
     }
     :branch(children) => {
       at = children.count(child => child.start <= start) - 1
-      slot = children[at].remove(start)
+      slot = children[at].free(start) else {
+        @widest = max(@widest, children[at].widest)
+        return none
+      }
+
       if children[at].node.size() == 0 { _ = children.remove(at) }
+      if at > 0 {
+        @widest = max(@widest, children[at - 1].absorb(slot))
+        return none
+      }
+
       slot
     }
   }
 
-  if @start == start and @node.size() > 0 { @start = @node.start() }
-  if removed.hole_size == @widest { @widest = @node.widest() }
-  removed
+  if @node.size() > 0 { (@start, @widest) = (@node.start(), @node.widest()) }
+  orphan
 }
 
-// Adds all the bytes of a removed slot to the hole before it, and returns that hole's new size.
+// Gives a removed slot's bytes to the last hole under this node, and returns that hole's new size.
 fn Child.absorb(edit self, removed: Slot) -> Size {
   hole_size = match edit @node {
-    :leaf(slots) => {
-      at = slots.count(slot => slot.start <= removed.start) - 1
-      edit before = slots[at]
-      before.hole_size = removed.hole_start + removed.hole_size - before.hole_start
-      before.widened_by = removed.request
-      before.hole_size
-    }
-    :branch(children) => {
-      at = children.count(child => child.start <= removed.start) - 1
-      children[at].absorb(removed)
-    }
+    :leaf(slots) => slots[slots.size - 1].absorb(removed)
+    :branch(children) => children[children.size - 1].absorb(removed)
   }
 
   @widest = max(@widest, hole_size)
   hole_size
+}
+
+fn Slot.absorb(edit self, removed: Slot) -> Size {
+  @hole_size = removed.hole_start + removed.hole_size - @hole_start
+  @widened_by = removed.request
+  @hole_size
 }

@@ -3,6 +3,9 @@ import ./arena { Arena, Landing }
 import ./layout { Amount, Block, Layout, RequestId }
 import ./trace { LabelId, Step, Trace }
 
+// A free looks up a request from anywhere in the past, so that's fetched this many steps ahead.
+const prefetch_distance = 8
+
 // One label has the top `size` bytes of the heap to itself.
 pub data Apart { label: LabelId, size: Size }
 
@@ -33,7 +36,13 @@ pub fn Heap.widest_hole(self, area: Area) -> Size { @arenas[Int(area)].widest_ho
 
 // Runs the steps that have been added to the trace since the last call.
 pub fn Heap.catch_up(edit self, trace: Trace) {
-  for event in trace.events[@step..] {
+  events = trace.events[@step..]
+  for index, event in events {
+    if events.get(index + prefetch_distance) is some(:free(id)) {
+      @landings.prefetch(id)
+      trace.requests.prefetch(id)
+    }
+
     match event {
       :ask(id) => {
         request = trace.requests[id]

@@ -1,4 +1,5 @@
 // Answers `replay`, by running the trace again on a new heap in which one label is kept apart.
+import ./arena { Arena }
 import ./commands { Alternative }
 import ./drawing { Key, Picture }
 import ./explain
@@ -20,7 +21,8 @@ pub fn answer(trace: Trace, original: Heap, alternative: Alternative, has_color:
   if size > original.size { fail AreaTooLarge { heap_size: original.size } }
 
   apart = Apart { label, size }
-  replayed = run(trace, original.size, apart)
+  var replayed = Heap.new(original.size, apart)
+  replayed.catch_up(trace)
   findings = if alternative.question is some(question) {
     explain.answer(trace, replayed, question, has_color)
   } else {
@@ -33,20 +35,25 @@ pub fn answer(trace: Trace, original: Heap, alternative: Alternative, has_color:
     + "That was only a replay. Your session hasn't changed.\n"
 }
 
-fn run(trace: Trace, heap_size: Amount, apart: Apart) -> Heap {
-  var heap = Heap.new(heap_size, apart)
-  heap.catch_up(trace)
-  heap
-}
-
 // Returns how far the label reaches when it has the whole heap to itself. First fit puts its blocks
 // in the same places in an area of just that size.
 fn room_needed(trace: Trace, heap_size: Amount, label: LabelId) -> Size {
-  alone = run(trace, heap_size, Apart { label, size: heap_size })
-  var reach: Size = 0
-  for id in trace.requests_of(label) {
-    landing = alone.landings[id] else continue
-    reach = max(reach, landing.start + trace.requests[id].size)
+  var alone = Arena.new(0, heap_size), starts = List<Size?>(), reach: Size = 0
+  for event in trace.events {
+    match event {
+      :ask(id) => {
+        request = trace.requests[id]
+        if request.label != label { continue }
+        starts.push(alone.allocate(id, request.size)?.start)
+        if starts[request.number - 1] is some(start) { reach = max(reach, start + request.size) }
+      }
+      :free(id) => {
+        request = trace.requests[id]
+        if request.label == label and starts[request.number - 1] is some(start) {
+          alone.free(start)
+        }
+      }
+    }
   }
 
   reach

@@ -1,0 +1,34 @@
+#!/bin/sh
+# Asks the built program about a trace of over a million steps, and follows its advice.
+set -eu
+
+# The heap is filled with jobs, each followed by a log entry. The jobs are freed out of order, and
+# then 100,000 requests each have to get past many holes that are too small.
+awk 'BEGIN {
+  n = 400000
+  for (i = 0; i < n; i++) total += 64 + int(i / 1000) + 8
+  print "heap " total
+  for (i = 0; i < n; i++) { print "alloc job " 64 + int(i / 1000); print "alloc log 8" }
+  for (i = 0; i < n; i++) print "free job#" (i * 7919) % n + 1
+  for (i = 1; i <= 100000; i++) { print "alloc user " 300 + i % 100; print "free user#" i }
+  print "alloc frame 1M"
+}' > trace
+
+# A run takes about a second. Anything quadratic would take many minutes.
+ask() { timeout 30 "$PROGRAM" trace > out; }
+expect_text() { grep -qF -- "$1" out || { echo "expected '$1' in:"; head -c 3000 out; exit 1; }; }
+
+echo 'why all' | ask
+expect_text 'frame#1 (1M) was refused at step 1,400,001.'
+expect_text "That's fragmentation"
+grep '^  free ' out > advice
+
+{ cat advice; echo 'alloc frame 1M'; echo 'why frame#2'; } | ask
+expect_text 'frame#2 (1M) landed at'
+
+{ sed 's/ [^ ]*$//' advice; echo 'alloc frame 1M'; echo 'why frame#2'; } | ask
+expect_text 'frame#2 (1M) was refused'
+expect_text 'split by 1 block'
+
+echo 'replay log' | ask
+expect_text 'Now granted: frame#1 (1M)'
