@@ -35,16 +35,16 @@ pub fn Key.new(trace: Trace, layout: Layout, has_color: Bool) -> Key {
   Key { labels, letters, entry_of, has_color }
 }
 
-fn Key.glyph(self, entry: Size, is_full: Bool) -> Text {
-  (full, partial) = if @letters.get(entry) is some(letter) {
+fn Key.glyph(self, entry: Size, is_dense: Bool) -> Text {
+  (dense, sparse) = if @letters.get(entry) is some(letter) {
     (letter, letter.lower_ascii())
   } else {
     (u8('#'), u8('+'))
   }
 
-  glyph = Char(if is_full { full } else { partial })
+  glyph = Char(if is_dense { dense } else { sparse })
   if not @has_color { return "{glyph}" }
-  "\u{1b}[{inks[entry]};{if is_full { 7 } else { 1 }}m{glyph}\u{1b}[0m"
+  "\u{1b}[{inks[entry]};{if is_dense { 7 } else { 1 }}m{glyph}\u{1b}[0m"
 }
 
 // A drawing of a layout. Each cell is a power of two bytes, so that the rows have round addresses.
@@ -115,11 +115,11 @@ fn Picture.glyph(self, cell: Size, key: Key) -> Text {
   held = @cells[cell]
   if held.sum() == 0 { return "." }
   largest = held.find_max_by(bytes => bytes) else panic("a cell has an entry for the others")
-  key.glyph(largest, held.sum() == min(@cell_size, @end - @start - cell * @cell_size))
+  key.glyph(largest, 2 * held.sum() >= min(@cell_size, @end - @start - cell * @cell_size))
 }
 
 pub fn Picture.scale(self) -> Text {
-  "A cell is {sizes.text(@cell_size)}: a capital is full, a small letter partly used, a dot free.\n"
+  "A cell is {sizes.text(@cell_size)}: a dot is free, and a small letter is less than half used.\n"
 }
 
 // Lists the labels that are in the picture.

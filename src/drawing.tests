@@ -28,16 +28,16 @@ test "one byte shows even in the largest heap" {
   expect drawn.rows() == "     0 |X{".".repeat(62)}y|\n"
 }
 
-test "a shared cell goes to the label with more of it, and a short last cell can be full" {
-  drawn = scene(129, [("x", 0, 1), ("y", 1, 6), ("x", 128, 129)])
-  expect drawn.rows() == "     0 |Yy{".".repeat(30)}X|\n"
+test "a shared cell goes to the label with more of it, and one that's half used has a capital" {
+  drawn = scene(129, [("x", 0, 1), ("y", 1, 6), ("x", 8, 9), ("x", 128, 129)])
+  expect drawn.rows() == "     0 |YYx{".".repeat(29)}X|\n"
 }
 
 test "marks go under every cell that they touch" {
   var drawn = scene(128, [("x", 5, 6)])
   drawn.picture.mark(3, 9, '~')
   drawn.picture.mark(5, 6, '^')
-  expect drawn.rows() == "     0 |..x{".".repeat(61)}|\n         ~^~~\n"
+  expect drawn.rows() == "     0 |..X{".".repeat(61)}|\n         ~^~~\n"
 }
 
 test "the labels that hold the least share a sign" {

@@ -6,7 +6,7 @@ const pinned = "heap 16\nalloc job 6\nalloc log 1\nalloc job 6\nalloc log 2\nfre
 const pinned_map = """
   After step 6, 13B of 16B is free (81%). The widest hole is 6B.
        0 |......L......LL.|
-  A cell is 1B: a capital is full, a small letter partly used, a dot free.
+  A cell is 1B: a dot is free, and a small letter is less than half used.
     L log: 3B in 2 blocks
 
   """
