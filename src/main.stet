@@ -3,12 +3,16 @@
 // Runs the commands in each trace file, and then those on standard input.
 import cli
 import io
+import screen_io
 import system
 import terminal
+import extra/prompt
 import ./commands
 import ./replay
 import ./session { Session }
 import ./trace
+
+const prompt_text = "heap> "
 
 // Explains a failed allocation by finding the blocks that stand between it and a large enough hole.
 // It runs each trace, and then reads more commands from standard input. `help` lists them.
@@ -56,15 +60,37 @@ fn Shell.run_script(edit self, name: Str, take input: io.Reader) {
   })
 }
 
+// Returns what was typed or pasted, or none at the end of the input.
+fn read_entry(edit editor: prompt.Input) -> List<u8>? {
+  entry = terminal.prompt(screen => with screen_io.ScreenIo = screen {
+    editor.read()
+  }) catch terminal.NoTerminal(_) {
+    // This terminal is too simple for a line editor.
+    print(prompt_text)
+    return io.read_stdin_line(system.no_limit)
+  }
+
+  match take entry {
+    :text(typed) => typed.into_bytes()
+    :interrupted => some([])  // Ctrl-C drops the line, and not the session.
+    :eof => none
+  }
+}
+
 fn Shell.converse(edit self) {
-  print(@session.map() + "Type help for the commands.\n")
+  print(@session.map() + "Type help for the commands.\n\n")
   @is_behind = false
-  loop {
-    print("\nheap> ")
-    line = io.read_stdin_line(system.no_limit) else return
-    if @try_line(line) is some(message) { print("{message}\n") }
+  var editor = prompt.Input.new(prompt_text, [])
+  while read_entry(edit editor) is some(entry) {
+    for line in entry.split('\n') {
+      mistake = @try_line(line) else continue
+      print("{mistake}\n")
+      break
+    }
+
     if @is_behind { print(@session.echo()) }
     @is_behind = false
+    print("\n")
   }
 }
 
@@ -92,6 +118,8 @@ fn main() -> u8 {
       Stop(:output_lost(e)) if e.reason is :closed => 141
       Stop(:output_lost(e)) => io.report(3, "heapsplit: the output is incomplete: {e}")
       io.Error(e) => io.report(2, "heapsplit: {e}")
+      system.FsError(e) => io.report(2, "heapsplit: can't use the terminal: {e}")
+      screen_io.Interrupted(_) => 130  // The signal itself ends the program once main returns.
     }
   }
 

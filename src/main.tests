@@ -65,12 +65,26 @@ fn enter(process: HostProcess, line: Str, expected: Str) {
 
 test "at a terminal, each change is drawn, and a slip doesn't end the session" with scenarios {
   with_tool(() => {
-    process = start_command("NO_COLOR=1 pinned", has_terminal: true)
-    expect becomes_true(1s, () => process.terminal_output().contains("heap> "))
+    process = start_command("NO_COLOR=1 TERM={each("xterm", "dumb")} pinned", has_terminal: true)
+    expect becomes_true(1s, () => process.terminal_output().contains("heap>"))
     enter(process, "free log#3", "the blocks of log are numbered from 1 to 2")
     enter(process, "free log#1", "|.............LL.|")
     enter(process, "alloc big 9", "big#1 (9B) landed at 0.")
     process.type_text("quit\r")
+    expect process.wait_for_exit(1s) == 0
+  })
+}
+
+test "the prompt recalls a line, takes a paste of several, and outlasts Ctrl-C" with scenarios {
+  with_tool(() => {
+    process = start_command("NO_COLOR=1 pinned", has_terminal: true)
+    expect becomes_true(1s, () => process.terminal_output().contains("heap>"))
+    enter(process, "alloc a 1", "a#1 (1B) landed at 0.")
+    enter(process, "\u{1b}[A", "a#2 (1B) landed at 1B.")
+    process.type_text("free a\u{3}")
+    expect process.wait_for_exit(1s) is none
+    enter(process, "\u{1b}[200~alloc b 1\ralloc c 2\u{1b}[201~", "|AABCC.L......LL.|")
+    process.type_text("\u{4}")
     expect process.wait_for_exit(1s) == 0
   })
 }
