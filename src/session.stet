@@ -16,6 +16,9 @@ pub fn Session.new(has_color: Bool) -> Session {
 
 // Returns the answer to a question. A change has none, so that a long trace loads quietly.
 pub fn Session.run(edit self, command: Command) -> Text? {
+  // Trying an alternative, or asking anything else, leaves the session exactly as it was.
+  claim if command is :replay(_) | :why(_) | :map | :help { identical(self, old self) }
+
   match command {
     :heap(size) => (@trace, @heap) = (Trace.new(), Heap.new(size))
     :alloc(label, size) => _ = @trace.ask(label, size)

@@ -13,8 +13,31 @@ pub type Diagnosis =
   | shortage        // The free bytes would be too few even if they were all together.
 
 pub fn diagnose(layout: Layout, wanted: Amount) -> Diagnosis {
+  // A shortage is reported when the free bytes are too few, and at no other time.
+  claim (result is :shortage)
+    == (layout.end - layout.start - layout.blocks.sum(block => block.end - block.start) < wanted)
+
+  claim if result is :fits(hole) { hole.first == hole.last and makes_room(layout, hole, wanted) }
+  claim if result is :split(found) {
+    found.first < found.last and makes_room(layout, found, wanted)
+  }
+
+  // Wherever the request went, at least as many blocks would have to be freed.
+  claim if result is :split(found) {
+    every at in layout.start..layout.end - wanted + 1 {
+      layout.blocks.count(block => overlaps(block, at, at + wanted)) >= found.last - found.first
+    }
+  }
+
   if layout.free_bytes() < wanted { return :shortage }
   stretch = least_obstructed(layout, wanted)
+  proof blocks_are_in_order(layout)
+  prove every at in layout.start..layout.end - wanted + 1 {
+    layout.blocks.count(block => overlaps(block, at, at + wanted)) >= stretch.last - stretch.first
+  } by {
+    bound_holds_at(layout, wanted, stretch.last - stretch.first, at)
+  }
+
   if stretch.block_count() == 0 { :fits(stretch) } else { :split(stretch) }
 }
 
@@ -22,13 +45,26 @@ pub fn diagnose(layout: Layout, wanted: Amount) -> Diagnosis {
 // the one whose blocks hold the fewest bytes, and of those the lowest.
 fn least_obstructed(layout: Layout, wanted: Amount) -> Stretch {
   require wanted <= layout.end - layout.start
+  claim is_wide_enough(layout, result.first, result.last, wanted)
+  claim result.start == layout.gap_start(result.first) and result.end == layout.gap_end(result.last)
+  claim needs_at_least(layout, wanted, result.last - result.first, layout.blocks.size + 1)
 
+  proof blocks_are_in_order(layout)
   blocks = layout.blocks
   var best = Stretch { first: 0, last: blocks.size, start: layout.start, end: layout.end }
   var best_bytes = Int.max_value(), last: Size = 0, bytes = 0
   for first in 0..blocks.size + 1 {
+    invariant first <= last <= blocks.size
+    invariant is_wide_enough(layout, best.first, best.last, wanted)
+    invariant best.start == layout.gap_start(best.first) and best.end == layout.gap_end(best.last)
+    invariant needs_at_least(layout, wanted, best.last - best.first, first)
+    invariant every gap in 0..last { not is_wide_enough(layout, first, gap, wanted) }
+
     start = layout.gap_start(first)
     while layout.gap_end(last) - start < wanted {
+      invariant first <= last <= blocks.size
+      invariant every gap in 0..last { not is_wide_enough(layout, first, gap, wanted) }
+
       if last == blocks.size { return best }
       bytes += blocks[last].size()
       last += 1
@@ -44,4 +80,69 @@ fn least_obstructed(layout: Layout, wanted: Amount) -> Stretch {
   }
 
   best
+}
+
+// The rest is for the claims, and is never compiled.
+
+spec fn overlaps(block: Block, start: Int, end: Int) -> Bool {
+  block.start < end and start < block.end
+}
+
+// The stretch is inside the area and holds the request, and only its own blocks have bytes in it.
+spec fn makes_room(layout: Layout, stretch: Stretch, wanted: Int) -> Bool {
+  stretch.last <= layout.blocks.size
+    and layout.start <= stretch.start
+    and stretch.start + wanted <= stretch.end <= layout.end
+    and every i, block in layout.blocks {
+      overlaps(block, stretch.start, stretch.end) == (stretch.first <= i < stretch.last)
+    }
+}
+
+// The request would fit between the start of gap `first` and the end of gap `last`.
+spec fn is_wide_enough(layout: Layout, first: Int, last: Int, wanted: Int) -> Bool {
+  0 <= first <= last <= layout.blocks.size
+    and layout.gap_end(last) - layout.gap_start(first) >= wanted
+}
+
+// No stretch that begins before gap `limit` is wide enough with fewer than `count` blocks.
+spec fn needs_at_least(layout: Layout, wanted: Int, count: Int, limit: Int) -> Bool {
+  every first in 0..limit {
+    every last in 0..layout.blocks.size + 1 {
+      if is_wide_enough(layout, first, last, wanted) { last - first >= count }
+    }
+  }
+}
+
+proof fn blocks_are_in_order(layout: Layout) {
+  claim every j in 0..layout.blocks.size {
+    every i in 0..j { layout.blocks[i].end <= layout.blocks[j].start }
+  }
+
+  prove every j in 0..layout.blocks.size {
+    every i in 0..j { layout.blocks[i].end <= layout.blocks[j].start }
+  } by {
+    follows_earlier_blocks(layout, j)
+  }
+}
+
+proof fn follows_earlier_blocks(layout: Layout, j: Int) {
+  require 0 <= j < layout.blocks.size
+  claim every i in 0..j { layout.blocks[i].end <= layout.blocks[j].start }
+
+  if j > 0 { follows_earlier_blocks(layout, j - 1) }
+}
+
+// The blocks in the way at any address are those of a stretch that's wide enough.
+proof fn bound_holds_at(layout: Layout, wanted: Amount, count: Int, at: Int) {
+  require needs_at_least(layout, wanted, count, layout.blocks.size + 1)
+  require layout.start <= at <= layout.end - wanted
+  claim layout.blocks.count(block => overlaps(block, at, at + wanted)) >= count
+
+  blocks = layout.blocks
+  blocks_are_in_order(layout)
+  first = blocks.find_where(block => block.end > at) else blocks.size
+  last = blocks.find_where(block => block.start >= at + wanted) else blocks.size
+  prove is_wide_enough(layout, first, last, wanted)
+  prove blocks[first..last].count(block => overlaps(block, at, at + wanted)) == last - first
+  prove blocks == blocks[..first] + blocks[first..last] + blocks[last..]
 }
