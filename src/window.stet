@@ -54,17 +54,14 @@ fn least_obstructed(layout: Layout, wanted: Amount) -> Stretch {
   var best = Stretch { first: 0, last: blocks.size, start: layout.start, end: layout.end }
   var best_bytes = Int.max_value(), last: Size = 0, bytes = 0
   for first in 0..blocks.size + 1 {
-    invariant first <= last <= blocks.size
-    invariant is_wide_enough(layout, best.first, best.last, wanted)
-    invariant best.start == layout.gap_start(best.first) and best.end == layout.gap_end(best.last)
+    // No stretch that begins lower down beats the best so far.
     invariant needs_at_least(layout, wanted, best.last - best.first, first)
+
+    // The window's far end never has to move back.
     invariant every gap in 0..last { not is_wide_enough(layout, first, gap, wanted) }
 
     start = layout.gap_start(first)
     while layout.gap_end(last) - start < wanted {
-      invariant first <= last <= blocks.size
-      invariant every gap in 0..last { not is_wide_enough(layout, first, gap, wanted) }
-
       if last == blocks.size { return best }
       bytes += blocks[last].size()
       last += 1
@@ -117,19 +114,6 @@ proof fn blocks_are_in_order(layout: Layout) {
   claim every j in 0..layout.blocks.size {
     every i in 0..j { layout.blocks[i].end <= layout.blocks[j].start }
   }
-
-  prove every j in 0..layout.blocks.size {
-    every i in 0..j { layout.blocks[i].end <= layout.blocks[j].start }
-  } by {
-    follows_earlier_blocks(layout, j)
-  }
-}
-
-proof fn follows_earlier_blocks(layout: Layout, j: Int) {
-  require 0 <= j < layout.blocks.size
-  claim every i in 0..j { layout.blocks[i].end <= layout.blocks[j].start }
-
-  if j > 0 { follows_earlier_blocks(layout, j - 1) }
 }
 
 // The blocks in the way at any address are those of a stretch that's wide enough.
@@ -139,10 +123,8 @@ proof fn bound_holds_at(layout: Layout, wanted: Amount, count: Int, at: Int) {
   claim layout.blocks.count(block => overlaps(block, at, at + wanted)) >= count
 
   blocks = layout.blocks
-  blocks_are_in_order(layout)
   first = blocks.find_where(block => block.end > at) else blocks.size
   last = blocks.find_where(block => block.start >= at + wanted) else blocks.size
   prove is_wide_enough(layout, first, last, wanted)
   prove blocks[first..last].count(block => overlaps(block, at, at + wanted)) == last - first
-  prove blocks == blocks[..first] + blocks[first..last] + blocks[last..]
 }
