@@ -29,7 +29,7 @@ pub table Verb | usage: Str                      | purpose: Str {
   alloc        | "alloc LABEL SIZE"              | "ask for a block, named LABEL#1, LABEL#2, ..."
   free         | "free NAME..."                  | "free blocks, such as log#3, or a whole label"
   map          | "map"                           | "draw the heap"
-  why          | "why [SIZE|NAME] [all]"         | "explain a size, a block or the last refusal"
+  why          | "why [SIZE|LABEL#N] [all]"      | "explain a size, a block or the last refusal"
   replay       | "replay LABEL [SIZE] [why ...]" | "try the label in a separate area"
   help         | "help"                          | "show this list"
   quit         | "quit"                          | "leave"

@@ -23,17 +23,23 @@ Options is cli.Cli { traces as "TRACE" }
 // The ways that a run can end before its input does.
 type Stop = quit | bad_line(Text) | output_lost(io.Error)
 
-// `is_behind` says that the heap has changed since anything was printed about it.
-type Shell { session: Session, is_behind: Bool = false }
+// `is_behind` says that the heap has changed since anything was printed about it, and
+// `needs_gap` that the last line printed was the end of an answer.
+type Shell { session: Session, is_behind: Bool = false, needs_gap: Bool = false }
 
 fn print(text: Str) {
   io.write_stdout(text) catch e { fail Stop.output_lost(e) }
 }
 
+fn Shell.show(edit self, answer: Str) {
+  print(if @needs_gap { "\n{answer}" } else { answer })
+  @needs_gap = true
+}
+
 fn Shell.run_line(edit self, line: [u8]) {
   command = commands.parse(line) else return
   if command is :quit { fail Stop.quit }
-  if @session.run(command) is some(answer) { print(answer) }
+  if @session.run(command) is some(answer) { @show(answer) }
   if command is not :help { @is_behind = command.is_change() }
 }
 
@@ -78,19 +84,19 @@ fn read_entry(edit editor: prompt.Input) -> List<u8>? {
 }
 
 fn Shell.converse(edit self) {
-  print(@session.map() + "Type help for the commands.\n\n")
-  @is_behind = false
+  @show(@session.map() + "Type help for the commands.\n")
   var editor = prompt.Input.new(prompt_text, [])
-  while read_entry(edit editor) is some(entry) {
+  loop {
+    print("\n")
+    (@is_behind, @needs_gap) = (false, false)
+    entry = read_entry(edit editor) else return
     for line in entry.split('\n') {
       mistake = @try_line(line) else continue
-      print("{mistake}\n")
+      @show("{mistake}\n")
       break
     }
 
-    if @is_behind { print(@session.echo()) }
-    @is_behind = false
-    print("\n")
+    if @is_behind { @show(@session.echo()) }
   }
 }
 
@@ -106,7 +112,7 @@ fn run(options: Options) {
     }
   } catch Stop(:quit) {}
 
-  if shell.is_behind { print(shell.session.map()) }
+  if shell.is_behind { shell.show(shell.session.map()) }
 }
 
 fn main() -> u8 {

@@ -26,6 +26,12 @@ test "a trace is drawn once, whether it's loaded or piped" with scenarios {
   })
 }
 
+test "a blank line comes between answers" with scenarios {
+  with_tool(() => {
+    expect run_command("pinned", input: "map\nmap").stdout == "{pinned_map}\n{pinned_map}"
+  })
+}
+
 test "the map names the last refusal" with scenarios {
   with_tool(() => {
     expect run_command("pinned", input: "alloc big 9\nalloc big 7").stdout
