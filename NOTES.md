@@ -16,3 +16,22 @@
 5. No two blocks share a byte, and a request is refused only if no hole is large enough.
 6. What it tells me of when and why a block landed is what happened.
 7. I don't wait for an answer, even on a trace of a million steps.
+
+## Other rules
+- Among stretches with equally few blocks, the one whose blocks hold the fewest bytes wins, and then
+  the lowest.
+- Each allocation and each freed block is one step, counted from 1.
+- A refused request keeps its name, and may be freed, which does nothing. If a replay grants it,
+  that free takes effect there.
+- Freeing a block twice is a mistake, and a `free` line with a mistake frees nothing. A block that's
+  named twice on one line is freed once.
+- With no size given, the separate area is as large as the label reaches when it has the whole heap
+  to itself. Neither area borrows from the other.
+- In a replay, `why SIZE` asks about the main area, and a shortage is that of the area in question.
+- A size is a whole number from 1 byte to 2^56. Sizes and addresses are shown exactly, and
+  percentages are rounded down. A trace has at most 2^32 - 1 steps.
+- A label is any word without `#` or control characters.
+- A cell is drawn as free only if all of it is. Otherwise it has the letter of the label that holds
+  the most of it. Beyond twelve labels, those that hold the least share `#` and `+`.
+- Changes in a file or a pipe print nothing. If the input ends with one, the heap is drawn once.
+- At the prompt, Ctrl-C drops the line, and Ctrl-D leaves.
