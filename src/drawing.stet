@@ -18,7 +18,7 @@ pub fn Key.new(trace: Trace, layout: Layout, has_color: Bool) -> Key {
   var labels = List.filled_by(trace.label_count(), label => LabelId(label))
   if labels.size > others {
     var held = List.filled(labels.size, 0)
-    for block in layout.blocks { held[trace.requests[block.request].label] += block.size() }
+    for block in layout.blocks { held[trace.label_of(block.request)] += block.size() }
     labels.sort_by_int(label => -held[label])
     labels.truncate(others)
     labels.sort()
@@ -64,7 +64,7 @@ pub fn Picture.new(trace: Trace, layout: Layout, key: Key, max_rows: Int) -> Pic
 
   var cells = List.filled(size.ceil_div(1 << shift), [0; inks.size]), block_counts = [0; inks.size]
   for block in layout.blocks {
-    entry = key.entry_of[trace.requests[block.request].label]
+    entry = key.entry_of[trace.label_of(block.request)]
     block_counts[entry] += 1
     (from, to) = (block.start - layout.start, block.end - layout.start)
     for cell in (from >> shift)..=((to - 1) >> shift) {

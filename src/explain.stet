@@ -1,4 +1,5 @@
 // Answers `why`, by putting the window's diagnosis into words and pictures.
+import ./arena { Landing }
 import ./commands { Question }
 import ./drawing { Key, Picture }
 import ./heap { Area, Heap }
@@ -43,13 +44,12 @@ pub fn answer(trace: Trace, heap: Heap, question: Question, has_color: Bool) -> 
       else return "Nothing has been refused. To try a size, type one, as in why 4K.\n"
   }
 
-  if heap.landings[id] is not none { return now.story(id) }
+  if heap.landings[id] is not none { return now.stories([id]) }
 
   // A refusal changes nothing, so the heap after its step is the one that refused it.
-  request = trace.requests[id]
-  then = Scene { ..now, area: heap.area_of(request.label), step: request.asked_at }
+  then = Scene { ..now, area: heap.area_of(trace.label_of(id)), step: trace.asked_at(id) }
   "{block_text(trace, id)} was refused at {step_text(then.step)}{then.place()}.\n"
-    + then.explain(request.size)
+    + then.explain(trace.size_of(id))
 }
 
 fn Scene.place(self) -> Text {
@@ -106,7 +106,7 @@ fn Scene.blame(self, layout: Layout, stretch: Stretch, key: Key, take whole: Pic
   text.add("{bytes}. No fewer would do.\n\n")
 
   told = if @tells_all { blocks } else { blocks.first_items(usual_stories) }
-  for block in told { text.add(@story(block.request)) }
+  text.add(@stories(told.map(block => block.request)))
 
   opens = if @step < @heap.step {
     "before {step_text(@step)} would have opened"
@@ -136,21 +136,34 @@ fn marked_rows(take picture: Picture, stretch: Layout, key: Key) -> Text {
   picture.rows(key)
 }
 
-// Tells when and why a block that was granted landed where it did.
-fn Scene.story(self, id: RequestId) -> Text {
-  landing = @heap.landings[id] else panic("only a block that was granted has a story")
+// Tells when and why blocks that were granted landed where they did.
+fn Scene.stories(self, ids: [RequestId]) -> Text {
+  landings = ids.map(id => @heap.landings[id] else panic("only a granted block has a story"))
+  freeing_steps = @trace.freeing_steps(
+    landings.filter_map(landing => landing.below)
+      + landings.filter_map(landing => landing.widened_by)
+  )
+
+  var text = ""
+  for index, id in ids { text.add(@story(id, landings[index], freeing_steps)) }
+  text
+}
+
+fn Scene.story(self, id: RequestId, landing: Landing, freeing_steps: Map<RequestId, Step>) -> Text {
   var text = "{block_text(@trace, id)} landed at {sizes.text(landing.start)} in "
-    + "{step_text(@trace.requests[id].asked_at)}, "
+    + "{step_text(@trace.asked_at(id))}, "
 
   if landing.below is some(below) {
-    text.add("right after {@trace.name_of(below)}, {@fate(below)}.\n")
+    fate = @fate(freeing_steps.get(below))
+    text.add("right after {@trace.name_of(below)}, {fate}.\n")
   } else {
     text.add("at the very bottom.\n")
   }
 
   text.add("  The lowest hole that fit was {sizes.text(landing.hole_size)}")
   if landing.widened_by is some(freed) {
-    text.add(", last widened by {@trace.name_of(freed)}, {@fate(freed)}.\n")
+    fate = @fate(freeing_steps.get(freed))
+    text.add(", last widened by {@trace.name_of(freed)}, {fate}.\n")
   } else {
     text.add(" of memory that had never been used.\n")
   }
@@ -163,8 +176,8 @@ fn Scene.story(self, id: RequestId) -> Text {
   text
 }
 
-fn Scene.fate(self, id: RequestId) -> Text {
-  if @trace.requests[id].freed_at is some(step) and step <= @step {
+fn Scene.fate(self, freed_at: Step?) -> Text {
+  if freed_at is some(step) and step <= @step {
     "freed in {step_text(step)}"
   } else {
     "still there"

@@ -3,9 +3,6 @@ import ./arena { Arena, Landing }
 import ./layout { Amount, Block, Layout, RequestId }
 import ./trace { LabelId, Step, Trace }
 
-// A free looks up a request from anywhere in the past, so that's fetched this many steps ahead.
-const prefetch_distance = 8
-
 // One label has the top `size` bytes of the heap to itself.
 pub data Apart { label: LabelId, size: Size }
 
@@ -36,26 +33,18 @@ pub fn Heap.widest_hole(self, area: Area) -> Size { @arenas[Int(area)].widest_ho
 
 // Runs the steps that have been added to the trace since the last call.
 pub fn Heap.catch_up(edit self, trace: Trace) {
-  events = trace.events[@step..]
-  for index, event in events {
-    if events.get(index + prefetch_distance) is some(:free(id)) {
-      @landings.prefetch(id)
-      trace.requests.prefetch(id)
-    }
-
-    match event {
-      :ask(id) => {
-        request = trace.requests[id]
-        landing = @arenas[Int(@area_of(request.label))].allocate(id, request.size)
-        if landing is none { @refusals.push(id) }
-        @landings.push(landing)
-      }
+  trace.each_event(@step, :all, event => {
+    id = event.request
+    edit arena = @arenas[Int(@area_of(trace.label_of(id)))]
+    if event.is_free {
       // Freeing a request that was refused does nothing, like freeing a null pointer.
-      :free(id) => if @landings[id] is some(landing) {
-        @arenas[Int(@area_of(trace.requests[id].label))].free(landing.start)
-      }
+      if @landings[id] is some(landing) { arena.free(landing.start) }
+    } else {
+      landing = arena.allocate(id, trace.size_of(id))
+      if landing is none { @refusals.push(id) }
+      @landings.push(landing)
     }
-  }
+  })
 
   @step = trace.last_step()
 }
@@ -68,15 +57,11 @@ pub fn Heap.layout(self, trace: Trace, area: Area, step: Step) -> Layout {
   if step == @step { return arena.layout() }
 
   var blocks = List<Block>()
-  for id, request in trace.requests {
-    if request.asked_at > step { break }
-    if request.is_freed_by(step) or @area_of(request.label) != area { continue }
+  for index in trace.unfreed_at(step).iter() {
+    id = RequestId(index)
+    if @area_of(trace.label_of(id)) != area { continue }
     landing = @landings[id] else continue
-    blocks.push(Block {
-      start: landing.start,
-      end: landing.start + request.size,
-      request: RequestId(id),
-    })
+    blocks.push(Block { start: landing.start, end: landing.start + trace.size_of(id), request: id })
   }
 
   blocks.sort_by_int(block => block.start)

@@ -11,7 +11,7 @@ pub fn step_text(step: Step) -> Text { "step {Int(step).with_commas()}" }
 
 // Gives "log#3 (64B)".
 pub fn block_text(trace: Trace, id: RequestId) -> Text {
-  "{trace.name_of(id)} ({sizes.text(trace.requests[id].size)})"
+  "{trace.name_of(id)} ({sizes.text(trace.size_of(id))})"
 }
 
 // Gives "13B of 16B is free (81%)", with the percentage rounded down.
@@ -32,7 +32,7 @@ pub fn map(trace: Trace, heap: Heap, has_color: Bool) -> Text {
   text += picture.rows(key) + picture.scale() + picture.legend(trace, key)
   if heap.refusals.last() is some(id) {
     text.add("Refused: {sizes.count(heap.refusals.size, "request")}, most recently ")
-    text.add("{block_text(trace, id)} at {step_text(trace.requests[id].asked_at)}. Type why.\n")
+    text.add("{block_text(trace, id)} at {step_text(trace.asked_at(id))}. Type why.\n")
   }
 
   text

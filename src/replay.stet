@@ -38,23 +38,16 @@ pub fn answer(trace: Trace, original: Heap, alternative: Alternative, has_color:
 // Returns how far the label reaches when it has the whole heap to itself. First fit puts its blocks
 // in the same places in an area of just that size.
 fn room_needed(trace: Trace, heap_size: Amount, label: LabelId) -> Size {
-  var alone = Arena.new(0, heap_size), starts = List<Size?>(), reach: Size = 0
-  for event in trace.events {
-    match event {
-      :ask(id) => {
-        request = trace.requests[id]
-        if request.label != label { continue }
-        starts.push(alone.allocate(id, request.size)?.start)
-        if starts[request.number - 1] is some(start) { reach = max(reach, start + request.size) }
-      }
-      :free(id) => {
-        request = trace.requests[id]
-        if request.label == label and starts[request.number - 1] is some(start) {
-          alone.free(start)
-        }
-      }
+  var alone = Arena.new(0, heap_size), starts = Map<RequestId, Size>(), reach: Size = 0
+  trace.each_event(0, :only(label), event => {
+    size = trace.size_of(event.request)
+    if event.is_free {
+      if starts.swap_remove(event.request) is some(start) { alone.free(start) }
+    } else if alone.allocate(event.request, size) is some(landing) {
+      starts[event.request] = landing.start
+      reach = max(reach, landing.start + size)
     }
-  }
+  })
 
   reach
 }
@@ -97,5 +90,5 @@ fn comparison(trace: Trace, original: Heap, replayed: Heap) -> Text {
 fn group_text(trace: Trace, title: Str, ids: [RequestId]) -> Text {
   last = ids.last() else return ""
   earlier = if ids.size > 1 { ", and {(ids.size - 1).with_commas()} before it" } else { "" }
-  "  {title}: {block_text(trace, last)} at {step_text(trace.requests[last].asked_at)}{earlier}.\n"
+  "  {title}: {block_text(trace, last)} at {step_text(trace.asked_at(last))}{earlier}.\n"
 }

@@ -38,9 +38,7 @@ pub fn Session.map(self) -> Text { overview.map(@trace, @heap, @has_color) }
 
 // Shows what a change did, for someone who has just typed it.
 pub fn Session.echo(self) -> Text {
-  if @trace.events.last() is some(:ask(id)) {
-    overview.outcome(@trace, @heap, id) + @map()
-  } else {
-    @map()
-  }
+  if @trace.last_step() == 0 { return @map() }
+  event = @trace.event_at(@trace.last_step())
+  if event.is_free { @map() } else { overview.outcome(@trace, @heap, event.request) + @map() }
 }

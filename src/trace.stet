@@ -1,5 +1,10 @@
 // What a program asked of its heap, in order. A trace says nothing of where the blocks went, or
 // whether they were granted at all, so it can be run on any heap.
+//
+// A trace can be very long, so it keeps only what can't be worked out again.
+import bitset { BitSet }
+import masks
+import ./column { Column }
 import ./layout { Amount, RequestId }
 
 // Each allocation and each free is one step. The first is step 1.
@@ -8,12 +13,19 @@ pub type Step = u32
 // Labels are numbered from 0, in the order that they first appeared.
 pub type LabelId = u32
 
-// `number` counts the label's requests from 1, so this one is known as label#number.
-pub data Request { label: LabelId, number: u32, size: Amount, asked_at: Step, freed_at: Step? }
+// One step asks for a block, or frees it.
+pub data Event { request: RequestId, is_free: Bool }
 
-pub fn Request.is_freed_by(self, step: Step) -> Bool { @freed_at is some(freed) and freed <= step }
+// Some of the steps, chosen by the labels of their blocks.
+pub type Selection = all | only(LabelId) | without(LabelId)
 
-pub type Event = ask(RequestId) | free(RequestId)
+pub fn Selection.has(self, label: LabelId) -> Bool {
+  match self {
+    :all => true
+    :only(chosen) => label == chosen
+    :without(left_out) => label != left_out
+  }
+}
 
 // With no number, it stands for all of the label's requests that haven't been freed.
 pub data Name { label: Str, number: Int? }
@@ -21,9 +33,24 @@ pub data Name { label: Str, number: Int? }
 // The requests before index `freed_before` have all been freed.
 type Label { name: Text, requests: List<RequestId> = [], freed_before: Size = 0 }
 
+// A step's tag is a byte. Its lowest bit is set for a free, and the rest are its label's lowest.
+const labels_in_tags = 128
+
+fn tag_of(label: LabelId, is_free: Bool) -> u8 { u8(label % labels_in_tags * 2) + u8(Int(is_free)) }
+
+// Steps are read in groups, with a bit of a mask for each.
+const group_size = 64
+
+// How many steps of each kind came before some point.
+data Counts { asks: u32, frees: u32 }
+
 pub type Trace {
-  pub readonly events: List<Event> = [],
-  pub readonly requests: List<Request> = [],
+  tags: List<u8> = [],  // There's one for each step, and then zeros to fill its group.
+  group_starts: List<Counts> = [],
+  sizes: Column<u16> = Column.new(),          // There's one for each request.
+  request_labels: Column<u8> = Column.new(),  // There's one for each request.
+  frees: List<RequestId> = [],                // These are in the order that they were freed.
+  freed: BitSet = BitSet.new(),               // These are the same requests.
   labels: List<Label> = [],
   label_ids: Map<Text, LabelId> = Map(),
 }
@@ -47,17 +74,22 @@ pub fn Problem.message(self) -> Text {
 
 pub fn Trace.new() -> Trace { Trace {} }
 
-pub fn Trace.last_step(self) -> Step { Step(@events.size) }
+pub fn Trace.last_step(self) -> Step { Step(@sizes.size() + @frees.size) }
+
+pub fn Trace.request_count(self) -> Size { @sizes.size() }
 
 pub fn Trace.label_count(self) -> Size { @labels.size }
 
 pub fn Trace.label_name(self, label: LabelId) -> Str { @labels[label].name }
 
-pub fn Trace.requests_of(self, label: LabelId) -> [RequestId] { @labels[label].requests }
+pub inline fn Trace.size_of(self, id: RequestId) -> Amount { @sizes.get(id) }
 
+pub inline fn Trace.label_of(self, id: RequestId) -> LabelId { LabelId(@request_labels.get(id)) }
+
+// A label's requests are numbered from 1, and each is known as label#number.
 pub fn Trace.name_of(self, id: RequestId) -> Text {
-  request = @requests[id]
-  "{@label_name(request.label)}#{request.number}"
+  label = @labels[@label_of(id)]
+  "{label.name}#{label.requests.partition_point(earlier => earlier <= id)}"
 }
 
 pub fn Trace.find_label(self, name: Str) -> LabelId {
@@ -65,23 +97,188 @@ pub fn Trace.find_label(self, name: Str) -> LabelId {
 }
 
 pub fn Trace.find_request(self, label: Str, number: Int) -> RequestId {
-  requests = @requests_of(@find_label(label))
+  requests = @labels[@find_label(label)].requests
   if not 1 <= number <= requests.size { fail Problem.unknown_request(label, requests.size) }
   requests[number - 1]
 }
 
+pub fn Trace.asked_at(self, id: RequestId) -> Step { @step_of(false, id) }
+
+// Returns the step of an allocation or a free, given how many of its kind came before it.
+fn Trace.step_of(self, is_free: Bool, earlier: Int) -> Step {
+  group = @group_starts.partition_point(start => start.of(is_free) <= earlier) - 1
+  var steps = if is_free { @frees_in(group) } else { ~@frees_in(group) }
+  for _ in @group_starts[group].of(is_free)..earlier { steps = masks.clear_first_set_bit(steps) }
+  Step(group * group_size + masks.first_set_bit(steps) + 1)
+}
+
+fn Counts.of(self, is_free: Bool) -> Int {
+  if is_free { @frees } else { @asks }
+}
+
+// Counts the steps up to and including this one.
+fn Trace.counts_by(self, step: Step) -> Counts {
+  if step == @last_step() {
+    return Counts { asks: u32(@sizes.size()), frees: u32(@frees.size) }
+  }
+
+  group = step / group_size
+  frees = @group_starts[group].frees + count_below(@frees_in(group), step % group_size)
+  Counts { asks: u32(step - frees), frees: u32(frees) }
+}
+
+inline fn count_below(mask: u64, bit: Int) -> Int {
+  (mask & ~(u64.max_value() <<% bit)).count_ones()
+}
+
+inline fn Trace.frees_in(self, group: Int) -> u64 {
+  tags = @tags.chunk(group, group_size)
+  masks.bitmask_x64(k => tags[k] & 1 == 1)
+}
+
+// Returns the requests that had been made by a step, and not yet freed.
+pub fn Trace.unfreed_at(self, step: Step) -> BitSet {
+  Counts { asks, frees } = @counts_by(step)
+  if frees < @frees.size / 2 {
+    var freed = BitSet.new()
+    for id in @frees[..frees] { freed.add(id) }
+    return freed.complement(asks)
+  }
+
+  var unfreed = @freed.complement(asks)
+  for id in @frees[frees..] {
+    if id < asks { unfreed.add(id) }
+  }
+
+  unfreed
+}
+
+// Finds the step that freed each of these requests, and leaves out those that none has.
+pub fn Trace.freeing_steps(self, ids: [RequestId]) -> Map<RequestId, Step> {
+  var wanted = BitSet.new(), steps = Map<RequestId, Step>()
+  for id in ids {
+    if @freed.has(id) { wanted.add(id) }
+  }
+
+  first = wanted.first_from(0) else return steps
+  count = wanted.count()
+  for index in @counts_by(@asked_at(RequestId(first))).frees..@frees.size {
+    if not wanted.has(@frees[index]) { continue }
+    steps[@frees[index]] = @step_of(true, index)
+    if steps.size == count { break }
+  }
+
+  steps
+}
+
+// Writes the selected steps after `from`, up to and including `to`, and returns how many it wrote.
+pub simd fn Trace.read_events(
+  self,
+  from: Step,
+  to: Step,
+  selection: Selection,
+  edit events: [Event],
+) -> Size {
+  require from <= to <= @last_step(), to - from <= events.size
+
+  var count: Size = 0
+  for group in Int(from) / group_size..Int(to).ceil_div(group_size) {
+    (start, frees) = (@group_starts[group], @frees_in(group))
+    first = group * group_size
+    chosen = @selected_in(group, selection)
+      & (u64.max_value() <<% max(from - first, 0))
+      & (u64.max_value() >> max(first + group_size - to, 0))
+
+    // Each kind has its own loop, since which comes next can't be predicted.
+    each_bit(chosen & ~frees, bit => {
+      request = RequestId(start.asks + count_below(~frees, bit))
+      events[count + count_below(chosen, bit)] = Event { request, is_free: false }
+    })
+
+    each_bit(chosen & frees, bit => {
+      request = @frees[start.frees + count_below(frees, bit)]
+      events[count + count_below(chosen, bit)] = Event { request, is_free: true }
+    })
+
+    count += chosen.count_ones()
+  }
+
+  count
+}
+
+// Visits the selected steps after `from`, in order.
+pub fn Trace.each_event(self, from: Step, selection: Selection, visit: fn(Event)) {
+  var events = [Event { request: 0, is_free: false }; group_size]
+  for first in Int(from)..@last_step() by group_size {
+    last = Step(min(first + group_size, @last_step()))
+    count = @read_events(Step(first), last, selection, edit events)
+    for event in events[..count] { visit(event) }
+  }
+}
+
+inline fn each_bit(mask: u64, visit: fn(Int)) {
+  var rest = mask
+  while rest != 0 {
+    visit(masks.first_set_bit(rest))
+    rest = masks.clear_first_set_bit(rest)
+  }
+}
+
+inline fn Trace.selected_in(self, group: Int, selection: Selection) -> u64 {
+  match selection {
+    :all => u64.max_value()
+    :only(label) => @labeled_in(group, label)
+    :without(label) => ~@labeled_in(group, label)
+  }
+}
+
+inline fn Trace.labeled_in(self, group: Int, label: LabelId) -> u64 {
+  (tags, tag) = (@tags.chunk(group, group_size), tag_of(label, true))
+  var steps = masks.bitmask_x64(k => tags[k] | 1 == tag)
+  if @labels.size <= labels_in_tags { return steps }
+
+  // Other labels have the same tag.
+  each_bit(copy steps, bit => {
+    step = group * group_size + bit + 1
+    if step > @last_step() or @label_of(@event_at(Step(step)).request) != label {
+      steps &= ~(u64(1) << bit)
+    }
+  })
+
+  steps
+}
+
+pub fn Trace.event_at(self, step: Step) -> Event {
+  require 1 <= step <= @last_step()
+
+  (before, is_free) = (@counts_by(step - 1), @tags[step - 1] & 1 == 1)
+  Event { request: if is_free { @frees[before.frees] } else { before.asks }, is_free }
+}
+
 pub fn Trace.ask(edit self, label_name: Str, size: Amount) -> RequestId {
-  asked_at = Step.of(@events.size + 1) else fail Problem.too_many_steps
-  label = @label_ids.get(label_name) else { @add_label(label_name) }
-  id = RequestId(@requests.size)
+  if @last_step() == Step.max_value() { fail Problem.too_many_steps }
+  label = @find_or_add_label(label_name)
+  id = RequestId(@sizes.size())
+  @add_tag(tag_of(label, false))
   @labels[label].requests.push(id)
-  number = u32(@labels[label].requests.size)
-  @requests.push(Request { label, number, size, asked_at, freed_at: none })
-  @events.push(:ask(id))
+  @sizes.push(size)
+  @request_labels.push(label)
   id
 }
 
-fn Trace.add_label(edit self, name: Str) -> LabelId {
+// Call this before the step is counted in `sizes` or `frees`.
+fn Trace.add_tag(edit self, tag: u8) {
+  index = @last_step()
+  if index == @tags.size {
+    @group_starts.push(@counts_by(index))
+    @tags.grow_by(group_size, 0)
+  }
+
+  @tags[index] = tag
+}
+
+fn Trace.find_or_add_label(edit self, name: Str) -> LabelId {
+  if @label_ids.get(name) is some(known) { return known }
   label = LabelId(@labels.size)
   @labels.push(Label { name })
   @label_ids[name] = label
@@ -92,12 +289,12 @@ fn Trace.add_label(edit self, name: Str) -> LabelId {
 pub fn Trace.free(edit self, names: [Name]) {
   var ids = List<RequestId>()
   for name in names { @add_unfreed(name, edit ids) }
-  if Step.of(@events.size + ids.size) is none { fail Problem.too_many_steps }
+  if Step.of(@last_step() + ids.size) is none { fail Problem.too_many_steps }
 
   for id in ids {
-    if @requests[id].freed_at is not none { continue }  // Two of the names cover it.
-    @events.push(:free(id))
-    @requests[id].freed_at = @last_step()
+    if not @freed.add(id) { continue }  // Two of the names cover it.
+    @add_tag(tag_of(@label_of(id), true))
+    @frees.push(id)
   }
 
   for name in names {
@@ -110,11 +307,15 @@ pub fn Trace.free(edit self, names: [Name]) {
 fn Trace.add_unfreed(self, name: Name, edit ids: List<RequestId>) {
   if name.number is some(number) {
     id = @find_request(name.label, number)
-    if @requests[id].freed_at is some(step) { fail Problem.already_freed(@name_of(id), step) }
+    if @freed.has(id) {
+      step = @freeing_steps([id]).get(id) else panic("a step freed it")
+      fail Problem.already_freed(@name_of(id), step)
+    }
+
     ids.push(id)
   } else {
     label = @labels[@find_label(name.label)]
-    unfreed = label.requests[label.freed_before..].filter(id => @requests[id].freed_at is none)
+    unfreed = label.requests[label.freed_before..].filter(id => not @freed.has(id))
     if unfreed.is_empty() { fail Problem.nothing_to_free(name.label) }
     ids.append(unfreed)
   }

@@ -1,3 +1,5 @@
+import random
+
 fn asked(labels: Str) -> Trace {
   var trace = Trace.new()
   for label in labels.words() { _ = trace.ask(label, 8) }
@@ -7,6 +9,15 @@ fn asked(labels: Str) -> Trace {
 fn one(label: Str, number: Int) -> Name { Name { label, number } }
 
 fn all_of(label: Str) -> Name { Name { label, number: none } }
+
+fn free_of(request: RequestId) -> Event { Event { request, is_free: true } }
+
+fn Trace.events(self, from: Step, to: Step, selection: Selection) -> List<Event> {
+  var events = List.filled(to - from, free_of(0))
+  count = @read_events(from, to, selection, edit events)
+  events.truncate(count)
+  events
+}
 
 test "each label numbers its own requests" {
   trace = asked("a b a")
@@ -20,13 +31,13 @@ test "a label frees what's left of it, one step for each block" {
   var trace = asked("a b a a")
   trace.free([one("a", 2)])
   trace.free([all_of("a"), one("a", 3)])
-  expect trace.events[4..] == [:free(2), :free(0), :free(3)]
-  expect trace.requests.map(request => request.freed_at) == [6, none, 5, 7]
+  expect trace.events(4, 7, :all) == [free_of(2), free_of(0), free_of(3)]
+  expect trace.freeing_steps([0, 1, 2, 3]) == Map.of_pairs([(0, 6), (2, 5), (3, 7)])
   expect trace.free([all_of("a")]) fails :nothing_to_free(_)
 
   id = trace.ask("a", 1)
   trace.free([all_of("a")])
-  expect trace.requests[id].freed_at == 9
+  expect trace.freeing_steps([id]).get(id) == 9
 }
 
 test "a free with a wrong name frees nothing" {
@@ -36,4 +47,53 @@ test "a free with a wrong name frees nothing" {
   expect trace.free([all_of("a"), one("b", 1)]) fails :already_freed(_, 3)
   expect trace.free([all_of("a"), all_of("c")]) fails :unknown_label(_)
   expect trace == before
+}
+
+// The plain version writes everything down.
+data PlainRequest { label: LabelId, name: Text, size: Amount, asked_at: Step, freed_at: Step? }
+
+test "a trace recalls all that a plain list of its steps would" (seed: u32) {
+  var rng = random.new(seed), trace = Trace.new()
+  var requests = List<PlainRequest>(), events = List<Event>(), unfreed = List<RequestId>()
+  label_count = each(3, 300)  // Beyond 128 they share tags, and beyond 255 they aren't small.
+  for step in 1..=label_count + rng.below(200) {
+    if step <= label_count or unfreed.is_empty() or rng.below(2) == 0 {
+      label = LabelId(
+        if step <= label_count { step - 1 } else { rng.below(3) * (label_count / 129 * 64) }
+      )
+      size = if rng.below(4) == 0 { 65_533 + rng.below(4) } else { 1 + rng.below(9) }
+      id = trace.ask("l{label}", size)
+      name = "l{label}#{requests.count(request => request.label == label) + 1}"
+      requests.push(PlainRequest { label, name, size, asked_at: Step(step), freed_at: none })
+      unfreed.push(id)
+      events.push(Event { request: id, is_free: false })
+    } else {
+      id = unfreed.swap_remove(rng.below(unfreed.size))
+      (label, number) = requests[id].name.cut('#')
+      trace.free([Name { label, number: number?.to_int() }])
+      requests[id].freed_at = Step(step)
+      events.push(free_of(id))
+    }
+  }
+
+  ids = List.filled_by(requests.size, id => RequestId(id))
+  freeing_steps = trace.freeing_steps(ids)
+  expect requests == ids.map(id => PlainRequest {
+    label: trace.label_of(id),
+    name: trace.name_of(id),
+    size: trace.size_of(id),
+    asked_at: trace.asked_at(id),
+    freed_at: freeing_steps.get(id),
+  })
+
+  for selection in [Selection.all, :only(0), :without(0), :only(1), :without(1)] {
+    to = Step(rng.below(events.size + 1))
+    from = Step(rng.below(to + 1))
+    expect trace.events(from, to, selection)
+      == events[from..to].filter(event => selection.has(requests[event.request].label))
+    expect to == 0 or trace.event_at(to) == events[to - 1]
+    expect trace.unfreed_at(to).list().map(id => RequestId(id)) == ids.filter(id => {
+      requests[id].asked_at <= to and not (requests[id].freed_at is some(at) and at <= to)
+    })
+  }
 }
