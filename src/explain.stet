@@ -1,8 +1,8 @@
 // Answers `why`, by putting the window's diagnosis into words and pictures.
-import ./arena { Landing }
 import ./commands { Question }
 import ./drawing { Key, Picture }
 import ./heap { Area, Heap }
+import ./landings { Landing }
 import ./layout { Amount, Layout, RequestId }
 import ./overview { block_text, map_rows, room_text, step_text }
 import ./sizes
@@ -40,11 +40,11 @@ pub fn answer(trace: Trace, heap: Heap, question: Question, has_color: Bool) -> 
       return "Wanted: {sizes.text(wanted)}, after {step_text(now.step)}{now.place()}.\n"
         + now.explain(wanted)
     :request(label, number) => trace.find_request(label, number)
-    :last_refusal => heap.refusals.last()
+    :last_refusal => heap.refusals().last()
       else return "Nothing has been refused. To try a size, type one, as in why 4K.\n"
   }
 
-  if heap.landings[id] is not none { return now.stories([id]) }
+  if heap.offset_of(id) is not none { return now.stories([id]) }
 
   // A refusal changes nothing, so the heap after its step is the one that refused it.
   then = Scene { ..now, area: heap.area_of(trace.label_of(id)), step: trace.asked_at(id) }
@@ -138,14 +138,13 @@ fn marked_rows(take picture: Picture, stretch: Layout, key: Key) -> Text {
 
 // Tells when and why blocks that were granted landed where they did.
 fn Scene.stories(self, ids: [RequestId]) -> Text {
-  landings = ids.map(id => @heap.landings[id] else panic("only a granted block has a story"))
+  landed = landings.of(@trace, @heap, ids)
   freeing_steps = @trace.freeing_steps(
-    landings.filter_map(landing => landing.below)
-      + landings.filter_map(landing => landing.widened_by)
+    landed.filter_map(landing => landing.below) + landed.filter_map(landing => landing.widened_by)
   )
 
   var text = ""
-  for index, id in ids { text.add(@story(id, landings[index], freeing_steps)) }
+  for index, id in ids { text.add(@story(id, landed[index], freeing_steps)) }
   text
 }
 

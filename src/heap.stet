@@ -1,7 +1,9 @@
 // Runs a trace on a heap, and remembers what became of each request.
-import ./arena { Arena, Landing }
+import ./holes
 import ./layout { Amount, Block, Layout, RequestId }
-import ./trace { LabelId, Step, Trace }
+import ./placer { Placer, Sighting }
+import ./trace { LabelId, Selection, Step, Trace }
+import ./widths { Width }
 
 // One label has the top `size` bytes of the heap to itself.
 pub data Apart { label: LabelId, size: Size }
@@ -9,61 +11,135 @@ pub data Apart { label: LabelId, size: Size }
 // A heap with no label apart has a separate area of no bytes.
 pub type Area = main | separate
 
+// Narrow addresses take half the memory and half the vectors.
+type AnyPlacer = narrow(Placer<u32>) | wide(Placer<Int>)
+
 pub type Heap {
   pub readonly size: Amount,
-  pub readonly apart: Apart?,
-  pub readonly landings: List<Landing?> = [],  // There's one for each request, or none if refused.
-  pub readonly refusals: List<RequestId> = [],
+  pub readonly apart: Apart? = none,
   pub readonly step: Step = 0,  // It has run this much of the trace.
-  arenas: [Arena; 2],
+  placer: AnyPlacer,
 }
 
-pub fn Heap.new(size: Amount, apart: Apart? = none) -> Heap {
-  require (apart?.size else 0) <= size
+// `area_size` is that of the first area to be run.
+fn AnyPlacer.new(heap_size: Amount, area_size: Size, keeps_sightings: Bool) -> AnyPlacer {
+  if holes.can_hold<u32>(heap_size) {
+    :narrow(Placer.new<u32>(area_size, keeps_sightings))
+  } else {
+    :wide(Placer.new<Int>(area_size, keeps_sightings))
+  }
+}
 
-  border = size - (apart?.size else 0)
-  Heap { size, apart, arenas: [Arena.new(0, border), Arena.new(border, size)] }
+pub fn Heap.new(size: Amount) -> Heap { Heap { size, placer: AnyPlacer.new(size, size, true) } }
+
+// Runs the steps that have been added to the trace since the last call.
+pub fn Heap.catch_up(edit self, trace: Trace) {
+  require @apart is none
+
+  match edit @placer {
+    :narrow(placer) => placer.run(trace, @step, :all)
+    :wide(placer) => placer.run(trace, @step, :all)
+  }
+
+  @step = trace.last_step()
+}
+
+// Runs the whole trace on a new heap, with one label apart. With no `area_size`, the label's area
+// is as large as it reaches when it has the whole heap to itself. It's faster without `sighting`s.
+pub fn Heap.replay(
+  trace: Trace,
+  size: Amount,
+  label: LabelId,
+  area_size: Size?,
+  keeps_sightings: Bool,
+) -> Heap {
+  require (area_size else 0) <= size
+
+  var any_placer = AnyPlacer.new(size, area_size else size, keeps_sightings)
+  apart = match edit any_placer {
+    :narrow(placer) => run_areas(edit placer, trace, size, label, area_size)
+    :wide(placer) => run_areas(edit placer, trace, size, label, area_size)
+  }
+
+  Heap { size, apart, step: trace.last_step(), placer: any_placer }
+}
+
+// The areas don't affect each other, so they're run in turn. First fit puts the label's blocks in
+// the same places in an area that ends where they reach, so that one needn't be run again.
+fn run_areas<A: Width>(
+  edit placer: Placer<A>,
+  trace: Trace,
+  heap_size: Amount,
+  label: LabelId,
+  area_size: Size?,
+) -> Apart {
+  placer.run(trace, 0, :only(label))
+  apart = Apart { label, size: area_size else placer.reach }
+  placer.run_in_new_area(heap_size - apart.size, trace, :without(label))
+  apart
+}
+
+// These are in order.
+pub fn Heap.refusals(self) -> [RequestId] {
+  match @placer {
+    :narrow(placer) => placer.refusals
+    :wide(placer) => placer.refusals
+  }
 }
 
 pub fn Heap.area_of(self, label: LabelId) -> Area {
   if @apart?.label == label { :separate } else { :main }
 }
 
-pub fn Heap.widest_hole(self, area: Area) -> Size { @arenas[Int(area)].widest_hole() }
+// Returns an area's start and end.
+pub fn Heap.bounds(self, area: Area) -> (Size, Size) {
+  border = @size - (@apart?.size else 0)
+  if area is :main { (0, border) } else { (border, @size) }
+}
 
-// Runs the steps that have been added to the trace since the last call.
-pub fn Heap.catch_up(edit self, trace: Trace) {
-  trace.each_event(@step, :all, event => {
-    id = event.request
-    edit arena = @arenas[Int(@area_of(trace.label_of(id)))]
-    if event.is_free {
-      // Freeing a request that was refused does nothing, like freeing a null pointer.
-      if @landings[id] is some(landing) { arena.free(landing.start) }
-    } else {
-      landing = arena.allocate(id, trace.size_of(id))
-      if landing is none { @refusals.push(id) }
-      @landings.push(landing)
-    }
-  })
+// Selects the steps that are run in the same area as a label's.
+pub fn Heap.sharing_area_with(self, label: LabelId) -> Selection {
+  apart = @apart else return :all
+  if apart.label == label { :only(label) } else { :without(apart.label) }
+}
 
-  @step = trace.last_step()
+// Returns how far into its area a block begins, or none if the request was refused.
+pub inline fn Heap.offset_of(self, id: RequestId) -> Size? {
+  match @placer {
+    :narrow(placer) => placer.start_of(id)
+    :wide(placer) => placer.start_of(id)
+  }
+}
+
+// Returns a block's address, or none if the request was refused.
+pub fn Heap.start_of(self, trace: Trace, id: RequestId) -> Size? {
+  @bounds(@area_of(trace.label_of(id))).0 + try @offset_of(id)
+}
+
+pub fn Heap.sighting(self, trace: Trace, id: RequestId) -> Sighting {
+  start = @start_of(trace, id) else panic("only a block that was granted has a sighting")
+  seen = match @placer {
+    :narrow(placer) => placer.sighting(id, trace.size_of(id))
+    :wide(placer) => placer.sighting(id, trace.size_of(id))
+  }
+
+  // The separate area may have been run before it was cut down to size.
+  Sighting { ..seen, hole_size: min(seen.hole_size, @size - start) }
 }
 
 // Returns an area's blocks as they were after a step.
 pub fn Heap.layout(self, trace: Trace, area: Area, step: Step) -> Layout {
   require step <= @step
 
-  arena = @arenas[Int(area)]
-  if step == @step { return arena.layout() }
-
+  (area_start, area_end) = @bounds(area)
   var blocks = List<Block>()
   for index in trace.unfreed_at(step).iter() {
     id = RequestId(index)
     if @area_of(trace.label_of(id)) != area { continue }
-    landing = @landings[id] else continue
-    blocks.push(Block { start: landing.start, end: landing.start + trace.size_of(id), request: id })
+    start = area_start + (@offset_of(id) else continue)
+    blocks.push(Block { start, end: start + trace.size_of(id), request: id })
   }
 
   blocks.sort_by_int(block => block.start)
-  Layout { start: arena.start, end: arena.end, blocks }
+  Layout { start: area_start, end: area_end, blocks }
 }

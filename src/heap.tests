@@ -1,3 +1,6 @@
+import random
+import ./landings { Landing }
+import ./plain_arena { Arena }
 import ./trace { Name }
 
 table Tag | text: Str {
@@ -21,11 +24,10 @@ test "the layout of a past step is the one that the heap had then" (
   actions: List<Action>,
   is_apart: Bool,
 ) {
-  var trace = Trace.new(), seen = List<(Area, Step, Layout)>()
-  var heap = Heap.new(24, if is_apart { Apart { label: 0, size: 10 } } else { none })
+  var trace = Trace.new(), heap = Heap.new(24), seen = List<(Area, Step, Layout)>()
   for action in actions {
     trace.perform(action) catch _ { continue }  // It named a block that isn't there.
-    heap.catch_up(trace)
+    if is_apart { heap = Heap.replay(trace, 24, 0, 10, false) } else { heap.catch_up(trace) }
     for area in Area.all {
       seen.push((area, heap.step, heap.layout(trace, area, heap.step)))
     }
@@ -41,14 +43,82 @@ test "a refused request keeps its number, and freeing it does nothing" {
   }
 
   heap.catch_up(trace)
-  expect heap.refusals == [1]
+  expect heap.refusals() == [1]
   expect heap.layout(trace, :main, 4).blocks
     == [Block { start: 0, end: 6, request: 0 }, Block { start: 6, end: 10, request: 2 }]
 }
 
 test "neither area lends its bytes to the other" {
-  var trace = Trace.new(), heap = Heap.new(10, Apart { label: 0, size: 3 })
+  var trace = Trace.new()
   for action in [Action.ask(:a, 4), :ask(:a, 2), :ask(:b, 7), :ask(:b, 1)] { trace.perform(action) }
+  heap = Heap.replay(trace, 10, 0, 3, false)
+  expect List.filled_by(4, id => heap.start_of(trace, RequestId(id))) == [none, 7, 0, none]
+}
+
+// Sizes are a few times `unit`. Most blocks are freed soon, and some at any time or never.
+fn random_trace(seed: u32, steps: Int, unit: Int) -> Trace {
+  var rng = random.new(seed), trace = Trace.new(), unfreed = List<(Tag, Int)>(), counts = [0; 3]
+  for _ in 0..steps {
+    if unfreed.is_empty() or rng.below(20) < 11 {
+      tag = Tag.all[rng.below(3)]
+      _ = trace.ask(tag.text, 1 + rng.below(unit * (3 + 3 * Int(tag))))
+      counts[Int(tag)] += 1
+      unfreed.push((tag, counts[Int(tag)]))
+    } else {
+      choices = if rng.below(10) == 0 { unfreed.size } else { min(unfreed.size, 10) }
+      (tag, number) = unfreed.remove(unfreed.size - 1 - rng.below(choices))
+      trace.free([Name { label: tag.text, number }])
+    }
+  }
+
+  trace
+}
+
+// Runs the trace in the plain way, on areas of the same sizes.
+fn expect_plain_answers(trace: Trace, heap: Heap, every_nth: Int) {
+  var arenas = Area.all.map(area => Arena.new(heap.bounds(area).0, heap.bounds(area).1))
+  var plain = List<Landing?>(), refusals = List<RequestId>()
+  for step in 1..=trace.last_step() {
+    event = trace.event_at(Step(step))
+    (id, area) = (event.request, heap.area_of(trace.label_of(event.request)))
+    edit arena = arenas[Int(area)]
+    if not event.is_free {
+      plain.push(arena.allocate(id, trace.size_of(id)))
+      if plain[id] is none { refusals.push(id) }
+      expect heap.start_of(trace, id) == plain[id]?.start
+      if step % every_nth == 1 and plain[id] is some(landing) {
+        expect landings.of(trace, heap, [id]) == [landing]
+      }
+    } else if plain[id] is some(landing) {
+      arena.free(landing.start)
+    }
+
+    if step % (10 * every_nth) == 0 or step == trace.last_step() {
+      expect heap.layout(trace, area, Step(step)) == arena.layout()
+      ids = arena.layout().blocks.map(block => block.request)
+      expect landings.of(trace, heap, ids) == ids.filter_map(each_id => plain[each_id])
+    }
+  }
+
+  expect heap.refusals() == refusals
+}
+
+test "a heap and its replays give the plain arena's answers" (seed: u32) {
+  unit = each(1, 20_000, 1 << 40)
+  (trace, size) = (random_trace(seed, 200, unit), 60 * unit)
+  var heap = Heap.new(size)
   heap.catch_up(trace)
-  expect heap.landings.map(landing => landing?.start) == [none, 7, 0, none]
+  expect_plain_answers(trace, heap, 3)
+  for area_size in [none, some(Size(15 * unit))] {
+    expect_plain_answers(trace, Heap.replay(trace, size, 0, area_size, true), 3)
+  }
+}
+
+test "so does a trace that's long enough for the allocator to forget its old blocks" {
+  trace = random_trace(1, 3 * holes.hint_count, 5)
+  var heap = Heap.new(30_000)
+  heap.catch_up(trace)
+  expect not heap.refusals().is_empty()
+  expect_plain_answers(trace, heap, 1000)
+  expect_plain_answers(trace, Heap.replay(trace, heap.size, 1, none, true), 1000)
 }

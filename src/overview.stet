@@ -27,11 +27,11 @@ pub fn map(trace: Trace, heap: Heap, has_color: Bool) -> Text {
   key = Key.new(trace, layout, has_color)
   picture = Picture.new(trace, layout, key, map_rows)
   var text = "After {step_text(heap.step)}, {room_text(layout)}. "
-    + "The widest hole is {sizes.text(heap.widest_hole(:main))}.\n"
+    + "The widest hole is {sizes.text(layout.widest_gap())}.\n"
 
   text += picture.rows(key) + picture.scale() + picture.legend(trace, key)
-  if heap.refusals.last() is some(id) {
-    text.add("Refused: {sizes.count(heap.refusals.size, "request")}, most recently ")
+  if heap.refusals().last() is some(id) {
+    text.add("Refused: {sizes.count(heap.refusals().size, "request")}, most recently ")
     text.add("{block_text(trace, id)} at {step_text(trace.asked_at(id))}. Type why.\n")
   }
 
@@ -40,8 +40,8 @@ pub fn map(trace: Trace, heap: Heap, has_color: Bool) -> Text {
 
 // Says in one line what became of a request.
 pub fn outcome(trace: Trace, heap: Heap, id: RequestId) -> Text {
-  if heap.landings[id] is some(landing) {
-    "{block_text(trace, id)} landed at {sizes.text(landing.start)}.\n"
+  if heap.start_of(trace, id) is some(start) {
+    "{block_text(trace, id)} landed at {sizes.text(start)}.\n"
   } else {
     "{block_text(trace, id)} was refused.\n"
   }

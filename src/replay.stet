@@ -1,13 +1,13 @@
 // Answers `replay`, by running the trace again on a new heap in which one label is kept apart.
-import ./arena { Arena }
+import bitset { BitSet }
 import ./commands { Alternative }
 import ./drawing { Key, Picture }
 import ./explain
-import ./heap { Apart, Heap }
+import ./heap { Heap }
 import ./layout { Amount, Layout, RequestId }
 import ./overview { block_text, map_rows, step_text }
 import ./sizes
-import ./trace { LabelId, Trace }
+import ./trace { Trace }
 
 pub data AreaTooLarge { heap_size: Amount }
 
@@ -17,53 +17,40 @@ pub fn AreaTooLarge.message(self) -> Text {
 
 pub fn answer(trace: Trace, original: Heap, alternative: Alternative, has_color: Bool) -> Text {
   label = trace.find_label(alternative.label)
-  size: Size = alternative.area_size else { room_needed(trace, original.size, label) }
-  if size > original.size { fail AreaTooLarge { heap_size: original.size } }
+  if (alternative.area_size else 0) > original.size {
+    fail AreaTooLarge { heap_size: original.size }
+  }
 
-  apart = Apart { label, size }
-  var replayed = Heap.new(original.size, apart)
-  replayed.catch_up(trace)
+  has_question = alternative.question is not none
+  replayed = Heap.replay(trace, original.size, label, alternative.area_size, has_question)
   findings = if alternative.question is some(question) {
     explain.answer(trace, replayed, question, has_color)
   } else {
-    pictures(trace, original, replayed, apart, has_color) + comparison(trace, original, replayed)
+    comparison(trace, original, replayed, has_color)
   }
 
-  "Replaying {sizes.count(replayed.step, "step")}, with the top {sizes.text(size)} of the same "
-    + "{sizes.text(original.size)} kept for {alternative.label}.\n"
+  (border, end) = replayed.bounds(:separate)
+  "Replaying {sizes.count(replayed.step, "step")}, with the top {sizes.text(end - border)} of the "
+    + "same {sizes.text(original.size)} kept for {alternative.label}.\n"
     + findings
     + "That was only a replay. Your session hasn't changed.\n"
 }
 
-// Returns how far the label reaches when it has the whole heap to itself. First fit puts its blocks
-// in the same places in an area of just that size.
-fn room_needed(trace: Trace, heap_size: Amount, label: LabelId) -> Size {
-  var alone = Arena.new(0, heap_size), starts = Map<RequestId, Size>(), reach: Size = 0
-  trace.each_event(0, :only(label), event => {
-    size = trace.size_of(event.request)
-    if event.is_free {
-      if starts.swap_remove(event.request) is some(start) { alone.free(start) }
-    } else if alone.allocate(event.request, size) is some(landing) {
-      starts[event.request] = landing.start
-      reach = max(reach, landing.start + size)
-    }
-  })
-
-  reach
+fn comparison(trace: Trace, original: Heap, replayed: Heap, has_color: Bool) -> Text {
+  before = original.layout(trace, :main, original.step)
+  main = replayed.layout(trace, :main, replayed.step)
+  separate = replayed.layout(trace, :separate, replayed.step)
+  pictures(trace, before, main, separate, has_color)
+    + "The widest hole goes from {sizes.text(before.widest_gap())} to "
+    + "{sizes.text(main.widest_gap())} in the main area, "
+    + refusal_changes(trace, original.refusals(), replayed.refusals())
 }
 
-fn pictures(trace: Trace, original: Heap, replayed: Heap, apart: Apart, has_color: Bool) -> Text {
-  before = original.layout(trace, :main, original.step)
-  after = Layout {
-    start: 0,
-    end: replayed.size,
-    blocks: replayed.layout(trace, :main, replayed.step).blocks
-      + replayed.layout(trace, :separate, replayed.step).blocks,
-  }
-
+fn pictures(trace: Trace, before: Layout, main: Layout, separate: Layout, has_color: Bool) -> Text {
+  after = Layout { start: main.start, end: separate.end, blocks: main.blocks + separate.blocks }
   key = Key.new(trace, before, has_color)
   var picture = Picture.new(trace, after, key, map_rows)
-  if apart.size > 0 { picture.mark(after.end - apart.size, after.end, '=') }
+  if separate.start < separate.end { picture.mark(separate.start, separate.end, '=') }
   "Your session:\n"
     + Picture.new(trace, before, key, map_rows).rows(key)
     + "The replay, with the separate area marked (=):\n"
@@ -71,20 +58,19 @@ fn pictures(trace: Trace, original: Heap, replayed: Heap, apart: Apart, has_colo
     + picture.legend(trace, key)
 }
 
-fn comparison(trace: Trace, original: Heap, replayed: Heap) -> Text {
-  var text = "The widest hole goes from {sizes.text(original.widest_hole(:main))} to "
-    + "{sizes.text(replayed.widest_hole(:main))} in the main area, "
-    + "and refusals from {original.refusals.size.with_commas()} "
-    + "to {replayed.refusals.size.with_commas()}.\n"
+// Setting bytes aside can hurt as well as help, so both are reported.
+fn refusal_changes(trace: Trace, before: [RequestId], after: [RequestId]) -> Text {
+  (was_refused, is_refused) = (set_of(before), set_of(after))
+  "and refusals from {before.size.with_commas()} to {after.size.with_commas()}.\n"
+    + group_text(trace, "Now granted", before.filter(id => not is_refused.has(id)))
+    + group_text(trace, "Still refused", after.filter(id => was_refused.has(id)))
+    + group_text(trace, "Newly refused", after.filter(id => not was_refused.has(id)))
+}
 
-  // Setting bytes aside can hurt as well as help, so both are reported.
-  rescued = original.refusals.filter(id => replayed.landings[id] is not none)
-  harmed = replayed.refusals.filter(id => original.landings[id] is not none)
-  stuck = replayed.refusals.filter(id => original.landings[id] is none)
-  text
-    + group_text(trace, "Now granted", rescued)
-    + group_text(trace, "Still refused", stuck)
-    + group_text(trace, "Newly refused", harmed)
+fn set_of(ids: [RequestId]) -> BitSet {
+  var set = BitSet.new()
+  for id in ids { set.add(id) }
+  set
 }
 
 fn group_text(trace: Trace, title: Str, ids: [RequestId]) -> Text {

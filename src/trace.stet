@@ -84,6 +84,8 @@ pub fn Trace.label_name(self, label: LabelId) -> Str { @labels[label].name }
 
 pub inline fn Trace.size_of(self, id: RequestId) -> Amount { @sizes.get(id) }
 
+pub inline fn Trace.prefetch_size(self, id: RequestId) { @sizes.prefetch(id) }
+
 pub inline fn Trace.label_of(self, id: RequestId) -> LabelId { LabelId(@request_labels.get(id)) }
 
 // A label's requests are numbered from 1, and each is known as label#number.
@@ -115,6 +117,9 @@ fn Trace.step_of(self, is_free: Bool, earlier: Int) -> Step {
 fn Counts.of(self, is_free: Bool) -> Int {
   if is_free { @frees } else { @asks }
 }
+
+// Counts the requests that had been made by a step.
+pub fn Trace.requests_by(self, step: Step) -> Size { @counts_by(step).asks }
 
 // Counts the steps up to and including this one.
 fn Trace.counts_by(self, step: Step) -> Counts {
@@ -204,16 +209,6 @@ pub simd fn Trace.read_events(
   }
 
   count
-}
-
-// Visits the selected steps after `from`, in order.
-pub fn Trace.each_event(self, from: Step, selection: Selection, visit: fn(Event)) {
-  var events = [Event { request: 0, is_free: false }; group_size]
-  for first in Int(from)..@last_step() by group_size {
-    last = Step(min(first + group_size, @last_step()))
-    count = @read_events(Step(first), last, selection, edit events)
-    for event in events[..count] { visit(event) }
-  }
 }
 
 inline fn each_bit(mask: u64, visit: fn(Int)) {

@@ -1,0 +1,144 @@
+// Works out how blocks came to be where they are. Few blocks are ever asked about, so the heap
+// doesn't note their neighbors as it runs. They're found here, by going back through the trace.
+import bitset { BitSet }
+import sorted { SortedMap }
+import ./heap { Heap }
+import ./layout { RequestId }
+import ./trace { Event, Selection, Step, Trace }
+
+// Where a block was put, and what the allocator saw at that moment.
+pub data Landing {
+  start: Size,
+  hole_size: Size,       // The block took the lowest bytes of a hole this large.
+  widest_skipped: Size,  // This is the widest hole at a lower address, or 0.
+  below: RequestId?,     // This request's block was directly below it.
+  // Freeing this request's block was the last thing to open the hole further.
+  widened_by: RequestId?,
+}
+
+// A block that's being asked about. `index` is its place in the answer, and its hole goes from
+// `offset` up to `hole_end`, counting from the start of the area.
+data Subject { id: RequestId, index: Size, offset: Size, hole_end: Size }
+
+// The blocks must all have been in one area at the same time. Asking about many costs little more
+// than asking about one.
+pub fn of(trace: Trace, heap: Heap, ids: [RequestId]) -> List<Landing> {
+  area = heap.sharing_area_with(trace.label_of(ids.first() else return []))
+  var landings = List<Landing>(), subjects = List<Subject>()
+  for index, id in ids {
+    (some(start), some(offset)) = (heap.start_of(trace, id), heap.offset_of(id))
+      else panic("only a block that was granted has landed")
+    seen = heap.sighting(trace, id)
+    subjects.push(Subject { id, index, offset, hole_end: offset + seen.hole_size })
+    landings.push(Landing {
+      start,
+      hole_size: seen.hole_size,
+      widest_skipped: seen.widest_skipped,
+      below: none,
+      widened_by: none,
+    })
+  }
+
+  subjects.sort_by_int(subject => subject.id)
+  find_blocks_below(trace, heap, area, subjects, edit landings)
+  find_wideners(trace, heap, area, subjects, edit landings)
+  landings
+}
+
+// A set of the low bits of the wanted offsets rules out most blocks without a lookup.
+const filter_size = 1 << 16
+
+// The block below a subject is the last one before it to have ended where the subject starts.
+fn find_blocks_below(
+  trace: Trace,
+  heap: Heap,
+  area: Selection,
+  subjects: [Subject],
+  edit landings: [Landing],
+) {
+  var wanted = Map<Size, Subject>(), filter = BitSet.new()
+  for subject in subjects {
+    if subject.offset == 0 { continue }
+    wanted[subject.offset] = subject
+    filter.add(subject.offset % filter_size)
+  }
+
+  if wanted.size == 0 { return }
+  for index in reverse 0..subjects[subjects.size - 1].id {
+    id = RequestId(index)
+    end = (heap.offset_of(id) else continue) + trace.size_of(id)
+    if not filter.has(end % filter_size) { continue }
+    subject = wanted.get(end) else continue
+    if id > subject.id or not area.has(trace.label_of(id)) { continue }
+    landings[subject.index].below = id
+    _ = wanted.swap_remove(end)
+    if wanted.size == 0 { return }
+  }
+}
+
+// A hole that's being followed back in time, and the indexes of the subjects that landed in it.
+data Trail { start: Size, indexes: List<Size> }
+
+// `by_end` has the trails by where their holes end. They all lie from `low` up to `high`.
+type Trails {
+  by_end: SortedMap<Int, Trail> = SortedMap.new(),
+  low: Int = Int.max_value(),
+  high: Int = 0,
+}
+
+const batch_size = 512
+
+// Between the free that last widened a hole and a subject's landing there, the hole only lost
+// blocks from its start. So each hole is followed back, until a block inside it is freed.
+fn find_wideners(
+  trace: Trace,
+  heap: Heap,
+  area: Selection,
+  subjects: [Subject],
+  edit landings: [Landing],
+) {
+  var trails = Trails {}, unseen = subjects.size, step: Step = 0
+  var events = [Event { request: 0, is_free: false }; batch_size]
+  loop {
+    if trails.by_end.is_empty() {
+      if unseen == 0 { return }
+      (trails, step) = (Trails {}, trace.asked_at(subjects[unseen - 1].id))
+    }
+
+    if step == 0 { return }  // The holes that are left had never been used.
+    earlier = Step(max(Int(step) - batch_size, 0))
+    count = trace.read_events(earlier, step, area, edit events)
+    for event in reverse events[..count] {
+      start = heap.offset_of(event.request) else continue
+      end = start + trace.size_of(event.request)
+      if (end >= trails.low) & (start < trails.high) {
+        trails.undo(event, start, end, edit landings)
+      }
+
+      if unseen > 0 and event == Event { request: subjects[unseen - 1].id, is_free: false } {
+        unseen -= 1
+        trails.follow(subjects[unseen])
+      }
+    }
+
+    step = earlier
+  }
+}
+
+fn Trails.follow(edit self, subject: Subject) {
+  edit trail = @by_end.get_or_insert(subject.hole_end, Trail { start: subject.offset, indexes: [] })
+  trail.indexes.push(subject.index)
+  (@low, @high) = (min(@low, subject.offset), max(@high, subject.hole_end))
+}
+
+// Goes back over a step whose block lies from `start` up to `end`.
+fn Trails.undo(edit self, event: Event, start: Size, end: Size, edit landings: [Landing]) {
+  hole_end = @by_end.iter().at_least(end).first()?.key else return
+  edit trail = @by_end.get(hole_end) else panic("it was just found")
+  if event.is_free and trail.start <= start {
+    for index in trail.indexes { landings[index].widened_by = event.request }
+    _ = @by_end.remove(hole_end)
+  } else if not event.is_free and trail.start == end {
+    (trail.start, @low) = (start, min(@low, start))
+  }
+}

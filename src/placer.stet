@@ -1,0 +1,138 @@
+// Runs steps of a trace through an allocator, and writes down where each block went.
+import ./holes { Holes, hint_count }
+import ./layout { RequestId }
+import ./trace { Event, Selection, Step, Trace }
+import ./widths { Width }
+
+// Steps are read this many at a time, so that what the frees need can be fetched ahead.
+const batch_size = 512
+
+// What the allocator saw as it placed a block. The block took the lowest bytes of a hole of
+// `hole_size`, and `widest_skipped` is the widest hole at a lower address, or 0.
+pub data Sighting { hole_size: Size, widest_skipped: Size }
+
+// A sighting as it's usually kept, with the bytes of the hole that the block didn't need.
+data SmallSighting { spare: u16, widest_skipped: u16 }
+
+// This stands for a sighting that doesn't fit.
+const see_large = SmallSighting { spare: u16.max_value(), widest_skipped: 0 }
+
+data LargeSighting<A> { request: RequestId, hole_size: A, widest_skipped: A }
+
+// Addresses fit in an A, and are counted from the start of the block's area.
+pub type Placer<A> {
+  holes: Holes<A>,
+  area_size: Size,
+  pub readonly reach: Size = 0,  // No block in this area has gone higher.
+  pub readonly refusals: List<RequestId> = [],
+  starts: List<A> = [],  // There's one for each request, which is `refused()` if it has no block.
+  keeps_sightings: Bool,
+  sightings: List<SmallSighting> = [],
+  large_sightings: List<LargeSighting<A>> = [],
+}
+
+inline fn refused<A: Width>() -> A { A.of_int(A.limit) }
+
+pub fn Placer.new<A: Width>(area_size: Size, keeps_sightings: Bool) -> Placer<A> {
+  Placer<A> { holes: Holes.new<A>(area_size), area_size, keeps_sightings }
+}
+
+// Returns none if the request was refused.
+pub inline fn Placer.start_of<A: Width>(self, id: RequestId) -> Size? {
+  start = @starts[id]
+  if start == refused<A>() { none } else { Size(start.int()) }
+}
+
+pub fn Placer.sighting<A: Width>(self, id: RequestId, size: Size) -> Sighting {
+  small = @sightings[id]
+  if small != see_large {
+    return Sighting { hole_size: size + small.spare, widest_skipped: small.widest_skipped }
+  }
+
+  large = @large_sightings[@large_sightings.partition_point(earlier => earlier.request < id)]
+  Sighting { hole_size: large.hole_size.int(), widest_skipped: large.widest_skipped.int() }
+}
+
+// Runs the selected steps after `from`, up to the end of the trace.
+pub fn Placer.run<A: Width>(edit self, trace: Trace, from: Step, selection: Selection) {
+  @starts.grow_to(trace.request_count(), 0)
+  if @keeps_sightings { @sightings.grow_to(trace.request_count(), see_large) }
+
+  var events = [Event { request: 0, is_free: false }; batch_size]
+  for first in Int(from)..trace.last_step() by batch_size {
+    last = Step(min(first + batch_size, trace.last_step()))
+    count = trace.read_events(Step(first), last, selection, edit events)
+    @prepare_frees(trace, events[..count], trace.requests_by(Step(first)))
+    @run_events(trace, events[..count])
+  }
+}
+
+// Starts on an empty area, and runs the selected steps there. They must be ones that it hasn't run.
+pub fn Placer.run_in_new_area<A: Width>(
+  edit self,
+  area_size: Size,
+  trace: Trace,
+  selection: Selection,
+) {
+  (@holes, @area_size, @reach) = (Holes.new<A>(area_size), area_size, 0)
+  @run(trace, 0, selection)
+  @refusals.sort()
+  @large_sightings.sort_by(sighting => sighting.request)
+}
+
+// Nothing about an old block is in the cache, and the allocator has forgotten where it is. Looking
+// up a batch of them together lets the waits overlap. `placed` requests have been run already.
+simd fn Placer.prepare_frees<A: Width>(edit self, trace: Trace, events: [Event], placed: Size) {
+  require events.size <= batch_size
+
+  first_recent = placed + batch_size - hint_count
+  var distant = [RequestId(0); batch_size], count = 0
+  for event in events {
+    distant[count] = event.request
+    count += Int(event.request < first_recent)
+  }
+
+  for id in distant[..count] {
+    @starts.prefetch(id)
+    trace.prefetch_size(id)
+  }
+
+  for id in distant[..count] {
+    if @starts[id] != refused<A>() { @holes.prepare_free(id, @starts[id]) }
+  }
+}
+
+simd fn Placer.run_events<A: Width>(edit self, trace: Trace, events: [Event]) {
+  for event in events {
+    (id, size) = (event.request, trace.size_of(event.request))
+    if event.is_free {
+      // Freeing a request that was refused does nothing, like freeing a null pointer.
+      start = @starts[id]
+      if start != refused<A>() { @holes.free(id, start, start + A.of_int(size)) }
+    } else if not @allocate(id, size) {
+      @starts[id] = refused<A>()
+      @refusals.push(id)
+    }
+  }
+}
+
+inline fn Placer.allocate<A: Width>(edit self, id: RequestId, size: Size) -> Bool {
+  if size > @area_size { return false }
+  fit = @holes.allocate(id, A.of_int(size), @keeps_sightings) else return false
+  @starts[id] = fit.start
+  @reach = max(@reach, fit.start.int() + size)
+  if not @keeps_sightings { return true }
+
+  (spare, skipped) = (fit.hole_size.int() - size, fit.widest_skipped.int())
+  if max(spare, skipped) < see_large.spare {
+    @sightings[id] = SmallSighting { spare: u16(spare), widest_skipped: u16(skipped) }
+  } else {
+    @large_sightings.push(LargeSighting {
+      request: id,
+      hole_size: fit.hole_size,
+      widest_skipped: fit.widest_skipped,
+    })
+  }
+
+  true
+}
