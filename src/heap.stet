@@ -36,6 +36,7 @@ pub fn Heap.new(size: Amount) -> Heap { Heap { size, placer: AnyPlacer.new(size,
 pub fn Heap.catch_up(edit self, trace: Trace) {
   require @apart is none
 
+  if @step == trace.last_step() { return }
   match edit @placer {
     :narrow(placer) => placer.run(trace, @step, :all)
     :wide(placer) => placer.run(trace, @step, :all)

@@ -7,10 +7,8 @@ import screen_io
 import system
 import terminal
 import extra/prompt
-import ./commands
-import ./replay
-import ./session { Session }
-import ./trace
+import ./script
+import ./shell { BadLine, OutputLost, Shell, print }
 
 const prompt_text = "heap> "
 
@@ -20,50 +18,13 @@ data Options { traces: List<cli.File> }
 
 Options is cli.Cli { traces as "TRACE" }
 
-// The ways that a run can end before its input does.
-type Stop = quit | bad_line(Text) | output_lost(io.Error)
+// A line of a file or a pipe was wrong.
+data BadScript { message: Text }
 
-// `is_behind` says that the heap has changed since anything was printed about it, and
-// `needs_gap` that the last line printed was the end of an answer.
-type Shell { session: Session, is_behind: Bool = false, needs_gap: Bool = false }
-
-fn print(text: Str) {
-  io.write_stdout(text) catch e { fail Stop.output_lost(e) }
-}
-
-fn Shell.show(edit self, answer: Str) {
-  print(if @needs_gap { "\n{answer}" } else { answer })
-  @needs_gap = true
-}
-
-fn Shell.run_line(edit self, line: [u8]) {
-  command = commands.parse(line) else return
-  if command is :quit { fail Stop.quit }
-  if @session.run(command) is some(answer) { @show(answer) }
-  if command is not :help { @is_behind = command.is_change() }
-}
-
-// Returns what was wrong with the line, if anything.
-fn Shell.try_line(edit self, line: [u8]) -> Text? {
-  @run_line(line) catch failure {
-    match failure {
-      commands.Mistake(mistake) => return mistake.message()
-      trace.Problem(problem) => return problem.message()
-      replay.AreaTooLarge(problem) => return problem.message()
-      Stop(stop) => fail stop
-    }
+fn run_script(edit current: Shell, name: Str, take input: io.Reader) {
+  script.run_stream(edit current, input) catch BadLine(line) {
+    fail BadScript { message: "{name}:{line.number}: {line.message}" }
   }
-
-  none
-}
-
-// Stops at the first bad line, since what follows it would describe some other heap.
-fn Shell.run_script(edit self, name: Str, take input: io.Reader) {
-  var line_number = 0
-  input.each_line(line => {
-    line_number += 1
-    if @try_line(line) is some(message) { fail Stop.bad_line("{name}:{line_number}: {message}") }
-  })
 }
 
 // Returns what was typed or pasted, or none at the end of the input.
@@ -83,46 +44,48 @@ fn read_entry(edit editor: prompt.Input) -> List<u8>? {
   }
 }
 
-fn Shell.converse(edit self) {
-  @show(@session.map() + "Type help for the commands.\n")
+fn converse(edit current: Shell) {
+  current.greet()
   var editor = prompt.Input.new(prompt_text, [])
   loop {
-    print("\n")
-    (@is_behind, @needs_gap) = (false, false)
+    current.begin_entry()
     entry = read_entry(edit editor) else return
-    for line in entry.split('\n') {
-      mistake = @try_line(line) else continue
-      @show("{mistake}\n")
-      break
+    {
+      current.run_lines(entry)
+      current.answer_waiting()
+    } catch BadLine(line) {
+      current.show("{line.message}\n")
     }
 
-    if @is_behind { @show(@session.echo()) }
+    if current.has_quit { return }
+    current.echo()
   }
 }
 
 fn run(options: Options) {
   has_color = terminal.palette(:output) is :ansi16 | :ansi256 | :true_color
-  var shell = Shell { session: Session.new(has_color) }
-  {
-    for file in options.traces { shell.run_script(file.text(), io.reader(file.path())) }
-    if Terminal.is_terminal(:input) {
-      shell.converse()
-    } else {
-      shell.run_script("standard input", io.stdin())
-    }
-  } catch Stop(:quit) {}
+  var current = Shell.new(has_color)
+  for file in options.traces {
+    run_script(edit current, file.text(), io.reader(file.path()))
+    if current.has_quit { return current.finish() }
+  }
 
-  if shell.is_behind { shell.show(shell.session.map()) }
+  if Terminal.is_terminal(:input) {
+    converse(edit current)
+  } else {
+    run_script(edit current, "standard input", io.stdin())
+  }
+
+  current.finish()
 }
 
 fn main() -> u8 {
   options = cli.read<Options>("heapsplit") catch e { return cli.report(e) }
   run(options) catch failure {
     return match failure {
-      Stop(:quit) => 0
-      Stop(:bad_line(message)) => io.report(1, "heapsplit: {system.unquoted_line(message)}")
-      Stop(:output_lost(e)) if e.reason is :closed => 141
-      Stop(:output_lost(e)) => io.report(3, "heapsplit: the output is incomplete: {e}")
+      BadScript(bad) => io.report(1, "heapsplit: {system.unquoted_line(bad.message)}")
+      OutputLost(lost) if lost.error.reason is :closed => 141
+      OutputLost(lost) => io.report(3, "heapsplit: the output is incomplete: {lost.error}")
       io.Error(e) => io.report(2, "heapsplit: {e}")
       system.FsError(e) => io.report(2, "heapsplit: can't use the terminal: {e}")
       screen_io.Interrupted(_) => 130  // The signal itself ends the program once main returns.

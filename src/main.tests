@@ -56,6 +56,37 @@ test "each way to go wrong has its message and exit code" with scenarios {
   })
 }
 
+test "the answers before a bad line are printed, and none after it" with scenarios {
+  with_tool(() => {
+    (bad, message) = each(
+      ("why log#3", "the blocks of log are numbered from 1 to 2"),
+      ("free log#3", "the blocks of log are numbered from 1 to 2"),
+      ("replay log 17", "the separate area is cut from the heap, so it can't be larger than 16B"),
+      ("map it", "expected: map"),
+    )
+
+    expect run_command("pinned", input: "map\n\n{bad}\nmap\nfree log\n") == CommandResult {
+      exit_code: 1,
+      stdout: pinned_map,
+      stderr: "heapsplit: standard input:3: {message}\n",
+    }
+  })
+}
+
+test "a question is answered before the change after it, however many wait" with scenarios {
+  with_tool(() => {
+    expect run_command("pinned", input: "map\n".repeat(20) + "free log\nwhy 16\nquit\nmap").stdout
+      .starts_with("{pinned_map}\n".repeat(20) + "Wanted: 16B, after step 8.\nIt fits")
+  })
+}
+
+test "a byte-order mark and CR LF are dropped" with scenarios {
+  with_tool(() => {
+    expect run_command("", input: "\u{feff}" + pinned.replace("\n", "\r\n"))
+      == CommandResult { stdout: pinned_map }
+  })
+}
+
 test "a reader that goes away ends the tool with 141" with scenarios {
   with_tool(() => {
     process = start_command("pinned", piped_input: "map")

@@ -15,47 +15,64 @@ pub fn AreaTooLarge.message(self) -> Text {
   "the separate area is cut from the heap, so it can't be larger than {sizes.text(@heap_size)}"
 }
 
-pub fn answer(trace: Trace, original: Heap, alternative: Alternative, has_color: Bool) -> Text {
+// A replay needs only the trace, so it can be run before the session's own heap has caught up.
+pub type Replay { heading: Text, findings: Findings }
+
+type Findings = answer(Text) | outcome(Outcome)
+
+// What's kept of a replayed heap, to compare it with the session's.
+type Outcome { layout: Layout, border: Size, widest_main_hole: Size, refusals: List<RequestId> }
+
+pub fn run(trace: Trace, heap_size: Amount, alternative: Alternative, has_color: Bool) -> Replay {
   label = trace.find_label(alternative.label)
-  if (alternative.area_size else 0) > original.size {
-    fail AreaTooLarge { heap_size: original.size }
-  }
+  if (alternative.area_size else 0) > heap_size { fail AreaTooLarge { heap_size } }
 
   has_question = alternative.question is not none
-  replayed = Heap.replay(trace, original.size, label, alternative.area_size, has_question)
-  findings = if alternative.question is some(question) {
-    explain.answer(trace, replayed, question, has_color)
-  } else {
-    comparison(trace, original, replayed, has_color)
+  heap = Heap.replay(trace, heap_size, label, alternative.area_size, has_question)
+  findings: Findings = match alternative.question {
+    some(question) => :answer(explain.answer(trace, heap, question, has_color))
+    none => :outcome(Outcome.of(trace, heap))
   }
 
-  (border, end) = replayed.bounds(:separate)
-  "Replaying {sizes.count(replayed.step, "step")}, with the top {sizes.text(end - border)} of the "
-    + "same {sizes.text(original.size)} kept for {alternative.label}.\n"
-    + findings
-    + "That was only a replay. Your session hasn't changed.\n"
+  (border, end) = heap.bounds(:separate)
+  heading = "Replaying {sizes.count(heap.step, "step")}, with the top {sizes.text(end - border)} "
+    + "of the same {sizes.text(heap_size)} kept for {alternative.label}.\n"
+  Replay { heading, findings }
 }
 
-fn comparison(trace: Trace, original: Heap, replayed: Heap, has_color: Bool) -> Text {
+fn Outcome.of(trace: Trace, heap: Heap) -> Outcome {
+  main = heap.layout(trace, :main, heap.step)
+  separate = heap.layout(trace, :separate, heap.step)
+  Outcome {
+    border: main.end,
+    widest_main_hole: main.widest_gap(),
+    layout: Layout { start: 0, end: heap.size, blocks: main.blocks + separate.blocks },
+    refusals: heap.refusals(),
+  }
+}
+
+pub fn Replay.answer(self, trace: Trace, original: Heap, has_color: Bool) -> Text {
+  findings = match @findings {
+    :answer(text) => text
+    :outcome(outcome) => outcome.comparison(trace, original, has_color)
+  }
+
+  @heading + findings + "That was only a replay. Your session hasn't changed.\n"
+}
+
+fn Outcome.comparison(self, trace: Trace, original: Heap, has_color: Bool) -> Text {
   before = original.layout(trace, :main, original.step)
-  main = replayed.layout(trace, :main, replayed.step)
-  separate = replayed.layout(trace, :separate, replayed.step)
-  pictures(trace, before, main, separate, has_color)
-    + "The widest hole goes from {sizes.text(before.widest_gap())} to "
-    + "{sizes.text(main.widest_gap())} in the main area, "
-    + refusal_changes(trace, original.refusals(), replayed.refusals())
-}
-
-fn pictures(trace: Trace, before: Layout, main: Layout, separate: Layout, has_color: Bool) -> Text {
-  after = Layout { start: main.start, end: separate.end, blocks: main.blocks + separate.blocks }
   key = Key.new(trace, before, has_color)
-  var picture = Picture.new(trace, after, key, map_rows)
-  if separate.start < separate.end { picture.mark(separate.start, separate.end, '=') }
+  var picture = Picture.new(trace, @layout, key, map_rows)
+  if @border < @layout.end { picture.mark(@border, @layout.end, '=') }
   "Your session:\n"
     + Picture.new(trace, before, key, map_rows).rows(key)
     + "The replay, with the separate area marked (=):\n"
     + picture.rows(key)
     + picture.legend(trace, key)
+    + "The widest hole goes from {sizes.text(before.widest_gap())} to "
+    + "{sizes.text(@widest_main_hole)} in the main area, "
+    + refusal_changes(trace, original.refusals(), @refusals)
 }
 
 // Setting bytes aside can hurt as well as help, so both are reported.

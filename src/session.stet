@@ -1,44 +1,106 @@
 // The trace so far, the heap that it has made, and what each command does with them.
+import parallel
 import ./commands { Command }
 import ./explain
 import ./heap { Heap }
+import ./layout { Amount }
 import ./overview
-import ./replay
-import ./trace { Trace }
+import ./replay { AreaTooLarge, Replay }
+import ./trace { Problem, Trace }
 
 const default_heap_size = 64 << 10
 
+// The heap only catches up with the trace when there's a question about it. That lets it run on one
+// core while replays run on the others.
 pub type Session { trace: Trace, heap: Heap, has_color: Bool }
 
 pub fn Session.new(has_color: Bool) -> Session {
   Session { trace: Trace.new(), heap: Heap.new(default_heap_size), has_color }
 }
 
-// Returns the answer to a question. A change has none, so that a long trace loads quietly.
-pub fn Session.run(edit self, command: Command) -> Text? {
-  // Trying an alternative, or asking anything else, leaves the session exactly as it was.
-  claim if command is :replay(_) | :why(_) | :map | :help { identical(self, old self) }
+pub fn Session.change(edit self, command: Command) {
+  require command.is_change()
 
   match command {
     :heap(size) => (@trace, @heap) = (Trace.new(), Heap.new(size))
     :alloc(label, size) => _ = @trace.ask(label, size)
     :free(names) => @trace.free(names)
-    :map => return @map()
-    :why(question) => return explain.answer(@trace, @heap, question, @has_color)
-    :replay(alternative) => return replay.answer(@trace, @heap, alternative, @has_color)
-    :help => return commands.help()
-    :quit => return none
+    :map | :why(_) | :replay(_) | :help | :quit => panic("it's a change")
   }
-
-  @heap.catch_up(@trace)
-  none
 }
 
-pub fn Session.map(self) -> Text { overview.map(@trace, @heap, @has_color) }
+// A failure is carried back from another core as a value, so that earlier answers aren't lost.
+type Attempt<T> = done(T) | bad_name(Problem) | bad_area(AreaTooLarge)
+
+fn attempt<T>(work: pure fn() -> T fails Problem | AreaTooLarge) -> Attempt<T> {
+  :done(work() catch failure {
+    return match failure {
+      Problem(problem) => :bad_name(problem)
+      AreaTooLarge(problem) => :bad_area(problem)
+    }
+  })
+}
+
+fn Attempt.result<T>(self) -> read T {
+  match self {
+    :done(value) => value
+    :bad_name(problem) => fail problem
+    :bad_area(problem) => fail problem
+  }
+}
+
+// Works on all the questions at once, and returns a reply to each, in order.
+pub fn Session.ask(edit self, questions: [Command]) -> List<Reply> {
+  // Trying an alternative, or asking anything else, leaves the trace and the heap's size as they
+  // were. The heap only catches up, so once it has, nothing at all changes.
+  tested claim if old @heap.step == old @trace.last_step() { identical(self, old self) }
+  tested claim identical(@trace, old @trace) and @heap.size == old @heap.size
+
+  (trace, heap_size, has_color) = (@trace, @heap.size, @has_color)
+  edit heap = @heap
+  (replays, _) = parallel.both_complete(
+    () => parallel.map(
+      questions,
+      question => attempt(() => run_replay(trace, heap_size, question, has_color)),
+    ),
+    () => heap.catch_up(trace),
+  )
+
+  parallel.filled_by(questions.size, index => Reply {
+    attempt: attempt(() => @answer(questions[index], replays[index].result())),
+  })
+}
+
+fn run_replay(trace: Trace, heap_size: Amount, question: Command, has_color: Bool) -> Replay? {
+  :replay(alternative) = question else return none
+  replay.run(trace, heap_size, alternative, has_color)
+}
+
+fn Session.answer(self, question: Command, replayed: Replay?) -> Text {
+  if replayed is some(done) { return done.answer(@trace, @heap, @has_color) }
+  match question {
+    :map => overview.map(@trace, @heap, @has_color)
+    :why(subject) => explain.answer(@trace, @heap, subject, @has_color)
+    :help => commands.help()
+    :replay(_) | :heap(_) | :alloc(_, _) | :free(_) | :quit =>
+      panic("it's another kind of question")
+  }
+}
+
+pub type Reply { attempt: Attempt<Text> }
+
+// Returns the answer, or fails with what was wrong with the question.
+pub fn Reply.text(self) -> Str { @attempt.result() }
+
+pub fn Session.map(edit self) -> Text {
+  @heap.catch_up(@trace)
+  overview.map(@trace, @heap, @has_color)
+}
 
 // Shows what a change did, for someone who has just typed it.
-pub fn Session.echo(self) -> Text {
-  if @trace.last_step() == 0 { return @map() }
+pub fn Session.echo(edit self) -> Text {
+  map = @map()
+  if @trace.last_step() == 0 { return map }
   event = @trace.event_at(@trace.last_step())
-  if event.is_free { @map() } else { overview.outcome(@trace, @heap, event.request) + @map() }
+  if event.is_free { map } else { overview.outcome(@trace, @heap, event.request) + map }
 }

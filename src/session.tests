@@ -5,7 +5,9 @@ import random
 fn Session.say(edit self, lines: Str) -> Text {
   var answer = ""
   for line in lines.lines() {
-    if commands.parse(line) is some(command) { answer = @run(command) else "" }
+    command = commands.parse(line) else continue
+    answer = ""
+    if command.is_change() { @change(command) } else { answer = @ask([command])[0].text() }
   }
 
   answer
@@ -137,7 +139,7 @@ fn random_acts(seed: u32) -> List<Act> {
 
 fn session_after(acts: [Act]) -> Session {
   var session = Session.new(false)
-  _ = session.say("heap {model_size}\n" + acts.map(act => act.line()).join("\n"))
+  _ = session.say("heap {model_size}\n" + acts.map(act => act.line()).join("\n") + "\nmap")
   session
 }
 
@@ -256,4 +258,15 @@ test "the usual area is as far as the label reaches by itself" (seed: u32) {
 
   var session = session_after(acts)
   expect session.say("replay {label}").contains("with the top {reach}B of")
+}
+
+test "questions that are asked together get the answers that they would alone" (seed: u32) {
+  acts = random_acts(seed)
+  label = acts[0].name[..1]
+  lines = ["replay {label}", "why", "replay {label} 9 why", "map", "why {acts[0].name}", "help"]
+  var session = Session.new(false)
+  _ = session.say("heap {model_size}\n" + acts.map(act => act.line()).join("\n"))
+  replies = session.ask(lines.filter_map(line => commands.parse(line)))
+  expect session == session_after(acts)
+  for index, line in lines { expect replies[index].text() == session.say(line) }
 }
