@@ -28,10 +28,18 @@ fn marks_in<T: Width>(small: [T]) -> Int { small.count(number => number == T.of_
 
 pub inline fn Column.prefetch<T: Width>(self, index: Int) { @small.prefetch(index) }
 
-pub fn Column.push<T: Width>(edit self, number: Int) {
+pub inline fn Column.push<T: Width>(edit self, number: Int) {
   require number >= 0
 
   if @small.size % group_size == 0 { @large_before.push(u32(@large.size)) }
   @small.push(T.of_int(min(number, T.limit)))
   if number >= T.limit { @large.push(number) }
+}
+
+pub fn Column.truncate<T: Width>(edit self, size: Size) {
+  require size <= @small.size
+
+  @large.truncate(@large.size - marks_in(@small[size..]))
+  @large_before.truncate(size.ceil_div(group_size))
+  @small.truncate(size)
 }

@@ -1,5 +1,6 @@
 // Feeds a file or a pipe to a shell.
 import io
+import ./scanner
 import ./shell { Shell }
 
 const byte_order_mark = "\u{feff}"
@@ -17,7 +18,8 @@ pub fn run_stream(edit shell: Shell, take input: io.Reader) {
       unread.size
     }
 
-    shell.run_lines(if is_first { without_mark(unread[..end]) } else { unread[..end] })
+    text = if is_first { without_mark(unread[..end]) } else { unread[..end] }
+    shell.run_parts(text, scanner.scan(text))
     shell.answer_waiting()  // The writer may be waiting for these before it sends more.
     unread.remove_range(0, end)
     is_first = false

@@ -6,7 +6,7 @@ import ./heap { Heap }
 import ./layout { Amount }
 import ./overview
 import ./replay { AreaTooLarge, Replay }
-import ./trace { Problem, Trace }
+import ./trace { Batch, Problem, Trace }
 
 const default_heap_size = 64 << 10
 
@@ -28,6 +28,9 @@ pub fn Session.change(edit self, command: Command) {
     :map | :why(_) | :replay(_) | :help | :quit => panic("it's a change")
   }
 }
+
+// Returns false, and changes nothing, if any of its steps is wrong.
+pub fn Session.add_batch(edit self, batch: Batch) -> Bool { @trace.add_batch(batch) }
 
 // A failure is carried back from another core as a value, so that earlier answers aren't lost.
 type Attempt<T> = done(T) | bad_name(Problem) | bad_area(AreaTooLarge)

@@ -2,8 +2,9 @@
 import io
 import ./commands
 import ./replay
+import ./scanner { Part }
 import ./session { Session }
-import ./trace
+import ./trace { Batch }
 
 // Questions that come together are worked on together. Each replay holds a layout until it's
 // printed, so only this many wait at once.
@@ -54,6 +55,30 @@ pub fn Shell.echo(edit self) {
 // Draws the heap if the input ended with a change.
 pub fn Shell.finish(edit self) {
   if @is_behind { @show(@session.map()) }
+}
+
+// Does the same as `run_lines`, given a scan of the text. A batch that has a wrong step is run a
+// line at a time, which finds the step and says what's wrong with it.
+pub fn Shell.run_parts(edit self, text: [u8], parts: [Part]) {
+  var start: Size = 0
+  for part in parts {
+    if @has_quit { return }
+    if part.batch is some(batch) and @try_batch(batch) {
+      @line_number += part.line_count
+    } else {
+      @run_lines(text[start..part.end])
+    }
+
+    start = part.end
+  }
+}
+
+fn Shell.try_batch(edit self, batch: Batch) -> Bool {
+  if batch.tags.is_empty() { return true }
+  @answer_waiting()
+  if not @session.add_batch(batch) { return false }
+  @is_behind = true
+  true
 }
 
 // Questions at the end are left for `answer_waiting`.

@@ -34,9 +34,16 @@ pub data Name { label: Str, number: Int? }
 type Label { name: Text, requests: List<RequestId> = [], freed_before: Size = 0 }
 
 // A step's tag is a byte. Its lowest bit is set for a free, and the rest are its label's lowest.
-const labels_in_tags = 128
+pub const labels_in_tags = 128
 
-fn tag_of(label: LabelId, is_free: Bool) -> u8 { u8(label % labels_in_tags * 2) + u8(Int(is_free)) }
+pub fn tag_of(label: LabelId, is_free: Bool) -> u8 {
+  u8(label % labels_in_tags * 2) + u8(Int(is_free))
+}
+
+// Steps that each allocate or free one block. The labels in its tags are indexes into `labels`,
+// which are in the order that they first appear. A value is an allocation's size, or a freed
+// block's number.
+pub data Batch { labels: List<Text> = [], tags: List<u8> = [], values: List<u32> = [] }
 
 // Steps are read in groups, with a bit of a mask for each.
 const group_size = 64
@@ -253,23 +260,27 @@ pub fn Trace.event_at(self, step: Step) -> Event {
 pub fn Trace.ask(edit self, label_name: Str, size: Amount) -> RequestId {
   if @last_step() == Step.max_value() { fail Problem.too_many_steps }
   label = @find_or_add_label(label_name)
-  id = RequestId(@sizes.size())
   @add_tag(tag_of(label, false))
-  @labels[label].requests.push(id)
+  @add_request(label, size)
+  RequestId(@sizes.size() - 1)
+}
+
+inline fn Trace.add_request(edit self, label: LabelId, size: Amount) {
+  @labels[label].requests.push(RequestId(@sizes.size()))
   @sizes.push(size)
   @request_labels.push(label)
-  id
 }
 
 // Call this before the step is counted in `sizes` or `frees`.
 fn Trace.add_tag(edit self, tag: u8) {
-  index = @last_step()
-  if index == @tags.size {
-    @group_starts.push(@counts_by(index))
-    @tags.grow_by(group_size, 0)
-  }
+  @make_room_for_tag()
+  @tags[@last_step()] = tag
+}
 
-  @tags[index] = tag
+fn Trace.make_room_for_tag(edit self) {
+  if @last_step() < @tags.size { return }
+  @group_starts.push(@counts_by(@last_step()))
+  @tags.grow_by(group_size, 0)
 }
 
 fn Trace.find_or_add_label(edit self, name: Str) -> LabelId {
@@ -314,4 +325,71 @@ fn Trace.add_unfreed(self, name: Name, edit ids: List<RequestId>) {
     if unfreed.is_empty() { fail Problem.nothing_to_free(name.label) }
     ids.append(unfreed)
   }
+}
+
+// Adds all of a batch's steps. If any is wrong, it adds none and returns false.
+pub fn Trace.add_batch(edit self, batch: Batch) -> Bool {
+  require batch.labels.size <= labels_in_tags, batch.values.size == batch.tags.size
+
+  (step, label_count) = (@last_step(), @labels.size)
+  if Step.of(step + batch.tags.size) is none { return false }
+  var labels = [LabelId(0); labels_in_tags]
+  for index, name in batch.labels { labels[index] = @find_or_add_label(name) }
+
+  var at = 0
+  while at < batch.tags.size {
+    end = min(batch.tags.size, at + group_size - @last_step() % group_size)
+    if not @add_to_group(labels, batch.tags[at..end], batch.values[at..end]) {
+      @go_back(step, label_count)
+      return false
+    }
+
+    at = end
+  }
+
+  true
+}
+
+// Each kind has its own loop, as in `read_events`. So the allocations go in first, and a free has
+// to check that its block was asked for before it.
+simd fn Trace.add_to_group(
+  edit self,
+  labels: [LabelId; labels_in_tags],
+  tags: [u8],
+  values: [u32],
+) -> Bool {
+  require 1 <= tags.size <= group_size, values.size == tags.size
+
+  (first, first_id) = (Int(@last_step()), @sizes.size())
+  @make_room_for_tag()
+  edit new_tags = @tags[first..first + tags.size]
+  for k, tag in tags { new_tags[k] = tag_of(labels[tag / 2], false) | (tag & 1) }
+
+  steps = u64.max_value() >> (group_size - tags.size)
+  frees = @frees_in(first / group_size) >> (first % group_size)
+  each_bit(steps & ~frees, bit => @add_request(labels[tags[bit] / 2], values[bit]))
+
+  var rest = frees
+  while rest != 0 {
+    bit = masks.first_set_bit(rest)
+    rest = masks.clear_first_set_bit(rest)
+    id = @labels[labels[tags[bit] / 2]].requests.get(Int(values[bit]) - 1) else return false
+    if id >= first_id + count_below(~frees, bit) or not @freed.add(id) { return false }
+    @frees.push(id)
+  }
+
+  true
+}
+
+// Undoes what a batch has added so far, given the last step and the number of labels before it.
+fn Trace.go_back(edit self, step: Step, label_count: Size) {
+  Counts { asks, frees } = @counts_by(step)
+  for id in @frees.split_off(frees) { @freed.remove(id) }
+  for id in asks..@sizes.size() { @labels[@label_of(RequestId(id))].requests.pop() }
+  for label in @labels.split_off(label_count) { _ = @label_ids.swap_remove(label.name) }
+  @sizes.truncate(asks)
+  @request_labels.truncate(asks)
+  @group_starts.truncate(Int(step).ceil_div(group_size))
+  @tags.truncate(@group_starts.size * group_size)
+  @tags[step..].fill(0)
 }
