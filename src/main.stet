@@ -21,10 +21,8 @@ Options is cli.Cli { traces as "TRACE" }
 // A line of a file or a pipe was wrong.
 data BadScript { message: Text }
 
-fn run_script(edit current: Shell, name: Str, take input: io.Reader) {
-  script.run_stream(edit current, input) catch BadLine(line) {
-    fail BadScript { message: "{name}:{line.number}: {line.message}" }
-  }
+fn BadScript.new(name: Str, line: BadLine) -> BadScript {
+  BadScript { message: "{name}:{line.number}: {line.message}" }
 }
 
 // Returns what was typed or pasted, or none at the end of the input.
@@ -66,14 +64,19 @@ fn run(options: Options) {
   has_color = terminal.palette(:output) is :ansi16 | :ansi256 | :true_color
   var current = Shell.new(has_color)
   for file in options.traces {
-    run_script(edit current, file.text(), io.reader(file.path()))
+    current = script.run_file(current, file.path()) catch BadLine(line) {
+      fail BadScript.new(file.text(), line)
+    }
+
     if current.has_quit { return current.finish() }
   }
 
   if Terminal.is_terminal(:input) {
     converse(edit current)
   } else {
-    run_script(edit current, "standard input", io.stdin())
+    script.run_stream(edit current, io.stdin()) catch BadLine(line) {
+      fail BadScript.new("standard input", line)
+    }
   }
 
   current.finish()

@@ -87,6 +87,17 @@ test "a byte-order mark and CR LF are dropped" with scenarios {
   })
 }
 
+test "a file of several pieces does what it would through a pipe" with scenarios {
+  steps = "alloc log 1 # {".".repeat(90)}\nalloc job 2\n".repeat(2500)
+  text = "{steps}why job#9\nfree job\n{steps}{each("why 9", "free job#1", "quit")}\n{steps}map"
+  scenarios.run(main, autostart: false, files: [("long", text)], () => {
+    piped = run_command("", input: text)
+    expect piped.stdout.starts_with("job#9 (2B) landed at 25B in step 18")
+    expect run_command("long")
+      == CommandResult { ..piped, stderr: piped.stderr.replace("standard input", "long") }
+  })
+}
+
 test "a reader that goes away ends the tool with 141" with scenarios {
   with_tool(() => {
     process = start_command("pinned", piped_input: "map")
