@@ -24,7 +24,9 @@ fn Column.get_large<T: Width>(self, index: Int) -> Int {
   @large[@large_before[group] + marks_in(@small[group * group_size..index])]
 }
 
-fn marks_in<T: Width>(small: [T]) -> Int { small.count(number => number == T.of_int(T.limit)) }
+inline fn marks_in<T: Width>(small: [T]) -> Int {
+  small.count(number => number == T.of_int(T.limit))
+}
 
 pub inline fn Column.prefetch<T: Width>(self, index: Int) { @small.prefetch(index) }
 
@@ -36,10 +38,34 @@ pub inline fn Column.push<T: Width>(edit self, number: Int) {
   if number >= T.limit { @large.push(number) }
 }
 
-pub fn Column.truncate<T: Width>(edit self, size: Size) {
-  require size <= @small.size
+pub fn Column.append<T: Width>(edit self, more: Column<T>) {
+  @small.extend(more.small)
+  @large.extend(more.large)
+  @count_new_groups()
+}
 
-  @large.truncate(@large.size - marks_in(@small[size..]))
-  @large_before.truncate(size.ceil_div(group_size))
-  @small.truncate(size)
+// Pushes `number_of` each item.
+pub inline fn Column.extend_by<T: Width, U>(edit self, items: [U], number_of: fn(U) -> Size) {
+  first = @small.size
+  @small.grow_by(items.size, 0)
+  edit added = @small[first..]
+  for index, item in items {
+    number = number_of(item)
+    added[index] = T.of_int(min(number, T.limit))
+    if number >= T.limit { @large.push(number) }
+  }
+
+  @count_new_groups()
+}
+
+simd fn Column.count_new_groups<T: Width>(edit self) {
+  for group in @large_before.size..@small.size.ceil_div(group_size) {
+    marks = if group == 0 {
+      0
+    } else {
+      @large_before[group - 1] + marks_in(@small.chunk(group - 1, group_size))
+    }
+
+    @large_before.push(u32(marks))
+  }
 }

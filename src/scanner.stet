@@ -4,8 +4,8 @@
 // `commands.parse` reads the first line that has each label. After that, a line is recognized by
 // its prefix, such as "alloc log " or "free log#", and only its number has to be read.
 import masks
+import ./batch { Batch, LocalLabel, Step, most_labels }
 import ./commands
-import ./trace { Batch, labels_in_tags, tag_of }
 
 // A part of the text, which ends at `end` and begins where the last one ended. If it has a batch,
 // its lines are just those steps, and perhaps blanks and comments.
@@ -19,21 +19,21 @@ const shortest_prefix = "free a#".size
 const slot_bits = 10
 const slot_count = 1 << slot_bits
 
-// No label has this tag, since a batch is cut before it would.
-const no_tag = 255
+// A label's prefixes are entries `2 * label` and `2 * label + 1`, so none has this one.
+const no_entry = 2 * most_labels
 
-// The prefix for each of a batch's tags, and a hash table of those tags.
+// The prefixes that have a batch's labels, and a hash table of their entries.
 type Prefixes {
   texts: [[u8; window]; 256] = [[0; window]; 256],
   sizes: [u8; 256] = [0; 256],
-  slots: [u8; slot_count] = [no_tag; slot_count],
+  slots: [u8; slot_count] = [no_entry; slot_count],
 }
 
 // `batch` has the steps of the last `line_count` lines before `at`, which aren't in a part yet.
 type Scanner {
   at: Size = 0,
   line_count: Size = 0,
-  batch: Batch = Batch {},
+  batch: Batch = Batch.new(),
   prefixes: Prefixes = Prefixes {},
   parts: List<Part> = [],
 }
@@ -67,46 +67,46 @@ fn Scanner.read_any_line(edit self, text: [u8]) {
 fn Scanner.try_to_batch(edit self, line: [u8]) -> Bool {
   command = commands.parse(line) catch _ { return false }
   match command {
-    none => true
-    some(:alloc(label, size)) => @add_step(label, false, size)
-    some(:free([name])) if name.number is some(number) => @add_step(name.label, true, number)
-    else => false
+    none => {}
+    some(:alloc(name, size)) => {
+      label = @find_or_add_label(name)
+      @batch.ask(label, size)
+    }
+    some(:free([name])) if name.number is some(wide) and u32.of(wide) is some(number) => {
+      label = @find_or_add_label(name.label)
+      @batch.free(label, number)
+    }
+    else => return false
   }
-}
 
-// Returns false if the number is too large for a batch.
-fn Scanner.add_step(edit self, label_name: Str, is_free: Bool, number: Int) -> Bool {
-  value = u32.of(number) else return false
-  label = @batch.labels.find_where(known => known == label_name) else @add_label(label_name)
-  @batch.tags.push(tag_of(u32(label), is_free))
-  @batch.values.push(value)
   true
 }
 
-fn Scanner.add_label(edit self, name: Str) -> Int {
-  if @batch.labels.size == labels_in_tags - 1 { @end_batch() }
-  label = u32(@batch.labels.size)
-  @batch.labels.push(name)
-  @prefixes.add("alloc {name} ", tag_of(label, false))
-  @prefixes.add("free {name}#", tag_of(label, true))
+// This may begin a new batch.
+fn Scanner.find_or_add_label(edit self, name: Str) -> LocalLabel {
+  if @batch.labels.find_where(known => known == name) is some(index) { return LocalLabel(index) }
+  if @batch.labels.size == most_labels { @end_batch() }
+  label = @batch.add_label(name)
+  @prefixes.add("alloc {name} ", 2 * label)
+  @prefixes.add("free {name}#", 2 * label + 1)
   label
 }
 
 fn Scanner.end_batch(edit self) {
   if @line_count == 0 { return }
-  @parts.push(Part { end: @at, line_count: @line_count, batch: replace(edit @batch, Batch {}) })
-  @prefixes.slots.fill(no_tag)
+  @parts.push(Part { end: @at, line_count: @line_count, batch: replace(edit @batch, Batch.new()) })
+  @prefixes.slots.fill(no_entry)
   @line_count = 0
 }
 
-fn Prefixes.add(edit self, prefix: [u8], tag: u8) {
+fn Prefixes.add(edit self, prefix: [u8], entry: u8) {
   if prefix.size >= window { return }
-  @texts[tag][..prefix.size].copy_from(prefix)
-  @texts[tag][prefix.size..].fill(0)
-  @sizes[tag] = u8(prefix.size)
-  var slot = first_slot(@texts[tag], prefix.size)
-  while @slots[slot] != no_tag { slot = (slot + 1) % slot_count }
-  @slots[slot] = tag
+  @texts[entry][..prefix.size].copy_from(prefix)
+  @texts[entry][prefix.size..].fill(0)
+  @sizes[entry] = u8(prefix.size)
+  var slot = first_slot(@texts[entry], prefix.size)
+  while @slots[slot] != no_entry { slot = (slot + 1) % slot_count }
+  @slots[slot] = entry
 }
 
 // Hashes a prefix's size, its last seven bytes and the start of its label.
@@ -116,59 +116,68 @@ inline fn first_slot(line: [u8], prefix_size: Int) -> Int {
   Int((mixed *% 0x9e37_79b9_7f4a_7c15) >> (64 - slot_bits))
 }
 
-inline fn Prefixes.find(self, line: [u8], prefix_size: Int) -> u8? {
+inline fn Prefixes.find(self, line: [u8], prefix_size: Int) -> LocalLabel? {
   var slot = first_slot(line, prefix_size)
   loop {
-    tag = @slots[slot]
-    common = masks.first_set_bit(masks.bitmask_x64(k => line[k] != @texts[tag][k]))
-    if common == prefix_size and @sizes[tag] == prefix_size { return tag }
-    if tag == no_tag { return none }
+    entry = @slots[slot]
+    common = masks.first_set_bit(masks.bitmask_x64(k => line[k] != @texts[entry][k]))
+    if common == prefix_size and @sizes[entry] == prefix_size { return LocalLabel(entry / 2) }
+    if entry == no_entry { return none }
     slot = (slot + 1) % slot_count
   }
 }
 
-// For a letter that can end a size, this has one more than the power of two that it stands for.
-const unit_codes = List.filled_by(256, byte => {
-  u8("bkmg".bytes.find(u8(byte).lower_ascii()).map(index => 10 * index + 1) else 0)
-})
-
-// Stops at a line that isn't a known prefix and a number of up to eight digits, or that's near the
-// end of the text. Nothing here branches on whether a line is a free, since that can't be
-// predicted.
+// Stops at a line that isn't familiar, or that's near the end of the text.
 simd fn Scanner.read_familiar_lines(edit self, text: [u8]) {
   var at = @at
   steps_before = @batch.tags.size
-  while at + window <= text.size {
-    line = text[at..at + window]
+  prefixes = @prefixes
+  @batch.extend(() => {
+    line = try text.slice(at, at + window)
     size = masks.first_set_bit(masks.bitmask_x64(k => line[k] == '\n'))
-    if not shortest_prefix < size < window { break }
-
-    word_end = size - Int(line[size - 1] == '\r')
-    unit_code = unit_codes[line[word_end - 1]]
-    has_unit = unit_code != 0
-    digits_end = word_end - Int(has_unit)
-    others = masks.bitmask_x64(k => line[k] -% '0' > 9)
-    digit_count = (others <<% (window - digits_end)).leading_zeros()
-    prefix_size = digits_end - digit_count
-    if not 1 <= digit_count <= 8 or prefix_size < shortest_prefix { break }
-
-    tag = @prefixes.find(line, prefix_size) else break
-    number = last_digits(line.load_le64(digits_end - 8), digit_count)
-    value = number <<% (unit_code - u8(Int(has_unit)))
-    if (has_unit & (tag & 1 == 1)) or not 1 <= value <= u32.max_value() { break }
-
-    @batch.tags.push(tag)
-    @batch.values.push(u32(value))
+    step = try prefixes.recognize(line, size)
     at += size + 1
-  }
+    step
+  })
 
   @at = at
   @line_count += @batch.tags.size - steps_before
 }
 
-// Reads the decimal digits that are the last of eight bytes, by adding them in pairs.
+// A line is familiar if it's a known prefix and up to eight digits, perhaps with a unit.
+inline fn Prefixes.recognize(self, line: [u8], size: Int) -> Step? {
+  if not shortest_prefix < size < window { return none }
+  is_free = line[0] == 'f'
+  var end = size, unit = 1
+  if not line[end - 1].is_digit() {
+    end -= Int(line[end - 1] == '\r')
+    unit = units[line[end - 1]]
+    end -= Int(unit != 0)
+    if (is_free & (unit != 0)) or end < 8 { return none }
+    unit = max(unit, 1)
+  }
+
+  // A digit is the only byte that has no high bits after this, even when 6 is added to it.
+  bytes = line.load_le64(end - 8) ^ 0x3030_3030_3030_3030
+  others =
+    (bytes | ((bytes & 0x0f0f_0f0f_0f0f_0f0f) + 0x0606_0606_0606_0606)) & 0xf0f0_f0f0_f0f0_f0f0
+  digit_count = others.leading_zeros() / 8
+  if end - digit_count < shortest_prefix { return none }
+
+  label = try @find(line, end - digit_count)
+  value = Int(last_digits(bytes, digit_count)) * unit
+  if not 1 <= value <= u32.max_value() { return none }
+  Step { label, is_free, value: u32(value) }
+}
+
+// What each letter after a size stands for, or 0. Larger ones wouldn't fit in a step.
+const units = List.filled_by(256, byte => {
+  "bkmg".bytes.find(u8(byte).lower_ascii()).map(index => 1 << (10 * index)) else 0
+})
+
+// Reads a number whose digits are the last `count` of eight bytes, by joining them in pairs.
 inline fn last_digits(bytes: u64, count: Int) -> u64 {
-  ones = bytes & (u64(0x0f0f_0f0f_0f0f_0f0f) <<% (64 - 8 * count))
+  ones = bytes & ~(u64.max_value() >> (4 * count) >> (4 * count))
   twos = ((ones *% (1 + (10 << 8))) >> 8) & 0x00ff_00ff_00ff_00ff
   fours = ((twos *% (1 + (100 << 16))) >> 16) & 0x0000_ffff_0000_ffff
   (fours *% (1 + (10_000 << 32))) >> 32

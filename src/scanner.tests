@@ -46,23 +46,35 @@ const padding = "#".repeat(window)
 
 test "familiar lines make one batch" {
   text = "alloc a 1\nalloc a 4k\r\n\nfree a#2\nalloc b 99999999\nalloc b 3G\nmap\n{padding}"
+  var expected = Batch.new()
+  (a, b) = (expected.add_label("a"), expected.add_label("b"))
+  expected.ask(a, 1)
+  expected.ask(a, 4096)
+  expected.free(a, 2)
+  expected.ask(b, 99_999_999)
+  expected.ask(b, 3 << 30)
   expect scan(text)[..2] == [
-    Part {
-      end: text.find_bytes("map") else 0,
-      line_count: 6,
-      batch: Batch {
-        labels: ["a", "b"],
-        tags: [0, 0, 1, 2, 2],
-        values: [1, 4096, 2, 99_999_999, 3 << 30],
-      },
-    },
+    Part { end: text.find_bytes("map") else 0, line_count: 6, batch: expected },
     Part { end: text.size - window, line_count: 1, batch: none },
   ]
 }
 
 test "a line that's almost familiar is read as it would be alone" {
   prefix = each("alloc a ", "free a#", "alloc a", "free a", "free a ", "alloc a#", "alloc a \u{0}")
-  number = each("", "0", "1", "02", "3", "1,000", "-1", "00000001", "123456789", "4294967296", "4G")
+  number = each(
+    "",
+    "0",
+    "1",
+    "02",
+    "3",
+    "1,000",
+    "-1",
+    "00000001",
+    "99999999",
+    "123456789",
+    "4294967296",
+    "4G",
+  )
   for suffix in ["", "b", "K", "M", "T", "x", "\r", "K\r", "\r\r", " ", " 1", " # 1", "#1"] {
     expect_plain_steps("alloc a 1\nalloc a 2\n{prefix}{number}{suffix}\n{padding}")
   }

@@ -1,12 +1,13 @@
 // The trace so far, the heap that it has made, and what each command does with them.
 import parallel
+import ./batch { Batch }
 import ./commands { Command }
 import ./explain
 import ./heap { Heap }
 import ./layout { Amount }
 import ./overview
 import ./replay { AreaTooLarge, Replay }
-import ./trace { Batch, Problem, Trace }
+import ./trace { Problem, Trace }
 
 const default_heap_size = 64 << 10
 

@@ -1,10 +1,11 @@
 // Runs lines of commands on a session, and prints the answers.
 import io
+import ./batch { Batch }
 import ./commands
 import ./replay
 import ./scanner { Part }
 import ./session { Session }
-import ./trace { Batch }
+import ./trace
 
 // Questions that come together are worked on together. Each replay holds a layout until it's
 // printed, so only this many wait at once.

@@ -4,6 +4,7 @@
 // A trace can be very long, so it keeps only what can't be worked out again.
 import bitset { BitSet }
 import masks
+import ./batch { Batch, most_labels }
 import ./column { Column }
 import ./layout { Amount, RequestId }
 
@@ -34,16 +35,9 @@ pub data Name { label: Str, number: Int? }
 type Label { name: Text, requests: List<RequestId> = [], freed_before: Size = 0 }
 
 // A step's tag is a byte. Its lowest bit is set for a free, and the rest are its label's lowest.
-pub const labels_in_tags = 128
+const labels_in_tags = 128
 
-pub fn tag_of(label: LabelId, is_free: Bool) -> u8 {
-  u8(label % labels_in_tags * 2) + u8(Int(is_free))
-}
-
-// Steps that each allocate or free one block. The labels in its tags are indexes into `labels`,
-// which are in the order that they first appear. A value is an allocation's size, or a freed
-// block's number.
-pub data Batch { labels: List<Text> = [], tags: List<u8> = [], values: List<u32> = [] }
+fn tag_of(label: LabelId, is_free: Bool) -> u8 { u8(label % labels_in_tags * 2) + u8(Int(is_free)) }
 
 // Steps are read in groups, with a bit of a mask for each.
 const group_size = 64
@@ -260,27 +254,23 @@ pub fn Trace.event_at(self, step: Step) -> Event {
 pub fn Trace.ask(edit self, label_name: Str, size: Amount) -> RequestId {
   if @last_step() == Step.max_value() { fail Problem.too_many_steps }
   label = @find_or_add_label(label_name)
+  id = RequestId(@sizes.size())
   @add_tag(tag_of(label, false))
-  @add_request(label, size)
-  RequestId(@sizes.size() - 1)
-}
-
-inline fn Trace.add_request(edit self, label: LabelId, size: Amount) {
-  @labels[label].requests.push(RequestId(@sizes.size()))
+  @labels[label].requests.push(id)
   @sizes.push(size)
   @request_labels.push(label)
+  id
 }
 
 // Call this before the step is counted in `sizes` or `frees`.
 fn Trace.add_tag(edit self, tag: u8) {
-  @make_room_for_tag()
-  @tags[@last_step()] = tag
-}
+  index = @last_step()
+  if index == @tags.size {
+    @group_starts.push(@counts_by(index))
+    @tags.grow_by(group_size, 0)
+  }
 
-fn Trace.make_room_for_tag(edit self) {
-  if @last_step() < @tags.size { return }
-  @group_starts.push(@counts_by(@last_step()))
-  @tags.grow_by(group_size, 0)
+  @tags[index] = tag
 }
 
 fn Trace.find_or_add_label(edit self, name: Str) -> LabelId {
@@ -329,67 +319,76 @@ fn Trace.add_unfreed(self, name: Name, edit ids: List<RequestId>) {
 
 // Adds all of a batch's steps. If any is wrong, it adds none and returns false.
 pub fn Trace.add_batch(edit self, batch: Batch) -> Bool {
-  require batch.labels.size <= labels_in_tags, batch.values.size == batch.tags.size
-
-  (step, label_count) = (@last_step(), @labels.size)
-  if Step.of(step + batch.tags.size) is none { return false }
-  var labels = [LabelId(0); labels_in_tags]
+  if Step.of(@last_step() + batch.tags.size) is none { return false }
+  (before, label_count) = (@counts_by(@last_step()), @labels.size)
+  var labels = [LabelId(0); most_labels]
   for index, name in batch.labels { labels[index] = @find_or_add_label(name) }
 
-  var at = 0
-  while at < batch.tags.size {
-    end = min(batch.tags.size, at + group_size - @last_step() % group_size)
-    if not @add_to_group(labels, batch.tags[at..end], batch.values[at..end]) {
-      @go_back(step, label_count)
-      return false
-    }
-
-    at = end
+  // Each kind has its own loop, as in `read_events`.
+  for index, label in batch.ask_labels {
+    @labels[labels[label]].requests.push(RequestId(before.asks + index))
   }
 
+  if not @add_frees(batch, labels) {
+    for id in @frees.split_off(before.frees) { @freed.remove(id) }
+    for label in batch.ask_labels { @labels[labels[label]].requests.pop() }
+    for label in @labels.split_off(label_count) { _ = @label_ids.swap_remove(label.name) }
+    return false
+  }
+
+  @sizes.append(batch.sizes)
+  @request_labels.extend_by(batch.ask_labels, label => labels[label])
+  @add_tags(batch, labels, before)
   true
 }
 
-// Each kind has its own loop, as in `read_events`. So the allocations go in first, and a free has
-// to check that its block was asked for before it.
-simd fn Trace.add_to_group(
-  edit self,
-  labels: [LabelId; labels_in_tags],
-  tags: [u8],
-  values: [u32],
-) -> Bool {
-  require 1 <= tags.size <= group_size, values.size == tags.size
+// An old request isn't in the cache, so it's fetched this many frees ahead.
+const prefetch_distance = 48
 
-  (first, first_id) = (Int(@last_step()), @sizes.size())
-  @make_room_for_tag()
-  edit new_tags = @tags[first..first + tags.size]
-  for k, tag in tags { new_tags[k] = tag_of(labels[tag / 2], false) | (tag & 1) }
-
-  steps = u64.max_value() >> (group_size - tags.size)
-  frees = @frees_in(first / group_size) >> (first % group_size)
-  each_bit(steps & ~frees, bit => @add_request(labels[tags[bit] / 2], values[bit]))
-
-  var rest = frees
-  while rest != 0 {
-    bit = masks.first_set_bit(rest)
-    rest = masks.clear_first_set_bit(rest)
-    id = @labels[labels[tags[bit] / 2]].requests.get(Int(values[bit]) - 1) else return false
-    if id >= first_id + count_below(~frees, bit) or not @freed.add(id) { return false }
+// Stops at a free that's wrong. The batch's requests are in `labels` already, but not in `sizes`.
+fn Trace.add_frees(edit self, batch: Batch, labels: [LabelId; most_labels]) -> Bool {
+  ids = @find_freed(batch, labels) else return false
+  for id in ids {
+    if not @freed.add(id) { return false }
     @frees.push(id)
   }
 
   true
 }
 
-// Undoes what a batch has added so far, given the last step and the number of labels before it.
-fn Trace.go_back(edit self, step: Step, label_count: Size) {
-  Counts { asks, frees } = @counts_by(step)
-  for id in @frees.split_off(frees) { @freed.remove(id) }
-  for id in asks..@sizes.size() { @labels[@label_of(RequestId(id))].requests.pop() }
-  for label in @labels.split_off(label_count) { _ = @label_ids.swap_remove(label.name) }
-  @sizes.truncate(asks)
-  @request_labels.truncate(asks)
-  @group_starts.truncate(Int(step).ceil_div(group_size))
-  @tags.truncate(@group_starts.size * group_size)
-  @tags[step..].fill(0)
+fn Trace.find_freed(self, batch: Batch, labels: [LabelId; most_labels]) -> List<RequestId>? {
+  requests = List.filled_by(batch.labels.size, label => @labels[labels[label]].requests[..])
+  var ids = List.filled(batch.frees.size, RequestId(0))
+  for index, free in batch.frees {
+    if batch.frees.get(index + prefetch_distance) is some(later) {
+      requests[later.label].prefetch(Int(later.number) - 1)
+    }
+
+    id = try requests[free.label].get(Int(free.number) - 1)
+    if id >= @sizes.size() + free.asks_before { return none }
+    ids[index] = id
+  }
+
+  ids
+}
+
+// `before` counts the steps that had tags already.
+simd fn Trace.add_tags(edit self, batch: Batch, labels: [LabelId; most_labels], before: Counts) {
+  var own_tags = [u8(0); 256]
+  for tag in 0..2 * batch.labels.size { own_tags[tag] = tag_of(labels[tag / 2], tag % 2 == 1) }
+
+  group_count = Int(@last_step()).ceil_div(group_size)
+  @tags.grow_to(group_count * group_size, 0)
+  edit added = @tags[before.asks + before.frees..@last_step()]
+  for index, tag in batch.tags { added[index] = own_tags[tag] }
+
+  for group in @group_starts.size..group_count {
+    frees = if group == 0 {
+      0
+    } else {
+      @group_starts[group - 1].frees + @frees_in(group - 1).count_ones()
+    }
+
+    @group_starts.push(Counts { asks: u32(group * group_size - frees), frees: u32(frees) })
+  }
 }
