@@ -51,28 +51,37 @@ fn Outcome.of(trace: Trace, heap: Heap) -> Outcome {
   }
 }
 
-pub fn Replay.answer(self, trace: Trace, original: Heap, has_color: Bool) -> Text {
+// What a replay is compared with, from the session's own heap.
+pub type Baseline { key: Key, rows: Text, widest_hole: Size, refusals: List<RequestId> }
+
+pub fn Baseline.of(trace: Trace, heap: Heap, has_color: Bool) -> Baseline {
+  layout = heap.layout(trace, :main, heap.step)
+  key = Key.new(trace, layout, has_color)
+  rows = Picture.new(trace, layout, key, map_rows).rows(key)
+  Baseline { key, rows, widest_hole: layout.widest_gap(), refusals: heap.refusals() }
+}
+
+// A replay that had no question needs a baseline.
+pub fn Replay.answer(self, trace: Trace, baseline: Baseline?) -> Text {
   findings = match @findings {
     :answer(text) => text
-    :outcome(outcome) => outcome.comparison(trace, original, has_color)
+    :outcome(outcome) => outcome.comparison(trace, baseline else panic("it has to be compared"))
   }
 
   @heading + findings + "That was only a replay. Your session hasn't changed.\n"
 }
 
-fn Outcome.comparison(self, trace: Trace, original: Heap, has_color: Bool) -> Text {
-  before = original.layout(trace, :main, original.step)
-  key = Key.new(trace, before, has_color)
-  var picture = Picture.new(trace, @layout, key, map_rows)
+fn Outcome.comparison(self, trace: Trace, baseline: Baseline) -> Text {
+  var picture = Picture.new(trace, @layout, baseline.key, map_rows)
   if @border < @layout.end { picture.mark(@border, @layout.end, '=') }
   "Your session:\n"
-    + Picture.new(trace, before, key, map_rows).rows(key)
+    + baseline.rows
     + "The replay, with the separate area marked (=):\n"
-    + picture.rows(key)
-    + picture.legend(trace, key)
-    + "The widest hole goes from {sizes.text(before.widest_gap())} to "
+    + picture.rows(baseline.key)
+    + picture.legend(trace, baseline.key)
+    + "The widest hole goes from {sizes.text(baseline.widest_hole)} to "
     + "{sizes.text(@widest_main_hole)} in the main area, "
-    + refusal_changes(trace, original.refusals(), @refusals)
+    + refusal_changes(trace, baseline.refusals, @refusals)
 }
 
 // Setting bytes aside can hurt as well as help, so both are reported.

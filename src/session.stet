@@ -6,7 +6,7 @@ import ./explain
 import ./heap { Heap }
 import ./layout { Amount }
 import ./overview
-import ./replay { AreaTooLarge, Replay }
+import ./replay { AreaTooLarge, Baseline, Replay }
 import ./trace { Problem, Trace }
 
 const default_heap_size = 64 << 10
@@ -62,32 +62,54 @@ pub fn Session.ask(edit self, questions: [Command]) -> List<Reply> {
 
   (trace, heap_size, has_color) = (@trace, @heap.size, @has_color)
   edit heap = @heap
-  (replays, _) = parallel.both_complete(
-    () => parallel.map(
-      questions,
-      question => attempt(() => run_replay(trace, heap_size, question, has_color)),
-    ),
-    () => heap.catch_up(trace),
+  (replays, (answers, baseline)) = parallel.both_complete(
+    () => parallel.map(questions, question => {
+      attempt(() => run_replay(trace, heap_size, question, has_color))
+    }),
+    () => {
+      heap.catch_up(trace)
+      answer_from_heap(trace, heap, questions, has_color)
+    },
   )
 
   parallel.filled_by(questions.size, index => Reply {
-    attempt: attempt(() => @answer(questions[index], replays[index].result())),
+    attempt: attempt(() => match replays[index].result() {
+      some(replayed) => replayed.answer(trace, baseline)
+      none => answers[index].result() else panic("any other question has an answer")
+    }),
   })
 }
 
+// Returns none for any other kind of question.
 fn run_replay(trace: Trace, heap_size: Amount, question: Command, has_color: Bool) -> Replay? {
   :replay(alternative) = question else return none
   replay.run(trace, heap_size, alternative, has_color)
 }
 
-fn Session.answer(self, question: Command, replayed: Replay?) -> Text {
-  if replayed is some(done) { return done.answer(@trace, @heap, @has_color) }
+// Answers the questions that aren't replays, and finds what the replays will be compared with.
+fn answer_from_heap(
+  trace: Trace,
+  heap: Heap,
+  questions: [Command],
+  has_color: Bool,
+) -> (List<Attempt<Text?>>, Baseline?) {
+  is_compared = questions.any(question => question is :replay(it) and it.question is none)
+  parallel.both_complete(
+    () => parallel.map(
+      questions,
+      question => attempt(() => answer(trace, heap, question, has_color)),
+    ),
+    () => if is_compared { some(Baseline.of(trace, heap, has_color)) } else { none },
+  )
+}
+
+fn answer(trace: Trace, heap: Heap, question: Command, has_color: Bool) -> Text? {
   match question {
-    :map => overview.map(@trace, @heap, @has_color)
-    :why(subject) => explain.answer(@trace, @heap, subject, @has_color)
+    :map => overview.map(trace, heap, has_color)
+    :why(subject) => explain.answer(trace, heap, subject, has_color)
     :help => commands.help()
-    :replay(_) | :heap(_) | :alloc(_, _) | :free(_) | :quit =>
-      panic("it's another kind of question")
+    :replay(_) => none
+    :heap(_) | :alloc(_, _) | :free(_) | :quit => panic("it's a question")
   }
 }
 
