@@ -100,6 +100,7 @@ pub inline fn Holes.allocate<A: Width>(
     hint.cold_path()
     (node, skipped) = try @find_large(size)
     lane = first_at_least(@leaves[node].sizes, size)
+    skipped = max(skipped, largest_before(@leaves[node].sizes, lane))
   } else {
     key = key_of(size)
     loop {
@@ -116,12 +117,11 @@ pub inline fn Holes.allocate<A: Width>(
       node = @root  // The stale keys led it astray, and now they're right.
     }
 
-    if measures { skipped = A.of_int(@largest_key_before(node)) }
+    if measures { skipped = A.of_int(@widest_before(node, lane)) }
   }
 
   edit leaf = @leaves[node]
   hole_size = leaf.sizes[lane]
-  if measures { skipped = max(skipped, largest_before(leaf.sizes, lane)) }
   fit = Fit { start: leaf.ends[lane] - hole_size, hole_size, widest_skipped: skipped }
   rows.set(edit leaf.sizes, lane, hole_size - size)
   (@hints[request % hint_count], @stale_leaf) = (node, node)
@@ -146,8 +146,15 @@ inline fn Branch.set_key<A: Width>(edit self, lane: Int, key: u16) {
   @widest[lane] = 0
 }
 
-inline fn Holes.largest_key_before<A: Width>(self, leaf: NodeId) -> u16 {
+// Returns the widest hole before a lane of a leaf, given that none of them is large.
+inline fn Holes.widest_before<A: Width>(self, leaf: NodeId, at: Int) -> u16 {
   var passed = [u16(0); lanes], slot = @leaf_places[leaf].parent
+  sizes = @leaves[leaf].sizes
+  for lane in 0..lanes {
+    size = u16.wrap(sizes[lane].int())  // Only those that fit are kept.
+    passed[lane] = if u16(lane) < u16(at) { size } else { 0 }
+  }
+
   for _ in 0..@height {
     branch = @branches[slot / lanes]
     for lane in 0..lanes {

@@ -11,11 +11,11 @@ const batch_size = 512
 // `hole_size`, and `widest_skipped` is the widest hole at a lower address, or 0.
 pub data Sighting { hole_size: Size, widest_skipped: Size }
 
-// A sighting as it's usually kept, with the bytes of the hole that the block didn't need.
-data SmallSighting { spare: u16, widest_skipped: u16 }
+// A sighting as it's usually kept. `hole_left` is one more than the bytes that the block left over.
+data SmallSighting { hole_left: u16, widest_skipped: u16 }
 
 // This stands for a sighting that doesn't fit.
-const see_large = SmallSighting { spare: u16.max_value(), widest_skipped: 0 }
+const see_large = SmallSighting { hole_left: 0, widest_skipped: 0 }
 
 data LargeSighting<A> { request: RequestId, hole_size: A, widest_skipped: A }
 
@@ -46,7 +46,7 @@ pub inline fn Placer.start_of<A: Width>(self, id: RequestId) -> Size? {
 pub fn Placer.sighting<A: Width>(self, id: RequestId, size: Size) -> Sighting {
   small = @sightings[id]
   if small != see_large {
-    return Sighting { hole_size: size + small.spare, widest_skipped: small.widest_skipped }
+    return Sighting { hole_size: size + small.hole_left - 1, widest_skipped: small.widest_skipped }
   }
 
   large = @large_sightings[@large_sightings.partition_point(earlier => earlier.request < id)]
@@ -55,16 +55,20 @@ pub fn Placer.sighting<A: Width>(self, id: RequestId, size: Size) -> Sighting {
 
 // Runs the selected steps after `from`, up to the end of the trace.
 pub fn Placer.run<A: Width>(edit self, trace: Trace, from: Step, selection: Selection) {
-  @starts.grow_to(trace.request_count(), 0)
-  if @keeps_sightings { @sightings.grow_to(trace.request_count(), see_large) }
+  grow(edit @starts, trace.request_count(), 0)
+  if @keeps_sightings { grow(edit @sightings, trace.request_count(), see_large) }
 
   var events = [Event { request: 0, is_free: false }; batch_size]
   for first in Int(from)..trace.last_step() by batch_size {
     last = Step(min(first + batch_size, trace.last_step()))
     count = trace.read_events(Step(first), last, selection, edit events)
-    @prepare_frees(trace, events[..count], trace.requests_by(Step(first)))
-    @run_events(trace, events[..count])
+    @run_events(trace, events[..count], trace.requests_by(Step(first)))
   }
+}
+
+// A new list of zeros costs nothing until it's used.
+inline fn grow<T: Plain>(edit items: List<T>, size: Size, zero: T) {
+  if items.is_empty() { items = List.filled(size, zero) } else { items.grow_to(size, zero) }
 }
 
 // Starts on an empty area, and runs the selected steps there. They must be ones that it hasn't run.
@@ -82,7 +86,7 @@ pub fn Placer.run_in_new_area<A: Width>(
 
 // Nothing about an old block is in the cache, and the allocator has forgotten where it is. Looking
 // up a batch of them together lets the waits overlap. `placed` requests have been run already.
-simd fn Placer.prepare_frees<A: Width>(edit self, trace: Trace, events: [Event], placed: Size) {
+inline fn Placer.prepare_frees<A: Width>(edit self, trace: Trace, events: [Event], placed: Size) {
   require events.size <= batch_size
 
   first_recent = placed + batch_size - hint_count
@@ -102,7 +106,8 @@ simd fn Placer.prepare_frees<A: Width>(edit self, trace: Trace, events: [Event],
   }
 }
 
-simd fn Placer.run_events<A: Width>(edit self, trace: Trace, events: [Event]) {
+simd fn Placer.run_events<A: Width>(edit self, trace: Trace, events: [Event], placed: Size) {
+  @prepare_frees(trace, events, placed)
   for event in events {
     (id, size) = (event.request, trace.size_of(event.request))
     if event.is_free {
@@ -123,9 +128,9 @@ inline fn Placer.allocate<A: Width>(edit self, id: RequestId, size: Size) -> Boo
   @reach = max(@reach, fit.start.int() + size)
   if not @keeps_sightings { return true }
 
-  (spare, skipped) = (fit.hole_size.int() - size, fit.widest_skipped.int())
-  if max(spare, skipped) < see_large.spare {
-    @sightings[id] = SmallSighting { spare: u16(spare), widest_skipped: u16(skipped) }
+  (hole_left, skipped) = (fit.hole_size.int() - size + 1, fit.widest_skipped.int())
+  if max(hole_left, skipped) <= u16.max_value() {
+    @sightings[id] = SmallSighting { hole_left: u16(hole_left), widest_skipped: u16(skipped) }
   } else {
     @large_sightings.push(LargeSighting {
       request: id,

@@ -28,6 +28,7 @@ pub fn run_file(take shell: Shell, path: Path) -> Shell {
     return current
   }
 
+  cores.use_huge_pages()  // They would only slow a small run down.
   current.begin_script()
   var after = cores.fold(
     List.filled_by(stat.size.ceil_div(piece_size), index => index * piece_size),

@@ -177,6 +177,10 @@ pub fn Trace.freeing_steps(self, ids: [RequestId]) -> Map<RequestId, Step> {
   steps
 }
 
+// Reads come in short bursts, which the processor doesn't see as a stream. So each fetches what's
+// about this many steps further on.
+const read_ahead = 1024
+
 // Writes the selected steps after `from`, up to and including `to`, and returns how many it wrote.
 pub simd fn Trace.read_events(
   self,
@@ -191,6 +195,9 @@ pub simd fn Trace.read_events(
   for group in Int(from) / group_size..Int(to).ceil_div(group_size) {
     (start, frees) = (@group_starts[group], @frees_in(group))
     first = group * group_size
+    @tags.prefetch(first + read_ahead)
+    for line in 0..3 { @frees.prefetch(start.frees + read_ahead / 2 + 16 * line) }
+
     chosen = @selected_in(group, selection)
       & (u64.max_value() <<% max(from - first, 0))
       & (u64.max_value() >> max(first + group_size - to, 0))
