@@ -5,7 +5,7 @@ const group_size = 64
 
 // A number that doesn't fit is kept in `large`, and marked in `small` by T's limit.
 pub type Column<T> {
-  small: List<T> = [],
+  pub readonly small: List<T> = [],
   large: List<Int> = [],
   large_before: List<u32> = [],  // This counts the marks before each group of `small`.
 }

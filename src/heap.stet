@@ -1,7 +1,7 @@
 // Runs a trace on a heap, and remembers what became of each request.
 import ./holes
 import ./layout { Amount, Block, Layout, RequestId }
-import ./placer { Placer, Sighting }
+import ./placer { Placer, Sighting, Span }
 import ./trace { LabelId, Selection, Step, Trace }
 import ./widths { Width }
 
@@ -109,6 +109,22 @@ pub inline fn Heap.offset_of(self, id: RequestId) -> Size? {
   match @placer {
     :narrow(placer) => placer.start_of(id)
     :wide(placer) => placer.start_of(id)
+  }
+}
+
+// Finds the last of the requests from `first` up to `end` whose block ends in a span of any area.
+pub fn Heap.last_ending_in(self, trace: Trace, span: Span, first: Size, end: Size) -> RequestId? {
+  match @placer {
+    :narrow(placer) => placer.last_ending_in(trace, span, first, end)
+    :wide(placer) => placer.last_ending_in(trace, span, first, end)
+  }
+}
+
+// Whether any of these requests' blocks starts in a span of any area.
+pub fn Heap.any_starts_in(self, span: Span, ids: [RequestId]) -> Bool {
+  match @placer {
+    :narrow(placer) => placer.any_starts_in(span, ids)
+    :wide(placer) => placer.any_starts_in(span, ids)
   }
 }
 

@@ -122,3 +122,21 @@ test "so does a trace that's long enough for the allocator to forget its old blo
   expect_plain_answers(trace, heap, 1000)
   expect_plain_answers(trace, Heap.replay(trace, heap.size, 1, none, true), 1000)
 }
+
+test "a story reaches back to a hole that lay idle, and to a large block below it" {
+  var trace = Trace.new(), heap = Heap.new(1 << 20)
+  for (label, size) in [("a", 70_000), ("b", 5), ("a", 1)] { _ = trace.ask(label, size) }
+  trace.free([Name { label: "b", number: 1 }])
+  for number in 1..=1500 {
+    _ = trace.ask("c", 8)
+    trace.free([Name { label: "c", number }])
+    if number == 700 { _ = trace.ask("b", 2) }
+  }
+
+  id = trace.ask("b", 3)
+  heap.catch_up(trace)
+  expect landings.of(trace, heap, [id, 703]) == [
+    Landing { start: 70_002, hole_size: 3, widest_skipped: 0, below: 703, widened_by: 1 },
+    Landing { start: 70_000, hole_size: 5, widest_skipped: 0, below: 0, widened_by: 1 },
+  ]
+}

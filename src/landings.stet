@@ -1,9 +1,9 @@
 // Works out how blocks came to be where they are. Few blocks are ever asked about, so the heap
 // doesn't note their neighbors as it runs. They're found here, by going back through the trace.
-import bitset { BitSet }
 import sorted { SortedMap }
 import ./heap { Heap }
 import ./layout { RequestId }
+import ./placer { Span }
 import ./trace { Event, Selection, Step, Trace }
 
 // Where a block was put, and what the allocator saw at that moment.
@@ -45,9 +45,6 @@ pub fn of(trace: Trace, heap: Heap, ids: [RequestId]) -> List<Landing> {
   landings
 }
 
-// A set of the low bits of the wanted offsets rules out most blocks without a lookup.
-const filter_size = 1 << 16
-
 // The block below a subject is the last one before it to have ended where the subject starts.
 fn find_blocks_below(
   trace: Trace,
@@ -56,34 +53,28 @@ fn find_blocks_below(
   subjects: [Subject],
   edit landings: [Landing],
 ) {
-  var wanted = Map<Size, Subject>(), filter = BitSet.new()
-  for subject in subjects {
-    if subject.offset == 0 { continue }
-    wanted[subject.offset] = subject
-    filter.add(subject.offset % filter_size)
-  }
-
-  if wanted.size == 0 { return }
-  for index in reverse 0..subjects[subjects.size - 1].id {
-    id = RequestId(index)
-    end = (heap.offset_of(id) else continue) + trace.size_of(id)
-    if not filter.has(end % filter_size) { continue }
+  var wanted =
+    Map.of(subjects.filter(subject => subject.offset > 0), subject => (subject.offset, subject))
+  offsets = wanted.keys()
+  span = Span { low: offsets.min() else return, high: offsets.max() else return }
+  var id = subjects[subjects.size - 1].id
+  while wanted.size > 0 {
+    id = heap.last_ending_in(trace, span, 0, id) else panic("a block lands right after another")
+    end = (heap.offset_of(id) else panic("it has a block")) + trace.size_of(id)
     subject = wanted.get(end) else continue
     if id > subject.id or not area.has(trace.label_of(id)) { continue }
     landings[subject.index].below = id
     _ = wanted.swap_remove(end)
-    if wanted.size == 0 { return }
   }
 }
 
 // A hole that's being followed back in time, and the indexes of the subjects that landed in it.
 data Trail { start: Size, indexes: List<Size> }
 
-// `by_end` has the trails by where their holes end. They all lie from `low` up to `high`.
+// `by_end` has the trails by where their holes end. They all lie in `span`.
 type Trails {
   by_end: SortedMap<Int, Trail> = SortedMap.new(),
-  low: Int = Int.max_value(),
-  high: Int = 0,
+  span: Span = Span { low: 1 << 56, high: 0 },
 }
 
 const batch_size = 512
@@ -105,19 +96,23 @@ fn find_wideners(
       (trails, step) = (Trails {}, trace.asked_at(subjects[unseen - 1].id))
     }
 
-    if step == 0 { return }  // The holes that are left had never been used.
-    earlier = Step(max(Int(step) - batch_size, 0))
-    count = trace.read_events(earlier, step, area, edit events)
-    for event in reverse events[..count] {
-      start = heap.offset_of(event.request) else continue
-      end = start + trace.size_of(event.request)
-      if (end >= trails.low) & (start < trails.high) {
-        trails.undo(event, start, end, edit landings)
-      }
+    frees = trace.frees_by(step)
+    if frees.is_empty() { return }  // The holes that are left had never been used.
 
-      if unseen > 0 and event == Event { request: subjects[unseen - 1].id, is_free: false } {
-        unseen -= 1
-        trails.follow(subjects[unseen])
+    // A hole may have lain idle for most of the trace, so a batch is only read if it matters.
+    earlier = Step(max(Int(step) - batch_size, 0))
+    (first, end) = (trace.requests_by(earlier), trace.requests_by(step))
+    if (unseen > 0 and subjects[unseen - 1].id >= first)
+        or heap.any_starts_in(trails.span, frees[earlier - first..])
+        or heap.last_ending_in(trace, trails.span, first, end) is not none {
+      count = trace.read_events(earlier, step, area, edit events)
+      for event in reverse events[..count] {
+        start = heap.offset_of(event.request) else continue
+        trails.undo(event, start, start + trace.size_of(event.request), edit landings)
+        if unseen > 0 and event == Event { request: subjects[unseen - 1].id, is_free: false } {
+          unseen -= 1
+          trails.follow(subjects[unseen])
+        }
       }
     }
 
@@ -128,17 +123,18 @@ fn find_wideners(
 fn Trails.follow(edit self, subject: Subject) {
   edit trail = @by_end.get_or_insert(subject.hole_end, Trail { start: subject.offset, indexes: [] })
   trail.indexes.push(subject.index)
-  (@low, @high) = (min(@low, subject.offset), max(@high, subject.hole_end))
+  @span = Span { low: min(@span.low, subject.offset), high: max(@span.high, subject.hole_end) }
 }
 
 // Goes back over a step whose block lies from `start` up to `end`.
 fn Trails.undo(edit self, event: Event, start: Size, end: Size, edit landings: [Landing]) {
+  if not @span.has(end) { return }
   hole_end = @by_end.iter().at_least(end).first()?.key else return
   edit trail = @by_end.get(hole_end) else panic("it was just found")
   if event.is_free and trail.start <= start {
     for index in trail.indexes { landings[index].widened_by = event.request }
     _ = @by_end.remove(hole_end)
   } else if not event.is_free and trail.start == end {
-    (trail.start, @low) = (start, min(@low, start))
+    (trail.start, @span.low) = (start, min(@span.low, start))
   }
 }

@@ -1,4 +1,5 @@
 // Runs steps of a trace through an allocator, and writes down where each block went.
+import masks
 import ./holes { Holes, hint_count }
 import ./layout { RequestId }
 import ./trace { Event, Selection, Step, Trace }
@@ -51,6 +52,49 @@ pub fn Placer.sighting<A: Width>(self, id: RequestId, size: Size) -> Sighting {
 
   large = @large_sightings[@large_sightings.partition_point(earlier => earlier.request < id)]
   Sighting { hole_size: large.hole_size.int(), widest_skipped: large.widest_skipped.int() }
+}
+
+// The offsets from `low` up to and including `high`.
+pub data Span { low: Size, high: Size }
+
+pub inline fn Span.has(self, offset: Int) -> Bool { (@low <= offset) & (offset <= @high) }
+
+// Finds the last of the requests from `first` up to `end` whose block ends in a span.
+pub simd fn Placer.last_ending_in<A: Width>(
+  self,
+  trace: Trace,
+  span: Span,
+  first: Size,
+  end: Size,
+) -> RequestId? {
+  var rest = end
+  while rest > first {
+    // This passes over most requests 32 at a time.
+    from = max(rest - 32, first)
+    var candidates = u32.max_value() >> (32 - (rest - from))
+    if rest - from == 32 {
+      (starts, sizes) = (@starts[from..from + 32], trace.capped_sizes()[from..from + 32])
+      candidates = masks.bitmask_x32(k => {
+        (start, size) = (starts[k].int(), Int(sizes[k]))
+        (start < span.high) & ((start >= span.low - size) | (size == u16.max_value()))
+      })
+    }
+
+    while candidates != 0 {
+      lane = candidates.bit_width() - 1
+      id = RequestId(from + lane)
+      if @start_of(id) is some(start) and span.has(start + trace.size_of(id)) { return id }
+      candidates ^= u32(1) << lane
+    }
+
+    rest = from
+  }
+
+  none
+}
+
+pub fn Placer.any_starts_in<A: Width>(self, span: Span, ids: [RequestId]) -> Bool {
+  ids.any(id => span.has(@starts[id].int()))
 }
 
 // Runs the selected steps after `from`, up to the end of the trace.

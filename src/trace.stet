@@ -85,6 +85,9 @@ pub fn Trace.label_name(self, label: LabelId) -> Str { @labels[label].name }
 
 pub inline fn Trace.size_of(self, id: RequestId) -> Amount { @sizes.get(id) }
 
+// Has each request's size, or the largest u16 if that's less.
+pub inline fn Trace.capped_sizes(self) -> [u16] { @sizes.small }
+
 pub inline fn Trace.prefetch_size(self, id: RequestId) { @sizes.prefetch(id) }
 
 pub inline fn Trace.label_of(self, id: RequestId) -> LabelId { LabelId(@request_labels.get(id)) }
@@ -121,6 +124,9 @@ fn Counts.of(self, is_free: Bool) -> Int {
 
 // Counts the requests that had been made by a step.
 pub fn Trace.requests_by(self, step: Step) -> Size { @counts_by(step).asks }
+
+// Returns the requests that had been freed by a step, in the order that they were.
+pub fn Trace.frees_by(self, step: Step) -> [RequestId] { @frees[..@counts_by(step).frees] }
 
 // Counts the steps up to and including this one.
 fn Trace.counts_by(self, step: Step) -> Counts {
