@@ -63,8 +63,11 @@ pub fn Picture.new(trace: Trace, layout: Layout, key: Key, max_rows: Int) -> Pic
   while (row_cells * max_rows) << shift < size { shift += 1 }
 
   var cells = List.filled(size.ceil_div(1 << shift), [0; inks.size]), block_counts = [0; inks.size]
-  for block in layout.blocks {
-    entry = key.entry_of[trace.label_of(block.request)]
+
+  // The labels are scattered in memory, and in a loop of their own they're fetched side by side.
+  entries = layout.blocks.map(block => key.entry_of[trace.label_of(block.request)])
+  for index, block in layout.blocks {
+    entry = entries[index]
     block_counts[entry] += 1
     (from, to) = (block.start - layout.start, block.end - layout.start)
     for cell in (from >> shift)..=((to - 1) >> shift) {

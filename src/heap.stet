@@ -1,4 +1,5 @@
 // Runs a trace on a heap, and remembers what became of each request.
+import sorted/numbers
 import ./holes
 import ./layout { Amount, Block, Layout, RequestId }
 import ./placer { Placer, Sighting, Span }
@@ -146,17 +147,52 @@ pub fn Heap.sighting(self, trace: Trace, id: RequestId) -> Sighting {
 
 // Returns an area's blocks as they were after a step.
 pub fn Heap.layout(self, trace: Trace, area: Area, step: Step) -> Layout {
+  (start, end) = @bounds(area)
+  Layout { start, end, blocks: @blocks(trace, step, start, end) }
+}
+
+// Returns the blocks of both areas, after the last step that was run.
+pub fn Heap.whole_layout(self, trace: Trace) -> Layout {
+  Layout { start: 0, end: @size, blocks: @blocks(trace, @step, 0, @size) }
+}
+
+// Returns the blocks that began from `low` up to `high` after a step, in order.
+fn Heap.blocks(self, trace: Trace, step: Step, low: Size, high: Size) -> List<Block> {
   require step <= @step
 
-  (area_start, area_end) = @bounds(area)
+  ids = trace.unfreed_at(step).list()
+  border = @bounds(:separate).0
   var blocks = List<Block>()
-  for index in trace.unfreed_at(step).iter() {
-    id = RequestId(index)
-    if @area_of(trace.label_of(id)) != area { continue }
-    start = area_start + (@offset_of(id) else continue)
-    blocks.push(Block { start, end: start + trace.size_of(id), request: id })
+  blocks.reserve_exact(ids.size)
+  for index, wide_id in ids {
+    if ids.get(index + prefetch_distance) is some(later) { @prefetch(trace, RequestId(later)) }
+    id = RequestId(wide_id)
+    is_apart = @apart is some(apart) and trace.label_of(id) == apart.label
+    start = (@offset_of(id) else continue) + border * Int(is_apart)
+    if low <= start < high {
+      blocks.push(Block { start, end: start + trace.size_of(id), request: id })
+    }
   }
 
-  blocks.sort_by_int(block => block.start)
-  Layout { start: area_start, end: area_end, blocks }
+  in_order(blocks, high)
+}
+
+const prefetch_distance = 32
+
+inline fn Heap.prefetch(self, trace: Trace, id: RequestId) {
+  trace.prefetch_size(id)
+  match @placer {
+    :narrow(placer) => placer.prefetch_start(id)
+    :wide(placer) => placer.prefetch_start(id)
+  }
+}
+
+// If a block's start and its index fit in one number, those can be sorted by vector instructions.
+fn in_order(take blocks: List<Block>, end: Size) -> List<Block> {
+  index_bits = blocks.size.bit_width()
+  if end.bit_width() + index_bits > 64 { return blocks.sorted_by(block => block.start) }
+  var keys =
+    List.filled_by(blocks.size, index => (u64(blocks[index].start) << index_bits) | u64(index))
+  numbers.sort_u64s(edit keys)
+  keys.map(key => blocks[Int(key & ((u64(1) << index_bits) - 1))])
 }

@@ -44,6 +44,8 @@ pub inline fn Placer.start_of<A: Width>(self, id: RequestId) -> Size? {
   if start == refused<A>() { none } else { Size(start.int()) }
 }
 
+pub inline fn Placer.prefetch_start<A: Width>(self, id: RequestId) { @starts.prefetch(id) }
+
 pub fn Placer.sighting<A: Width>(self, id: RequestId, size: Size) -> Sighting {
   small = @sightings[id]
   if small != see_large {

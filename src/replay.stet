@@ -41,14 +41,14 @@ pub fn run(trace: Trace, heap_size: Amount, alternative: Alternative, has_color:
 }
 
 fn Outcome.of(trace: Trace, heap: Heap) -> Outcome {
-  main = heap.layout(trace, :main, heap.step)
-  separate = heap.layout(trace, :separate, heap.step)
-  Outcome {
-    border: main.end,
-    widest_main_hole: main.widest_gap(),
-    layout: Layout { start: 0, end: heap.size, blocks: main.blocks + separate.blocks },
-    refusals: heap.refusals(),
+  (layout, border) = (heap.whole_layout(trace), heap.bounds(:main).1)
+  var widest_main_hole = 0
+  for gap in 0..=layout.blocks.size {
+    widest_main_hole =
+      max(widest_main_hole, min(layout.gap_end(gap), border) - layout.gap_start(gap))
   }
+
+  Outcome { layout, border, widest_main_hole, refusals: heap.refusals() }
 }
 
 // What a replay is compared with, from the session's own heap.
