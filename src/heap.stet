@@ -22,16 +22,15 @@ pub type Heap {
   placer: AnyPlacer,
 }
 
-// `area_size` is that of the first area to be run.
-fn AnyPlacer.new(heap_size: Amount, area_size: Size, keeps_sightings: Bool) -> AnyPlacer {
-  if holes.can_hold<u32>(heap_size) {
-    :narrow(Placer.new<u32>(area_size, keeps_sightings))
+pub fn Heap.new(size: Amount) -> Heap {
+  placer: AnyPlacer = if holes.can_hold<u32>(size) {
+    :narrow(Placer.new<u32>(size))
   } else {
-    :wide(Placer.new<Int>(area_size, keeps_sightings))
+    :wide(Placer.new<Int>(size))
   }
-}
 
-pub fn Heap.new(size: Amount) -> Heap { Heap { size, placer: AnyPlacer.new(size, size, true) } }
+  Heap { size, placer }
+}
 
 // Runs the steps that have been added to the trace since the last call.
 pub fn Heap.catch_up(edit self, trace: Trace) {
@@ -46,39 +45,48 @@ pub fn Heap.catch_up(edit self, trace: Trace) {
   @step = trace.last_step()
 }
 
+// What a replayed heap can be asked afterward. Its `outcome` is its refusals and its last layout,
+// which take much less to keep than its whole `history`.
+pub type Recall = outcome | history
+
 // Runs the whole trace on a new heap, with one label apart. With no `area_size`, the label's area
-// is as large as it reaches when it has the whole heap to itself. It's faster without `sighting`s.
+// is as large as it reaches when it has the whole heap to itself.
 pub fn Heap.replay(
   trace: Trace,
   size: Amount,
   label: LabelId,
   area_size: Size?,
-  keeps_sightings: Bool,
+  recall: Recall,
 ) -> Heap {
   require (area_size else 0) <= size
 
-  var any_placer = AnyPlacer.new(size, area_size else size, keeps_sightings)
-  apart = match edit any_placer {
-    :narrow(placer) => run_areas(edit placer, trace, size, label, area_size)
-    :wide(placer) => run_areas(edit placer, trace, size, label, area_size)
+  if holes.can_hold<u32>(size) {
+    (placer, apart) = run_areas<u32>(trace, size, label, area_size, recall)
+    Heap { size, apart, step: trace.last_step(), placer: :narrow(placer) }
+  } else {
+    (placer, apart) = run_areas<Int>(trace, size, label, area_size, recall)
+    Heap { size, apart, step: trace.last_step(), placer: :wide(placer) }
   }
-
-  Heap { size, apart, step: trace.last_step(), placer: any_placer }
 }
 
 // The areas don't affect each other, so they're run in turn. First fit puts the label's blocks in
 // the same places in an area that ends where they reach, so that one needn't be run again.
 fn run_areas<A: Width>(
-  edit placer: Placer<A>,
   trace: Trace,
   heap_size: Amount,
   label: LabelId,
   area_size: Size?,
-) -> Apart {
+  recall: Recall,
+) -> (Placer<A>, Apart) {
+  var placer = match recall {
+    :outcome => Placer.forgetful<A>(area_size else heap_size, trace)
+    :history => Placer.new<A>(area_size else heap_size)
+  }
+
   placer.run(trace, 0, :only(label))
   apart = Apart { label, size: area_size else placer.reach }
   placer.run_in_new_area(heap_size - apart.size, trace, :without(label))
-  apart
+  (placer, apart)
 }
 
 // These are in order.

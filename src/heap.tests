@@ -1,6 +1,7 @@
 import random
 import ./landings { Landing }
 import ./plain_arena { Arena }
+import ./seats { Seats }
 import ./trace { Name }
 
 table Tag | text: Str {
@@ -27,7 +28,7 @@ test "the layout of a past step is the one that the heap had then" (
   var trace = Trace.new(), heap = Heap.new(24), seen = List<(Area, Step, Layout)>()
   for action in actions {
     trace.perform(action) catch _ { continue }  // It named a block that isn't there.
-    if is_apart { heap = Heap.replay(trace, 24, 0, 10, false) } else { heap.catch_up(trace) }
+    if is_apart { heap = Heap.replay(trace, 24, 0, 10, :history) } else { heap.catch_up(trace) }
     for area in Area.all {
       seen.push((area, heap.step, heap.layout(trace, area, heap.step)))
     }
@@ -51,7 +52,7 @@ test "a refused request keeps its number, and freeing it does nothing" {
 test "neither area lends its bytes to the other" {
   var trace = Trace.new()
   for action in [Action.ask(:a, 4), :ask(:a, 2), :ask(:b, 7), :ask(:b, 1)] { trace.perform(action) }
-  heap = Heap.replay(trace, 10, 0, 3, false)
+  heap = Heap.replay(trace, 10, 0, 3, :history)
   expect List.filled_by(4, id => heap.start_of(trace, RequestId(id))) == [none, 7, 0, none]
 }
 
@@ -110,7 +111,7 @@ test "a heap and its replays give the plain arena's answers" (seed: u32) {
   heap.catch_up(trace)
   expect_plain_answers(trace, heap, 3)
   for area_size in [none, some(Size(15 * unit))] {
-    expect_plain_answers(trace, Heap.replay(trace, size, 0, area_size, true), 3)
+    expect_plain_answers(trace, Heap.replay(trace, size, 0, area_size, :history), 3)
   }
 }
 
@@ -120,7 +121,13 @@ test "so does a trace that's long enough for the allocator to forget its old blo
   heap.catch_up(trace)
   expect not heap.refusals().is_empty()
   expect_plain_answers(trace, heap, 1000)
-  expect_plain_answers(trace, Heap.replay(trace, heap.size, 1, none, true), 1000)
+  replayed = Heap.replay(trace, heap.size, 1, none, :history)
+  expect_plain_answers(trace, replayed, 1000)
+
+  expect Seats.of(trace) is not none
+  forgetful = Heap.replay(trace, heap.size, 1, none, :outcome)
+  expect forgetful.whole_layout(trace) == replayed.whole_layout(trace)
+  expect forgetful.refusals() == replayed.refusals()
 }
 
 test "a story reaches back to a hole that lay idle, and to a large block below it" {

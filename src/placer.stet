@@ -2,6 +2,7 @@
 import masks
 import ./holes { Holes, hint_count }
 import ./layout { RequestId }
+import ./seats { Seats }
 import ./trace { Event, Selection, Step, Trace }
 import ./widths { Width }
 
@@ -26,7 +27,9 @@ pub type Placer<A> {
   area_size: Size,
   pub readonly reach: Size = 0,  // No block in this area has gone higher.
   pub readonly refusals: List<RequestId> = [],
-  starts: List<A> = [],  // There's one for each request, which is `refused()` if it has no block.
+  // There's a start for each seat, which is `refused()` if its request has no block.
+  starts: List<A> = [],
+  seats: Seats?,  // Without these, each request's seat is its id.
   keeps_sightings: Bool,
   sightings: List<SmallSighting> = [],
   large_sightings: List<LargeSighting<A>> = [],
@@ -34,17 +37,30 @@ pub type Placer<A> {
 
 inline fn refused<A: Width>() -> A { A.of_int(A.limit) }
 
-pub fn Placer.new<A: Width>(area_size: Size, keeps_sightings: Bool) -> Placer<A> {
-  Placer<A> { holes: Holes.new<A>(area_size), area_size, keeps_sightings }
+// Remembers all about every request.
+pub fn Placer.new<A: Width>(area_size: Size) -> Placer<A> {
+  Placer<A> { holes: Holes.new<A>(area_size), area_size, seats: none, keeps_sightings: true }
+}
+
+// Takes less time and far less memory. But it can only run this trace, and afterward it only knows
+// the refusals and the starts of the blocks that were never freed.
+pub fn Placer.forgetful<A: Width>(area_size: Size, trace: Trace) -> Placer<A> {
+  Placer<A> { ..Placer.new<A>(area_size), seats: Seats.of(trace), keeps_sightings: false }
+}
+
+inline fn Placer.seat_of<A: Width>(self, id: RequestId) -> Int {
+  if @seats is some(seats) { seats.seat_of(id) } else { id }
 }
 
 // Returns none if the request was refused.
 pub inline fn Placer.start_of<A: Width>(self, id: RequestId) -> Size? {
-  start = @starts[id]
+  start = @starts[@seat_of(id)]
   if start == refused<A>() { none } else { Size(start.int()) }
 }
 
-pub inline fn Placer.prefetch_start<A: Width>(self, id: RequestId) { @starts.prefetch(id) }
+pub inline fn Placer.prefetch_start<A: Width>(self, id: RequestId) {
+  @starts.prefetch(@seat_of(id))
+}
 
 pub fn Placer.sighting<A: Width>(self, id: RequestId, size: Size) -> Sighting {
   small = @sightings[id]
@@ -69,6 +85,8 @@ pub simd fn Placer.last_ending_in<A: Width>(
   first: Size,
   end: Size,
 ) -> RequestId? {
+  require @seats is none
+
   var rest = end
   while rest > first {
     // This passes over most requests 32 at a time.
@@ -96,12 +114,14 @@ pub simd fn Placer.last_ending_in<A: Width>(
 }
 
 pub fn Placer.any_starts_in<A: Width>(self, span: Span, ids: [RequestId]) -> Bool {
+  require @seats is none
+
   ids.any(id => span.has(@starts[id].int()))
 }
 
 // Runs the selected steps after `from`, up to the end of the trace.
 pub fn Placer.run<A: Width>(edit self, trace: Trace, from: Step, selection: Selection) {
-  grow(edit @starts, trace.request_count(), 0)
+  grow(edit @starts, @seats?.count else trace.request_count(), 0)
   if @keeps_sightings { grow(edit @sightings, trace.request_count(), see_large) }
 
   var events = [Event { request: 0, is_free: false }; batch_size]
@@ -143,12 +163,13 @@ inline fn Placer.prepare_frees<A: Width>(edit self, trace: Trace, events: [Event
   }
 
   for id in distant[..count] {
-    @starts.prefetch(id)
+    @prefetch_start(id)
     trace.prefetch_size(id)
   }
 
   for id in distant[..count] {
-    if @starts[id] != refused<A>() { @holes.prepare_free(id, @starts[id]) }
+    start = @starts[@seat_of(id)]
+    if start != refused<A>() { @holes.prepare_free(id, start) }
   }
 }
 
@@ -158,10 +179,10 @@ simd fn Placer.run_events<A: Width>(edit self, trace: Trace, events: [Event], pl
     (id, size) = (event.request, trace.size_of(event.request))
     if event.is_free {
       // Freeing a request that was refused does nothing, like freeing a null pointer.
-      start = @starts[id]
+      start = @starts[@seat_of(id)]
       if start != refused<A>() { @holes.free(id, start, start + A.of_int(size)) }
     } else if not @allocate(id, size) {
-      @starts[id] = refused<A>()
+      @starts[@seat_of(id)] = refused<A>()
       @refusals.push(id)
     }
   }
@@ -170,7 +191,7 @@ simd fn Placer.run_events<A: Width>(edit self, trace: Trace, events: [Event], pl
 inline fn Placer.allocate<A: Width>(edit self, id: RequestId, size: Size) -> Bool {
   if size > @area_size { return false }
   fit = @holes.allocate(id, A.of_int(size), @keeps_sightings) else return false
-  @starts[id] = fit.start
+  @starts[@seat_of(id)] = fit.start
   @reach = max(@reach, fit.start.int() + size)
   if not @keeps_sightings { return true }
 

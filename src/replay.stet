@@ -3,7 +3,7 @@ import bitset { BitSet }
 import ./commands { Alternative }
 import ./drawing { Key, Picture }
 import ./explain
-import ./heap { Heap }
+import ./heap { Heap, Recall }
 import ./layout { Amount, Layout, RequestId }
 import ./overview { block_text, map_rows, step_text }
 import ./sizes
@@ -27,8 +27,8 @@ pub fn run(trace: Trace, heap_size: Amount, alternative: Alternative, has_color:
   label = trace.find_label(alternative.label)
   if (alternative.area_size else 0) > heap_size { fail AreaTooLarge { heap_size } }
 
-  has_question = alternative.question is not none
-  heap = Heap.replay(trace, heap_size, label, alternative.area_size, has_question)
+  recall: Recall = if alternative.question is none { :outcome } else { :history }
+  heap = Heap.replay(trace, heap_size, label, alternative.area_size, recall)
   findings: Findings = match alternative.question {
     some(question) => :answer(explain.answer(trace, heap, question, has_color))
     none => :outcome(Outcome.of(trace, heap))
