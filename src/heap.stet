@@ -138,12 +138,18 @@ pub fn Heap.any_starts_in(self, span: Span, ids: [RequestId]) -> Bool {
 }
 
 // Returns a block's address, or none if the request was refused.
-pub fn Heap.start_of(self, trace: Trace, id: RequestId) -> Size? {
-  @bounds(@area_of(trace.label_of(id))).0 + try @offset_of(id)
+pub inline fn Heap.start_of(self, trace: Trace, id: RequestId) -> Size? {
+  offset = try @offset_of(id)
+  apart = @apart else return offset
+  offset + (@size - apart.size) * Int(trace.label_of(id) == apart.label)
+}
+
+pub fn Heap.granted_start(self, trace: Trace, id: RequestId) -> Size {
+  @start_of(trace, id) else panic("the request was granted")
 }
 
 pub fn Heap.sighting(self, trace: Trace, id: RequestId) -> Sighting {
-  start = @start_of(trace, id) else panic("only a block that was granted has a sighting")
+  start = @granted_start(trace, id)
   seen = match @placer {
     :narrow(placer) => placer.sighting(id, trace.size_of(id))
     :wide(placer) => placer.sighting(id, trace.size_of(id))
@@ -168,39 +174,38 @@ pub fn Heap.whole_layout(self, trace: Trace) -> Layout {
 fn Heap.blocks(self, trace: Trace, step: Step, low: Size, high: Size) -> List<Block> {
   require step <= @step
 
-  ids = trace.unfreed_at(step).list()
-  border = @bounds(:separate).0
-  var blocks = List<Block>()
-  blocks.reserve_exact(ids.size)
-  for index, wide_id in ids {
-    if ids.get(index + prefetch_distance) is some(later) { @prefetch(trace, RequestId(later)) }
-    id = RequestId(wide_id)
-    is_apart = @apart is some(apart) and trace.label_of(id) == apart.label
-    start = (@offset_of(id) else continue) + border * Int(is_apart)
-    if low <= start < high {
-      blocks.push(Block { start, end: start + trace.size_of(id), request: id })
-    }
+  // Each key has a request in its low half. If its start fits in the high half, they can be sorted
+  // by vector instructions.
+  has_starts = high <= 1 << 32
+  var keys = trace.unfreed_at(step).iter().map(id => u64(id)), count: Size = 0
+  for index in 0..keys.size {
+    if keys.get(index + prefetch_distance) is some(later) { @prefetch_start(RequestId(later)) }
+    start = @start_of(trace, RequestId(keys[index])) else continue
+    if not low <= start < high { continue }
+    keys[count] = keys[index] | if has_starts { u64(start) << 32 } else { 0 }
+    count += 1
   }
 
-  in_order(blocks, high)
+  keys.truncate(count)
+  if has_starts {
+    numbers.sort_u64s(edit keys)
+  } else {
+    keys.sort_by_int(key => @granted_start(trace, RequestId(key)))
+  }
+
+  List.filled_by(count, index => {
+    if keys.get(index + prefetch_distance) is some(later) { trace.prefetch_size(u32.wrap(later)) }
+    request = u32.wrap(keys[index])
+    start = if has_starts { Size(keys[index] >> 32) } else { @granted_start(trace, request) }
+    Block { start, end: start + trace.size_of(request), request }
+  })
 }
 
 const prefetch_distance = 32
 
-inline fn Heap.prefetch(self, trace: Trace, id: RequestId) {
-  trace.prefetch_size(id)
+inline fn Heap.prefetch_start(self, id: RequestId) {
   match @placer {
     :narrow(placer) => placer.prefetch_start(id)
     :wide(placer) => placer.prefetch_start(id)
   }
-}
-
-// If a block's start and its index fit in one number, those can be sorted by vector instructions.
-fn in_order(take blocks: List<Block>, end: Size) -> List<Block> {
-  index_bits = blocks.size.bit_width()
-  if end.bit_width() + index_bits > 64 { return blocks.sorted_by(block => block.start) }
-  var keys =
-    List.filled_by(blocks.size, index => (u64(blocks[index].start) << index_bits) | u64(index))
-  numbers.sort_u64s(edit keys)
-  keys.map(key => blocks[Int(key & ((u64(1) << index_bits) - 1))])
 }

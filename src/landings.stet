@@ -26,8 +26,8 @@ pub fn of(trace: Trace, heap: Heap, ids: [RequestId]) -> List<Landing> {
   area = heap.sharing_area_with(trace.label_of(ids.first() else return []))
   var landings = List<Landing>(), subjects = List<Subject>()
   for index, id in ids {
-    (some(start), some(offset)) = (heap.start_of(trace, id), heap.offset_of(id))
-      else panic("only a block that was granted has landed")
+    start = heap.granted_start(trace, id)
+    offset = start - heap.bounds(heap.area_of(trace.label_of(id))).0
     seen = heap.sighting(trace, id)
     subjects.push(Subject { id, index, offset, hole_end: offset + seen.hole_size })
     landings.push(Landing {
