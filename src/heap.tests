@@ -1,4 +1,5 @@
 import random
+import ./commands
 import ./landings { Landing }
 import ./plain_arena { Arena }
 import ./seats { Seats }
@@ -146,4 +147,23 @@ test "a story reaches back to a hole that lay idle, and to a large block below i
     Landing { start: 70_002, hole_size: 3, widest_skipped: 0, below: 703, widened_by: 1 },
     Landing { start: 70_000, hole_size: 5, widest_skipped: 0, below: 0, widened_by: 1 },
   ]
+}
+
+const demo: [u8] = embed "../examples/server.trace"
+
+test "the demo's trace gives the plain arena's answers" {
+  var trace = Trace.new(), heap = Heap.new(64 << 10)
+  for line in demo.lines() {
+    match commands.parse(line) {
+      some(:alloc(label, size)) => _ = trace.ask(label, size)
+      some(:free(names)) => trace.free(names)
+      else => {}
+    }
+  }
+
+  heap.catch_up(trace)
+  expect_plain_answers(trace, heap, 2)
+  for label in 0..trace.label_count() {
+    expect_plain_answers(trace, Heap.replay(trace, heap.size, LabelId(label), none, :history), 2)
+  }
 }
