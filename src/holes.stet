@@ -8,7 +8,6 @@
 // Each step depends on the one before it, so what costs time is a long chain of loads or a branch
 // that's mispredicted. The usual paths have no branch that depends on the data, and they're inline,
 // to be called from a `simd fn`.
-import hint
 import masks
 import ./layout { RequestId }
 import ./rows { first_at_least, lanes, largest, largest_before, largest_except }
@@ -97,7 +96,6 @@ pub inline fn Holes.allocate<A: Width>(
 ) -> Fit<A>? {
   var node = @root, lane = 0, skipped: A = 0
   if size.int() >= large {
-    hint.cold_path()
     (node, skipped) = try @find_large(size)
     lane = first_at_least(@leaves[node].sizes, size)
     skipped = max(skipped, largest_before(@leaves[node].sizes, lane))
@@ -170,7 +168,6 @@ inline fn Holes.widest_before<A: Width>(self, leaf: NodeId, at: Int) -> u16 {
 
 // Returns the first leaf that has room for a large request, and the widest hole before that leaf.
 simd fn Holes.find_large<A: Width>(edit self, size: A) -> (NodeId, A)? {
-  hint.no_inline()
   @refresh_keys()
   var node = @root, skipped: A = 0
   for level in reverse 0..@height {
@@ -236,7 +233,6 @@ pub inline fn Holes.free<A: Width>(edit self, request: RequestId, block_start: A
     ends = @leaves[node].ends
     lane = first_at_least(ends, start)
     if (start < @leaf_places[node].floor) | (ends[lane] == unused<A>()) {
-      hint.cold_path()
       node = @leaf_at(start)  // The hint was wrong.
       continue
     }
@@ -248,7 +244,6 @@ pub inline fn Holes.free<A: Width>(edit self, request: RequestId, block_start: A
     start -= zero_unless(joins_below, leaf.sizes[lane])
     if next_end == unused<A>() {
       // The next hole is in another leaf, so the hole below goes there along with the block.
-      hint.cold_path()
       @remove_last(node, lane)
       node = @leaf_at(start)
       @stale_leaf = node  // The last one may have been dropped.
@@ -262,10 +257,7 @@ pub inline fn Holes.free<A: Width>(edit self, request: RequestId, block_start: A
     rows.splice(edit leaf.sizes, lane, joined, end - start)
     rows.splice(edit leaf.ends, lane, joined, end)
     @raise_keys(node, key_of(end - start))
-    if overflows {
-      hint.cold_path()
-      @split(node)
-    }
+    if overflows { @split(node) }
 
     return
   }
@@ -332,7 +324,6 @@ simd fn Holes.adopt<A: Width>(edit self, node: NodeId, level: Int) {
 
 // Splits a leaf that has too many holes, and then each branch that this makes too full.
 simd fn Holes.split<A: Width>(edit self, leaf: NodeId) {
-  hint.no_inline()
   @refresh_keys()
   half = (@fanout + 1) / 2
   var upper = @add_leaf(), slot = @leaf_places[leaf].parent, level = 0
@@ -365,7 +356,6 @@ simd fn Holes.split<A: Width>(edit self, leaf: NodeId) {
 
 // Removes a leaf's last hole, and any node that this leaves empty.
 simd fn Holes.remove_last<A: Width>(edit self, leaf: NodeId, lane: Int) {
-  hint.no_inline()
   @refresh_keys()
   (@leaves[leaf].sizes[lane], @leaves[leaf].ends[lane]) = (0, unused<A>())
   var is_empty = lane == 0, slot = @leaf_places[leaf].parent
