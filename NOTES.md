@@ -34,4 +34,6 @@
 - A cell is drawn as free only if all of it is. Otherwise it has the letter of the label that holds
   the most of it. Beyond twelve labels, those that hold the least share `#` and `+`.
 - Changes in a file or a pipe print nothing. If the input ends with one, the heap is drawn once.
+- Questions that arrive together, with no change between them, are worked on at once, up to 16 at a
+  time. Their answers are printed in order when all are ready. None waits for more input.
 - At the prompt, Ctrl-C drops the line, and Ctrl-D leaves.
