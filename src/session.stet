@@ -57,6 +57,7 @@ fn Attempt.result<T>(self) -> read T {
 pub fn Session.ask(edit self, questions: [Command]) -> List<Reply> {
   // Trying an alternative, or asking anything else, leaves the trace and the heap's size as they
   // were. The heap only catches up, so once it has, nothing at all changes.
+  claim @heap.step == @trace.last_step()
   claim if old @heap.step == old @trace.last_step() { identical(self, old self) }
   claim identical(@trace, old @trace) and @heap.size == old @heap.size
 
