@@ -29,6 +29,22 @@ pub fn diagnose(layout: Layout, wanted: Amount) -> Diagnosis {
     }
   }
 
+  // A request that fits is shown at the lowest address that has room for it.
+  claim if result is :fits(hole) {
+    every at in layout.start..hole.start {
+      layout.blocks.any(block => overlaps(block, at, at + wanted))
+    }
+  }
+
+  // The hole that's shown is all of it: each of its ends touches a block or the area's edge.
+  claim if result is :fits(hole) | :split(hole) {
+    (hole.start == layout.start or layout.blocks.any(block => block.end == hole.start))
+      and (hole.end == layout.end or layout.blocks.any(block => block.start == hole.end))
+  }
+
+  // Of the stretches with as few blocks, it has the fewest bytes, and of those it's the lowest.
+  claim if result is :split(found) { wins_ties(layout, wanted, found, layout.blocks.size + 1) }
+
   if layout.free_bytes() < wanted { return :shortage }
   stretch = least_obstructed(layout, wanted)
   proof blocks_are_in_order(layout)
@@ -36,6 +52,14 @@ pub fn diagnose(layout: Layout, wanted: Amount) -> Diagnosis {
     layout.blocks.count(block => overlaps(block, at, at + wanted)) >= stretch.last - stretch.first
   } by {
     bound_holds_at(layout, wanted, stretch.last - stretch.first, at)
+  }
+
+  prove if stretch.first == stretch.last {
+    every at in layout.start..stretch.start {
+      layout.blocks.any(block => overlaps(block, at, at + wanted))
+    }
+  } by {
+    lower_places_are_taken(layout, wanted, stretch.first)
   }
 
   if stretch.block_count() == 0 { :fits(stretch) } else { :split(stretch) }
@@ -48,6 +72,8 @@ fn least_obstructed(layout: Layout, wanted: Amount) -> Stretch {
   claim is_wide_enough(layout, result.first, result.last, wanted)
   claim result.start == layout.gap_start(result.first) and result.end == layout.gap_end(result.last)
   claim needs_at_least(layout, wanted, result.last - result.first, layout.blocks.size + 1)
+  claim if result.first == result.last { needs_at_least(layout, wanted, 1, result.first) }
+  claim if result.first < result.last { wins_ties(layout, wanted, result, layout.blocks.size + 1) }
 
   proof blocks_are_in_order(layout)
   blocks = layout.blocks
@@ -57,11 +83,19 @@ fn least_obstructed(layout: Layout, wanted: Amount) -> Stretch {
     // No stretch that begins lower down beats the best so far.
     invariant needs_at_least(layout, wanted, best.last - best.first, first)
 
+    invariant wins_ties(layout, wanted, best, first)
+    invariant first <= last and bytes == held(layout, first, last)
+    invariant first == 0 or (best.first < first and best.first < best.last)
+    invariant best_bytes
+      == if first == 0 { Int.max_value() } else { held(layout, best.first, best.last) }
+
     // The window's far end never has to move back.
     invariant every gap in 0..last { not is_wide_enough(layout, first, gap, wanted) }
 
     start = layout.gap_start(first)
     while layout.gap_end(last) - start < wanted {
+      invariant first <= last and bytes == held(layout, first, last)
+
       if last == blocks.size { return best }
       bytes += blocks[last].size()
       last += 1
@@ -107,6 +141,35 @@ spec fn needs_at_least(layout: Layout, wanted: Int, count: Int, limit: Int) -> B
     every last in 0..layout.blocks.size + 1 {
       if is_wide_enough(layout, first, last, wanted) { last - first >= count }
     }
+  }
+}
+
+// The bytes in the blocks from `first` up to `last`.
+spec fn held(layout: Layout, first: Int, last: Int) -> Int {
+  require 0 <= first <= last <= layout.blocks.size
+
+  layout.blocks[first..last].sum(block => block.end - block.start)
+}
+
+// No stretch that begins before gap `limit`, with as many blocks as `best`, is a better choice.
+spec fn wins_ties(layout: Layout, wanted: Int, best: Stretch, limit: Int) -> Bool {
+  count = best.last - best.first
+  best.first <= best.last <= layout.blocks.size and every first in 0..limit {
+    if is_wide_enough(layout, first, first + count, wanted) {
+      (ours, theirs) = (held(layout, best.first, best.last), held(layout, first, first + count))
+      ours < theirs or (ours == theirs and best.first <= first)
+    }
+  }
+}
+
+proof fn lower_places_are_taken(layout: Layout, wanted: Amount, gap: Size) {
+  require gap <= layout.blocks.size, needs_at_least(layout, wanted, 1, gap)
+  claim every at in layout.start..layout.gap_start(gap) {
+    layout.blocks.any(block => overlaps(block, at, at + wanted))
+  } by {
+    next = layout.blocks.find_where(block => block.end > at) else layout.blocks.size
+    prove next < gap and not is_wide_enough(layout, next, next, wanted)
+    prove overlaps(layout.blocks[next], at, at + wanted)
   }
 }
 

@@ -39,15 +39,21 @@ expect verdict("..a..b..", 5) == "split ..a.."
 
 type Small = Int where 0 <= it <= 5
 
-// Whether a run of `wanted` free bytes is left after freeing the blocks whose bits are set.
-fn has_room(layout: Layout, freed: Int, wanted: Int) -> Bool {
+// Finds the lowest run of `wanted` free bytes after freeing the blocks whose bits are set.
+fn room_at(layout: Layout, freed: Int, wanted: Int) -> Int? {
   var memory = List.filled(layout.end, u8('.'))
   memory[..layout.start].fill('x')
   for i, block in layout.blocks {
     if ((freed >> i) & 1) == 0 { memory[block.start..block.end].fill('x') }
   }
 
-  memory.contains(".".repeat(wanted))
+  memory.find_bytes(".".repeat(wanted))
+}
+
+fn bytes_in(layout: Layout, freed: Int) -> Int {
+  var bytes = 0
+  for i, block in layout.blocks { bytes += ((freed >> i) & 1) * (block.end - block.start) }
+  bytes
 }
 
 test "the answer agrees with trying every set of blocks" (
@@ -69,14 +75,19 @@ test "the answer agrees with trying every set of blocks" (
   for wanted in 1..=layout.end + 1 {
     match diagnose(layout, wanted) {
       :shortage => expect free < wanted
-      :fits(_) => expect has_room(layout, 0, wanted)
+      :fits(hole) => expect room_at(layout, 0, wanted) == hole.start
       :split(stretch) => {
         expect free >= wanted
-        expect has_room(layout, (1 << stretch.last) - (1 << stretch.first), wanted)
+        named = (1 << stretch.last) - (1 << stretch.first)
+        expect room_at(layout, named, wanted) == stretch.start
+
+        // Any other set that makes room has more blocks, or more bytes, or makes it higher up.
         for freed in 0..1 << layout.blocks.size {
-          if u64(freed).count_ones() < stretch.block_count() {
-            expect not has_room(layout, freed, wanted)
-          }
+          count = u64(freed).count_ones()
+          if freed == named or count > stretch.block_count() { continue }
+          at = room_at(layout, freed, wanted) else continue
+          expect (count, bytes_in(layout, freed), at)
+            > (stretch.block_count(), bytes_in(layout, named), Int(stretch.start))
         }
       }
     }
