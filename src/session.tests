@@ -83,33 +83,127 @@ test "a long list of blockers waits for all, and a small stretch is drawn up clo
   expect answer_to(lines + "why 15 all").ends_with("  free b#1 b#2 b#3 b#4 b#5 b#6 b#7\n")
 }
 
-// The model is written from the spec. It keeps the name of each byte's block, or "" if it's free.
-type Model { owners: List<Text> }
+// A run of bytes, and the names of the blocks that have any of them.
+data Run { start: Int, end: Int, names: List<Text> }
 
-fn Model.allocate(edit self, name: Str, size: Int, from: Int, to: Int) -> Int? {
-  for start in from..=to - size {
-    if @owners[start..start + size].any(owner => owner != "") { continue }
-    for at in start..start + size { @owners[at] = name }
-    return start
-  }
+// What the model saw as it placed a block.
+data Memory { size: Int, step: Int, hole: Run, skipped: Int, below: Text, widener: Text }
 
-  none
+// The model is written from the spec, for one area. It keeps the name of each byte's block, or ""
+// if it's free, and the last block whose freeing left that byte in a larger hole.
+type Model {
+  start: Int,
+  owners: List<Text>,
+  wideners: List<Text>,
+  memories: Map<Text, Memory> = Map(),
+  freed_at: Map<Text, Int> = Map(),
 }
 
-fn Model.free(edit self, name: Str) {
-  for edit owner in @owners {
-    if owner == name { owner = "" }
-  }
+fn Model.new(start: Int, end: Int) -> Model {
+  Model { start, owners: List<Text>.filled(end, ""), wideners: List<Text>.filled(end, "") }
 }
 
-// Tries the request at every address.
-fn Model.fewest_blockers(self, size: Int) -> Int? {
+// The hole that would be left by freeing all that has a byte from `from` up to `to`.
+fn Model.opened(self, from: Int, to: Int) -> Run {
+  names = Set.of(@owners[from..to].filter(owner => owner != "")).keys()
+  var start = from, end = to
+  while start > @start and (@owners[start - 1] == "" or names.has(@owners[start - 1])) {
+    start -= 1
+  }
+
+  while end < @owners.size and (@owners[end] == "" or names.has(@owners[end])) { end += 1 }
+  Run { start, end, names }
+}
+
+fn Model.bytes_of(self, names: [Text]) -> Int { @owners.count(owner => names.has(owner)) }
+
+// Tries the request at every address, and picks the fewest blocks, then bytes, then the lowest.
+fn Model.best_run(self, size: Int) -> Run? {
   List
     .filled_by(
-      @owners.size - size + 1,
-      start => Set.of(@owners[start..start + size].filter(owner => owner != "")).size,
+      max(@owners.size - @start - size + 1, 0),
+      i => @opened(@start + i, @start + i + size),
     )
-    .min()
+    .min_by(run => (run.names.size, @bytes_of(run.names), run.start))
+}
+
+fn Model.perform(edit self, act: Act, step: Int) {
+  if act.size is some(size) {
+    hole = @best_run(size) else return
+    if not hole.names.is_empty() { return }
+    holes_below = @owners[@start..hole.start].split_where(owner => owner != "")
+    @memories[act.name] = Memory {
+      size,
+      step,
+      hole,
+      skipped: holes_below.map(bytes => bytes.size).max() else 0,
+      below: if hole.start == @start { "" } else { @owners[hole.start - 1] },
+      widener: @wideners[hole.start],
+    }
+
+    for at in hole.start..hole.start + size { @owners[at] = act.name }
+  } else {
+    first = @owners.find(act.name) else return
+    hole = @opened(first, first + 1)
+    for at in hole.start..hole.end { (@owners[at], @wideners[at]) = ("", act.name) }
+    @freed_at[act.name] = step
+  }
+}
+
+fn bytes_text(count: Int) -> Text {
+  if count == 0 { "0" } else { "{count}B" }
+}
+
+fn Run.text(self) -> Text { "a hole of {@end - @start}B at {bytes_text(@start)}" }
+
+fn Model.fate(self, name: Str) -> Text {
+  if @freed_at.get(name) is some(step) {
+    "{name}, freed in step {step}"
+  } else {
+    "{name}, still there"
+  }
+}
+
+// Returns none if the request was refused.
+fn Model.story(self, name: Str) -> Text? {
+  Memory { size, step, hole, skipped, below, widener } = try @memories.get(name)
+  place = if below == "" { "at the very bottom" } else { "right after {@fate(below)}" }
+  past = if widener == "" {
+    " of memory that had never been used"
+  } else {
+    ", last widened by {@fate(widener)}"
+  }
+
+  "{name} ({size}B) landed at {bytes_text(hole.start)} in step {step}, {place}.\n"
+    + "  The lowest hole that fit was {hole.end - hole.start}B{past}.\n"
+    + if skipped == 0 {
+      ""
+    } else {
+      "  The holes below it were too small: the widest was {skipped}B.\n"
+    }
+}
+
+// Checks an answer to `why ... all`, and returns the `free` line that it advises.
+fn Model.check_answer(self, size: Int, answer: Str) -> Text? {
+  is_short = @owners[@start..].count(owner => owner == "") < size
+  expect answer.contains("plain shortage") == is_short
+  if is_short {
+    expect not answer.contains("It fits") and not answer.contains("  free ")
+    return none
+  }
+
+  best = @best_run(size) else panic("the area has that many bytes")
+  if best.names.is_empty() {
+    expect answer.contains("\nIt fits, in {best.text()}.\n") and not answer.contains("  free ")
+    return none
+  }
+
+  stories = best.names.map(name => @story(name) else panic("it has a block")).join("")
+  advice = "free {best.names.join(" ")}"
+  expect answer.contains("\nThat's fragmentation: ") and not answer.contains("It fits")
+  expect answer.contains("holding {@bytes_of(best.names)}B. No fewer would do.\n\n{stories}\nFree")
+  expect answer.contains("{best.text()}:\n  {advice}\n")
+  advice
 }
 
 const model_size = 40
@@ -143,45 +237,30 @@ fn session_after(acts: [Act]) -> Session {
   session
 }
 
-test "every answer agrees with a model, and its advice works" (seed: u32) {
-  acts = random_acts(seed)
-  var session = session_after(acts), model = Model { owners: List<Text>.filled(model_size, "") }
-  for index, act in acts {
-    size = act.size else {
-      model.free(act.name)
-      continue
-    }
-
-    answer = session.say("why {act.name}")
-    if model.allocate(act.name, size, 0, model_size) is some(start) {
-      address = if start == 0 { "0" } else { "{start}B" }
-      expect answer.starts_with("{act.name} ({size}B) landed at {address} in step {index + 1}, ")
-      expect start == 0 or answer.contains("right after {model.owners[start - 1]},")
-    } else {
-      expect answer.starts_with("{act.name} ({size}B) was refused at step {index + 1}.")
-      check_answer(acts[..index], model, size, session.say("why {act.name} all"))
-    }
-  }
-
-  for size in 1..=model_size + 1 {
-    check_answer(acts, model, size, session.say("why {size} all"))
-  }
+// Follows any advice that the answer gives, on a session that has only had these acts.
+fn check_and_follow(acts: [Act], model: Model, size: Int, answer: Str) {
+  advice = model.check_answer(size, answer) else return
+  var session = session_after(acts)
+  expect session.say("{advice}\nalloc wanted {size}\nwhy wanted#1")
+    .starts_with("wanted#1 ({size}B) landed at")
 }
 
-fn check_answer(acts: [Act], model: Model, size: Int, answer: Str) {
-  is_short = model.owners.count(owner => owner == "") < size
-  expect answer.contains("plain shortage") == is_short
-  fewest = if is_short { none } else { model.fewest_blockers(size) }
-  expect answer.contains("It fits") == (fewest == 0)
-
-  advice = answer.lines().first_where(line => line.starts_with("  free ")) else {
-    expect is_short or fewest == 0
-    return
+test "every answer agrees with a model, and its advice works" (seed: u32) {
+  acts = random_acts(seed)
+  var session = session_after(acts), model = Model.new(0, model_size)
+  for index, act in acts {
+    model.perform(act, index + 1)
+    if act.size is some(size) and not model.memories.has(act.name) {
+      answer = session.say("why {act.name} all")
+      expect answer.starts_with("{act.name} ({size}B) was refused at step {index + 1}.")
+      check_and_follow(acts[..index], model, size, answer)
+    }
   }
 
-  expect advice.words().count() - 1 == fewest
-  var session = session_after(acts)
-  expect session.say("{advice}\nalloc wanted {size}\nwhy wanted#1").contains("B) landed at")
+  for name in model.memories.keys() { expect session.say("why {name}") == model.story(name) }
+  for size in 1..=model_size + 1 {
+    check_and_follow(acts, model, size, session.say("why {size} all"))
+  }
 }
 
 test "a replay shows that keeping a label apart lets the request in" {
@@ -217,47 +296,52 @@ test "either area may have no bytes" {
   expect answer_to(pinned + "alloc big 17\nreplay big").contains("the top 0 of the same 16B")
 }
 
+// Checks all that a replay says of each request, given the size that the label's area should have.
+fn check_replay(edit session: Session, acts: [Act], label: Str, command: Str, area_size: Int) {
+  border = model_size - area_size
+  var models = [Model.new(0, border), Model.new(border, model_size)]
+  for index, act in acts {
+    edit model = models[Int(act.name.starts_with(label))]
+    model.perform(act, index + 1)
+    if act.size is some(size) and not model.memories.has(act.name) {
+      answer = session.say("{command} why {act.name} all")
+      expect answer.contains("\n{act.name} ({size}B) was refused at step {index + 1}, in the ")
+      _ = model.check_answer(size, answer)
+    }
+  }
+
+  for model in models {
+    for name in model.memories.keys() {
+      story = model.story(name) else panic("it was granted")
+      expect session.say("{command} why {name}").contains(".\n{story}That was only a replay.")
+    }
+  }
+
+  for size in [1, 5, 9] {
+    _ = models[0].check_answer(size, session.say("{command} why {size} all"))
+  }
+}
+
 test "a replay agrees with a model, and leaves the session as it was" (seed: u32, pick: u8) {
   acts = random_acts(seed)
   label = acts[0].name[..1]
   area_size = 1 + Int(pick) % model_size
-  border = model_size - area_size
-  var session = session_after(acts), model = Model { owners: List<Text>.filled(model_size, "") }
+  var session = session_after(acts)
   _ = session.say("replay {label}\nreplay {label} {area_size}\nreplay {label} why 9")
-  for act in acts {
-    size = act.size else {
-      model.free(act.name)
-      continue
-    }
-
-    (from, to) = if act.name.starts_with(label) { (border, model_size) } else { (0, border) }
-    outcome = match model.allocate(act.name, size, from, to) {
-      some(0) => "landed at 0 "
-      some(start) => "landed at {start}B "
-      none => "was refused"
-    }
-
-    expect session.say("replay {label} {area_size} why {act.name}")
-      .contains("\n{act.name} ({size}B) {outcome}")
-  }
-
+  check_replay(edit session, acts, label, "replay {label} {area_size}", area_size)
   expect session == session_after(acts)
 }
 
 test "the usual area is as far as the label reaches by itself" (seed: u32) {
   acts = random_acts(seed)
   label = acts[0].name[..1]
-  var model = Model { owners: List<Text>.filled(model_size, "") }, reach = 0
-  for act in acts.filter(each => each.name.starts_with(label)) {
-    if act.size is some(size) {
-      if model.allocate(act.name, size, 0, model_size) is some(at) { reach = max(reach, at + size) }
-    } else {
-      model.free(act.name)
-    }
-  }
+  var model = Model.new(0, model_size)
+  for act in acts.filter(each => each.name.starts_with(label)) { model.perform(act, 0) }
+  reach = model.memories.map((_, memory) => memory.hole.start + memory.size).max() else 0
 
   var session = session_after(acts)
   expect session.say("replay {label}").contains("with the top {reach}B of")
+  check_replay(edit session, acts, label, "replay {label}", reach)
 }
 
 test "questions that are asked together get the answers that they would alone" (seed: u32) {
