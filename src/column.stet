@@ -4,22 +4,41 @@ import ./widths { Width }
 const group_size = 64
 
 // A number that doesn't fit is kept in `large`, and marked in `small` by T's limit.
-pub type Column<T> {
+pub type Column<T: Width> {
   pub readonly small: List<T> = [],
   large: List<Int> = [],
   large_before: List<u32> = [],  // This counts the marks before each group of `small`.
 }
+  claim @large.size == marks<T>(@small)
+  claim every number in @large { number >= T.limit }
+  claim every number in @small { 0 <= number.int() <= T.limit }
+  claim @large_before.size == @small.size.ceil_div(group_size)
+  claim are_counted(@small, @large_before)
 
-pub fn Column.new<T: Width>() -> Column<T> { Column<T> {} }
+// The number at an index.
+pub spec fn Column.at<T: Width>(self, index: Int) -> Int {
+  opaque
+  number_at(@small, @large, index)
+}
+
+pub fn Column.new<T: Width>() -> Column<T> {
+  claim result.small.is_empty()
+
+  Column<T> {}
+}
 
 pub inline fn Column.size<T: Width>(self) -> Size { @small.size }
 
 pub inline fn Column.get<T: Width>(self, index: Int) -> Int {
+  claim result == @at(index)
+
   number = @small[index].int()
   if number < T.limit { number } else { @get_large(index) }
 }
 
 fn Column.get_large<T: Width>(self, index: Int) -> Int {
+  claim 0 <= index <= @small.size and result == @large.get(marks(@small[..index]))
+
   group = index / group_size
   @large[@large_before[group] + marks_in(@small[group * group_size..index])]
 }
@@ -32,6 +51,8 @@ pub inline fn Column.prefetch<T: Width>(self, index: Int) { @small.prefetch(inde
 
 pub inline fn Column.push<T: Width>(edit self, number: Int) {
   require number >= 0
+  claim @small.size == old @small.size + 1 and @at(old @small.size) == number
+  claim every i in 0..old @small.size { @at(i) == (old self).at(i) }
 
   if @small.size % group_size == 0 { @large_before.push(u32(@large.size)) }
   @small.push(T.of_int(min(number, T.limit)))
@@ -39,33 +60,87 @@ pub inline fn Column.push<T: Width>(edit self, number: Int) {
 }
 
 pub fn Column.append<T: Width>(edit self, more: Column<T>) {
+  claim @small.size == old @small.size + more.small.size
+  claim every i in 0..old @small.size { @at(i) == (old self).at(i) }
+  claim every i in 0..more.small.size { @at(old @small.size + i) == more.at(i) }
+
+  spec before = self
   @small.extend(more.small)
   @large.extend(more.large)
-  @count_new_groups()
+  proof joins(before.small, before.large, more.small, more.large)
+  count_new_groups(@small, edit @large_before)
 }
 
 // Pushes `number_of` each item.
 pub inline fn Column.extend_by<T: Width, U>(edit self, items: [U], number_of: fn(U) -> Size) {
+  claim @small.size == old @small.size + items.size
+  claim every i in 0..old @small.size { @at(i) == (old self).at(i) }
+  claim every i, item in items { @at(old @small.size + i) == number_of(item) }
+
+  spec before = self
   first = @small.size
   @small.grow_by(items.size, 0)
   edit added = @small[first..]
   for index, item in items {
+    invariant @large.size == before.large.size + marks(added[..index])
+    invariant before.large.is_prefix_of(@large)
+    invariant every number in @large { number >= T.limit }
+    invariant every i in 0..index { added[i].int() == min(number_of(items[i]), T.limit) }
+    invariant every i in 0..index {
+      number_at(added, @large[before.large.size..], i) == number_of(items[i])
+    }
+
     number = number_of(item)
     added[index] = T.of_int(min(number, T.limit))
     if number >= T.limit { @large.push(number) }
   }
 
-  @count_new_groups()
+  prove @small == before.small + @small[first..]
+    and @large == before.large + @large[before.large.size..]
+  proof joins(before.small, before.large, @small[first..], @large[before.large.size..])
+  count_new_groups(@small, edit @large_before)
 }
 
-simd fn Column.count_new_groups<T: Width>(edit self) {
-  for group in @large_before.size..@small.size.ceil_div(group_size) {
-    marks = if group == 0 {
+simd fn count_new_groups<T: Width>(small: [T], edit large_before: List<u32>) {
+  proved require are_counted(small, large_before)
+  claim large_before.size == small.size.ceil_div(group_size) and are_counted(small, large_before)
+
+  for group in large_before.size..small.size.ceil_div(group_size) {
+    invariant large_before.size == group and are_counted(small, large_before)
+
+    count = if group == 0 {
       0
     } else {
-      @large_before[group - 1] + marks_in(@small.chunk(group - 1, group_size))
+      large_before[group - 1] + marks_in(small.chunk(group - 1, group_size))
     }
 
-    @large_before.push(u32(marks))
+    large_before.push(u32(count))
+  }
+}
+
+// The rest is for the claims, and is never compiled.
+
+spec fn marks<T: Width>(small: [T]) -> Int { small.count(number => number.int() == T.limit) }
+
+spec fn number_at<T: Width>(small: [T], large: [Int], index: Int) -> Int {
+  number = small.get(index) else return 0
+  if number.int() < T.limit { number.int() } else { large.get(marks(small[..index])) else 0 }
+}
+
+spec fn are_counted<T: Width>(small: [T], large_before: [u32]) -> Bool {
+  large_before.size <= small.size.ceil_div(group_size) and every group, count in large_before {
+    group * group_size < small.size and count == marks(small[..group * group_size])
+  }
+}
+
+proof fn joins<T: Width>(small: [T], large: [Int], more_small: [T], more_large: [Int]) {
+  require large.size == marks(small), every number in small { number.int() <= T.limit }
+  claim every i in 0..small.size {
+    number_at(small + more_small, large + more_large, i) == number_at(small, large, i)
+  }
+
+  claim every i in 0..more_small.size {
+    number_at(small + more_small, large + more_large, small.size + i)
+      == number_at(more_small, more_large, i)
   }
 }
