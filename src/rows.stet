@@ -8,19 +8,37 @@ pub const lanes = 32
 
 // Returns `lanes` if there's no such lane.
 pub inline fn first_at_least<T: Width>(row: [T; lanes], least: T) -> Int {
+  claim 0 <= result <= lanes and (result == lanes or row[result].int() >= least.int())
+  claim every lane in 0..result { row[lane].int() < least.int() }
+
   masks.bitmask_x32(lane => row[lane] >= least).trailing_zeros()
 }
 
 pub inline fn largest<T: Width>(row: [T; lanes]) -> T {
+  claim result.int() == most_of(row, lanes)
+
   var most: T = 0
-  for lane in 0..lanes { most = max(most, row[lane]) }
+  for lane in 0..lanes {
+    invariant most.int() == most_of(row, lane)
+
+    most = max(most, row[lane])
+  }
+
   most
 }
 
 pub inline fn largest_except<T: Width>(row: [T; lanes], at: Int) -> T {
+  claim every lane in 0..lanes { lane == at or row[lane].int() <= result.int() }
+  claim result.int() == 0
+    or (result.int() > 0 and any lane in 0..lanes { lane != at and row[lane] == result })
+
   left_out = T.of_int(at)
   var most: T = 0
   for lane in 0..lanes {
+    invariant most.int() >= 0
+      and every done in 0..lane { done == at or row[done].int() <= most.int() }
+    invariant most.int() == 0 or any done in 0..lane { done != at and row[done] == most }
+
     value = row[lane]
     most = max(most, if T.of_int(lane) == left_out { 0 } else { value })
   }
@@ -29,9 +47,13 @@ pub inline fn largest_except<T: Width>(row: [T; lanes], at: Int) -> T {
 }
 
 pub inline fn largest_before<T: Width>(row: [T; lanes], at: Int) -> T {
+  claim if 0 <= at <= lanes { result.int() == most_of(row, at) }
+
   end = T.of_int(at)
   var most: T = 0
   for lane in 0..lanes {
+    invariant if at >= 0 { most.int() == most_of(row, min(lane, at)) }
+
     value = row[lane]
     most = max(most, if T.of_int(lane) < end { value } else { 0 })
   }
@@ -40,6 +62,10 @@ pub inline fn largest_before<T: Width>(row: [T; lanes], at: Int) -> T {
 }
 
 pub inline fn set<T: Width>(edit row: [T; lanes], at: Int, value: T) {
+  claim every lane in 0..lanes {
+    row[lane] == if lane == at { value } else { (old row)[lane] }
+  }
+
   chosen = T.of_int(at)
   var after = row
   for lane in 0..lanes {
@@ -51,6 +77,10 @@ pub inline fn set<T: Width>(edit row: [T; lanes], at: Int, value: T) {
 
 // Sets a lane to `value` if that's more than it has.
 pub inline fn raise<T: Width>(edit row: [T; lanes], at: Int, value: T) {
+  claim every lane in 0..lanes {
+    row[lane].int() == max((old row)[lane].int(), if lane == at { value.int() } else { 0 })
+  }
+
   chosen = T.of_int(at)
   var after = row
   for lane in 0..lanes {
@@ -64,6 +94,9 @@ pub inline fn raise<T: Width>(edit row: [T; lanes], at: Int, value: T) {
 // stays as it is, so keep the filler for unused lanes there.
 pub inline fn splice<T: Width>(edit row: [T; lanes], at: Int, count: Int, value: T) {
   require 0 <= at < lanes, 0 <= count <= 2
+  claim every lane in 0..lanes {
+    row[lane] == if lane == at { value } else { (old row)[spliced_from(lane, at, count)] }
+  }
 
   before = row
   (chosen, shift) = (u32(at), u32.wrap(count - 1))  // Adding a shift of -1 is meant to wrap.
@@ -79,10 +112,39 @@ pub inline fn splice<T: Width>(edit row: [T; lanes], at: Int, count: Int, value:
 
 // Moves the later lanes down. The last lane stays as it is.
 pub inline fn remove<T: Width>(edit row: [T; lanes], at: Int) {
+  claim every lane in 0..lanes {
+    row[lane] == (old row)[if at <= lane < lanes - 1 { lane + 1 } else { lane }]
+  }
+
   splice(edit row, at, 2, row[at + 1])
 }
 
 // Moves the lanes from `at` on to the start of another row.
 pub fn move_upper<T: Width>(edit from: [T; lanes], edit to: [T; lanes], at: Int, filler: T) {
+  require 0 <= at <= lanes
+  claim every lane in 0..lanes {
+    from[lane] == if lane < at { (old from)[lane] } else { filler }
+  }
+
+  claim every lane in 0..lanes {
+    to[lane] == if lane + at < lanes { (old from)[lane + at] } else { (old to)[lane] }
+  }
+
   for lane in at..lanes { to[lane - at] = replace(edit from[lane], filler) }
+}
+
+// The rest is for the claims, and is never compiled.
+
+// The largest of the first `count` lanes, or 0.
+pub spec fn most_of<T: Width>(row: [T; lanes], count: Int) -> Int {
+  require 0 <= count <= lanes
+  claim result >= 0 and every lane in 0..count { row[lane].int() <= result }
+  claim result == 0 or any lane in 0..count { row[lane].int() == result }
+
+  if count == 0 { 0 } else { max(most_of(row, count - 1), row[count - 1].int()) }
+}
+
+// The lane that a splice moves to this one.
+pub spec fn spliced_from(lane: Int, at: Int, count: Int) -> Int {
+  if at < lane < lanes - 1 { lane + count - 1 } else { lane }
 }
