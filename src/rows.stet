@@ -90,6 +90,21 @@ pub inline fn raise<T: Width>(edit row: [T; lanes], at: Int, value: T) {
   row = after
 }
 
+// Raises each lane before `at` to the other row's, given that those fit in a u16.
+pub inline fn raise_before<T: Width>(edit row: [u16; lanes], other: [T; lanes], at: Int) {
+  proved require 0 <= at <= lanes and every lane in 0..at { 0 <= other[lane].int() <= u16.limit }
+  claim most_of(row, lanes) == max(most_of(old row, lanes), most_of(other, at))
+
+  for lane in 0..lanes {
+    value = u16.wrap(other[lane].int())
+    row[lane] = max(row[lane], if u16(lane) < u16(at) { value } else { 0 })
+  }
+
+  prove every lane in 0..lanes {
+    row[lane] == max((old row)[lane], if lane < at { other[lane].int() } else { 0 })
+  }
+}
+
 // Puts `value` in place of `count` lanes from `at`, and moves the later ones to suit. The last lane
 // stays as it is, so keep the filler for unused lanes there.
 pub inline fn splice<T: Width>(edit row: [T; lanes], at: Int, count: Int, value: T) {
