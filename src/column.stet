@@ -15,14 +15,11 @@ pub type Column<T: Width> {
   claim @large_before.size == @small.size.ceil_div(group_size)
   claim are_counted(@small, @large_before)
 
-// The number at an index.
-pub spec fn Column.at<T: Width>(self, index: Int) -> Int {
-  opaque
-  number_at(@small, @large, index)
-}
+// The numbers that the column stands for.
+pub spec fn Column.numbers<T: Width>(self) -> [Int] { numbers_in(@small, @large) }
 
 pub fn Column.new<T: Width>() -> Column<T> {
-  claim result.small.is_empty()
+  claim result.numbers().is_empty()
 
   Column<T> {}
 }
@@ -30,7 +27,7 @@ pub fn Column.new<T: Width>() -> Column<T> {
 pub inline fn Column.size<T: Width>(self) -> Size { @small.size }
 
 pub inline fn Column.get<T: Width>(self, index: Int) -> Int {
-  claim result == @at(index)
+  claim result == @numbers()[index]
 
   number = @small[index].int()
   if number < T.limit { number } else { @get_large(index) }
@@ -51,18 +48,18 @@ pub inline fn Column.prefetch<T: Width>(self, index: Int) { @small.prefetch(inde
 
 pub inline fn Column.push<T: Width>(edit self, number: Int) {
   require number >= 0
-  claim @small.size == old @small.size + 1 and @at(old @small.size) == number
-  claim every i in 0..old @small.size { @at(i) == (old self).at(i) }
+  claim @numbers() == (old self).numbers() + [number]
 
   if @small.size % group_size == 0 { @large_before.push(u32(@large.size)) }
   @small.push(T.of_int(min(number, T.limit)))
   if number >= T.limit { @large.push(number) }
+  prove every i in 0..old @small.size {
+    number_at(@small, @large, i) == number_at(old @small, old @large, i)
+  }
 }
 
 pub fn Column.append<T: Width>(edit self, more: Column<T>) {
-  claim @small.size == old @small.size + more.small.size
-  claim every i in 0..old @small.size { @at(i) == (old self).at(i) }
-  claim every i in 0..more.small.size { @at(old @small.size + i) == more.at(i) }
+  claim @numbers() == (old self).numbers() + more.numbers()
 
   spec before = self
   @small.extend(more.small)
@@ -74,8 +71,8 @@ pub fn Column.append<T: Width>(edit self, more: Column<T>) {
 // Pushes `number_of` each item.
 pub inline fn Column.extend_by<T: Width, U>(edit self, items: [U], number_of: fn(U) -> Size) {
   claim @small.size == old @small.size + items.size
-  claim every i in 0..old @small.size { @at(i) == (old self).at(i) }
-  claim every i, item in items { @at(old @small.size + i) == number_of(item) }
+    and (old self).numbers().is_prefix_of(@numbers())
+  claim every i, item in items { @numbers()[old @small.size + i] == number_of(item) }
 
   spec before = self
   first = @small.size
@@ -127,6 +124,15 @@ spec fn number_at<T: Width>(small: [T], large: [Int], index: Int) -> Int {
   if number.int() < T.limit { number.int() } else { large.get(marks(small[..index])) else 0 }
 }
 
+spec fn numbers_in<T: Width>(small: [T], large: [Int]) -> [Int] {
+  opaque
+
+  claim result.size == small.size
+    and every i, number in result { number == number_at(small, large, i) }
+
+  range_list(0, small.size).map(i => number_at(small, large, i))
+}
+
 spec fn are_counted<T: Width>(small: [T], large_before: [u32]) -> Bool {
   large_before.size <= small.size.ceil_div(group_size) and every group, count in large_before {
     group * group_size < small.size and count == marks(small[..group * group_size])
@@ -135,12 +141,23 @@ spec fn are_counted<T: Width>(small: [T], large_before: [u32]) -> Bool {
 
 proof fn joins<T: Width>(small: [T], large: [Int], more_small: [T], more_large: [Int]) {
   require large.size == marks(small), every number in small { number.int() <= T.limit }
-  claim every i in 0..small.size {
+  claim numbers_in(small + more_small, large + more_large)
+    == numbers_in(small, large) + numbers_in(more_small, more_large)
+
+  prove every i in 0..small.size {
     number_at(small + more_small, large + more_large, i) == number_at(small, large, i)
   }
 
-  claim every i in 0..more_small.size {
+  prove every i in 0..more_small.size {
     number_at(small + more_small, large + more_large, small.size + i)
       == number_at(more_small, more_large, i)
   }
+}
+
+// A number that's below T's limit is kept as it is, and any other as that limit.
+pub proof fn is_capped<T: Width>(column: Column<T>, index: Int) {
+  require 0 <= index < column.small.size
+  claim column.small[index].int() == min(column.numbers()[index], T.limit)
+
+  prove column.small[index].int() < T.limit or marks(column.small[..index]) < marks(column.small)
 }

@@ -5,8 +5,10 @@
 import bitset { BitSet }
 import masks
 import ./batch { Batch, most_labels }
+import ./bits { count_all, count_below }
 import ./column { Column }
 import ./layout { Amount, RequestId }
+import ./tags { Counts, Tags, group_size }
 
 // Each allocation and each free is one step. The first is step 1.
 pub type Step = u32
@@ -39,15 +41,8 @@ const labels_in_tags = 128
 
 fn tag_of(label: LabelId, is_free: Bool) -> u8 { u8(label % labels_in_tags * 2) + u8(Int(is_free)) }
 
-// Steps are read in groups, with a bit of a mask for each.
-const group_size = 64
-
-// How many steps of each kind came before some point.
-data Counts { asks: u32, frees: u32 }
-
 pub type Trace {
-  tags: List<u8> = [],  // There's one for each step, and then zeros to fill its group.
-  group_starts: List<Counts> = [],
+  tags: Tags = Tags.new(),
   sizes: Column<u16> = Column.new(),          // There's one for each request.
   request_labels: Column<u8> = Column.new(),  // There's one for each request.
   frees: List<RequestId> = [],                // These are in the order that they were freed.
@@ -75,7 +70,7 @@ pub fn Problem.message(self) -> Text {
 
 pub fn Trace.new() -> Trace { Trace {} }
 
-pub fn Trace.last_step(self) -> Step { Step(@sizes.size() + @frees.size) }
+pub fn Trace.last_step(self) -> Step { @tags.size() }
 
 pub fn Trace.request_count(self) -> Size { @sizes.size() }
 
@@ -108,49 +103,17 @@ pub fn Trace.find_request(self, label: Str, number: Int) -> RequestId {
   requests[number - 1]
 }
 
-pub fn Trace.asked_at(self, id: RequestId) -> Step { @step_of(false, id) }
-
-// Returns the step of an allocation or a free, given how many of its kind came before it.
-fn Trace.step_of(self, is_free: Bool, earlier: Int) -> Step {
-  group = @group_starts.partition_point(start => start.of(is_free) <= earlier) - 1
-  var steps = if is_free { @frees_in(group) } else { ~@frees_in(group) }
-  for _ in @group_starts[group].of(is_free)..earlier { steps = masks.clear_first_set_bit(steps) }
-  Step(group * group_size + masks.first_set_bit(steps) + 1)
-}
-
-fn Counts.of(self, is_free: Bool) -> Int {
-  if is_free { @frees } else { @asks }
-}
+pub fn Trace.asked_at(self, id: RequestId) -> Step { Step(@tags.find(false, id) + 1) }
 
 // Counts the requests that had been made by a step.
-pub fn Trace.requests_by(self, step: Step) -> Size { @counts_by(step).asks }
+pub fn Trace.requests_by(self, step: Step) -> Size { @tags.counts_by(step).asks }
 
 // Returns the requests that had been freed by a step, in the order that they were.
-pub fn Trace.frees_by(self, step: Step) -> [RequestId] { @frees[..@counts_by(step).frees] }
-
-// Counts the steps up to and including this one.
-fn Trace.counts_by(self, step: Step) -> Counts {
-  if step == @last_step() {
-    return Counts { asks: u32(@sizes.size()), frees: u32(@frees.size) }
-  }
-
-  group = step / group_size
-  frees = @group_starts[group].frees + count_below(@frees_in(group), step % group_size)
-  Counts { asks: u32(step - frees), frees: u32(frees) }
-}
-
-inline fn count_below(mask: u64, bit: Int) -> Int {
-  (mask & ~(u64.max_value() <<% bit)).count_ones()
-}
-
-inline fn Trace.frees_in(self, group: Int) -> u64 {
-  tags = @tags.chunk(group, group_size)
-  masks.bitmask_x64(k => tags[k] & 1 == 1)
-}
+pub fn Trace.frees_by(self, step: Step) -> [RequestId] { @frees[..@tags.counts_by(step).frees] }
 
 // Returns the requests that had been made by a step, and not yet freed.
 pub fn Trace.unfreed_at(self, step: Step) -> BitSet {
-  Counts { asks, frees } = @counts_by(step)
+  Counts { asks, frees } = @tags.counts_by(step)
   if frees < @frees.size / 2 {
     var freed = BitSet.new()
     for id in @frees[..frees] { freed.add(id) }
@@ -174,9 +137,9 @@ pub fn Trace.freeing_steps(self, ids: [RequestId]) -> Map<RequestId, Step> {
 
   first = wanted.first_from(0) else return steps
   count = wanted.count()
-  for index in @counts_by(@asked_at(RequestId(first))).frees..@frees.size {
+  for index in @tags.counts_by(@asked_at(RequestId(first))).frees..@frees.size {
     if not wanted.has(@frees[index]) { continue }
-    steps[@frees[index]] = @step_of(true, index)
+    steps[@frees[index]] = Step(@tags.find(true, index) + 1)
     if steps.size == count { break }
   }
 
@@ -199,7 +162,7 @@ pub simd fn Trace.read_events(
 
   var count: Size = 0
   for group in Int(from) / group_size..Int(to).ceil_div(group_size) {
-    (start, frees) = (@group_starts[group], @frees_in(group))
+    (start, frees) = @tags.group(group)
     first = group * group_size
     @tags.prefetch(first + read_ahead)
     for line in 0..3 { @frees.prefetch(start.frees + read_ahead / 2 + 16 * line) }
@@ -219,7 +182,7 @@ pub simd fn Trace.read_events(
       events[count + count_below(chosen, bit)] = Event { request, is_free: true }
     })
 
-    count += chosen.count_ones()
+    count += count_all(chosen)
   }
 
   count
@@ -242,8 +205,7 @@ inline fn Trace.selected_in(self, group: Int, selection: Selection) -> u64 {
 }
 
 inline fn Trace.labeled_in(self, group: Int, label: LabelId) -> u64 {
-  (tags, tag) = (@tags.chunk(group, group_size), tag_of(label, true))
-  var steps = masks.bitmask_x64(k => tags[k] | 1 == tag)
+  var steps = @tags.alike_in(group, tag_of(label, false))
   if @labels.size <= labels_in_tags { return steps }
 
   // Other labels have the same tag.
@@ -260,7 +222,7 @@ inline fn Trace.labeled_in(self, group: Int, label: LabelId) -> u64 {
 pub fn Trace.event_at(self, step: Step) -> Event {
   require 1 <= step <= @last_step()
 
-  (before, is_free) = (@counts_by(step - 1), @tags[step - 1] & 1 == 1)
+  (before, is_free) = (@tags.counts_by(step - 1), @tags.is_free_at(step - 1))
   Event { request: if is_free { @frees[before.frees] } else { before.asks }, is_free }
 }
 
@@ -268,22 +230,11 @@ pub fn Trace.ask(edit self, label_name: Str, size: Amount) -> RequestId {
   if @last_step() == Step.max_value() { fail Problem.too_many_steps }
   label = @find_or_add_label(label_name)
   id = RequestId(@sizes.size())
-  @add_tag(tag_of(label, false))
+  @tags.push(tag_of(label, false))
   @labels[label].requests.push(id)
   @sizes.push(size)
   @request_labels.push(label)
   id
-}
-
-// Call this before the step is counted in `sizes` or `frees`.
-fn Trace.add_tag(edit self, tag: u8) {
-  index = @last_step()
-  if index == @tags.size {
-    @group_starts.push(@counts_by(index))
-    @tags.grow_by(group_size, 0)
-  }
-
-  @tags[index] = tag
 }
 
 fn Trace.find_or_add_label(edit self, name: Str) -> LabelId {
@@ -302,7 +253,7 @@ pub fn Trace.free(edit self, names: [Name]) {
 
   for id in ids {
     if not @freed.add(id) { continue }  // Two of the names cover it.
-    @add_tag(tag_of(@label_of(id), true))
+    @tags.push(tag_of(@label_of(id), true))
     @frees.push(id)
   }
 
@@ -333,7 +284,7 @@ fn Trace.add_unfreed(self, name: Name, edit ids: List<RequestId>) {
 // Adds all of a batch's steps. If any is wrong, it adds none and returns false.
 pub fn Trace.add_batch(edit self, batch: Batch) -> Bool {
   if Step.of(@last_step() + batch.tags.size) is none { return false }
-  (before, label_count) = (@counts_by(@last_step()), @labels.size)
+  (before, label_count) = (@tags.total, @labels.size)
   var labels = [LabelId(0); most_labels]
   for index, name in batch.labels { labels[index] = @find_or_add_label(name) }
 
@@ -351,7 +302,9 @@ pub fn Trace.add_batch(edit self, batch: Batch) -> Bool {
 
   @sizes.append(batch.sizes)
   @request_labels.extend_by(batch.ask_labels, label => labels[label])
-  @add_tags(batch, labels, before)
+  var own_tags = [u8(0); 256]
+  for tag in 0..2 * batch.labels.size { own_tags[tag] = tag_of(labels[tag / 2], tag % 2 == 1) }
+  @tags.extend(batch.tags, own_tags)
   true
 }
 
@@ -383,25 +336,4 @@ fn Trace.find_freed(self, batch: Batch, labels: [LabelId; most_labels]) -> List<
   }
 
   ids
-}
-
-// `before` counts the steps that had tags already.
-simd fn Trace.add_tags(edit self, batch: Batch, labels: [LabelId; most_labels], before: Counts) {
-  var own_tags = [u8(0); 256]
-  for tag in 0..2 * batch.labels.size { own_tags[tag] = tag_of(labels[tag / 2], tag % 2 == 1) }
-
-  group_count = Int(@last_step()).ceil_div(group_size)
-  @tags.grow_to(group_count * group_size, 0)
-  edit added = @tags[before.asks + before.frees..@last_step()]
-  for index, tag in batch.tags { added[index] = own_tags[tag] }
-
-  for group in @group_starts.size..group_count {
-    frees = if group == 0 {
-      0
-    } else {
-      @group_starts[group - 1].frees + @frees_in(group - 1).count_ones()
-    }
-
-    @group_starts.push(Counts { asks: u32(group * group_size - frees), frees: u32(frees) })
-  }
 }
