@@ -28,6 +28,14 @@ pub inline fn count_all(mask: u64) -> Int {
   mask.count_ones()
 }
 
+// Returns a mask of the bits from `low` up to `high`, which may lie outside it.
+pub inline fn between(low: Int, high: Int) -> u64 {
+  require low < 64, high > 0
+  claim every bit in 0..64 { has_bit(result, bit) == (low <= bit < high) }
+
+  (u64.max_value() <<% max(low, 0)) & (u64.max_value() >> max(64 - high, 0))
+}
+
 // Returns the position of the set bit that has `earlier` others below it.
 pub fn nth_set_bit(mask: u64, earlier: Int) -> Int {
   proved require 0 <= earlier < ones_below(mask, 64)

@@ -2,13 +2,16 @@
 // whether they were granted at all, so it can be run on any heap.
 //
 // A trace can be very long, so it keeps only what can't be worked out again.
+part growing, proofs/trace
+
 import bitset { BitSet }
 import masks
-import ./batch { Batch, most_labels }
-import ./bits { count_all, count_below }
+import ./batch { Batch }
+import ./bits { count_all, count_below, ones_below }
 import ./column { Column }
+import ./history { Act, is_asked, is_freed, picked, picks }
 import ./layout { Amount, RequestId }
-import ./tags { Counts, Tags, group_size }
+import ./tags { Counts, Tags, frees_before, group_size, is_free }
 
 // Each allocation and each free is one step. The first is step 1.
 pub type Step = u32
@@ -23,6 +26,8 @@ pub data Event { request: RequestId, is_free: Bool }
 pub type Selection = all | only(LabelId) | without(LabelId)
 
 pub fn Selection.has(self, label: LabelId) -> Bool {
+  claim result == picks(self, label)
+
   match self {
     :all => true
     :only(chosen) => label == chosen
@@ -39,7 +44,7 @@ type Label { name: Text, requests: List<RequestId> = [], freed_before: Size = 0 
 // A step's tag is a byte. Its lowest bit is set for a free, and the rest are its label's lowest.
 const labels_in_tags = 128
 
-fn tag_of(label: LabelId, is_free: Bool) -> u8 { u8(label % labels_in_tags * 2) + u8(Int(is_free)) }
+fn tag_of(label: LabelId, frees: Bool) -> u8 { u8(label % labels_in_tags * 2) + u8(Int(frees)) }
 
 pub type Trace {
   tags: Tags = Tags.new(),
@@ -49,6 +54,38 @@ pub type Trace {
   freed: BitSet = BitSet.new(),               // These are the same requests.
   labels: List<Label> = [],
   label_ids: Map<Text, LabelId> = Map(),
+}
+  claim @columns().has_sizes() and @columns().has_right_tags() and @tags.total.frees == @frees.size
+  claim lists_once(@frees, @freed) and begin_freed(@labels, @freed)
+  claim are_listed(@labels, @request_labels.numbers()) and are_named(@labels, @label_ids)
+
+spec fn Trace.columns(self) -> Columns {
+  Columns {
+    tags: @tags.list(),
+    frees: @frees,
+    sizes: @sizes.numbers(),
+    owners: @request_labels.numbers(),
+  }
+}
+
+// The steps that the trace stands for, in order.
+pub spec fn Trace.steps(self) -> [Act] { @columns().steps() }
+
+// The step that asks for a request, or frees it.
+pub spec fn Trace.act(self, id: Int, frees: Bool) -> Act { @columns().act(id, frees) }
+
+// The events begin with these steps.
+pub spec fn Trace.are_events(self, events: [Event], acts: [Act]) -> Bool {
+  acts.size <= events.size
+    and every i, act in acts { act == @act(events[i].request, events[i].is_free) }
+}
+
+// The name stands for this request, and perhaps for others.
+pub spec fn Trace.is_called(self, id: Int, name: Name) -> Bool {
+  owner = @request_labels.numbers().get(id) else return false
+  label = @labels.get(owner) else return false
+  label.name == name.label
+    and if name.number is some(number) { label.requests.get(number - 1) == id }
 }
 
 pub type Problem =
@@ -68,9 +105,17 @@ pub fn Problem.message(self) -> Text {
   }
 }
 
-pub fn Trace.new() -> Trace { Trace {} }
+pub fn Trace.new() -> Trace {
+  claim result.steps().is_empty()
 
-pub fn Trace.last_step(self) -> Step { @tags.size() }
+  Trace {}
+}
+
+pub fn Trace.last_step(self) -> Step {
+  claim result == @steps().size
+
+  @tags.size()
+}
 
 pub fn Trace.request_count(self) -> Size { @sizes.size() }
 
@@ -78,51 +123,119 @@ pub fn Trace.label_count(self) -> Size { @labels.size }
 
 pub fn Trace.label_name(self, label: LabelId) -> Str { @labels[label].name }
 
-pub inline fn Trace.size_of(self, id: RequestId) -> Amount { @sizes.get(id) }
+pub inline fn Trace.size_of(self, id: RequestId) -> Amount {
+  claim id < @request_count() and result == @act(id, false).size
+
+  @sizes.get(id)
+}
 
 // Has each request's size, or the largest u16 if that's less.
-pub inline fn Trace.capped_sizes(self) -> [u16] { @sizes.small }
+pub inline fn Trace.capped_sizes(self) -> [u16] {
+  claim result.size == @request_count()
+  claim every id, size in result { size == min(@act(id, false).size, u16.max_value()) } by {
+    column.is_capped(@sizes, id)
+  }
+
+  @sizes.small
+}
 
 pub inline fn Trace.prefetch_size(self, id: RequestId) { @sizes.prefetch(id) }
 
-pub inline fn Trace.label_of(self, id: RequestId) -> LabelId { LabelId(@request_labels.get(id)) }
+pub inline fn Trace.label_of(self, id: RequestId) -> LabelId {
+  claim id < @request_count() and result == @act(id, false).label
 
-// A label's requests are numbered from 1, and each is known as label#number.
+  LabelId(@request_labels.get(id))
+}
+
+// A label's requests are numbered from 1.
+pub fn Trace.number_of(self, id: RequestId) -> Size {
+  // A block's name stands for that block, and for no other.
+  claim every other: Int {
+    @is_called(other, Name { label: @label_name(@label_of(id)), number: result }) == (other == id)
+  }
+
+  requests = @labels[@label_of(id)].requests
+  prove is_listed(requests, @label_of(id), @request_labels.numbers()) and requests.has(id)
+  number = requests.partition_point(earlier => earlier <= id)
+  prove requests.get(number - 1) == id
+  number
+}
+
 pub fn Trace.name_of(self, id: RequestId) -> Text {
-  label = @labels[@label_of(id)]
-  "{label.name}#{label.requests.partition_point(earlier => earlier <= id)}"
+  "{@label_name(@label_of(id))}#{@number_of(id)}"
 }
 
 pub fn Trace.find_label(self, name: Str) -> LabelId {
+  claim succeeds == @label_ids.has(name)
+  claim if succeeds { result < @labels.size and @labels[result].name == name }
+
   @label_ids.get(name) else fail Problem.unknown_label(name)
 }
 
 pub fn Trace.find_request(self, label: Str, number: Int) -> RequestId {
+  claim every id: Int {
+    @is_called(id, Name { label, number }) == (succeeds and id == result)
+  }
+
   requests = @labels[@find_label(label)].requests
   if not 1 <= number <= requests.size { fail Problem.unknown_request(label, requests.size) }
   requests[number - 1]
 }
 
-pub fn Trace.asked_at(self, id: RequestId) -> Step { Step(@tags.find(false, id) + 1) }
+pub fn Trace.asked_at(self, id: RequestId) -> Step {
+  claim @steps().get(result - 1) == @act(id, false)
+
+  Step(@tags.find(false, id) + 1)
+}
 
 // Counts the requests that had been made by a step.
-pub fn Trace.requests_by(self, step: Step) -> Size { @tags.counts_by(step).asks }
+pub fn Trace.requests_by(self, step: Step) -> Size {
+  claim step <= @steps().size and result <= @request_count()
+  claim every id: Int { is_asked(@steps()[..step], id) == (0 <= id < result) }
+
+  asks = @tags.counts_by(step).asks
+  proof recalls(@columns(), step)
+  asks
+}
 
 // Returns the requests that had been freed by a step, in the order that they were.
-pub fn Trace.frees_by(self, step: Step) -> [RequestId] { @frees[..@tags.counts_by(step).frees] }
+pub fn Trace.frees_by(self, step: Step) -> [RequestId] {
+  claim step <= @steps().size and result == @frees_up_to(step)
+
+  @frees[..@tags.counts_by(step).frees]
+}
+
+pub spec fn Trace.frees_up_to(self, step: Int) -> [RequestId] {
+  @frees[..min(frees_before(@tags.list(), step), @frees.size)]
+}
 
 // Returns the requests that had been made by a step, and not yet freed.
 pub fn Trace.unfreed_at(self, step: Step) -> BitSet {
+  claim step <= @steps().size and every id: Int {
+    result.has(id) == (is_asked(@steps()[..step], id) and not is_freed(@steps()[..step], id))
+  }
+
   Counts { asks, frees } = @tags.counts_by(step)
+  proof recalls(@columns(), step)
   if frees < @frees.size / 2 {
     var freed = BitSet.new()
-    for id in @frees[..frees] { freed.add(id) }
+    for index, id in @frees[..frees] {
+      invariant every each: Int { freed.has(each) == @frees[..index].any(done => done == each) }
+
+      freed.add(id)
+    }
+
     return freed.complement(asks)
   }
 
   var unfreed = @freed.complement(asks)
-  for id in @frees[frees..] {
-    if id < asks { unfreed.add(id) }
+  for index in Int(frees)..@frees.size {
+    invariant every id: Int {
+      unfreed.has(id)
+        == (0 <= id < asks and (not @freed.has(id) or any i in frees..index { @frees[i] == id }))
+    }
+
+    if @frees[index] < asks { unfreed.add(@frees[index]) }
   }
 
   unfreed
@@ -130,17 +243,36 @@ pub fn Trace.unfreed_at(self, step: Step) -> BitSet {
 
 // Finds the step that freed each of these requests, and leaves out those that none has.
 pub fn Trace.freeing_steps(self, ids: [RequestId]) -> Map<RequestId, Step> {
-  var wanted = BitSet.new(), steps = Map<RequestId, Step>()
-  for id in ids {
-    if @freed.has(id) { wanted.add(id) }
+  claim every id, step in result { @steps().get(step - 1) == @act(id, true) }
+  claim every id in ids { result.has(id) or not is_freed(@steps(), id) }
+
+  proof recalls_all(self)
+  var wanted = BitSet.new(), missing = Set<RequestId>(), steps = Map<RequestId, Step>()
+  for index, id in ids {
+    invariant every each in ids[..index] { missing.has(each) or not @freed.has(each) }
+    invariant every each in missing { @freed.has(each) and wanted.has(each) }
+
+    if not @freed.has(id) { continue }
+    wanted.add(id)
+    missing.add(id)
   }
 
   first = wanted.first_from(0) else return steps
-  count = wanted.count()
-  for index in @tags.counts_by(@asked_at(RequestId(first))).frees..@frees.size {
-    if not wanted.has(@frees[index]) { continue }
-    steps[@frees[index]] = Step(@tags.find(true, index) + 1)
-    if steps.size == count { break }
+  asked_at = @asked_at(RequestId(first))
+  start = Int(@tags.counts_by(asked_at).frees)
+  proof frees_are_of_the_past(self, asked_at, first)
+  for index in start..@frees.size {
+    invariant every id, step in steps { @steps().get(step - 1) == @act(id, true) }
+    invariant every id in ids { steps.has(id) or missing.has(id) or not @freed.has(id) }
+    invariant every id in missing {
+      @freed.has(id) and wanted.has(id) and not @frees[..index].has(id)
+    }
+
+    id = @frees[index]
+    if not wanted.has(id) { continue }
+    steps[id] = Step(@tags.find(true, index) + 1)
+    _ = missing.swap_remove(id)
+    if missing.is_empty() { break }
   }
 
   steps
@@ -159,44 +291,81 @@ pub simd fn Trace.read_events(
   edit events: [Event],
 ) -> Size {
   require from <= to <= @last_step(), to - from <= events.size
+  claim result == picked(@steps()[from..to], selection).size
+  claim @are_events(events, picked(@steps()[from..to], selection))
 
   var count: Size = 0
   for group in Int(from) / group_size..Int(to).ceil_div(group_size) {
-    (start, frees) = @tags.group(group)
+    spec done = picked(@steps()[from..max(from, min(group * group_size, to))], selection)
+
+    invariant count == done.size and @are_events(events, done)
+
     first = group * group_size
-    @tags.prefetch(first + read_ahead)
-    for line in 0..3 { @frees.prefetch(start.frees + read_ahead / 2 + 16 * line) }
-
-    chosen = @selected_in(group, selection)
-      & (u64.max_value() <<% max(from - first, 0))
-      & (u64.max_value() >> max(first + group_size - to, 0))
-
-    // Each kind has its own loop, since which comes next can't be predicted.
-    each_bit(chosen & ~frees, bit => {
-      request = RequestId(start.asks + count_below(~frees, bit))
-      events[count + count_below(chosen, bit)] = Event { request, is_free: false }
-    })
-
-    each_bit(chosen & frees, bit => {
-      request = @frees[start.frees + count_below(frees, bit)]
-      events[count + count_below(chosen, bit)] = Event { request, is_free: true }
-    })
-
+    chosen = @selected_in(group, selection) & bits.between(from - first, to - first)
+    prove @chooses(group, from, to, selection, chosen)
+    @read_group(group, chosen, edit events, count)
+    proof reads_group(self, events, count, group, from, to, selection, chosen, group_size)
     count += count_all(chosen)
   }
 
   count
 }
 
-inline fn each_bit(mask: u64, visit: fn(Int)) {
-  var rest = mask
+// Writes a group's chosen steps, after `count` others.
+inline fn Trace.read_group(self, group: Int, chosen: u64, edit events: [Event], count: Size) {
+  proved require group >= 0 and every bit in 0..group_size {
+    if has_bit(chosen, bit) { group * group_size + bit < @steps().size }
+  }
+
+  claim @has_read(events, count, group, chosen, chosen)
+  claim every i in 0..min(count, events.size) { events[i] == (old events)[i] }
+
+  (start, frees) = @tags.group(group)
+  @tags.prefetch(group * group_size + read_ahead)
+  for line in 0..3 { @frees.prefetch(start.frees + read_ahead / 2 + 16 * line) }
+
+  // Each kind has its own loop, since which comes next can't be predicted.
+  proof bits.ranks_differ(chosen)
+  var rest = chosen & ~frees
   while rest != 0 {
-    visit(masks.first_set_bit(rest))
+    invariant every bit in 0..group_size {
+      if has_bit(rest, bit) { has_bit(chosen, bit) and not has_bit(frees, bit) }
+    }
+
+    invariant @has_read(events, count, group, chosen, ~frees & ~rest)
+    invariant every i in 0..min(count, events.size) { events[i] == (old events)[i] }
+
+    bit = masks.first_set_bit(rest)
+    request = RequestId(start.asks + count_below(~frees, bit))
+    prove @steps()[group * group_size + bit] == @act(request, false)
+    events[count + count_below(chosen, bit)] = Event { request, is_free: false }
+    rest = masks.clear_first_set_bit(rest)
+  }
+
+  rest = chosen & frees
+  while rest != 0 {
+    invariant every bit in 0..group_size {
+      if has_bit(rest, bit) { has_bit(chosen, bit) and has_bit(frees, bit) }
+    }
+
+    invariant @has_read(events, count, group, chosen, ~rest)
+    invariant every i in 0..min(count, events.size) { events[i] == (old events)[i] }
+
+    bit = masks.first_set_bit(rest)
+    request = @frees[start.frees + count_below(frees, bit)]
+    prove @steps()[group * group_size + bit] == @act(request, true)
+    events[count + count_below(chosen, bit)] = Event { request, is_free: true }
     rest = masks.clear_first_set_bit(rest)
   }
 }
 
 inline fn Trace.selected_in(self, group: Int, selection: Selection) -> u64 {
+  claim every bit in 0..group_size {
+    if @steps().get(group * group_size + bit) is some(act) {
+      has_bit(result, bit) == picks(selection, act.label)
+    }
+  }
+
   match selection {
     :all => u64.max_value()
     :only(label) => @labeled_in(group, label)
@@ -205,135 +374,54 @@ inline fn Trace.selected_in(self, group: Int, selection: Selection) -> u64 {
 }
 
 inline fn Trace.labeled_in(self, group: Int, label: LabelId) -> u64 {
+  claim every bit in 0..group_size {
+    if @steps().get(group * group_size + bit) is some(act) {
+      has_bit(result, bit) == (act.label == label)
+    }
+  }
+
   var steps = @tags.alike_in(group, tag_of(label, false))
-  if @labels.size <= labels_in_tags { return steps }
+  prove every bit in 0..group_size {
+    if @steps().get(group * group_size + bit) is some(act) {
+      0 <= act.label < @labels.size
+        and has_bit(steps, bit) == (act.label % labels_in_tags == label % labels_in_tags)
+    }
+  } by {
+    prove @columns().is_right_at(group * group_size + bit)
+  }
+
+  if @labels.size <= labels_in_tags and label < labels_in_tags { return steps }
 
   // Other labels have the same tag.
-  each_bit(copy steps, bit => {
-    step = group * group_size + bit + 1
-    if step > @last_step() or @label_of(@event_at(Step(step)).request) != label {
-      steps &= ~(u64(1) << bit)
+  var rest = steps
+  steps = 0
+  while rest != 0 {
+    invariant every bit in 0..group_size {
+      if @steps().get(group * group_size + bit) is some(act) {
+        if act.label == label {
+          has_bit(steps, bit) or has_bit(rest, bit)
+        } else {
+          not has_bit(steps, bit)
+        }
+      }
     }
-  })
+
+    bit = masks.first_set_bit(rest)
+    step = group * group_size + bit + 1
+    if step <= @last_step() and @label_of(@event_at(Step(step)).request) == label {
+      steps |= u64(1) << bit
+    }
+
+    rest = masks.clear_first_set_bit(rest)
+  }
 
   steps
 }
 
 pub fn Trace.event_at(self, step: Step) -> Event {
   require 1 <= step <= @last_step()
+  claim @steps()[step - 1] == @act(result.request, result.is_free)
 
-  (before, is_free) = (@tags.counts_by(step - 1), @tags.is_free_at(step - 1))
-  Event { request: if is_free { @frees[before.frees] } else { before.asks }, is_free }
-}
-
-pub fn Trace.ask(edit self, label_name: Str, size: Amount) -> RequestId {
-  if @last_step() == Step.max_value() { fail Problem.too_many_steps }
-  label = @find_or_add_label(label_name)
-  id = RequestId(@sizes.size())
-  @tags.push(tag_of(label, false))
-  @labels[label].requests.push(id)
-  @sizes.push(size)
-  @request_labels.push(label)
-  id
-}
-
-fn Trace.find_or_add_label(edit self, name: Str) -> LabelId {
-  if @label_ids.get(name) is some(known) { return known }
-  label = LabelId(@labels.size)
-  @labels.push(Label { name })
-  @label_ids[name] = label
-  label
-}
-
-// Frees all that's named, or nothing if any name is wrong.
-pub fn Trace.free(edit self, names: [Name]) {
-  var ids = List<RequestId>()
-  for name in names { @add_unfreed(name, edit ids) }
-  if Step.of(@last_step() + ids.size) is none { fail Problem.too_many_steps }
-
-  for id in ids {
-    if not @freed.add(id) { continue }  // Two of the names cover it.
-    @tags.push(tag_of(@label_of(id), true))
-    @frees.push(id)
-  }
-
-  for name in names {
-    if name.number is not none { continue }
-    edit label = @labels[@find_label(name.label)]
-    label.freed_before = label.requests.size
-  }
-}
-
-fn Trace.add_unfreed(self, name: Name, edit ids: List<RequestId>) {
-  if name.number is some(number) {
-    id = @find_request(name.label, number)
-    if @freed.has(id) {
-      step = @freeing_steps([id]).get(id) else panic("a step freed it")
-      fail Problem.already_freed(@name_of(id), step)
-    }
-
-    ids.push(id)
-  } else {
-    label = @labels[@find_label(name.label)]
-    unfreed = label.requests[label.freed_before..].filter(id => not @freed.has(id))
-    if unfreed.is_empty() { fail Problem.nothing_to_free(name.label) }
-    ids.append(unfreed)
-  }
-}
-
-// Adds all of a batch's steps. If any is wrong, it adds none and returns false.
-pub fn Trace.add_batch(edit self, batch: Batch) -> Bool {
-  if Step.of(@last_step() + batch.tags.size) is none { return false }
-  (before, label_count) = (@tags.total, @labels.size)
-  var labels = [LabelId(0); most_labels]
-  for index, name in batch.labels { labels[index] = @find_or_add_label(name) }
-
-  // Each kind has its own loop, as in `read_events`.
-  for index, label in batch.ask_labels {
-    @labels[labels[label]].requests.push(RequestId(before.asks + index))
-  }
-
-  if not @add_frees(batch, labels) {
-    for id in @frees.split_off(before.frees) { @freed.remove(id) }
-    for label in batch.ask_labels { @labels[labels[label]].requests.pop() }
-    for label in @labels.split_off(label_count) { _ = @label_ids.swap_remove(label.name) }
-    return false
-  }
-
-  @sizes.append(batch.sizes)
-  @request_labels.extend_by(batch.ask_labels, label => labels[label])
-  var own_tags = [u8(0); 256]
-  for tag in 0..2 * batch.labels.size { own_tags[tag] = tag_of(labels[tag / 2], tag % 2 == 1) }
-  @tags.extend(batch.tags, own_tags)
-  true
-}
-
-// An old request isn't in the cache, so it's fetched this many frees ahead.
-const prefetch_distance = 48
-
-// Stops at a free that's wrong. The batch's requests are in `labels` already, but not in `sizes`.
-fn Trace.add_frees(edit self, batch: Batch, labels: [LabelId; most_labels]) -> Bool {
-  ids = @find_freed(batch, labels) else return false
-  for id in ids {
-    if not @freed.add(id) { return false }
-    @frees.push(id)
-  }
-
-  true
-}
-
-fn Trace.find_freed(self, batch: Batch, labels: [LabelId; most_labels]) -> List<RequestId>? {
-  requests = List.filled_by(batch.labels.size, label => @labels[labels[label]].requests[..])
-  var ids = List.filled(batch.frees.size, RequestId(0))
-  for index, free in batch.frees {
-    if batch.frees.get(index + prefetch_distance) is some(later) {
-      requests[later.label].prefetch(Int(later.number) - 1)
-    }
-
-    id = try requests[free.label].get(Int(free.number) - 1)
-    if id >= @sizes.size() + free.asks_before { return none }
-    ids[index] = id
-  }
-
-  ids
+  (before, frees) = (@tags.counts_by(step - 1), @tags.is_free_at(step - 1))
+  Event { request: if frees { @frees[before.frees] } else { before.asks }, is_free: frees }
 }

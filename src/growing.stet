@@ -1,0 +1,361 @@
+// Adds steps to a trace.
+part of trace
+
+pub fn Trace.ask(edit self, label_name: Str, size: Amount) -> RequestId {
+  claim if fails { identical(self, old self) }
+  claim if succeeds {
+    result == (old self).request_count()
+      and @steps() == (old self).steps() + [@act(result, false)]
+      and @act(result, false).size == size
+      and @is_called(result, Name { label: label_name, number: none })
+  }
+
+  if @last_step() == Step.max_value() { fail Problem.too_many_steps }
+  spec before = @columns()
+  id = RequestId(@sizes.size())
+  label = find_or_add_label(edit @labels, edit @label_ids, label_name)
+  spec named = @labels
+  prove are_listed(named, before.owners) and begin_freed(named, @freed)
+
+  @tags.push(tag_of(label, false))
+  @labels[label].requests.push(id)
+  @sizes.push(size)
+  @request_labels.push(label)
+  proof lists_request(named, @labels, before.owners, label, id)
+  proof keeps_labels(named, @labels, @label_ids, @freed, @freed)
+  proof extends(before, @columns())
+  prove @columns().is_right_at(before.tags.size)
+  id
+}
+
+fn find_or_add_label(edit labels: List<Label>, edit ids: Map<Text, LabelId>, name: Str) -> LabelId {
+  proved require are_named(labels, ids)
+  claim are_named(labels, ids) and adds_labels(old labels, labels)
+  claim result < labels.size and labels[result].name == name
+
+  if ids.get(name) is some(known) { return known }
+  label = LabelId(labels.size)
+  labels.push(Label { name })
+  ids[name] = label
+  label
+}
+
+// Frees all that's named, or nothing if any name is wrong.
+pub fn Trace.free(edit self, names: [Name]) {
+  claim if fails { identical(self, old self) }
+  claim (old self).steps().is_prefix_of(@steps()) and @request_count() == (old self).request_count()
+  claim if succeeds {
+    every id: Int {
+      is_freed(@steps(), id)
+        == (is_freed((old self).steps(), id) or names.any(name => (old self).is_called(id, name)))
+    }
+  }
+
+  var ids = List<RequestId>(), emptied = List<LabelId>()
+  for index, name in names {
+    invariant every id in ids {
+      id < @request_count() and names[..index].any(each => @is_called(id, each))
+    }
+
+    invariant every each in names[..index] {
+      every id: Int {
+        if @is_called(id, each) { @freed.has(id) or ids.any(listed => listed == id) }
+      }
+    }
+
+    invariant every label in emptied {
+      label < @labels.size and every id in @labels[label].requests { @freed.has(id) or ids.has(id) }
+    }
+
+    spec listed = ids
+    if name.number is some(number) {
+      ids.push(@find_unfreed(name.label, number))
+    } else {
+      label = @find_label(name.label)
+      ids.append(@unfreed_of(label))
+      emptied.push(label)
+    }
+
+    prove listed.is_prefix_of(ids)
+    prove every id in ids[listed.size..] { @is_called(id, name) }
+    prove every id: Int {
+      if @is_called(id, name) { @freed.has(id) or ids.any(each => each == id) }
+    }
+  }
+
+  if Step.of(@last_step() + ids.size) is none { fail Problem.too_many_steps }
+
+  spec before = self
+  proof recalls_all(before)
+  for index, id in ids {
+    invariant before.steps().is_prefix_of(@steps())
+    invariant identical(@labels, before.labels) and identical(@sizes, before.sizes)
+    invariant every each: Int {
+      @freed.has(each) == (before.freed.has(each) or ids[..index].any(done => done == each))
+    }
+
+    if not @freed.has(id) { @add_free(id) }  // Two of the names may cover it.
+  }
+
+  spec freed = self
+  proof recalls_all(freed)
+  for label in emptied {
+    invariant @labels.size == before.labels.size and begin_freed(@labels, @freed)
+    invariant every i, each in @labels {
+      each.name == before.labels[i].name and each.requests == before.labels[i].requests
+    }
+
+    @labels[label].freed_before = @labels[label].requests.size
+  }
+}
+
+fn Trace.find_unfreed(self, label: Str, number: Int) -> RequestId {
+  claim if succeeds {
+    every id: Int { @is_called(id, Name { label, number }) == (id == result) }
+  }
+
+  id = @find_request(label, number)
+  if @freed.has(id) {
+    step = @freeing_steps([id]).get(id) else panic("a step freed it")
+    fail Problem.already_freed(@name_of(id), step)
+  }
+
+  id
+}
+
+fn Trace.unfreed_of(self, number: LabelId) -> List<RequestId> {
+  claim if succeeds {
+    every id: RequestId {
+      result.has(id) == (@labels[number].requests.has(id) and not @freed.has(id))
+    }
+  }
+
+  label = @labels[number]
+  unfreed = label.requests[label.freed_before..].filter(id => not @freed.has(id))
+  if unfreed.is_empty() { fail Problem.nothing_to_free(label.name) }
+  unfreed
+}
+
+fn Trace.add_free(edit self, id: RequestId) {
+  proved require not @freed.has(id)
+  claim @steps() == (old self).steps() + [@act(id, true)]
+  claim every each: Int { @freed.has(each) == (each == id or (old @freed).has(each)) }
+
+  spec before = self
+  @tags.push(tag_of(@label_of(id), true))
+  @freed.add(id)
+  @frees.push(id)
+  proof lists_one_more(before.frees, before.freed, @freed, id)
+  proof extends(before.columns(), @columns())
+  prove @columns().is_right_at(before.steps().size)
+}
+
+// Adds all of a batch's steps. If any is wrong, it adds none and returns false.
+pub fn Trace.add_batch(edit self, batch: Batch) -> Bool {
+  // A batch with a wrong step leaves no step, request or label behind.
+  claim if not result {
+    @columns() == (old self).columns() and @labels == old @labels
+  }
+
+  claim (old self).steps().is_prefix_of(@steps())
+  claim if result { @has_added(old self, batch) }
+
+  if Step.of(@last_step() + batch.tags.size) is none { return false }
+  spec before = self
+  (first, label_count) = (@request_count(), @labels.size)
+  var labels = List<LabelId>()
+  for index, name in batch.labels {
+    invariant are_named(@labels, @label_ids)
+      and adds_labels(before.labels, @labels)
+      and labels.size == index
+    invariant every i, label in labels {
+      label < @labels.size and @labels[label].name == batch.labels[i]
+    }
+
+    labels.push(find_or_add_label(edit @labels, edit @label_ids, name))
+  }
+
+  // Each kind has its own loop, as in `read_group`.
+  spec named = @labels
+  spec owners = before.request_labels.numbers()
+  prove are_listed(named, owners) and begin_freed(named, @freed)
+  add_requests(edit @labels, batch.ask_labels, labels, first, proof_only(owners))
+  ids = find_freed(@labels, batch, labels, first)
+  if ids is not some(found) or not add_frees(edit @frees, edit @freed, found) {
+    remove_requests(edit @labels, batch.ask_labels, labels, proof_only(named))
+    remove_labels(edit @labels, edit @label_ids, label_count)
+    prove @labels == before.labels and begin_freed(@labels, @freed)
+    return false
+  }
+
+  var own_tags = [u8(0); 256]
+  for tag in 0..2 * labels.size {
+    invariant every done in 0..min(tag, 256) {
+      own_tags[done] == labels[done / 2] % labels_in_tags * 2 + done % 2
+    }
+
+    own_tags[tag] = tag_of(labels[tag / 2], tag % 2 == 1)
+  }
+
+  @tags.extend(batch.tags, own_tags)
+  @sizes.append(batch.sizes)
+  @request_labels.extend_by(batch.ask_labels, label => labels[label])
+  prove @request_labels.numbers() == owners + owners_of(batch.ask_labels, labels)
+  prove every k, free in batch.frees {
+    @request_labels.numbers().get(@frees[before.frees.size + k]) == labels[free.label]
+  } by {
+    prove is_listed(
+      @labels[labels[free.label]].requests,
+      labels[free.label],
+      @request_labels.numbers(),
+    )
+  }
+
+  proof adds_batch(before.columns(), @columns(), batch, labels)
+  proof keeps_labels(named, @labels, @label_ids, before.freed, @freed)
+  proof tags.counts_all(@tags)
+  true
+}
+
+// The trace has gained just the batch's steps, in order, with its sizes, labels and names.
+pub spec fn Trace.has_added(self, before: Trace, batch: Batch) -> Bool {
+  (steps, first) = (before.steps().size, before.sizes.small.size)
+  @steps().size == steps + batch.tags.size
+    and (every k, tag in batch.tags { @steps()[steps + k].is_free == is_free(tag) })
+    and (every k, label in batch.ask_labels {
+      @act(first + k, false).size == batch.sizes.numbers()[k]
+        and batch.labels.get(label) is some(name)
+        and @is_called(first + k, Name { label: name, number: none })
+    })
+    and every k, free in batch.frees {
+      batch.labels.get(free.label) is some(name)
+        and @frees.get(before.frees.size + k) is some(id)
+        and @is_called(id, Name { label: name, number: free.number })
+    }
+}
+
+// `numbers` has the trace's number for each of the batch's labels.
+fn add_requests(
+  edit labels: [Label],
+  asks: [u8],
+  numbers: [LabelId],
+  first: Size,
+  owners: ProofOnly<List<Int>>,
+) {
+  proved require are_listed(labels, owners) and first == owners.size
+  claim every label in asks { label < numbers.size }
+  claim are_listed(labels, owners + owners_of(asks, numbers))
+  claim has_pushed(old labels, labels, owners_of(asks, numbers))
+
+  spec added = owners_of(asks, numbers)
+  for index, label in asks {
+    invariant every done in asks[..index] { done < numbers.size }
+    invariant are_listed(labels, owners + added[..index])
+      and has_pushed(old labels, labels, added[..index])
+
+    spec before = labels
+    id = RequestId(first + index)
+    labels[numbers[label]].requests.push(id)
+    proof lists_request(before, labels, owners + added[..index], numbers[label], id)
+    prove added[..index + 1] == added[..index] + [Int(numbers[label])]
+    prove owners + added[..index + 1] == owners + added[..index] + [Int(numbers[label])]
+  }
+
+  prove added[..asks.size] == added
+}
+
+fn remove_requests(
+  edit labels: [Label],
+  asks: [u8],
+  numbers: [LabelId],
+  before: ProofOnly<List<Label>>,
+) {
+  proved require has_pushed(before, labels, owners_of(asks, numbers))
+  claim labels == before
+
+  spec added = owners_of(asks, numbers)
+  for index, label in asks {
+    invariant has_pushed(before, labels, added[index..])
+
+    prove added[index..] == [added[index]] + added[index + 1..]
+    labels[numbers[label]].requests.pop()
+  }
+
+  prove every i in 0..labels.size { labels[i].requests == before[i].requests }
+}
+
+fn remove_labels(edit labels: List<Label>, edit ids: Map<Text, LabelId>, count: Size) {
+  proved require are_named(labels, ids) and count <= labels.size
+  claim are_named(labels, ids) and labels == (old labels)[..count]
+
+  while labels.size > count {
+    invariant are_named(labels, ids) and labels.size >= count and labels.is_prefix_of(old labels)
+
+    label = labels.pop() else panic("there are more than `count`")
+    _ = ids.swap_remove(label.name)
+  }
+}
+
+// An old request isn't in the cache, so it's fetched this many frees ahead.
+const prefetch_distance = 48
+
+// Returns none if a free names no request before it. The batch's are in `labels` already.
+fn find_freed(labels: [Label], batch: Batch, numbers: [LabelId], first: Size) -> List<RequestId>? {
+  claim if result is some(found) {
+    found.size == batch.frees.size
+      and every k, free in batch.frees { is_named(labels, numbers, first, free, found[k]) }
+  }
+
+  requests = List.filled_by(numbers.size, label => labels[numbers[label]].requests[..])
+  var ids = List.filled(batch.frees.size, RequestId(0))
+  for index, free in batch.frees {
+    invariant ids.size == batch.frees.size
+    invariant every k in 0..index { is_named(labels, numbers, first, batch.frees[k], ids[k]) }
+
+    if batch.frees.get(index + prefetch_distance) is some(later) {
+      requests[later.label].prefetch(Int(later.number) - 1)
+    }
+
+    id = try requests[free.label].get(Int(free.number) - 1)
+    if id >= first + free.asks_before { return none }
+    ids[index] = id
+  }
+
+  ids
+}
+
+// Adds none and returns false if any would be freed twice.
+fn add_frees(edit frees: List<RequestId>, edit freed: BitSet, ids: [RequestId]) -> Bool {
+  proved require lists_once(frees, freed)
+  claim lists_once(frees, freed) and frees == if result { old frees + ids } else { old frees }
+  claim every id: Int { freed.has(id) or not (old freed).has(id) }
+
+  for index, id in ids {
+    invariant every each: Int {
+      freed.has(each) == ((old freed).has(each) or ids[..index].any(done => done == each))
+    }
+
+    invariant every done in ids[..index] { not (old freed).has(done) }
+    invariant lists_once(frees + ids[..index], freed)
+
+    spec before = freed
+    if not freed.add(id) {
+      for undone, added in ids[..index] {
+        invariant every each: Int {
+          freed.has(each) == (before.has(each) and not ids[..undone].any(done => done == each))
+        }
+
+        freed.remove(added)
+      }
+
+      prove every each: Int { freed.has(each) == (old freed).has(each) }
+      return false
+    }
+
+    proof lists_one_more(frees + ids[..index], before, freed, id)
+    prove frees + ids[..index + 1] == frees + ids[..index] + [id]
+  }
+
+  frees.extend(ids)
+  true
+}

@@ -1,0 +1,88 @@
+// A trace as the claims see it: a plain list of its steps. Nothing here is compiled.
+import ./trace { Selection }
+
+// One step, with all that's known of its request.
+pub spec data Act { request: Int, is_free: Bool, size: Int, label: Int }
+
+pub spec fn is_asked(acts: [Act], id: Int) -> Bool {
+  acts.any(act => act.request == id and not act.is_free)
+}
+
+pub spec fn is_freed(acts: [Act], id: Int) -> Bool {
+  acts.any(act => act.request == id and act.is_free)
+}
+
+// A request is newer than all before it. It's freed at most once, and only after it's made.
+pub spec fn may_follow(acts: [Act], next: Act) -> Bool {
+  1 <= next.size <= 1 << 56
+    and 0 <= next.request <= u32.max_value()
+    and if next.is_free {
+      acts.has(Act { ..next, is_free: false }) and not is_freed(acts, next.request)
+    } else {
+      every act in acts { act.request < next.request }
+    }
+}
+
+pub spec fn is_valid(acts: [Act]) -> Bool {
+  opaque
+  every i, act in acts { may_follow(acts[..i], act) }
+}
+
+pub spec fn picks(selection: Selection, label: Int) -> Bool {
+  match selection {
+    :all => true
+    :only(chosen) => label == chosen
+    :without(left_out) => label != left_out
+  }
+}
+
+pub spec fn picked(acts: [Act], selection: Selection) -> [Act] {
+  acts.filter(act => picks(selection, act.label))
+}
+
+pub proof fn picks_one_more(acts: [Act], selection: Selection, from: Int, at: Int) {
+  require 0 <= from <= at < acts.size
+  claim picked(acts[from..at + 1], selection)
+    == picked(acts[from..at], selection)
+      + if picks(selection, acts[at].label) { [acts[at]] } else { [] }
+
+  prove acts[from..at + 1] == acts[from..at] + [acts[at]]
+}
+
+pub proof fn picks_in_parts(acts: [Act], selection: Selection, from: Int, to: Int) {
+  require 0 <= from <= to <= acts.size
+  claim picked(acts[..to], selection)
+    == picked(acts[..from], selection) + picked(acts[from..to], selection)
+  claim picked(acts[..to], selection).is_prefix_of(picked(acts, selection))
+
+  prove acts[..to] == acts[..from] + acts[from..to]
+  prove acts == acts[..to] + acts[to..]
+}
+
+pub proof fn grows_valid(acts: [Act], next: Act) {
+  claim is_valid(acts + [next]) == (is_valid(acts) and may_follow(acts, next))
+
+  prove every i in 0..acts.size + 1 { (acts + [next])[..i] == acts[..i] }
+  prove (acts + [next])[acts.size] == next
+}
+
+// The steps of some labels are a history by themselves.
+pub proof fn picks_valid(acts: [Act], selection: Selection) {
+  require is_valid(acts)
+  decreases acts.size
+  claim is_valid(picked(acts, selection))
+
+  if acts.size > 0 {
+    (earlier, last) = (acts[..acts.size - 1], acts[acts.size - 1])
+    prove acts == earlier + [last]
+    grows_valid(earlier, last)
+    picks_valid(earlier, selection)
+    if picks(selection, last.label) {
+      prove picked(acts, selection) == picked(earlier, selection) + [last]
+      prove may_follow(picked(earlier, selection), last)
+      grows_valid(picked(earlier, selection), last)
+    } else {
+      prove picked(acts, selection) == picked(earlier, selection)
+    }
+  }
+}

@@ -1,0 +1,407 @@
+// How a trace's columns stand for its steps. Nothing here is compiled.
+part of trace
+
+// `owners` has each request's label.
+spec data Columns { tags: List<u8>, frees: List<RequestId>, sizes: List<Int>, owners: List<Int> }
+
+spec fn Columns.request_at(self, index: Int) -> Int {
+  freed = frees_before(@tags, index)
+  if @tags.get(index) is some(tag) and is_free(tag) {
+    @frees.get(freed) else 0
+  } else {
+    index - freed
+  }
+}
+
+spec fn Columns.act(self, id: Int, is_a_free: Bool) -> Act {
+  Act {
+    request: id,
+    is_free: is_a_free,
+    size: @sizes.get(id) else 0,
+    label: @owners.get(id) else 0,
+  }
+}
+
+spec fn Columns.steps(self) -> [Act] {
+  opaque
+
+  claim result.size == @tags.size
+  claim every i, act in result { act == @act(@request_at(i), is_free(@tags[i])) }
+
+  range_list(0, @tags.size).map(i => @act(@request_at(i), is_free(@tags[i])))
+}
+
+spec fn Columns.has_sizes(self) -> Bool {
+  @frees.size == frees_before(@tags, @tags.size)
+    and @sizes.size + @frees.size == @tags.size
+    and @owners.size == @sizes.size
+    and @tags.size <= u32.max_value()
+    and (every size in @sizes { 1 <= size <= 1 << 56 })
+    and every owner in @owners { 0 <= owner <= u32.max_value() }
+}
+
+// A step's tag has its request's label, and a free comes after its request.
+spec fn Columns.is_right_at(self, index: Int) -> Bool {
+  require 0 <= index < @tags.size
+
+  id = @request_at(index)
+  0 <= id < @owners.size
+    and @tags[index] / 2 == @owners[id] % labels_in_tags
+    and (not is_free(@tags[index]) or id < index - frees_before(@tags, index))
+}
+
+spec fn Columns.has_right_tags(self) -> Bool {
+  opaque
+  every i in 0..@tags.size { @is_right_at(i) }
+}
+
+// The list has the set's members, once each.
+spec fn lists_once(frees: [RequestId], freed: BitSet) -> Bool {
+  opaque
+  (every id: Int { freed.has(id) == frees.any(each => each == id) }) and every j in 0..frees.size {
+    every i in 0..j { frees[i] != frees[j] }
+  }
+}
+
+// Each label has just its own requests, in order.
+spec fn are_listed(labels: [Label], owners: [Int]) -> Bool {
+  opaque
+  (every number, label in labels { is_listed(label.requests, number, owners) })
+    and every id, owner in owners {
+      0 <= owner < labels.size and labels[owner].requests.any(each => each == id)
+    }
+}
+
+spec fn is_listed(requests: [RequestId], label: Int, owners: [Int]) -> Bool {
+  (every id in requests { id < owners.size and owners[id] == label })
+    and every j in 0..requests.size {
+      every i in 0..j { requests[i] < requests[j] }
+    }
+}
+
+spec fn are_named(labels: [Label], ids: Map<Text, LabelId>) -> Bool {
+  opaque
+  (every number, label in labels { ids.get(label.name) == number })
+    and every name, number in ids { number < labels.size and labels[number].name == name }
+}
+
+spec fn begin_freed(labels: [Label], freed: BitSet) -> Bool {
+  opaque
+  every label in labels {
+    label.freed_before <= label.requests.size
+      and every i in 0..label.freed_before { freed.has(label.requests[i]) }
+  }
+}
+
+// Labels have been added, but none has a request yet.
+spec fn adds_labels(before: [Label], after: [Label]) -> Bool {
+  before.is_prefix_of(after) and every i in before.size..after.size {
+    after[i].requests.is_empty() and after[i].freed_before == 0
+  }
+}
+
+// The labels are the same, except that requests have been added to them.
+spec fn adds_requests(before: [Label], after: [Label]) -> Bool {
+  before.size == after.size and every i in 0..before.size {
+    before[i].name == after[i].name
+      and before[i].freed_before == after[i].freed_before
+      and before[i].requests.is_prefix_of(after[i].requests)
+  }
+}
+
+proof fn lists_request(before: [Label], after: [Label], owners: [Int], label: Int, id: RequestId) {
+  require are_listed(before, owners),
+    0 <= label < before.size,
+    id == owners.size,
+    after.size == before.size
+  require every other in 0..after.size {
+    after[other].requests
+      == if other == label { before[other].requests + [id] } else { before[other].requests }
+  }
+
+  claim are_listed(after, owners + [label])
+
+  prove every other in 0..after.size {
+    is_listed(after[other].requests, other, owners + [label])
+  } by {
+    prove is_listed(before[other].requests, other, owners)
+  }
+
+  prove after[label].requests[before[label].requests.size] == id
+}
+
+proof fn keeps_labels(
+  before: [Label],
+  after: [Label],
+  ids: Map<Text, LabelId>,
+  freed: BitSet,
+  more: BitSet,
+) {
+  require adds_requests(before, after), are_named(before, ids), begin_freed(before, freed)
+  require every id: Int { more.has(id) or not freed.has(id) }
+  claim are_named(after, ids) and begin_freed(after, more)
+}
+
+// Steps that are added to the columns leave the earlier ones as they were.
+proof fn extends(before: Columns, after: Columns) {
+  require before.has_sizes(), before.has_right_tags(), before.tags.is_prefix_of(after.tags)
+  require before.frees.is_prefix_of(after.frees),
+    before.sizes.is_prefix_of(after.sizes),
+    before.owners.is_prefix_of(after.owners)
+  claim before.steps().is_prefix_of(after.steps())
+  claim every i in 0..before.tags.size { after.is_right_at(i) }
+  claim frees_before(after.tags, before.tags.size) == before.frees.size
+
+  tags.counts_agree(before.tags, after.tags, before.tags.size)
+  tags.counts_rise(before.tags, before.tags.size)
+  prove every i in 0..before.tags.size {
+    before.is_right_at(i) and after.request_at(i) == before.request_at(i)
+  }
+}
+
+// What the first `count` steps have asked for and freed.
+proof fn recalls(columns: Columns, count: Int) {
+  require columns.has_sizes(), 0 <= count <= columns.tags.size
+  decreases count
+
+  spec (steps, freed) = (columns.steps()[..count], frees_before(columns.tags, count))
+  claim freed <= columns.frees.size and count - freed <= columns.sizes.size
+  claim every id: Int { is_asked(steps, id) == (0 <= id < count - freed) }
+  claim every id: Int {
+    is_freed(steps, id) == columns.frees[..freed].any(each => each == id)
+  }
+
+  tags.counts_rise(columns.tags, columns.tags.size)
+  if count > 0 {
+    recalls(columns, count - 1)
+    prove steps == columns.steps()[..count - 1] + [columns.steps()[count - 1]]
+    prove steps[count - 1]
+      == columns.act(columns.request_at(count - 1), is_free(columns.tags[count - 1]))
+    if is_free(columns.tags[count - 1]) {
+      prove columns.frees[..freed] == columns.frees[..freed - 1] + [columns.frees[freed - 1]]
+    }
+  }
+}
+
+proof fn follows_at(columns: Columns, freed: BitSet, index: Int) {
+  require columns.has_sizes(),
+    columns.has_right_tags(),
+    lists_once(columns.frees, freed),
+    0 <= index < columns.tags.size
+  claim history.may_follow(columns.steps()[..index], columns.steps()[index])
+
+  recalls(columns, index)
+  recalls(columns, index + 1)
+  tags.counts_rise(columns.tags, index)
+  (earlier, act) = (columns.steps()[..index], columns.steps()[index])
+  prove columns.is_right_at(index)
+  if act.is_free {
+    prove is_asked(earlier, act.request) and not is_freed(earlier, act.request)
+    prove every each in earlier { each == columns.act(each.request, each.is_free) }
+  } else {
+    prove every i in 0..index { columns.request_at(i) < act.request } by {
+      prove columns.is_right_at(i)
+    }
+  }
+}
+
+// Every trace is a valid history, whose steps are those of its requests.
+pub proof fn is_history(trace: Trace) {
+  claim history.is_valid(trace.steps()) and trace.steps().size == trace.last_step()
+  claim every act in trace.steps() {
+    0 <= act.request < trace.request_count() and act == trace.act(act.request, act.is_free)
+  }
+
+  claim every id: Int {
+    is_asked(trace.steps(), id) == (0 <= id < trace.request_count())
+  }
+
+  prove every i in 0..trace.steps().size {
+    history.may_follow(trace.steps()[..i], trace.steps()[i])
+  } by {
+    follows_at(trace.columns(), trace.freed, i)
+  }
+
+  prove every i in 0..trace.steps().size { trace.columns().is_right_at(i) }
+
+  recalls(trace.columns(), trace.steps().size)
+  prove trace.steps()[..trace.steps().size] == trace.steps()
+}
+
+proof fn recalls_all(trace: Trace) {
+  claim every id: Int { is_freed(trace.steps(), id) == trace.freed.has(id) }
+
+  recalls(trace.columns(), trace.steps().size)
+  prove trace.steps()[..trace.steps().size] == trace.steps()
+    and trace.frees[..trace.frees.size] == trace.frees
+}
+
+// The events of a group's chosen steps are in their places, after the `count` that came before.
+spec fn Trace.has_read(
+  self,
+  events: [Event],
+  count: Int,
+  group: Int,
+  chosen: u64,
+  done: u64,
+) -> Bool {
+  every bit in 0..group_size {
+    if has_bit(chosen, bit) and has_bit(done, bit) {
+      events.get(count + ones_below(chosen, bit)) is some(event)
+        and @steps().get(group * group_size + bit) == @act(event.request, event.is_free)
+    }
+  }
+}
+
+spec fn Trace.chooses(
+  self,
+  group: Int,
+  from: Int,
+  to: Int,
+  selection: Selection,
+  chosen: u64,
+) -> Bool {
+  0 <= from <= to <= @steps().size and every bit in 0..group_size {
+    index = group * group_size + bit
+    has_bit(chosen, bit) == (from <= index < to and picks(selection, @steps()[index].label))
+  }
+}
+
+proof fn reads_group(
+  trace: Trace,
+  events: [Event],
+  count: Int,
+  group: Int,
+  from: Int,
+  to: Int,
+  selection: Selection,
+  chosen: u64,
+  bit: Int,
+) {
+  require trace.chooses(group, from, to, selection, chosen),
+    trace.has_read(events, count, group, chosen, chosen),
+    0 <= bit <= group_size
+
+  spec done = picked(trace.steps()[from..max(from, min(group * group_size, to))], selection)
+
+  require count == done.size, trace.are_events(events, done)
+  decreases bit
+
+  spec more = picked(trace.steps()[from..max(from, min(group * group_size + bit, to))], selection)
+  claim more.size == count + ones_below(chosen, bit) and trace.are_events(events, more)
+
+  if bit > 0 {
+    reads_group(trace, events, count, group, from, to, selection, chosen, bit - 1)
+    index = group * group_size + bit - 1
+    prove ones_below(chosen, bit) == ones_below(chosen, bit - 1) + Int(has_bit(chosen, bit - 1))
+    if from <= index < to {
+      history.picks_one_more(trace.steps(), selection, from, index)
+    }
+  }
+}
+
+// All of a batch's steps have been added to the columns.
+proof fn adds_batch(before: Columns, after: Columns, batch: Batch, labels: [LabelId]) {
+  require before.has_sizes(), before.has_right_tags(), before.tags.is_prefix_of(after.tags)
+  require before.frees.is_prefix_of(after.frees), before.owners.is_prefix_of(after.owners)
+  require after.sizes == before.sizes + batch.sizes.numbers(), after.owners.size == after.sizes.size
+  require after.tags.size == before.tags.size + batch.tags.size, after.tags.size <= u32.max_value()
+  require after.frees.size == before.frees.size + batch.frees.size
+  require every k, label in batch.ask_labels {
+    label < labels.size and after.owners[before.owners.size + k] == labels[label]
+  }
+
+  require every k, free in batch.frees {
+    id = after.frees[before.frees.size + k]
+    free.label < labels.size
+      and id < before.sizes.size + free.asks_before
+      and after.owners.get(id) == labels[free.label]
+  }
+
+  require every k, tag in batch.tags {
+    if tag / 2 < labels.size {
+      after.tags[before.tags.size + k] == labels[tag / 2] % labels_in_tags * 2 + tag % 2
+    }
+  }
+
+  claim after.has_sizes() and after.has_right_tags() and before.steps().is_prefix_of(after.steps())
+  claim every k, tag in batch.tags { after.steps()[before.tags.size + k].is_free == is_free(tag) }
+
+  extends(before, after)
+  added = after.tags[before.tags.size..]
+  prove after.tags == before.tags + added
+  prove every tag in batch.tags { tag / 2 < labels.size }
+  prove every k in 0..added.size { is_free(added[k]) == is_free(batch.tags[k]) }
+  tags.counts_agree(added, batch.tags, added.size)
+  prove every k in 0..added.size + 1 {
+    frees_before(after.tags, before.tags.size + k)
+      == before.frees.size + frees_before(batch.tags, k)
+  } by {
+    tags.counts_join(before.tags, added, k)
+  }
+
+  prove every i in before.tags.size..after.tags.size { after.is_right_at(i) } by {
+    k = i - before.tags.size
+    prove frees_before(after.tags, i) == before.frees.size + frees_before(batch.tags, k)
+    prove is_free(after.tags[i]) == is_free(batch.tags[k])
+    cases is_free(batch.tags[k])
+  }
+
+  prove every id in before.owners.size..after.owners.size {
+    after.owners[id] == labels[batch.ask_labels[id - before.owners.size]]
+  }
+}
+
+// By the step that asks for a request, only older ones have been freed.
+proof fn frees_are_of_the_past(trace: Trace, step: Int, id: Int) {
+  require trace.steps().get(step - 1) == trace.act(id, false)
+  claim every freed in trace.frees[..frees_before(trace.tags.list(), step)] { freed < id }
+
+  is_history(trace)
+  recalls(trace.columns(), step - 1)
+  recalls(trace.columns(), step)
+  prove history.may_follow(trace.steps()[..step - 1], trace.steps()[step - 1])
+  prove frees_before(trace.tags.list(), step) == frees_before(trace.tags.list(), step - 1)
+  prove every freed in trace.frees[..frees_before(trace.tags.list(), step)] {
+    is_freed(trace.steps()[..step - 1], freed)
+  }
+}
+
+proof fn lists_one_more(frees: [RequestId], before: BitSet, after: BitSet, id: RequestId) {
+  require lists_once(frees, before),
+    not before.has(id),
+    every each: Int { after.has(each) == (each == id or before.has(each)) }
+  claim lists_once(frees + [id], after)
+
+  prove (frees + [id])[frees.size] == id
+}
+
+// The trace's labels for a batch's requests.
+spec fn owners_of(asks: [u8], numbers: [LabelId]) -> [Int] {
+  opaque
+
+  claim result.size == asks.size
+    and every i, owner in result { owner == (numbers.get(asks[i]) else 0) }
+
+  asks.map(label => Int(numbers.get(label) else 0))
+}
+
+// Each label has gained as many requests as it has of these.
+spec fn has_pushed(before: [Label], after: [Label], owners: [Int]) -> Bool {
+  adds_requests(before, after) and every i in 0..before.size {
+    after[i].requests.size == before[i].requests.size + owners.count_of(i)
+  }
+}
+
+spec fn is_named(
+  labels: [Label],
+  numbers: [LabelId],
+  first: Int,
+  free: batch.Free,
+  id: Int,
+) -> Bool {
+  numbers.get(free.label) is some(number)
+    and number < labels.size
+    and labels[number].requests.get(free.number - 1) == id
+    and id < first + free.asks_before
+}
