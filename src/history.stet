@@ -86,3 +86,28 @@ pub proof fn picks_valid(acts: [Act], selection: Selection) {
     }
   }
 }
+
+pub proof fn begins_valid(acts: [Act], count: Int) {
+  require is_valid(acts), 0 <= count <= acts.size
+  claim is_valid(acts[..count]) and (count == acts.size or may_follow(acts[..count], acts[count]))
+
+  prove every i in 0..count { acts[..count][..i] == acts[..i] }
+}
+
+// Where in all the steps the picked one with this index is.
+pub spec fn index_of(acts: [Act], selection: Selection, index: Int) -> Int {
+  opaque
+
+  require 0 <= index < picked(acts, selection).size
+  decreases acts.size
+  claim 0 <= result < acts.size and acts[result] == picked(acts, selection)[index]
+  claim picked(acts[..result], selection) == picked(acts, selection)[..index]
+
+  earlier = acts[..acts.size - 1]
+  prove acts == earlier + [acts[acts.size - 1]]
+  if index < picked(earlier, selection).size {
+    index_of(earlier, selection, index)
+  } else {
+    earlier.size
+  }
+}
