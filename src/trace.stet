@@ -201,8 +201,13 @@ pub fn Trace.requests_by(self, step: Step) -> Size {
 // Returns the requests that had been freed by a step, in the order that they were.
 pub fn Trace.frees_by(self, step: Step) -> [RequestId] {
   claim step <= @steps().size and result == @frees_up_to(step)
+  claim every id: Int {
+    result.any(each => each == id) == is_freed(@steps()[..step], id)
+  }
 
-  @frees[..@tags.counts_by(step).frees]
+  count = @tags.counts_by(step).frees
+  proof recalls(@columns(), step)
+  @frees[..count]
 }
 
 pub spec fn Trace.frees_up_to(self, step: Int) -> [RequestId] {

@@ -206,26 +206,22 @@ proof fn follows_at(columns: Columns, freed: BitSet, index: Int) {
 }
 
 // Every trace is a valid history, whose steps are those of its requests.
-pub proof fn is_history(trace: Trace) {
-  claim history.is_valid(trace.steps()) and trace.steps().size == trace.last_step()
-  claim every act in trace.steps() {
-    0 <= act.request < trace.request_count() and act == trace.act(act.request, act.is_free)
+pub proof fn Trace.is_history(self) {
+  claim history.is_valid(@steps()) and @steps().size == @last_step()
+  claim every act in @steps() {
+    0 <= act.request < @request_count() and act == @act(act.request, act.is_free)
   }
 
-  claim every id: Int {
-    is_asked(trace.steps(), id) == (0 <= id < trace.request_count())
+  claim every id: Int { is_asked(@steps(), id) == (0 <= id < @request_count()) }
+
+  prove every i in 0..@steps().size { history.may_follow(@steps()[..i], @steps()[i]) } by {
+    follows_at(@columns(), @freed, i)
   }
 
-  prove every i in 0..trace.steps().size {
-    history.may_follow(trace.steps()[..i], trace.steps()[i])
-  } by {
-    follows_at(trace.columns(), trace.freed, i)
-  }
+  prove every i in 0..@steps().size { @columns().is_right_at(i) }
 
-  prove every i in 0..trace.steps().size { trace.columns().is_right_at(i) }
-
-  recalls(trace.columns(), trace.steps().size)
-  prove trace.steps()[..trace.steps().size] == trace.steps()
+  recalls(@columns(), @steps().size)
+  prove @steps()[..@steps().size] == @steps()
 }
 
 proof fn recalls_all(trace: Trace) {
@@ -357,7 +353,7 @@ proof fn frees_are_of_the_past(trace: Trace, step: Int, id: Int) {
   require trace.steps().get(step - 1) == trace.act(id, false)
   claim every freed in trace.frees[..frees_before(trace.tags.list(), step)] { freed < id }
 
-  is_history(trace)
+  trace.is_history()
   recalls(trace.columns(), step - 1)
   recalls(trace.columns(), step)
   prove history.may_follow(trace.steps()[..step - 1], trace.steps()[step - 1])
