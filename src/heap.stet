@@ -1,6 +1,6 @@
 // Runs a trace on a heap, and remembers what became of each request.
 import sorted/numbers
-import ./holes
+import ./holes { Holes }
 import ./layout { Amount, Block, Layout, RequestId }
 import ./placer { Placer, Sighting, Span }
 import ./trace { LabelId, Selection, Step, Trace }
@@ -22,27 +22,32 @@ pub type Heap {
   placer: AnyPlacer,
 }
 
-pub fn Heap.new(size: Amount) -> Heap {
-  placer: AnyPlacer = if holes.can_hold<u32>(size) {
-    :narrow(Placer.new<u32>(size))
-  } else {
-    :wide(Placer.new<Int>(size))
-  }
+type AnyHoles = narrow(Holes<u32>) | wide(Holes<Int>)
 
-  Heap { size, placer }
+// A heap that can run more steps. Questions are only given the heap, so their answers can't depend
+// on how the allocator happens to be laid out.
+pub type Runner { pub readonly heap: Heap, holes: AnyHoles }
+
+pub fn Runner.new(size: Amount) -> Runner {
+  if holes.can_hold<u32>(size) {
+    heap = Heap { size, placer: :narrow(Placer.new<u32>(size)) }
+    Runner { heap, holes: :narrow(Holes.new<u32>(size)) }
+  } else {
+    heap = Heap { size, placer: :wide(Placer.new<Int>(size)) }
+    Runner { heap, holes: :wide(Holes.new<Int>(size)) }
+  }
 }
 
 // Runs the steps that have been added to the trace since the last call.
-pub fn Heap.catch_up(edit self, trace: Trace) {
-  require @apart is none
-
-  if @step == trace.last_step() { return }
-  match edit @placer {
-    :narrow(placer) => placer.run(trace, @step, :all)
-    :wide(placer) => placer.run(trace, @step, :all)
+pub fn Runner.catch_up(edit self, trace: Trace) {
+  step = @heap.step
+  if step == trace.last_step() { return }
+  match edit @heap.placer {
+    :narrow(placer) => if edit @holes is :narrow(tree) { placer.run(edit tree, trace, step, :all) }
+    :wide(placer) => if edit @holes is :wide(tree) { placer.run(edit tree, trace, step, :all) }
   }
 
-  @step = trace.last_step()
+  @heap.step = trace.last_step()
 }
 
 // What a replayed heap can be asked afterward. Its `outcome` is its refusals and its last layout,
@@ -83,7 +88,8 @@ fn run_areas<A: Width>(
     :history => Placer.new<A>(area_size else heap_size)
   }
 
-  placer.run(trace, 0, :only(label))
+  var tree = Holes.new<A>(area_size else heap_size)
+  placer.run(edit tree, trace, 0, :only(label))
   apart = Apart { label, size: area_size else placer.reach }
   placer.run_in_new_area(heap_size - apart.size, trace, :without(label))
   (placer, apart)

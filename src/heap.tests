@@ -22,14 +22,22 @@ fn Trace.perform(edit self, action: Action) {
   }
 }
 
+fn heap_after(trace: Trace, size: Amount) -> Heap {
+  var runner = Runner.new(size)
+  runner.catch_up(trace)
+  runner.heap
+}
+
 test "the layout of a past step is the one that the heap had then" (
   actions: List<Action>,
   is_apart: Bool,
 ) {
-  var trace = Trace.new(), heap = Heap.new(24), seen = List<(Area, Step, Layout)>()
+  var trace = Trace.new(), runner = Runner.new(24), seen = List<(Area, Step, Layout)>()
+  var heap = runner.heap
   for action in actions {
     trace.perform(action) catch _ { continue }  // It named a block that isn't there.
-    if is_apart { heap = Heap.replay(trace, 24, 0, 10, :history) } else { heap.catch_up(trace) }
+    runner.catch_up(trace)
+    heap = if is_apart { Heap.replay(trace, 24, 0, 10, :history) } else { runner.heap }
     for area in Area.all {
       seen.push((area, heap.step, heap.layout(trace, area, heap.step)))
     }
@@ -39,12 +47,12 @@ test "the layout of a past step is the one that the heap had then" (
 }
 
 test "a refused request keeps its number, and freeing it does nothing" {
-  var trace = Trace.new(), heap = Heap.new(10)
+  var trace = Trace.new()
   for action in [Action.ask(:a, 6), :ask(:a, 6), :free_one(:a, 2), :ask(:a, 4)] {
     trace.perform(action)
   }
 
-  heap.catch_up(trace)
+  heap = heap_after(trace, 10)
   expect heap.refusals() == [1]
   expect heap.layout(trace, :main, 4).blocks
     == [Block { start: 0, end: 6, request: 0 }, Block { start: 6, end: 10, request: 2 }]
@@ -108,8 +116,7 @@ fn expect_plain_answers(trace: Trace, heap: Heap, every_nth: Int) {
 test "a heap and its replays give the plain arena's answers" (seed: u32) {
   unit = each(1, 20_000, 1 << 40)
   (trace, size) = (random_trace(seed, 200, unit), 60 * unit)
-  var heap = Heap.new(size)
-  heap.catch_up(trace)
+  heap = heap_after(trace, size)
   expect_plain_answers(trace, heap, 3)
   for area_size in [none, some(Size(15 * unit))] {
     expect_plain_answers(trace, Heap.replay(trace, size, 0, area_size, :history), 3)
@@ -118,8 +125,7 @@ test "a heap and its replays give the plain arena's answers" (seed: u32) {
 
 test "so does a trace that's long enough for the allocator to forget its old blocks" {
   trace = random_trace(1, 3 * holes.hint_count, 5)
-  var heap = Heap.new(30_000)
-  heap.catch_up(trace)
+  heap = heap_after(trace, 30_000)
   expect not heap.refusals().is_empty()
   expect_plain_answers(trace, heap, 1000)
   replayed = Heap.replay(trace, heap.size, 1, none, :history)
@@ -132,7 +138,7 @@ test "so does a trace that's long enough for the allocator to forget its old blo
 }
 
 test "a story reaches back to a hole that lay idle, and to a large block below it" {
-  var trace = Trace.new(), heap = Heap.new(1 << 20)
+  var trace = Trace.new()
   for (label, size) in [("a", 70_000), ("b", 5), ("a", 1)] { _ = trace.ask(label, size) }
   trace.free([Name { label: "b", number: 1 }])
   for number in 1..=1500 {
@@ -142,7 +148,7 @@ test "a story reaches back to a hole that lay idle, and to a large block below i
   }
 
   id = trace.ask("b", 3)
-  heap.catch_up(trace)
+  heap = heap_after(trace, 1 << 20)
   expect landings.of(trace, heap, [id, 703]) == [
     Landing { start: 70_002, hole_size: 3, widest_skipped: 0, below: 703, widened_by: 1 },
     Landing { start: 70_000, hole_size: 5, widest_skipped: 0, below: 0, widened_by: 1 },
@@ -152,7 +158,7 @@ test "a story reaches back to a hole that lay idle, and to a large block below i
 const demo: [u8] = embed "../examples/server.trace"
 
 test "the demo's trace gives the plain arena's answers" {
-  var trace = Trace.new(), heap = Heap.new(64 << 10)
+  var trace = Trace.new()
   for line in demo.lines() {
     match commands.parse(line) {
       some(:alloc(label, size)) => _ = trace.ask(label, size)
@@ -161,7 +167,7 @@ test "the demo's trace gives the plain arena's answers" {
     }
   }
 
-  heap.catch_up(trace)
+  heap = heap_after(trace, 64 << 10)
   expect_plain_answers(trace, heap, 2)
   for label in 0..trace.label_count() {
     expect_plain_answers(trace, Heap.replay(trace, heap.size, LabelId(label), none, :history), 2)

@@ -21,9 +21,9 @@ const see_large = SmallSighting { hole_left: 0, widest_skipped: 0 }
 
 data LargeSighting<A> { request: RequestId, hole_size: A, widest_skipped: A }
 
-// Addresses fit in an A, and are counted from the start of the block's area.
+// Addresses fit in an A, and are counted from the start of the block's area. The allocator is kept
+// elsewhere, since how it's laid out depends on how many steps it was given at a time.
 pub type Placer<A> {
-  holes: Holes<A>,
   area_size: Size,
   pub readonly reach: Size = 0,  // No block in this area has gone higher.
   pub readonly refusals: List<RequestId> = [],
@@ -39,7 +39,7 @@ inline fn refused<A: Width>() -> A { A.of_int(A.limit) }
 
 // Remembers all about every request.
 pub fn Placer.new<A: Width>(area_size: Size) -> Placer<A> {
-  Placer<A> { holes: Holes.new<A>(area_size), area_size, seats: none, keeps_sightings: true }
+  Placer<A> { area_size, seats: none, keeps_sightings: true }
 }
 
 // Takes less time and far less memory. But it can only run this trace, and afterward it only knows
@@ -120,7 +120,13 @@ pub fn Placer.any_starts_in<A: Width>(self, span: Span, ids: [RequestId]) -> Boo
 }
 
 // Runs the selected steps after `from`, up to the end of the trace.
-pub fn Placer.run<A: Width>(edit self, trace: Trace, from: Step, selection: Selection) {
+pub fn Placer.run<A: Width>(
+  edit self,
+  edit holes: Holes<A>,
+  trace: Trace,
+  from: Step,
+  selection: Selection,
+) {
   grow(edit @starts, @seats?.count else trace.request_count(), 0)
   if @keeps_sightings { grow(edit @sightings, trace.request_count(), see_large) }
 
@@ -128,7 +134,7 @@ pub fn Placer.run<A: Width>(edit self, trace: Trace, from: Step, selection: Sele
   for first in Int(from)..trace.last_step() by batch_size {
     last = Step(min(first + batch_size, trace.last_step()))
     count = trace.read_events(Step(first), last, selection, edit events)
-    @run_events(trace, events[..count], trace.requests_by(Step(first)))
+    @run_events(edit holes, trace, events[..count], trace.requests_by(Step(first)))
   }
 }
 
@@ -144,15 +150,22 @@ pub fn Placer.run_in_new_area<A: Width>(
   trace: Trace,
   selection: Selection,
 ) {
-  (@holes, @area_size, @reach) = (Holes.new<A>(area_size), area_size, 0)
-  @run(trace, 0, selection)
+  (@area_size, @reach) = (area_size, 0)
+  var holes = Holes.new<A>(area_size)
+  @run(edit holes, trace, 0, selection)
   @refusals.sort()
   @large_sightings.sort_by(sighting => sighting.request)
 }
 
 // Nothing about an old block is in the cache, and the allocator has forgotten where it is. Looking
 // up a batch of them together lets the waits overlap. `placed` requests have been run already.
-inline fn Placer.prepare_frees<A: Width>(edit self, trace: Trace, events: [Event], placed: Size) {
+inline fn Placer.prepare_frees<A: Width>(
+  self,
+  edit holes: Holes<A>,
+  trace: Trace,
+  events: [Event],
+  placed: Size,
+) {
   require events.size <= batch_size
 
   first_recent = placed + batch_size - hint_count
@@ -169,28 +182,39 @@ inline fn Placer.prepare_frees<A: Width>(edit self, trace: Trace, events: [Event
 
   for id in distant[..count] {
     start = @starts[@seat_of(id)]
-    if start != refused<A>() { @holes.prepare_free(id, start) }
+    if start != refused<A>() { holes.prepare_free(id, start) }
   }
 }
 
-simd fn Placer.run_events<A: Width>(edit self, trace: Trace, events: [Event], placed: Size) {
-  @prepare_frees(trace, events, placed)
+simd fn Placer.run_events<A: Width>(
+  edit self,
+  edit holes: Holes<A>,
+  trace: Trace,
+  events: [Event],
+  placed: Size,
+) {
+  @prepare_frees(edit holes, trace, events, placed)
   for event in events {
     (id, size) = (event.request, trace.size_of(event.request))
     if event.is_free {
       // Freeing a request that was refused does nothing, like freeing a null pointer.
       start = @starts[@seat_of(id)]
-      if start != refused<A>() { @holes.free(id, start, start + A.of_int(size)) }
-    } else if not @allocate(id, size) {
+      if start != refused<A>() { holes.free(id, start, start + A.of_int(size)) }
+    } else if not @allocate(edit holes, id, size) {
       @starts[@seat_of(id)] = refused<A>()
       @refusals.push(id)
     }
   }
 }
 
-inline fn Placer.allocate<A: Width>(edit self, id: RequestId, size: Size) -> Bool {
+inline fn Placer.allocate<A: Width>(
+  edit self,
+  edit holes: Holes<A>,
+  id: RequestId,
+  size: Size,
+) -> Bool {
   if size > @area_size { return false }
-  fit = @holes.allocate(id, A.of_int(size), @keeps_sightings) else return false
+  fit = holes.allocate(id, A.of_int(size), @keeps_sightings) else return false
   @starts[@seat_of(id)] = fit.start
   @reach = max(@reach, fit.start.int() + size)
   if not @keeps_sightings { return true }

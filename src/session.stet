@@ -3,7 +3,7 @@ import parallel
 import ./batch { Batch }
 import ./commands { Command }
 import ./explain
-import ./heap { Heap }
+import ./heap { Heap, Runner }
 import ./layout { Amount }
 import ./overview
 import ./replay { AreaTooLarge, Baseline, Replay }
@@ -13,17 +13,17 @@ const default_heap_size = 64 << 10
 
 // The heap only catches up with the trace when there's a question about it. That lets it run on one
 // core while replays run on the others.
-pub type Session { trace: Trace, heap: Heap, has_color: Bool }
+pub type Session { trace: Trace, runner: Runner, has_color: Bool }
 
 pub fn Session.new(has_color: Bool) -> Session {
-  Session { trace: Trace.new(), heap: Heap.new(default_heap_size), has_color }
+  Session { trace: Trace.new(), runner: Runner.new(default_heap_size), has_color }
 }
 
 pub fn Session.change(edit self, command: Command) {
   require command.is_change()
 
   match command {
-    :heap(size) => (@trace, @heap) = (Trace.new(), Heap.new(size))
+    :heap(size) => (@trace, @runner) = (Trace.new(), Runner.new(size))
     :alloc(label, size) => _ = @trace.ask(label, size)
     :free(names) => @trace.free(names)
     :map | :why(_) | :replay(_) | :help | :quit => panic("it's a change")
@@ -57,19 +57,19 @@ fn Attempt.result<T>(self) -> read T {
 pub fn Session.ask(edit self, questions: [Command]) -> List<Reply> {
   // Trying an alternative, or asking anything else, leaves the trace and the heap's size as they
   // were. The heap only catches up, so once it has, nothing at all changes.
-  claim @heap.step == @trace.last_step()
-  claim if old @heap.step == old @trace.last_step() { identical(self, old self) }
-  claim identical(@trace, old @trace) and @heap.size == old @heap.size
+  claim @runner.heap.step == @trace.last_step()
+  claim if old @runner.heap.step == old @trace.last_step() { identical(self, old self) }
+  claim identical(@trace, old @trace) and @runner.heap.size == old @runner.heap.size
 
-  (trace, heap_size, has_color) = (@trace, @heap.size, @has_color)
-  edit heap = @heap
+  (trace, heap_size, has_color) = (@trace, @runner.heap.size, @has_color)
+  edit runner = @runner
   (replays, (answers, baseline)) = parallel.both_complete(
     () => parallel.map(questions, question => {
       attempt(() => run_replay(trace, heap_size, question, has_color))
     }),
     () => {
-      heap.catch_up(trace)
-      answer_from_heap(trace, heap, questions, has_color)
+      runner.catch_up(trace)
+      answer_from_heap(trace, runner.heap, questions, has_color)
     },
   )
 
@@ -120,8 +120,8 @@ pub type Reply { attempt: Attempt<Text> }
 pub fn Reply.text(self) -> Str { @attempt.result() }
 
 pub fn Session.map(edit self) -> Text {
-  @heap.catch_up(@trace)
-  overview.map(@trace, @heap, @has_color)
+  @runner.catch_up(@trace)
+  overview.map(@trace, @runner.heap, @has_color)
 }
 
 // Shows what a change did, for someone who has just typed it.
@@ -129,5 +129,5 @@ pub fn Session.echo(edit self) -> Text {
   map = @map()
   if @trace.last_step() == 0 { return map }
   event = @trace.event_at(@trace.last_step())
-  if event.is_free { map } else { overview.outcome(@trace, @heap, event.request) + map }
+  if event.is_free { map } else { overview.outcome(@trace, @runner.heap, event.request) + map }
 }

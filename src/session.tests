@@ -354,3 +354,30 @@ test "questions that are asked together get the answers that they would alone" (
   expect session == session_after(acts)
   for index, line in lines { expect replies[index].text() == session.say(line) }
 }
+
+// The heap reads its steps in batches, and looks old blocks up ahead, so this trace is long enough
+// for a question to change where the batches fall.
+test "no answer depends on the questions that came before it" {
+  var rng = random.new(each(1, 2, 3)), quiet = Session.new(false), curious = Session.new(false)
+  var unfreed = List<Int>(), count = 0
+  for step in 0..20_000 {
+    line = if unfreed.is_empty() or rng.below(20) < 11 {
+      count += 1
+      unfreed.push(count)
+      "alloc a {1 + rng.below(90)}"
+    } else {
+      "free a#{unfreed.swap_remove(rng.below(unfreed.size))}"
+    }
+
+    _ = (quiet.say(line), curious.say(line))
+    if step > 0 and rng.below(2000) == 0 {
+      _ = curious.say(["map", "why", "why 300", "replay a", "help"][rng.below(5)])
+    }
+  }
+
+  for line in ["map", "why all", "why 900 all", "why a#{count}", "replay a 60K"] {
+    expect curious.say(line) == quiet.say(line)
+  }
+
+  expect curious.runner.heap == quiet.runner.heap
+}
