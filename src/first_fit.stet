@@ -21,6 +21,8 @@ pub data Fate {
 // Has the fate of each request that has been made in one area.
 pub type Fates = SpecMap<Int, Fate>
 
+pub spec fn no_fates() -> Fates { SpecMap<Int, Fate>() }
+
 // The request has a block now, with this byte in it.
 pub spec fn Fate.covers(self, at: Int) -> Bool {
   not @is_freed and @start is some(start) and start <= at < start + @size
@@ -90,7 +92,7 @@ pub spec fn after(fates: Fates, area: Size, act: Act) -> Fates {
 // Runs steps on an empty area.
 pub spec fn run(acts: [Act], area: Size) -> Fates {
   opaque
-  last = acts.last() else return SpecMap<Int, Fate>()
+  last = acts.last() else return no_fates()
   after(run(acts[..acts.size - 1], area), area, last)
 }
 

@@ -1,5 +1,6 @@
 // Runs a trace on a heap, and remembers what became of each request.
 import sorted/numbers
+import ./first_fit
 import ./holes { Holes }
 import ./layout { Amount, Block, Layout, RequestId }
 import ./placer { Placer, Sighting, Span }
@@ -43,8 +44,12 @@ pub fn Runner.catch_up(edit self, trace: Trace) {
   step = @heap.step
   if step == trace.last_step() { return }
   match edit @heap.placer {
-    :narrow(placer) => if edit @holes is :narrow(tree) { placer.run(edit tree, trace, step, :all) }
-    :wide(placer) => if edit @holes is :wide(tree) { placer.run(edit tree, trace, step, :all) }
+    :narrow(placer) => if edit @holes is :narrow(tree) {
+      placer.run(edit tree, trace, step, :all, proof_only(first_fit.no_fates()))
+    }
+    :wide(placer) => if edit @holes is :wide(tree) {
+      placer.run(edit tree, trace, step, :all, proof_only(first_fit.no_fates()))
+    }
   }
 
   @heap.step = trace.last_step()
@@ -89,9 +94,14 @@ fn run_areas<A: Width>(
   }
 
   var tree = Holes.new<A>(area_size else heap_size)
-  placer.run(edit tree, trace, 0, :only(label))
+  placer.run(edit tree, trace, 0, :only(label), proof_only(first_fit.no_fates()))
   apart = Apart { label, size: area_size else placer.reach }
-  placer.run_in_new_area(heap_size - apart.size, trace, :without(label))
+  placer.run_in_new_area(
+    heap_size - apart.size,
+    trace,
+    :without(label),
+    proof_only(first_fit.no_fates()),
+  )
   (placer, apart)
 }
 

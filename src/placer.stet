@@ -1,7 +1,12 @@
 // Runs steps of a trace through an allocator, and writes down where each block went.
+part proofs/placer
+
 import masks
+import ./first_fit { Fate, Fates, after, are_holes_of, is_reach, run }
+import ./history { Act, is_freed, picked, picks }
+import ./hole_map
 import ./holes { Holes, hint_count }
-import ./layout { RequestId }
+import ./layout { Amount, RequestId }
 import ./seats { Seats }
 import ./trace { Event, Selection, Step, Trace }
 import ./widths { Width }
@@ -39,21 +44,29 @@ inline fn refused<A: Width>() -> A { A.of_int(A.limit) }
 
 // Remembers all about every request.
 pub fn Placer.new<A: Width>(area_size: Size) -> Placer<A> {
+  claim result.is_new(area_size) and not result.is_forgetful()
+
   Placer<A> { area_size, seats: none, keeps_sightings: true }
 }
 
 // Takes less time and far less memory. But it can only run this trace, and afterward it only knows
 // the refusals and the starts of the blocks that were never freed.
 pub fn Placer.forgetful<A: Width>(area_size: Size, trace: Trace) -> Placer<A> {
+  claim result.is_new(area_size) and result.can_run(trace)
+
   Placer<A> { ..Placer.new<A>(area_size), seats: Seats.of(trace), keeps_sightings: false }
 }
 
 inline fn Placer.seat_of<A: Width>(self, id: RequestId) -> Int {
+  claim result == seat(@seats, id)
+
   if @seats is some(seats) { seats.seat_of(id) } else { id }
 }
 
 // Returns none if the request was refused.
 pub inline fn Placer.start_of<A: Width>(self, id: RequestId) -> Size? {
+  claim result == @noted_start(id)
+
   start = @starts[@seat_of(id)]
   if start == refused<A>() { none } else { Size(start.int()) }
 }
@@ -63,6 +76,12 @@ pub inline fn Placer.prefetch_start<A: Width>(self, id: RequestId) {
 }
 
 pub fn Placer.sighting<A: Width>(self, id: RequestId, size: Size) -> Sighting {
+  claim every fate: Fate {
+    if @has_sighting(id, fate) and fate.size == size {
+      result.hole_size == fate.hole_size and result.widest_skipped == fate.widest_skipped
+    }
+  }
+
   small = @sightings[id]
   if small != see_large {
     return Sighting { hole_size: size + small.hole_left - 1, widest_skipped: small.widest_skipped }
@@ -86,9 +105,15 @@ pub simd fn Placer.last_ending_in<A: Width>(
   end: Size,
 ) -> RequestId? {
   require @seats is none
+  claim if result is some(found) { first <= found < end and @ends_in(trace, span, found) }
+  claim every id in first..end {
+    if @ends_in(trace, span, id) { result is some(found) and id <= found }
+  }
 
   var rest = end
   while rest > first {
+    invariant every id in max(rest, first)..end { not @ends_in(trace, span, id) }
+
     // This passes over most requests 32 at a time.
     from = max(rest - 32, first)
     var candidates = u32.max_value() >> (32 - (rest - from))
@@ -101,10 +126,28 @@ pub simd fn Placer.last_ending_in<A: Width>(
     }
 
     while candidates != 0 {
+      invariant every lane in 0..32 {
+        if has_bit(candidates, lane) {
+          from + lane < rest
+        } else {
+          from + lane >= rest or not @ends_in(trace, span, from + lane)
+        }
+      }
+
       lane = candidates.bit_width() - 1
+      prove has_bit(candidates, lane)
+        and every higher in lane + 1..32 { not has_bit(candidates, higher) }
       id = RequestId(from + lane)
       if @start_of(id) is some(start) and span.has(start + trace.size_of(id)) { return id }
       candidates ^= u32(1) << lane
+    }
+
+    prove every lane in 0..rest - from {
+      not has_bit(candidates, lane) and not @ends_in(trace, span, from + lane)
+    }
+
+    prove every id in from..rest {
+      not has_bit(candidates, id - from) and not @ends_in(trace, span, id)
     }
 
     rest = from
@@ -115,27 +158,73 @@ pub simd fn Placer.last_ending_in<A: Width>(
 
 pub fn Placer.any_starts_in<A: Width>(self, span: Span, ids: [RequestId]) -> Bool {
   require @seats is none
+  claim result or every id in ids {
+    not (@noted_start(id) is some(start) and span.low <= start <= span.high)
+  }
 
   ids.any(id => span.has(@starts[id].int()))
 }
 
-// Runs the selected steps after `from`, up to the end of the trace.
+// Runs the selected steps after `from`, up to the end of the trace. `other` has the fates in any
+// area that it ran before this one.
 pub fn Placer.run<A: Width>(
   edit self,
   edit holes: Holes<A>,
   trace: Trace,
   from: Step,
   selection: Selection,
+  other: ProofOnly<Fates>,
 ) {
+  proved require from <= trace.steps().size
+    and @can_run(trace)
+    and is_elsewhere(other, trace, selection)
+  proved require @is_at(holes, run(picked(trace.steps()[..from], selection), @area_size), other)
+  claim @is_at(holes, run(picked(trace.steps(), selection), @area_size), other)
+    and @is_set_up_like(old self)
+  claim if (old self).has_just(run(picked(trace.steps()[..from], selection), @area_size))
+      and selection is :all {
+    @has_just(run(picked(trace.steps(), selection), @area_size))
+  }
+
+  spec before = self
   grow(edit @starts, @seats?.count else trace.request_count(), 0)
   if @keeps_sightings { grow(edit @sightings, trace.request_count(), see_large) }
+  proof grows(
+    before,
+    self,
+    other.union(run(picked(trace.steps()[..from], selection), @area_size)),
+    other.is_empty(),
+  )
 
-  var events = [Event { request: 0, is_free: false }; batch_size]
-  for first in Int(from)..trace.last_step() by batch_size {
-    last = Step(min(first + batch_size, trace.last_step()))
-    count = trace.read_events(Step(first), last, selection, edit events)
-    @run_events(edit holes, trace, events[..count], trace.requests_by(Step(first)))
+  spec grown = self
+  var events = [Event { request: 0, is_free: false }; batch_size], first = from
+  while first < trace.last_step() {
+    invariant @is_set_up_like(grown)
+      and @starts.size == grown.starts.size
+      and @sightings.size == grown.sightings.size
+    invariant first <= trace.steps().size
+      and @is_at(holes, run(picked(trace.steps()[..first], selection), @area_size), other)
+
+    last = Step(min(Int(first) + batch_size, trace.last_step()))
+    count = trace.read_events(first, last, selection, edit events)
+    spec acts = picked(trace.steps(), selection)
+    spec done = picked(trace.steps()[..first], selection).size
+    proof history.picks_in_parts(trace.steps(), selection, first, last)
+    prove acts[..done] == picked(trace.steps()[..first], selection)
+    prove acts[..done + count] == picked(trace.steps()[..last], selection)
+    prove acts[done..done + count] == picked(trace.steps()[first..last], selection)
+    @run_events(
+      edit holes,
+      trace,
+      events[..count],
+      trace.requests_by(first),
+      proof_only(Progress { selection, done, other }),
+    )
+    first = last
   }
+
+  prove trace.steps()[..first] == trace.steps()
+  proof if selection is :all { has_all_requests(trace, from, @area_size) }
 }
 
 // A new list of zeros costs nothing until it's used.
@@ -149,12 +238,26 @@ pub fn Placer.run_in_new_area<A: Width>(
   area_size: Size,
   trace: Trace,
   selection: Selection,
+  other: ProofOnly<Fates>,
 ) {
+  proved require @can_run(trace) and is_elsewhere(other, trace, selection) and @records(other, true)
+  claim @records(other.union(run(picked(trace.steps(), selection), area_size)), true)
+  claim @is_forgetful() == (old self).is_forgetful()
+
   (@area_size, @reach) = (area_size, 0)
   var holes = Holes.new<A>(area_size)
-  @run(edit holes, trace, 0, selection)
+  proof begins(self, holes, trace, selection, other)
+  @run(edit holes, trace, 0, selection, other)
+
+  spec unsorted = self
   @refusals.sort()
   @large_sightings.sort_by(sighting => sighting.request)
+  proof sorts(
+    unsorted,
+    self,
+    other.union(run(picked(trace.steps(), selection), area_size)),
+    other.is_empty(),
+  )
 }
 
 // Nothing about an old block is in the cache, and the allocator has forgotten where it is. Looking
@@ -167,6 +270,8 @@ inline fn Placer.prepare_frees<A: Width>(
   placed: Size,
 ) {
   require events.size <= batch_size
+  proved require holes.is_sound() and every start in @starts { start.int() >= 0 }
+  claim holes.is_sound() and identical(holes.sizes, old holes.sizes)
 
   first_recent = placed + batch_size - hint_count
   var distant = [RequestId(0); batch_size], count = 0
@@ -181,6 +286,8 @@ inline fn Placer.prepare_frees<A: Width>(
   }
 
   for id in distant[..count] {
+    invariant holes.is_sound() and identical(holes.sizes, old holes.sizes)
+
     start = @starts[@seat_of(id)]
     if start != refused<A>() { holes.prepare_free(id, start) }
   }
@@ -192,18 +299,73 @@ simd fn Placer.run_events<A: Width>(
   trace: Trace,
   events: [Event],
   placed: Size,
+  progress: ProofOnly<Progress>,
 ) {
+  spec acts = picked(trace.steps(), progress.selection)
+  spec done = progress.done
+  proved require not @keeps_sightings or @sightings.size >= trace.request_count()
+  proved require @can_run(trace) and is_elsewhere(progress.other, trace, progress.selection)
+  proved require 0 <= done <= acts.size - events.size
+    and trace.are_events(events, acts[done..done + events.size])
+  proved require @is_at(holes, run(acts[..done], @area_size), progress.other)
+  claim @is_at(holes, run(acts[..done + events.size], @area_size), progress.other)
+    and @is_set_up_like(old self)
+  claim @starts.size == old @starts.size and @sightings.size == old @sightings.size
+
   @prepare_frees(edit holes, trace, events, placed)
-  for event in events {
+  for index, event in events {
+    invariant @is_set_up_like(old self)
+      and @starts.size == old @starts.size
+      and @sightings.size == old @sightings.size
+    invariant @is_at(holes, run(acts[..done + index], @area_size), progress.other)
+
+    spec fates = run(acts[..done + index], @area_size)
+    proof is_due_at(trace, @seats, progress.selection, progress.other, @area_size, done + index)
+    proof first_fit.runs_one_more(acts, @area_size, done + index)
+    prove acts[done..done + events.size][index] == acts[done + index]
     (id, size) = (event.request, trace.size_of(event.request))
     if event.is_free {
-      // Freeing a request that was refused does nothing, like freeing a null pointer.
-      start = @starts[@seat_of(id)]
-      if start != refused<A>() { holes.free(id, start, start + A.of_int(size)) }
-    } else if not @allocate(edit holes, id, size) {
-      @starts[@seat_of(id)] = refused<A>()
-      @refusals.push(id)
+      @free(edit holes, id, size, proof_only(fates), proof_only(progress.other))
+    } else {
+      @allocate(edit holes, id, size, proof_only(fates), proof_only(progress.other))
     }
+  }
+}
+
+// Freeing a request that was refused does nothing, like freeing a null pointer.
+inline fn Placer.free<A: Width>(
+  self,
+  edit holes: Holes<A>,
+  id: RequestId,
+  size: Amount,
+  fates: ProofOnly<Fates>,
+  other: ProofOnly<Fates>,
+) {
+  proved require @is_at(holes, fates, other) and may_free(fates, other, id, size)
+  claim fates.get(id) is some(fate)
+    and @is_at(holes, fates.with_entry(id, Fate { ..fate, is_freed: true }), other)
+
+  spec (before, fate) = (holes.sizes, fates[id])
+  proof notes_free(self, fates, other, id)
+  proof first_fit.can_be_freed(before, fates, @area_size, A.limit - 1, id)
+  start = @starts[@seat_of(id)]
+  if start == refused<A>() {
+    proof first_fit.takes_nothing(before, fates, @area_size, A.limit - 1, id, Fate {
+      ..fate,
+      is_freed: true,
+    })
+  } else {
+    holes.free(id, start, start + A.of_int(size))
+    proof first_fit.gives_back(
+      before,
+      holes.sizes,
+      fates,
+      @area_size,
+      A.limit - 1,
+      id,
+      fate,
+      start.int(),
+    )
   }
 }
 
@@ -211,24 +373,49 @@ inline fn Placer.allocate<A: Width>(
   edit self,
   edit holes: Holes<A>,
   id: RequestId,
-  size: Size,
-) -> Bool {
-  if size > @area_size { return false }
-  fit = holes.allocate(id, A.of_int(size), @keeps_sightings) else return false
-  @starts[@seat_of(id)] = fit.start
-  @reach = max(@reach, fit.start.int() + size)
-  if not @keeps_sightings { return true }
+  size: Amount,
+  fates: ProofOnly<Fates>,
+  other: ProofOnly<Fates>,
+) {
+  spec fate = first_fit.fate_of(fates, old @area_size, size)
+  proved require @is_at(holes, fates, other) and may_ask(@seats, fates, other, id)
+  proved require not @keeps_sightings or id < @sightings.size
+  claim @is_at(holes, fates.with_entry(id, fate), other) and @is_set_up_like(old self)
+  claim @starts.size == old @starts.size and @sightings.size == old @sightings.size
 
-  (hole_left, skipped) = (fit.hole_size.int() - size + 1, fit.widest_skipped.int())
-  if max(hole_left, skipped) <= u16.max_value() {
-    @sightings[id] = SmallSighting { hole_left: u16(hole_left), widest_skipped: u16(skipped) }
+  spec (before, sizes) = (self, holes.sizes)
+  found = if size > @area_size {
+    none
   } else {
-    @large_sightings.push(LargeSighting {
-      request: id,
-      hole_size: fit.hole_size,
-      widest_skipped: fit.widest_skipped,
-    })
+    holes.allocate(id, A.of_int(size), @keeps_sightings)
   }
 
-  true
+  fit = found else {
+    proof first_fit.is_refused(sizes, fates, @area_size, A.limit - 1, size)
+    proof first_fit.takes_nothing(sizes, fates, @area_size, A.limit - 1, id, fate)
+    @starts[@seat_of(id)] = refused<A>()
+    @refusals.push(id)
+    proof notes_request(before, self, fates, other, id, fate)
+    return
+  }
+
+  spec end = fit.start.int() + fit.hole_size.int()
+  proof first_fit.is_granted(sizes, fates, @area_size, A.limit - 1, size, end)
+  proof first_fit.takes_hole(sizes, fates, @area_size, A.limit - 1, id, size, end)
+  @starts[@seat_of(id)] = fit.start
+  @reach = max(@reach, fit.start.int() + size)
+  if @keeps_sightings {
+    (hole_left, skipped) = (fit.hole_size.int() - size + 1, fit.widest_skipped.int())
+    if max(hole_left, skipped) <= u16.max_value() {
+      @sightings[id] = SmallSighting { hole_left: u16(hole_left), widest_skipped: u16(skipped) }
+    } else {
+      @large_sightings.push(LargeSighting {
+        request: id,
+        hole_size: fit.hole_size,
+        widest_skipped: fit.widest_skipped,
+      })
+    }
+  }
+
+  proof notes_request(before, self, fates, other, id, fate)
 }
