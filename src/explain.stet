@@ -24,8 +24,11 @@ type Scene {
   tells_all: Bool,
   has_color: Bool,
 }
+  claim @heap.follows(@trace) and @heap.remembers()
 
 pub fn answer(trace: Trace, heap: Heap, question: Question, has_color: Bool) -> Text {
+  proved require heap.follows(trace) and heap.remembers()
+
   now = Scene {
     trace,
     heap,

@@ -23,6 +23,8 @@ pub type Fates = SpecMap<Int, Fate>
 
 pub spec fn no_fates() -> Fates { SpecMap<Int, Fate>() }
 
+pub spec fn Fate.is_live(self) -> Bool { not @is_freed and @start is not none }
+
 // The request has a block now, with this byte in it.
 pub spec fn Fate.covers(self, at: Int) -> Bool {
   not @is_freed and @start is some(start) and start <= at < start + @size

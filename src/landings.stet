@@ -23,6 +23,8 @@ data Subject { id: RequestId, index: Size, offset: Size, hole_end: Size }
 // The blocks must all have been in one area at the same time. Asking about many costs little more
 // than asking about one.
 pub fn of(trace: Trace, heap: Heap, ids: [RequestId]) -> List<Landing> {
+  proved require heap.follows(trace) and heap.remembers()
+
   area = heap.sharing_area_with(trace.label_of(ids.first() else return []))
   var landings = List<Landing>(), subjects = List<Subject>()
   for index, id in ids {

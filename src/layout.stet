@@ -1,4 +1,5 @@
 // Where the blocks of one area of memory lie, at one moment.
+import ./first_fit { Fate, Fates }
 
 // A number of bytes that can be asked for.
 pub type Amount = Int where 1 <= it <= 1 << 56
@@ -36,4 +37,20 @@ pub fn Layout.widest_gap(self) -> Int {
   var widest = 0
   for gap in 0..=@blocks.size { widest = max(widest, @gap_end(gap) - @gap_start(gap)) }
   widest
+}
+
+// The block is that of a live request, in an area that begins at `base`.
+pub spec fn Block.is_of(self, fate: Fate, base: Int) -> Bool {
+  fate.is_live() and fate.start == @start - base and fate.size == @end - @start
+}
+
+// The layout has the block of each live request, and no other.
+pub spec fn Layout.shows(self, fates: Fates) -> Bool {
+  opaque
+  (every block in @blocks {
+    fates.get(block.request) is some(fate) and block.is_of(fate, @start)
+  })
+    and every id, fate in fates {
+      not fate.is_live() or @blocks.any(block => block.request == id)
+    }
 }

@@ -23,6 +23,8 @@ pub fn room_text(layout: Layout) -> Text {
 }
 
 pub fn map(trace: Trace, heap: Heap, has_color: Bool) -> Text {
+  proved require heap.follows(trace) and heap.remembers()
+
   layout = heap.layout(trace, :main, heap.step)
   key = Key.new(trace, layout, has_color)
   picture = Picture.new(trace, layout, key, map_rows)

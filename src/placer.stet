@@ -246,7 +246,7 @@ pub fn Placer.run_in_new_area<A: Width>(
 
   (@area_size, @reach) = (area_size, 0)
   var holes = Holes.new<A>(area_size)
-  proof begins(self, holes, trace, selection, other)
+  proof begins(self, holes, trace.steps(), selection, other)
   @run(edit holes, trace, 0, selection, other)
 
   spec unsorted = self

@@ -41,6 +41,8 @@ pub fn run(trace: Trace, heap_size: Amount, alternative: Alternative, has_color:
 }
 
 fn Outcome.of(trace: Trace, heap: Heap) -> Outcome {
+  proved require heap.follows(trace)
+
   (layout, border) = (heap.whole_layout(trace), heap.bounds(:main).1)
   var widest_main_hole = 0
   for gap in 0..=layout.blocks.size {
@@ -55,6 +57,8 @@ fn Outcome.of(trace: Trace, heap: Heap) -> Outcome {
 pub type Baseline { key: Key, rows: Text, widest_hole: Size, refusals: List<RequestId> }
 
 pub fn Baseline.of(trace: Trace, heap: Heap, has_color: Bool) -> Baseline {
+  proved require heap.follows(trace) and heap.remembers()
+
   layout = heap.layout(trace, :main, heap.step)
   key = Key.new(trace, layout, has_color)
   rows = Picture.new(trace, layout, key, map_rows).rows(key)

@@ -14,6 +14,8 @@ const default_heap_size = 64 << 10
 // The heap only catches up with the trace when there's a question about it. That lets it run on one
 // core while replays run on the others.
 pub type Session { trace: Trace, runner: Runner, has_color: Bool }
+  // The heap is what first fit makes of the steps that it has run.
+  claim @runner.has_run(@trace.steps())
 
 pub fn Session.new(has_color: Bool) -> Session {
   Session { trace: Trace.new(), runner: Runner.new(default_heap_size), has_color }
@@ -94,6 +96,8 @@ fn answer_from_heap(
   questions: [Command],
   has_color: Bool,
 ) -> (List<Attempt<Text?>>, Baseline?) {
+  proved require heap.follows(trace) and heap.remembers()
+
   is_compared = questions.any(question => question is :replay(it) and it.question is none)
   parallel.both_complete(
     () => parallel.map(
@@ -105,6 +109,8 @@ fn answer_from_heap(
 }
 
 fn answer(trace: Trace, heap: Heap, question: Command, has_color: Bool) -> Text? {
+  proved require heap.follows(trace) and heap.remembers()
+
   match question {
     :map => overview.map(trace, heap, has_color)
     :why(subject) => explain.answer(trace, heap, subject, has_color)

@@ -12,6 +12,8 @@ pub spec fn Placer.is_forgetful<A: Width>(self) -> Bool {
   @seats is not none or not @keeps_sightings
 }
 
+pub spec fn Placer.has_area<A: Width>(self, size: Size) -> Bool { @area_size == size }
+
 pub spec fn Placer.is_new<A: Width>(self, area_size: Size) -> Bool {
   @area_size == area_size
     and @reach == 0
@@ -223,15 +225,15 @@ proof fn is_due_at(
 pub proof fn begins<A: Width>(
   placer: Placer<A>,
   holes: Holes<A>,
-  trace: Trace,
+  steps: [Act],
   selection: Selection,
   other: Fates,
 ) {
   require holes.is_sound(), identical(holes.sizes, hole_map.one_hole(placer.area_size, A.limit - 1))
   require placer.area_size < A.limit - 1, placer.reach == 0, placer.records(other, true)
-  claim placer.is_at(holes, run(picked(trace.steps()[..0], selection), placer.area_size), other)
+  claim placer.is_at(holes, run(picked(steps[..0], selection), placer.area_size), other)
 
-  prove picked(trace.steps()[..0], selection) == []
+  prove picked(steps[..0], selection) == []
 
   first_fit.begins_empty(placer.area_size, A.limit - 1)
   records_alike(placer, other, other.union(run([], placer.area_size)), other.is_empty())
