@@ -1,4 +1,6 @@
 // The trace so far, the heap that it has made, and what each command does with them.
+part proofs/session
+
 import parallel
 import ./batch { Batch }
 import ./commands { Command }
@@ -59,16 +61,18 @@ fn Attempt.result<T>(self) -> read T {
 pub fn Session.ask(edit self, questions: [Command]) -> List<Reply> {
   // Trying an alternative, or asking anything else, leaves the trace and the heap's size as they
   // were. The heap only catches up, so once it has, nothing at all changes.
-  claim @runner.heap.step == @trace.last_step()
+  claim @is_like(old self) and @runner.heap.step == @trace.last_step()
   claim if old @runner.heap.step == old @trace.last_step() { identical(self, old self) }
-  claim identical(@trace, old @trace) and @runner.heap.size == old @runner.heap.size
+
+  // Each reply is the one that its question would get alone.
+  claim result.size == questions.size and every i, question in questions {
+    identical(result[i].attempt, attempt_alone(@trace, @runner.heap, question, @has_color))
+  }
 
   (trace, heap_size, has_color) = (@trace, @runner.heap.size, @has_color)
   edit runner = @runner
   (replays, (answers, baseline)) = parallel.both_complete(
-    () => parallel.map(questions, question => {
-      attempt(() => run_replay(trace, heap_size, question, has_color))
-    }),
+    () => parallel.map(questions, question => run_replay(trace, heap_size, question, has_color)),
     () => {
       runner.catch_up(trace)
       answer_from_heap(trace, runner.heap, questions, has_color)
@@ -76,18 +80,38 @@ pub fn Session.ask(edit self, questions: [Command]) -> List<Reply> {
   )
 
   parallel.filled_by(questions.size, index => Reply {
-    attempt: attempt(() => match replays[index].result() {
-      some(replayed) => replayed.answer(trace, baseline)
-      none => answers[index].result() else panic("any other question has an answer")
-    }),
+    attempt: if is_compared(questions[index]) {
+      finish(trace, replays[index], answers[index], baseline)
+    } else {
+      finish(trace, replays[index], answers[index], none)
+    },
+  })
+}
+
+fn finish(
+  trace: Trace,
+  replayed: Attempt<Replay?>,
+  answered: Attempt<Text?>,
+  baseline: Baseline?,
+) -> Attempt<Text> {
+  attempt(() => match replayed.result() {
+    some(found) => found.answer(trace, baseline)
+    none => answered.result() else panic("any other question has an answer")
   })
 }
 
 // Returns none for any other kind of question.
-fn run_replay(trace: Trace, heap_size: Amount, question: Command, has_color: Bool) -> Replay? {
-  :replay(alternative) = question else return none
-  replay.run(trace, heap_size, alternative, has_color)
+fn run_replay(
+  trace: Trace,
+  heap_size: Amount,
+  question: Command,
+  has_color: Bool,
+) -> Attempt<Replay?> {
+  :replay(alternative) = question else return :done(none)
+  attempt(() => some(replay.run(trace, heap_size, alternative, has_color)))
 }
+
+fn is_compared(question: Command) -> Bool { question is :replay(it) and it.question is none }
 
 // Answers the questions that aren't replays, and finds what the replays will be compared with.
 fn answer_from_heap(
@@ -97,27 +121,31 @@ fn answer_from_heap(
   has_color: Bool,
 ) -> (List<Attempt<Text?>>, Baseline?) {
   proved require heap.follows(trace) and heap.remembers()
+  claim result.0.size == questions.size and every i, question in questions {
+    identical(result.0[i], answer(trace, heap, question, has_color))
+  }
 
-  is_compared = questions.any(question => question is :replay(it) and it.question is none)
+  claim if questions.any(question => is_compared(question)) {
+    identical(result.1, some(Baseline.of(trace, heap, has_color)))
+  }
+
+  needs_baseline = questions.any(question => is_compared(question))
   parallel.both_complete(
-    () => parallel.map(
-      questions,
-      question => attempt(() => answer(trace, heap, question, has_color)),
-    ),
-    () => if is_compared { some(Baseline.of(trace, heap, has_color)) } else { none },
+    () => parallel.map(questions, question => answer(trace, heap, question, has_color)),
+    () => if needs_baseline { some(Baseline.of(trace, heap, has_color)) } else { none },
   )
 }
 
-fn answer(trace: Trace, heap: Heap, question: Command, has_color: Bool) -> Text? {
+fn answer(trace: Trace, heap: Heap, question: Command, has_color: Bool) -> Attempt<Text?> {
   proved require heap.follows(trace) and heap.remembers()
 
-  match question {
+  attempt(() => match question {
     :map => overview.map(trace, heap, has_color)
     :why(subject) => explain.answer(trace, heap, subject, has_color)
     :help => commands.help()
     :replay(_) => none
     :heap(_) | :alloc(_, _) | :free(_) | :quit => panic("it's a question")
-  }
+  })
 }
 
 pub type Reply { attempt: Attempt<Text> }
@@ -126,14 +154,26 @@ pub type Reply { attempt: Attempt<Text> }
 pub fn Reply.text(self) -> Str { @attempt.result() }
 
 pub fn Session.map(edit self) -> Text {
+  claim @is_like(old self) and @runner.heap.step == @trace.last_step()
+  claim result == overview.map(@trace, @runner.heap, @has_color)
+
   @runner.catch_up(@trace)
   overview.map(@trace, @runner.heap, @has_color)
 }
 
 // Shows what a change did, for someone who has just typed it.
 pub fn Session.echo(edit self) -> Text {
+  claim @is_like(old self) and @runner.heap.step == @trace.last_step()
+
   map = @map()
   if @trace.last_step() == 0 { return map }
   event = @trace.event_at(@trace.last_step())
   if event.is_free { map } else { overview.outcome(@trace, @runner.heap, event.request) + map }
+}
+
+// The sessions have the same trace and settings. Their heaps may have run different amounts of it.
+spec fn Session.is_like(self, other: Session) -> Bool {
+  identical(@trace, other.trace)
+    and @runner.heap.size == other.runner.heap.size
+    and @has_color == other.has_color
 }
