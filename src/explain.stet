@@ -1,9 +1,10 @@
 // Answers `why`, by putting the window's diagnosis into words and pictures.
+import ./advice
 import ./commands { Question }
 import ./drawing { Key, Picture }
 import ./heap { Area, Heap }
 import ./landings { Landing }
-import ./layout { Amount, Layout, RequestId }
+import ./layout { Amount, Block, Layout, RequestId }
 import ./overview { block_text, map_rows, room_text, step_text }
 import ./sizes
 import ./trace { Step, Trace }
@@ -60,6 +61,23 @@ fn Scene.place(self) -> Text {
 }
 
 fn Scene.explain(self, wanted: Amount) -> Text {
+  spec shown = @heap.layout(@trace, @area, @step)
+
+  // The window is given the area's blocks as first fit had them after the scene's step.
+  claim advice.is_layout_of(
+    shown,
+    @heap.fates(@trace.steps()[..@step], @area),
+    @heap.area_size(@area),
+  )
+
+  // The answer gives the window's verdict, and a `free` line has just the blocks that it picked.
+  claim match window.diagnose(shown, wanted) {
+    :fits(hole) => result.starts_with("It fits, in {hole_text(hole)}.\n")
+    :shortage => result.starts_with("That's a plain shortage, and not fragmentation.\n")
+    :split(stretch) =>
+      result.starts_with("That's fragmentation: ") and @advises(result, shown, stretch)
+  }
+
   layout = @heap.layout(@trace, @area, @step)
   key = Key.new(@trace, layout, @has_color)
   var picture = Picture.new(@trace, layout, key, map_rows)
@@ -95,6 +113,8 @@ fn hole_text(stretch: Stretch) -> Text {
 }
 
 fn Scene.blame(self, layout: Layout, stretch: Stretch, key: Key, take whole: Picture) -> Text {
+  claim @advises(result, layout, stretch)
+
   blocks = layout.blocks[stretch.first..stretch.last]
   inside = Layout { start: stretch.start, end: stretch.end, blocks }
   is_legible =
@@ -125,12 +145,39 @@ fn Scene.blame(self, layout: Layout, stretch: Stretch, key: Key, take whole: Pic
     text.add("Freeing all {blocks.size.with_commas()} {opens} {hole_text(stretch)}.\n")
   } else {
     text.add("\nFreeing {if blocks.size == 1 { "it" } else { "them" }} {opens} ")
-    text.add("{hole_text(stretch)}:\n  free")
-    for block in blocks { text.add(" {@trace.name_of(block.request)}") }
-    text.add("\n")
+    text.add("{hole_text(stretch)}:")
+    text.add(free_line(@trace, blocks))
   }
 
   text
+}
+
+// Unless it only counts them, the answer's last line is the command that frees the stretch's
+// blocks.
+spec fn Scene.advises(self, text: [u8], layout: Layout, stretch: Stretch) -> Bool {
+  stretch.first <= stretch.last <= layout.blocks.size
+    and if @tells_all or stretch.last - stretch.first <= usual_stories {
+      text.ends_with(
+        "\n  free" + spellings(@trace, layout.blocks[stretch.first..stretch.last]) + "\n"
+      )
+    }
+}
+
+spec fn spellings(trace: Trace, blocks: [Block]) -> [u8] {
+  blocks.flat_map(block => " " + trace.spelling(block.request))
+}
+
+fn free_line(trace: Trace, blocks: [Block]) -> Text {
+  claim result == "\n  free" + spellings(trace, blocks) + "\n"
+
+  var text = "\n  free"
+  for index, block in blocks {
+    invariant text == "\n  free" + spellings(trace, blocks[..index])
+
+    text.add(" {trace.name_of(block.request)}")
+  }
+
+  text + "\n"
 }
 
 fn marked_rows(take picture: Picture, stretch: Layout, key: Key) -> Text {

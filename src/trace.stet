@@ -80,6 +80,17 @@ pub spec fn Trace.are_events(self, events: [Event], acts: [Act]) -> Bool {
     and every i, act in acts { act == @act(events[i].request, events[i].is_free) }
 }
 
+pub spec fn Trace.label(self, id: Int) -> Str { @labels.get(@act(id, false).label)?.name else "" }
+
+// A request's place among those of its label, counted from 1.
+pub spec fn Trace.number(self, id: Int) -> Int {
+  label = @labels.get(@act(id, false).label) else return 0
+  1 + (label.requests.find_where(each => each == id) else -1)
+}
+
+// A request's name as it's printed and typed.
+pub spec fn Trace.spelling(self, id: Int) -> [u8] { "{@label(id)}#{@number(id)}" }
+
 // The name stands for this request, and perhaps for others.
 pub spec fn Trace.is_called(self, id: Int, name: Name) -> Bool {
   owner = @request_labels.numbers().get(id) else return false
@@ -149,9 +160,11 @@ pub inline fn Trace.label_of(self, id: RequestId) -> LabelId {
 
 // A label's requests are numbered from 1.
 pub fn Trace.number_of(self, id: RequestId) -> Size {
+  claim result == @number(id)
+
   // A block's name stands for that block, and for no other.
   claim every other: Int {
-    @is_called(other, Name { label: @label_name(@label_of(id)), number: result }) == (other == id)
+    @is_called(other, Name { label: @label(id), number: result }) == (other == id)
   }
 
   requests = @labels[@label_of(id)].requests
@@ -162,6 +175,8 @@ pub fn Trace.number_of(self, id: RequestId) -> Size {
 }
 
 pub fn Trace.name_of(self, id: RequestId) -> Text {
+  claim result == @spelling(id)
+
   "{@label_name(@label_of(id))}#{@number_of(id)}"
 }
 

@@ -115,7 +115,7 @@ fn least_obstructed(layout: Layout, wanted: Amount) -> Stretch {
 
 // The rest is for the claims, and is never compiled.
 
-spec fn overlaps(block: Block, start: Int, end: Int) -> Bool {
+pub spec fn overlaps(block: Block, start: Int, end: Int) -> Bool {
   block.start < end and start < block.end
 }
 
@@ -173,7 +173,7 @@ proof fn lower_places_are_taken(layout: Layout, wanted: Amount, gap: Size) {
   }
 }
 
-proof fn blocks_are_in_order(layout: Layout) {
+pub proof fn blocks_are_in_order(layout: Layout) {
   claim every j in 0..layout.blocks.size {
     every i in 0..j { layout.blocks[i].end <= layout.blocks[j].start }
   }
