@@ -113,6 +113,8 @@ fn hole_text(stretch: Stretch) -> Text {
 }
 
 fn Scene.blame(self, layout: Layout, stretch: Stretch, key: Key, take whole: Picture) -> Text {
+  proved require @step <= @trace.steps().size
+    and layout.shows(@heap.fates(@trace.steps()[..@step], @area))
   claim @advises(result, layout, stretch)
 
   blocks = layout.blocks[stretch.first..stretch.last]
@@ -129,7 +131,9 @@ fn Scene.blame(self, layout: Layout, stretch: Stretch, key: Key, take whole: Pic
   text.add("{bytes}. No fewer would do.\n\n")
 
   told = if @tells_all { blocks } else { blocks.first_items(usual_stories) }
-  text.add(@stories(told.map(block => block.request)))
+  ids = told.map(block => block.request)
+  proof landings.are_together(@trace, @heap, @area, @step, layout, stretch.first, ids)
+  text.add(@stories(ids))
 
   opens = if @step < @heap.step {
     "before {step_text(@step)} would have opened"
@@ -188,6 +192,8 @@ fn marked_rows(take picture: Picture, stretch: Layout, key: Key) -> Text {
 
 // Tells when and why blocks that were granted landed where they did.
 fn Scene.stories(self, ids: [RequestId]) -> Text {
+  proved require landings.can_be_told_together(@trace, @heap, ids)
+
   landed = landings.of(@trace, @heap, ids)
   freeing_steps = @trace.freeing_steps(
     landed.filter_map(landing => landing.below) + landed.filter_map(landing => landing.widened_by)

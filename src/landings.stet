@@ -1,9 +1,15 @@
 // Works out how blocks came to be where they are. Few blocks are ever asked about, so the heap
 // doesn't note their neighbors as it runs. They're found here, by going back through the trace.
+part proofs/landings
+
 import sorted { SortedMap }
-import ./heap { Heap }
-import ./layout { RequestId }
+import ./first_fit { run }
+import ./heap { Area, Heap, had_fates, has_fates, knows_each }
+import ./history { is_asked, is_freed, is_valid, picked, picks }
+import ./layout { Layout, RequestId }
+import ./past { Past }
 import ./placer { Span }
+import ./window
 import ./trace { Event, Selection, Step, Trace }
 
 // Where a block was put, and what the allocator saw at that moment.
@@ -23,14 +29,25 @@ data Subject { id: RequestId, index: Size, offset: Size, hole_end: Size }
 // The blocks must all have been in one area at the same time. Asking about many costs little more
 // than asking about one.
 pub fn of(trace: Trace, heap: Heap, ids: [RequestId]) -> List<Landing> {
-  proved require heap.follows(trace) and heap.remembers()
+  proved require heap.follows(trace) and heap.remembers() and can_be_told_together(trace, heap, ids)
+  claim result.size == ids.size and every i, id in ids { result[i].is_true_of(trace, heap, id) }
 
   area = heap.sharing_area_with(trace.label_of(ids.first() else return []))
+  spec story = past_of(trace, heap, heap.area_at(trace, ids[0]))
+  proof is_known(trace, heap, ids[0])
   var landings = List<Landing>(), subjects = List<Subject>()
   for index, id in ids {
+    invariant landings.size == index and subjects.size == index
+    invariant every i, subject in subjects {
+      subject.index == i and subject.id == ids[i] and subject.is_of(story)
+    }
+
+    invariant every i, landing in landings { landing.was_seen(trace, heap, ids[i]) }
+
     start = heap.granted_start(trace, id)
     offset = start - heap.bounds(heap.area_of(trace.label_of(id))).0
     seen = heap.sighting(trace, id)
+    proof knows_each(heap, trace)
     subjects.push(Subject { id, index, offset, hole_end: offset + seen.hole_size })
     landings.push(Landing {
       start,
@@ -41,9 +58,33 @@ pub fn of(trace: Trace, heap: Heap, ids: [RequestId]) -> List<Landing> {
     })
   }
 
+  prove every j in 0..subjects.size {
+    every i in 0..j {
+      subjects[i].offset != subjects[j].offset and subjects[i].id != subjects[j].id
+    }
+  }
+
+  spec unsorted = subjects
   subjects.sort_by_int(subject => subject.id)
-  find_blocks_below(trace, heap, area, subjects, edit landings)
-  find_wideners(trace, heap, area, subjects, edit landings)
+  prove every subject in subjects {
+    subject.index < ids.size and subject.id == ids[subject.index] and subject.is_of(story)
+  }
+
+  prove every i in 0..ids.size {
+    subjects.has(unsorted[i]) and subjects.any(subject => subject.index == i)
+  }
+
+  below = find_blocks_below(trace, heap, area, subjects, proof_only(story))
+  wideners = find_wideners(trace, heap, area, subjects, proof_only(story))
+  for at, subject in subjects {
+    invariant landings.size == ids.size
+      and every i, landing in landings { landing.was_seen(trace, heap, ids[i]) }
+    invariant every done in subjects[..at] { landings[done.index].has_neighbors(story, done.id) }
+
+    edit landing = landings[subject.index]
+    (landing.below, landing.widened_by) = (below[at], wideners[at])
+  }
+
   landings
 }
 
@@ -53,30 +94,60 @@ fn find_blocks_below(
   heap: Heap,
   area: Selection,
   subjects: [Subject],
-  edit landings: [Landing],
-) {
-  var wanted =
-    Map.of(subjects.filter(subject => subject.offset > 0), subject => (subject.offset, subject))
-  offsets = wanted.keys()
-  span = Span { low: offsets.min() else return, high: offsets.max() else return }
-  var id = subjects[subjects.size - 1].id
-  while wanted.size > 0 {
+  story: ProofOnly<Past>,
+) -> List<RequestId?> {
+  proved require is_past_of(story, trace, heap, area) and are_subjects(subjects, story)
+  claim result.size == subjects.size
+    and every i, subject in subjects { result[i] == story.below(subject.id) }
+
+  prove every subject in subjects { is_last_below(story, subject) } by {
+    past.below_is_the_last(story, subject.id)
+  }
+
+  var found = List<RequestId?>.filled(subjects.size, none), wanted = Map<Int, Size>()
+  var span = no_span, id: RequestId = 0
+  for at, subject in subjects {
+    invariant are_wanted(wanted, subjects, story, span, id)
+    invariant every i in 0..at {
+      subjects[i].offset == 0 or wanted.get(subjects[i].offset) == i
+    }
+
+    if subject.offset == 0 { continue }
+    wanted[subject.offset] = at
+    (span, id) = (span.widened(subject.offset, subject.offset), max(id, subject.id))
+  }
+
+  while not wanted.is_empty() {
+    invariant found.size == subjects.size and are_wanted(wanted, subjects, story, span, id)
+    invariant every i, subject in subjects {
+      wanted.get(subject.offset) == i or found[i] == story.below(subject.id)
+    }
+
     id = heap.last_ending_in(trace, span, 0, id) else panic("a block lands right after another")
+    prove every _, at in wanted { story.below(subjects[at].id) is some(below) and below <= id }
     end = (heap.offset_of(id) else panic("it has a block")) + trace.size_of(id)
-    subject = wanted.get(end) else continue
-    if id > subject.id or not area.has(trace.label_of(id)) { continue }
-    landings[subject.index].below = id
+    at = wanted.get(end) else continue
+    if id > subjects[at].id or not area.has(trace.label_of(id)) { continue }
+    prove story.end_of(id) == end and story.below(subjects[at].id) == id
+    found[at] = id
     _ = wanted.swap_remove(end)
   }
+
+  found
 }
 
-// A hole that's being followed back in time, and the indexes of the subjects that landed in it.
-data Trail { start: Size, indexes: List<Size> }
+const no_span = Span { low: 1 << 56, high: 0 }
 
-// `by_end` has the trails by where their holes end. They all lie in `span`.
+// A hole that's being followed back in time, and the places of the subjects that landed in it.
+data Trail { start: Size, places: List<Size> }
+
+// `by_end` has the trails by where their holes end. They all lie in `span`. `found` has the widener
+// of each subject whose trail has ended, and the first `unseen` subjects haven't been reached.
 type Trails {
   by_end: SortedMap<Int, Trail> = SortedMap.new(),
-  span: Span = Span { low: 1 << 56, high: 0 },
+  span: Span = no_span,
+  found: List<RequestId?>,
+  unseen: Size,
 }
 
 const batch_size = 512
@@ -88,55 +159,195 @@ fn find_wideners(
   heap: Heap,
   area: Selection,
   subjects: [Subject],
-  edit landings: [Landing],
-) {
-  var trails = Trails {}, unseen = subjects.size, step: Step = 0
-  var events = [Event { request: 0, is_free: false }; batch_size]
+  story: ProofOnly<Past>,
+) -> List<RequestId?> {
+  proved require is_past_of(story, trace, heap, area) and are_subjects(subjects, story)
+  claim result.size == subjects.size
+    and every i, subject in subjects { result[i] == story.widened_by(subject.id) }
+
+  var trails = Trails { found: List<RequestId?>.filled(subjects.size, none), unseen: subjects.size }
+  var events = [Event { request: 0, is_free: false }; batch_size], step = trace.last_step()
+  proof are_in_order(subjects, story)
+  prove trace.steps()[..step] == trace.steps()
   loop {
+    invariant step <= trace.steps().size
+      and trails.is_at(subjects, story, picked(trace.steps()[..step], area).size)
+
     if trails.by_end.is_empty() {
-      if unseen == 0 { return }
-      (trails, step) = (Trails {}, trace.asked_at(subjects[unseen - 1].id))
+      if trails.unseen == 0 { return take trails.found }
+      spec before = trails
+      spec count = picked(trace.steps()[..step], area).size
+      (trails.span, step) = (no_span, trace.asked_at(subjects[trails.unseen - 1].id))
+      proof jumps(before, trails, subjects, story, trace, heap, area, count, step)
     }
 
     frees = trace.frees_by(step)
-    if frees.is_empty() { return }  // The holes that are left had never been used.
+    if frees.is_empty() {
+      // The holes that are left had never been used.
+      proof is_finished(trails, subjects, story, trace, heap, area, step)
+      return take trails.found
+    }
 
     // A hole may have lain idle for most of the trace, so a batch is only read if it matters.
     earlier = Step(max(Int(step) - batch_size, 0))
     (first, end) = (trace.requests_by(earlier), trace.requests_by(step))
-    if (unseen > 0 and subjects[unseen - 1].id >= first)
-        or heap.any_starts_in(trails.span, frees[earlier - first..])
+    spec from = picked(trace.steps()[..earlier], area).size
+    spec to = picked(trace.steps()[..step], area).size
+    proof is_a_stretch(story, trace, heap, area, earlier, step)
+    freed = frees[trace.frees_by(earlier).size..]
+    if (trails.unseen > 0 and subjects[trails.unseen - 1].id >= first)
+        or heap.any_starts_in(trails.span, freed)
         or heap.last_ending_in(trace, trails.span, first, end) is not none {
       count = trace.read_events(earlier, step, area, edit events)
-      for event in reverse events[..count] {
-        start = heap.offset_of(event.request) else continue
-        trails.undo(event, start, start + trace.size_of(event.request), edit landings)
-        if unseen > 0 and event == Event { request: subjects[unseen - 1].id, is_free: false } {
-          unseen -= 1
-          trails.follow(subjects[unseen])
-        }
+      for index in reverse 0..count {
+        invariant trails.is_at(subjects, story, from + index)
+
+        prove story.acts[from + index] == story.acts[from..to][index]
+        trails.go_back(
+          trace,
+          heap,
+          subjects,
+          events[index],
+          proof_only(story),
+          proof_only(from + index),
+          proof_only(area),
+        )
       }
+    } else {
+      proof skips_batch(
+        trails, subjects, story, trace, heap, area, earlier, step, first, end, freed,
+      )
     }
 
     step = earlier
   }
 }
 
-fn Trails.follow(edit self, subject: Subject) {
-  edit trail = @by_end.get_or_insert(subject.hole_end, Trail { start: subject.offset, indexes: [] })
-  trail.indexes.push(subject.index)
-  @span = Span { low: min(@span.low, subject.offset), high: max(@span.high, subject.hole_end) }
+// Goes back over the step that has `time` others before it.
+inline fn Trails.go_back(
+  edit self,
+  trace: Trace,
+  heap: Heap,
+  subjects: [Subject],
+  event: Event,
+  story: ProofOnly<Past>,
+  time: ProofOnly<Int>,
+  area: ProofOnly<Selection>,
+) {
+  proved require is_past_of(story, trace, heap, area) and are_subjects(subjects, story)
+  proved require story.acts.get(time) == trace.act(event.request, event.is_free)
+    and @is_at(subjects, story, time + 1)
+  claim @is_at(subjects, story, time)
+
+  spec before = self
+  proof knows_act(story, trace, heap, area, time)
+  if heap.offset_of(event.request) is some(start) {
+    @undo(event, start, start + trace.size_of(event.request), story, proof_only(time + 1))
+  } else {
+    proof passes_over(self, story, time + 1)
+  }
+
+  proof are_in_order(subjects, story)
+  proof steps_back(before, self, subjects, story, time)
+  if @unseen > 0 and event == Event { request: subjects[@unseen - 1].id, is_free: false } {
+    spec passed = self
+    @unseen -= 1
+    @follow(subjects[@unseen], @unseen)
+    proof begins_trail(passed, self, subjects, story, time)
+  } else {
+    prove @unseen == 0 or story.time_of(subjects[@unseen - 1].id) < time
+  }
+}
+
+fn Trails.follow(edit self, subject: Subject, place: Size) {
+  proved require @by_end.is_valid()
+  claim @has_followed(old self, subject, place)
+
+  var trail = @by_end.remove(subject.hole_end) else Trail { start: subject.offset, places: [] }
+  trail.places.push(place)
+  _ = @by_end.put(subject.hole_end, trail)
+  @span = @span.widened(subject.offset, subject.hole_end)
 }
 
 // Goes back over a step whose block lies from `start` up to `end`.
-fn Trails.undo(edit self, event: Event, start: Size, end: Size, edit landings: [Landing]) {
+fn Trails.undo(
+  edit self,
+  event: Event,
+  start: Size,
+  end: Size,
+  story: ProofOnly<Past>,
+  count: ProofOnly<Int>,
+) {
+  proved require is_valid(story.acts) and @are_holes(story, count)
+  proved require story.acts.get(count - 1) is some(act)
+    and act.request == event.request
+    and act.is_free == event.is_free
+    and start + act.size == end
+  proved require story.start_of(event.request) == start
+  claim @has_undone(old self, story, count)
+
+  proof touches_the_next(self, story, count, start, end)
   if not @span.has(end) { return }
-  hole_end = @by_end.iter().at_least(end).first()?.key else return
-  edit trail = @by_end.get(hole_end) else panic("it was just found")
-  if event.is_free and trail.start <= start {
-    for index in trail.indexes { landings[index].widened_by = event.request }
-    _ = @by_end.remove(hole_end)
-  } else if not event.is_free and trail.start == end {
+  hole_end = first_end_from(@by_end, end) else return
+  trail_start = @by_end.get(hole_end)?.start else panic("it was just found")
+  if event.is_free and trail_start <= start {
+    trail = @by_end.remove(hole_end) else panic("it was just found")
+    for at, place in trail.places {
+      invariant @found.size == old @found.size and every i, widener in @found {
+        if trail.places[..at].any(done => done == i) {
+          widener == event.request
+        } else {
+          widener == (old @found)[i]
+        }
+      }
+
+      @found[place] = event.request
+    }
+
+    prove trail.places[..trail.places.size] == trail.places
+  } else if not event.is_free and trail_start == end {
+    edit trail = @by_end.get(hole_end) else panic("it was just found")
     (trail.start, @span.low) = (start, min(@span.low, start))
   }
+}
+
+fn first_end_from(by_end: SortedMap<Int, Trail>, least: Int) -> Int? {
+  proved require by_end.is_valid()
+  claim if result is some(end) { end >= least and by_end.get(end) is not none }
+  claim every other: Int {
+    if other >= least and by_end.get(other) is not none { result is some(end) and end <= other }
+  }
+
+  by_end.iter().at_least(least).first()?.key
+}
+
+// The rest is for the claims, and is never compiled.
+
+// What happened in one of a heap's areas.
+pub spec fn past_of(trace: Trace, heap: Heap, area: Area) -> Past {
+  Past { acts: heap.acts(trace.steps(), area), area: heap.area_size(area) }
+}
+
+// The requests are in one area, and no two of their blocks start at one place.
+pub spec fn can_be_told_together(trace: Trace, heap: Heap, ids: [RequestId]) -> Bool {
+  every j, id in ids {
+    heap.area_at(trace, id) == heap.area_at(trace, ids[0]) and every i in 0..j {
+      heap.fate(trace, ids[i])?.start != heap.fate(trace, id)?.start
+    }
+  }
+}
+
+pub spec fn Landing.is_true_of(self, trace: Trace, heap: Heap, id: Int) -> Bool {
+  @was_seen(trace, heap, id) and @has_neighbors(past_of(trace, heap, heap.area_at(trace, id)), id)
+}
+
+spec fn Landing.was_seen(self, trace: Trace, heap: Heap, id: Int) -> Bool {
+  heap.fate(trace, id) is some(fate)
+    and fate.start == @start - heap.base(heap.area_at(trace, id))
+    and fate.hole_size == @hole_size
+    and fate.widest_skipped == @widest_skipped
+}
+
+spec fn Landing.has_neighbors(self, story: Past, id: Int) -> Bool {
+  @below == story.below(id) and @widened_by == story.widened_by(id)
 }

@@ -96,6 +96,11 @@ pub data Span { low: Size, high: Size }
 
 pub inline fn Span.has(self, offset: Int) -> Bool { (@low <= offset) & (offset <= @high) }
 
+// Returns the least span that has this one and the offsets from `low` to `high`.
+pub fn Span.widened(self, low: Size, high: Size) -> Span {
+  Span { low: min(@low, low), high: max(@high, high) }
+}
+
 // Finds the last of the requests from `first` up to `end` whose block ends in a span.
 pub simd fn Placer.last_ending_in<A: Width>(
   self,

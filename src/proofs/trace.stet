@@ -401,3 +401,23 @@ spec fn is_named(
     and labels[number].requests.get(free.number - 1) == id
     and id < first + free.asks_before
 }
+
+// A free that comes between two steps is among those that the later one adds.
+pub proof fn Trace.frees_between(self, from: Int, to: Int) {
+  require 0 <= from <= to <= @steps().size
+  claim @frees_up_to(from).size <= @frees_up_to(to).size
+  claim every i in from..to {
+    if @steps()[i].is_free {
+      @frees_up_to(to)[@frees_up_to(from).size..].any(id => id == @steps()[i].request)
+    }
+  } by {
+    tags.counts_rise(@tags.list(), i)
+    prove @frees_up_to(to)[@frees_up_to(from).size..][
+      frees_before(@tags.list(), i) - frees_before(@tags.list(), from)
+    ] == @steps()[i].request
+  }
+
+  recalls(@columns(), from)
+  recalls(@columns(), to)
+  tags.counts_rise(@tags.list(), to)
+}
