@@ -3,6 +3,7 @@ import ./advice
 import ./commands { Question }
 import ./drawing { Key, Picture }
 import ./heap { Area, Heap }
+import ./history { is_freed }
 import ./landings { Landing }
 import ./layout { Amount, Block, Layout, RequestId }
 import ./overview { block_text, map_rows, room_text, step_text }
@@ -26,6 +27,7 @@ type Scene {
   has_color: Bool,
 }
   claim @heap.follows(@trace) and @heap.remembers()
+  claim @step <= @trace.steps().size
 
 pub fn answer(trace: Trace, heap: Heap, question: Question, has_color: Bool) -> Text {
   proved require heap.follows(trace) and heap.remembers()
@@ -113,8 +115,7 @@ fn hole_text(stretch: Stretch) -> Text {
 }
 
 fn Scene.blame(self, layout: Layout, stretch: Stretch, key: Key, take whole: Picture) -> Text {
-  proved require @step <= @trace.steps().size
-    and layout.shows(@heap.fates(@trace.steps()[..@step], @area))
+  proved require layout.shows(@heap.fates(@trace.steps()[..@step], @area))
   claim @advises(result, layout, stretch)
 
   blocks = layout.blocks[stretch.first..stretch.last]
@@ -195,9 +196,13 @@ fn Scene.stories(self, ids: [RequestId]) -> Text {
   proved require landings.can_be_told_together(@trace, @heap, ids)
 
   landed = landings.of(@trace, @heap, ids)
-  freeing_steps = @trace.freeing_steps(
+  neighbors =
     landed.filter_map(landing => landing.below) + landed.filter_map(landing => landing.widened_by)
-  )
+  freeing_steps = @trace.freeing_steps(neighbors)
+  prove every landing in landed {
+    (if landing.below is some(id) { neighbors.has(id) })
+      and if landing.widened_by is some(id) { neighbors.has(id) }
+  }
 
   var text = ""
   for index, id in ids { text.add(@story(id, landed[index], freeing_steps)) }
@@ -205,20 +210,23 @@ fn Scene.stories(self, ids: [RequestId]) -> Text {
 }
 
 fn Scene.story(self, id: RequestId, landing: Landing, freeing_steps: Map<RequestId, Step>) -> Text {
+  // A story is only ever told from what happened.
+  proved require landing.is_true_of(@trace, @heap, id)
+  proved require if landing.below is some(below) { @knows_fate(freeing_steps, below) }
+  proved require if landing.widened_by is some(freed) { @knows_fate(freeing_steps, freed) }
+
   var text = "{block_text(@trace, id)} landed at {sizes.text(landing.start)} in "
     + "{step_text(@trace.asked_at(id))}, "
 
   if landing.below is some(below) {
-    fate = @fate(freeing_steps.get(below))
-    text.add("right after {@trace.name_of(below)}, {fate}.\n")
+    text.add("right after {@trace.name_of(below)}, {@fate(below, freeing_steps)}.\n")
   } else {
     text.add("at the very bottom.\n")
   }
 
   text.add("  The lowest hole that fit was {sizes.text(landing.hole_size)}")
   if landing.widened_by is some(freed) {
-    fate = @fate(freeing_steps.get(freed))
-    text.add(", last widened by {@trace.name_of(freed)}, {fate}.\n")
+    text.add(", last widened by {@trace.name_of(freed)}, {@fate(freed, freeing_steps)}.\n")
   } else {
     text.add(" of memory that had never been used.\n")
   }
@@ -231,10 +239,34 @@ fn Scene.story(self, id: RequestId, landing: Landing, freeing_steps: Map<Request
   text
 }
 
-fn Scene.fate(self, freed_at: Step?) -> Text {
-  if freed_at is some(step) and step <= @step {
+fn Scene.fate(self, id: RequestId, freeing_steps: Map<RequestId, Step>) -> Text {
+  proved require @knows_fate(freeing_steps, id)
+
+  // A block is said to be there until the step that freed it, and that step is the one named.
+  claim if is_freed(@trace.steps()[..@step], id) {
+    any step: Step {
+      @trace.steps().get(step - 1) == @trace.act(id, true)
+        and result == "freed in {step_text(step)}"
+    }
+  } else {
+    result == "still there"
+  }
+
+  proof @trace.is_history()
+  proof history.is_freed_once(@trace.steps(), id)
+  if freeing_steps.get(id) is some(step) and step <= @step {
+    prove @trace.steps()[..@step][step - 1] == @trace.act(id, true)
     "freed in {step_text(step)}"
   } else {
     "still there"
+  }
+}
+
+// The map has the step that freed a request, if any has.
+spec fn Scene.knows_fate(self, freeing_steps: Map<RequestId, Step>, id: RequestId) -> Bool {
+  if freeing_steps.get(id) is some(step) {
+    @trace.steps().get(step - 1) == @trace.act(id, true)
+  } else {
+    not is_freed(@trace.steps(), id)
   }
 }

@@ -44,6 +44,7 @@ fn find_or_add_label(edit labels: List<Label>, edit ids: Map<Text, LabelId>, nam
 pub fn Trace.free(edit self, names: [Name]) {
   claim if fails { identical(self, old self) }
   claim (old self).steps().is_prefix_of(@steps()) and @request_count() == (old self).request_count()
+  claim every act in @steps()[(old self).steps().size..] { act.is_free }
   claim if succeeds {
     every id: Int {
       is_freed(@steps(), id)
@@ -89,6 +90,7 @@ pub fn Trace.free(edit self, names: [Name]) {
   proof recalls_all(before)
   for index, id in ids {
     invariant before.steps().is_prefix_of(@steps())
+    invariant every i in before.steps().size..@steps().size { @steps()[i].is_free }
     invariant identical(@labels, before.labels) and identical(@sizes, before.sizes)
     invariant every each: Int {
       @freed.has(each) == (before.freed.has(each) or ids[..index].any(done => done == each))

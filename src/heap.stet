@@ -63,6 +63,7 @@ pub fn Runner.catch_up(edit self, trace: Trace) {
 
   step = @heap.step
   if step < trace.last_step() {
+    // The placer and the holes always have the same width.
     match edit @heap.placer {
       :narrow(placer) => if edit @holes is :narrow(tree) {
         placer.run(edit tree, trace, step, :all, proof_only(no_fates()))

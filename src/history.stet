@@ -111,3 +111,10 @@ pub spec fn index_of(acts: [Act], selection: Selection, index: Int) -> Int {
     earlier.size
   }
 }
+
+pub proof fn is_freed_once(acts: [Act], id: Int) {
+  require is_valid(acts)
+  claim every j, act in acts {
+    if act.request == id and act.is_free { not is_freed(acts[..j], id) }
+  }
+}
