@@ -117,6 +117,10 @@ fn Model.opened(self, from: Int, to: Int) -> Run {
 
 fn Model.bytes_of(self, names: [Text]) -> Int { @owners.count(owner => names.has(owner)) }
 
+fn Model.widest_below(self, end: Int) -> Int {
+  @owners[@start..end].split_where(owner => owner != "").map(bytes => bytes.size).max() else 0
+}
+
 // Tries the request at every address, and picks the fewest blocks, then bytes, then the lowest.
 fn Model.best_run(self, size: Int) -> Run? {
   List
@@ -131,12 +135,11 @@ fn Model.perform(edit self, act: Act, step: Int) {
   if act.size is some(size) {
     hole = @best_run(size) else return
     if not hole.names.is_empty() { return }
-    holes_below = @owners[@start..hole.start].split_where(owner => owner != "")
     @memories[act.name] = Memory {
       size,
       step,
       hole,
-      skipped: holes_below.map(bytes => bytes.size).max() else 0,
+      skipped: @widest_below(hole.start),
       below: if hole.start == @start { "" } else { @owners[hole.start - 1] },
       widener: @wideners[hole.start],
     }
@@ -308,6 +311,27 @@ fn check_replay(edit session: Session, acts: [Act], label: Str, command: Str, ar
       expect answer.contains("\n{act.name} ({size}B) was refused at step {index + 1}, in the ")
       _ = model.check_answer(size, answer)
     }
+  }
+
+  // With no question, it compares the replay with the session.
+  var own = Model.new(0, model_size)
+  for act in acts { own.perform(act, 0) }
+  asked = acts.filter(act => act.size is not none).map(act => act.name)
+  before = asked.filter(name => not own.memories.has(name))
+  after = asked.filter(name => not models.any(model => model.memories.has(name)))
+  comparison = session.say(command)
+  expect comparison.contains(
+    "goes from {bytes_text(own.widest_below(model_size))} to {bytes_text(models[0].widest_below(border))} "
+      + "in the main area, and refusals from {before.size} to {after.size}.\n"
+  )
+
+  for (title, names) in [
+    ("Now granted", before.filter(name => not after.has(name))),
+    ("Still refused", before.filter(name => after.has(name))),
+    ("Newly refused", after.filter(name => not before.has(name))),
+  ] {
+    expect comparison.contains("  {title}: ") == not names.is_empty()
+    if names.last() is some(last) { expect comparison.contains("  {title}: {last} (") }
   }
 
   for model in models {
