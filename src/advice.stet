@@ -16,7 +16,6 @@ pub proof fn a_shortage_is_real(layout: Layout, fates: Fates, area: Size, wanted
   claim (diagnose(layout, wanted) is :shortage) == (free_below(fates, area) < wanted)
 
   counts_free_bytes(layout, fates, layout.blocks.size)
-  prove layout.blocks[..layout.blocks.size] == layout.blocks
 }
 
 // It says that a request fits exactly when `alloc` would grant it, and shows the hole it would
@@ -45,11 +44,7 @@ pub proof fn a_fit_is_where_it_would_land(
 
     a_shortage_is_real(layout, fates, area, wanted)
     counts_between(fates, start, start + wanted)
-    counts_between(fates, 0, start)
-    counts_between(fates, start + wanted, area)
-    prove start + wanted <= area and free_below(fates, area) >= wanted
     prove layout.blocks.count(block => window.overlaps(block, at, at + wanted)) == 0
-    prove diagnose(layout, wanted) is not :split(_)
   }
 
   if diagnose(layout, wanted) is :fits(hole) {
@@ -57,7 +52,6 @@ pub proof fn a_fit_is_where_it_would_land(
     prove every at in start..hole.end - layout.start { not is_taken(fates, at) }
     prove hole.end == layout.end or is_taken(fates, hole.end - layout.start)
     prove room_at(fates, area, start) == hole.end - hole.start
-    prove lowest_fit(fates, area, wanted) == start
   }
 }
 
@@ -79,11 +73,7 @@ pub proof fn freeing_them_makes_room(
   if diagnose(layout, wanted) is :split(found)
       and every block in layout.blocks[found.first..found.last] { is_freed(frees, block.request) } {
     start = found.start - layout.start
-    prove every i in found.first..found.last {
-      is_freed(frees, layout.blocks[found.first..found.last][i - found.first].request)
-    }
 
-    prove every at in start..start + wanted { not is_taken(run(acts + frees, area), at) }
     prove room_at(run(acts + frees, area), area, start) >= wanted
   }
 }
@@ -157,14 +147,8 @@ proof fn counts_free_bytes(layout: Layout, fates: Fates, gap: Size) {
   takes_the_same(layout, fates)
   window.blocks_are_in_order(layout)
   start = layout.gap_start(gap) - layout.start
-  prove every at in start..end { not is_taken(fates, at) }
   counts_between(fates, start, end)
-  if gap > 0 {
-    counts_free_bytes(layout, fates, gap - 1)
-    low = layout.blocks[gap - 1].start - layout.start
-    prove every at in low..start { is_taken(fates, at) }
-    counts_between(fates, low, start)
-  }
+  if gap > 0 { counts_free_bytes(layout, fates, gap - 1) }
 }
 
 proof fn only_frees(acts: [Act], frees: [Act], area: Size) {
@@ -176,13 +160,9 @@ proof fn only_frees(acts: [Act], frees: [Act], area: Size) {
       .map(fate => Fate { ..fate, is_freed: fate.is_freed or is_freed(frees, id) })
   }
 
-  if frees.size == 0 {
-    prove acts + frees == acts
-  } else {
+  if frees.size == 0 {} else {
     (earlier, last) = (frees[..frees.size - 1], frees[frees.size - 1])
-    prove frees == earlier + [last] and (acts + frees)[..acts.size + earlier.size] == acts + earlier
     only_frees(acts, earlier, area)
-    prove identical(run(acts + frees, area), first_fit.after(run(acts + earlier, area), area, last))
   }
 }
 
@@ -204,20 +184,11 @@ proof fn each_frees_one(layout: Layout, fates: Fates, frees: [Act]) {
 
   if frees.size > 0 {
     (earlier, last) = (frees[..frees.size - 1], frees[frees.size - 1])
-    prove frees == earlier + [last]
     each_frees_one(layout, fates, earlier)
-    window.blocks_are_in_order(layout)
     if layout.blocks.find_where(block => block.request == last.request) is some(at) {
-      prove every i, block in layout.blocks { i == at or block.request != last.request }
       count_differs_at(
         layout.blocks,
         at,
-        block => is_freed(frees, block.request),
-        block => is_freed(earlier, block.request),
-      )
-    } else {
-      count_same(
-        layout.blocks,
         block => is_freed(frees, block.request),
         block => is_freed(earlier, block.request),
       )

@@ -33,7 +33,6 @@ pub fn Batch.add_label(edit self, name: Str) -> LocalLabel {
 }
 
 pub fn Batch.ask(edit self, label: LocalLabel, size: Amount) {
-  proof adds_ask(@tags, @ask_labels, @frees, label)
   @tags.push(2 * label)
   @ask_labels.push(label)
   @sizes.push(size)
@@ -41,7 +40,6 @@ pub fn Batch.ask(edit self, label: LocalLabel, size: Amount) {
 
 pub fn Batch.free(edit self, label: LocalLabel, number: u32) {
   free = Free { number, asks_before: u32(@ask_labels.size), label }
-  proof adds_free(@tags, @ask_labels, @frees, free)
   @tags.push(2 * label + 1)
   @frees.push(free)
 }
@@ -117,13 +115,9 @@ pub spec fn are_in_step(steps: [u8], ask_labels: [u8], frees: [Free]) -> Bool {
 proof fn adds_ask(steps: [u8], ask_labels: [u8], frees: [Free], label: LocalLabel) {
   require are_in_step(steps, ask_labels, frees)
   claim are_in_step(steps + [u8(2 * label)], ask_labels + [label], frees)
-
-  counts_agree(steps, steps + [u8(2 * label)], steps.size)
 }
 
 proof fn adds_free(steps: [u8], ask_labels: [u8], frees: [Free], free: Free) {
   require are_in_step(steps, ask_labels, frees), free.asks_before == ask_labels.size
   claim are_in_step(steps + [u8(2 * free.label + 1)], ask_labels, frees + [free])
-
-  counts_agree(steps, steps + [u8(2 * free.label + 1)], steps.size)
 }

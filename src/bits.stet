@@ -97,8 +97,6 @@ pub proof fn ranks_differ(mask: u64) {
     every low in 0..high {
       ones_below(mask, low) + Int(has_bit(mask, low)) <= ones_below(mask, high)
     }
-  } by {
-    ones_rise(mask, high)
   }
 }
 
@@ -107,8 +105,5 @@ pub proof fn flips(mask: u64, bit: Int) {
   decreases bit
   claim ones_below(~mask, bit) == bit - ones_below(mask, bit)
 
-  if bit > 0 {
-    flips(mask, bit - 1)
-    prove has_bit(~mask, bit - 1) != has_bit(mask, bit - 1)
-  }
+  if bit > 0 { flips(mask, bit - 1) }
 }

@@ -53,18 +53,13 @@ pub inline fn Column.push<T: Width>(edit self, number: Int) {
   if @small.size % group_size == 0 { @large_before.push(u32(@large.size)) }
   @small.push(T.of_int(min(number, T.limit)))
   if number >= T.limit { @large.push(number) }
-  prove every i in 0..old @small.size {
-    number_at(@small, @large, i) == number_at(old @small, old @large, i)
-  }
 }
 
 pub fn Column.append<T: Width>(edit self, more: Column<T>) {
   claim @numbers() == (old self).numbers() + more.numbers()
 
-  spec before = self
   @small.extend(more.small)
   @large.extend(more.large)
-  proof joins(before.small, before.large, more.small, more.large)
   count_new_groups(@small, edit @large_before)
 }
 
@@ -80,7 +75,6 @@ pub inline fn Column.extend_by<T: Width, U>(edit self, items: [U], number_of: fn
   edit added = @small[first..]
   for index, item in items {
     invariant @large.size == before.large.size + marks(added[..index])
-    invariant before.large.is_prefix_of(@large)
     invariant every number in @large { number >= T.limit }
     invariant every i in 0..index { added[i].int() == min(number_of(items[i]), T.limit) }
     invariant every i in 0..index {
@@ -103,8 +97,6 @@ simd fn count_new_groups<T: Width>(small: [T], edit large_before: List<u32>) {
   claim large_before.size == small.size.ceil_div(group_size) and are_counted(small, large_before)
 
   for group in large_before.size..small.size.ceil_div(group_size) {
-    invariant large_before.size == group and are_counted(small, large_before)
-
     count = if group == 0 {
       0
     } else {
@@ -143,21 +135,4 @@ proof fn joins<T: Width>(small: [T], large: [Int], more_small: [T], more_large: 
   require large.size == marks(small), every number in small { number.int() <= T.limit }
   claim numbers_in(small + more_small, large + more_large)
     == numbers_in(small, large) + numbers_in(more_small, more_large)
-
-  prove every i in 0..small.size {
-    number_at(small + more_small, large + more_large, i) == number_at(small, large, i)
-  }
-
-  prove every i in 0..more_small.size {
-    number_at(small + more_small, large + more_large, small.size + i)
-      == number_at(more_small, more_large, i)
-  }
-}
-
-// A number that's below T's limit is kept as it is, and any other as that limit.
-pub proof fn is_capped<T: Width>(column: Column<T>, index: Int) {
-  require 0 <= index < column.small.size
-  claim column.small[index].int() == min(column.numbers()[index], T.limit)
-
-  prove column.small[index].int() < T.limit or marks(column.small[..index]) < marks(column.small)
 }

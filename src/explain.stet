@@ -176,11 +176,7 @@ fn free_line(trace: Trace, blocks: [Block]) -> Text {
   claim result == "\n  free" + spellings(trace, blocks) + "\n"
 
   var text = "\n  free"
-  for index, block in blocks {
-    invariant text == "\n  free" + spellings(trace, blocks[..index])
-
-    text.add(" {trace.name_of(block.request)}")
-  }
+  for block in blocks { text.add(" {trace.name_of(block.request)}") }
 
   text + "\n"
 }
@@ -199,10 +195,6 @@ fn Scene.stories(self, ids: [RequestId]) -> Text {
   neighbors =
     landed.filter_map(landing => landing.below) + landed.filter_map(landing => landing.widened_by)
   freeing_steps = @trace.freeing_steps(neighbors)
-  prove every landing in landed {
-    (if landing.below is some(id) { neighbors.has(id) })
-      and if landing.widened_by is some(id) { neighbors.has(id) }
-  }
 
   var text = ""
   for index, id in ids { text.add(@story(id, landed[index], freeing_steps)) }
@@ -253,9 +245,7 @@ fn Scene.fate(self, id: RequestId, freeing_steps: Map<RequestId, Step>) -> Text 
   }
 
   proof @trace.is_history()
-  proof history.is_freed_once(@trace.steps(), id)
   if freeing_steps.get(id) is some(step) and step <= @step {
-    prove @trace.steps()[..@step][step - 1] == @trace.act(id, true)
     "freed in {step_text(step)}"
   } else {
     "still there"

@@ -145,7 +145,5 @@ pub proof fn a_refusal_is_forced(fates: Fates, area: Size, size: Amount) {
   require fate_of(fates, area, size).start is none
   claim every at in 0..area - size + 1 {
     any byte in at..at + size { is_taken(fates, byte) }
-  } by {
-    prove is_taken(fates, at + room_at(fates, area, at))
   }
 }

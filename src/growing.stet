@@ -15,7 +15,6 @@ pub fn Trace.ask(edit self, label_name: Str, size: Amount) -> RequestId {
   id = RequestId(@sizes.size())
   label = find_or_add_label(edit @labels, edit @label_ids, label_name)
   spec named = @labels
-  prove are_listed(named, before.owners) and begin_freed(named, @freed)
 
   @tags.push(tag_of(label, false))
   @labels[label].requests.push(id)
@@ -77,7 +76,6 @@ pub fn Trace.free(edit self, names: [Name]) {
       emptied.push(label)
     }
 
-    prove listed.is_prefix_of(ids)
     prove every id in ids[listed.size..] { @is_called(id, name) }
     prove every id: Int {
       if @is_called(id, name) { @freed.has(id) or ids.any(each => each == id) }
@@ -90,8 +88,6 @@ pub fn Trace.free(edit self, names: [Name]) {
   proof recalls_all(before)
   for index, id in ids {
     invariant before.steps().is_prefix_of(@steps())
-    invariant every i in before.steps().size..@steps().size { @steps()[i].is_free }
-    invariant identical(@labels, before.labels) and identical(@sizes, before.sizes)
     invariant every each: Int {
       @freed.has(each) == (before.freed.has(each) or ids[..index].any(done => done == each))
     }
@@ -103,9 +99,6 @@ pub fn Trace.free(edit self, names: [Name]) {
   proof recalls_all(freed)
   for label in emptied {
     invariant @labels.size == before.labels.size and begin_freed(@labels, @freed)
-    invariant every i, each in @labels {
-      each.name == before.labels[i].name and each.requests == before.labels[i].requests
-    }
 
     @labels[label].freed_before = @labels[label].requests.size
   }
@@ -180,24 +173,16 @@ pub fn Trace.add_batch(edit self, batch: Batch) -> Bool {
   // Each kind has its own loop, as in `read_group`.
   spec named = @labels
   spec owners = before.request_labels.numbers()
-  prove are_listed(named, owners) and begin_freed(named, @freed)
   add_requests(edit @labels, batch.ask_labels, labels, first, proof_only(owners))
   ids = find_freed(@labels, batch, labels, first)
   if ids is not some(found) or not add_frees(edit @frees, edit @freed, found) {
     remove_requests(edit @labels, batch.ask_labels, labels, proof_only(named))
     remove_labels(edit @labels, edit @label_ids, label_count)
-    prove @labels == before.labels and begin_freed(@labels, @freed)
     return false
   }
 
   var own_tags = [u8(0); 256]
-  for tag in 0..2 * labels.size {
-    invariant every done in 0..min(tag, 256) {
-      own_tags[done] == labels[done / 2] % labels_in_tags * 2 + done % 2
-    }
-
-    own_tags[tag] = tag_of(labels[tag / 2], tag % 2 == 1)
-  }
+  for tag in 0..2 * labels.size { own_tags[tag] = tag_of(labels[tag / 2], tag % 2 == 1) }
 
   @tags.extend(batch.tags, own_tags)
   @sizes.append(batch.sizes)
@@ -251,19 +236,12 @@ fn add_requests(
 
   spec added = owners_of(asks, numbers)
   for index, label in asks {
-    invariant every done in asks[..index] { done < numbers.size }
     invariant are_listed(labels, owners + added[..index])
       and has_pushed(old labels, labels, added[..index])
 
-    spec before = labels
     id = RequestId(first + index)
     labels[numbers[label]].requests.push(id)
-    proof lists_request(before, labels, owners + added[..index], numbers[label], id)
-    prove added[..index + 1] == added[..index] + [Int(numbers[label])]
-    prove owners + added[..index + 1] == owners + added[..index] + [Int(numbers[label])]
   }
-
-  prove added[..asks.size] == added
 }
 
 fn remove_requests(
@@ -279,11 +257,8 @@ fn remove_requests(
   for index, label in asks {
     invariant has_pushed(before, labels, added[index..])
 
-    prove added[index..] == [added[index]] + added[index + 1..]
     labels[numbers[label]].requests.pop()
   }
-
-  prove every i in 0..labels.size { labels[i].requests == before[i].requests }
 }
 
 fn remove_labels(edit labels: List<Label>, edit ids: Map<Text, LabelId>, count: Size) {
@@ -291,8 +266,6 @@ fn remove_labels(edit labels: List<Label>, edit ids: Map<Text, LabelId>, count: 
   claim are_named(labels, ids) and labels == (old labels)[..count]
 
   while labels.size > count {
-    invariant are_named(labels, ids) and labels.size >= count and labels.is_prefix_of(old labels)
-
     label = labels.pop() else panic("there are more than `count`")
     _ = ids.swap_remove(label.name)
   }
@@ -311,9 +284,6 @@ fn find_freed(labels: [Label], batch: Batch, numbers: [LabelId], first: Size) ->
   requests = List.filled_by(numbers.size, label => labels[numbers[label]].requests[..])
   var ids = List.filled(batch.frees.size, RequestId(0))
   for index, free in batch.frees {
-    invariant ids.size == batch.frees.size
-    invariant every k in 0..index { is_named(labels, numbers, first, batch.frees[k], ids[k]) }
-
     if batch.frees.get(index + prefetch_distance) is some(later) {
       requests[later.label].prefetch(Int(later.number) - 1)
     }
@@ -338,7 +308,6 @@ fn add_frees(edit frees: List<RequestId>, edit freed: BitSet, ids: [RequestId]) 
     }
 
     invariant every done in ids[..index] { not (old freed).has(done) }
-    invariant lists_once(frees + ids[..index], freed)
 
     spec before = freed
     if not freed.add(id) {
@@ -350,12 +319,8 @@ fn add_frees(edit frees: List<RequestId>, edit freed: BitSet, ids: [RequestId]) 
         freed.remove(added)
       }
 
-      prove every each: Int { freed.has(each) == (old freed).has(each) }
       return false
     }
-
-    proof lists_one_more(frees + ids[..index], before, freed, id)
-    prove frees + ids[..index + 1] == frees + ids[..index] + [id]
   }
 
   frees.extend(ids)

@@ -48,9 +48,6 @@ fn begin<A: Width>(size: Amount) -> (Placer<A>, Holes<A>) {
   claim has_run(result.0, result.1, size, [])
 
   (fresh, tree) = (Placer.new<A>(size), Holes.new<A>(size))
-  proof placer.records_nothing(fresh)
-  proof placer.begins(fresh, tree, [], :all, no_fates())
-  proof first_fit.begins_empty(size, A.limit - 1)
   (fresh, tree)
 }
 
@@ -74,7 +71,6 @@ pub fn Runner.catch_up(edit self, trace: Trace) {
     }
 
     @heap.step = trace.last_step()
-    prove trace.steps()[..@heap.step] == trace.steps()
   }
 
   proof is_caught_up(self, trace)
@@ -143,15 +139,11 @@ fn run_areas<A: Width>(
   }
 
   var tree = Holes.new<A>(area_size else heap_size)
-  proof placer.records_nothing(notes)
-  proof placer.begins(notes, tree, trace.steps(), :only(label), no_fates())
   notes.run(edit tree, trace, 0, :only(label), proof_only(no_fates()))
   apart = Apart { label, size: area_size else notes.reach }
 
-  proof first_fit.no_byte_is_shared(picked(trace.steps(), :only(label)), first_size)
   proof placer.records_alike(notes, no_fates().union(first), first, true)
   proof has_selected(trace, :only(label), first_size, trace.steps().size)
-  prove trace.steps()[..trace.steps().size] == trace.steps()
   notes.run_in_new_area(heap_size - apart.size, trace, :without(label), proof_only(first))
   (notes, apart)
 }
@@ -244,11 +236,6 @@ pub fn Heap.sighting(self, trace: Trace, id: RequestId) -> Sighting {
   }
 
   prove @fate(trace, id) is some(fate) and @knows(id, fate, @base(@area_at(trace, id)))
-  prove every noted: Fate {
-    if @has_sighting(id, noted) and noted.size == trace.act(id, false).size {
-      seen.hole_size == noted.hole_size and seen.widest_skipped == noted.widest_skipped
-    }
-  }
 
   // The separate area may have been run before it was cut down to size.
   Sighting { ..seen, hole_size: min(seen.hole_size, @size - start) }
@@ -281,7 +268,6 @@ pub fn Heap.whole_layout(self, trace: Trace) -> Layout {
   }
 
   proof knows_each(self, trace)
-  prove trace.steps()[..@step] == trace.steps()
   Layout { start: 0, end: @size, blocks: @blocks(trace, @step, 0, @size) }
 }
 
@@ -297,7 +283,6 @@ fn Heap.blocks(self, trace: Trace, step: Step, low: Size, high: Size) -> List<Bl
   var keys = List<u64>()
   keys.reserve(ids.size)
   for index, id in ids {
-    invariant every key in keys { @is_key(trace, step, low, high, key) }
     invariant every done in ids[..index] {
       if @is_within(trace, step, low, high, done) { keys.any(key => key % (1 << 32) == done) }
     }

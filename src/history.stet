@@ -40,30 +40,15 @@ pub spec fn picked(acts: [Act], selection: Selection) -> [Act] {
   acts.filter(act => picks(selection, act.label))
 }
 
-pub proof fn picks_one_more(acts: [Act], selection: Selection, from: Int, at: Int) {
-  require 0 <= from <= at < acts.size
-  claim picked(acts[from..at + 1], selection)
-    == picked(acts[from..at], selection)
-      + if picks(selection, acts[at].label) { [acts[at]] } else { [] }
-
-  prove acts[from..at + 1] == acts[from..at] + [acts[at]]
-}
-
 pub proof fn picks_in_parts(acts: [Act], selection: Selection, from: Int, to: Int) {
   require 0 <= from <= to <= acts.size
   claim picked(acts[..to], selection)
     == picked(acts[..from], selection) + picked(acts[from..to], selection)
   claim picked(acts[..to], selection).is_prefix_of(picked(acts, selection))
-
-  prove acts[..to] == acts[..from] + acts[from..to]
-  prove acts == acts[..to] + acts[to..]
 }
 
 pub proof fn grows_valid(acts: [Act], next: Act) {
   claim is_valid(acts + [next]) == (is_valid(acts) and may_follow(acts, next))
-
-  prove every i in 0..acts.size + 1 { (acts + [next])[..i] == acts[..i] }
-  prove (acts + [next])[acts.size] == next
 }
 
 // The steps of some labels are a history by themselves.
@@ -74,24 +59,14 @@ pub proof fn picks_valid(acts: [Act], selection: Selection) {
 
   if acts.size > 0 {
     (earlier, last) = (acts[..acts.size - 1], acts[acts.size - 1])
-    prove acts == earlier + [last]
-    grows_valid(earlier, last)
     picks_valid(earlier, selection)
-    if picks(selection, last.label) {
-      prove picked(acts, selection) == picked(earlier, selection) + [last]
-      prove may_follow(picked(earlier, selection), last)
-      grows_valid(picked(earlier, selection), last)
-    } else {
-      prove picked(acts, selection) == picked(earlier, selection)
-    }
+    if picks(selection, last.label) { prove may_follow(picked(earlier, selection), last) }
   }
 }
 
 pub proof fn begins_valid(acts: [Act], count: Int) {
   require is_valid(acts), 0 <= count <= acts.size
   claim is_valid(acts[..count]) and (count == acts.size or may_follow(acts[..count], acts[count]))
-
-  prove every i in 0..count { acts[..count][..i] == acts[..i] }
 }
 
 // Where in all the steps the picked one with this index is.
@@ -109,12 +84,5 @@ pub spec fn index_of(acts: [Act], selection: Selection, index: Int) -> Int {
     index_of(earlier, selection, index)
   } else {
     earlier.size
-  }
-}
-
-pub proof fn is_freed_once(acts: [Act], id: Int) {
-  require is_valid(acts)
-  claim every j, act in acts {
-    if act.request == id and act.is_free { not is_freed(acts[..j], id) }
   }
 }

@@ -106,5 +106,4 @@ pub proof fn takes_hole_below(
   claim joins_alike(first, first_start, rest, low, end)
 
   prove are_apart(rest) and not rest.has(low)
-  prove end_from(rest, end) == end_from(holes, end)
 }

@@ -111,8 +111,6 @@ pub fn Holes.new<A: Width>(size: Size, fanout: Fanout = lanes - 2) -> Holes<A> {
 
   spec sizes = hole_map.one_hole(size, A.limit - 1)
   spec span = Span { level: 0, low: -1, high: A.limit - 1 }
-  prove holds(leaf, span, sizes)
-  prove widest(sizes, -1, A.limit - 1) == size
   prove fills(root.ends, span) and is_keyed(root, -1, sizes)
   holes = Holes<A> {
     leaves: [leaf],
@@ -126,7 +124,6 @@ pub fn Holes.new<A: Width>(size: Size, fanout: Fanout = lanes - 2) -> Holes<A> {
     branch_spans: proof_only([Span { ..span, level: 1 }]),
   }
 
-  prove holes.is_tree(Tear {})
   holes
 }
 
@@ -159,8 +156,6 @@ pub inline fn Holes.allocate<A: Width>(
     skipped = max(skipped, largest_before(@leaves[node].sizes, lane))
   } else {
     loop {
-      invariant @is_sound() and identical(@sizes, old @sizes)
-
       node = try @find_small(key_of(size))
       lane = first_at_least(@leaves[node].sizes, size)
       @refresh_keys()
@@ -221,9 +216,8 @@ inline fn Holes.refresh_keys<A: Width>(edit self) {
   for level in 1..@height {
     spec span = tree.span(level - 1, node)
 
-    invariant are_alike(@branches, tree.branches) and span.level == level - 1
+    // The branches below this level have exact keys, and the rest still have the stale ones.
     invariant are_keyed(@branches, @branch_spans, level - 1, @sizes, @keyed)
-    invariant agree_outside(@keyed, @sizes, span.low, span.high)
     invariant slot == tree.parent(level - 1, node)
     invariant key == min(widest(@sizes, span.low, span.high), large)
 
@@ -235,7 +229,6 @@ inline fn Holes.refresh_keys<A: Width>(edit self) {
     proof rekeys(tree, before, @branches, level - 1, node, @sizes, @keyed)
     spec node = slot / lanes
     proof keys_measure(@branches[node], @branch_spans[node], @sizes)
-    prove max(key, others) == most_of(@branches[node].keys, lanes)
     (key, slot) = (max(key, others), @branch_parents[slot / lanes])
   }
 
@@ -300,9 +293,7 @@ simd fn Holes.find_large<A: Width>(edit self, size: A) -> (NodeId, A)? {
   for level in reverse 0..@height {
     spec span = @span(level, node)
 
-    invariant @is_rekeyed(old self) and @has_its_holes() and @has_fresh_keys()
     invariant span.level == level and skipped.int() == widest(@sizes, -1, span.low)
-    invariant skipped.int() < size.int()
     invariant if level == @height {
       node == @root
     } else {
@@ -340,7 +331,6 @@ simd fn Holes.measure<A: Width>(edit self, node: NodeId, level: Int) -> [A; lane
 
   spec (ends, span) = (@branches[node].ends, @branch_spans[node])
   keys = @branches[node].keys
-  proof keys_measure(@branches[node], span, @sizes)
   var sizes: [A; lanes] = [0; lanes]
   for lane in 0..lanes { sizes[lane] = A.of_int(keys[lane]) }
 
@@ -373,10 +363,7 @@ simd fn Holes.measure<A: Width>(edit self, node: NodeId, level: Int) -> [A; lane
       proof notes_widest(before, self, node, lane)
     }
 
-    prove is_keyed(@branches[node], span.low, @sizes)
     prove is_keyed_at(@branches[node], span.low, @sizes, lane)
-    prove @branches[node].widest[lane].int()
-      == widest(@sizes, low_of(ends, span.low, lane), ends[lane].int())
     sizes[lane] = @branches[node].widest[lane]
   }
 
@@ -402,10 +389,8 @@ inline fn Holes.leaf_at<A: Width>(edit self, address: A) -> NodeId {
     node = branch.children[lane]
   }
 
-  spec before = self
   edit place = @leaf_places[node]
   place.floor = min(place.floor, address)
-  proof keeps_tree(before, self)
   node
 }
 
@@ -434,7 +419,8 @@ pub inline fn Holes.free<A: Width>(edit self, request: RequestId, block_start: A
   var node = @hints[request % hint_count], start = block_start
   loop {
     invariant @is_sound() and 0 <= start.int() <= block_start.int()
-    invariant are_apart(@sizes) and is_clear_of(@sizes, start.int(), block_end.int())
+
+    // The hole below may have been removed, and then its bytes are freed along with the block's.
     invariant joins_alike(old @sizes, block_start.int(), @sizes, start.int(), block_end.int())
 
     ends = @leaves[node].ends
@@ -487,7 +473,6 @@ pub inline fn Holes.free<A: Width>(edit self, request: RequestId, block_start: A
     proof raises_keyed(before, node, from, end.int(), end.int() - start.int())
     spec raised = raised_keyed(before, node, from, end.int(), end.int() - start.int())
     @raise_keys(node, key_of(end - start), proof_only(raised))
-    prove @has_stale_keys()
     if overflows { @split(node) }
 
     return
@@ -516,10 +501,8 @@ inline fn Holes.raise_keys<A: Width>(
 
   spec tree = self
   spec var node: Int = leaf
-  proof none_keyed(tree, raised, @keyed)
   var slot = @leaf_places[leaf].parent
   for level in 0..@height {
-    invariant are_alike(@branches, tree.branches) and tree.span(level, node).level == level
     invariant are_keyed(@branches, @branch_spans, level, raised, @keyed)
     invariant is_raised(@keyed, raised, tree.span(level, node), key)
     invariant slot == tree.parent(level, node)
@@ -527,22 +510,14 @@ inline fn Holes.raise_keys<A: Width>(
     spec before = @branches
     proof goes_up(tree, level, node)
     prove is_keyed(@branches[slot / lanes], @branch_spans[slot / lanes].low, @keyed)
-    prove is_keyed_at(
-      @branches[slot / lanes],
-      @branch_spans[slot / lanes].low,
-      @keyed,
-      slot % lanes,
-    )
     edit branch = @branches[slot / lanes]
     rows.raise(edit branch.keys, slot % lanes, key)
     branch.widest[slot % lanes] = 0
     proof rekeys(tree, before, @branches, level, node, raised, @keyed)
-    proof stays_raised(@keyed, raised, tree.span(level, node), @branch_spans[slot / lanes], key)
     spec node = slot / lanes
     slot = @branch_parents[slot / lanes]
   }
 
-  proof all_keyed(tree, @branches, raised, @keyed)
   @keyed = raised
   proof keeps_tree(tree, self)
 }

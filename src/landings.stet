@@ -9,8 +9,8 @@ import ./history { is_asked, is_freed, is_valid, picked, picks }
 import ./layout { Layout, RequestId }
 import ./past { Past }
 import ./placer { Span }
-import ./window
 import ./trace { Event, Selection, Step, Trace }
+import ./window
 
 // Where a block was put, and what the allocator saw at that moment.
 pub data Landing {
@@ -64,21 +64,14 @@ pub fn of(trace: Trace, heap: Heap, ids: [RequestId]) -> List<Landing> {
     }
   }
 
-  spec unsorted = subjects
   subjects.sort_by_int(subject => subject.id)
   prove every subject in subjects {
     subject.index < ids.size and subject.id == ids[subject.index] and subject.is_of(story)
   }
 
-  prove every i in 0..ids.size {
-    subjects.has(unsorted[i]) and subjects.any(subject => subject.index == i)
-  }
-
   below = find_blocks_below(trace, heap, area, subjects, proof_only(story))
   wideners = find_wideners(trace, heap, area, subjects, proof_only(story))
   for at, subject in subjects {
-    invariant landings.size == ids.size
-      and every i, landing in landings { landing.was_seen(trace, heap, ids[i]) }
     invariant every done in subjects[..at] { landings[done.index].has_neighbors(story, done.id) }
 
     edit landing = landings[subject.index]
@@ -168,7 +161,6 @@ fn find_wideners(
   var trails = Trails { found: List<RequestId?>.filled(subjects.size, none), unseen: subjects.size }
   var events = [Event { request: 0, is_free: false }; batch_size], step = trace.last_step()
   proof are_in_order(subjects, story)
-  prove trace.steps()[..step] == trace.steps()
   loop {
     invariant step <= trace.steps().size
       and trails.is_at(subjects, story, picked(trace.steps()[..step], area).size)
@@ -192,7 +184,6 @@ fn find_wideners(
     earlier = Step(max(Int(step) - batch_size, 0))
     (first, end) = (trace.requests_by(earlier), trace.requests_by(step))
     spec from = picked(trace.steps()[..earlier], area).size
-    spec to = picked(trace.steps()[..step], area).size
     proof is_a_stretch(story, trace, heap, area, earlier, step)
     freed = frees[trace.frees_by(earlier).size..]
     if (trails.unseen > 0 and subjects[trails.unseen - 1].id >= first)
@@ -202,7 +193,6 @@ fn find_wideners(
       for index in reverse 0..count {
         invariant trails.is_at(subjects, story, from + index)
 
-        prove story.acts[from + index] == story.acts[from..to][index]
         trails.go_back(
           trace,
           heap,
@@ -240,11 +230,8 @@ inline fn Trails.go_back(
   claim @is_at(subjects, story, time)
 
   spec before = self
-  proof knows_act(story, trace, heap, area, time)
   if heap.offset_of(event.request) is some(start) {
     @undo(event, start, start + trace.size_of(event.request), story, proof_only(time + 1))
-  } else {
-    proof passes_over(self, story, time + 1)
   }
 
   proof are_in_order(subjects, story)
@@ -254,8 +241,6 @@ inline fn Trails.go_back(
     @unseen -= 1
     @follow(subjects[@unseen], @unseen)
     proof begins_trail(passed, self, subjects, story, time)
-  } else {
-    prove @unseen == 0 or story.time_of(subjects[@unseen - 1].id) < time
   }
 }
 
@@ -303,8 +288,6 @@ fn Trails.undo(
 
       @found[place] = event.request
     }
-
-    prove trail.places[..trail.places.size] == trail.places
   } else if not event.is_free and trail_start == end {
     edit trail = @by_end.get(hole_end) else panic("it was just found")
     (trail.start, @span.low) = (start, min(@span.low, start))

@@ -117,6 +117,7 @@ pub simd fn Placer.last_ending_in<A: Width>(
 
   var rest = end
   while rest > first {
+    // None of the requests that have been passed over ends in the span.
     invariant every id in max(rest, first)..end { not @ends_in(trace, span, id) }
 
     // This passes over most requests 32 at a time.
@@ -145,14 +146,6 @@ pub simd fn Placer.last_ending_in<A: Width>(
       id = RequestId(from + lane)
       if @start_of(id) is some(start) and span.has(start + trace.size_of(id)) { return id }
       candidates ^= u32(1) << lane
-    }
-
-    prove every lane in 0..rest - from {
-      not has_bit(candidates, lane) and not @ends_in(trace, span, from + lane)
-    }
-
-    prove every id in from..rest {
-      not has_bit(candidates, id - from) and not @ends_in(trace, span, id)
     }
 
     rest = from
@@ -291,8 +284,6 @@ inline fn Placer.prepare_frees<A: Width>(
   }
 
   for id in distant[..count] {
-    invariant holes.is_sound() and identical(holes.sizes, old holes.sizes)
-
     start = @starts[@seat_of(id)]
     if start != refused<A>() { holes.prepare_free(id, start) }
   }
@@ -319,15 +310,11 @@ simd fn Placer.run_events<A: Width>(
 
   @prepare_frees(edit holes, trace, events, placed)
   for index, event in events {
-    invariant @is_set_up_like(old self)
-      and @starts.size == old @starts.size
-      and @sightings.size == old @sightings.size
     invariant @is_at(holes, run(acts[..done + index], @area_size), progress.other)
 
     spec fates = run(acts[..done + index], @area_size)
     proof is_due_at(trace, @seats, progress.selection, progress.other, @area_size, done + index)
     proof first_fit.runs_one_more(acts, @area_size, done + index)
-    prove acts[done..done + events.size][index] == acts[done + index]
     (id, size) = (event.request, trace.size_of(event.request))
     if event.is_free {
       @free(edit holes, id, size, proof_only(fates), proof_only(progress.other))

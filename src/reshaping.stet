@@ -21,17 +21,13 @@ fn Holes.add_leaf<A: Width>(edit self) -> NodeId {
   proved require @has_its_holes()
   claim @has_its_holes() and @has_new_leaf(old self, result)
 
-  spec before = self
   node = @spare_leaves.pop() else {
     @leaves.push(Leaf.blank<A>())
     @leaf_places.push(LeafPlace { parent: 0, floor: 0 })
     @leaf_spans = proof_only(@leaf_spans + [no_span()])
-    proof adds_leaf(before, self)
     return NodeId(@leaves.size - 1)
   }
 
-  proof keeps_links(before, self, Tear {})
-  prove are_spare(@spare_leaves, @leaf_spans)
   node
 }
 
@@ -40,17 +36,13 @@ fn Holes.add_branch<A: Width>(edit self) -> NodeId {
   proved require @has_its_holes() and @has_fresh_keys()
   claim @has_its_holes() and @has_fresh_keys() and @has_new_branch(old self, result)
 
-  spec before = self
   node = @spare_branches.pop() else {
     @branches.push(Branch.blank<A>())
     @branch_parents.push(0)
     @branch_spans = proof_only(@branch_spans + [no_span()])
-    proof adds_branch(before, self)
     return NodeId(@branches.size - 1)
   }
 
-  proof keeps_links(before, self, Tear {})
-  prove are_spare(@spare_branches, @branch_spans)
   node
 }
 
@@ -67,7 +59,6 @@ simd fn Holes.summary<A: Width>(self, level: Int, node: NodeId) -> Summary<A> {
     (largest(@branches[node].keys), @branches[node].ends)
   }
 
-  prove fills(ends, @span(level, node))
   Summary { key, end: ends[lanes_used(ends) - 1] }
 }
 
@@ -83,16 +74,13 @@ simd fn Holes.adopt<A: Width>(edit self, node: NodeId, level: Int, tear: ProofOn
   claim @is_tree(tear)
 
   spec before = self
-  prove fills(@branches[node].ends, @branch_spans[node])
   for lane in 0..lanes_used(@branches[node].ends) {
     invariant @has_adopted(before, node, level, lane)
 
     (child, slot) = (@branches[node].children[lane], Slot(node * lanes + lane))
     if level == 0 { @leaf_places[child].parent = slot } else { @branch_parents[child] = slot }
-    prove @is_adopted(node, level, child)
   }
 
-  prove @has_adopted(before, node, level, lanes)
   proof adopts(before, self, node, level, tear)
 }
 
@@ -107,7 +95,8 @@ simd fn Holes.split<A: Width>(edit self, leaf: NodeId) {
   var slot = @leaf_places[leaf].parent, level = 0
   var upper = @split_leaf(leaf)
   loop {
-    invariant @awaits_link(slot, level, upper) and identical(@sizes, old @sizes)
+    // All is sound, except that `upper` has half of the child in `slot`, and no parent yet.
+    invariant @awaits_link(slot, level, upper)
 
     node = slot / lanes
     @link(slot, level, upper)
@@ -132,7 +121,6 @@ inline fn Holes.split_leaf<A: Width>(edit self, leaf: NodeId) -> NodeId {
 
   (half, upper) = ((@fanout + 1) / 2, @add_leaf())
   spec before = self
-  prove @is_overfull(leaf, -1)
   @leaves.edit_two(leaf, upper, (from, to) => {
     rows.move_upper(edit from.sizes, edit to.sizes, half, 0)
     rows.move_upper(edit from.ends, edit to.ends, half, unused<A>())
@@ -154,7 +142,6 @@ inline fn Holes.split_branch<A: Width>(edit self, node: NodeId, level: Int) -> N
 
   (half, upper) = ((@fanout + 1) / 2, @add_branch())
   spec before = self
-  prove @is_overfull(-1, node)
   @branches.edit_two(node, upper, (from, to) => from.move_upper(edit to, half))
   spec border = @branches[node].ends[half - 1].int()
   @branch_spans = proof_only(divided(@branch_spans, node, upper, border))
@@ -175,7 +162,6 @@ inline fn Holes.link<A: Width>(edit self, slot: Slot, level: Int, upper: NodeId)
 
   spec before = self
   (node, lane) = (slot / lanes, slot % lanes)
-  prove are_keyed(@branches, @branch_spans, level, @sizes, @keyed)
   (low, high) = (@summary(level, @branches[node].children[lane]), @summary(level, upper))
   @branches[node].insert(lane + 1, upper, high)
   @branches[node].describe(lane, low)
@@ -193,7 +179,6 @@ inline fn Holes.add_root<A: Width>(edit self) {
 
   root = @add_branch()
   spec before = self
-  prove @is_overfull(-1, node) and are_keyed(@branches, @branch_spans, @height, @sizes, @keyed)
   summary = @summary(@height, @root)
   @branches[root].insert(0, @root, summary)
   @branch_parents[@root] = root * lanes
@@ -225,8 +210,8 @@ simd fn Holes.remove_last<A: Width>(edit self, leaf: NodeId, lane: Int) {
 
   height = @height
   for level in 0..height {
-    invariant @awaits_mending(slot, level, is_empty, gone, below) and @height == height
-    invariant identical(@sizes, before.sizes.without(gone))
+    // The nodes up to this level have lost the hole, and those above it still count on it.
+    invariant @awaits_mending(slot, level, is_empty, gone, below)
 
     above = @branch_parents[slot / lanes]
     is_empty = @mend(slot, level, is_empty, proof_only(gone), proof_only(below))
@@ -254,7 +239,6 @@ inline fn Holes.mend<A: Width>(
 
   spec before = self
   (node, lane) = (slot / lanes, slot % lanes)
-  proof reaches_slot(self, slot, level, is_dropped, gone, below)
   if is_dropped {
     @branches[node].remove(lane)
     proof removes_lane(

@@ -18,11 +18,7 @@ pub inline fn largest<T: Width>(row: [T; lanes]) -> T {
   claim result.int() == most_of(row, lanes)
 
   var most: T = 0
-  for lane in 0..lanes {
-    invariant most.int() == most_of(row, lane)
-
-    most = max(most, row[lane])
-  }
+  for lane in 0..lanes { most = max(most, row[lane]) }
 
   most
 }
@@ -35,10 +31,6 @@ pub inline fn largest_except<T: Width>(row: [T; lanes], at: Int) -> T {
   left_out = T.of_int(at)
   var most: T = 0
   for lane in 0..lanes {
-    invariant most.int() >= 0
-      and every done in 0..lane { done == at or row[done].int() <= most.int() }
-    invariant most.int() == 0 or any done in 0..lane { done != at and row[done] == most }
-
     value = row[lane]
     most = max(most, if T.of_int(lane) == left_out { 0 } else { value })
   }
@@ -98,10 +90,6 @@ pub inline fn raise_before<T: Width>(edit row: [u16; lanes], other: [T; lanes], 
   for lane in 0..lanes {
     value = u16.wrap(other[lane].int())
     row[lane] = max(row[lane], if u16(lane) < u16(at) { value } else { 0 })
-  }
-
-  prove every lane in 0..lanes {
-    row[lane] == max((old row)[lane], if lane < at { other[lane].int() } else { 0 })
   }
 }
 

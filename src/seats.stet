@@ -32,25 +32,15 @@ pub fn Seats.of(trace: Trace) -> Seats? {
     last = Step(min(first + stride, trace.last_step()))
     (frees, first_recent) = (trace.frees_by(last), trace.requests_by(last) - shared_seats)
     for id in frees[judged..] {
-      invariant groups.size * 32 >= trace.request_count() and share_briefly(groups, trace.steps())
-
-      spec before = groups
       proof if id >= first_recent { is_freed_in_time(trace, last, id) }
       groups[id / 32].lasting = cleared_if(id >= first_recent, groups[id / 32].lasting, id % 32)
-      prove every other in 0..groups.size * 32 {
-        is_lasting(groups, other)
-          == (is_lasting(before, other) and not (other == id and id >= first_recent))
-      }
     }
 
     judged = frees.size
   }
 
   var count: Size = shared_seats
-  spec marked = groups
   for index in 0..groups.size {
-    invariant groups.size == marked.size
-      and every i, group in groups { group.lasting == marked[i].lasting }
     invariant count >= shared_seats and are_numbered(groups, index, count)
 
     if count >= trace.request_count() { return none }
@@ -60,7 +50,6 @@ pub fn Seats.of(trace: Trace) -> Seats? {
 
   if count >= trace.request_count() { return none }
   seats = Seats { groups, count }
-  prove share_briefly(seats.groups, trace.steps())
   proof are_suitable(seats, trace.steps(), trace.request_count())
   seats
 }
@@ -145,8 +134,6 @@ proof fn is_freed_in_time(trace: Trace, step: Int, id: Int) {
   trace.is_history()
   prove every i in 0..step {
     history.is_asked(trace.steps()[..step], trace.steps()[i].request)
-  } by {
-    prove history.may_follow(trace.steps()[..i], trace.steps()[i])
   }
 }
 
@@ -164,6 +151,5 @@ proof fn are_suitable(seats: Seats, acts: [Act], count: Int) {
     }
   } by {
     bits.ranks_differ(seats.groups[low / 32].lasting)
-    prove not is_lasting(seats.groups, low) and not is_lasting(seats.groups, high)
   }
 }

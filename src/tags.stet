@@ -67,7 +67,6 @@ pub fn Tags.counts_by(self, count: u32) -> Counts {
   require count <= @size()
   claim result.frees == frees_before(@list(), count) and result.asks + result.frees == count
 
-  proof counts_agree(@list(), @bytes, count)
   if count == @size() { return @total }
   group = count / group_size
   mask = @frees_in(group)
@@ -88,18 +87,11 @@ pub fn Tags.find(self, frees: Bool, earlier: Int) -> Size {
   spec (whole, first) = (steps, @group_starts[group].of(frees))
   prove every bit in 0..65 {
     kind_before(@bytes, group * group_size + bit, frees) == first + ones_below(whole, bit)
-  } by {
-    counts_group(@bytes, group, mask, bit)
-    bits.flips(mask, bit)
   }
 
-  proof counts_rise(@bytes, @bytes.size)
-  prove earlier - first < ones_below(whole, 64)
   bit = bits.nth_set_bit(steps, earlier - @group_starts[group].of(frees))
   spec index = group * group_size + bit
-  prove has_bit(whole, bit) == (has_bit(mask, bit) == frees)
   proof counts_rise(@bytes, index)
-  prove index < @size()
   proof counts_agree(@list(), @bytes, index)
   group * group_size + bit
 }
@@ -116,17 +108,6 @@ pub inline fn Tags.group(self, group: Int) -> (Counts, u64) {
   }
 
   mask = @frees_in(group)
-  prove every bit in 0..group_size {
-    index = group * group_size + bit
-    if index < @size() {
-      @group_starts[group].frees + ones_below(mask, bit) == frees_before(@list(), index)
-        and ones_below(~mask, bit) == bit - ones_below(mask, bit)
-    }
-  } by {
-    counts_group(@bytes, group, mask, bit)
-    counts_agree(@list(), @bytes, group * group_size + bit)
-    bits.flips(mask, bit)
-  }
 
   (@group_starts[group], mask)
 }
@@ -152,7 +133,6 @@ pub inline fn Tags.alike_in(self, group: Int, tag: u8) -> u64 {
   }
 
   (tags, odd) = (@bytes.chunk(group, group_size), tag | 1)
-  prove every byte: u8 { (byte | 1 == odd) == (byte / 2 == tag / 2) }
   masks.bitmask_x64(k => tags[k] | 1 == odd)
 }
 
@@ -163,7 +143,6 @@ pub fn Tags.push(edit self, tag: u8) {
   claim @list() == (old self).list() + [tag]
   claim @total.frees == old @total.frees + Int(is_free(tag))
 
-  spec before = self
   index = @size()
   if index == @bytes.size {
     @group_starts.push(@total)
@@ -172,7 +151,6 @@ pub fn Tags.push(edit self, tag: u8) {
 
   @bytes[index] = tag
   if tag & 1 == 1 { @total.frees += 1 } else { @total.asks += 1 }
-  proof counts_agree(before.bytes, @bytes, index)
 }
 
 // Adds `replacements[tag]` for each of these tags.
@@ -180,18 +158,13 @@ pub simd fn Tags.extend(edit self, tags: [u8], replacements: [u8; 256]) {
   require @size() + tags.size <= u32.max_value()
   claim @list() == (old self).list() + tags.map(tag => replacements[tag])
 
-  spec before = self
   (first, size) = (Int(@size()), Int(@size()) + tags.size)
   group_count = size.ceil_div(group_size)
   @bytes.grow_to(group_count * group_size, 0)
   edit added = @bytes[first..size]
   for index, tag in tags { added[index] = replacements[tag] }
 
-  prove every i in 0..first { @bytes[i] == before.bytes[i] }
-  proof counts_agree(before.bytes, @bytes, first)
   for group in @group_starts.size..group_count {
-    invariant @group_starts.size == group and are_counted(@bytes, @group_starts)
-
     start = counts_up_to(@bytes, @group_starts, group * group_size)
     @group_starts.push(start)
   }
@@ -263,11 +236,9 @@ pub proof fn counts_join(a: [u8], b: [u8], count: Int) {
   decreases count
   claim frees_before(a + b, a.size + count) == frees_before(a, a.size) + frees_before(b, count)
 
-  if count > 0 { counts_join(a, b, count - 1) } else { counts_agree(a, a + b, a.size) }
+  if count > 0 { counts_join(a, b, count - 1) }
 }
 
 pub proof fn counts_all(tags: Tags) {
   claim tags.total.frees == frees_before(tags.list(), tags.list().size)
-
-  counts_agree(tags.list(), tags.bytes, tags.list().size)
 }

@@ -143,9 +143,7 @@ pub inline fn Trace.size_of(self, id: RequestId) -> Amount {
 // Has each request's size, or the largest u16 if that's less.
 pub inline fn Trace.capped_sizes(self) -> [u16] {
   claim result.size == @request_count()
-  claim every id, size in result { size == min(@act(id, false).size, u16.max_value()) } by {
-    column.is_capped(@sizes, id)
-  }
+  claim every id, size in result { size == min(@act(id, false).size, u16.max_value()) }
 
   @sizes.small
 }
@@ -168,9 +166,7 @@ pub fn Trace.number_of(self, id: RequestId) -> Size {
   }
 
   requests = @labels[@label_of(id)].requests
-  prove is_listed(requests, @label_of(id), @request_labels.numbers()) and requests.has(id)
   number = requests.partition_point(earlier => earlier <= id)
-  prove requests.get(number - 1) == id
   number
 }
 
@@ -316,13 +312,8 @@ pub simd fn Trace.read_events(
 
   var count: Size = 0
   for group in Int(from) / group_size..Int(to).ceil_div(group_size) {
-    spec done = picked(@steps()[from..max(from, min(group * group_size, to))], selection)
-
-    invariant count == done.size and @are_events(events, done)
-
     first = group * group_size
     chosen = @selected_in(group, selection) & bits.between(from - first, to - first)
-    prove @chooses(group, from, to, selection, chosen)
     @read_group(group, chosen, edit events, count)
     proof reads_group(self, events, count, group, from, to, selection, chosen, group_size)
     count += count_all(chosen)
@@ -353,7 +344,6 @@ inline fn Trace.read_group(self, group: Int, chosen: u64, edit events: [Event], 
     }
 
     invariant @has_read(events, count, group, chosen, ~frees & ~rest)
-    invariant every i in 0..min(count, events.size) { events[i] == (old events)[i] }
 
     bit = masks.first_set_bit(rest)
     request = RequestId(start.asks + count_below(~frees, bit))
@@ -369,7 +359,6 @@ inline fn Trace.read_group(self, group: Int, chosen: u64, edit events: [Event], 
     }
 
     invariant @has_read(events, count, group, chosen, ~rest)
-    invariant every i in 0..min(count, events.size) { events[i] == (old events)[i] }
 
     bit = masks.first_set_bit(rest)
     request = @frees[start.frees + count_below(frees, bit)]
@@ -401,14 +390,6 @@ inline fn Trace.labeled_in(self, group: Int, label: LabelId) -> u64 {
   }
 
   var steps = @tags.alike_in(group, tag_of(label, false))
-  prove every bit in 0..group_size {
-    if @steps().get(group * group_size + bit) is some(act) {
-      0 <= act.label < @labels.size
-        and has_bit(steps, bit) == (act.label % labels_in_tags == label % labels_in_tags)
-    }
-  } by {
-    prove @columns().is_right_at(group * group_size + bit)
-  }
 
   if @labels.size <= labels_in_tags and label < labels_in_tags { return steps }
 

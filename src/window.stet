@@ -84,7 +84,6 @@ fn least_obstructed(layout: Layout, wanted: Amount) -> Stretch {
     invariant needs_at_least(layout, wanted, best.last - best.first, first)
 
     invariant wins_ties(layout, wanted, best, first)
-    invariant first <= last and bytes == held(layout, first, last)
     invariant first == 0 or (best.first < first and best.first < best.last)
     invariant best_bytes
       == if first == 0 { Int.max_value() } else { held(layout, best.first, best.last) }
@@ -166,10 +165,6 @@ proof fn lower_places_are_taken(layout: Layout, wanted: Amount, gap: Size) {
   require gap <= layout.blocks.size, needs_at_least(layout, wanted, 1, gap)
   claim every at in layout.start..layout.gap_start(gap) {
     layout.blocks.any(block => overlaps(block, at, at + wanted))
-  } by {
-    next = layout.blocks.find_where(block => block.end > at) else layout.blocks.size
-    prove next < gap and not is_wide_enough(layout, next, next, wanted)
-    prove overlaps(layout.blocks[next], at, at + wanted)
   }
 }
 

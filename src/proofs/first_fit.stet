@@ -4,8 +4,6 @@ part of first_fit
 pub proof fn runs_one_more(acts: [Act], area: Size, count: Int) {
   require 0 <= count < acts.size
   claim identical(run(acts[..count + 1], area), after(run(acts[..count], area), area, acts[count]))
-
-  prove acts[..count + 1][..count] == acts[..count]
 }
 
 // A live block has every byte from its start to its end.
@@ -13,10 +11,6 @@ pub proof fn is_clear_at(fates: Fates, area: Size, at: Int) {
   claim every _, fate in fates {
     if not fate.is_freed and fate.start is some(start) and room_at(fates, area, at) > 0 {
       start + fate.size <= at or at + room_at(fates, area, at) <= start
-    }
-  } by {
-    if fate.start is some(start) {
-      prove not is_taken(fates, max(start, at)) and fate.covers(max(start, at))
     }
   }
 }
@@ -40,10 +34,8 @@ pub proof fn has_each_request(acts: [Act], area: Size) {
 
   if acts.size > 0 {
     (earlier, last) = (acts[..acts.size - 1], acts[acts.size - 1])
-    prove acts == earlier + [last]
     history.grows_valid(earlier, last)
     has_each_request(earlier, area)
-    prove identical(run(acts, area), after(run(earlier, area), area, last))
     prove run(earlier, area).has(last.request) == last.is_free
     cases last.is_free
   }
@@ -57,14 +49,10 @@ pub proof fn fates_are_final(acts: [Act], area: Size, count: Int) {
     run(acts, area).get(id) is some(last) and last == Fate { ..fate, is_freed: last.is_freed }
   }
 
-  if count == acts.size {
-    prove acts[..count] == acts
-  } else {
+  if count == acts.size {} else {
     fates_are_final(acts, area, count + 1)
-    runs_one_more(acts, area, count)
     history.begins_valid(acts, count)
     has_each_request(acts[..count], area)
-    prove run(acts[..count], area).has(acts[count].request) == acts[count].is_free
     prove every id, fate in run(acts[..count], area) {
       run(acts[..count + 1], area).get(id) is some(next)
         and next == Fate { ..fate, is_freed: next.is_freed }
@@ -94,7 +82,6 @@ pub proof fn can_be_cut_down(acts: [Act], wide: Size, narrow: Size, count: Int) 
   if count > 0 {
     can_be_cut_down(acts, wide, narrow, count - 1)
     runs_one_more(acts, wide, count - 1)
-    runs_one_more(acts, narrow, count - 1)
     (a, b, act) = (run(acts[..count - 1], wide), run(acts[..count - 1], narrow), acts[count - 1])
     prove history.may_follow(acts[..count - 1], act)
     if not act.is_free {
@@ -121,10 +108,6 @@ proof fn lands_alike(a: Fates, b: Fates, wide: Size, narrow: Size, size: Amount)
   }
 
   prove lowest_fit(a, wide, size) == lowest_fit(b, narrow, size)
-  if fate.start is some(start) {
-    prove every at in 0..start { room_at(b, narrow, at) == room_at(a, wide, at) }
-    prove widest_below(a, wide, start) == widest_below(b, narrow, start)
-  }
 }
 
 // The map has just the area's holes, whole, and an empty one at `top`.
@@ -147,22 +130,10 @@ spec fn is_in_hole(holes: HoleMap, at: Int) -> Bool {
   any end, size in holes { end - size <= at < end }
 }
 
-pub proof fn begins_empty(area: Size, top: Int) {
-  require area < top
-  claim are_holes_of(hole_map.one_hole(area, top), run([], area), area, top)
-    and run([], area).is_empty()
-
-  prove hole_map.one_hole(area, top).get(area) == area
-}
-
 proof fn room_in_holes(holes: HoleMap, fates: Fates, area: Size, top: Int, at: Int) {
   require are_holes_of(holes, fates, area, top)
   claim every end, size in holes {
     if end - size <= at < end { room_at(fates, area, at) == end - at }
-  } by {
-    prove end <= area and at >= 0
-    prove every byte in at..end { not is_taken(fates, byte) }
-    prove not is_in_hole(holes, end)
   }
 
   claim room_at(fates, area, at) == 0 or is_in_hole(holes, at)
@@ -173,10 +144,7 @@ pub proof fn is_refused(holes: HoleMap, fates: Fates, area: Size, top: Int, size
   require are_holes_of(holes, fates, area, top), size > area or widest(holes, -1, top) < size
   claim fate_of(fates, area, size) == Fate { size, start: none }
 
-  if lowest_fit(fates, area, size) is some(start) {
-    room_in_holes(holes, fates, area, top, start)
-    prove every end, hole_size in holes { hole_size <= widest(holes, -1, top) }
-  }
+  if lowest_fit(fates, area, size) is some(start) { room_in_holes(holes, fates, area, top, start) }
 }
 
 // The map's first fit is the model's.
@@ -197,19 +165,13 @@ pub proof fn is_granted(
   room_in_holes(holes, fates, area, top, start)
   prove every at in 0..start { room_at(fates, area, at) <= widest(holes, -1, end - 1) } by {
     room_in_holes(holes, fates, area, top, at)
-    prove every other, other_size in holes {
-      if other - other_size <= at { other < end and other_size <= widest(holes, -1, end - 1) }
-    }
   }
 
-  prove lowest_fit(fates, area, size) == start
   prove every other, other_size in holes {
     if other < end { other_size <= widest_below(fates, area, start) }
   } by {
     room_in_holes(holes, fates, area, top, other - other_size)
   }
-
-  prove widest(holes, -1, end - 1) <= widest_below(fates, area, start)
 }
 
 // A new request takes the start of its hole, if it has one.
@@ -239,11 +201,7 @@ pub proof fn takes_hole(
   prove are_apart(rest) and is_clear_of(rest, start, start + size)
   prove next.get(id) == fate_of(fates, area, size) and rest.get(end) == end - start - size
   prove every at in 0..area { is_taken(next, at) or is_in_hole(rest, at) } by {
-    if is_taken(fates, at) {
-      prove is_taken(next, at)
-    } else if not start <= at < end {
-      prove is_in_hole(rest, at)
-    }
+    if is_taken(fates, at) {} else if not start <= at < end { prove is_in_hole(rest, at) }
   }
 }
 
@@ -258,12 +216,6 @@ pub proof fn takes_nothing(
 ) {
   require are_holes_of(holes, fates, area, top), fate.start is none, fates.get(id)?.start is none
   claim are_holes_of(holes, fates.with_entry(id, fate), area, top)
-
-  prove every at in 0..area {
-    if is_taken(fates, at) { is_taken(fates.with_entry(id, fate), at) }
-  }
-
-  prove are_separate(fates.with_entry(id, fate), area)
 }
 
 pub proof fn can_be_freed(holes: HoleMap, fates: Fates, area: Size, top: Int, id: Int) {
@@ -297,9 +249,6 @@ pub proof fn gives_back(
   (low, high) = (start - size_at(holes, start), end_from(holes, end))
   can_be_freed(holes, fates, area, top, id)
   prove 0 <= low <= start and end <= high <= area
-  prove every other, size in holes {
-    other == start or other == high or other < low or other - size > high
-  }
 
   prove every other, size in joined {
     if other == high { size == high - low } else { other != start and holes.get(other) == size }
@@ -314,7 +263,6 @@ pub proof fn gives_back(
     if other.start is some(from) {
       prove fates.get(other_id) == other and is_clear_of(holes, from, from + other.size)
       prove from + other.size <= start or end <= from
-      prove from + other.size <= low or high <= from
     }
   }
 

@@ -86,8 +86,6 @@ proof fn notes_agree<A: Width>(a: Placer<A>, b: Placer<A>, fates: Fates) {
   require a.is_set_up_like(b)
   claim identical(a, b)
 
-  prove a.reach == b.reach
-
   placer.is_decided(a, b, no_fates().union(fates))
 }
 
@@ -140,7 +138,6 @@ pub proof fn has_fates(heap: Heap, trace: Trace, area: Area) {
   }
 
   trace.is_history()
-  prove trace.steps()[..trace.steps().size] == trace.steps()
   has_selected(trace, heap.selection(area), heap.area_size(area), trace.steps().size)
   first_fit.no_byte_is_shared(heap.acts(trace.steps(), area), heap.area_size(area))
 }
@@ -166,20 +163,14 @@ proof fn follows_from(heap: Heap, trace: Trace, seen: Fates) {
 
   if heap.placer is :narrow(notes) { placer.recalls(notes, seen) }
   if heap.placer is :wide(notes) { placer.recalls(notes, seen) }
-  prove placer.has_refusals(heap.noted_refusals(), seen, true)
   prove every id in 0..trace.request_count() {
     heap.fate(trace, id) is some(fate) and heap.knows(id, fate, heap.base(heap.area_at(trace, id)))
-  } by {
-    prove seen.get(id) is some(noted)
-      and (noted.start is none or not heap.remembers() or heap.has_sighting(id, noted))
   }
 }
 
 proof fn is_caught_up(runner: Runner, trace: Trace) {
   require runner.has_run(trace.steps()), runner.heap.step == trace.steps().size
   claim runner.heap.follows(trace) and runner.heap.remembers()
-
-  prove trace.steps()[..runner.heap.step] == trace.steps()
 
   has_fates(runner.heap, trace, :main)
   follows_from(runner.heap, trace, no_fates().union(runner.heap.fates(trace.steps(), :main)))
@@ -203,11 +194,6 @@ proof fn is_replayed(heap: Heap, trace: Trace, first_size: Size) {
     trace.is_history()
     history.picks_valid(trace.steps(), heap.selection(:separate))
     first_fit.can_be_cut_down(acts, first_size, size, acts.size)
-    prove acts[..acts.size] == acts
-  }
-
-  prove every id: Int {
-    first.has(id) == heap.fates(trace.steps(), :separate).has(id)
   }
 
   follows_from(heap, trace, first.union(heap.fates(trace.steps(), :main)))
@@ -272,18 +258,11 @@ proof fn is_shown(heap: Heap, trace: Trace, area: Area, step: Int, layout: Layou
   claim layout.shows(fates)
 
   knows_each(heap, trace)
-  prove every block in layout.blocks {
-    is_asked(trace.steps(), block.request) and heap.area_at(trace, block.request) == area
-  }
 
   if heap.apart is not none or area is :main {
     had_fates(heap, trace, area, step)
     prove every block in layout.blocks {
       fates.get(block.request) is some(fate) and block.is_of(fate, layout.start)
-    }
-
-    prove every id, fate in fates {
-      if fate.is_live() { heap.is_within(trace, step, layout.start, layout.end, id) }
     }
   }
 }
@@ -307,8 +286,5 @@ pub proof fn had_fates(heap: Heap, trace: Trace, area: Area, step: Int) {
   trace.is_history()
   has_selected(trace, selection, size, step)
   history.picks_valid(trace.steps(), selection)
-  history.picks_in_parts(trace.steps(), selection, 0, step)
-  prove picked(trace.steps(), selection)[..picked(steps, selection).size]
-    == picked(steps, selection)
   first_fit.fates_are_final(picked(trace.steps(), selection), size, picked(steps, selection).size)
 }

@@ -50,9 +50,7 @@ pub proof fn are_together(
     every i, id in ids { id == layout.blocks[first + i].request }
   claim can_be_told_together(trace, heap, ids)
 
-  if heap.apart is none and area is :separate {
-    prove layout.blocks.is_empty()
-  } else {
+  if heap.apart is none and area is :separate {} else {
     had_fates(heap, trace, area, step)
     window.blocks_are_in_order(layout)
     prove every i, id in ids {
@@ -175,17 +173,12 @@ proof fn are_in_order(subjects: [Subject], story: Past) {
     every i in 0..j {
       story.time_of(subjects[i].id) < story.time_of(subjects[j].id)
     }
-  } by {
-    past.is_asked_once(story, subjects[i].id)
-    past.is_asked_once(story, subjects[j].id)
   }
 
   claim every subject in subjects {
     every i, act in story.acts {
       if act.request == subject.id and not act.is_free { i == story.time_of(subject.id) }
     }
-  } by {
-    past.is_asked_once(story, subject.id)
   }
 }
 
@@ -198,8 +191,6 @@ proof fn is_a_stretch(story: Past, trace: Trace, heap: Heap, area: Selection, fr
   claim low <= high <= story.acts.size
     and story.acts[low..high] == picked(trace.steps()[from..to], area)
   claim story.acts[..high] == picked(trace.steps()[..to], area)
-
-  history.picks_in_parts(trace.steps(), area, from, to)
 }
 
 proof fn knows_act(story: Past, trace: Trace, heap: Heap, area: Selection, time: Int) {
@@ -269,15 +260,9 @@ proof fn touches_the_next(trails: Trails, story: Past, count: Int, start: Int, e
   } by {
     if trails.by_end.get(high) is some(trail) {
       past.goes_back(story, count, trail.start, high)
-      prove every other in end..high { trails.by_end.get(other) is none } by {
-        if trails.by_end.get(other) is some(lower) {
-          past.holes_are_apart(story, count, trail.start, high, lower.start, other)
-        }
-      }
+      prove every other in end..high { trails.by_end.get(other) is none }
     }
   }
-
-  history.begins_valid(story.acts, count - 1)
 }
 
 // A step whose block is nowhere near the span leaves the trails as they are.
@@ -286,17 +271,6 @@ spec fn is_irrelevant(story: Past, time: Int, span: Span) -> Bool {
     and if story.start_of(act.request) is some(start) {
       not span.low <= (if act.is_free { start } else { start + act.size }) <= span.high
     }
-}
-
-proof fn passes_over(trails: Trails, story: Past, count: Int) {
-  require trails.are_holes(story, count), is_irrelevant(story, count - 1, trails.span)
-  claim trails.has_undone(trails, story, count)
-
-  prove every end: Int {
-    if trails.by_end.get(end) is some(trail) {
-      trail.start < end and not touches(story, count, trail.start, end)
-    }
-  }
 }
 
 proof fn steps_back(before: Trails, after: Trails, subjects: [Subject], story: Past, time: Int) {
@@ -318,23 +292,6 @@ proof fn steps_back(before: Trails, after: Trails, subjects: [Subject], story: P
     }
   } by {
     if before.by_end.get(end) is some(was) { past.goes_back(story, time + 1, was.start, end) }
-  }
-
-  prove after.are_holes(story, time)
-  prove after.are_followed(subjects, story, time)
-  prove every end: Int {
-    if before.by_end.get(end) is some(was) and story.widens(time + 1, was.start, end) {
-      every place in was.places {
-        place < subjects.size and after.found[place] == story.widened_by(subjects[place].id)
-      }
-    }
-  }
-
-  prove every i, subject in subjects {
-    after.found[i] == story.widened_by(subject.id)
-      or (after.found[i] is none and (i < after.unseen or after.has_place(subject.hole_end, i)))
-  } by {
-    cases after.found[i] == before.found[i]
   }
 }
 
@@ -372,15 +329,6 @@ proof fn begins_trail(before: Trails, after: Trails, subjects: [Subject], story:
   if before.by_end.get(subject.hole_end) is some(was) {
     past.holes_are_apart(story, time, was.start, subject.hole_end, subject.offset, subject.hole_end)
   }
-
-  prove subject.offset < subject.hole_end
-    and story.widened_by(subject.id) == story.widener(time, subject.offset)
-  prove after.are_holes(story, time)
-  prove after.are_followed(subjects, story, time)
-  prove after.has_place(subject.hole_end, after.unseen)
-  prove every i, each in subjects {
-    if before.has_place(each.hole_end, i) { after.has_place(each.hole_end, i) }
-  }
 }
 
 // With no trail to follow, the search can go straight to the next subject.
@@ -409,10 +357,7 @@ proof fn jumps(
   claim after.is_at(subjects, story, picked(trace.steps()[..step], area).size)
 
   is_a_stretch(story, trace, heap, area, 0, step)
-  prove picks(area, trace.act(id, false).label)
-    and trace.steps()[..step][step - 1] == trace.act(id, false)
   prove picked(trace.steps()[..step], area).has(trace.act(id, false))
-  prove story.time_of(id) < picked(trace.steps()[..step], area).size
 }
 
 // Before the first free, nothing had widened any hole.
@@ -436,18 +381,12 @@ proof fn is_finished(
 
   claim every i, subject in subjects { trails.found[i] == story.widened_by(subject.id) } by {
     past.is_unwidened(story, count, subject.offset)
-    if i < trails.unseen {
-      past.is_unwidened(story, story.time_of(subject.id), subject.offset)
-    }
   }
 
-  is_a_stretch(story, trace, heap, area, 0, step)
   are_in_order(subjects, story)
   prove every act in trace.steps()[..step] { not act.is_free } by {
     prove not is_freed(trace.steps()[..step], act.request)
   }
-
-  prove every i in 0..count { not story.acts[..count][i].is_free }
 }
 
 proof fn skips_steps(trails: Trails, subjects: [Subject], story: Past, from: Int, to: Int) {
@@ -457,7 +396,6 @@ proof fn skips_steps(trails: Trails, subjects: [Subject], story: Past, from: Int
   claim trails.is_back_at(subjects, story, from)
 
   if from < to {
-    passes_over(trails, story, to)
     steps_back(trails, trails, subjects, story, to - 1)
     skips_steps(trails, subjects, story, from, to - 1)
   }
@@ -501,7 +439,6 @@ proof fn skips_batch(
   trace.is_history()
   trace.frees_between(earlier, step)
   is_a_stretch(story, trace, heap, area, earlier, step)
-  is_a_stretch(story, trace, heap, area, 0, earlier)
   prove every i in earlier..step {
     trace.steps()[i].is_free or first <= trace.steps()[i].request < end
   } by {
@@ -511,21 +448,13 @@ proof fn skips_batch(
     prove not is_asked(trace.steps()[..earlier], trace.steps()[i].request)
   }
 
-  prove every act in trace.steps()[earlier..step] {
-    if act.is_free { freed.any(id => id == act.request) } else { first <= act.request < end }
-  }
-
   prove every time in from..to { is_irrelevant(story, time, trails.span) } by {
     knows_act(story, trace, heap, area, time)
-    act = story.acts[time]
-    prove story.acts[from..to][time - from] == act and trace.steps()[earlier..step].has(act)
-    prove if act.is_free { freed.any(id => id == act.request) } else { first <= act.request < end }
   }
 
   skips_steps(trails, subjects, story, from, to)
   if trails.unseen > 0 {
     id = subjects[trails.unseen - 1].id
     prove is_asked(trace.steps()[..earlier], id) and picks(area, trace.act(id, false).label)
-    prove is_asked(picked(trace.steps()[..earlier], area), id)
   }
 }

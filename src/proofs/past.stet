@@ -56,15 +56,9 @@ proof fn takes_a_step(past: Past, count: Int) {
   prove fate.is_freed == act.is_free
     and if act.is_free { before[act.request] == Fate { ..fate, is_freed: false } }
   if act.is_free {
-    prove after.get(act.request) == fate and before.get(act.request) == before[act.request]
     differs_by_one(after, before, past.area, act.request, before[act.request])
   } else {
     differs_by_one(before, after, past.area, act.request, fate)
-  }
-
-  if not act.is_free and fate.start is some(start) and start > 0 {
-    prove room_at(before, past.area, start - 1) < act.size <= room_at(before, past.area, start)
-    prove is_taken(before, start - 1)
   }
 }
 
@@ -83,22 +77,9 @@ pub proof fn goes_back(past: Past, count: Int, low: Int, high: Int) {
 
   takes_a_step(past, count)
   fates = past.fates(count)
-  if act.is_free and past.start_of(act.request) is some(start) {
-    prove every at in low..high {
-      (room_at(fates, past.area, min(start, at)) > max(start, at) - min(start, at))
-        == (low <= start < high)
-    }
-
-    prove if low <= start < high {
-      start + act.size <= high
-    } else {
-      start + act.size < low or start > high
-    }
-  }
 
   if not act.is_free and past.start_of(act.request) is some(start) {
     prove is_taken(fates, max(start, low)) or max(start, low) >= start + act.size
-    prove start + act.size <= low or start > high
   }
 }
 
@@ -140,16 +121,6 @@ pub proof fn is_asked_once(past: Past, id: Int) {
   claim every i in 0..time { past.acts[i].request < id }
 
   first_fit.has_each_request(past.acts, past.area)
-  prove time < past.acts.size and history.may_follow(past.acts[..time], past.acts[time])
-  prove not past.acts[time].is_free
-  prove every i in time + 1..past.acts.size {
-    past.acts[i].is_free or past.acts[i].request > id
-  } by {
-    prove history.may_follow(past.acts[..i], past.acts[i])
-      and past.acts[..i][time] == past.acts[time]
-  }
-
-  prove every i in 0..time { past.acts[..time][i].request < id }
 }
 
 // A block took the start of a whole hole, whose size is in its fate.
@@ -161,12 +132,8 @@ pub proof fn landed_in_a_hole(past: Past, id: Int) {
 
   time = past.time_of(id)
   is_asked_once(past, id)
-  takes_a_step(past, time + 1)
   history.begins_valid(past.acts, time)
-  first_fit.runs_one_more(past.acts, past.area, time)
   first_fit.fates_are_final(past.acts, past.area, time + 1)
-  prove past.fates(time + 1).get(id) == first_fit.fate_of(past.fates(time), past.area, fate.size)
-  prove fate.hole_size == room_at(past.fates(time), past.area, start)
 }
 
 pub spec fn Past.end_of(self, id: Int) -> Int? {
@@ -191,20 +158,14 @@ pub proof fn below_is_the_last(past: Past, id: Int) {
   time = past.time_of(id)
   is_asked_once(past, id)
   landed_in_a_hole(past, id)
-  history.begins_valid(past.acts, time)
   first_fit.has_each_request(past.acts[..time], past.area)
   first_fit.fates_are_final(past.acts, past.area, time)
   if past.below(id) is some(below) {
     block = past.fates(time)[below]
     prove block.covers(start - 1) and not is_taken(past.fates(time), start)
-    prove past.fates(time).get(below) == block and not block.covers(start)
-    prove past.end_of(below) == start
-    is_asked_once(past, below)
     prove history.may_follow(past.acts[..past.time_of(below)], past.acts[past.time_of(below)])
-    prove 0 <= below < id
     prove every other in below + 1..id { past.end_of(other) != start } by {
       is_asked_once(past, other)
-      prove past.time_of(below) < past.time_of(other) < time
       stays_taken(past, below, past.time_of(other), time, start - 1)
       takes_a_step(past, past.time_of(other) + 1)
     }
@@ -217,11 +178,8 @@ proof fn stays_taken(past: Past, id: Int, earlier: Int, later: Int, at: Int) {
   require past.fates(later).get(id) is some(fate) and fate.covers(at)
   claim is_taken(past.fates(earlier), at)
 
-  history.begins_valid(past.acts, earlier)
-  history.begins_valid(past.acts, later)
   first_fit.has_each_request(past.acts[..earlier], past.area)
   first_fit.has_each_request(past.acts[..later], past.area)
-  prove past.acts[..later][..earlier] == past.acts[..earlier]
   first_fit.fates_are_final(past.acts[..later], past.area, earlier)
   prove past.acts[..earlier][past.time_of(id)].request == id
   prove past.fates(earlier).get(id) is some(fate) and fate.covers(at)
@@ -238,16 +196,6 @@ proof fn differs_by_one(fewer: Fates, more: Fates, area: Size, id: Int, fate: Fa
       is_taken(more, at) and not is_taken(fewer, at)
     } else {
       is_taken(fewer, at) == is_taken(more, at)
-    }
-  } by {
-    prove every other, each in fewer {
-      if each.covers(at) {
-        more.get(other) == each and other != id and is_taken(more, at)
-      }
-    }
-
-    prove every other, each in more {
-      if other != id and each.covers(at) { fewer.get(other) == each and is_taken(fewer, at) }
     }
   }
 }

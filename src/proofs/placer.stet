@@ -233,20 +233,12 @@ pub proof fn begins<A: Width>(
   require placer.area_size < A.limit - 1, placer.reach == 0, placer.records(other, true)
   claim placer.is_at(holes, run(picked(steps[..0], selection), placer.area_size), other)
 
-  prove picked(steps[..0], selection) == []
-
-  first_fit.begins_empty(placer.area_size, A.limit - 1)
   records_alike(placer, other, other.union(run([], placer.area_size)), other.is_empty())
 }
 
 pub proof fn records_alike<A: Width>(placer: Placer<A>, a: Fates, b: Fates, is_sorted: Bool) {
   require placer.records(a, true), every id: Int { a.get(id) == b.get(id) }
   claim placer.records(b, is_sorted)
-}
-
-pub proof fn records_nothing<A: Width>(placer: Placer<A>) {
-  require placer.is_new(placer.area_size)
-  claim placer.records(first_fit.no_fates(), true)
 }
 
 proof fn grows<A: Width>(before: Placer<A>, grown: Placer<A>, known: Fates, is_sorted: Bool) {
@@ -280,9 +272,6 @@ proof fn sorts<A: Width>(before: Placer<A>, sorted: Placer<A>, known: Fates, was
   }
 
   claim sorted.records(known, true)
-
-  prove has_refusals(sorted.refusals, known, false)
-  prove if sorted.keeps_sightings { has_large_sightings(sorted.large_sightings, known, false) }
 }
 
 proof fn notes_free<A: Width>(placer: Placer<A>, fates: Fates, other: Fates, id: Int) {
@@ -400,25 +389,13 @@ pub proof fn is_decided<A: Width>(a: Placer<A>, b: Placer<A>, known: Fates) {
   claim identical(a, b)
 
   prove a.starts.size == 0 or known.has(a.starts.size - 1)
-  prove b.starts.size == 0 or known.has(b.starts.size - 1)
-  prove a.starts.size == b.starts.size
-  prove every id in 0..a.starts.size {
-    known.has(id) and a.starts[id] == b.starts[id] and a.sightings[id] == b.sightings[id]
-  }
-
-  prove every id in a.refusals { b.refusals.has(id) }
-  prove every id in b.refusals { a.refusals.has(id) }
 
   are_same_ids(a.refusals.map(id => Int(id)), b.refusals.map(id => Int(id)))
-  prove a.refusals == b.refusals
   (left, right) = (
     a.large_sightings.map(large => Int(large.request)),
     b.large_sightings.map(large => Int(large.request)),
   )
   are_same_ids(left, right)
-  prove every i in 0..left.size {
-    left[i] == right[i] and a.large_sightings[i] == b.large_sightings[i]
-  }
 }
 
 proof fn are_same_ids(a: [Int], b: [Int]) {
@@ -432,8 +409,6 @@ proof fn are_same_ids(a: [Int], b: [Int]) {
 
   require every id in a { b.has(id) }, every id in b { a.has(id) }
   claim a == b
-
-  same_members_sorted(a, b, (x, y) => x < y)
 }
 
 proof fn has_all_requests(trace: Trace, from: Int, area: Size) {
@@ -447,7 +422,6 @@ proof fn has_all_requests(trace: Trace, from: Int, area: Size) {
   trace.is_history()
   prove picked(trace.steps(), :all) == trace.steps()
     and picked(trace.steps()[..from], :all) == trace.steps()[..from]
-  history.begins_valid(trace.steps(), from)
   first_fit.has_each_request(trace.steps(), area)
   first_fit.has_each_request(trace.steps()[..from], area)
 }

@@ -120,14 +120,6 @@ proof fn lists_request(before: [Label], after: [Label], owners: [Int], label: In
   }
 
   claim are_listed(after, owners + [label])
-
-  prove every other in 0..after.size {
-    is_listed(after[other].requests, other, owners + [label])
-  } by {
-    prove is_listed(before[other].requests, other, owners)
-  }
-
-  prove after[label].requests[before[label].requests.size] == id
 }
 
 proof fn keeps_labels(
@@ -152,11 +144,7 @@ proof fn extends(before: Columns, after: Columns) {
   claim every i in 0..before.tags.size { after.is_right_at(i) }
   claim frees_before(after.tags, before.tags.size) == before.frees.size
 
-  tags.counts_agree(before.tags, after.tags, before.tags.size)
   tags.counts_rise(before.tags, before.tags.size)
-  prove every i in 0..before.tags.size {
-    before.is_right_at(i) and after.request_at(i) == before.request_at(i)
-  }
 }
 
 // What the first `count` steps have asked for and freed.
@@ -171,16 +159,7 @@ proof fn recalls(columns: Columns, count: Int) {
     is_freed(steps, id) == columns.frees[..freed].any(each => each == id)
   }
 
-  tags.counts_rise(columns.tags, columns.tags.size)
-  if count > 0 {
-    recalls(columns, count - 1)
-    prove steps == columns.steps()[..count - 1] + [columns.steps()[count - 1]]
-    prove steps[count - 1]
-      == columns.act(columns.request_at(count - 1), is_free(columns.tags[count - 1]))
-    if is_free(columns.tags[count - 1]) {
-      prove columns.frees[..freed] == columns.frees[..freed - 1] + [columns.frees[freed - 1]]
-    }
-  }
+  if count > 0 { recalls(columns, count - 1) }
 }
 
 proof fn follows_at(columns: Columns, freed: BitSet, index: Int) {
@@ -194,14 +173,8 @@ proof fn follows_at(columns: Columns, freed: BitSet, index: Int) {
   recalls(columns, index + 1)
   tags.counts_rise(columns.tags, index)
   (earlier, act) = (columns.steps()[..index], columns.steps()[index])
-  prove columns.is_right_at(index)
   if act.is_free {
     prove is_asked(earlier, act.request) and not is_freed(earlier, act.request)
-    prove every each in earlier { each == columns.act(each.request, each.is_free) }
-  } else {
-    prove every i in 0..index { columns.request_at(i) < act.request } by {
-      prove columns.is_right_at(i)
-    }
   }
 }
 
@@ -218,18 +191,13 @@ pub proof fn Trace.is_history(self) {
     follows_at(@columns(), @freed, i)
   }
 
-  prove every i in 0..@steps().size { @columns().is_right_at(i) }
-
   recalls(@columns(), @steps().size)
-  prove @steps()[..@steps().size] == @steps()
 }
 
 proof fn recalls_all(trace: Trace) {
   claim every id: Int { is_freed(trace.steps(), id) == trace.freed.has(id) }
 
   recalls(trace.columns(), trace.steps().size)
-  prove trace.steps()[..trace.steps().size] == trace.steps()
-    and trace.frees[..trace.frees.size] == trace.frees
 }
 
 // The events of a group's chosen steps are in their places, after the `count` that came before.
@@ -288,11 +256,7 @@ proof fn reads_group(
 
   if bit > 0 {
     reads_group(trace, events, count, group, from, to, selection, chosen, bit - 1)
-    index = group * group_size + bit - 1
     prove ones_below(chosen, bit) == ones_below(chosen, bit - 1) + Int(has_bit(chosen, bit - 1))
-    if from <= index < to {
-      history.picks_one_more(trace.steps(), selection, from, index)
-    }
   }
 }
 
@@ -325,26 +289,10 @@ proof fn adds_batch(before: Columns, after: Columns, batch: Batch, labels: [Labe
 
   extends(before, after)
   added = after.tags[before.tags.size..]
-  prove after.tags == before.tags + added
   prove every tag in batch.tags { tag / 2 < labels.size }
-  prove every k in 0..added.size { is_free(added[k]) == is_free(batch.tags[k]) }
-  tags.counts_agree(added, batch.tags, added.size)
   prove every k in 0..added.size + 1 {
     frees_before(after.tags, before.tags.size + k)
       == before.frees.size + frees_before(batch.tags, k)
-  } by {
-    tags.counts_join(before.tags, added, k)
-  }
-
-  prove every i in before.tags.size..after.tags.size { after.is_right_at(i) } by {
-    k = i - before.tags.size
-    prove frees_before(after.tags, i) == before.frees.size + frees_before(batch.tags, k)
-    prove is_free(after.tags[i]) == is_free(batch.tags[k])
-    cases is_free(batch.tags[k])
-  }
-
-  prove every id in before.owners.size..after.owners.size {
-    after.owners[id] == labels[batch.ask_labels[id - before.owners.size]]
   }
 }
 
@@ -355,9 +303,6 @@ proof fn frees_are_of_the_past(trace: Trace, step: Int, id: Int) {
 
   trace.is_history()
   recalls(trace.columns(), step - 1)
-  recalls(trace.columns(), step)
-  prove history.may_follow(trace.steps()[..step - 1], trace.steps()[step - 1])
-  prove frees_before(trace.tags.list(), step) == frees_before(trace.tags.list(), step - 1)
   prove every freed in trace.frees[..frees_before(trace.tags.list(), step)] {
     is_freed(trace.steps()[..step - 1], freed)
   }
@@ -368,8 +313,6 @@ proof fn lists_one_more(frees: [RequestId], before: BitSet, after: BitSet, id: R
     not before.has(id),
     every each: Int { after.has(each) == (each == id or before.has(each)) }
   claim lists_once(frees + [id], after)
-
-  prove (frees + [id])[frees.size] == id
 }
 
 // The trace's labels for a batch's requests.
@@ -412,12 +355,7 @@ pub proof fn Trace.frees_between(self, from: Int, to: Int) {
     }
   } by {
     tags.counts_rise(@tags.list(), i)
-    prove @frees_up_to(to)[@frees_up_to(from).size..][
-      frees_before(@tags.list(), i) - frees_before(@tags.list(), from)
-    ] == @steps()[i].request
   }
 
-  recalls(@columns(), from)
-  recalls(@columns(), to)
   tags.counts_rise(@tags.list(), to)
 }

@@ -15,10 +15,6 @@ proof fn finds_leaf<A: Width>(tree: Holes<A>, id: Int, at: Int, lane: Int) {
   claim lane < lanes - 1
   claim tree.sizes.get(at)
     == if leaf.ends[lane].int() == at { some(leaf.sizes[lane].int()) } else { none }
-
-  prove span.level == 0 and holds(leaf, span, tree.sizes)
-  prove span.low < at
-  is_alone(leaf, span, tree.sizes, lane)
 }
 
 // The next lane has the only hole that could touch the block's end.
@@ -44,13 +40,6 @@ proof fn finds_hole_above<A: Width>(
   claim next_size >= 0 and next_end - next_size >= end and holes.get(next_end) == next_size
   claim hole_map.end_from(holes, end) == if next_end - next_size == end { next_end } else { end }
   claim 0 <= size_at(holes, start) <= start
-
-  is_alone(leaf, span, holes, next)
-  prove low_of(leaf.ends, span.low, next) <= start < next_end
-  prove next_end - next_size >= end
-  prove every other, size in holes {
-    if other - size == end { other == next_end }
-  }
 }
 
 // `count` lanes from `lane` on make way for one hole. They're those that end from `start` to `end`.
@@ -110,7 +99,6 @@ proof fn splices_leaf<A: Width>(
   prove every each in lane + count..lanes { was.ends[each].int() > end }
   prove any each in 0..lanes { now.ends[each].int() == span.high }
   prove fills(now.ends, span)
-  prove holds(now, span, after.sizes)
   changes_leaf(before.leaves, before.leaf_spans, id, now, before.sizes, after.sizes)
 }
 
@@ -120,18 +108,6 @@ spec fn is_raised(before: HoleMap, after: HoleMap, span: Span, key: Int) -> Bool
     and agree_outside(before, after, span.low, span.high)
     and min(widest(after, span.low, span.high), large)
       == max(min(widest(before, span.low, span.high), large), key)
-}
-
-proof fn stays_raised(before: HoleMap, after: HoleMap, part: Span, whole: Span, key: Int) {
-  require is_raised(before, after, part, key), whole.low <= part.low, part.high <= whole.high
-  claim is_raised(before, after, whole, key)
-
-  widest_agrees(before, after, whole.low, part.low)
-  widest_agrees(before, after, part.high, whole.high)
-  widest_joins(before, whole.low, part.low, part.high)
-  widest_joins(before, whole.low, part.high, whole.high)
-  widest_joins(after, whole.low, part.low, part.high)
-  widest_joins(after, whole.low, part.high, whole.high)
 }
 
 // What the keys stand for after a free. No key is lowered, so the stale leaf keeps its old holes.
@@ -160,8 +136,4 @@ proof fn raises_keyed<A: Width>(tree: Holes<A>, id: Int, start: Int, end: Int, s
   claim is_raised(tree.keyed, keyed, span, min(size, large))
   claim agree_outside(keyed, sizes, stale.low, stale.high)
   claim every at: Int { size_at(keyed, at) >= size_at(sizes, at) }
-
-  prove id == tree.stale_leaf or span.high <= stale.low or stale.high <= span.low
-  prove size_at(keyed, end) == max(size, size_at(tree.keyed, end))
-  prove widest(keyed, span.low, span.high) == max(widest(tree.keyed, span.low, span.high), size)
 }

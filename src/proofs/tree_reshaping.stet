@@ -116,8 +116,6 @@ proof fn has_one_parent<A: Width>(tree: Holes<A>, level: Int, id: Int) {
     }
   } by {
     goes_up(tree, level, id)
-    goes_down(tree, level + 1, node, lane)
-    prove node == tree.parent(level, id) / lanes
   }
 }
 
@@ -159,53 +157,6 @@ spec fn Holes.has_new_branch<A: Width>(self, before: Holes<A>, id: Int) -> Bool 
     and every added in before.branches.size..@branches.size {
       not is_used(@branches[added].ends, lanes - 2)
     }
-}
-
-proof fn adds_leaf<A: Width>(before: Holes<A>, after: Holes<A>) {
-  spec id = before.leaves.size
-
-  require before.has_its_holes(), after.leaves.size == id + 1, after.leaf_places.size == id + 1
-  require identical(after, Holes<A> {
-    ..before,
-    leaves: after.leaves,
-    leaf_places: after.leaf_places,
-    leaf_spans: after.leaf_spans,
-  })
-
-  require before.leaves.is_prefix_of(after.leaves),
-    before.leaf_places.is_prefix_of(after.leaf_places)
-  require after.leaf_spans == before.leaf_spans + [no_span()],
-    is_blank(after.leaves[id].ends, after.leaves[id].sizes)
-
-  claim after.has_its_holes()
-
-  prove after.has_rows() and after.links_down(Tear {})
-  prove after.leaves_link_up(Tear {}) and after.branches_link_up(Tear {})
-}
-
-proof fn adds_branch<A: Width>(before: Holes<A>, after: Holes<A>) {
-  spec id = before.branches.size
-
-  require before.has_its_holes(),
-    before.has_fresh_keys(),
-    after.branches.size == id + 1,
-    after.branch_parents.size == id + 1
-  require identical(after, Holes<A> {
-    ..before,
-    branches: after.branches,
-    branch_parents: after.branch_parents,
-    branch_spans: after.branch_spans,
-  })
-
-  require before.branches.is_prefix_of(after.branches),
-    before.branch_parents.is_prefix_of(after.branch_parents)
-  require after.branch_spans == before.branch_spans + [no_span()],
-    is_blank(after.branches[id].ends, after.branches[id].keys)
-
-  claim after.has_its_holes() and after.has_fresh_keys()
-
-  prove after.has_rows() and after.links_down(Tear {})
-  prove after.leaves_link_up(Tear {}) and after.branches_link_up(Tear {})
 }
 
 proof fn adds_root<A: Width>(before: Holes<A>, after: Holes<A>, summary: Summary<A>) {
@@ -405,9 +356,6 @@ proof fn divides_ends<A: Width>(
     and not is_used(upper, lanes - 2)
   claim fills(lower, Span { ..span, high: border }) and fills(upper, Span { ..span, low: border })
   claim every lane in half..lanes { upper[lane - half] == whole[lane] }
-
-  prove every lane in half..lanes { upper[lane - half] == whole[lane] }
-  prove lower[half - 1] == whole[half - 1]
 }
 
 proof fn divides_leaf<A: Width>(before: Holes<A>, after: Holes<A>, id: Int, upper: Int, half: Int) {
@@ -458,9 +406,6 @@ proof fn divides_leaf<A: Width>(before: Holes<A>, after: Holes<A>, id: Int, uppe
   prove are_leaves(after.leaves, after.leaf_spans, after.sizes)
   prove after.has_rows()
   prove after.links_down(tear)
-  prove after.leaves_link_up(tear)
-  prove after.branches_link_up(tear)
-  prove have_floors(after.leaf_places, after.leaf_spans)
   prove leaves_have_room(after.leaves, -1)
 }
 
@@ -474,14 +419,6 @@ proof fn halves_keys<A: Width>(
 ) {
   require is_halved(whole, lower, upper, half), 1 <= half < lanes, is_keyed(whole, low, holes)
   claim is_keyed(lower, low, holes) and is_keyed(upper, whole.ends[half - 1].int(), holes)
-
-  prove every lane in 0..lanes { is_keyed_at(lower, low, holes, lane) } by {
-    prove is_keyed_at(whole, low, holes, lane)
-  }
-
-  prove every lane in 0..lanes { is_keyed_at(upper, whole.ends[half - 1].int(), holes, lane) } by {
-    if lane + half < lanes { prove is_keyed_at(whole, low, holes, lane + half) }
-  }
 }
 
 proof fn divides_branch<A: Width>(
@@ -523,7 +460,6 @@ proof fn divides_branch<A: Width>(
 
   span = before.branch_spans[id]
   goes_up(before, level, id)
-  goes_down(before, level, id, 0)
   has_one_parent(before, level, id)
   divides_ends(whole.ends, low.ends, high.ends, span, half)
   divides_spans(before.branch_spans, before.spare_branches, id, upper, border)
@@ -550,8 +486,6 @@ proof fn divides_branch<A: Width>(
   prove after.links_down(tear)
   prove every lane in half..lanes {
     if is_used(whole.ends, lane) { has_child(high, whole.children[lane]) }
-  } by {
-    prove is_copied(high, lane - half, whole, lane)
   }
 
   prove after.leaves_await(upper, level - 1, tear)
@@ -607,13 +541,8 @@ proof fn links_lanes<A: Width>(
       to = if lane < at { lane } else { lane + 1 }
       to < lanes and after.ends[to] == before.ends[lane] and has_child(after, before.children[lane])
     }
-  } by {
-    if lane != at {
-      prove is_copied(after, if lane < at { lane } else { lane + 1 }, before, lane)
-    }
   }
 
-  prove fills(after.ends, span)
   prove every lane in 0..lanes { is_keyed_at(after, span.low, holes, lane) } by {
     prove is_keyed_at(before, span.low, holes, rows.spliced_from(lane, at + 1, 0))
   }
@@ -660,8 +589,6 @@ proof fn links<A: Width>(
   }
 
   prove after.links_down(Tear {})
-  prove after.leaves_await(node, level, Tear {})
-  prove after.branches_await(node, level, Tear {})
 }
 
 // Removing the hole that ends at `gone`. The one before it ends at `below`.
@@ -761,15 +688,6 @@ proof fn shifts_spans(
   claim every other, span in spans {
     other == id or span.level != spans[id].level or span.high <= below or gone <= span.low
   }
-
-  prove every other, span in spans {
-    other == id
-      or span.level != spans[id].level
-      or span.high <= spans[id].low
-      or spans[id].high <= span.low
-  }
-
-  prove every each in spare { each != id and after[each].level == -1 }
 }
 
 proof fn shortens_leaf<A: Width>(before: Holes<A>, after: Holes<A>, id: NodeId, lane: Int) {
@@ -810,7 +728,6 @@ proof fn shortens_leaf<A: Width>(before: Holes<A>, after: Holes<A>, id: NodeId, 
   tear = tear_at(slot, 0, lane == 0, gone, below)
   goes_up(before, 0, id)
   has_one_parent(before, 0, id)
-  prove holds(was, span, before.sizes)
   is_alone(was, span, before.sizes, lane)
   prove span.high == gone
     and surrounds(span, lane == 0, gone, below)
@@ -834,48 +751,13 @@ proof fn shortens_leaf<A: Width>(before: Holes<A>, after: Holes<A>, id: NodeId, 
     }
   } by {
     prove holds(before.leaves[other], each, before.sizes)
-    prove each.high <= below or gone <= each.low
   }
 
   prove are_leaves(after.leaves, after.leaf_spans, after.sizes)
   none_keyed(before, after.sizes, before.sizes)
-  prove after.has_rows()
   prove after.links_down(tear)
   prove after.leaves_link_up(tear)
-  prove after.branches_link_up(tear)
   prove have_floors(after.leaf_places, after.leaf_spans)
-  prove leaves_have_room(after.leaves, -1)
-}
-
-proof fn reaches_slot<A: Width>(
-  tree: Holes<A>,
-  slot: Int,
-  level: Int,
-  is_dropped: Bool,
-  gone: Int,
-  below: Int,
-) {
-  require tree.awaits_mending(slot, level, is_dropped, gone, below), level < tree.height
-
-  spec (branch, span, lane) =
-    (tree.branches[slot / lanes], tree.branch_spans[slot / lanes], slot % lanes)
-  claim fills(branch.ends, span) and is_keyed(branch, span.low, tree.keyed)
-  claim is_dropped
-    or tree.span(level, branch.children[lane])
-      == lane_span(branch.ends, span, lane).moved(level, gone, below)
-}
-
-// A span that didn't have the hole has the same widest one afterward.
-proof fn widest_stays(holes: HoleMap, gone: Int, below: Int, low: Int, high: Int) {
-  require is_gone(holes, gone, below), low < high, high < gone or gone <= low
-  claim widest(holes.without(gone), if low == gone { below } else { low }, high)
-    == widest(holes, low, high)
-
-  widest_agrees(holes, holes.without(gone), low, high)
-  if low == gone {
-    widest_joins(holes.without(gone), below, gone, high)
-    prove widest(holes.without(gone), below, gone) == 0
-  }
 }
 
 // The branch is right for its moved span. It has the children that it had, but for lane `dropped`.
@@ -913,11 +795,6 @@ proof fn passes_branch<A: Width>(
 
   prove every lane in 0..lanes {
     is_keyed_at(branch, span.moved(span.level, gone, below).low, holes.without(gone), lane)
-  } by {
-    prove is_keyed_at(branch, span.low, holes, lane)
-    if is_used(branch.ends, lane) {
-      widest_stays(holes, gone, below, low_of(branch.ends, span.low, lane), branch.ends[lane].int())
-    }
   }
 }
 
@@ -951,12 +828,7 @@ proof fn describes_lane<A: Width>(
 
   prove every lane in 0..at { before.ends[lane].int() <= child.low }
   prove fills(after.ends, span.moved(span.level, gone, below))
-  prove every lane in 0..lanes { is_keyed_at(after, span.low, holes.without(gone), lane) } by {
-    prove is_keyed_at(before, span.low, holes, lane)
-    if lane != at and is_used(before.ends, lane) {
-      widest_stays(holes, gone, below, low_of(before.ends, span.low, lane), before.ends[lane].int())
-    }
-  }
+  prove every lane in 0..lanes { is_keyed_at(after, span.low, holes.without(gone), lane) }
 }
 
 proof fn removes_lane<A: Width>(
@@ -991,13 +863,8 @@ proof fn removes_lane<A: Width>(
   prove every lane in 0..lanes { is_keyed_at(after, span.low, holes.without(gone), lane) } by {
     from = if at <= lane < lanes - 1 { lane + 1 } else { lane }
     prove is_copied(after, lane, before, from) and is_keyed_at(before, span.low, holes, from)
-    if is_used(before.ends, from) {
-      widest_stays(holes, gone, below, low_of(before.ends, span.low, from), before.ends[from].int())
-    }
   }
 
-  prove is_copied(after, 0, before, Int(at == 0))
-  prove surrounds(span, is_empty, gone, below)
   if not is_empty {
     prove if at > 0 { after.ends[at - 1].int() == below }
     prove fills(after.ends, span.moved(span.level, gone, below))
@@ -1052,7 +919,6 @@ proof fn mends<A: Width>(
     after.is_tree(tear)
   }
 
-  prove every each in before.branch_spans { each.level < 0 or each.low < each.high }
   shifts_spans(before.branch_spans, before.spare_branches, node, is_empty, gone, below)
   prove every other, each in before.branch_spans {
     if other != node and each.level == level + 1 {
@@ -1091,7 +957,6 @@ proof fn mends<A: Width>(
       and branch.children[from] == after.branches[other].children[lane]
     prove before.span(parent.level - 1, branch.children[from])
       == lane_span(branch.ends, whole, from).moved(level, gone, below)
-    cases parent.level == level + 1
   }
 
   prove after.links_down(tear)
@@ -1142,13 +1007,9 @@ proof fn finds_parent<A: Width>(tree: Holes<A>, tear: Tear, level: Int, id: Int)
       }
     }
   } by {
-    prove level < tree.height and leads_to(tree.branches, tree.branch_spans, slot, level, id)
     prove fills(tree.branches[node].ends, span)
       and fills(tree.branches[slot / lanes].ends, tree.branch_spans[slot / lanes])
     prove tree.span(level, id) == lane_span(tree.branches[node].ends, span, lane)
-    prove tree.span(level, id)
-      == lane_span(tree.branches[slot / lanes].ends, tree.branch_spans[slot / lanes], slot % lanes)
-    prove node == slot / lanes
   }
 }
 
@@ -1157,9 +1018,4 @@ proof fn is_mended<A: Width>(before: Holes<A>, after: Holes<A>, gone: Int, below
   require are_keyed(before.branches, before.branch_spans, before.height, before.sizes, before.keyed)
   require identical(after, Holes<A> { ..before, keyed: before.sizes })
   claim after.is_tree(Tear {}) and after.has_fresh_keys()
-
-  all_keyed(before, before.branches, before.sizes, before.keyed)
-  prove every span in before.branch_spans { span.level <= before.height }
-  prove after.has_rows() and after.links_down(Tear {})
-  prove after.leaves_link_up(Tear {}) and after.branches_link_up(Tear {})
 }

@@ -13,11 +13,6 @@ proof fn keeps_tree<A: Width>(before: Holes<A>, after: Holes<A>) {
   require after.spare_leaves == before.spare_leaves, after.spare_branches == before.spare_branches
   claim after.is_tree(Tear {})
   claim if branches_have_room(before.branches, -1) { branches_have_room(after.branches, -1) }
-
-  prove after.has_rows()
-  prove after.links_down(Tear {})
-  prove after.leaves_link_up(Tear {})
-  prove after.branches_link_up(Tear {})
 }
 
 // What's known of a node's parent.
@@ -30,8 +25,6 @@ proof fn goes_up<A: Width>(tree: Holes<A>, level: Int, id: Int) {
   claim tree.span(level, id)
     == lane_span(tree.branches[slot / lanes].ends, tree.branch_spans[slot / lanes], slot % lanes)
   claim level + 1 < tree.height or slot / lanes == tree.root
-
-  prove leads_to(tree.branches, tree.branch_spans, slot, level, id) by { cases level == 0 }
 }
 
 // What's known of a branch and one of its children.
@@ -61,16 +54,7 @@ proof fn measures_up_to<A: Width, T: Width>(
   claim most_of(values, count)
     == min(widest(holes, span.low, min(low_of(ends, span.low, count), span.high)), cap)
 
-  if count > 0 {
-    measures_up_to(values, cap, ends, span, holes, count - 1)
-    prove most_of(values, count) == max(most_of(values, count - 1), values[count - 1].int())
-    if is_used(ends, count - 1) {
-      prove span.low <= low_of(ends, span.low, count - 1) < ends[count - 1].int() <= span.high
-      widest_joins(holes, span.low, low_of(ends, span.low, count - 1), ends[count - 1].int())
-    } else {
-      prove low_of(ends, span.low, count - 1) >= span.high
-    }
-  }
+  if count > 0 { measures_up_to(values, cap, ends, span, holes, count - 1) }
 }
 
 proof fn leaf_measures<A: Width>(leaf: Leaf<A>, span: Span, holes: HoleMap) {
@@ -78,14 +62,11 @@ proof fn leaf_measures<A: Width>(leaf: Leaf<A>, span: Span, holes: HoleMap) {
   claim fills(leaf.ends, span) and measures(leaf.sizes, A.limit, leaf.ends, span.low, holes)
   claim most_of(leaf.sizes, lanes) == widest(holes, span.low, span.high)
 
-  prove fills(leaf.ends, span)
   prove every lane in 0..lanes {
     if is_used(leaf.ends, lane) {
       widest(holes, low_of(leaf.ends, span.low, lane), leaf.ends[lane].int())
         == leaf.sizes[lane].int()
     }
-  } by {
-    is_alone(leaf, span, holes, lane)
   }
 
   measures_up_to(leaf.sizes, A.limit, leaf.ends, span, holes, lanes)
@@ -106,8 +87,6 @@ proof fn keys_measure<A: Width>(branch: Branch<A>, span: Span, holes: HoleMap) {
   require fills(branch.ends, span), is_keyed(branch, span.low, holes)
   claim measures(branch.keys, large, branch.ends, span.low, holes)
   claim most_of(branch.keys, lanes) == min(widest(holes, span.low, span.high), large)
-
-  prove measures(branch.keys, large, branch.ends, span.low, holes)
 
   measures_up_to(branch.keys, large, branch.ends, span, holes, lanes)
 }
@@ -137,12 +116,6 @@ proof fn finds_first<A: Width, T: Width>(
   }
 
   measures_up_to(values, cap, ends, span, holes, lane)
-  prove most_of(values, lane) < size
-  if lane < lanes {
-    prove is_used(ends, lane)
-    prove span.low <= low <= span.high
-    widest_joins(holes, -1, span.low, low)
-  }
 }
 
 // A key stays right if the holes only change in other lanes.
@@ -162,11 +135,6 @@ proof fn stays_keyed<A: Width>(
         or branch.ends[lane].int() <= low
         or high <= low_of(branch.ends, span.low, lane) {
       is_keyed_at(branch, span.low, after, lane)
-    }
-  } by {
-    prove is_keyed_at(branch, span.low, before, lane)
-    if is_used(branch.ends, lane) {
-      widest_agrees(before, after, low_of(branch.ends, span.low, lane), branch.ends[lane].int())
     }
   }
 }
@@ -217,19 +185,11 @@ proof fn rekeys<A: Width>(
     and are_keyed(after, tree.branch_spans, level + 1, fresh, stale)
 
   goes_up(tree, level, id)
-  node = slot / lanes
-  prove tree.branch_spans[node].low <= span.low and span.high <= tree.branch_spans[node].high
   prove every other, whole in tree.branch_spans {
     if whole.level == level + 1 { is_keyed(after[other], whole.low, fresh) }
   } by {
     prove fills(before[other].ends, whole) and is_keyed(before[other], whole.low, stale)
     stays_keyed(before[other], whole, stale, fresh, span.low, span.high)
-    prove other == node or whole.high <= span.low or span.high <= whole.low
-    prove every lane in 0..lanes { is_keyed_at(after[other], whole.low, fresh, lane) } by {
-      if other != node or lane != slot % lanes {
-        prove is_keyed_at(before[other], whole.low, fresh, lane)
-      }
-    }
   }
 }
 
@@ -264,13 +224,6 @@ proof fn changes_leaf<A: Width>(
   }
 
   claim are_leaves(leaves.with_item_at(id, leaf), spans, after)
-
-  prove every other, span in spans {
-    if other != id and span.level == 0 { holds(leaves[other], span, after) }
-  } by {
-    prove span.high <= spans[id].low or spans[id].high <= span.low
-    prove holds(leaves[other], span, before)
-  }
 }
 
 proof fn measures_all<A: Width>(sizes: [A; lanes], ends: [A; lanes], span: Span, holes: HoleMap) {
@@ -287,8 +240,6 @@ proof fn measures_all<A: Width>(sizes: [A; lanes], ends: [A; lanes], span: Span,
   claim measures(sizes, A.limit + 1, ends, span.low, holes)
     and measures(sizes, A.limit, ends, span.low, holes)
   claim most_of(sizes, lanes) == widest(holes, span.low, span.high)
-
-  prove measures(sizes, A.limit + 1, ends, span.low, holes)
 
   measures_up_to(sizes, A.limit + 1, ends, span, holes, lanes)
 }
@@ -316,11 +267,8 @@ proof fn notes_widest<A: Width>(before: Holes<A>, after: Holes<A>, node: Int, la
 
   claim after.has_its_holes() and after.has_fresh_keys()
 
-  keeps_tree(before, after)
   span = before.branch_spans[node]
-  prove if span.level >= 0 { is_keyed(now, span.low, before.sizes) } by {
-    prove is_keyed(was, span.low, before.sizes)
-  }
+  prove if span.level >= 0 { is_keyed(now, span.low, before.sizes) }
 }
 
 proof fn searches_branch<A: Width>(tree: Holes<A>, level: Int, id: Int, key: Int, lane: Int) {
@@ -370,12 +318,7 @@ proof fn searches_leaf<A: Width>(tree: Holes<A>, id: Int, size: Int, lane: Int) 
 
   leaf_measures(leaf, span, tree.sizes)
   finds_first(leaf.sizes, A.limit, leaf.ends, span, tree.sizes, size, lane)
-  if lane < lanes {
-    is_alone(leaf, span, tree.sizes, lane)
-    (low, high) = (low_of(leaf.ends, span.low, lane), leaf.ends[lane].int() - 1)
-    prove widest(tree.sizes, low, high) == 0
-    widest_joins(tree.sizes, -1, low, high)
-  }
+  if lane < lanes { is_alone(leaf, span, tree.sizes, lane) }
 }
 
 // The lanes before one, and the holes from there up to `end`, are all of a node's up to `end`.
@@ -404,16 +347,9 @@ proof fn passes_lanes<A: Width>(tree: Holes<A>, level: Int, id: Int, lane: Int, 
 
   if level == 0 {
     leaf_measures(tree.leaves[id], span, tree.sizes)
-    measures_up_to(tree.leaves[id].sizes, A.limit, ends, span, tree.sizes, lane)
   } else {
-    goes_down(tree, level, id, lane)
-    keys_measure(tree.branches[id], span, tree.sizes)
     measures_up_to(tree.branches[id].keys, large, ends, span, tree.sizes, lane)
   }
-
-  prove -1 <= span.low <= low_of(ends, span.low, lane) <= span.high
-  widest_joins(tree.sizes, span.low, low_of(ends, span.low, lane), end)
-  widest_joins(tree.sizes, -1, span.low, end)
 }
 
 // Cutting a block from a hole leaves the keys as they were, so its leaf becomes the stale one.
@@ -443,10 +379,6 @@ proof fn shrinks_hole<A: Width>(before: Holes<A>, after: Holes<A>, id: Int, lane
 
   claim after.is_sound()
 
-  keeps_tree(before, after)
   prove holds(was, before.leaf_spans[id], before.sizes)
-  is_alone(was, before.leaf_spans[id], before.sizes, lane)
-  prove holds(now, before.leaf_spans[id], after.sizes)
   changes_leaf(before.leaves, before.leaf_spans, id, now, before.sizes, after.sizes)
-  prove leaves_have_room(after.leaves, -1)
 }
