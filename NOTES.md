@@ -12,8 +12,9 @@
 1. If I free the blocks that it names, my request fits.
 2. No smaller set of blocks would have done.
 3. If there are too few free bytes, it says so. It never calls that fragmentation, or the reverse.
-4. Trying an alternative never changes my session.
-5. No two blocks share a byte, and a request is refused only if no hole is large enough.
+4. Trying an alternative never changes my session. No answer depends on which questions came before.
+5. No two blocks share a byte. A request takes the lowest hole that fits, and is refused only if no
+   hole is large enough.
 6. What it tells me of when and why a block landed is what happened.
 7. I don't wait for an answer, even on a trace of a million steps.
 
