@@ -32,3 +32,11 @@ expect_text 'split by 1 block'
 
 echo 'replay log' | ask
 expect_text 'Now granted: frame#1 (1M)'
+
+# A label that's named again on the same line frees nothing more, so it shouldn't cost more either.
+awk 'BEGIN {
+  printf "alloc job 1\nfree"
+  for (i = 0; i < 500000; i++) printf " job"
+  print "\nmap"
+}' | ask
+expect_text 'After step 1,400,003,'
