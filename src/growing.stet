@@ -41,6 +41,12 @@ fn find_or_add_label(edit labels: List<Label>, edit ids: Map<Text, LabelId>, nam
 
 // Frees all that's named, or nothing if any name is wrong.
 pub fn Trace.free(edit self, names: [Name]) {
+  // A line is refused just when it has a wrong name, unless the trace is nearly full. However its
+  // names overlap, it needs room for no more steps than there are requests and names.
+  claim if (old self).steps().size + (old self).request_count() + names.size <= Step.max_value() {
+    succeeds == every name in names { (old self).can_free(name) }
+  }
+
   claim if fails { identical(self, old self) }
   claim (old self).steps().is_prefix_of(@steps()) and @request_count() == (old self).request_count()
   claim every act in @steps()[(old self).steps().size..] { act.is_free }
@@ -51,8 +57,10 @@ pub fn Trace.free(edit self, names: [Name]) {
     }
   }
 
+  proof recalls_all(self)
   var ids = List<RequestId>(), emptied = List<LabelId>()
   for index, name in names {
+    invariant every each in names[..index] { @can_free(each) }
     invariant every id in ids {
       id < @request_count() and names[..index].any(each => @is_called(id, each))
     }
@@ -104,7 +112,16 @@ pub fn Trace.free(edit self, names: [Name]) {
   }
 }
 
+// The name stands for a request that hasn't been freed.
+pub spec fn Trace.can_free(self, name: Name) -> Bool {
+  any id: Int { @is_called(id, name) and not is_freed(@steps(), id) }
+}
+
 fn Trace.find_unfreed(self, label: Str, number: Int) -> RequestId {
+  claim succeeds == any id: Int {
+    @is_called(id, Name { label, number }) and not @freed.has(id)
+  }
+
   claim if succeeds {
     every id: Int { @is_called(id, Name { label, number }) == (id == result) }
   }
@@ -119,6 +136,7 @@ fn Trace.find_unfreed(self, label: Str, number: Int) -> RequestId {
 }
 
 fn Trace.unfreed_of(self, number: LabelId) -> List<RequestId> {
+  claim succeeds == @labels[number].requests.any(id => not @freed.has(id))
   claim if succeeds {
     every id: RequestId {
       result.has(id) == (@labels[number].requests.has(id) and not @freed.has(id))
