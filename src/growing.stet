@@ -58,9 +58,12 @@ pub fn Trace.free(edit self, names: [Name]) {
   }
 
   proof recalls_all(self)
-  var ids = List<RequestId>(), emptied = List<LabelId>()
+  var ids = List<RequestId>(), emptied = Set<LabelId>()
+  spec var covered = List<RequestId>()  // These are the requests of the emptied labels.
   for index, name in names {
     invariant every each in names[..index] { @can_free(each) }
+    invariant ids.size <= index + covered.size and covered.all_distinct(id => id)
+    invariant every id in covered { id < @request_count() and emptied.has(@label_of(id)) }
     invariant every id in ids {
       id < @request_count() and names[..index].any(each => @is_called(id, each))
     }
@@ -72,7 +75,9 @@ pub fn Trace.free(edit self, names: [Name]) {
     }
 
     invariant every label in emptied {
-      label < @labels.size and every id in @labels[label].requests { @freed.has(id) or ids.has(id) }
+      label < @labels.size
+        and @can_free(Name { label: @labels[label].name, number: none })
+        and every id in @labels[label].requests { @freed.has(id) or ids.has(id) }
     }
 
     spec listed = ids
@@ -80,8 +85,10 @@ pub fn Trace.free(edit self, names: [Name]) {
       ids.push(@find_unfreed(name.label, number))
     } else {
       label = @find_label(name.label)
-      ids.append(@unfreed_of(label))
-      emptied.push(label)
+      if emptied.add(label) {
+        ids.append(@unfreed_of(label))
+        spec covered = covered + @labels[label].requests
+      }
     }
 
     prove every id in ids[listed.size..] { @is_called(id, name) }
@@ -90,6 +97,7 @@ pub fn Trace.free(edit self, names: [Name]) {
     }
   }
 
+  proof pigeonhole_in_range(covered, id => id, 0, @request_count())
   if Step.of(@last_step() + ids.size) is none { fail Problem.too_many_steps }
 
   spec before = self
@@ -137,6 +145,7 @@ fn Trace.find_unfreed(self, label: Str, number: Int) -> RequestId {
 
 fn Trace.unfreed_of(self, number: LabelId) -> List<RequestId> {
   claim succeeds == @labels[number].requests.any(id => not @freed.has(id))
+  claim if succeeds { result.size <= @labels[number].requests.size }
   claim if succeeds {
     every id: RequestId {
       result.has(id) == (@labels[number].requests.has(id) and not @freed.has(id))
