@@ -294,6 +294,13 @@ test "a replay reports the harm that it does, and can be asked why" {
   expect answer_to(pinned + "replay log 17") fails replay.AreaTooLarge { heap_size: 16 }
 }
 
+test "a request that only the replay grants has its own letter, even among many labels" {
+  jobs = "a b c d e g h i j k m n"
+  lines = "heap 16\n" + jobs.words().map(job => "alloc {job} 1\n").join("")
+  answer = answer_to(lines + "alloc log 1\nfree {jobs}\nalloc frame 14\nreplay log")
+  expect answer.contains("|FFFFFFFFFFFFFF.L|") and answer.contains("  F frame: 14B in 1 block\n")
+}
+
 test "either area may have no bytes" {
   expect answer_to(pinned + "replay log 16 why").contains("The other area has the whole heap.")
   expect answer_to(pinned + "alloc big 17\nreplay big").contains("the top 0 of the same 16B")
