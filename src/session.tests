@@ -217,14 +217,16 @@ fn Act.line(self) -> Text {
   if @size is some(size) { "alloc {@name[..1]} {size}" } else { "free {@name}" }
 }
 
-fn random_acts(seed: u32) -> List<Act> {
-  var rng = random.new(seed), acts = List<Act>(), unfreed = List<Text>(), counts = [0; 3]
+// Each label is one letter.
+fn random_acts(seed: u32, labels: Str = "abc") -> List<Act> {
+  var rng = random.new(seed), acts = List<Act>(), unfreed = List<Text>()
+  var counts = List.filled(labels.size, 0)
   for _ in 0..1 + rng.below(60) {
     if unfreed.is_empty() or rng.below(5) < 3 {
-      label = rng.below(3)
+      label = rng.below(labels.size)
       counts[label] += 1
-      name = "{"abc"[label..label + 1]}#{counts[label]}"
-      acts.push(Act { name, size: 1 + rng.below(3 + 3 * label) })
+      name = "{labels[label..label + 1]}#{counts[label]}"
+      acts.push(Act { name, size: 1 + rng.below(3 + 3 * (label % 3)) })
       unfreed.push(name)
     } else {
       acts.push(Act { name: unfreed.swap_remove(rng.below(unfreed.size)), size: none })
@@ -373,6 +375,53 @@ test "the usual area is as far as the label reaches by itself" (seed: u32) {
   var session = session_after(acts)
   expect session.say("replay {label}").contains("with the top {reach}B of")
   check_replay(edit session, acts, label, "replay {label}", reach)
+}
+
+// The most bytes that a label has in any of these heaps, which each name every byte's block.
+fn most_held(heaps: [List<Text>], label: Str) -> Int {
+  heaps.map(owners => owners.count(owner => owner.starts_with(label))).max() else 0
+}
+
+// Checks an answer's drawing of each heap, and the legend of the last.
+fn check_drawings(answer: Str, heaps: [List<Text>]) {
+  rows = answer.lines().filter_map(line => line.strip_prefix("     0 |"))
+  expect rows.size == heaps.size
+
+  var glyphs = Map<Text, u8>()
+  for index, owners in heaps {
+    for at, owner in owners {
+      glyph = rows[index][at]
+      expect (glyph == '.') == (owner == "")
+      if owner != "" { expect glyphs.get_or_insert(owner[..1], glyph) == glyph }
+    }
+  }
+
+  for label, glyph in glyphs {
+    if glyph == '#' {
+      // A label only goes without a letter if twelve that hold as much have taken them all.
+      held = most_held(heaps, label)
+      expect glyphs.count((other, its) => its != '#' and most_held(heaps, other) >= held) == 12
+    } else {
+      held = most_held(heaps.last_items(1), label)
+      expect glyphs.count((_, its) => its == glyph) == 1
+      expect answer.contains("\n  {Char(glyph)} {label}: {held}B in ") == (held > 0)
+    }
+  }
+}
+
+test "each byte is drawn with its label's letter, in the session and in a replay" (seed: u32) {
+  acts = random_acts(seed, "abcdefghijklmnopqrstuvwxyz")
+  (label, border) = (acts[0].name[..1], model_size - each(1, 12))
+  var own = Model.new(0, model_size), areas = [Model.new(0, border), Model.new(border, model_size)]
+  for act in acts {
+    own.perform(act, 0)
+    areas[Int(act.name.starts_with(label))].perform(act, 0)
+  }
+
+  var session = session_after(acts)
+  replayed = areas[0].owners + areas[1].owners[border..]
+  check_drawings(session.say("map"), [own.owners])
+  check_drawings(session.say("replay {label} {model_size - border}"), [own.owners, replayed])
 }
 
 test "questions that are asked together get the answers that they would alone" (seed: u32) {
