@@ -33,7 +33,8 @@
   percentages are rounded down. A trace has at most 2^32 - 1 steps.
 - A label is any word without `#` or control characters.
 - A cell is drawn as free only if all of it is. Otherwise it has the letter of the label that holds
-  the most of it. Beyond twelve labels, those that hold the least share `#` and `+`.
+  the most of it. Beyond twelve labels, those that hold the least share `#` and `+`. A replay's two
+  drawings have the same letters, and there a label counts for the most that it holds in either.
 - Changes in a file or a pipe print nothing. If the input ends with one, the heap is drawn once.
 - Questions that arrive together, with no change between them, are worked on at once, up to 16 at a
   time. Their answers are printed in order when all are ready. None waits for more input.

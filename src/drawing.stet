@@ -12,13 +12,31 @@ const others = inks.size - 1
 // Says how each label is drawn. `entry_of` gives each label's index in `labels`, or `others`.
 pub type Key { labels: List<LabelId>, letters: List<u8>, entry_of: List<u8>, has_color: Bool }
 
+pub fn Key.new(trace: Trace, layout: Layout, has_color: Bool) -> Key {
+  Key.by_bytes(trace, has_color, () => bytes_held(trace, layout))
+}
+
+// Two drawings that are compared share a key, in which a label counts for the most that it holds in
+// either.
+pub fn Key.for_both(trace: Trace, first: Layout, second: Layout, has_color: Bool) -> Key {
+  Key.by_bytes(trace, has_color, () => {
+    (in_first, in_second) = (bytes_held(trace, first), bytes_held(trace, second))
+    List.filled_by(trace.label_count(), label => max(in_first[label], in_second[label]))
+  })
+}
+
+fn bytes_held(trace: Trace, layout: Layout) -> List<Int> {
+  var held = List.filled(trace.label_count(), 0)
+  for block in layout.blocks { held[trace.label_of(block.request)] += block.size() }
+  held
+}
+
 // The labels that hold the most bytes get letters. The earliest of them picks first, so that the
 // letters don't change from one drawing to the next.
-pub fn Key.new(trace: Trace, layout: Layout, has_color: Bool) -> Key {
+fn Key.by_bytes(trace: Trace, has_color: Bool, count_bytes: fn() -> List<Int>) -> Key {
   var labels = List.filled_by(trace.label_count(), label => LabelId(label))
   if labels.size > others {
-    var held = List.filled(labels.size, 0)
-    for block in layout.blocks { held[trace.label_of(block.request)] += block.size() }
+    held = count_bytes()
     labels.sort_by_int(label => -held[label])
     labels.truncate(others)
     labels.sort()

@@ -54,15 +54,13 @@ fn Outcome.of(trace: Trace, heap: Heap) -> Outcome {
 }
 
 // What a replay is compared with, from the session's own heap.
-pub type Baseline { key: Key, rows: Text, widest_hole: Size, refusals: List<RequestId> }
+pub type Baseline { layout: Layout, widest_hole: Size, refusals: List<RequestId>, has_color: Bool }
 
 pub fn Baseline.of(trace: Trace, heap: Heap, has_color: Bool) -> Baseline {
   proved require heap.follows(trace) and heap.remembers()
 
   layout = heap.layout(trace, :main, heap.step)
-  key = Key.new(trace, layout, has_color)
-  rows = Picture.new(trace, layout, key, map_rows).rows(key)
-  Baseline { key, rows, widest_hole: layout.widest_gap(), refusals: heap.refusals() }
+  Baseline { widest_hole: layout.widest_gap(), layout, refusals: heap.refusals(), has_color }
 }
 
 // A replay that had no question needs a baseline.
@@ -76,13 +74,14 @@ pub fn Replay.answer(self, trace: Trace, baseline: Baseline?) -> Text {
 }
 
 fn Outcome.comparison(self, trace: Trace, baseline: Baseline) -> Text {
-  var picture = Picture.new(trace, @layout, baseline.key, map_rows)
+  key = Key.for_both(trace, baseline.layout, @layout, baseline.has_color)
+  var picture = Picture.new(trace, @layout, key, map_rows)
   if @border < @layout.end { picture.mark(@border, @layout.end, '=') }
   "Your session:\n"
-    + baseline.rows
+    + Picture.new(trace, baseline.layout, key, map_rows).rows(key)
     + "The replay, with the separate area marked (=):\n"
-    + picture.rows(baseline.key)
-    + picture.legend(trace, baseline.key)
+    + picture.rows(key)
+    + picture.legend(trace, key)
     + "The widest hole goes from {sizes.text(baseline.widest_hole)} to "
     + "{sizes.text(@widest_main_hole)} in the main area, "
     + refusal_changes(trace, baseline.refusals, @refusals)
