@@ -136,3 +136,19 @@ test "the prompt recalls a line, takes a paste of several, and outlasts Ctrl-C" 
     expect process.wait_for_exit(1s) == 0
   })
 }
+
+// Without a line editor, the terminal drops the line itself, and the program only sees a signal.
+test "a prompt with no line editor outlasts Ctrl-C too" with scenarios {
+  with_tool(() => {
+    process = start_command("NO_COLOR=1 TERM=dumb pinned", has_terminal: true)
+    for prompts in 1..=3 {
+      expect becomes_true(1s, () => process.terminal_output().count("heap>") == prompts)
+      process.signal(:int)
+      expect process.wait_for_exit(10s) is none
+    }
+
+    enter(process, "alloc a 1", "|A.....L......LL.|")
+    process.type_text("quit\r")
+    expect process.wait_for_exit(1s) == 0
+  })
+}
