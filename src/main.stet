@@ -4,7 +4,9 @@
 import cli
 import io
 import screen_io
+import sockets
 import system
+import tasks
 import terminal
 import extra/prompt
 import ./script
@@ -30,15 +32,23 @@ fn read_entry(edit editor: prompt.Input) -> List<u8>? {
   entry = terminal.prompt(screen => with screen_io.ScreenIo = screen {
     editor.read()
   }) catch terminal.NoTerminal(_) {
-    // This terminal is too simple for a line editor.
-    print(prompt_text)
-    return io.read_stdin_line(system.no_limit)
+    return read_plain_entry()
   }
 
   match take entry {
     :text(typed) => typed.into_bytes()
     :interrupted => some([])  // Ctrl-C drops the line, and not the session.
     :eof => none
+  }
+}
+
+// Does the same on a terminal that's too simple for a line editor. There Ctrl-C is a signal.
+fn read_plain_entry() -> List<u8>? {
+  sockets.receive_signals([:int], signals => {
+    print(prompt_text)
+    tasks.cancel_when(() => io.read_stdin_line(system.no_limit), () => { _ = signals.next() })
+  }) catch io.Error { reason: :canceled, .. } {
+    some([])
   }
 }
 
