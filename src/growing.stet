@@ -263,6 +263,7 @@ fn add_requests(
 
   spec added = owners_of(asks, numbers)
   for index, label in asks {
+    // The labels list the requests that have been added so far, and have changed in no other way.
     invariant are_listed(labels, owners + added[..index])
       and has_pushed(old labels, labels, added[..index])
 

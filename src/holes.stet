@@ -211,7 +211,6 @@ inline fn Holes.refresh_keys<A: Width>(edit self) {
   spec tree = self
   spec var node: Int = @stale_leaf
   proof leaf_measures(@leaves[node], @leaf_spans[node], @sizes)
-  proof none_keyed(tree, @sizes, @keyed)
   var key = key_of(largest(@leaves[@stale_leaf].sizes)), slot = @leaf_places[@stale_leaf].parent
   for level in 1..@height {
     spec span = tree.span(level - 1, node)

@@ -92,7 +92,6 @@ pub fn Tags.find(self, frees: Bool, earlier: Int) -> Size {
   bit = bits.nth_set_bit(steps, earlier - @group_starts[group].of(frees))
   spec index = group * group_size + bit
   proof counts_rise(@bytes, index)
-  proof counts_agree(@list(), @bytes, index)
   group * group_size + bit
 }
 

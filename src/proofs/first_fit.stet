@@ -36,8 +36,6 @@ pub proof fn has_each_request(acts: [Act], area: Size) {
     (earlier, last) = (acts[..acts.size - 1], acts[acts.size - 1])
     history.grows_valid(earlier, last)
     has_each_request(earlier, area)
-    prove run(earlier, area).has(last.request) == last.is_free
-    cases last.is_free
   }
 }
 
@@ -53,10 +51,6 @@ pub proof fn fates_are_final(acts: [Act], area: Size, count: Int) {
     fates_are_final(acts, area, count + 1)
     history.begins_valid(acts, count)
     has_each_request(acts[..count], area)
-    prove every id, fate in run(acts[..count], area) {
-      run(acts[..count + 1], area).get(id) is some(next)
-        and next == Fate { ..fate, is_freed: next.is_freed }
-    }
   }
 }
 
@@ -200,9 +194,7 @@ pub proof fn takes_hole(
   start = end - size_at(holes, end)
   prove are_apart(rest) and is_clear_of(rest, start, start + size)
   prove next.get(id) == fate_of(fates, area, size) and rest.get(end) == end - start - size
-  prove every at in 0..area { is_taken(next, at) or is_in_hole(rest, at) } by {
-    if is_taken(fates, at) {} else if not start <= at < end { prove is_in_hole(rest, at) }
-  }
+  prove every at in 0..area { is_taken(next, at) or is_in_hole(rest, at) }
 }
 
 // A request that has no block makes no difference to the holes.

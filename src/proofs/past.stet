@@ -46,7 +46,6 @@ proof fn takes_a_step(past: Past, count: Int) {
   first_fit.runs_one_more(past.acts, past.area, count - 1)
   first_fit.has_each_request(past.acts[..count - 1], past.area)
   first_fit.fates_are_final(past.acts, past.area, count)
-  first_fit.no_byte_is_shared(past.acts[..count - 1], past.area)
   first_fit.no_byte_is_shared(past.acts[..count], past.area)
   prove before.has(act.request) == act.is_free and after.has(act.request)
   fate = after[act.request]
@@ -132,7 +131,6 @@ pub proof fn landed_in_a_hole(past: Past, id: Int) {
 
   time = past.time_of(id)
   is_asked_once(past, id)
-  history.begins_valid(past.acts, time)
   first_fit.fates_are_final(past.acts, past.area, time + 1)
 }
 

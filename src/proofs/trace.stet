@@ -256,7 +256,6 @@ proof fn reads_group(
 
   if bit > 0 {
     reads_group(trace, events, count, group, from, to, selection, chosen, bit - 1)
-    prove ones_below(chosen, bit) == ones_below(chosen, bit - 1) + Int(has_bit(chosen, bit - 1))
   }
 }
 

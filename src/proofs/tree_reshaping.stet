@@ -543,9 +543,7 @@ proof fn links_lanes<A: Width>(
     }
   }
 
-  prove every lane in 0..lanes { is_keyed_at(after, span.low, holes, lane) } by {
-    prove is_keyed_at(before, span.low, holes, rows.spliced_from(lane, at + 1, 0))
-  }
+  prove every lane in 0..lanes { is_keyed_at(after, span.low, holes, lane) }
 }
 
 proof fn links<A: Width>(
@@ -737,9 +735,7 @@ proof fn shortens_leaf<A: Width>(before: Holes<A>, after: Holes<A>, id: NodeId, 
   }
 
   shifts_spans(before.leaf_spans, before.spare_leaves, id, lane == 0, gone, below)
-  if lane == 0 {
-    prove is_blank(now.ends, now.sizes)
-  } else {
+  if lane != 0 {
     prove now.ends[lane - 1].int() == below
     prove fills(now.ends, after.leaf_spans[id])
     prove holds(now, after.leaf_spans[id], after.sizes)

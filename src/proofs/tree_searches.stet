@@ -62,13 +62,6 @@ proof fn leaf_measures<A: Width>(leaf: Leaf<A>, span: Span, holes: HoleMap) {
   claim fills(leaf.ends, span) and measures(leaf.sizes, A.limit, leaf.ends, span.low, holes)
   claim most_of(leaf.sizes, lanes) == widest(holes, span.low, span.high)
 
-  prove every lane in 0..lanes {
-    if is_used(leaf.ends, lane) {
-      widest(holes, low_of(leaf.ends, span.low, lane), leaf.ends[lane].int())
-        == leaf.sizes[lane].int()
-    }
-  }
-
   measures_up_to(leaf.sizes, A.limit, leaf.ends, span, holes, lanes)
   prove every end in span.low + 1..span.high + 1 { size_at(holes, end) <= A.limit }
 }
@@ -116,27 +109,6 @@ proof fn finds_first<A: Width, T: Width>(
   }
 
   measures_up_to(values, cap, ends, span, holes, lane)
-}
-
-// A key stays right if the holes only change in other lanes.
-proof fn stays_keyed<A: Width>(
-  branch: Branch<A>,
-  span: Span,
-  before: HoleMap,
-  after: HoleMap,
-  low: Int,
-  high: Int,
-) {
-  require fills(branch.ends, span),
-    is_keyed(branch, span.low, before),
-    agree_outside(before, after, low, high)
-  claim every lane in 0..lanes {
-    if not is_used(branch.ends, lane)
-        or branch.ends[lane].int() <= low
-        or high <= low_of(branch.ends, span.low, lane) {
-      is_keyed_at(branch, span.low, after, lane)
-    }
-  }
 }
 
 // The branch after one of its keys is set.
@@ -189,7 +161,6 @@ proof fn rekeys<A: Width>(
     if whole.level == level + 1 { is_keyed(after[other], whole.low, fresh) }
   } by {
     prove fills(before[other].ends, whole) and is_keyed(before[other], whole.low, stale)
-    stays_keyed(before[other], whole, stale, fresh, span.low, span.high)
   }
 }
 
