@@ -1,4 +1,4 @@
-"""Prints a server's trace, as TICKET.md describes it: make_trace.py [STEPS [SEED]]"""
+"""Prints a long trace of a busy server: make_trace.py [STEPS [SEED]]"""
 import random
 import sys
 from collections import defaultdict

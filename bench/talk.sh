@@ -1,5 +1,5 @@
 #!/bin/sh
-# Times a build on TICKET.md's load, and leaves its answers in tmp/talk.out: bench/talk.sh PROGRAM
+# Times a build on a talk's questions, and leaves its answers in tmp/talk.out: bench/talk.sh PROGRAM
 set -eu
 mkdir -p tmp
 [ -f tmp/talk.trace ] || python3 bench/make_trace.py > tmp/talk.trace
