@@ -7,6 +7,16 @@
   with more memory would prove nothing about fragmentation.
 - **Does a shortage name blocks too?** No. If the free bytes together are too few, no block is
   blamed, although freeing some would make room.
+- **Is the advice for an earlier refusal meant for now?** No. It would have worked just before that
+  step. If the trace has gone on, the same `free` line may be refused or open too little, and
+  `why SIZE` gives the advice for now. The alternative is for `why` to give both.
+- **Is `free log #2` a slip?** It isn't treated as one. `#2` is a comment, so all of `log` is freed,
+  and there's no undo. The alternative is to refuse a comment that's only a number.
+- **Should a paste go on after a mistake?** It doesn't, since what follows would describe some other
+  heap. The mistake is reported, but not that the later lines were dropped.
+- **Should the plain prompt refuse a very long line?** It takes what the terminal gives it. With no
+  line editor (`TERM=dumb`), Linux cuts a line at 4,095 bytes without saying so, and a long `free`
+  then frees only what's left of its names. A limit would also refuse lines that arrived whole.
 
 ## Rules that must always hold
 1. If I free the blocks that it names, my request fits.
@@ -29,6 +39,7 @@
 - With no size given, the separate area is as large as the label reaches when it has the whole heap
   to itself. Neither area borrows from the other.
 - In a replay, `why SIZE` asks about the main area, and a shortage is that of the area in question.
+  A story's "very bottom" and "lowest hole" are those of the block's own area.
 - A size is a whole number from 1 byte to 2^56. Sizes and addresses are shown exactly, and
   percentages are rounded down. A trace has at most 2^32 - 1 steps.
 - A label is any word without `#` or control characters.
@@ -38,4 +49,5 @@
 - Changes in a file or a pipe print nothing. If the input ends with one, the heap is drawn once.
 - Questions that arrive together, with no change between them, are worked on at once, up to 16 at a
   time. Their answers are printed in order when all are ready. None waits for more input.
-- At the prompt, Ctrl-C drops the line, and Ctrl-D leaves.
+- At the prompt, Ctrl-C drops the line, and Ctrl-D leaves. During an answer, Ctrl-C ends the
+  program.
