@@ -40,7 +40,100 @@ test "a refusal is explained by the blocks that split the heap" {
 test "an earlier refusal is explained by the heap that refused it" {
   answer = answer_to(pinned + "alloc big 9\nfree log\nalloc big 16\nwhy big#1")
   expect answer.contains("|......L......LL.|")
-  expect answer.ends_with("before step 7 would have opened a hole of 13B at 0:\n  free log#1\n")
+  expect answer.contains(
+    "before step 7 would have opened a hole of 13B at 0.\n\nNow, after step 10"
+  )
+}
+
+// Only log#1 is in the way of the frame.
+const frame_refused = "heap 32\nalloc job 12\nalloc log 4\nalloc job 12\nfree job\nalloc frame 20\n"
+
+test "an earlier refusal is told as it was, and ends with what holds now" {
+  (later, ending) = each(
+    (
+      "alloc user 10\nalloc user 1\nalloc cache 3\nfree user#1",
+      "Now, after step 10, freeing 2 blocks opens a hole of 21B at 11B:\n  free log#1 cache#1",
+    ),
+    (
+      "alloc user 8\nalloc user 8",
+      "Now, after step 8, it's a plain shortage, and not fragmentation.",
+    ),
+    ("why\nfree log#1", "Now, after step 7, it fits, in a hole of 32B at 0."),
+  )
+
+  expect answer_to("{frame_refused}{later}\n{each("why", "why frame#1")}") == """
+    frame#1 (20B) was refused at step 6.
+    That's fragmentation: 28B of 32B is free (87%), but the widest hole is 16B.
+         0 |............LLLL................|
+            ~~~~~~~~~~~~^^^^~~~~~~~~~~~~~~~~
+    The best stretch (~) is split by 1 block (^) holding 4B. No fewer would do.
+
+    log#1 (4B) landed at 12B in step 2, right after job#1, freed in step 4.
+      The lowest hole that fit was 20B of memory that had never been used.
+
+    Freeing it before step 6 would have opened a hole of 32B at 0.
+
+    {ending}
+
+    """
+}
+
+test "an earlier shortage ends with what holds now too, except in a replay" {
+  lines = "heap 16\nalloc job 6\nalloc log 2\nalloc job 6\nalloc frame 10\nfree job\n"
+  expect answer_to(lines + "why") == """
+    frame#1 (10B) was refused at step 4.
+    That's a plain shortage, and not fragmentation.
+    Only 2B of 16B is free (12%), which is 8B too little.
+         0 |JJJJJJLLJJJJJJ..|
+      J job: 12B in 2 blocks
+      L log: 2B in 1 block
+
+    Now, after step 6, freeing 1 block opens a hole of 16B at 0:
+      free log#1
+
+    """
+  expect answer_to(lines + "replay log why frame#1") == """
+    Replaying 6 steps, with the top 2B of the same 16B kept for log.
+    frame#1 (10B) was refused at step 4, in the main area.
+    That's a plain shortage, and not fragmentation.
+    Only 2B of 14B is free (14%), which is 8B too little.
+         0 |JJJJJJJJJJJJ..|
+      J job: 12B in 2 blocks
+    That was only a replay. Your session hasn't changed.
+
+    """
+}
+
+test "the advice for now names up to six blocks, and more with all" {
+  lines = "heap 32\n" + "alloc job 1\nalloc log 1\n".repeat(16) + "free job\n"
+  expect answer_to(lines + "alloc frame 15\nalloc user 1\nwhy").ends_with("""
+    ... and 1 more. Ask again with all at the end to have each one named.
+
+    Freeing all 7 before step 49 would have opened a hole of 15B at 0.
+
+    Now, after step 50, freeing 7 blocks opens a hole of 15B at 2B.
+    Ask again with all at the end to have each one named.
+
+    """)
+  expect answer_to(lines + "alloc frame 15\nalloc user 1\nwhy all").ends_with("""
+    log#7 (1B) landed at 13B in step 14, right after job#7, freed in step 39.
+      The lowest hole that fit was 19B of memory that had never been used.
+
+    Freeing them before step 49 would have opened a hole of 15B at 0.
+
+    Now, after step 50, freeing 7 blocks opens a hole of 15B at 2B:
+      free log#2 log#3 log#4 log#5 log#6 log#7 log#8
+
+    """)
+  expect answer_to(lines + "alloc frame 15\nfree log#2\nwhy").ends_with(
+    "freeing 6 blocks opens a hole of 15B at 0:\n  free log#1 log#3 log#4 log#5 log#6 log#7\n"
+  )
+}
+
+test "the advice for now has commas in its numbers" {
+  lines = "heap 4002\n" + "alloc a 1\nalloc b 1\n".repeat(2001) + "free a\nalloc c 2001\n"
+  expect answer_to(lines + "free c\nwhy")
+    .contains("\n\nNow, after step 6,005, freeing 1,000 blocks opens a hole of 2,001B at 0.\n")
 }
 
 test "a story leaves out what happened after the refusal" {
