@@ -1,6 +1,6 @@
 // Answers `why`, by putting the window's diagnosis into words and pictures.
 import ./advice
-import ./commands { Question }
+import ./commands { Question, Subject }
 import ./drawing { Key, Picture }
 import ./heap { Area, Heap }
 import ./history { is_freed }
@@ -8,7 +8,7 @@ import ./landings { Landing }
 import ./layout { Amount, Block, Layout, RequestId }
 import ./overview { block_text, map_rows, room_text, step_text }
 import ./sizes
-import ./trace { Step, Trace }
+import ./trace { Name, Step, Trace }
 import ./window { Stretch }
 
 // More stories than this would push the picture off the screen, so they wait for `all`.
@@ -31,6 +31,17 @@ type Scene {
 
 pub fn answer(trace: Trace, heap: Heap, question: Question, has_color: Bool) -> Text {
   proved require heap.follows(trace) and heap.remembers()
+
+  // Outside a replay, the advice is for the heap as it is now, whichever step was asked about.
+  spec present = heap.layout(trace, :main, heap.step)
+  claim every wanted: Amount {
+    if succeeds
+        and heap.apart is none
+        and is_wanted(trace, heap, question.subject, wanted)
+        and window.diagnose(present, wanted) is :split(stretch) {
+      advises(trace, question.tells_all, result, present, stretch)
+    }
+  }
 
   now = Scene {
     trace,
@@ -58,6 +69,21 @@ pub fn answer(trace: Trace, heap: Heap, question: Question, has_color: Bool) -> 
     + then.explain(trace.size_of(id))
 }
 
+// The question is about this size, or about a refused request that had it.
+spec fn is_wanted(trace: Trace, heap: Heap, subject: Subject, wanted: Amount) -> Bool {
+  match subject {
+    :size(size) => size == wanted
+    :request(label, number) => any id: RequestId {
+      trace.is_called(id, Name { label, number })
+        and heap.noted_offset(id) is none
+        and trace.act(id, false).size == wanted
+    }
+    :last_refusal => heap.noted_refusals().last() is some(id)
+      and heap.noted_offset(id) is none
+      and trace.act(id, false).size == wanted
+  }
+}
+
 fn Scene.place(self) -> Text {
   if @heap.apart is none { "" } else { ", in the {@area.name} area" }
 }
@@ -77,7 +103,7 @@ fn Scene.explain(self, wanted: Amount) -> Text {
     :fits(hole) => result.starts_with("It fits, in {hole_text(hole)}.\n")
     :shortage => result.starts_with("That's a plain shortage, and not fragmentation.\n")
     :split(stretch) =>
-      result.starts_with("That's fragmentation: ") and @advises(result, shown, stretch)
+      result.starts_with("That's fragmentation: ") and advises(@trace, @tells_all, result, shown, stretch)
   }
 
   layout = @heap.layout(@trace, @area, @step)
@@ -116,7 +142,7 @@ fn hole_text(stretch: Stretch) -> Text {
 
 fn Scene.blame(self, layout: Layout, stretch: Stretch, key: Key, take whole: Picture) -> Text {
   proved require layout.shows(@heap.fates(@trace.steps()[..@step], @area))
-  claim @advises(result, layout, stretch)
+  claim advises(@trace, @tells_all, result, layout, stretch)
 
   blocks = layout.blocks[stretch.first..stretch.last]
   inside = Layout { start: stretch.start, end: stretch.end, blocks }
@@ -151,7 +177,7 @@ fn Scene.blame(self, layout: Layout, stretch: Stretch, key: Key, take whole: Pic
   } else {
     text.add("\nFreeing {if blocks.size == 1 { "it" } else { "them" }} {opens} ")
     text.add("{hole_text(stretch)}:")
-    text.add(free_line(@trace, blocks))
+    text.add(@free_line(blocks))
   }
 
   text
@@ -159,11 +185,11 @@ fn Scene.blame(self, layout: Layout, stretch: Stretch, key: Key, take whole: Pic
 
 // Unless it only counts them, the answer's last line is the command that frees the stretch's
 // blocks.
-spec fn Scene.advises(self, text: [u8], layout: Layout, stretch: Stretch) -> Bool {
+spec fn advises(trace: Trace, tells_all: Bool, text: [u8], layout: Layout, stretch: Stretch) -> Bool {
   stretch.first <= stretch.last <= layout.blocks.size
-    and if @tells_all or stretch.last - stretch.first <= usual_stories {
+    and if tells_all or stretch.last - stretch.first <= usual_stories {
       text.ends_with(
-        "\n  free" + spellings(@trace, layout.blocks[stretch.first..stretch.last]) + "\n"
+        "\n  free" + spellings(trace, layout.blocks[stretch.first..stretch.last]) + "\n"
       )
     }
 }
@@ -172,11 +198,13 @@ spec fn spellings(trace: Trace, blocks: [Block]) -> [u8] {
   blocks.flat_map(block => " " + trace.spelling(block.request))
 }
 
-fn free_line(trace: Trace, blocks: [Block]) -> Text {
-  claim result == "\n  free" + spellings(trace, blocks) + "\n"
+fn Scene.free_line(self, blocks: [Block]) -> Text {
+  // Outside a replay it's there to be typed, so it's never printed for an earlier step.
+  proved require @step == @heap.step or @heap.apart is not none
+  claim result == "\n  free" + spellings(@trace, blocks) + "\n"
 
   var text = "\n  free"
-  for block in blocks { text.add(" {trace.name_of(block.request)}") }
+  for block in blocks { text.add(" {@trace.name_of(block.request)}") }
 
   text + "\n"
 }

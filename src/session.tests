@@ -361,6 +361,30 @@ test "every answer agrees with a model, and its advice works" (seed: u32) {
   }
 }
 
+// This goes by what a user would do with an answer, and not by its wording.
+test "any free line that why prints works if it's typed next, and no fewer would" (seed: u32) {
+  acts = random_acts(seed)
+  var session = session_after([]), model = Model.new(0, model_size)
+  var questions = Map.of([7, 16], size => ("why {size}", size))
+  for index, act in acts {
+    _ = session.say(act.line())
+    model.perform(act, index + 1)
+    if act.size is some(size) {
+      questions["why {act.name} all"] = size
+      if not model.memories.has(act.name) { questions["why"] = size }
+    }
+
+    for question, size in questions {
+      for line in session.say(question).lines().filter(each => each.words().first() == "free") {
+        expect line.words().count() - 1 == model.best_run(size)?.names.size
+        var follower = copy session
+        expect follower.say("{line}\nalloc wanted {size}\nwhy wanted#1")
+          .starts_with("wanted#1 ({size}B) landed at")
+      }
+    }
+  }
+}
+
 test "a replay shows that keeping a label apart lets the request in" {
   expect answer_to(pinned + "alloc big 9\nreplay log") == """
     Replaying 7 steps, with the top 3B of the same 16B kept for log.
