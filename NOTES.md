@@ -7,9 +7,6 @@
   with more memory would prove nothing about fragmentation.
 - **Does a shortage name blocks too?** No. If the free bytes together are too few, no block is
   blamed, although freeing some would make room.
-- **Is the advice for an earlier refusal meant for now?** No. It would have worked just before that
-  step. If the trace has gone on, the same `free` line may be refused or open too little, and
-  `why SIZE` gives the advice for now. The alternative is for `why` to give both.
 - **Is `free log #2` a slip?** It isn't treated as one. `#2` is a comment, so all of `log` is freed,
   and there's no undo. The alternative is to refuse a comment that's only a number.
 - **Should a paste go on after a mistake?** It doesn't, since what follows would describe some other
@@ -19,7 +16,8 @@
   then frees only what's left of its names. A limit would also refuse lines that arrived whole.
 
 ## Rules that must always hold
-1. If I free the blocks that it names, my request fits.
+1. If I free the blocks that it names, my request fits. Outside a replay, any `free` line that `why`
+   prints is accepted if I type it next.
 2. No smaller set of blocks would have done.
 3. If there are too few free bytes, it says so. It never calls that fragmentation, or the reverse.
 4. Trying an alternative never changes my session. No answer depends on which questions came before.
@@ -31,6 +29,9 @@
 ## Other rules
 - Among stretches with equally few blocks, the one whose blocks hold the fewest bytes wins, and then
   the lowest.
+- An earlier refusal, even a shortage, ends with the verdict, hole and blocks that `why SIZE` gives
+  now. The ending names up to six blocks without `all`. A replay's answers have no such ending, and
+  their `free` line is for the step that they explain.
 - Each allocation and each freed block is one step, counted from 1.
 - A refused request keeps its name, and may be freed, which does nothing. If a replay grants it,
   that free takes effect there.

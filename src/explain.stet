@@ -14,6 +14,8 @@ import ./window { Stretch }
 // More stories than this would push the picture off the screen, so they wait for `all`.
 const usual_stories = 6
 
+const ask_for_all = "Ask again with all at the end to have each one named."
+
 // A stretch that covers fewer of the map's cells than this is also drawn by itself.
 const legible_cells = 16
 
@@ -65,8 +67,9 @@ pub fn answer(trace: Trace, heap: Heap, question: Question, has_color: Bool) -> 
 
   // A refusal changes nothing, so the heap after its step is the one that refused it.
   then = Scene { ..now, area: heap.area_of(trace.label_of(id)), step: trace.asked_at(id) }
-  "{block_text(trace, id)} was refused at {step_text(then.step)}{then.place()}.\n"
+  refusal = "{block_text(trace, id)} was refused at {step_text(then.step)}{then.place()}.\n"
     + then.explain(trace.size_of(id))
+  if then.is_outdated() { refusal + "\n" + now.outlook(trace.size_of(id)) } else { refusal }
 }
 
 // The question is about this size, or about a refused request that had it.
@@ -88,6 +91,9 @@ fn Scene.place(self) -> Text {
   if @heap.apart is none { "" } else { ", in the {@area.name} area" }
 }
 
+// The session has gone on since, so a `free` line for this scene might not work any more.
+fn Scene.is_outdated(self) -> Bool { @heap.apart is none and @step < @heap.step }
+
 fn Scene.explain(self, wanted: Amount) -> Text {
   spec shown = @heap.layout(@trace, @area, @step)
 
@@ -102,8 +108,8 @@ fn Scene.explain(self, wanted: Amount) -> Text {
   claim match window.diagnose(shown, wanted) {
     :fits(hole) => result.starts_with("It fits, in {hole_text(hole)}.\n")
     :shortage => result.starts_with("That's a plain shortage, and not fragmentation.\n")
-    :split(stretch) =>
-      result.starts_with("That's fragmentation: ") and advises(@trace, @tells_all, result, shown, stretch)
+    :split(stretch) => result.starts_with("That's fragmentation: ")
+      and (@is_outdated() or advises(@trace, @tells_all, result, shown, stretch))
   }
 
   layout = @heap.layout(@trace, @area, @step)
@@ -136,13 +142,40 @@ fn Scene.explain(self, wanted: Amount) -> Text {
   }
 }
 
+// Says in brief what a request would meet now, after an earlier refusal has been explained.
+fn Scene.outlook(self, wanted: Amount) -> Text {
+  proved require @step == @heap.step
+
+  spec shown = @heap.layout(@trace, @area, @step)
+  claim match window.diagnose(shown, wanted) {
+    :fits(hole) => result.ends_with("it fits, in {hole_text(hole)}.\n")
+    :shortage => result.ends_with("it's a plain shortage, and not fragmentation.\n")
+    :split(stretch) => advises(@trace, @tells_all, result, shown, stretch)
+  }
+
+  layout = @heap.layout(@trace, @area, @step)
+  "Now, after {step_text(@step)}, " + match window.diagnose(layout, wanted) {
+    :fits(hole) => "it fits, in {hole_text(hole)}.\n"
+    :shortage => "it's a plain shortage, and not fragmentation.\n"
+    :split(stretch) => {
+      blocks = layout.blocks[stretch.first..stretch.last]
+      advice = "freeing {sizes.count(blocks.size, "block")} opens {hole_text(stretch)}"
+      if @tells_all or blocks.size <= usual_stories {
+        advice + ":" + @free_line(blocks)
+      } else {
+        "{advice}.\n{ask_for_all}\n"
+      }
+    }
+  }
+}
+
 fn hole_text(stretch: Stretch) -> Text {
   "a hole of {sizes.text(stretch.end - stretch.start)} at {sizes.text(stretch.start)}"
 }
 
 fn Scene.blame(self, layout: Layout, stretch: Stretch, key: Key, take whole: Picture) -> Text {
   proved require layout.shows(@heap.fates(@trace.steps()[..@step], @area))
-  claim advises(@trace, @tells_all, result, layout, stretch)
+  claim @is_outdated() or advises(@trace, @tells_all, result, layout, stretch)
 
   blocks = layout.blocks[stretch.first..stretch.last]
   inside = Layout { start: stretch.start, end: stretch.end, blocks }
@@ -171,13 +204,12 @@ fn Scene.blame(self, layout: Layout, stretch: Stretch, key: Key, take whole: Pic
   }
 
   if told.size < blocks.size {
-    text.add("... and {(blocks.size - told.size).with_commas()} more. ")
-    text.add("Ask again with all at the end to have each one named.\n\n")
+    text.add("... and {(blocks.size - told.size).with_commas()} more. {ask_for_all}\n\n")
     text.add("Freeing all {blocks.size.with_commas()} {opens} {hole_text(stretch)}.\n")
   } else {
     text.add("\nFreeing {if blocks.size == 1 { "it" } else { "them" }} {opens} ")
-    text.add("{hole_text(stretch)}:")
-    text.add(@free_line(blocks))
+    text.add(hole_text(stretch))
+    text.add(if @is_outdated() { ".\n" } else { ":" + @free_line(blocks) })
   }
 
   text
@@ -185,7 +217,13 @@ fn Scene.blame(self, layout: Layout, stretch: Stretch, key: Key, take whole: Pic
 
 // Unless it only counts them, the answer's last line is the command that frees the stretch's
 // blocks.
-spec fn advises(trace: Trace, tells_all: Bool, text: [u8], layout: Layout, stretch: Stretch) -> Bool {
+spec fn advises(
+  trace: Trace,
+  tells_all: Bool,
+  text: [u8],
+  layout: Layout,
+  stretch: Stretch,
+) -> Bool {
   stretch.first <= stretch.last <= layout.blocks.size
     and if tells_all or stretch.last - stretch.first <= usual_stories {
       text.ends_with(

@@ -279,9 +279,27 @@ fn Model.story(self, name: Str) -> Text? {
     }
 }
 
-// Checks an answer to `why ... all`, and returns the `free` line that it advises.
-fn Model.check_answer(self, size: Int, answer: Str) -> Text? {
-  is_short = @owners[@start..].count(owner => owner == "") < size
+fn Model.is_short_of(self, size: Int) -> Bool {
+  @owners[@start..].count(owner => owner == "") < size
+}
+
+// How the answer about an earlier refusal ends, if it was asked with `all`.
+fn Model.ending(self, size: Int, step: Int) -> Text {
+  now = "\nNow, after step {step}, "
+  if @is_short_of(size) {
+    return "{now}it's a plain shortage, and not fragmentation.\n"
+  }
+
+  best = @best_run(size) else panic("the area has that many bytes")
+  if best.names.is_empty() { return "{now}it fits, in {best.text()}.\n" }
+  blocks = if best.names.size == 1 { "1 block" } else { "{best.names.size} blocks" }
+  "{now}freeing {blocks} opens {best.text()}:\n  free {best.names.join(" ")}\n"
+}
+
+// Checks an answer to `why ... all`, and returns the line that frees the blocks that it blames.
+// That line isn't printed for the session's past.
+fn Model.check_answer(self, size: Int, answer: Str, is_past: Bool = false) -> Text? {
+  is_short = @is_short_of(size)
   expect answer.contains("plain shortage") == is_short
   if is_short {
     expect not answer.contains("It fits") and not answer.contains("  free ")
@@ -298,7 +316,12 @@ fn Model.check_answer(self, size: Int, answer: Str) -> Text? {
   advice = "free {best.names.join(" ")}"
   expect answer.contains("\nThat's fragmentation: ") and not answer.contains("It fits")
   expect answer.contains("holding {@bytes_of(best.names)}B. No fewer would do.\n\n{stories}\nFree")
-  expect answer.contains("{best.text()}:\n  {advice}\n")
+  if is_past {
+    expect answer.ends_with("{best.text()}.\n") and not answer.contains("  free ")
+  } else {
+    expect answer.contains("{best.text()}:\n  {advice}\n")
+  }
+
   advice
 }
 
@@ -336,8 +359,8 @@ fn session_after(acts: [Act]) -> Session {
 }
 
 // Follows any advice that the answer gives, on a session that has only had these acts.
-fn check_and_follow(acts: [Act], model: Model, size: Int, answer: Str) {
-  advice = model.check_answer(size, answer) else return
+fn check_and_follow(acts: [Act], model: Model, size: Int, answer: Str, is_past: Bool = false) {
+  advice = model.check_answer(size, answer, is_past) else return
   var session = session_after(acts)
   expect session.say("{advice}\nalloc wanted {size}\nwhy wanted#1")
     .starts_with("wanted#1 ({size}B) landed at")
@@ -346,12 +369,17 @@ fn check_and_follow(acts: [Act], model: Model, size: Int, answer: Str) {
 test "every answer agrees with a model, and its advice works" (seed: u32) {
   acts = random_acts(seed)
   var session = session_after(acts), model = Model.new(0, model_size)
+  var present = Model.new(0, model_size)
+  for index, act in acts { present.perform(act, index + 1) }
   for index, act in acts {
     model.perform(act, index + 1)
     if act.size is some(size) and not model.memories.has(act.name) {
       answer = session.say("why {act.name} all")
+      is_past = index + 1 < acts.size
+      ending = if is_past { present.ending(size, acts.size) } else { "" }
       expect answer.starts_with("{act.name} ({size}B) was refused at step {index + 1}.")
-      check_and_follow(acts[..index], model, size, answer)
+      expect answer.ends_with(ending)
+      check_and_follow(acts[..index], model, size, answer[..answer.size - ending.size], is_past)
     }
   }
 

@@ -30,6 +30,11 @@ expect_text 'frame#2 (1M) landed at'
 expect_text 'frame#2 (1M) was refused'
 expect_text 'split by 1 block'
 
+# Once the trace has gone on, the advice is for the heap as it is now.
+{ sed 's/ [^ ]*$//' advice; echo 'why all'; } | ask
+expect_text 'freeing 1 block opens'
+[ "$(grep '^  free ' out)" = "  free $(sed 's/.* //' advice)" ] || { echo 'wrong advice'; exit 1; }
+
 echo 'replay log' | ask
 expect_text 'Now granted: frame#1 (1M)'
 
