@@ -73,6 +73,37 @@ test "the answers before a bad line are printed, and none after it" with scenari
   })
 }
 
+test "a block's number that has come loose is a mistake, in a file or a pipe" with scenarios {
+  (bad, word) = each(("free log #2", "#2"), ("free log#1 #3 too", "#3"))
+  count = each(3, 15_000)  // The longer file is read in several pieces.
+  steps = "alloc log 8\n".repeat(count)
+  text = "heap 32\n{steps}{bad}\n{steps}map\n"
+  message = "{count + 2}: {word} isn't a block's name, such as log#3\n"
+  scenarios.run(main, autostart: false, files: [("slip", text)], () => {
+    expect run_command("slip")
+      == CommandResult { exit_code: 1, stderr: "heapsplit: slip:{message}" }
+    expect run_command("", input: text)
+      == CommandResult { exit_code: 1, stderr: "heapsplit: standard input:{message}" }
+  })
+}
+
+test "other comments stay comments" with scenarios {
+  lines = "#1 of the demos\nheap 32\nalloc log 8 #1\nalloc log 8\nalloc job 8\nalloc user 4\n"
+    + "free log#1 # 2 stays\nfree job #done, as in #7\n"
+  with_tool(() => {
+    expect run_command("", input: lines) == CommandResult {
+      stdout: """
+        After step 6, 20B of 32B is free (62%). The widest hole is 8B.
+             0 |........LLLLLLLL........UUUU....|
+        A cell is 1B: a dot is free, and a small letter is less than half used.
+          L log: 8B in 1 block
+          U user: 4B in 1 block
+
+        """,
+    }
+  })
+}
+
 test "a question is answered before the change after it, however many wait" with scenarios {
   with_tool(() => {
     expect run_command("pinned", input: "map\n".repeat(20) + "free log\nwhy 16\nquit\nmap").stdout
@@ -116,6 +147,7 @@ test "at a terminal, each change is drawn, and a slip doesn't end the session" w
     process = start_command("NO_COLOR=1 TERM={each("xterm", "dumb")} pinned", has_terminal: true)
     expect becomes_true(1s, () => process.terminal_output().contains("heap>"))
     enter(process, "free log#3", "the blocks of log are numbered from 1 to 2")
+    enter(process, "free log #2", "#2 isn't a block's name, such as log#3")
     enter(process, "free log#1", "|.............LL.|")
     enter(process, "alloc big 9", "big#1 (9B) landed at 0.")
     process.type_text("quit\r")
