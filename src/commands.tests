@@ -33,3 +33,31 @@ expect parse("alloc a\u{9b}2J 1") fails :not_text
 test "no line makes it panic" (verb: Verb, rest: List<u8>) {
   _ = parse(concat(["{verb.name} ", rest])) catch _ { none }
 }
+
+test "a stray space in a block's name never frees its whole label" (number: u16) {
+  (name, others) = ("log#{number}", each("", "job#1 "))
+  at = each(0..=name.size)
+  line = "free {others}{name[..at]}{each(" ", "\t", "  ")}{name[at..]}{each("", " job#2", " # x")}"
+  some(:free(names)) = (parse(line) catch _ { none }) else return
+  expect not names.has(Name { label: "log", number: none })
+}
+
+test "a comment changes nothing, unless it's a number on a free line" (verb: Verb, rest: Text) {
+  line = "{verb.name} {each("", "8", "log", "log 8", "log#1")}"
+  comment = "#{each("", " ", "#", "x", "0", "9")}{rest}"
+  if verb is :free and comment.get(1) is some('0'..='9') {
+    word = comment.words().first() else panic("it has a #")
+    if word.chars.any(c => c.is_unsafe_to_print()) {
+      expect parse("{line} {comment}") fails :not_text
+    } else {
+      expect outcome_of("{line} {comment}") == "{word} isn't a block's name, such as log#3"
+    }
+  } else {
+    expect outcome_of("{line} {comment}") == outcome_of(line)
+  }
+}
+
+fn outcome_of(line: Str) -> Text {
+  command = parse(line) catch mistake { return mistake.message() }
+  "{command else panic("it has a verb")}"
+}
