@@ -7,8 +7,6 @@
   with more memory would prove nothing about fragmentation.
 - **Does a shortage name blocks too?** No. If the free bytes together are too few, no block is
   blamed, although freeing some would make room.
-- **Is `free log #2` a slip?** It isn't treated as one. `#2` is a comment, so all of `log` is freed,
-  and there's no undo. The alternative is to refuse a comment that's only a number.
 - **Should a paste go on after a mistake?** It doesn't, since what follows would describe some other
   heap. The mistake is reported, but not that the later lines were dropped.
 - **Should the plain prompt refuse a very long line?** It takes what the terminal gives it. With no

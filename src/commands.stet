@@ -72,14 +72,17 @@ pub fn parse(line: [u8]) -> Command? {
   }
 }
 
-// A word that begins with # starts a comment. Words are printed again later, so one that could
-// steer the terminal is refused here.
+// A word that begins with # starts a comment, but `free log #2` is a slip that would free all of
+// `log`. Words are printed again later, so one that could steer the terminal is refused here.
 fn words_of(line: [u8]) -> List<Str> {
   text = line.utf8() else fail Mistake.not_text
   var words = List<Str>()
   for word in text.words() {
-    if word.starts_with("#") { break }
+    is_comment = word.starts_with("#")
+    is_slip = is_comment and word.get(1) is some('0'..='9') and words.first() == "free"
+    if is_comment and not is_slip { break }
     if not is_printable(word) { fail Mistake.not_text }
+    if is_slip { fail Mistake.bad_name(word) }
     words.push(word)
   }
 
