@@ -137,9 +137,10 @@ test "a reader that goes away ends the tool with 141" with scenarios {
   })
 }
 
+// A prompt reads a byte at a time, and each simulated read takes 2 ms.
 fn enter(process: HostProcess, line: Str, expected: Str) {
   process.type_text("{line}\r")
-  expect becomes_true(1s, () => process.terminal_output().contains(expected))
+  expect becomes_true(1s + 2ms * line.size, () => process.terminal_output().contains(expected))
 }
 
 test "at a terminal, each change is drawn, and a slip doesn't end the session" with scenarios {
@@ -182,5 +183,27 @@ test "a prompt with no line editor outlasts Ctrl-C too" with scenarios {
     enter(process, "alloc a 1", "|A.....L......LL.|")
     process.type_text("quit\r")
     expect process.wait_for_exit(1s) == 0
+  })
+}
+
+// Runs a scene at the prompt, with 2,000 live blocks of `log` that have a byte each.
+fn with_logs(term: Str, scene: fn(HostProcess)) {
+  logs = "heap 2000\n" + "alloc log 1\n".repeat(2000)
+  scenarios.run(main, autostart: false, files: [("logs", logs)], () => {
+    process = start_command("NO_COLOR=1 TERM={term} logs", has_terminal: true)
+    expect becomes_true(1s, () => process.terminal_output().contains("heap>"))
+    scene(process)
+  })
+}
+
+const long_free = "free" + List.filled_by(700, index => " log#{11 + index}").join("")
+
+test "the plain prompt refuses a line that the terminal has cut" with scenarios {
+  cut = long_free[..4095]
+  expect cut.ends_with(" log")
+  with_logs("dumb", process => {
+    enter(process, cut, "may have been cut, so it wasn't run. It can go in a trace file.")
+    expect becomes_true(1s, () => process.terminal_output().count("heap>") == 2)
+    enter(process, "free log#11", "After step 2,001, 1B of 2,000B is free")
   })
 }
