@@ -207,3 +207,43 @@ test "the plain prompt refuses a line that the terminal has cut" with scenarios 
     enter(process, "free log#11", "After step 2,001, 1B of 2,000B is free")
   })
 }
+
+// A line of this many bytes that frees log#1. Its start is a byte-order mark or nothing.
+fn padded_free(start: Str, size: Int) -> Text {
+  line = "{start}free log#1 # {"é".repeat(1000)}"
+  line + "x".repeat(size - line.size)
+}
+
+test "the plain prompt runs a line just when it's too short to have been cut" with scenarios {
+  size = each(4094, 4095, 4096, 9000)
+  line = padded_free(each("", "\u{feff}"), size)
+  with_logs("dumb", process => {
+    enter(
+      process,
+      "{line}\rwhy 2",
+      "Wanted: 2B, after step {if size < 4095 { "2,001" } else { "2,000" }}.",
+    )
+    expect process.terminal_output().count("may have been cut") == Int(size >= 4095)
+  })
+}
+
+test "so it does if the input ends with no newline" with scenarios {
+  size = each(4094, 4095, 4096)
+  with_logs("dumb", process => {
+    process.type_text(padded_free("", size))
+    process.close_input()
+    expect process.wait_for_exit(10s) == 0
+    expect process.terminal_output().contains("After step 2,001") == (size < 4095)
+    expect process.terminal_output().contains("may have been cut") == (size >= 4095)
+  })
+}
+
+test "a file, a pipe and the line editor take a longer line" with scenarios {
+  (logs, expected) = ("heap 2000\n" + "alloc log 1\n".repeat(2000), "After step 2,700, 700B of")
+  scenarios.run(main, autostart: false, files: [("long", logs + long_free)], () => {
+    expect run_command("TERM=dumb long").stdout.starts_with(expected)
+    expect run_command("TERM=dumb", input: logs + long_free).stdout.starts_with(expected)
+  })
+
+  with_logs("xterm", process => enter(process, "\u{1b}[200~{long_free}\u{1b}[201~", expected))
+}
