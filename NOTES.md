@@ -9,13 +9,14 @@
   blamed, although freeing some would make room.
 - **Should a paste go on after a mistake?** It doesn't, since what follows would describe some other
   heap. The mistake is reported, but not that the later lines were dropped.
-- **Should the plain prompt refuse a very long line?** It takes what the terminal gives it. With no
-  line editor (`TERM=dumb`), Linux cuts a line at 4,095 bytes without saying so, and a long `free`
-  then frees only what's left of its names. A limit would also refuse lines that arrived whole.
+- **Should `why ... all` split a very long `free` line at the plain prompt?** It doesn't, since its
+  answers were to stay as they are. So a line of 4,095 bytes or more, which is some 500 names, is
+  refused if it's pasted back there, which is the exception in rule 1. It works from a file or a
+  pipe, in the line editor, or as several shorter `free` lines.
 
 ## Rules that must always hold
 1. If I free the blocks that it names, my request fits. Outside a replay, any `free` line that `why`
-   prints is accepted if I type it next.
+   prints is accepted if I type it next, unless it's too long for the plain prompt.
 2. No smaller set of blocks would have done.
 3. If there are too few free bytes, it says so. It never calls that fragmentation, or the reverse.
 4. Trying an alternative never changes my session. No answer depends on which questions came before.

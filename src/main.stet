@@ -14,6 +14,9 @@ import ./shell { BadLine, OutputLost, Shell, print }
 
 const prompt_text = "heap> "
 
+// Without a line editor, Linux cuts a longer line down to this many bytes, and doesn't say so.
+const cut_line_size = 4095
+
 // Explains a failed allocation by finding the blocks that stand between it and a large enough hole.
 // It runs each trace, and then reads more commands from standard input. `help` lists them.
 data Options { traces: List<cli.File> }
@@ -46,10 +49,29 @@ fn read_entry(edit editor: prompt.Input) -> List<u8>? {
 fn read_plain_entry() -> List<u8>? {
   sockets.receive_signals([:int], signals => {
     print(prompt_text)
-    tasks.cancel_when(() => io.read_stdin_line(system.no_limit), () => { _ = signals.next() })
+    tasks.cancel_when(() => read_whole_line(), () => { _ = signals.next() })
   }) catch io.Error { reason: :canceled, .. } {
     some([])
   }
+}
+
+// What's left of a cut line can be a right command that frees other blocks, so it's dropped.
+fn read_whole_line() -> List<u8>? {
+  // This limit counts the newline, which the last line may not have.
+  line = io.read_stdin_line(cut_line_size) catch io.Error { reason: :too_large, .. } {
+    return refuse_long_line()
+  }
+
+  if (try line).size < cut_line_size { line } else { refuse_long_line() }
+}
+
+fn refuse_long_line() -> List<u8> {
+  print(
+    "a line of {cut_line_size.with_commas()} bytes or more may have been cut, so it wasn't run. "
+      + "It can go in a trace file.\n"
+  )
+
+  []
 }
 
 fn converse(edit current: Shell) {
