@@ -245,5 +245,28 @@ test "a file, a pipe and the line editor take a longer line" with scenarios {
     expect run_command("TERM=dumb", input: logs + long_free).stdout.starts_with(expected)
   })
 
-  with_logs("xterm", process => enter(process, "\u{1b}[200~{long_free}\u{1b}[201~", expected))
+  with_logs("xterm", process => enter(process, pasted([long_free]), expected))
+}
+
+fn pasted(lines: [Str]) -> Text { "\u{1b}[200~{lines.join("\r")}\u{1b}[201~" }
+
+test "a paste stops at its mistake, even before quit, and says so" with scenarios {
+  with_logs("xterm", process => {
+    enter(
+      process,
+      pasted(["heap 64", "alloc a 8", "why a#9", "quit"]),
+      "numbered from 1 to 1\r\nThat was line 3. The lines after it weren't run.\r\n",
+    )
+
+    expect process.wait_for_exit(1s) is none
+    enter(process, "alloc b 8", "b#1 (8B) landed at 8B.")
+  })
+}
+
+test "the plain prompt can't tell a paste from typing, so it runs each line" with scenarios {
+  with_logs("dumb", process => {
+    enter(process, "heap 64\ralloc a 8\rwhy a#9\ralloc b 8\rquit", "b#1 (8B) landed at 8B.")
+    expect process.wait_for_exit(1s) == 0
+    expect not process.terminal_output().contains("That was line")
+  })
 }
