@@ -270,3 +270,39 @@ test "the plain prompt can't tell a paste from typing, so it runs each line" wit
     expect not process.terminal_output().contains("That was line")
   })
 }
+
+table PastedLine | text: Str        | is_wrong: Bool {
+  request        | "alloc a 1"      | false
+  question       | "map"            | false
+  empty          | ""               | false
+  spaces         | "  "             | false
+  comment        | "# a note"       | false
+  quit           | "quit"           | false
+  bad_words      | "free log #2"    | true
+  bad_change     | "free log#1 job" | true
+  bad_question   | "why log#3"      | true
+  bad_replay     | "replay log 17"  | true
+}
+
+type Paste = List<PastedLine> where it.size <= 6
+
+test "a paste runs just the lines before its first mistake or quit" (paste: Paste) with scenarios {
+  stop = paste.find_where(line => line.is_wrong or line is :quit) else paste.size
+  steps = 7 + paste[..stop].count(line => line is :request)
+  with_tool(() => {
+    process = start_command("NO_COLOR=1 pinned", has_terminal: true)
+    enter(process, "alloc b 1", "After step 7,")  // A paste's lines are counted from its own start.
+    process.type_text(pasted(paste.map(line => line.text)) + "\r")
+    has_quit = paste.get(stop) == :quit
+    expect process.wait_for_exit(2s) == if has_quit { some(0) } else { none }
+
+    output = process.terminal_output()
+    has_dropped =
+      not has_quit and paste[min(stop + 1, paste.size)..].any(line => line is not :empty | :spaces)
+    expect output.count("That was line") == Int(has_dropped)
+    expect output.contains("\nThat was line {stop + 1}. The lines after it weren't run.\r\n")
+      == has_dropped
+    expect output.contains("After step {steps},") and not output.contains("After step {steps + 1},")
+    if not has_quit { enter(process, "why 1", "Wanted: 1B, after step {steps}.") }
+  })
+}

@@ -25,6 +25,7 @@ pub fn Session.new(has_color: Bool) -> Session {
 
 pub fn Session.change(edit self, command: Command) {
   require command.is_change()
+  claim if fails { identical(self, old self) }
 
   match command {
     :heap(size) => (@trace, @runner) = (Trace.new(), Runner.new(size))
@@ -172,7 +173,7 @@ pub fn Session.echo(edit self) -> Text {
 }
 
 // The sessions have the same trace and settings. Their heaps may have run different amounts of it.
-spec fn Session.is_like(self, other: Session) -> Bool {
+pub spec fn Session.is_like(self, other: Session) -> Bool {
   identical(@trace, other.trace)
     and @runner.heap.size == other.runner.heap.size
     and @has_color == other.has_color

@@ -92,6 +92,10 @@ pub fn Shell.run_lines(edit self, text: [u8]) {
 }
 
 fn Shell.run_line(edit self, line: [u8]) {
+  // A line that's refused changes nothing, and nor does one that follows a wrong question. So no
+  // line takes effect while a question is still waiting.
+  claim if fails or not @waiting.is_empty() { @is_like(old self) }
+
   parsed = commands.parse(line) catch mistake {
     @answer_waiting()
     fail BadLine { number: @line_number, message: mistake.message() }
@@ -114,6 +118,8 @@ fn Shell.run_line(edit self, line: [u8]) {
 }
 
 pub fn Shell.answer_waiting(edit self) {
+  claim @is_like(old self) and @waiting.is_empty()
+
   if @waiting.is_empty() { return }
   waiting = @waiting.take()
   questions = waiting.filter_map(question => {
@@ -133,4 +139,8 @@ pub fn Shell.answer_waiting(edit self) {
     @show(answer)
     if questions[index] is not :help { @is_behind = false }
   }
+}
+
+spec fn Shell.is_like(self, other: Shell) -> Bool {
+  @session.is_like(other.session) and @has_quit == other.has_quit
 }
