@@ -7,8 +7,6 @@
   with more memory would prove nothing about fragmentation.
 - **Does a shortage name blocks too?** No. If the free bytes together are too few, no block is
   blamed, although freeing some would make room.
-- **Should a paste go on after a mistake?** It doesn't, since what follows would describe some other
-  heap. The mistake is reported, but not that the later lines were dropped.
 - **Should `why ... all` split a very long `free` line at the plain prompt?** It doesn't, since its
   answers were to stay as they are. So a line of 4,095 bytes or more, which is some 500 names, is
   refused if it's pasted back there, which is the exception in rule 1. It works from a file or a
@@ -24,6 +22,7 @@
    hole is large enough.
 6. What it tells me of when and why a block landed is what happened.
 7. I don't wait for an answer, even on a trace of a million steps.
+8. A line that's refused changes nothing in my session.
 
 ## Other rules
 - Among stretches with equally few blocks, the one whose blocks hold the fewest bytes wins, and then
@@ -49,5 +48,7 @@
 - Changes in a file or a pipe print nothing. If the input ends with one, the heap is drawn once.
 - Questions that arrive together, with no change between them, are worked on at once, up to 16 at a
   time. Their answers are printed in order when all are ready. None waits for more input.
+- A paste's lines are counted from 1, blank ones too. After its mistake, a comment counts as a line
+  that wasn't run, and a line of only spaces or tabs doesn't.
 - At the prompt, Ctrl-C drops the line, and Ctrl-D leaves. During an answer, Ctrl-C ends the
   program.

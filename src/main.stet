@@ -80,13 +80,7 @@ fn converse(edit current: Shell) {
   loop {
     current.begin_entry()
     entry = read_entry(edit editor) else return
-    {
-      current.run_lines(entry)
-      current.answer_waiting()
-    } catch BadLine(line) {
-      current.show("{line.message}\n")
-    }
-
+    current.run_entry(entry)
     if current.has_quit { return }
     current.echo()
   }

@@ -33,7 +33,7 @@ pub fn print(text: Str) {
   io.write_stdout(text) catch error { fail OutputLost { error } }
 }
 
-pub fn Shell.show(edit self, answer: Str) {
+fn Shell.show(edit self, answer: Str) {
   print(if @needs_gap { "\n{answer}" } else { answer })
   @needs_gap = true
 }
@@ -82,8 +82,24 @@ fn Shell.try_batch(edit self, batch: Batch) -> Bool {
   true
 }
 
+// Runs what was typed or pasted at the prompt, up to its first mistake, which it reports.
+pub fn Shell.run_entry(edit self, entry: [u8]) {
+  @line_number = 0
+  {
+    @run_lines(entry)
+    @answer_waiting()
+  } catch BadLine(line) {
+    var text = "{line.message}\n"
+    if entry.lines()[line.number..].any(later => not later.trim().is_empty()) {
+      text.add("That was line {line.number.with_commas()}. The lines after it weren't run.\n")
+    }
+
+    @show(text)
+  }
+}
+
 // Questions at the end are left for `answer_waiting`.
-pub fn Shell.run_lines(edit self, text: [u8]) {
+fn Shell.run_lines(edit self, text: [u8]) {
   for line in text.lines() {
     if @has_quit { return }
     @line_number += 1
@@ -103,6 +119,7 @@ fn Shell.run_line(edit self, line: [u8]) {
 
   command = parsed else return
   if command is :quit {
+    @answer_waiting()
     @has_quit = true
   } else if command.is_change() {
     @answer_waiting()
