@@ -129,6 +129,20 @@ test "a file of several pieces does what it would through a pipe" with scenarios
   })
 }
 
+test "--help prints the usage, and runs nothing" with scenarios {
+  with_tool(() => {
+    expect run_command(each("--help", "-h", "pinned --help"), input: "map") == CommandResult {
+      stdout: """
+        usage: heapsplit [TRACE...]
+        Explains a failed allocation by finding the blocks that stand between it and a large enough hole.
+        It runs each trace, and then reads more commands from standard input. `help` lists them.
+          -h, --help
+
+        """,
+    }
+  })
+}
+
 test "a reader that goes away ends the tool with 141" with scenarios {
   with_tool(() => {
     process = start_command("pinned", piped_input: "map")

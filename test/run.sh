@@ -31,3 +31,13 @@ expect_text err 'no such file or folder'
 
 expect_exit 0 "$PROGRAM" --help
 expect_text out usage
+
+# Whatever is being printed, losing it is exit code 3.
+[ -w /dev/full ] || exit 0
+to_full_disk() { "$@" > /dev/full; }
+echo 'alloc a 1' > change
+echo 'help' > question
+for argument in change question --help -h; do
+  expect_exit 3 to_full_disk "$PROGRAM" "$argument"
+  expect_text err 'heapsplit: the output is incomplete'
+done
