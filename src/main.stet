@@ -86,7 +86,13 @@ fn converse(edit current: Shell) {
   }
 }
 
-fn run(options: Options) {
+fn run() {
+  // The usage goes through `print` like any other output, so that losing it is reported.
+  options = cli.read<Options>("heapsplit", prints_help: false) catch e {
+    if e.reason is not :help { fail e }
+    return print(e.help.map(line => "{line}\n").join(""))
+  }
+
   has_color = terminal.palette(:output) is :ansi16 | :ansi256 | :true_color
   var current = Shell.new(has_color)
   for file in options.traces {
@@ -109,9 +115,9 @@ fn run(options: Options) {
 }
 
 fn main() -> u8 {
-  options = cli.read<Options>("heapsplit") catch e { return cli.report(e) }
-  run(options) catch failure {
+  run() catch failure {
     return match failure {
+      cli.Error(e) => cli.report(e)
       BadScript(bad) => io.report(1, "heapsplit: {system.unquoted_line(bad.message)}")
       OutputLost(lost) if lost.error.reason is :closed => 141
       OutputLost(lost) => io.report(3, "heapsplit: the output is incomplete: {lost.error}")
