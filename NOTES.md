@@ -1,12 +1,6 @@
 # Notes
 
 ## Open questions about the spec
-- **Which allocator?** The spec names none. It's first fit, with no headers and no alignment, so
-  that every address on the screen can be checked by eye.
-- **Is the separate area extra memory?** No. It's cut from the top of the same heap, since a replay
-  with more memory would prove nothing about fragmentation.
-- **Does a shortage name blocks too?** No. If the free bytes together are too few, no block is
-  blamed, although freeing some would make room.
 - **Should `why ... all` split a very long `free` line at the plain prompt?** It doesn't, since its
   answers were to stay as they are. So a line of 4,095 bytes or more, which is some 500 names, is
   refused if it's pasted back there, which is the exception in rule 1. It works from a file or a
@@ -25,6 +19,11 @@
 8. A line that's refused changes nothing in my session.
 
 ## Other rules
+- Decided by the owner: the allocator is first fit, with no headers and no alignment, so that every
+  address on the screen can be checked by eye.
+- Decided by the owner: the separate area is cut from the top of the same heap, since a replay with
+  more memory would prove nothing about fragmentation.
+- Decided by the owner: a shortage names no blocks, although freeing some would make room.
 - Among stretches with equally few blocks, the one whose blocks hold the fewest bytes wins, and then
   the lowest.
 - An earlier refusal, even a shortage, ends with the verdict, hole and blocks that `why SIZE` gives
