@@ -75,6 +75,8 @@ pub fn Shell.run_parts(edit self, text: [u8], parts: [Part]) {
 }
 
 fn Shell.try_batch(edit self, batch: Batch) -> Bool {
+  claim if fails or not @waiting.is_empty() { @is_like(old self) }  // As for a single line.
+
   if batch.tags.is_empty() { return true }
   @answer_waiting()
   if not @session.add_batch(batch) { return false }
