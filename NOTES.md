@@ -1,22 +1,24 @@
 # Notes
 
 ## Open questions about the spec
-- **Should `why ... all` split a very long `free` line at the plain prompt?** It doesn't, since its
-  answers were to stay as they are. So a line of 4,095 bytes or more, which is some 500 names, is
-  refused if it's pasted back there, which is the exception in rule 1. It works from a file or a
-  pipe, in the line editor, or as several shorter `free` lines.
+None.
 
 ## Rules that must always hold
 1. If I free the blocks that it names, my request fits. Outside a replay, any `free` line that `why`
    prints is accepted if I type it next, unless it's too long for the plain prompt.
 2. No smaller set of blocks would have done.
 3. If there are too few free bytes, it says so. It never calls that fragmentation, or the reverse.
-4. Trying an alternative never changes my session. No answer depends on which questions came before.
+4. Trying an alternative, by `replay` or `compare`, never changes my session. No answer depends on
+   which questions came before.
 5. No two blocks share a byte. A request takes the lowest hole that fits, and is refused only if no
    hole is large enough.
 6. What it tells me of when and why a block landed is what happened.
-7. I don't wait for an answer, even on a trace of a million steps.
+7. I don't wait for an answer, even on a trace of a million steps. That goes for a bare `compare`,
+   however many labels there are.
 8. A line that's refused changes nothing in my session.
+9. In a heap of the size that a row of `compare` needs, that row's arrangement refuses nothing. In
+   any smaller heap, it refuses something.
+10. The rows of `compare` agree with `replay`.
 
 ## Other rules
 - Decided by the owner: the allocator is first fit, with no headers and no alignment, so that every
@@ -24,11 +26,16 @@
 - Decided by the owner: the separate area is cut from the top of the same heap, since a replay with
   more memory would prove nothing about fragmentation.
 - Decided by the owner: a shortage names no blocks, although freeing some would make room.
+- Decided by the owner: a long `free` line isn't split. So one of 4,095 bytes or more, which is some
+  500 names, is refused if it's pasted back at the plain prompt.
 - Among stretches with equally few blocks, the one whose blocks hold the fewest bytes wins, and then
   the lowest.
 - An earlier refusal, even a shortage, ends with the verdict, hole and blocks that `why SIZE` gives
   now. The ending names up to six blocks without `all`. A replay's answers have no such ending, and
   their `free` line is for the step that they explain.
+- More than six blockers are tallied by label, with or without `all`, for earlier refusals and in
+  replays, but not in the "Now" ending. The order is most blocks, most bytes, then first use. Labels
+  after the sixth are summed as `the rest`, even if there's only one.
 - Each allocation and each freed block is one step, counted from 1.
 - A refused request keeps its name, and may be freed, which does nothing. If a replay grants it,
   that free takes effect there.
@@ -38,6 +45,14 @@
   to itself. Neither area borrows from the other.
 - In a replay, `why SIZE` asks about the main area, and a shortage is that of the area in question.
   A story's "very bottom" and "lowest hole" are those of the block's own area.
+- `compare` puts the session first, and then labels by fewest refusals, smallest heap needed and
+  first use. It advises the first label only if that has fewer refusals than the session, and says
+  nothing either way if the session has none.
+- A bare `compare` tries the twelve labels with the most live blocks at the session's last refusal,
+  or now if there was none. Ties go to first use, and a refused request isn't a live block. Named
+  labels are all tried, each once, and an unknown one is a mistake even if there are no steps.
+- A heap needed, or a trace at its fullest, that's above 2^56 bytes is `over 65,536T`. Those tie,
+  and sort after any size. At its fullest counts refused requests until they're freed.
 - A size is a whole number from 1 byte to 2^56. Sizes and addresses are shown exactly, and
   percentages are rounded down. A trace has at most 2^32 - 1 steps.
 - A label is any word without `#` or control characters.
