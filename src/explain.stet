@@ -8,6 +8,7 @@ import ./landings { Landing }
 import ./layout { Amount, Block, Layout, RequestId }
 import ./overview { block_text, map_rows, room_text, step_text }
 import ./sizes
+import ./tally
 import ./trace { Name, Step, Trace }
 import ./window { Stretch }
 
@@ -188,7 +189,9 @@ fn Scene.blame(self, layout: Layout, stretch: Stretch, key: Key, take whole: Pic
 
   bytes = sizes.text(blocks.sum(block => block.size()))
   text.add("The best stretch (~) is split by {sizes.count(blocks.size, "block")} (^) holding ")
-  text.add("{bytes}. No fewer would do.\n\n")
+  text.add("{bytes}. No fewer would do.\n")
+  if blocks.size > usual_stories { text.add(tally.text(@trace, blocks)) }
+  text.add("\n")
 
   told = if @tells_all { blocks } else { blocks.first_items(usual_stories) }
   ids = told.map(block => block.request)

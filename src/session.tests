@@ -176,6 +176,46 @@ test "a long list of blockers waits for all, and a small stretch is drawn up clo
   expect answer_to(lines + "why 15 all").ends_with("  free b#1 b#2 b#3 b#4 b#5 b#6 b#7\n")
 }
 
+// Each of these blocks is followed by a hole of `gap` bytes, and the first comes after one too.
+fn spaced_out(blocks: [Str], gap: Int) -> Text {
+  job = "alloc job {gap}\n"
+  job + blocks.map(block => "alloc {block}\n{job}").join("") + "free job\n"
+}
+
+test "more than six blockers are tallied by blocks, then bytes, then first use" {
+  blocks = "a 1,log 1,b 1,e 1,c 1,user 1,d 2,log 1,user 1,f 1,g 1".split(',').list()
+  lines = "heap 60\n" + spaced_out(blocks, 4)
+  expect answer_to(lines + each("why 48", "why 48 all")).contains("""
+    The best stretch (~) is split by 9 blocks (^) holding 10B. No fewer would do.
+      log: 2B in 2 blocks
+      user: 2B in 2 blocks
+      d: 2B in 1 block
+      a: 1B in 1 block
+      b: 1B in 1 block
+      e: 1B in 1 block
+      the rest: 1B in 1 block
+
+    a#1 (1B) landed at 4B in step 2,
+    """)
+  expect answer_to(lines + "why 35")
+    .contains("split by 6 blocks (^) holding 7B. No fewer would do.\n\nlog#1 (1B) landed")
+}
+
+test "a replay's blockers are tallied" {
+  blocks = "log 1,cache 1,cache 1,".repeat(4).trim_suffix(",").split(',').list()
+  lines = "heap 42\nalloc user 4\n" + spaced_out(blocks, 2)
+  expect answer_to(lines + "replay user why 23").contains(
+    "No fewer would do.\n  cache: 4B in 4 blocks\n  log: 3B in 3 blocks\n\nlog#1 (1B) landed"
+  )
+}
+
+test "an earlier refusal's blockers are tallied, but not those of its ending" {
+  lines = "heap 32\n" + "alloc job 1\nalloc log 1\n".repeat(16) + "free job\n"
+  answer = answer_to(lines + "alloc frame 15\nalloc user 1\n" + each("why", "why all"))
+  expect answer.contains("No fewer would do.\n  log: 7B in 7 blocks\n\nlog#1 (1B) landed")
+  expect answer.count("  log: ") == 1
+}
+
 // A run of bytes, and the names of the blocks that have any of them.
 data Run { start: Int, end: Int, names: List<Text> }
 
@@ -188,6 +228,7 @@ type Model {
   start: Int,
   owners: List<Text>,
   wideners: List<Text>,
+  asked: List<Text> = [],
   memories: Map<Text, Memory> = Map(),
   freed_at: Map<Text, Int> = Map(),
 }
@@ -226,6 +267,7 @@ fn Model.best_run(self, size: Int) -> Run? {
 
 fn Model.perform(edit self, act: Act, step: Int) {
   if act.size is some(size) {
+    @asked.push(act.name)
     hole = @best_run(size) else return
     if not hole.names.is_empty() { return }
     @memories[act.name] = Memory {
@@ -283,6 +325,36 @@ fn Model.is_short_of(self, size: Int) -> Bool {
   @owners[@start..].count(owner => owner == "") < size
 }
 
+fn plural(count: Int, noun: Str) -> Text {
+  if count == 1 { "1 {noun}" } else { "{count} {noun}s" }
+}
+
+fn label_in(name: Str) -> Str { name.cut('#').0 }
+
+// The lines that say whose these blockers are.
+fn Model.tally(self, names: [Text]) -> Text {
+  if names.size <= 6 { return "" }
+  var left = copy names, text = ""
+  while not left.is_empty() {
+    groups = left.map(name => left.filter(other => label_in(other) == label_in(name)))
+    best = groups.min_by(group => {
+      first_use = @asked.find("{label_in(group[0])}#1") else panic("it's in the same area")
+      (-group.size, -@bytes_of(group), first_use)
+    }) else panic("some are left")
+
+    (title, told) = if text.count("\n") < 6 {
+      (label_in(best[0]), best)
+    } else {
+      ("the rest", left)
+    }
+
+    text.add("  {title}: {@bytes_of(told)}B in {plural(told.size, "block")}\n")
+    left = left.filter(name => not told.has(name))
+  }
+
+  text
+}
+
 // How the answer about an earlier refusal ends, if it was asked with `all`.
 fn Model.ending(self, size: Int, step: Int) -> Text {
   now = "\nNow, after step {step}, "
@@ -292,7 +364,7 @@ fn Model.ending(self, size: Int, step: Int) -> Text {
 
   best = @best_run(size) else panic("the area has that many bytes")
   if best.names.is_empty() { return "{now}it fits, in {best.text()}.\n" }
-  blocks = if best.names.size == 1 { "1 block" } else { "{best.names.size} blocks" }
+  blocks = plural(best.names.size, "block")
   "{now}freeing {blocks} opens {best.text()}:\n  free {best.names.join(" ")}\n"
 }
 
@@ -315,7 +387,9 @@ fn Model.check_answer(self, size: Int, answer: Str, is_past: Bool = false) -> Te
   stories = best.names.map(name => @story(name) else panic("it has a block")).join("")
   advice = "free {best.names.join(" ")}"
   expect answer.contains("\nThat's fragmentation: ") and not answer.contains("It fits")
-  expect answer.contains("holding {@bytes_of(best.names)}B. No fewer would do.\n\n{stories}\nFree")
+  expect answer.contains(
+    "holding {@bytes_of(best.names)}B. No fewer would do.\n{@tally(best.names)}\n{stories}\nFree"
+  )
   if is_past {
     expect answer.ends_with("{best.text()}.\n") and not answer.contains("  free ")
   } else {
@@ -387,6 +461,23 @@ test "every answer agrees with a model, and its advice works" (seed: u32) {
   for size in 1..=model_size + 1 {
     check_and_follow(acts, model, size, session.say("why {size} all"))
   }
+}
+
+// Other generated traces seldom have so many blockers, or so many labels among them.
+test "a tally agrees with a model" (seed: u32) {
+  var rng = random.new(seed), acts = List<Act>(), counts = [0; 10]
+  (label_count, jobs) = (1 + rng.below(10), 13)
+  for job in 1..=jobs {
+    label = rng.below(label_count)
+    counts[label] += 1
+    acts.push(Act { name: "z#{job}", size: 1 })
+    acts.push(Act { name: "{Char(u8('a' + label))}#{counts[label]}", size: 1 + rng.below(2) })
+  }
+
+  for job in 1..=jobs { acts.push(Act { name: "z#{job}", size: none }) }
+  var session = session_after(acts), model = Model.new(0, model_size)
+  for index, act in acts { model.perform(act, index + 1) }
+  for size in 14..=27 { _ = model.check_answer(size, session.say("why {size} all")) }
 }
 
 // This goes by what a user would do with an answer, and not by its wording.

@@ -1,7 +1,7 @@
 #!/bin/sh
 # Asks the built program a talk's questions about ten million steps. The checksum is that of the
 # answers from the plain program, as it was before it was tuned. The earlier refusal's ending has
-# what that program says of the same size.
+# what that program says of the same size, and the tallies of blockers were added later.
 set -eu
 
 # Buffers are freed out of order soon after they're made, and a seventh of the blocks last longer.
@@ -39,7 +39,7 @@ replay log why
 QUESTIONS
 
 expect_plain_answers() {
-  [ "$(cksum < out)" = "3620106966 11232" ] || { echo "wrong answers $1:"; cat out; exit 1; }
+  [ "$(cksum < out)" = "3405283995 11744" ] || { echo "wrong answers $1:"; cat out; exit 1; }
 }
 
 # A run takes about a second.
