@@ -19,6 +19,7 @@ pub type Command =
   | map
   | why(Question)
   | replay(Alternative)
+  | compare(labels: List<Str>)
   | help
   | quit
 
@@ -31,6 +32,7 @@ pub table Verb | usage: Str                      | purpose: Str {
   map          | "map"                           | "draw the heap"
   why          | "why [SIZE|LABEL#N] [all]"      | "explain a size, a block or the last refusal"
   replay       | "replay LABEL [SIZE] [why ...]" | "try the label in a separate area"
+  compare      | "compare [LABEL...]"            | "try labels apart in turn, and rank them"
   help         | "help"                          | "show this list"
   quit         | "quit"                          | "leave"
 }
@@ -66,6 +68,7 @@ pub fn parse(line: [u8]) -> Command? {
     (:map, []) => :map
     (:why, _) => :why(parse_question(words[1..]))
     (:replay, [label, ..]) => :replay(parse_alternative(label, words[2..]))
+    (:compare, _) => :compare(words[1..].map(word => parse_label(word)))
     (:help, []) => :help
     (:quit, []) => :quit
     else => fail Mistake.wrong_words(verb)

@@ -16,6 +16,10 @@ expect parse("replay log 2K why 9") == :replay(Alternative {
   question: Question { subject: :size(9), tells_all: false },
 })
 
+expect parse("compare") == :compare([])
+expect parse("compare all log all # why") == :compare(["all", "log", "all"])
+
+expect parse("compare log#1") fails :bad_label(_)
 expect parse("replay log 1 2") fails :wrong_words(:replay)
 expect parse("why log") fails :wrong_words(:why)
 expect parse("malloc a 1") fails :unknown_verb(_)
@@ -44,7 +48,7 @@ test "a stray space in a block's name never frees its whole label" (number: u16)
 
 test "a comment changes nothing, unless it's a number on a free line" (verb: Verb, rest: Text) {
   line = "{verb.name} {each("", "8", "log", "log 8", "log#1")}"
-  comment = "#{each("", " ", "#", "x", "0", "9")}{rest}"
+  comment = "#{each("", " ", "#", "x", "0", "9", "9\u{1b}")}{rest}"
   if verb is :free and comment.get(1) is some('0'..='9') {
     word = comment.words().first() else panic("it has a #")
     if word.chars.any(c => c.is_unsafe_to_print()) {

@@ -62,6 +62,7 @@ test "the answers before a bad line are printed, and none after it" with scenari
       ("why log#3", "the blocks of log are numbered from 1 to 2"),
       ("free log#3", "the blocks of log are numbered from 1 to 2"),
       ("replay log 17", "the separate area is cut from the heap, so it can't be larger than 16B"),
+      ("compare log nope", "nothing has been allocated with the label nope"),
       ("map it", "expected: map"),
     )
 

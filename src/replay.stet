@@ -9,6 +9,8 @@ import ./overview { block_text, map_rows, step_text }
 import ./sizes
 import ./trace { Trace }
 
+pub const ending = "That was only a replay. Your session hasn't changed.\n"
+
 pub data AreaTooLarge { heap_size: Amount }
 
 pub fn AreaTooLarge.message(self) -> Text {
@@ -21,7 +23,7 @@ pub type Replay { heading: Text, findings: Findings }
 type Findings = answer(Text) | outcome(Outcome)
 
 // What's kept of a replayed heap, to compare it with the session's.
-type Outcome { layout: Layout, border: Size, widest_main_hole: Size, refusals: List<RequestId> }
+pub data Outcome { layout: Layout, border: Size, widest_main_hole: Size, refusals: List<RequestId> }
 
 pub fn run(trace: Trace, heap_size: Amount, alternative: Alternative, has_color: Bool) -> Replay {
   label = trace.find_label(alternative.label)
@@ -40,7 +42,7 @@ pub fn run(trace: Trace, heap_size: Amount, alternative: Alternative, has_color:
   Replay { heading, findings }
 }
 
-fn Outcome.of(trace: Trace, heap: Heap) -> Outcome {
+pub fn Outcome.of(trace: Trace, heap: Heap) -> Outcome {
   proved require heap.follows(trace)
 
   (layout, border) = (heap.whole_layout(trace), heap.bounds(:main).1)
@@ -70,7 +72,7 @@ pub fn Replay.answer(self, trace: Trace, baseline: Baseline?) -> Text {
     :outcome(outcome) => outcome.comparison(trace, baseline else panic("it has to be compared"))
   }
 
-  @heading + findings + "That was only a replay. Your session hasn't changed.\n"
+  @heading + findings + ending
 }
 
 fn Outcome.comparison(self, trace: Trace, baseline: Baseline) -> Text {

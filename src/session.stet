@@ -4,6 +4,7 @@ part proofs/session
 import parallel
 import ./batch { Batch }
 import ./commands { Command }
+import ./comparison
 import ./explain
 import ./heap { Heap, Runner }
 import ./layout { Amount }
@@ -31,7 +32,7 @@ pub fn Session.change(edit self, command: Command) {
     :heap(size) => (@trace, @runner) = (Trace.new(), Runner.new(size))
     :alloc(label, size) => _ = @trace.ask(label, size)
     :free(names) => @trace.free(names)
-    :map | :why(_) | :replay(_) | :help | :quit => panic("it's a change")
+    :map | :why(_) | :replay(_) | :compare(_) | :help | :quit => panic("it's a change")
   }
 }
 
@@ -143,6 +144,7 @@ fn answer(trace: Trace, heap: Heap, question: Command, has_color: Bool) -> Attem
   attempt(() => match question {
     :map => overview.map(trace, heap, has_color)
     :why(subject) => explain.answer(trace, heap, subject, has_color)
+    :compare(labels) => comparison.answer(trace, heap, labels)
     :help => commands.help()
     :replay(_) => none
     :heap(_) | :alloc(_, _) | :free(_) | :quit => panic("it's a question")

@@ -663,7 +663,16 @@ test "each byte is drawn with its label's letter, in the session and in a replay
 test "questions that are asked together get the answers that they would alone" (seed: u32) {
   acts = random_acts(seed)
   label = acts[0].name[..1]
-  lines = ["replay {label}", "why", "replay {label} 9 why", "map", "why {acts[0].name}", "help"]
+  lines = [
+    "replay {label}",
+    "why",
+    "replay {label} 9 why",
+    "map",
+    "why {acts[0].name}",
+    "help",
+    "compare",
+    "compare {label}",
+  ]
   var session = Session.new(false)
   _ = session.say("heap {model_size}\n" + acts.map(act => act.line()).join("\n"))
   replies = session.ask(lines.filter_map(line => commands.parse(line)))
@@ -687,11 +696,11 @@ test "no answer depends on the questions that came before it" {
 
     _ = (quiet.say(line), curious.say(line))
     if step > 0 and rng.below(2000) == 0 {
-      _ = curious.say(["map", "why", "why 300", "replay a", "help"][rng.below(5)])
+      _ = curious.say(["map", "why", "why 300", "replay a", "help", "compare"][rng.below(6)])
     }
   }
 
-  for line in ["map", "why all", "why 900 all", "why a#{count}", "replay a 60K"] {
+  for line in ["map", "why all", "why 900 all", "why a#{count}", "replay a 60K", "compare"] {
     expect curious.say(line) == quiet.say(line)
   }
 

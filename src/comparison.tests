@@ -1,0 +1,146 @@
+// These tests ask a session to compare, and read its answers as a user would.
+import ./commands
+import ./session { Session }
+
+// Runs each line, and returns what the last one answered.
+fn answer_to(lines: Str) -> Text {
+  var session = Session.new(false), answer = ""
+  for line in lines.lines() {
+    command = commands.parse(line) else continue
+    if command.is_change() {
+      session.change(command)
+    } else {
+      answer = session.ask([command])[0].text()
+    }
+  }
+
+  answer
+}
+
+const demo: [u8] = embed "../examples/server.trace"
+
+test "the demo's cure is to keep log apart" {
+  expect answer_to(demo.utf8_lossy() + "compare") == """
+    Comparing 4 labels over 29 steps, each kept apart in turn in the same 64K.
+      Refusals  Widest hole  Heap needed    Area  Kept apart
+             1           9K      83,720B       0  (your session)
+             0      31,760B      60,044B  1,676B  log
+             2           9K      91,244B  7,524B  user
+             2       4,468B      92,144B     57K  job
+             3           9K      83,720B     24K  frame
+    At its fullest the trace wants 59,144B at once, so no smaller heap could grant it all.
+    Keeping log apart helps most:
+      replay log
+    That was only a replay. Your session hasn't changed.
+
+    """
+}
+
+const pinned = "alloc job 10\nalloc log 2\nalloc job 10\nalloc log 2\nfree job\nalloc frame 16\n"
+
+test "the heap that's needed may be smaller or larger than the session's" {
+  expect answer_to("heap 32\n{pinned}compare") == """
+    Comparing 3 labels over 7 steps, each kept apart in turn in the same 32B.
+      Refusals  Widest hole  Heap needed  Area  Kept apart
+             1          10B          40B     0  (your session)
+             0          12B          24B    4B  log
+             1           8B          40B   20B  job
+             1          10B          40B   16B  frame
+    At its fullest the trace wants 24B at once, so no smaller heap could grant it all.
+    Keeping log apart helps most:
+      replay log
+    That was only a replay. Your session hasn't changed.
+
+    """
+  expect answer_to("heap 24\n{pinned}replay log").contains("refusals from 1 to 0.")
+  expect answer_to("heap 23\n{pinned}compare log") == """
+    Comparing 1 label over 7 steps, each kept apart in turn in the same 23B.
+      Refusals  Widest hole  Heap needed  Area  Kept apart
+             2          11B          40B     0  (your session)
+             1           3B          24B    4B  log
+    At its fullest the trace wants 24B at once, so no smaller heap could grant it all.
+    Keeping log apart helps most:
+      replay log
+    That was only a replay. Your session hasn't changed.
+
+    """
+}
+
+test "it says when no label helps, and ties go to the heap needed and then to first use" {
+  lines = "heap 16\nalloc b 6\nalloc a 6\nalloc big 20\nfree big\nalloc c 6\n"
+  expect answer_to(lines + each("compare", "compare c big a b")) == """
+    Comparing 4 labels over 5 steps, each kept apart in turn in the same 16B.
+      Refusals  Widest hole  Heap needed  Area  Kept apart
+             2           4B          32B     0  (your session)
+             2           4B          32B    6B  b
+             2           4B          32B    6B  a
+             2           4B          38B     0  big
+             2           4B          38B    6B  c
+    At its fullest the trace wants 32B at once, so no smaller heap could grant it all.
+    None of these has fewer refusals than your session.
+    That was only a replay. Your session hasn't changed.
+
+    """
+}
+
+test "a named label is tried once, and a session with no refusal gets no advice" {
+  lines = "heap 64\nalloc all 8\nalloc log 4\nalloc user 8\nfree all\nalloc log 12\n"
+  expect answer_to(lines + "compare user all user # two labels") == """
+    Comparing 2 labels over 5 steps, each kept apart in turn in the same 64B.
+      Refusals  Widest hole  Heap needed  Area  Kept apart
+             0          32B          32B     0  (your session)
+             0          32B          32B    8B  all
+             0          32B          32B    8B  user
+    At its fullest the trace wants 24B at once, so no smaller heap could grant it all.
+    That was only a replay. Your session hasn't changed.
+
+    """
+  expect answer_to(lines + "compare log nope") fails trace.Problem.unknown_label("nope")
+}
+
+test "with no steps there's nothing to compare, and no label to name" {
+  expect answer_to("compare") == "Nothing has been asked for yet.\n"
+  expect answer_to("compare log") fails trace.Problem.unknown_label("log")
+}
+
+test "a figure may be above the largest heap, and a column is as wide as its widest entry" {
+  lines = "heap 65536T\nalloc a 32768T\nalloc b 1\nfree a\nalloc c 65535T\n"
+  expect answer_to(lines + "compare") == """
+    Comparing 3 labels over 4 steps, each kept apart in turn in the same 65,536T.
+      Refusals              Widest hole              Heap needed     Area  Kept apart
+             1                  32,768T             over 65,536T        0  (your session)
+             0       1,099,511,627,775B  72,056,494,526,300,161B       1B  b
+             1  36,028,797,018,963,967B             over 65,536T  32,768T  a
+             1       1,099,511,627,775B             over 65,536T  65,535T  c
+    At its fullest the trace wants 72,056,494,526,300,161B at once, so no smaller heap could grant it all.
+    Keeping b apart helps most:
+      replay b
+    That was only a replay. Your session hasn't changed.
+
+    """
+  expect answer_to(lines + "alloc a 65536T\ncompare b") == """
+    Comparing 1 label over 5 steps, each kept apart in turn in the same 65,536T.
+      Refusals         Widest hole   Heap needed  Area  Kept apart
+             2             32,768T  over 65,536T     0  (your session)
+             1  1,099,511,627,775B  over 65,536T    1B  b
+    At its fullest the trace wants over 65,536T at once, so no smaller heap could grant it all.
+    Keeping b apart helps most:
+      replay b
+    That was only a replay. Your session hasn't changed.
+
+    """
+}
+
+test "a heap that's needed sorts before one that's too large, and counts have commas" {
+  lines = "heap 1\nalloc a 32768T\nalloc b 2\nfree a\nalloc c 65535T\n" + "alloc b 2\n".repeat(1000)
+  expect answer_to(lines + "compare a b").starts_with("""
+    Comparing 2 labels over 1,004 steps, each kept apart in turn in the same 1B.
+      Refusals  Widest hole              Heap needed  Area  Kept apart
+         1,003           1B             over 65,536T     0  (your session)
+         1,003           1B  72,056,494,526,302,162B     0  b
+         1,003           1B             over 65,536T     0  a
+
+    """)
+}
+
+expect answer_to("help").contains("\n  compare [LABEL...]  ")
