@@ -5,7 +5,11 @@ import ./heap { Heap }
 import ./layout { Amount }
 import ./replay { Outcome }
 import ./sizes
+import ./tally
 import ./trace { LabelId, Trace }
+
+// Each label takes a replay, so no more than this are tried unless they're named.
+const usual_labels = 12
 
 const headings: List<Text> = ["Refusals", "Widest hole", "Heap needed", "Area"]
 
@@ -39,7 +43,7 @@ pub fn answer(trace: Trace, heap: Heap, names: [Str]) -> Text {
   proved require heap.follows(trace) and heap.remembers()
 
   labels = if names.is_empty() {
-    List.filled_by(trace.label_count(), label => LabelId(label))
+    suspects(trace, heap)
   } else {
     Set.of(names.map(name => trace.find_label(name))).keys()
   }
@@ -55,10 +59,24 @@ pub fn answer(trace: Trace, heap: Heap, names: [Str]) -> Text {
   "Comparing {sizes.count(rows.size, "label")} over {sizes.count(heap.step, "step")}, "
     + "each kept apart in turn in the same {sizes.text(heap.size)}.\n"
     + table_text(trace, [own] + rows)
+    + (if names.is_empty() { not_tried(trace.label_count() - labels.size) } else { "" })
     + "At its fullest the trace wants {figure_text(fullest)} at once, "
     + "so no smaller heap could grant it all.\n"
     + advice(trace, own, rows[0])
     + replay.ending
+}
+
+// The labels with the most live blocks at the session's last refusal, or now if there was none.
+fn suspects(trace: Trace, heap: Heap) -> List<LabelId> {
+  proved require heap.follows(trace) and heap.remembers()
+
+  step = if heap.refusals().last() is some(id) { trace.asked_at(id) } else { heap.step }
+  tally.commonest_labels(trace, heap.layout(trace, :main, step).blocks, usual_labels)
+}
+
+fn not_tried(count: Int) -> Text {
+  if count == 0 { return "" }
+  "Not tried: {sizes.count(count, "label")}. To try some, name them after compare.\n"
 }
 
 fn figure_text(figure: Size?) -> Text {

@@ -143,4 +143,65 @@ test "a heap that's needed sorts before one that's too large, and counts have co
     """)
 }
 
+// Asks for one byte with each of the labels t1, t2 and so on.
+fn one_each(count: Int) -> Text {
+  List.filled_by(count, index => "alloc t{index + 1} 1\n").join("")
+}
+
+test "it tries the twelve labels with the most live blocks at the last refusal" {
+  lines = "heap 40\nalloc job 10\n{one_each(12)}alloc log 1\nalloc log 1\nfree job\n"
+    + "alloc frame 20\nfree log\nalloc t12 1\n"
+  expect answer_to(lines + "compare") == """
+    Comparing 12 labels over 20 steps, each kept apart in turn in the same 40B.
+      Refusals  Widest hole  Heap needed  Area  Kept apart
+             1          18B          44B     0  (your session)
+             1          18B          44B    1B  t1
+             1          18B          44B    1B  t2
+             1          18B          44B    1B  t3
+             1          18B          44B    1B  t4
+             1          18B          44B    1B  t5
+             1          18B          44B    1B  t6
+             1          18B          44B    1B  t7
+             1          18B          44B    1B  t8
+             1          18B          44B    1B  t9
+             1          18B          44B    1B  t10
+             1          18B          44B    1B  t11
+             1          16B          44B    2B  log
+    Not tried: 3 labels. To try some, name them after compare.
+    At its fullest the trace wants 34B at once, so no smaller heap could grant it all.
+    None of these has fewer refusals than your session.
+    That was only a replay. Your session hasn't changed.
+
+    """
+  expect answer_to(lines + "compare frame t12") == """
+    Comparing 2 labels over 20 steps, each kept apart in turn in the same 40B.
+      Refusals  Widest hole  Heap needed  Area  Kept apart
+             1          18B          44B     0  (your session)
+             1          17B          45B    2B  t12
+             4           9B          44B   20B  frame
+    At its fullest the trace wants 34B at once, so no smaller heap could grant it all.
+    None of these has fewer refusals than your session.
+    That was only a replay. Your session hasn't changed.
+
+    """
+}
+
+test "with no refusal it goes by the blocks that are live now" {
+  answer = answer_to("{one_each(13)}free t2\ncompare")
+  expect answer.contains("  t13\nNot tried: 1 label. To try") and not answer.contains("  t2\n")
+  expect not answer_to("{one_each(12)}free t2\ncompare").contains("Not tried")
+}
+
+test "a refused request isn't a live block" {
+  answer = answer_to("heap 12\nalloc big 13\nalloc big 13\n{one_each(12)}alloc big 1\ncompare")
+  expect answer.contains("Not tried: 1 label.") and not answer.contains("  big\n")
+}
+
+test "named labels are all tried, however many there are" {
+  names = List.filled_by(140, index => " t{140 - index}").join("")
+  answer = answer_to("{one_each(1200)}compare{names}")
+  expect answer.starts_with("Comparing 140 labels") and answer.contains("  t140\nAt its fullest")
+  expect answer_to("{one_each(1200)}compare").contains("  t12\nNot tried: 1,188 labels.")
+}
+
 expect answer_to("help").contains("\n  compare [LABEL...]  ")

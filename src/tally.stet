@@ -20,6 +20,13 @@ fn shares(trace: Trace, blocks: [Block]) -> List<Share> {
   found
 }
 
+// Picks the labels that have the most of these blocks, even if that's none. Ties go to first use.
+pub fn commonest_labels(trace: Trace, blocks: [Block], count: Size) -> List<LabelId> {
+  var ranked = shares(trace, blocks)
+  ranked.sort_by_int(share => -share.blocks)
+  ranked.first_items(count).map(share => share.label)
+}
+
 // Gives lines such as "  log: 7B in 7 blocks".
 pub fn text(trace: Trace, blocks: [Block]) -> Text {
   ranked = shares(trace, blocks)
