@@ -4,12 +4,8 @@ import ./first_fit { no_fates }
 import ./holes { Holes }
 import ./placer { Placer }
 import ./trace { Event, LabelId, Selection, Step, Trace }
-import ./widths { Width }
 
 pub const largest_heap = 1 << 56
-
-// The largest area that has narrow addresses.
-const largest_narrow = (1 << 32) - 3
 
 // Steps are read this many at a time.
 const batch_size = 512
@@ -21,14 +17,9 @@ pub fn heap_needed(trace: Trace, apart: LabelId?) -> Size? {
 }
 
 // First fit only goes higher when it must, so until something is refused, blocks land in the same
-// places whatever the area's size. One run with room to spare finds how much of it they need.
+// places whatever the area's size. One run in the largest heap finds how much of it they need.
 fn area_needed(trace: Trace, selection: Selection) -> Size? {
-  reach_in<u32>(trace, selection, largest_narrow) else reach_in<Int>(trace, selection, largest_heap)
-}
-
-// Returns none if an area of this size refuses something.
-fn reach_in<A: Width>(trace: Trace, selection: Selection, size: Size) -> Size? {
-  var notes = Placer.forgetful<A>(size, trace), tree = Holes.new<A>(size)
+  var notes = Placer.forgetful<Int>(largest_heap, trace), tree = Holes.new<Int>(largest_heap)
   notes.run(edit tree, trace, 0, selection, proof_only(no_fates()))
   if notes.refusals.is_empty() { notes.reach } else { none }
 }

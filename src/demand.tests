@@ -27,7 +27,7 @@ test "a trace can need more than it ever wants, unless a label is kept apart" {
 }
 
 test "the figures are exact where narrow addresses end, and up to the largest heap" {
-  total = each(largest_narrow, largest_heap) + each(-1..=3)
+  total = each((1 << 32) - 3, largest_heap) + each(-1..=3)
   trace = trace_of([("a", total - 5), ("b", 5)])
   expect fullest(trace) == Size.of(total)
   expect heap_needed(trace, each(none, some(LabelId(0)), some(LabelId(1)))) == Size.of(total)
