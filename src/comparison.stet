@@ -18,6 +18,7 @@ data Row { apart: LabelId?, refusals: Size, widest_hole: Size, heap_needed: Size
 
 fn Row.of_session(trace: Trace, heap: Heap) -> Row {
   proved require heap.follows(trace) and heap.remembers()
+  claim result.apart is none and demand.is_needed(trace, none, result.heap_needed)
 
   Row {
     apart: none,
@@ -29,6 +30,8 @@ fn Row.of_session(trace: Trace, heap: Heap) -> Row {
 }
 
 fn Row.of_replay(trace: Trace, heap_size: Amount, label: LabelId) -> Row {
+  claim result.apart == label and demand.is_needed(trace, label, result.heap_needed)
+
   outcome = Outcome.of(trace, Heap.replay(trace, heap_size, label, none, :outcome))
   Row {
     apart: label,
@@ -98,6 +101,10 @@ fn Row.cells(self) -> List<Text> {
 }
 
 fn table_text(trace: Trace, rows: [Row]) -> Text {
+  // A row's arrangement refuses nothing in the heap that it needs, and something in any smaller
+  // one.
+  proved require every row in rows { demand.is_needed(trace, row.apart, row.heap_needed) }
+
   var widths: List<Size> = headings.map(heading => heading.size)
   for row in rows {
     for column, cell in row.cells() { widths[column] = max(widths[column], cell.size) }

@@ -108,6 +108,10 @@ pub spec fn is_reach(fates: Fates, reach: Int) -> Bool {
       or any _, fate in fates { fate.start is some(start) and start + fate.size == reach })
 }
 
+pub spec fn refuses_nothing(fates: Fates) -> Bool {
+  every _, fate in fates { fate.start is not none }
+}
+
 // Each block is inside the area, and no two live ones share a byte.
 pub spec fn are_separate(fates: Fates, area: Size) -> Bool {
   opaque

@@ -104,6 +104,64 @@ proof fn lands_alike(a: Fates, b: Fates, wide: Size, narrow: Size, size: Amount)
   prove lowest_fit(a, wide, size) == lowest_fit(b, narrow, size)
 }
 
+// Every request was granted, and its block ends at or below this address.
+pub spec fn all_end_by(fates: Fates, end: Int) -> Bool {
+  every _, fate in fates { fate.start is some(start) and start + fate.size <= end }
+}
+
+// An area refuses nothing exactly when a wider one would put every block inside it.
+pub proof fn is_enough(acts: [Act], wide: Size, narrow: Size, count: Int) {
+  require is_valid(acts), narrow <= wide, 0 <= count <= acts.size
+  decreases count
+
+  spec (in_wide, in_narrow) = (run(acts[..count], wide), run(acts[..count], narrow))
+  claim refuses_nothing(in_narrow) == all_end_by(in_wide, narrow)
+  claim if refuses_nothing(in_narrow) { is_cut_down(in_wide, in_narrow, narrow) }
+
+  if count > 0 {
+    is_enough(acts, wide, narrow, count - 1)
+    runs_one_more(acts, wide, count - 1)
+    runs_one_more(acts, narrow, count - 1)
+    history.begins_valid(acts, count - 1)
+    has_each_request(acts[..count - 1], wide)
+    has_each_request(acts[..count - 1], narrow)
+    (a, b, act) = (run(acts[..count - 1], wide), run(acts[..count - 1], narrow), acts[count - 1])
+    prove act.is_free or not (a.has(act.request) or b.has(act.request))
+    stays_enough(a, b, wide, narrow, act)
+  }
+}
+
+proof fn stays_enough(a: Fates, b: Fates, wide: Size, narrow: Size, act: Act) {
+  require narrow <= wide, act.is_free or not (a.has(act.request) or b.has(act.request))
+  require refuses_nothing(b) == all_end_by(a, narrow),
+    if refuses_nothing(b) { is_cut_down(a, b, narrow) }
+
+  spec (next_a, next_b) = (after(a, wide, act), after(b, narrow, act))
+  claim refuses_nothing(next_b) == all_end_by(next_a, narrow)
+  claim if refuses_nothing(next_b) { is_cut_down(next_a, next_b, narrow) }
+
+  prove every id, fate in a {
+    next_a.get(id) is some(next) and next.start == fate.start and next.size == fate.size
+  }
+
+  prove every id, fate in b { next_b.get(id) is some(next) and next.start == fate.start }
+  if refuses_nothing(b)
+      and not act.is_free
+      and 1 <= act.size <= 1 << 56
+      and 0 <= act.request <= u32.max_value() {
+    size = Amount(act.size)
+    prove next_a.get(act.request) == fate_of(a, wide, size)
+      and next_b.get(act.request) == fate_of(b, narrow, size)
+    if lowest_fit(b, narrow, size) is some(start) {
+      prove every at: Int { is_taken(a, at) == is_taken(b, at) }
+      prove room_at(a, wide, start) >= size
+      lands_alike(a, b, wide, narrow, size)
+    } else if lowest_fit(a, wide, size) is some(start) and start + size <= narrow {
+      lands_alike(a, b, wide, narrow, size)
+    }
+  }
+}
+
 // The map has just the area's holes, whole, and an empty one at `top`.
 pub spec fn are_holes_of(holes: HoleMap, fates: Fates, area: Size, top: Int) -> Bool {
   opaque

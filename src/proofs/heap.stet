@@ -222,6 +222,25 @@ pub proof fn knows_each(heap: Heap, trace: Trace) {
   has_fates(heap, trace, :separate)
 }
 
+// The heap has noted a refusal exactly when first fit makes one in either area.
+pub proof fn refusals_are_real(heap: Heap, trace: Trace) {
+  require heap.follows(trace)
+  claim (heap.apart?.size else 0) <= heap.size
+  claim heap.noted_refusals().is_empty()
+    == (first_fit.refuses_nothing(heap.fates(trace.steps(), :main))
+      and first_fit.refuses_nothing(heap.fates(trace.steps(), :separate)))
+
+  has_fates(heap, trace, :main)
+  has_fates(heap, trace, :separate)
+  prove every area: Area {
+    every id, fate in heap.fates(trace.steps(), area) { heap.knows(id, fate, heap.base(area)) }
+  }
+
+  if heap.noted_refusals().first() is some(id) {
+    prove heap.fate(trace, id) is some(fate) and fate.start is none
+  }
+}
+
 // The request had a block after a step, which began from `low` up to `high`.
 spec fn Heap.is_within(self, trace: Trace, step: Int, low: Int, high: Int, id: Int) -> Bool {
   0 <= step <= trace.steps().size
