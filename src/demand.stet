@@ -48,21 +48,52 @@ fn area_needed(trace: Trace, selection: Selection) -> Size? {
 
 // The most bytes that were asked for and not yet freed after any step.
 pub fn fullest(trace: Trace) -> Size? {
+  spec steps = trace.steps()
+  claim if result is some(most) {
+    is_most(steps, steps.size, most)
+  } else {
+    any step in 0..steps.size + 1 { wanted_by(steps[..step]) > largest_heap }
+  }
+
   var events = [Event { request: 0, is_free: false }; batch_size], wanted = 0, most: Size = 0
-  for first in 0..Int(trace.last_step()) by batch_size {
-    last = Step(min(first + batch_size, trace.last_step()))
-    count = trace.read_events(Step(first), last, :all, edit events)
-    for event in events[..count] {
+  var done: Step = 0
+  while done < trace.last_step() {
+    invariant done <= steps.size
+      and wanted == wanted_by(steps[..done])
+      and is_most(steps, done, most)
+
+    last = Step(min(Int(done) + batch_size, trace.last_step()))
+    count = trace.read_events(done, last, :all, edit events)
+    prove picked(steps[done..last], :all) == steps[done..last]
+    for index, event in events[..count] {
+      invariant wanted == wanted_by(steps[..done + index]) and is_most(steps, done + index, most)
+
       size = trace.size_of(event.request)
       wanted += if event.is_free { -size } else { size }
+      prove steps[done + index] == trace.act(event.request, event.is_free)
+      prove wanted == wanted_by(steps[..done + index + 1])
       most = try Size.of(max(most, wanted))
     }
+
+    done = last
   }
 
   most
 }
 
 // The rest is for the claims, and is never compiled.
+
+// The bytes that these steps ask for and don't free, whether or not a heap would grant them.
+spec fn wanted_by(acts: [Act]) -> Int {
+  acts.sum(act => if act.is_free { -act.size } else { act.size })
+}
+
+// That many bytes are wanted at some point in the first `count` steps, and never more.
+spec fn is_most(steps: [Act], count: Int, most: Int) -> Bool {
+  count <= steps.size
+    and (every step in 0..count + 1 { wanted_by(steps[..step]) <= most })
+    and any step in 0..count + 1 { wanted_by(steps[..step]) == most }
+}
 
 // A heap of this size or more refuses nothing, and any smaller one refuses something.
 pub spec fn is_needed(trace: Trace, apart: LabelId?, needed: Size?) -> Bool {
