@@ -38,6 +38,18 @@ expect_text 'freeing 1 block opens'
 echo 'replay log' | ask
 expect_text 'Now granted: frame#1 (1M)'
 
+# The heap that a row needs is enough for its replay, and a byte less isn't.
+echo 'compare' | ask
+expect_text 'Keeping log apart helps most:'
+needed=$(awk 'NF == 5 && $5 == "log" { print $3 }' out | tr -d ,B)
+replay_in() {
+  { echo "heap $1"; sed 1d trace; echo 'replay log why'; } | timeout 30 "$PROGRAM" > out
+}
+replay_in "$needed"
+expect_text 'Nothing has been refused.'
+replay_in $((needed - 1))
+expect_text 'was refused at step'
+
 # A label that's named again on the same line frees nothing more, so it shouldn't cost more either.
 awk 'BEGIN {
   printf "alloc job 1\nfree"
@@ -45,3 +57,19 @@ awk 'BEGIN {
   print "\nmap"
 }' | ask
 expect_text 'After step 1,400,003,'
+
+# Each block has a label of its own, and every other one is freed.
+awk 'BEGIN {
+  n = 700000
+  print "heap " 8 * n
+  for (i = 1; i <= n; i++) print "alloc t" i " 8"
+  for (i = 1; i <= n; i += 2) print "free t" i
+  print "alloc frame 1M"
+}' > trace
+
+printf 'compare\nwhy\n' | ask
+expect_text 'Comparing 12 labels over 1,050,001 steps'
+expect_text '         1          16B   6,648,576B    8B  t24'  # The holes around it have joined.
+expect_text 'Not tried: 699,989 labels.'
+expect_text 'At its fullest the trace wants 5,600,000B at once'
+expect_text '  the rest: 524,240B in 65,530 blocks'
