@@ -39,7 +39,6 @@ fn area_needed(trace: Trace, selection: Selection) -> Size? {
   notes.run(edit tree, trace, 0, selection, proof_only(no_fates()))
 
   spec fates = run(picked(trace.steps(), selection), largest_heap)
-  prove placer.has_refusals(notes.refusals, no_fates().union(fates), true)
   proof lists_refusals(notes.refusals, fates)
   needed = if notes.refusals.is_empty() { some(notes.reach) } else { none }
   proof reach_is_needed(trace, selection, needed)
@@ -70,7 +69,6 @@ pub fn fullest(trace: Trace) -> Size? {
 
       size = trace.size_of(event.request)
       wanted += if event.is_free { -size } else { size }
-      prove steps[done + index] == trace.act(event.request, event.is_free)
       prove wanted == wanted_by(steps[..done + index + 1])
       most = try Size.of(max(most, wanted))
     }

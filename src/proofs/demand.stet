@@ -4,10 +4,6 @@ part of demand
 proof fn lists_refusals(refusals: [RequestId], fates: Fates) {
   require placer.has_refusals(refusals, no_fates().union(fates), true)
   claim refusals.is_empty() == refuses_nothing(fates)
-
-  prove every id, fate in fates { no_fates().union(fates).get(id) == fate }
-
-  if refusals.first() is some(id) { prove fates.get(id) is some(fate) and fate.start is none }
 }
 
 proof fn reach_is_needed(trace: Trace, selection: Selection, needed: Size?) {

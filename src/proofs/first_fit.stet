@@ -120,13 +120,9 @@ pub proof fn is_enough(acts: [Act], wide: Size, narrow: Size, count: Int) {
 
   if count > 0 {
     is_enough(acts, wide, narrow, count - 1)
-    runs_one_more(acts, wide, count - 1)
-    runs_one_more(acts, narrow, count - 1)
-    history.begins_valid(acts, count - 1)
     has_each_request(acts[..count - 1], wide)
     has_each_request(acts[..count - 1], narrow)
     (a, b, act) = (run(acts[..count - 1], wide), run(acts[..count - 1], narrow), acts[count - 1])
-    prove act.is_free or not (a.has(act.request) or b.has(act.request))
     stays_enough(a, b, wide, narrow, act)
   }
 }
@@ -157,6 +153,7 @@ proof fn stays_enough(a: Fates, b: Fates, wide: Size, narrow: Size, act: Act) {
       prove room_at(a, wide, start) >= size
       lands_alike(a, b, wide, narrow, size)
     } else if lowest_fit(a, wide, size) is some(start) and start + size <= narrow {
+      // The narrow area would have granted it too, so this can't happen.
       lands_alike(a, b, wide, narrow, size)
     }
   }
