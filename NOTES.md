@@ -1,12 +1,15 @@
 # Notes
 
 ## Open questions about the spec
-None.
+- Is it right to split a range around a block that isn't in the way? The ticket on ranges asks for
+  one from a label's lowest blocker to its highest. But if log#1 to log#7 are all live and log#4 is
+  elsewhere, `free log#1-7` frees seven blocks where six would do, against rule 2. So there, and
+  only there, it prints `free log#1-3 log#5-7`.
 
 ## Rules that must always hold
 1. If I free the blocks that it names, my request fits. Outside a replay, any `free` line that `why`
    prints is accepted if I type it next, unless it's too long for the plain prompt.
-2. No smaller set of blocks would have done.
+2. No smaller set of blocks would have done. So a `free` line frees no block but those in the way.
 3. If there are too few free bytes, it says so. It never calls that fragmentation, or the reverse.
 4. Trying an alternative, by `replay` or `compare`, never changes my session. No answer depends on
    which questions came before.
@@ -19,6 +22,8 @@ None.
 9. In a heap of the size that a row of `compare` needs, that row's arrangement refuses nothing. In
    any smaller heap, it refuses something.
 10. The rows of `compare` agree with `replay`.
+11. Typing a range has the same effect as typing, in rising order, the names of what's left in it.
+12. A trace with no range in it makes the same heap as it did before ranges, and loads as fast.
 
 ## Other rules
 - Decided by the owner: the allocator is first fit, with no headers and no alignment, so that every
@@ -27,7 +32,7 @@ None.
   more memory would prove nothing about fragmentation.
 - Decided by the owner: a shortage names no blocks, although freeing some would make room.
 - Decided by the owner: a long `free` line isn't split. So one of 4,095 bytes or more, which is some
-  500 names, is refused if it's pasted back at the plain prompt.
+  500 names or ranges, is refused if it's pasted back at the plain prompt.
 - Among stretches with equally few blocks, the one whose blocks hold the fewest bytes wins, and then
   the lowest.
 - An earlier refusal, even a shortage, ends with the verdict, hole and blocks that `why SIZE` gives
@@ -40,7 +45,12 @@ None.
 - A refused request keeps its name, and may be freed, which does nothing. If a replay grants it,
   that free takes effect there.
 - Freeing a block twice is a mistake, and a `free` line with a mistake frees nothing. A block that's
-  named twice on one line is freed once.
+  covered twice on one line, by names, ranges or its label, is freed once, by the first of them.
+- In an answer, a label's blockers are cut into runs at each of its other live blocks. A run of
+  three or more is a range, which stands where the first of them stood, and a shorter one is named.
+  In a replay, live means in the replay, at the step that's explained.
+- A range in an answer may span blocks that were freed, and refused requests, which hold no bytes.
+  Typing it frees those requests too, so it can take more steps than the answer counts blocks.
 - With no size given, the separate area is as large as the label reaches when it has the whole heap
   to itself. Neither area borrows from the other.
 - In a replay, `why SIZE` asks about the main area, and a shortage is that of the area in question.
