@@ -106,9 +106,9 @@ fn parse_label(word: Str) -> Str {
 fn parse_name(word: Str) -> Name {
   (label, digits) = word.cut('#')
   if digits is some(text) {
-    Name { label, number: text.parse_digits(10) else fail Mistake.bad_name(word) }
+    Name { label, numbers: :one(text.parse_digits(10) else fail Mistake.bad_name(word)) }
   } else {
-    Name { label, number: none }
+    Name { label, numbers: :all }
   }
 }
 
@@ -116,7 +116,7 @@ fn parse_question(words: [Str]) -> Question {
   tells_all = words.last() == "all"
   subject: Subject = match words[..words.size - Int(tells_all)] {
     [] => :last_refusal
-    [word] if parse_name(word) is Name { label, number: some(number) } => :request(label, number)
+    [word] if parse_name(word) is Name { label, numbers: :one(number) } => :request(label, number)
     [word] if word[0].is_digit() => :size(parse_size(word))
     else => fail Mistake.wrong_words(:why)
   }

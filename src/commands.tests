@@ -2,7 +2,7 @@ expect parse("heap 64K") == :heap(65_536)
 expect parse("\talloc  café 12  # for the menu") == :alloc("café", 12)
 
 expect parse("free log#3 job")
-  == :free([Name { label: "log", number: 3 }, Name { label: "job", number: none }])
+  == :free([Name { label: "log", numbers: :one(3) }, Name { label: "job", numbers: :all }])
 
 expect parse("") is none and parse("  # alloc a 1") is none
 expect parse("why") == :why(Question { subject: :last_refusal, tells_all: false })
@@ -43,7 +43,7 @@ test "a stray space in a block's name never frees its whole label" (number: u16)
   at = each(0..=name.size)
   line = "free {others}{name[..at]}{each(" ", "\t", "  ")}{name[at..]}{each("", " job#2", " # x")}"
   some(:free(names)) = (parse(line) catch _ { none }) else return
-  expect not names.has(Name { label: "log", number: none })
+  expect not names.has(Name { label: "log", numbers: :all })
 }
 
 test "a comment changes nothing, unless it's a number on a free line" (verb: Verb, rest: Text) {

@@ -20,7 +20,7 @@ fn refuses_something(trace: Trace, apart: LabelId?, size: Amount) -> Bool {
 
 test "a trace can need more than it ever wants, unless a label is kept apart" {
   var trace = trace_of([("job", 10), ("log", 2), ("job", 10), ("log", 2)])
-  trace.free([Name { label: "job", number: none }])
+  trace.free([Name { label: "job", numbers: :all }])
   _ = trace.ask("frame", 16)
   expect fullest(trace) == 24
   expect [none, some(LabelId(0)), 1, 2].map(apart => heap_needed(trace, apart)) == [40, 40, 24, 40]
@@ -42,7 +42,7 @@ test "a trace may want more than an Int can count" {
 test "the fullest step is found in a long trace" {
   var trace = trace_of(List<(Str, Amount)>.filled(each(511, 512, 513, 2000), ("a", 3)))
   count = trace.request_count()
-  trace.free([Name { label: "a", number: none }])
+  trace.free([Name { label: "a", numbers: :all }])
   _ = trace.ask("b", 7)
   expect fullest(trace) == 3 * count
 }
@@ -63,7 +63,7 @@ test "a heap refuses something just when it's smaller than is needed" (actions: 
     match action {
       :ask(is_a, size) => _ = trace.ask(if is_a { "a" } else { "b" }, size * unit)
       :free(is_a, number) => trace.free([
-        Name { label: if is_a { "a" } else { "b" }, number },
+        Name { label: if is_a { "a" } else { "b" }, numbers: :one(number) },
       ]) catch _ {
         continue
       }

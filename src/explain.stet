@@ -78,7 +78,7 @@ spec fn is_wanted(trace: Trace, heap: Heap, subject: Subject, wanted: Amount) ->
   match subject {
     :size(size) => size == wanted
     :request(label, number) => any id: RequestId {
-      trace.is_called(id, Name { label, number })
+      trace.is_called(id, Name { label, numbers: :one(number) })
         and heap.noted_offset(id) is none
         and trace.act(id, false).size == wanted
     }

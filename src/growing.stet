@@ -7,7 +7,7 @@ pub fn Trace.ask(edit self, label_name: Str, size: Amount) -> RequestId {
     result == (old self).request_count()
       and @steps() == (old self).steps() + [@act(result, false)]
       and @act(result, false).size == size
-      and @is_called(result, Name { label: label_name, number: none })
+      and @is_called(result, Name { label: label_name, numbers: :all })
   }
 
   if @last_step() == Step.max_value() { fail Problem.too_many_steps }
@@ -76,12 +76,12 @@ pub fn Trace.free(edit self, names: [Name]) {
 
     invariant every label in emptied {
       label < @labels.size
-        and @can_free(Name { label: @labels[label].name, number: none })
+        and @can_free(Name { label: @labels[label].name, numbers: :all })
         and every id in @labels[label].requests { @freed.has(id) or ids.has(id) }
     }
 
     spec listed = ids
-    if name.number is some(number) {
+    if name.numbers is :one(number) {
       ids.push(@find_unfreed(name.label, number))
     } else {
       label = @find_label(name.label)
@@ -127,11 +127,13 @@ pub spec fn Trace.can_free(self, name: Name) -> Bool {
 
 fn Trace.find_unfreed(self, label: Str, number: Int) -> RequestId {
   claim succeeds == any id: Int {
-    @is_called(id, Name { label, number }) and not @freed.has(id)
+    @is_called(id, Name { label, numbers: :one(number) }) and not @freed.has(id)
   }
 
   claim if succeeds {
-    every id: Int { @is_called(id, Name { label, number }) == (id == result) }
+    every id: Int {
+      @is_called(id, Name { label, numbers: :one(number) }) == (id == result)
+    }
   }
 
   id = @find_request(label, number)
@@ -239,12 +241,12 @@ pub spec fn Trace.has_added(self, before: Trace, batch: Batch) -> Bool {
     and (every k, label in batch.ask_labels {
       @act(first + k, false).size == batch.sizes.numbers()[k]
         and batch.labels.get(label) is some(name)
-        and @is_called(first + k, Name { label: name, number: none })
+        and @is_called(first + k, Name { label: name, numbers: :all })
     })
     and every k, free in batch.frees {
       batch.labels.get(free.label) is some(name)
         and @frees.get(before.frees.size + k) is some(id)
-        and @is_called(id, Name { label: name, number: free.number })
+        and @is_called(id, Name { label: name, numbers: :one(free.number) })
     }
 }
 

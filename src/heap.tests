@@ -17,8 +17,8 @@ type Action = ask(Tag, Small) | free_one(Tag, Small) | free_all(Tag)
 fn Trace.perform(edit self, action: Action) {
   match action {
     :ask(tag, size) => _ = @ask(tag.text, size)
-    :free_one(tag, number) => @free([Name { label: tag.text, number }])
-    :free_all(tag) => @free([Name { label: tag.text, number: none }])
+    :free_one(tag, number) => @free([Name { label: tag.text, numbers: :one(number) }])
+    :free_all(tag) => @free([Name { label: tag.text, numbers: :all }])
   }
 }
 
@@ -77,7 +77,7 @@ fn random_trace(seed: u32, steps: Int, unit: Int) -> Trace {
     } else {
       choices = if rng.below(10) == 0 { unfreed.size } else { min(unfreed.size, 10) }
       (tag, number) = unfreed.remove(unfreed.size - 1 - rng.below(choices))
-      trace.free([Name { label: tag.text, number }])
+      trace.free([Name { label: tag.text, numbers: :one(number) }])
     }
   }
 
@@ -140,10 +140,10 @@ test "so does a trace that's long enough for the allocator to forget its old blo
 test "a story reaches back to a hole that lay idle, and to a large block below it" {
   var trace = Trace.new()
   for (label, size) in [("a", 70_000), ("b", 5), ("a", 1)] { _ = trace.ask(label, size) }
-  trace.free([Name { label: "b", number: 1 }])
+  trace.free([Name { label: "b", numbers: :one(1) }])
   for number in 1..=1500 {
     _ = trace.ask("c", 8)
-    trace.free([Name { label: "c", number }])
+    trace.free([Name { label: "c", numbers: :one(number) }])
     if number == 700 { _ = trace.ask("b", 2) }
   }
 

@@ -72,7 +72,7 @@ fn Scanner.try_to_batch(edit self, line: [u8]) -> Bool {
       label = @find_or_add_label(name)
       @batch.ask(label, size)
     }
-    some(:free([name])) if name.number is some(wide) and u32.of(wide) is some(number) => {
+    some(:free([name])) if name.numbers is :one(wide) and u32.of(wide) is some(number) => {
       label = @find_or_add_label(name.label)
       @batch.free(label, number)
     }

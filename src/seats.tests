@@ -8,7 +8,7 @@ test "no two unfreed requests share a seat" {
     _ = trace.ask("a", 1)
     due.get_or_insert(number + lifetimes[number % lifetimes.size], []).push(number)
     for freed in due.swap_remove(number) else [] {
-      trace.free([Name { label: "a", number: freed }])
+      trace.free([Name { label: "a", numbers: :one(freed) }])
     }
   }
 

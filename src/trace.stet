@@ -35,8 +35,10 @@ pub fn Selection.has(self, label: LabelId) -> Bool {
   }
 }
 
-// With no number, it stands for all of the label's requests that haven't been freed.
-pub data Name { label: Str, number: Int? }
+// Which of a label's requests are meant. They're numbered from 1.
+pub type Numbers = all | one(Int)
+
+pub data Name { label: Str, numbers: Numbers }
 
 // The requests before index `freed_before` have all been freed.
 type Label { name: Text, requests: List<RequestId> = [], freed_before: Size = 0 }
@@ -95,8 +97,10 @@ pub spec fn Trace.spelling(self, id: Int) -> [u8] { "{@label(id)}#{@number(id)}"
 pub spec fn Trace.is_called(self, id: Int, name: Name) -> Bool {
   owner = @request_labels.numbers().get(id) else return false
   label = @labels.get(owner) else return false
-  label.name == name.label
-    and if name.number is some(number) { label.requests.get(number - 1) == id }
+  label.name == name.label and match name.numbers {
+    :all => true
+    :one(number) => label.requests.get(number - 1) == id
+  }
 }
 
 pub type Problem =
@@ -162,7 +166,7 @@ pub fn Trace.number_of(self, id: RequestId) -> Size {
 
   // A block's name stands for that block, and for no other.
   claim every other: Int {
-    @is_called(other, Name { label: @label(id), number: result }) == (other == id)
+    @is_called(other, Name { label: @label(id), numbers: :one(result) }) == (other == id)
   }
 
   requests = @labels[@label_of(id)].requests
@@ -185,7 +189,7 @@ pub fn Trace.find_label(self, name: Str) -> LabelId {
 
 pub fn Trace.find_request(self, label: Str, number: Int) -> RequestId {
   claim every id: Int {
-    @is_called(id, Name { label, number }) == (succeeds and id == result)
+    @is_called(id, Name { label, numbers: :one(number) }) == (succeeds and id == result)
   }
 
   requests = @labels[@find_label(label)].requests

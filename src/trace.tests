@@ -6,9 +6,9 @@ fn asked(labels: Str) -> Trace {
   trace
 }
 
-fn one(label: Str, number: Int) -> Name { Name { label, number } }
+fn one(label: Str, number: Int) -> Name { Name { label, numbers: :one(number) } }
 
-fn all_of(label: Str) -> Name { Name { label, number: none } }
+fn all_of(label: Str) -> Name { Name { label, numbers: :all } }
 
 fn free_of(request: RequestId) -> Event { Event { request, is_free: true } }
 
@@ -70,7 +70,7 @@ test "a trace recalls all that a plain list of its steps would" (seed: u32) {
     } else {
       id = unfreed.swap_remove(rng.below(unfreed.size))
       (label, number) = requests[id].name.cut('#')
-      trace.free([Name { label, number: number?.to_int() }])
+      trace.free([Name { label, numbers: :one(number?.to_int() else panic("it has one")) }])
       requests[id].freed_at = Step(step)
       events.push(free_of(id))
     }
