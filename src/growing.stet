@@ -1,4 +1,4 @@
-// Adds steps to a trace.
+// Adds single steps and batches to a trace.
 part of trace
 
 pub fn Trace.ask(edit self, label_name: Str, size: Amount) -> RequestId {
@@ -21,7 +21,7 @@ pub fn Trace.ask(edit self, label_name: Str, size: Amount) -> RequestId {
   @sizes.push(size)
   @request_labels.push(label)
   proof lists_request(named, @labels, before.owners, label, id)
-  proof keeps_labels(named, @labels, @label_ids, @freed, @freed)
+  proof keeps_labels(named, @labels, @label_ids)
   proof extends(before, @columns())
   prove @columns().is_right_at(before.tags.size)
   id
@@ -37,127 +37,6 @@ fn find_or_add_label(edit labels: List<Label>, edit ids: Map<Text, LabelId>, nam
   labels.push(Label { name })
   ids[name] = label
   label
-}
-
-// Frees all that's named, or nothing if any name is wrong.
-pub fn Trace.free(edit self, names: [Name]) {
-  // A line is refused just when it has a wrong name, unless the trace is nearly full. However its
-  // names overlap, it needs room for no more steps than there are requests and names.
-  claim if (old self).steps().size + (old self).request_count() + names.size <= Step.max_value() {
-    succeeds == every name in names { (old self).can_free(name) }
-  }
-
-  claim if fails { identical(self, old self) }
-  claim (old self).steps().is_prefix_of(@steps()) and @request_count() == (old self).request_count()
-  claim every act in @steps()[(old self).steps().size..] { act.is_free }
-  claim if succeeds {
-    every id: Int {
-      is_freed(@steps(), id)
-        == (is_freed((old self).steps(), id) or names.any(name => (old self).is_called(id, name)))
-    }
-  }
-
-  proof recalls_all(self)
-  var ids = List<RequestId>(), emptied = Set<LabelId>()
-  spec var covered = List<RequestId>()  // These are the requests of the emptied labels.
-  for index, name in names {
-    invariant every each in names[..index] { @can_free(each) }
-    invariant ids.size <= index + covered.size and covered.all_distinct(id => id)
-    invariant every id in covered { id < @request_count() and emptied.has(@label_of(id)) }
-    invariant every id in ids {
-      id < @request_count() and names[..index].any(each => @is_called(id, each))
-    }
-
-    invariant every each in names[..index] {
-      every id: Int {
-        if @is_called(id, each) { @freed.has(id) or ids.any(listed => listed == id) }
-      }
-    }
-
-    invariant every label in emptied {
-      label < @labels.size
-        and @can_free(Name { label: @labels[label].name, numbers: :all })
-        and every id in @labels[label].requests { @freed.has(id) or ids.has(id) }
-    }
-
-    spec listed = ids
-    if name.numbers is :one(number) {
-      ids.push(@find_unfreed(name.label, number))
-    } else {
-      label = @find_label(name.label)
-      if emptied.add(label) {
-        ids.append(@unfreed_of(label))
-        spec covered = covered + @labels[label].requests
-      }
-    }
-
-    prove every id in ids[listed.size..] { @is_called(id, name) }
-    prove every id: Int {
-      if @is_called(id, name) { @freed.has(id) or ids.any(each => each == id) }
-    }
-  }
-
-  proof pigeonhole_in_range(covered, id => id, 0, @request_count())
-  if Step.of(@last_step() + ids.size) is none { fail Problem.too_many_steps }
-
-  spec before = self
-  proof recalls_all(before)
-  for index, id in ids {
-    invariant before.steps().is_prefix_of(@steps())
-    invariant every each: Int {
-      @freed.has(each) == (before.freed.has(each) or ids[..index].any(done => done == each))
-    }
-
-    if not @freed.has(id) { @add_free(id) }  // Two of the names may cover it.
-  }
-
-  spec freed = self
-  proof recalls_all(freed)
-  for label in emptied {
-    invariant @labels.size == before.labels.size and begin_freed(@labels, @freed)
-
-    @labels[label].freed_before = @labels[label].requests.size
-  }
-}
-
-// The name stands for a request that hasn't been freed.
-pub spec fn Trace.can_free(self, name: Name) -> Bool {
-  any id: Int { @is_called(id, name) and not is_freed(@steps(), id) }
-}
-
-fn Trace.find_unfreed(self, label: Str, number: Int) -> RequestId {
-  claim succeeds == any id: Int {
-    @is_called(id, Name { label, numbers: :one(number) }) and not @freed.has(id)
-  }
-
-  claim if succeeds {
-    every id: Int {
-      @is_called(id, Name { label, numbers: :one(number) }) == (id == result)
-    }
-  }
-
-  id = @find_request(label, number)
-  if @freed.has(id) {
-    step = @freeing_steps([id]).get(id) else panic("a step freed it")
-    fail Problem.already_freed(@name_of(id), step)
-  }
-
-  id
-}
-
-fn Trace.unfreed_of(self, number: LabelId) -> List<RequestId> {
-  claim succeeds == @labels[number].requests.any(id => not @freed.has(id))
-  claim if succeeds { result.size <= @labels[number].requests.size }
-  claim if succeeds {
-    every id: RequestId {
-      result.has(id) == (@labels[number].requests.has(id) and not @freed.has(id))
-    }
-  }
-
-  label = @labels[number]
-  unfreed = label.requests[label.freed_before..].filter(id => not @freed.has(id))
-  if unfreed.is_empty() { fail Problem.nothing_to_free(label.name) }
-  unfreed
 }
 
 fn Trace.add_free(edit self, id: RequestId) {
@@ -228,7 +107,7 @@ pub fn Trace.add_batch(edit self, batch: Batch) -> Bool {
   }
 
   proof adds_batch(before.columns(), @columns(), batch, labels)
-  proof keeps_labels(named, @labels, @label_ids, before.freed, @freed)
+  proof keeps_labels(named, @labels, @label_ids)
   proof tags.counts_all(@tags)
   true
 }

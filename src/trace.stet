@@ -2,7 +2,7 @@
 // whether they were granted at all, so it can be run on any heap.
 //
 // A trace can be very long, so it keeps only what can't be worked out again.
-part growing, proofs/trace
+part growing, freeing, proofs/trace
 
 import bitset { BitSet }
 import masks
@@ -40,8 +40,11 @@ pub type Numbers = all | one(Int)
 
 pub data Name { label: Str, numbers: Numbers }
 
-// The requests before index `freed_before` have all been freed.
-type Label { name: Text, requests: List<RequestId> = [], freed_before: Size = 0 }
+type Label { name: Text, requests: List<RequestId> = [] }
+
+// For a label and an index into its requests, a later index. All from the one up to the other have
+// been freed, so a search for what's left can skip them.
+type Skips = Map<(LabelId, Size), Size>
 
 // A step's tag is a byte. Its lowest bit is set for a free, and the rest are its label's lowest.
 const labels_in_tags = 128
@@ -56,9 +59,10 @@ pub type Trace {
   freed: BitSet = BitSet.new(),               // These are the same requests.
   labels: List<Label> = [],
   label_ids: Map<Text, LabelId> = Map(),
+  skips: Skips = Map(),
 }
   claim @columns().has_sizes() and @columns().has_right_tags() and @tags.total.frees == @frees.size
-  claim lists_once(@frees, @freed) and begin_freed(@labels, @freed)
+  claim lists_once(@frees, @freed) and pass_only_freed(@skips, @labels, @freed)
   claim are_listed(@labels, @request_labels.numbers()) and are_named(@labels, @label_ids)
 
 spec fn Trace.columns(self) -> Columns {

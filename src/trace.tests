@@ -49,6 +49,32 @@ test "a free with a wrong name frees nothing" {
   expect trace == before
 }
 
+test "a label passes over a long run of freed blocks, but not over a later block" {
+  count = each(63, 64, 65, 200)
+  var trace = asked("a b ".repeat(count))
+  for round in 1..=3 {
+    trace.free([all_of("a"), all_of("a")])
+    expect trace.frees_by(trace.last_step()).size == count + round - 1
+    expect trace.free([all_of("a")]) fails :nothing_to_free(_)
+    _ = trace.ask("a", 1)
+  }
+
+  trace.free([all_of("b")])
+  expect trace.unfreed_at(trace.last_step()).list() == [2 * count + 2]
+}
+
+test "a line's steps are counted without those that are freed or covered twice" {
+  var trace = asked("a b a a a")
+  trace.free([one("a", 2)])
+  spans = [(0, 0, 3), (0, 2, 4), (1, 0, 1)].map(((label, from, to)) => Span {
+    label: LabelId(label),
+    from,
+    to,
+  })
+
+  expect trace.count_left(spans) == 4
+}
+
 // The plain version writes everything down.
 data PlainRequest { label: LabelId, name: Text, size: Amount, asked_at: Step, freed_at: Step? }
 

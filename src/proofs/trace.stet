@@ -85,27 +85,24 @@ spec fn are_named(labels: [Label], ids: Map<Text, LabelId>) -> Bool {
     and every name, number in ids { number < labels.size and labels[number].name == name }
 }
 
-spec fn begin_freed(labels: [Label], freed: BitSet) -> Bool {
+spec fn pass_only_freed(skips: Skips, labels: [Label], freed: BitSet) -> Bool {
   opaque
-  every label in labels {
-    label.freed_before <= label.requests.size
-      and every i in 0..label.freed_before { freed.has(label.requests[i]) }
+  every (number, from), to in skips {
+    number < labels.size
+      and to <= labels[number].requests.size
+      and every i in from..to { freed.has(labels[number].requests[i]) }
   }
 }
 
 // Labels have been added, but none has a request yet.
 spec fn adds_labels(before: [Label], after: [Label]) -> Bool {
-  before.is_prefix_of(after) and every i in before.size..after.size {
-    after[i].requests.is_empty() and after[i].freed_before == 0
-  }
+  before.is_prefix_of(after) and every i in before.size..after.size { after[i].requests.is_empty() }
 }
 
 // The labels are the same, except that requests have been added to them.
 spec fn adds_requests(before: [Label], after: [Label]) -> Bool {
   before.size == after.size and every i in 0..before.size {
-    before[i].name == after[i].name
-      and before[i].freed_before == after[i].freed_before
-      and before[i].requests.is_prefix_of(after[i].requests)
+    before[i].name == after[i].name and before[i].requests.is_prefix_of(after[i].requests)
   }
 }
 
@@ -122,16 +119,9 @@ proof fn lists_request(before: [Label], after: [Label], owners: [Int], label: In
   claim are_listed(after, owners + [label])
 }
 
-proof fn keeps_labels(
-  before: [Label],
-  after: [Label],
-  ids: Map<Text, LabelId>,
-  freed: BitSet,
-  more: BitSet,
-) {
-  require adds_requests(before, after), are_named(before, ids), begin_freed(before, freed)
-  require every id: Int { more.has(id) or not freed.has(id) }
-  claim are_named(after, ids) and begin_freed(after, more)
+proof fn keeps_labels(before: [Label], after: [Label], ids: Map<Text, LabelId>) {
+  require adds_requests(before, after), are_named(before, ids)
+  claim are_named(after, ids)
 }
 
 // Steps that are added to the columns leave the earlier ones as they were.
