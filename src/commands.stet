@@ -28,7 +28,7 @@ pub fn Command.is_change(self) -> Bool { self is :heap(_) | :alloc(_, _) | :free
 pub table Verb | usage: Str                      | purpose: Str {
   heap         | "heap SIZE"                     | "start again with an empty heap"
   alloc        | "alloc LABEL SIZE"              | "ask for a block, named LABEL#1, LABEL#2, ..."
-  free         | "free NAME..."                  | "free blocks, such as log#3, or a whole label"
+  free         | "free NAME..."                  | "free blocks, such as log#3 or log#6-8, or a label"
   map          | "map"                           | "draw the heap"
   why          | "why [SIZE|LABEL#N] [all]"      | "explain a size, a block or the last refusal"
   replay       | "replay LABEL [SIZE] [why ...]" | "try the label in a separate area"
@@ -44,6 +44,7 @@ pub type Mistake =
   | bad_size(Text)
   | bad_label(Text)
   | bad_name(Text)
+  | bad_range(Text)
 
 pub fn Mistake.message(self) -> Text {
   match self {
@@ -53,6 +54,7 @@ pub fn Mistake.message(self) -> Text {
     :bad_size(word) => "{word} isn't a whole size from 1B to 65,536T, such as 512 or 4K"
     :bad_label(word) => "{word} isn't a label, since a label has no #"
     :bad_name(word) => "{word} isn't a block's name, such as log#3"
+    :bad_range(word) => "{word} isn't a range of blocks, such as log#6-8"
   }
 }
 
@@ -64,7 +66,7 @@ pub fn parse(line: [u8]) -> Command? {
   match (verb, words[1..]) {
     (:heap, [size]) => :heap(parse_size(size))
     (:alloc, [label, size]) => :alloc(parse_label(label), parse_size(size))
-    (:free, [_, ..]) => :free(words[1..].map(word => parse_name(word)))
+    (:free, [_, ..]) => :free(words[1..].map(word => parse_name_or_range(word)))
     (:map, []) => :map
     (:why, _) => :why(parse_question(words[1..]))
     (:replay, [label, ..]) => :replay(parse_alternative(label, words[2..]))
@@ -110,6 +112,15 @@ fn parse_name(word: Str) -> Name {
   } else {
     Name { label, numbers: :all }
   }
+}
+
+// A label may have a hyphen too, so only one after the # makes a range.
+fn parse_name_or_range(word: Str) -> Name {
+  (label, some(digits)) = word.cut('#') else return parse_name(word)
+  (from, some(to)) = digits.cut('-') else return parse_name(word)
+  first = from.parse_digits(10) else fail Mistake.bad_range(word)
+  last = to.parse_digits(10) else fail Mistake.bad_range(word)
+  Name { label, numbers: :range(first, last) }
 }
 
 fn parse_question(words: [Str]) -> Question {

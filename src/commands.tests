@@ -4,6 +4,9 @@ expect parse("\talloc  café 12  # for the menu") == :alloc("café", 12)
 expect parse("free log#3 job")
   == :free([Name { label: "log", numbers: :one(3) }, Name { label: "job", numbers: :all }])
 
+expect parse("free my-log#6-8 a-1")
+  == :free([Name { label: "my-log", numbers: :range(6, 8) }, Name { label: "a-1", numbers: :all }])
+
 expect parse("") is none and parse("  # alloc a 1") is none
 expect parse("why") == :why(Question { subject: :last_refusal, tells_all: false })
 expect parse("why 1K all") == :why(Question { subject: :size(1024), tells_all: true })
@@ -34,12 +37,25 @@ expect parse([0xff]) fails :not_text
 expect parse("alloc \u{1b}[2J 1") fails :not_text
 expect parse("alloc a\u{9b}2J 1") fails :not_text
 
+test "a range needs just two numbers" {
+  numbers =
+    each("6-", "-8", "-", "6--8", "6-7-8", "6-+8", "6-log#8", "1-1,000", "1-{"9".repeat(20)}")
+  expect parse("free log#{numbers}") fails :bad_range(_)
+}
+
+test "only free takes a range" {
+  expect parse("{each("why", "replay log why")} log#6-8{each("", " all")}") fails :bad_name(_)
+  expect parse("{each("compare", "replay")} log#6-8") fails :bad_label(_)
+}
+
+expect help().contains("  free blocks, such as log#3 or log#6-8, or a label\n")
+
 test "no line makes it panic" (verb: Verb, rest: List<u8>) {
   _ = parse(concat(["{verb.name} ", rest])) catch _ { none }
 }
 
 test "a stray space in a block's name never frees its whole label" (number: u16) {
-  (name, others) = ("log#{number}", each("", "job#1 "))
+  (name, others) = ("log#{number}{each("", "-70000")}", each("", "job#1 "))
   at = each(0..=name.size)
   line = "free {others}{name[..at]}{each(" ", "\t", "  ")}{name[at..]}{each("", " job#2", " # x")}"
   some(:free(names)) = (parse(line) catch _ { none }) else return

@@ -36,9 +36,17 @@ pub fn Trace.free(edit self, names: [Name]) {
   for start, end in new_skips { @skips[start] = end }
 }
 
-// The name stands for a request that hasn't been freed.
+// The name stands for a request that hasn't been freed, and both ends of a range have been asked
+// for.
 pub spec fn Trace.can_free(self, name: Name) -> Bool {
-  any id: Int { @is_called(id, name) and not is_freed(@steps(), id) }
+  (any id: Int { @is_called(id, name) and not is_freed(@steps(), id) })
+    and if name.numbers is :range(first, last) {
+      @has_asked_for(name.label, first) and @has_asked_for(name.label, last)
+    }
+}
+
+pub spec fn Trace.has_asked_for(self, label: Str, number: Int) -> Bool {
+  any id: Int { @is_called(id, Name { label, numbers: :one(number) }) }
 }
 
 // Returns the requests that a name stands for, from the first that hasn't been freed.
@@ -55,6 +63,12 @@ fn Trace.left_of(self, name: Name, edit new_skips: Skips) -> Span {
       }
 
       Span { label, from: number - 1, to: number }
+    }
+    :range(first, last) => {
+      _ = (@find_request(name.label, first), @find_request(name.label, last))
+      if first > last { fail Problem.backward_range(name.text()) }
+      @skip_freed(Span { label, from: first - 1, to: last }, edit new_skips)
+        else fail Problem.nothing_to_free(name.text())
     }
   }
 }

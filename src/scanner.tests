@@ -75,7 +75,9 @@ test "a line that's almost familiar is read as it would be alone" {
     "4294967296",
     "4G",
   )
-  for suffix in ["", "b", "K", "M", "T", "x", "\r", "K\r", "\r\r", " ", " 1", " # 1", "#1"] {
+  for suffix in [
+    "", "b", "K", "M", "T", "x", "\r", "K\r", "\r\r", " ", " 1", " # 1", "#1", "-", "-2",
+  ] {
     expect_plain_steps("alloc a 1\nalloc a 2\n{prefix}{number}{suffix}\n{padding}")
   }
 }

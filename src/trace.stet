@@ -35,10 +35,18 @@ pub fn Selection.has(self, label: LabelId) -> Bool {
   }
 }
 
-// Which of a label's requests are meant. They're numbered from 1.
-pub type Numbers = all | one(Int)
+// Which of a label's requests are meant. They're numbered from 1, and a range has both its ends.
+pub type Numbers = all | one(Int) | range(first: Int, last: Int)
 
 pub data Name { label: Str, numbers: Numbers }
+
+pub fn Name.text(self) -> Text {
+  match @numbers {
+    :all => @label
+    :one(number) => "{@label}#{number}"
+    :range(first, last) => "{@label}#{first}-{last}"
+  }
+}
 
 type Label { name: Text, requests: List<RequestId> = [] }
 
@@ -104,6 +112,9 @@ pub spec fn Trace.is_called(self, id: Int, name: Name) -> Bool {
   label.name == name.label and match name.numbers {
     :all => true
     :one(number) => label.requests.get(number - 1) == id
+    :range(first, last) => any i, request in label.requests {
+      request == id and first <= i + 1 <= last
+    }
   }
 }
 
@@ -112,6 +123,7 @@ pub type Problem =
   | unknown_request(Text, count: Size)
   | already_freed(Text, Step)
   | nothing_to_free(Text)
+  | backward_range(Text)
   | too_many_steps
 
 pub fn Problem.message(self) -> Text {
@@ -119,7 +131,8 @@ pub fn Problem.message(self) -> Text {
     :unknown_label(label) => "nothing has been allocated with the label {label}"
     :unknown_request(label, count) => "the blocks of {label} are numbered from 1 to {count}"
     :already_freed(name, step) => "{name} was already freed, at step {Int(step).with_commas()}"
-    :nothing_to_free(label) => "every block of {label} has already been freed"
+    :nothing_to_free(name) => "every block of {name} has already been freed"
+    :backward_range(name) => "{name} runs backward: a range begins with its lower number"
     :too_many_steps => "a trace can't have more than {Int(Step.max_value()).with_commas()} steps"
   }
 }

@@ -10,6 +10,8 @@ fn one(label: Str, number: Int) -> Name { Name { label, numbers: :one(number) } 
 
 fn all_of(label: Str) -> Name { Name { label, numbers: :all } }
 
+fn range(label: Str, first: Int, last: Int) -> Name { Name { label, numbers: :range(first, last) } }
+
 fn free_of(request: RequestId) -> Event { Event { request, is_free: true } }
 
 fn Trace.events(self, from: Step, to: Step, selection: Selection) -> List<Event> {
@@ -73,6 +75,85 @@ test "a line's steps are counted without those that are freed or covered twice" 
   })
 
   expect trace.count_left(spans) == 4
+}
+
+test "a range frees what's left of it in rising order, and a wrong one frees nothing" {
+  var trace = asked("a b a a a a")
+  trace.free([one("a", 3)])
+  trace.free([range("a", 5, 5), range("a", 2, 5), one("a", 4), range("a", 4, 4)])
+  expect trace.events(7, trace.last_step(), :all) == [free_of(5), free_of(2), free_of(4)]
+
+  before = copy trace
+  expect trace.free([one("a", 1), range("a", 2, 5)]) fails :nothing_to_free("a#2-5")
+  expect trace.free([one("a", 1), range("a", 2, 1)]) fails :backward_range("a#2-1")
+  expect trace.free([range("a", each(0, 6, Int.min_value()), 5)]) fails :unknown_request(_, 5)
+  expect trace.free([range("a", 1, each(0, 6, Int.max_value()))]) fails :unknown_request(_, 5)
+  expect trace.free([range("c", 1, 1)]) fails :unknown_label(_)
+  expect trace == before
+}
+
+// The plain version of a line has the name of each block that's left, or is none for a mistake.
+// `is_left` has an entry for each request of each label.
+fn spelled_out(line: [Name], is_left: Map<Text, List<Bool>>) -> List<Name>? {
+  from line
+
+  var names = List<Name>()
+  for name in line {
+    left = try is_left.get(name.label)
+    (first, last) = match name.numbers {
+      :all => (1, left.size)
+      :one(number) => (number, number)
+      :range(from, to) => (from, to)
+    }
+
+    if not 1 <= first <= last <= left.size or not left[first - 1..last].has(true) { return none }
+    for number in first..=last {
+      if left[number - 1] { names.push_unique(one(name.label, number)) }
+    }
+  }
+
+  names
+}
+
+// The labels get several hundred requests each, so that lines make skips and later ones use them.
+test "a line with ranges does what typing the names of what's left would" (seed: u32) {
+  var rng = random.new(seed), trace = Trace.new(), plain = Trace.new()
+  var is_left = Map<Text, List<Bool>>()
+  labels = ["a", "b"]
+  for _ in 0..30 {
+    grown = labels[rng.below(2)]
+    for _ in 0..1 + rng.below(60) {
+      _ = (trace.ask(grown, 1), plain.ask(grown, 1))
+      is_left.get_or_insert(grown, []).push(true)
+    }
+
+    var line = List<Name>()
+    for _ in 0..1 + rng.below(3) {
+      label = labels[rng.below(2)]
+      beyond = (is_left.get(label)?.size else 0) + 2
+      (first, last) = (rng.below(beyond), rng.below(beyond))
+      line.push(match rng.below(20) {
+        0 => all_of(label)
+        1..=2 => one(label, first)
+        3 => range(label, first, last)
+        else => range(label, min(first, last), max(first, last))
+      })
+    }
+
+    if spelled_out(line, is_left) is some(names) {
+      trace.free(line)
+      for name in names {
+        plain.free([name])
+        if name.numbers is :one(number) { is_left[name.label][number - 1] = false }
+      }
+    } else {
+      before = copy trace
+      expect trace.free(line) fails Problem(_)
+      expect trace == before
+    }
+
+    expect Trace { ..trace, skips: plain.skips } == plain
+  }
 }
 
 // The plain version writes everything down.

@@ -58,6 +58,21 @@ awk 'BEGIN {
 }' | ask
 expect_text 'After step 1,400,003,'
 
+# Nor should ranges that overlap, on one line or on many, however much of them has been freed.
+awk 'BEGIN {
+  printf "alloc job 1\nfree"
+  for (i = 1; i <= 400000; i++) printf " job#%d-400001 log#%d-400000", i, 400001 - i
+  print "\nmap"
+}' | ask
+expect_text 'After step 1,800,003,'
+
+awk 'BEGIN {
+  for (i = 2; i <= 400000; i++) print "free log#2-" i
+  print "map"
+}' | ask
+expect_text 'After step 1,800,000,'
+expect_text 'log: 8B in 1 block'
+
 # Each block has a label of its own, and every other one is freed.
 awk 'BEGIN {
   n = 700000
