@@ -6,6 +6,7 @@ import ./heap { Area, Heap }
 import ./history { is_freed }
 import ./landings { Landing }
 import ./layout { Amount, Block, Layout, RequestId }
+import ./naming
 import ./overview { block_text, map_rows, room_text, step_text }
 import ./sizes
 import ./tally
@@ -162,7 +163,7 @@ fn Scene.outlook(self, wanted: Amount) -> Text {
       blocks = layout.blocks[stretch.first..stretch.last]
       advice = "freeing {sizes.count(blocks.size, "block")} opens {hole_text(stretch)}"
       if @tells_all or blocks.size <= usual_stories {
-        advice + ":" + @free_line(blocks)
+        advice + ":" + @free_line(layout, blocks)
       } else {
         "{advice}.\n{ask_for_all}\n"
       }
@@ -212,7 +213,7 @@ fn Scene.blame(self, layout: Layout, stretch: Stretch, key: Key, take whole: Pic
   } else {
     text.add("\nFreeing {if blocks.size == 1 { "it" } else { "them" }} {opens} ")
     text.add(hole_text(stretch))
-    text.add(if @is_outdated() { ".\n" } else { ":" + @free_line(blocks) })
+    text.add(if @is_outdated() { ".\n" } else { ":" + @free_line(layout, blocks) })
   }
 
   text
@@ -239,13 +240,13 @@ spec fn spellings(trace: Trace, blocks: [Block]) -> [u8] {
   blocks.flat_map(block => " " + trace.spelling(block.request))
 }
 
-fn Scene.free_line(self, blocks: [Block]) -> Text {
+fn Scene.free_line(self, layout: Layout, blocks: [Block]) -> Text {
   // Outside a replay it's there to be typed, so it's never printed for an earlier step.
   proved require @step == @heap.step or @heap.apart is not none
   claim result == "\n  free" + spellings(@trace, blocks) + "\n"
 
   var text = "\n  free"
-  for block in blocks { text.add(" {@trace.name_of(block.request)}") }
+  for name in naming.names(@trace, layout.blocks, blocks) { text.add(" {name.text()}") }
 
   text + "\n"
 }

@@ -90,6 +90,48 @@ test "a block's number that has come loose is a mistake, in a file or a pipe" wi
   })
 }
 
+test "the range that why gives can be typed next" with scenarios {
+  burst = [(7, 96), (6, 64), (9, 128), (5, 64), (8, 200), (6, 64), (7, 96), (9, 64)]
+  server = burst.map(((job, log)) => "alloc job {job}K\nalloc log {log}\n").join("")
+    + "free job#1 job#2 job#3 job#5 job#6 job#7 job#8\n"
+    + "alloc user 6500\nalloc user 1K\nalloc log 900\nfree job#4 user#1\nalloc frame 24K\n"
+  scenarios.run(main, autostart: false, files: [("server.trace", server)], () => {
+    expect run_command("server.trace", input: "why\nfree log#6-8\nwhy 24K\n") == CommandResult {
+      stdout: """
+        frame#1 (24K) was refused at step 29.
+        That's fragmentation: 62,836B of 64K is free (95%), but the widest hole is 9K.
+             0 |............................UUUULLLL................l...........|
+           16K |........................ll...................l..................|
+           32K |.............Ll.......................l.........................|
+                              ~~~~~~~~~~~~~~~~~~~~~~~~^~~~~~~~~~~~~~~~~~~~~~~~~~
+           48K |..l...................................ll........................|
+                ~~^~~~~~~~~~~~~~~~~~~~~~~~~~~~~~~~~~~~^^~~~~~~~~~~~~~~~~~~~~~~~~
+        The best stretch (~) is split by 3 blocks (^) holding 224B. No fewer would do.
+
+        log#6 (64B) landed at 42,536B in step 12, right after job#6, freed in step 21.
+          The lowest hole that fit was 23,000B of memory that had never been used.
+        log#7 (96B) landed at 49,768B in step 14, right after job#7, freed in step 22.
+          The lowest hole that fit was 15,768B of memory that had never been used.
+        log#8 (64B) landed at 59,080B in step 16, right after job#8, freed in step 23.
+          The lowest hole that fit was 6,456B of memory that had never been used.
+
+        Freeing them opens a hole of 29,144B at 36,392B:
+          free log#6-8
+
+        Wanted: 24K, after step 32.
+        It fits, in a hole of 29,144B at 36,392B.
+             0 |............................UUUULLLL................l...........|
+           16K |........................ll...................l..................|
+           32K |.............Ll.................................................|
+                              ~~~~~~~~~~~~~~~~~~~~~~~~~~~~~~~~~~~~~~~~~~~~~~~~~~
+           48K |................................................................|
+                ~~~~~~~~~~~~~~~~~~~~~~~~~~~~~~~~~~~~~~~~~~~~~~~
+
+        """,
+    }
+  })
+}
+
 test "ranges, names and labels mix on a line" with scenarios {
   lines = "heap 32\n"
     + "alloc job 4\n".repeat(6)

@@ -122,12 +122,11 @@ test "the advice for now names up to six blocks, and more with all" {
     Freeing them before step 49 would have opened a hole of 15B at 0.
 
     Now, after step 50, freeing 7 blocks opens a hole of 15B at 2B:
-      free log#2 log#3 log#4 log#5 log#6 log#7 log#8
+      free log#2-8
 
     """)
-  expect answer_to(lines + "alloc frame 15\nfree log#2\nwhy").ends_with(
-    "freeing 6 blocks opens a hole of 15B at 0:\n  free log#1 log#3 log#4 log#5 log#6 log#7\n"
-  )
+  expect answer_to(lines + "alloc frame 15\nfree log#2\nwhy")
+    .ends_with("freeing 6 blocks opens a hole of 15B at 0:\n  free log#1-7\n")
 }
 
 test "the advice for now has commas in its numbers" {
@@ -173,7 +172,7 @@ test "a long list of blockers waits for all, and a small stretch is drawn up clo
   brief = answer_to(lines + "why 15")
   expect brief.contains("Up close:\n     0 |.B.B.B.B.B.B.B.|\n        ~^~^~^~^~^~^~^~\n")
   expect brief.contains("... and 1 more.") and not brief.contains("  free ")
-  expect answer_to(lines + "why 15 all").ends_with("  free b#1 b#2 b#3 b#4 b#5 b#6 b#7\n")
+  expect answer_to(lines + "why 15 all").ends_with("  free b#1-7\n")
 }
 
 // Each of these blocks is followed by a hole of `gap` bytes, and the first comes after one too.
@@ -214,6 +213,135 @@ test "an earlier refusal's blockers are tallied, but not those of its ending" {
   answer = answer_to(lines + "alloc frame 15\nalloc user 1\n" + each("why", "why all"))
   expect answer.contains("No fewer would do.\n  log: 7B in 7 blocks\n\nlog#1 (1B) landed")
   expect answer.count("  log: ") == 1
+}
+
+test "three blockers of a label are a range, which stands where the first of them stood" {
+  lines = "heap 40\nalloc log 4\nalloc job 4\nalloc user 1\n"
+    + "alloc job 6\nalloc log 1\n".repeat(2)
+    + "alloc job 6\nalloc user 1\nalloc job 10\nfree log#1 job#1\nalloc job 7\nalloc log 1\nfree job\n"
+  expect answer_to(lines + "why 35") + "\n" + answer_to(lines + "why 24") == """
+    Wanted: 35B, after step 19.
+    That's fragmentation: 35B of 40B is free (87%), but the widest hole is 10B.
+         0 |.......LU......L......L......U..........|
+            ~~~~~~~^^~~~~~~^~~~~~~^~~~~~~^~~~~~~~~~~
+    The best stretch (~) is split by 5 blocks (^) holding 5B. No fewer would do.
+
+    log#4 (1B) landed at 7B in step 14, right after job#6, freed in step 19.
+      The lowest hole that fit was 1B, last widened by job#1, freed in step 12.
+    user#1 (1B) landed at 8B in step 3, right after job#1, freed in step 12.
+      The lowest hole that fit was 32B of memory that had never been used.
+    log#2 (1B) landed at 15B in step 5, right after job#2, freed in step 15.
+      The lowest hole that fit was 25B of memory that had never been used.
+    log#3 (1B) landed at 22B in step 7, right after job#3, freed in step 16.
+      The lowest hole that fit was 18B of memory that had never been used.
+    user#2 (1B) landed at 29B in step 9, right after job#4, freed in step 17.
+      The lowest hole that fit was 11B of memory that had never been used.
+
+    Freeing them opens a hole of 40B at 0:
+      free log#2-4 user#1 user#2
+
+    Wanted: 24B, after step 19.
+    That's fragmentation: 35B of 40B is free (87%), but the widest hole is 10B.
+         0 |.......LU......L......L......U..........|
+                            ~~~~~~^~~~~~~^~~~~~~~~~~
+    The best stretch (~) is split by 2 blocks (^) holding 2B. No fewer would do.
+
+    log#3 (1B) landed at 22B in step 7, right after job#3, freed in step 16.
+      The lowest hole that fit was 18B of memory that had never been used.
+    user#2 (1B) landed at 29B in step 9, right after job#4, freed in step 17.
+      The lowest hole that fit was 11B of memory that had never been used.
+
+    Freeing them opens a hole of 24B at 16B:
+      free log#3 user#2
+
+    """
+}
+
+test "the ending and a replay have ranges too, which pass over freed blocks" {
+  var session = Session.new(false)
+  _ = session.say("heap 32\n" + "alloc node 4\nalloc node 1\n".repeat(6) + "alloc log 2")
+  _ = session.say("free node#1 node#3 node#5 node#7 node#9 node#11\nalloc frame 19\nfree log")
+  answers = [
+    session.say("why"),
+    session.say("replay log why"),
+    session.say("free node#2-6\nwhy 19"),
+  ]
+  expect answers.join("\n") == """
+    frame#1 (19B) was refused at step 20.
+    That's fragmentation: 24B of 32B is free (75%), but the widest hole is 4B.
+         0 |....N....N....N....N....N....NLL|
+            ~~~~^~~~~^~~~~^~~~~
+    The best stretch (~) is split by 3 blocks (^) holding 3B. No fewer would do.
+
+    node#2 (1B) landed at 4B in step 2, right after node#1, freed in step 14.
+      The lowest hole that fit was 28B of memory that had never been used.
+    node#4 (1B) landed at 9B in step 4, right after node#3, freed in step 15.
+      The lowest hole that fit was 23B of memory that had never been used.
+    node#6 (1B) landed at 14B in step 6, right after node#5, freed in step 16.
+      The lowest hole that fit was 18B of memory that had never been used.
+
+    Freeing them before step 20 would have opened a hole of 19B at 0.
+
+    Now, after step 21, freeing 3 blocks opens a hole of 19B at 0:
+      free node#2-6
+
+    Replaying 21 steps, with the top 2B of the same 32B kept for log.
+    frame#1 (19B) was refused at step 20, in the main area.
+    That's fragmentation: 24B of 30B is free (80%), but the widest hole is 4B.
+         0 |....N....N....N....N....N....N|
+            ~~~~^~~~~^~~~~^~~~~
+    The best stretch (~) is split by 3 blocks (^) holding 3B. No fewer would do.
+
+    node#2 (1B) landed at 4B in step 2, right after node#1, freed in step 14.
+      The lowest hole that fit was 26B of memory that had never been used.
+    node#4 (1B) landed at 9B in step 4, right after node#3, freed in step 15.
+      The lowest hole that fit was 21B of memory that had never been used.
+    node#6 (1B) landed at 14B in step 6, right after node#5, freed in step 16.
+      The lowest hole that fit was 16B of memory that had never been used.
+
+    Freeing them before step 20 would have opened a hole of 19B at 0:
+      free node#2-6
+    That was only a replay. Your session hasn't changed.
+
+    Wanted: 19B, after step 24.
+    It fits, in a hole of 19B at 0.
+         0 |...................N....N....N..|
+            ~~~~~~~~~~~~~~~~~~~
+
+    """
+}
+
+// Six blocks of `log` are in the way of 20 bytes. The one with this number lands at the bottom.
+fn with_bystander(number: Int) -> Text {
+  (wall, pair) = ("alloc wall 1\n", "alloc job 2\nalloc log 1\n")
+  "heap 34\nalloc pad 1\nalloc job 6\n{wall.repeat(7)}{pair.repeat(number - 1)}"
+    + "free pad\nalloc log 1\n{pair.repeat(7 - number)}free job\n"
+}
+
+test "a range never takes in a live block that isn't in the way" {
+  (number, names) = each(
+    (1, "log#2-7"),
+    (2, "log#1 log#3-7"),
+    (3, "log#1 log#2 log#4-7"),
+    (4, "log#1-3 log#5-7"),
+    (7, "log#1-6"),
+  )
+
+  lines = with_bystander(number) + "alloc frame 20\n"
+  expect answer_to(lines + "why").ends_with(":\n  free {names}\n")
+  expect answer_to(lines + "free frame\nwhy").ends_with(":\n  free {names}\n")
+}
+
+test "a replay's range goes by the blocks that were live at the step that it explains" {
+  lines = with_bystander(4) + "alloc frame 20\nfree log#4\nalloc late 99\n"
+  expect answer_to(lines + "replay late why frame#1").contains(":\n  free log#1-3 log#5-7\n")
+  expect answer_to(lines + "why frame#1").ends_with(":\n  free log#1-7\n")
+}
+
+test "a range spans a refused request, and its numbers have no commas" {
+  pair = "alloc job 1\nalloc log 1\n"
+  lines = "heap 4000\n{pair.repeat(500)}alloc log 9K\n{pair.repeat(1500)}free job\n"
+  expect answer_to(lines + "why 2000 all").ends_with(":\n  free log#1-1001\n")
 }
 
 // A run of bytes, and the names of the blocks that have any of them.
@@ -331,6 +459,27 @@ fn plural(count: Int, noun: Str) -> Text {
 
 fn label_in(name: Str) -> Str { name.cut('#').0 }
 
+fn number_in(name: Str) -> Int { name.cut('#').1?.to_int() else panic("it's a block's name") }
+
+// Each blocker goes with those of its label that a range could reach without freeing another block.
+fn Model.free_line(self, names: [Text]) -> Text {
+  var words = List<Text>()
+  for name in names {
+    (label, own) = (label_in(name), number_in(name))
+    others = @owners.filter(owner => label_in(owner) == label and not names.has(owner))
+    run = names
+      .filter(each => label_in(each) == label)
+      .map(each => number_in(each))
+      .filter(
+        number => not others.any(other => min(own, number) < number_in(other) < max(own, number))
+      )
+      .sorted()
+    words.push_unique(if run.size < 3 { name } else { "{label}#{run[0]}-{run[run.size - 1]}" })
+  }
+
+  "free {words.join(" ")}"
+}
+
 // The lines that say whose these blockers are.
 fn Model.tally(self, names: [Text]) -> Text {
   if names.size <= 6 { return "" }
@@ -365,7 +514,7 @@ fn Model.ending(self, size: Int, step: Int) -> Text {
   best = @best_run(size) else panic("the area has that many bytes")
   if best.names.is_empty() { return "{now}it fits, in {best.text()}.\n" }
   blocks = plural(best.names.size, "block")
-  "{now}freeing {blocks} opens {best.text()}:\n  free {best.names.join(" ")}\n"
+  "{now}freeing {blocks} opens {best.text()}:\n  {@free_line(best.names)}\n"
 }
 
 // Checks an answer to `why ... all`, and returns the line that frees the blocks that it blames.
@@ -385,7 +534,7 @@ fn Model.check_answer(self, size: Int, answer: Str, is_past: Bool = false) -> Te
   }
 
   stories = best.names.map(name => @story(name) else panic("it has a block")).join("")
-  advice = "free {best.names.join(" ")}"
+  advice = @free_line(best.names)
   expect answer.contains("\nThat's fragmentation: ") and not answer.contains("It fits")
   expect answer.contains(
     "holding {@bytes_of(best.names)}B. No fewer would do.\n{@tally(best.names)}\n{stories}\nFree"
@@ -480,6 +629,42 @@ test "a tally agrees with a model" (seed: u32) {
   for size in 14..=27 { _ = model.check_answer(size, session.say("why {size} all")) }
 }
 
+// Every block is small, and most have one label, so there are long runs with other blocks in them.
+test "ranges agree with a model, now, for an earlier refusal and in a replay" (seed: u32) {
+  var rng = random.new(seed), acts = List<Act>(), counts = [0; 3], unfreed = List<Text>()
+  for round in 0..3 {
+    while unfreed.size < model_size + 2 {
+      label = max(rng.below(6) - 3, 0)
+      counts[label] += 1
+      unfreed.push("{"abc"[label..label + 1]}#{counts[label]}")
+      acts.push(Act { name: unfreed[unfreed.size - 1], size: 1 })
+    }
+
+    for _ in 0..20 {
+      acts.push(Act { name: unfreed.swap_remove(rng.below(unfreed.size)), size: none })
+    }
+
+    acts.push(Act { name: "z#{round + 1}", size: 14 })
+  }
+
+  var session = session_after(acts), model = Model.new(0, model_size)
+  for index, act in acts { model.perform(act, index + 1) }
+  for size in [8, 12, 16] {
+    check_and_follow(acts, model, size, session.say("why {size} all"))
+  }
+
+  if not model.memories.has("z#1") {
+    expect session.say("why z#1 all").ends_with(model.ending(14, acts.size))
+  }
+
+  check_replay(edit session, acts, "c", "replay c 4", 4)
+}
+
+fn Session.live_count(edit self) -> Int {
+  @runner.catch_up(@trace)
+  @runner.heap.whole_layout(@trace).blocks.size
+}
+
 // This goes by what a user would do with an answer, and not by its wording.
 test "any free line that why prints works if it's typed next, and no fewer would" (seed: u32) {
   acts = random_acts(seed)
@@ -495,9 +680,10 @@ test "any free line that why prints works if it's typed next, and no fewer would
 
     for question, size in questions {
       for line in session.say(question).lines().filter(each => each.words().first() == "free") {
-        expect line.words().count() - 1 == model.best_run(size)?.names.size
         var follower = copy session
-        expect follower.say("{line}\nalloc wanted {size}\nwhy wanted#1")
+        _ = follower.say(line)
+        expect session.live_count() - follower.live_count() == model.best_run(size)?.names.size
+        expect follower.say("alloc wanted {size}\nwhy wanted#1")
           .starts_with("wanted#1 ({size}B) landed at")
       }
     }

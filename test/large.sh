@@ -26,14 +26,18 @@ grep '^  free ' out > advice
 { cat advice; echo 'alloc frame 1M'; echo 'why frame#2'; } | ask
 expect_text 'frame#2 (1M) landed at'
 
-{ sed 's/ [^ ]*$//' advice; echo 'alloc frame 1M'; echo 'why frame#2'; } | ask
+# The advice is one range, and leaving out its last block isn't enough.
+grep -qx '  free log#[0-9]*-[0-9]*' advice || { echo 'not one range'; exit 1; }
+last=$(sed 's/.*-//' advice)
+all_but_last=$(sed "s/-.*/-$((last - 1))/" advice)
+{ echo "$all_but_last"; echo 'alloc frame 1M'; echo 'why frame#2'; } | ask
 expect_text 'frame#2 (1M) was refused'
 expect_text 'split by 1 block'
 
 # Once the trace has gone on, the advice is for the heap as it is now.
-{ sed 's/ [^ ]*$//' advice; echo 'why all'; } | ask
+{ echo "$all_but_last"; echo 'why all'; } | ask
 expect_text 'freeing 1 block opens'
-[ "$(grep '^  free ' out)" = "  free $(sed 's/.* //' advice)" ] || { echo 'wrong advice'; exit 1; }
+[ "$(grep '^  free ' out)" = "  free log#$last" ] || { echo 'wrong advice'; exit 1; }
 
 echo 'replay log' | ask
 expect_text 'Now granted: frame#1 (1M)'
