@@ -230,23 +230,31 @@ spec fn advises(
 ) -> Bool {
   stretch.first <= stretch.last <= layout.blocks.size
     and if tells_all or stretch.last - stretch.first <= usual_stories {
-      text.ends_with(
-        "\n  free" + spellings(trace, layout.blocks[stretch.first..stretch.last]) + "\n"
-      )
+      blockers = layout.blocks[stretch.first..stretch.last]
+      any names: List<Name> {
+        naming.are_just(trace, names, layout.blocks, blockers)
+          and text.ends_with("\n  free" + spellings(names) + "\n")
+      }
     }
 }
 
-spec fn spellings(trace: Trace, blocks: [Block]) -> [u8] {
-  blocks.flat_map(block => " " + trace.spelling(block.request))
-}
+spec fn spellings(names: [Name]) -> [u8] { names.flat_map(name => " " + name.spelling()) }
 
 fn Scene.free_line(self, layout: Layout, blocks: [Block]) -> Text {
   // Outside a replay it's there to be typed, so it's never printed for an earlier step.
   proved require @step == @heap.step or @heap.apart is not none
-  claim result == "\n  free" + spellings(@trace, blocks) + "\n"
+  claim any names: List<Name> {
+    naming.are_just(@trace, names, layout.blocks, blocks)
+      and result == "\n  free" + spellings(names) + "\n"
+  }
 
   var text = "\n  free"
-  for name in naming.names(@trace, layout.blocks, blocks) { text.add(" {name.text()}") }
+  chosen = naming.names(@trace, layout.blocks, blocks)
+  for done, name in chosen {
+    invariant text == "\n  free" + spellings(chosen[..done])
+
+    text.add(" {name.text()}")
+  }
 
   text + "\n"
 }

@@ -25,15 +25,50 @@ pub fn Trace.free(edit self, names: [Name]) {
     }
   }
 
+  // So a range has the same effect as the names of what's left in it, in rising order.
+  claim (old self).are_in_order(@steps()[(old self).steps().size..], names)
+
+  proof recalls_all(self)
+
   // A line that's refused changes nothing, so its own skips are kept apart until it has been run.
   var spans = List<Span>(), new_skips: Skips = Map()
-  for name in names { spans.push(@left_of(name, edit new_skips)) }
+  for index, name in names {
+    invariant pass_only_freed(new_skips, @labels, @freed) and spans.size == index
+    invariant every i, span in spans { @can_free(names[i]) and @is_left_of(span, names[i]) }
+
+    spans.push(@left_of(name, edit new_skips))
+  }
 
   room = Step.max_value() - @last_step()
   if @request_count() > room and @count_left(spans) > room { fail Problem.too_many_steps }
 
-  for span in spans { @free_span(span, edit new_skips) }
-  for start, end in new_skips { @skips[start] = end }
+  spec before = self
+  for index, span in spans {
+    invariant @only_frees_since(before) and pass_only_freed(new_skips, @labels, @freed)
+    invariant every id: Int {
+      @freed.has(id)
+        == (before.freed.has(id) or names[..index].any(name => before.is_called(id, name)))
+    }
+
+    invariant before.are_in_order(@steps()[before.steps().size..], names)
+    invariant every act in @steps()[before.steps().size..] {
+      before.first_to_cover(names, act.request) < index
+    }
+
+    spec done = @steps().size
+    @free_span(span, edit new_skips)
+    prove every i in done..@steps().size {
+      before.first_to_cover(names, @steps()[i].request) == index
+    }
+  }
+
+  for start, end in new_skips {
+    invariant pass_only_freed(@skips, @labels, @freed)
+
+    @skips[start] = end
+  }
+
+  proof recalls_all(self)
 }
 
 // The name stands for a request that hasn't been freed, and both ends of a range have been asked
@@ -51,6 +86,12 @@ pub spec fn Trace.has_asked_for(self, label: Str, number: Int) -> Bool {
 
 // Returns the requests that a name stands for, from the first that hasn't been freed.
 fn Trace.left_of(self, name: Name, edit new_skips: Skips) -> Span {
+  proved require pass_only_freed(new_skips, @labels, @freed)
+  claim pass_only_freed(new_skips, @labels, @freed)
+  claim succeeds == @can_free(name)
+  claim if succeeds { @is_left_of(result, name) }
+
+  proof recalls_all(self)
   label = @find_label(name.label)
   match name.numbers {
     :all => @skip_freed(Span { label, from: 0, to: @labels[label].requests.size }, edit new_skips)
@@ -76,9 +117,24 @@ fn Trace.left_of(self, name: Name, edit new_skips: Skips) -> Span {
 // Moves a span's start past the requests that have been freed, or returns none if they all have.
 // It adds skips over them, so that the same ones aren't read again for every name that covers them.
 fn Trace.skip_freed(self, span: Span, edit new_skips: Skips) -> Span? {
+  proved require @has_span(span) and pass_only_freed(new_skips, @labels, @freed)
+  claim pass_only_freed(new_skips, @labels, @freed)
+  claim every i in span.from..(result?.from else span.to) {
+    @freed.has(@labels[span.label].requests[i])
+  }
+
+  claim if result is some(left) {
+    left == Span { ..span, from: left.from }
+      and span.from <= left.from < span.to
+      and not @freed.has(@labels[span.label].requests[left.from])
+  }
+
   requests = @labels[span.label].requests
   var at = span.from, passed = List<Size>()
   while at < span.to and @freed.has(requests[at]) {
+    invariant span.from <= at <= requests.size and every start in passed { span.from <= start < at }
+    invariant every i in span.from..at { @freed.has(requests[i]) }
+
     if at % skip_spacing == 0 {
       passed.push(at)
       at = new_skips.get((span.label, at)) else @skips.get((span.label, at)) else at + 1
@@ -87,7 +143,12 @@ fn Trace.skip_freed(self, span: Span, edit new_skips: Skips) -> Span? {
     }
   }
 
-  for start in passed { new_skips[(span.label, start)] = at }
+  for start in passed {
+    invariant pass_only_freed(new_skips, @labels, @freed)
+
+    new_skips[(span.label, start)] = at
+  }
+
   if at < span.to { Span { ..span, from: at } } else { none }
 }
 
@@ -105,9 +166,69 @@ fn Trace.count_left(self, spans: [Span]) -> Size {
 
 // An earlier name on the line may have freed some of it, or all.
 fn Trace.free_span(edit self, span: Span, edit new_skips: Skips) {
+  proved require @has_span(span) and pass_only_freed(new_skips, @labels, @freed)
+  claim @only_frees_since(old self) and pass_only_freed(new_skips, @labels, @freed)
+  claim every id: Int { @freed.has(id) == ((old @freed).has(id) or @is_in(id, span)) }
+  claim @has_freed_upward(old self, span)
+
   var rest = span
   while @skip_freed(rest, edit new_skips) is some(left) {
+    invariant @only_frees_since(old self) and pass_only_freed(new_skips, @labels, @freed)
+    invariant rest.label == span.label and span.from <= rest.from <= rest.to and rest.to == span.to
+    invariant @has_freed_upward(old self, Span { ..span, to: rest.from })
+    invariant every id: Int {
+      @freed.has(id) == ((old @freed).has(id) or @is_in(id, Span { ..span, to: rest.from }))
+    }
+
     @add_free(@labels[left.label].requests[left.from])
     rest.from = left.from + 1
+  }
+}
+
+// The rest is for the claims, and is never compiled.
+
+// The requests come in the order of the first name that covers each, and then from the oldest.
+pub spec fn Trace.are_in_order(self, acts: [Act], names: [Name]) -> Bool {
+  every j in 0..acts.size {
+    every i in 0..j {
+      (a, b) = (acts[i].request, acts[j].request)
+      @first_to_cover(names, a) < @first_to_cover(names, b)
+        or (@first_to_cover(names, a) == @first_to_cover(names, b) and a < b)
+    }
+  }
+}
+
+spec fn Trace.first_to_cover(self, names: [Name], id: Int) -> Int {
+  names.find_where(name => @is_called(id, name)) else names.size
+}
+
+spec fn Trace.has_span(self, span: Span) -> Bool {
+  span.label < @labels.size and span.from <= span.to <= @labels[span.label].requests.size
+}
+
+spec fn Trace.is_in(self, id: Int, span: Span) -> Bool {
+  @has_span(span) and any i in span.from..span.to { @labels[span.label].requests[i] == id }
+}
+
+// Of the requests that haven't been freed, the span has just those that the name stands for.
+spec fn Trace.is_left_of(self, span: Span, name: Name) -> Bool {
+  @has_span(span) and every id: Int { @freed.has(id) or @is_in(id, span) == @is_called(id, name) }
+}
+
+spec fn Trace.only_frees_since(self, before: Trace) -> Bool {
+  identical(@labels, before.labels)
+    and identical(@sizes, before.sizes)
+    and identical(@request_labels, before.request_labels)
+    and before.steps().is_prefix_of(@steps())
+    and every i in before.steps().size..@steps().size { @steps()[i].is_free }
+}
+
+// The steps since then are for requests that were left in the span, from the oldest.
+spec fn Trace.has_freed_upward(self, before: Trace, span: Span) -> Bool {
+  every j in before.steps().size..@steps().size {
+    id = @steps()[j].request
+    @is_in(id, span)
+      and not before.freed.has(id)
+      and every i in before.steps().size..j { @steps()[i].request < id }
   }
 }

@@ -41,7 +41,7 @@ fn find_or_add_label(edit labels: List<Label>, edit ids: Map<Text, LabelId>, nam
 
 fn Trace.add_free(edit self, id: RequestId) {
   proved require not @freed.has(id)
-  claim @steps() == (old self).steps() + [@act(id, true)]
+  claim @steps() == (old self).steps() + [@act(id, true)] and @only_frees_since(old self)
   claim every each: Int { @freed.has(each) == (each == id or (old @freed).has(each)) }
 
   spec before = self

@@ -11,16 +11,32 @@ data Run { lowest: RequestId, highest: RequestId, count: Int }
 
 // `live` has every block of the blockers' area. A range stands where the first of its blocks would.
 pub fn names(trace: Trace, live: [Block], blockers: [Block]) -> List<Name> {
+  claim are_just(trace, result, live, blockers)
+
   (runs, run_of) = find_runs(trace, requests_of(live), requests_of(blockers))
   var found = List<Name>(), is_named = List.filled(runs.size, false)
-  for block in blockers {
+  for done, block in blockers {
+    invariant every name in found { is_of_blockers(trace, name, live, blockers) }
+    invariant every each in blockers[..done] {
+      found.any(name => trace.is_called(each.request, name))
+    }
+
+    invariant is_named.size == runs.size and every index, run in runs {
+      if is_named[index] {
+        any name in found {
+          every id: Int {
+            if run.spans(trace, id) { trace.is_called(id, name) }
+          }
+        }
+      }
+    }
+
     index = run_of.get(block.request) else panic("a blocker is live, so it's in a run")
-    (run, label) = (runs[index], trace.label_name(trace.label_of(block.request)))
+    run = runs[index]
     if run.count < shortest_range {
-      found.push(Name { label, numbers: :one(trace.number_of(block.request)) })
+      found.push(trace.name_from(block.request, block.request))
     } else if not is_named[index] {
-      (first, last) = (trace.number_of(run.lowest), trace.number_of(run.highest))
-      found.push(Name { label, numbers: :range(first, last) })
+      found.push(trace.name_from(run.lowest, run.highest))
       is_named[index] = true
     }
   }
@@ -29,18 +45,47 @@ pub fn names(trace: Trace, live: [Block], blockers: [Block]) -> List<Name> {
 }
 
 fn requests_of(blocks: [Block]) -> BitSet {
+  claim every id: Int { result.has(id) == has_request(blocks, id) }
+
   var set = BitSet.new()
-  for block in blocks { set.add(block.request) }
+  for done, block in blocks {
+    invariant every id: Int { set.has(id) == has_request(blocks[..done], id) }
+
+    set.add(block.request)
+  }
+
   set
 }
 
 // Also returns the index of each blocker's run.
 fn find_runs(trace: Trace, live: BitSet, blockers: BitSet) -> (List<Run>, Map<RequestId, Size>) {
+  claim every run in result.0 { run.is_unbroken(trace, live, blockers) }
+  claim every id, index in result.1 { index < result.0.size and result.0[index].spans(trace, id) }
+
   var runs = List<Run>(), run_of = Map<RequestId, Size>()
 
   // Each label's latest run, unless a block that isn't in the way has ended it.
   var open = List<Size?>.filled(trace.label_count(), none)
-  for number in live.list() {
+  ids = live.list()
+  for done, number in ids {
+    spec next = if done == 0 { 0 } else { ids[done - 1] + 1 }
+
+    invariant every run in runs {
+      run.is_unbroken(trace, live, blockers) and run.highest < next
+    }
+
+    invariant every id, index in run_of { index < runs.size and runs[index].spans(trace, id) }
+    invariant every label, latest in open {
+      if latest is some(index) {
+        index < runs.size
+          and trace.act(runs[index].lowest, false).label == label
+          and every id in runs[index].highest + 1..next {
+            not live.has(id) or trace.act(id, false).label != label
+          }
+      }
+    }
+
+    prove next <= number and every id in next..number { not live.has(id) }
     id = RequestId(number)
     label = trace.label_of(id)
     if not blockers.has(id) {
@@ -55,4 +100,33 @@ fn find_runs(trace: Trace, live: BitSet, blockers: BitSet) -> (List<Run>, Map<Re
   }
 
   (runs, run_of)
+}
+
+// The rest is for the claims, and is never compiled.
+
+// The names cover every blocker, and no other live block.
+pub spec fn are_just(trace: Trace, chosen: [Name], live: [Block], blockers: [Block]) -> Bool {
+  opaque
+  (every block in blockers { chosen.any(name => trace.is_called(block.request, name)) })
+    and every name in chosen { is_of_blockers(trace, name, live, blockers) }
+}
+
+// The name begins and ends with a blocker, and every live block that it covers is one.
+spec fn is_of_blockers(trace: Trace, name: Name, live: [Block], blockers: [Block]) -> Bool {
+  blockers.any(low => blockers.any(high => trace.has_ends(name, low.request, high.request)))
+    and every block in live {
+      if trace.is_called(block.request, name) { has_request(blockers, block.request) }
+    }
+}
+
+spec fn has_request(blocks: [Block], id: Int) -> Bool { blocks.any(block => block.request == id) }
+
+spec fn Run.spans(self, trace: Trace, id: Int) -> Bool {
+  @lowest <= id <= @highest and trace.act(id, false).label == trace.act(@lowest, false).label
+}
+
+spec fn Run.is_unbroken(self, trace: Trace, live: BitSet, blockers: BitSet) -> Bool {
+  @lowest <= @highest and blockers.has(@lowest) and blockers.has(@highest) and every id: Int {
+    if live.has(id) and @spans(trace, id) { blockers.has(id) }
+  }
 }

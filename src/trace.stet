@@ -40,7 +40,18 @@ pub type Numbers = all | one(Int) | range(first: Int, last: Int)
 
 pub data Name { label: Str, numbers: Numbers }
 
+// A name as it's printed and typed.
+pub spec fn Name.spelling(self) -> [u8] {
+  match @numbers {
+    :all => @label
+    :one(number) => "{@label}#{number}"
+    :range(first, last) => "{@label}#{first}-{last}"
+  }
+}
+
 pub fn Name.text(self) -> Text {
+  claim result == @spelling()
+
   match @numbers {
     :all => @label
     :one(number) => "{@label}#{number}"
@@ -195,6 +206,29 @@ pub fn Trace.name_of(self, id: RequestId) -> Text {
   claim result == @spelling(id)
 
   "{@label_name(@label_of(id))}#{@number_of(id)}"
+}
+
+// Names one request, or all of a label's from one to another.
+pub fn Trace.name_from(self, lowest: RequestId, highest: RequestId) -> Name {
+  require lowest <= highest, @label_of(lowest) == @label_of(highest)
+  claim every id: Int {
+    @is_called(id, result)
+      == (lowest <= id <= highest and @act(id, false).label == @act(lowest, false).label)
+  }
+
+  claim @has_ends(result, lowest, highest)
+
+  (label, first, last) = (@label_name(@label_of(lowest)), @number_of(lowest), @number_of(highest))
+  Name { label, numbers: if first == last { :one(first) } else { :range(first, last) } }
+}
+
+// The name's numbers are those of these requests.
+pub spec fn Trace.has_ends(self, name: Name, lowest: Int, highest: Int) -> Bool {
+  name.label == @label(lowest) and name.label == @label(highest) and match name.numbers {
+    :all => false
+    :one(number) => number == @number(lowest) and lowest == highest
+    :range(first, last) => first == @number(lowest) and last == @number(highest) and first < last
+  }
 }
 
 pub fn Trace.find_label(self, name: Str) -> LabelId {

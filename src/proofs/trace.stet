@@ -89,7 +89,7 @@ spec fn pass_only_freed(skips: Skips, labels: [Label], freed: BitSet) -> Bool {
   opaque
   every (number, from), to in skips {
     number < labels.size
-      and to <= labels[number].requests.size
+      and from < to <= labels[number].requests.size
       and every i in from..to { freed.has(labels[number].requests[i]) }
   }
 }
