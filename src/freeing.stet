@@ -143,11 +143,7 @@ fn Trace.skip_freed(self, span: Span, edit new_skips: Skips) -> Span? {
     }
   }
 
-  for start in passed {
-    invariant pass_only_freed(new_skips, @labels, @freed)
-
-    new_skips[(span.label, start)] = at
-  }
+  for start in passed { new_skips[(span.label, start)] = at }
 
   if at < span.to { Span { ..span, from: at } } else { none }
 }
@@ -173,7 +169,6 @@ fn Trace.free_span(edit self, span: Span, edit new_skips: Skips) {
 
   var rest = span
   while @skip_freed(rest, edit new_skips) is some(left) {
-    invariant @only_frees_since(old self) and pass_only_freed(new_skips, @labels, @freed)
     invariant rest.label == span.label and span.from <= rest.from <= rest.to and rest.to == span.to
     invariant @has_freed_upward(old self, Span { ..span, to: rest.from })
     invariant every id: Int {

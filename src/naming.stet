@@ -15,11 +15,8 @@ pub fn names(trace: Trace, live: [Block], blockers: [Block]) -> List<Name> {
 
   (runs, run_of) = find_runs(trace, requests_of(live), requests_of(blockers))
   var found = List<Name>(), is_named = List.filled(runs.size, false)
-  for done, block in blockers {
+  for block in blockers {
     invariant every name in found { is_of_blockers(trace, name, live, blockers) }
-    invariant every each in blockers[..done] {
-      found.any(name => trace.is_called(each.request, name))
-    }
 
     invariant is_named.size == runs.size and every index, run in runs {
       if is_named[index] {
@@ -48,11 +45,7 @@ fn requests_of(blocks: [Block]) -> BitSet {
   claim every id: Int { result.has(id) == has_request(blocks, id) }
 
   var set = BitSet.new()
-  for done, block in blocks {
-    invariant every id: Int { set.has(id) == has_request(blocks[..done], id) }
-
-    set.add(block.request)
-  }
+  for block in blocks { set.add(block.request) }
 
   set
 }
