@@ -55,6 +55,7 @@ test "no line makes it panic" (verb: Verb, rest: List<u8>) {
 }
 
 test "a stray space in a block's name never frees its whole label" (number: u16) {
+  set_time_limit(120s)
   (name, others) = ("log#{number}{each("", "-70000")}", each("", "job#1 "))
   at = each(0..=name.size)
   line = "free {others}{name[..at]}{each(" ", "\t", "  ")}{name[at..]}{each("", " job#2", " # x")}"
