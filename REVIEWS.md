@@ -59,3 +59,56 @@ These follow the documented rules, but could hurt a user.
 - A file given twice, through a link, replaced or shortened while it loads, and with a line at each
   offset across the border of two pieces. The program piped into itself, and appending to its input.
 - At a terminal: typing ahead, history, Ctrl-C, a paste of 200,000 lines, and `TERM=dumb`.
+
+## 2027-01-07, at 6281b4e
+A second look at the same code, so the two bugs above are still open. One more was found, a small
+one in a drawing. No wrong verdict, figure or `free` line was found.
+
+### Bug
+**With more than twelve labels, `why` can draw a blocker with another label's letter, and no key.**
+- Input:
+
+      (echo heap 58; printf 'alloc %s 2\n' a b c d e f g h i j k
+       printf '%s\n' 'alloc tmp 10' 'alloc lock 4' 'alloc tmp 10' 'alloc log 12' \
+         'free tmp' 'alloc big 16' 'free lock' map why) | tmp/main
+
+- Right answer: a letter means what the key on the screen says, or the drawing has its own key. No
+  rule in NOTES.md says so, but the picture is there to show whose blocks are in the way.
+- What it did: `map` gave the key `L log` and said `Type why.` Then `why` drew `log` as `O`, which no
+  key has, and the blocker lock#1 as `L`. So by the only key, the picture blames `log`. The story
+  below it does name lock#1.
+
+      map  |AABBCCDDEEFFGGHHIIJJKK........................LLLLLLLLLLLL|
+      why  |AABBCCDDEEFFGGHHIIJJ##..........LLLL..........OOOOOOOOOOOO|
+                                  ~~~~~~~~~~^^^^~~~~~~~~~~
+
+### For the owner to decide
+- **Should `heap` throw a trace away with no warning?** `compare` says that examples/server.trace
+  needs 60,044B with `log` apart. Typing `heap 60,044B` to show that empties the session, and no
+  command tries the same steps in another size.
+- **Is a load that's a little slower still "as fast" (rule 12)?** Against the build before ranges,
+  the talk's trace loads as fast. But a million lines of `free a#1 a#2`, a million of `free a`, and
+  10,000 of 100 names each, with their allocations, take 7%, 5% and 18% more instructions. No trace
+  that was tried took over 0.2 s longer.
+- **Should `why job#4` say that job#4 is gone?** On examples/server.trace it tells how it landed
+  "right after log#3, still there". That means log#3, and job#4 itself was freed in step 27.
+- **Should the labels that share `#` be added up to win a cell?** Of fourteen labels, a cell with
+  120B of `log`, which has a letter, and 68B each of two that don't, is drawn as `#`. NOTES.md gives
+  it to "the label that holds the most of it".
+- **Should recording a talk with `2>&1 | tee log` bring the plain prompt?** It does on any terminal,
+  so a paste goes on after its mistake, and Ctrl-C at the prompt ends `tee` and so the session.
+  With just `| tee log`, the line editor is used.
+
+### What was tried
+- Some 25,000 drawings from 4,000 random sessions, against a model written apart in Python: each
+  cell, mark, row address and key of `map`, `why`, "Up close" and `replay`, with heaps up to 65,536T
+  and up to 40 labels. All agreed, given that each drawing picks its own letters and `#` is a sum.
+- 16,000 traces with a damaged line, each read in bulk and line by line. They agreed, with no panic.
+- Seven traces on this build and on 54f8edf, from before ranges. Each drew the same map.
+- Twenty large runs, with growing and falling ranges, long labels, nothing but refusals, and a
+  question after each allocation. The slowest was sixteen `compare`s at once, at 5.4 s.
+- Labels in other scripts and with invisible characters, odd file names, a FIFO, closed input and
+  output, color against `NO_COLOR`, and one core against four.
+- At a terminal: pastes that stall midway, have tabs or control characters, or run to two million
+  lines (24 s). Windows from 0 to 2,000 columns, resizing, Ctrl-Z, a hang-up and redirected output.
+  Ctrl-C every 30 ms, as when it's held, never ended the session. Every 1 ms, it did.
