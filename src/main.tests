@@ -282,10 +282,12 @@ test "a reader that goes away ends the tool with 141" with scenarios {
 }
 
 // A prompt reads a byte at a time, and each simulated read takes 2 ms.
-fn enter(process: HostProcess, line: Str, expected: Str) {
-  process.type_text("{line}\r")
-  expect becomes_true(1s + 2ms * line.size, () => process.terminal_output().contains(expected))
+fn send(process: HostProcess, keys: Str, expected: Str) {
+  process.type_text(keys)
+  expect becomes_true(1s + 2ms * keys.size, () => process.terminal_output().contains(expected))
 }
+
+fn enter(process: HostProcess, line: Str, expected: Str) { send(process, "{line}\r", expected) }
 
 test "at a terminal, each change is drawn, and a slip doesn't end the session" with scenarios {
   with_tool(() => {
@@ -330,12 +332,13 @@ test "a prompt with no line editor outlasts Ctrl-C too" with scenarios {
   })
 }
 
-// Runs a scene at the prompt, with 2,000 live blocks of `log` that have a byte each.
-fn with_logs(term: Str, scene: fn(HostProcess)) {
+// Runs a scene at the prompt, with 2,000 live blocks of `log` that have a byte each. `ahead` is
+// typed while they load.
+fn with_logs(term: Str, ahead: Str = "", scene: fn(HostProcess)) {
   logs = "heap 2000\n" + "alloc log 1\n".repeat(2000)
   scenarios.run(main, autostart: false, files: [("logs", logs)], () => {
     process = start_command("NO_COLOR=1 TERM={term} logs", has_terminal: true)
-    expect becomes_true(1s, () => process.terminal_output().contains("heap>"))
+    send(process, ahead, "heap>")
     scene(process)
   })
 }
@@ -390,6 +393,35 @@ test "a file, a pipe and the line editor take a longer line" with scenarios {
   })
 
   with_logs("xterm", process => enter(process, pasted([long_free]), expected))
+}
+
+// What Linux leaves of a line that's typed while the program is busy.
+fn as_kept(line: Str) -> Str { line.first_bytes(4095) }
+
+// What's left of each of these lines, once it's cut, is a right command that frees other blocks.
+test "a line that's typed during a wait is run whole, or refused" with scenarios {
+  set_time_limit(120s)
+  size = each(40, 4094, 4095, 4096, 4097, 9000)
+  line = "free log#1 log#2" + "log#300".pad_start(size - 16)
+  (before, has_newline) = (each("", "free log#9\r"), each(true, false))
+  with_logs("xterm", before + as_kept(line) + if has_newline { "\r" } else { "" }, process => {
+    expect process.wait_for_exit(20s) is none
+    enter(process, "\rwhy 1", "Wanted: 1B")
+
+    is_refused = size >= 4095
+    step = 2000 + before.count("free") + if is_refused { 0 } else { 3 }
+    expect process.terminal_output().contains("Wanted: 1B, after step {step.with_commas()}.")
+    expect process.terminal_output().count("may have been cut") == Int(is_refused)
+  })
+}
+
+test "a line that may have been cut can't be recalled, but can be pasted again" with scenarios {
+  with_logs("xterm", as_kept(long_free) + "\r", process => {
+    expect process.wait_for_exit(20s) is none
+    enter(process, "\u{1b}[A\rwhy 1", "Wanted: 1B, after step 2,000.")
+    expect process.wait_for_exit(1s) is none
+    enter(process, pasted([long_free]), "After step 2,700, 700B of")
+  })
 }
 
 fn pasted(lines: [Str]) -> Text { "\u{1b}[200~{lines.join("\r")}\u{1b}[201~" }
