@@ -1,6 +1,10 @@
 # Notes
 
 ## Open questions about the spec
+- Is it enough to refuse a long line that's pasted during a wait? The terminal cuts it before the
+  program sees it. Stet's only modes that stop that also stop Ctrl-C from being a signal, and Ctrl-C
+  is to stay as it is. One gap in rule 13 is left, as at the plain prompt: if I erase part of a cut
+  line before the wait is over, by Backspace or Ctrl-W, what's left looks whole, and is run.
 - Is it right to split a range around a block that isn't in the way? The ticket on ranges asks for
   one from a label's lowest blocker to its highest. But if log#1 to log#7 are all live and log#4 is
   elsewhere, `free log#1-7` frees seven blocks where six would do, against rule 2. So there, and
@@ -8,7 +12,7 @@
 
 ## Rules that must always hold
 1. If I free the blocks that it names, my request fits. Outside a replay, any `free` line that `why`
-   prints is accepted if I type it next, unless it's too long for the plain prompt.
+   prints is accepted if I type it next, unless it's refused as too long.
 2. No smaller set of blocks would have done. So a `free` line frees no block but those in the way.
 3. If there are too few free bytes, it says so. It never calls that fragmentation, or the reverse.
 4. Trying an alternative, by `replay` or `compare`, never changes my session. No answer depends on
@@ -24,6 +28,7 @@
 10. The rows of `compare` agree with `replay`.
 11. Typing a range has the same effect as typing, in rising order, the names of what's left in it.
 12. A trace with no range in it makes the same heap as it did before ranges, and loads as fast.
+13. At the prompt, no line is ever run cut short.
 
 ## Other rules
 - Decided by the owner: the allocator is first fit, with no headers and no alignment, so that every
@@ -32,7 +37,7 @@
   more memory would prove nothing about fragmentation.
 - Decided by the owner: a shortage names no blocks, although freeing some would make room.
 - Decided by the owner: a long `free` line isn't split. So one of 4,095 bytes or more, which is some
-  500 names or ranges, is refused if it's pasted back at the plain prompt.
+  500 names or ranges, is refused if it's pasted back at the plain prompt, or during a wait.
 - Among stretches with equally few blocks, the one whose blocks hold the fewest bytes wins, and then
   the lowest.
 - An earlier refusal, even a shortage, ends with the verdict, hole and blocks that `why SIZE` gives

@@ -9,13 +9,11 @@ import system
 import tasks
 import terminal
 import extra/prompt
+import ./keyboard { cut_line_size }
 import ./script
 import ./shell { BadLine, OutputLost, Shell, print }
 
 const prompt_text = "heap> "
-
-// Without a line editor, Linux cuts a longer line down to this many bytes, and doesn't say so.
-const cut_line_size = 4095
 
 // Explains a failed allocation by finding the blocks that stand between it and a large enough hole.
 // It runs each trace, and then reads more commands from standard input. `help` lists them.
@@ -32,9 +30,7 @@ fn BadScript.new(name: Str, line: BadLine) -> BadScript {
 
 // Returns what was typed or pasted, or none at the end of the input.
 fn read_entry(edit editor: prompt.Input) -> List<u8>? {
-  entry = terminal.prompt(screen => with screen_io.ScreenIo = screen {
-    editor.read()
-  }) catch terminal.NoTerminal(_) {
+  entry = keyboard.read_entry(edit editor) catch terminal.NoTerminal(_) {
     return read_plain_entry()
   }
 
@@ -42,6 +38,7 @@ fn read_entry(edit editor: prompt.Input) -> List<u8>? {
     :text(typed) => typed.into_bytes()
     :interrupted => some([])  // Ctrl-C drops the line, and not the session.
     :eof => none
+    :may_be_cut => refuse_long_line()
   }
 }
 
