@@ -8,6 +8,7 @@ import signal
 TAGS = "heap 2000\n" + "alloc tag 1\n" * 2000
 LONG_FREE = "free" + "".join(f" tag#{number}" for number in range(11, 711))
 REFUSAL = "a line of 4,095 bytes or more may have been cut, so it wasn't run."
+DROPPED = "The lines after it weren't run."
 
 
 class Talk:
@@ -90,6 +91,13 @@ for paste in while_loading, while_answering:
     check(paste, LONG_FREE + "\r", REFUSAL, 0)
     check(paste, LONG_FREE, REFUSAL, 0)
     check(paste, "free" + "tag#1".rjust(4090) + "\r", "in 1,999 blocks", 1)
+
+for paste in while_loading, while_answering, at_the_prompt:
+    check(paste, "free tag#1\rfree tag#2\rfree tag#3\r", "in 1,997 blocks", 3)
+    check(paste, "free tag#1\rfree nope\rfree tag\r", DROPPED, 1)
+    check(paste, "free tag#1\rfree nope\r" + "map\r" * 1500 + "free tag", DROPPED, 1)
+
+check(while_loading, LONG_FREE + "\rfree tag\r", DROPPED, 0)
 
 # Ctrl-C ends a wait at once, even behind more than the terminal can hold.
 with Talk() as talk:
