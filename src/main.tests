@@ -482,3 +482,59 @@ test "a paste runs just the lines before its first mistake or quit" (paste: Past
     if not has_quit { enter(process, "why 1", "Wanted: 1B, after step {steps}.") }
   })
 }
+
+// The ways that lines can come together, other than as one marked paste at the prompt.
+type Arrival = while_loading | unmarked | behind_a_marked_paste
+
+test "no input that came with a mistake is run, however it came" (
+  paste: Paste,
+  arrival: Arrival,
+  ends_midway: Bool,
+) with scenarios {
+  stop = paste.find_where(line => line.is_wrong or line is :quit) else paste.size
+  steps = 6 + paste[..stop].count(line => line is :request)
+  (has_quit, is_wrong) = (paste.get(stop) == :quit, paste.get(stop)?.is_wrong else false)
+  var keys = ""
+  for index, line in paste {
+    keys.add(
+      if index == 0 and arrival is :behind_a_marked_paste { pasted([line.text]) } else { line.text }
+    )
+    keys.add("\r")
+  }
+
+  if ends_midway { keys.add("alloc b 1") }
+  with_tool(() => {
+    process = start_command("NO_COLOR=1 pinned", has_terminal: true)
+    if arrival is not :while_loading { send(process, "", "heap>") }
+    process.type_text(keys)
+    expect process.wait_for_exit(2s) == if has_quit { some(0) } else { none }
+
+    has_dropped =
+      is_wrong and (ends_midway or paste[stop + 1..].any(line => line is not :empty | :spaces))
+    expect process.terminal_output().count("The lines after it weren't run.") == Int(has_dropped)
+    if has_quit { return }
+
+    // Enter only runs the unfinished line if there was no mistake.
+    enter(process, "\rwhy 1", "Wanted: 1B, after step {steps + Int(ends_midway and not is_wrong)}.")
+  })
+}
+
+test "input is dropped after a mistake until it pauses for a tenth of a second" with scenarios {
+  with_logs("xterm", process => {
+    process.type_text("free nope\r")
+    for _ in 0..20 {
+      expect process.wait_for_exit(80ms) is none
+      process.type_text("free log\r")
+    }
+
+    expect process.wait_for_exit(120ms) is none
+    enter(process, "why 1", "Wanted: 1B, after step 2,000.")
+  })
+}
+
+test "keys that are typed ahead still edit, recall and drop lines" with scenarios {
+  with_logs("xterm", process => {
+    keys = "free log#1-99\u{7f}\ralloc a 2\r\u{1b}[A\rfree log\u{3}why 1"
+    enter(process, keys, "Wanted: 1B, after step 2,011.\r\nIt fits, in a hole of 5B at 4B.")
+  })
+}
