@@ -29,6 +29,7 @@
 11. Typing a range has the same effect as typing, in rising order, the names of what's left in it.
 12. A trace with no range in it makes the same heap as it did before ranges, and loads as fast.
 13. At the prompt, no line is ever run cut short.
+14. After a mistake in the line editor, no input that had already arrived is run.
 
 ## Other rules
 - Decided by the owner: the allocator is first fit, with no headers and no alignment, so that every
@@ -77,7 +78,8 @@
 - Changes in a file or a pipe print nothing. If the input ends with one, the heap is drawn once.
 - Questions that arrive together, with no change between them, are worked on at once, up to 16 at a
   time. Their answers are printed in order when all are ready. None waits for more input.
-- A paste's lines are counted from 1, blank ones too. After its mistake, a comment counts as a line
-  that wasn't run, and a line of only spaces or tabs doesn't.
+- A marked paste's lines are counted from 1, blank ones too. After a mistake, a comment counts as a
+  line that wasn't run, and a line of only spaces or tabs doesn't. An unfinished line, `quit` and
+  Ctrl-D are dropped like any other input that had arrived.
 - At the prompt, Ctrl-C drops the line, and Ctrl-D leaves. During an answer, Ctrl-C ends the
   program.

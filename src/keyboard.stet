@@ -13,11 +13,15 @@ pub const cut_line_size = 4095
 // Input that's already there is read in less time than this.
 const glance = 10ms
 
+// A long paste comes in pieces, and is taken to be over once none has come for this long.
+const pause = 100ms
+
 // The line editor gives up the terminal at Enter, Ctrl-C, Ctrl-D or Ctrl-Z.
 const last_keys = ascii_set("\r\n\u{3}\u{4}\u{1a}")
 
-// What was entered. A line that waited, and is so long that it may have been cut, has no text.
-pub type Entry = text(Text) | interrupted | eof | may_be_cut
+// What either prompt read. What's left of a cut line can be a right command that frees other
+// blocks, so its text isn't kept.
+pub type Entry = text(List<u8>) | interrupted | eof | may_be_cut
 
 pub fn read_entry(edit editor: prompt.Input) -> Entry {
   terminal.prompt(screen => with ScreenIo = screen, TypedAhead = Keys {} {
@@ -26,11 +30,28 @@ pub fn read_entry(edit editor: prompt.Input) -> Entry {
     entry = with ScreenIo = KeysFirst {} { editor.read() }
     if TypedAhead.is_refused() { return :may_be_cut }
     match take entry {
-      :text(typed) => :text(typed)
+      :text(typed) => :text(typed.into_bytes())
       :interrupted => :interrupted
       :eof => :eof
     }
   })
+}
+
+// Throws away the input that has arrived, and returns whether any of it wasn't blank. With no line
+// editor, it leaves the input alone.
+pub fn drop_arrived() -> Bool {
+  terminal.prompt(screen => with ScreenIo = screen {
+    ScreenIo.hold()
+    var has_text = false
+    while next_keys(cut_line_size, pause) is some(keys) {
+      if not keys.trim().is_empty() { has_text = true }
+    }
+
+    ScreenIo.release()
+    has_text
+  }) catch terminal.NoTerminal(_) {
+    false
+  }
 }
 
 // Takes the next line that's waiting, to measure it. Any later one is left where it is, since after

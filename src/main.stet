@@ -9,7 +9,7 @@ import system
 import tasks
 import terminal
 import extra/prompt
-import ./keyboard { cut_line_size }
+import ./keyboard { Entry, cut_line_size }
 import ./script
 import ./shell { BadLine, OutputLost, Shell, print }
 
@@ -28,47 +28,24 @@ fn BadScript.new(name: Str, line: BadLine) -> BadScript {
   BadScript { message: "{name}:{line.number}: {line.message}" }
 }
 
-// Returns what was typed or pasted, or none at the end of the input.
-fn read_entry(edit editor: prompt.Input) -> List<u8>? {
-  entry = keyboard.read_entry(edit editor) catch terminal.NoTerminal(_) {
-    return read_plain_entry()
-  }
-
-  match take entry {
-    :text(typed) => typed.into_bytes()
-    :interrupted => some([])  // Ctrl-C drops the line, and not the session.
-    :eof => none
-    :may_be_cut => refuse_long_line()
-  }
-}
-
-// Does the same on a terminal that's too simple for a line editor. There Ctrl-C is a signal.
-fn read_plain_entry() -> List<u8>? {
+// Reads a line on a terminal that's too simple for a line editor. There Ctrl-C is a signal.
+fn read_plain_entry() -> Entry {
   sockets.receive_signals([:int], signals => {
     print(prompt_text)
     tasks.cancel_when(() => read_whole_line(), () => { _ = signals.next() })
   }) catch io.Error { reason: :canceled, .. } {
-    some([])
+    :interrupted
   }
 }
 
-// What's left of a cut line can be a right command that frees other blocks, so it's dropped.
-fn read_whole_line() -> List<u8>? {
+fn read_whole_line() -> Entry {
   // This limit counts the newline, which the last line may not have.
-  line = io.read_stdin_line(cut_line_size) catch io.Error { reason: :too_large, .. } {
-    return refuse_long_line()
+  found = io.read_stdin_line(cut_line_size) catch io.Error { reason: :too_large, .. } {
+    return :may_be_cut
   }
 
-  if (try line).size < cut_line_size { line } else { refuse_long_line() }
-}
-
-fn refuse_long_line() -> List<u8> {
-  print(
-    "a line of {cut_line_size.with_commas()} bytes or more may have been cut, so it wasn't run. "
-      + "It can go in a trace file.\n"
-  )
-
-  []
+  line = found else return :eof
+  if line.size < cut_line_size { :text(line) } else { :may_be_cut }
 }
 
 fn converse(edit current: Shell) {
@@ -76,8 +53,17 @@ fn converse(edit current: Shell) {
   var editor = prompt.Input.new(prompt_text, [])
   loop {
     current.begin_entry()
-    entry = read_entry(edit editor) else return
-    current.run_entry(entry)
+    entry = keyboard.read_entry(edit editor) catch terminal.NoTerminal(_) { read_plain_entry() }
+    match entry {
+      :text(typed) => current.run_entry(typed)
+      :may_be_cut => current.refuse(
+        "a line of {cut_line_size.with_commas()} bytes or more may have been cut, "
+          + "so it wasn't run. It can go in a trace file."
+      )
+      :interrupted => {}  // Ctrl-C drops the line, and not the session.
+      :eof => return
+    }
+
     if current.has_quit { return }
     current.echo()
   }

@@ -2,6 +2,7 @@
 import io
 import ./batch { Batch }
 import ./commands
+import ./keyboard
 import ./replay
 import ./scanner { Part }
 import ./session { Session }
@@ -84,20 +85,27 @@ fn Shell.try_batch(edit self, batch: Batch) -> Bool {
   true
 }
 
-// Runs what was typed or pasted at the prompt, up to its first mistake, which it reports.
+// Runs what was typed or pasted at the prompt, up to its first mistake, which it refuses.
 pub fn Shell.run_entry(edit self, entry: [u8]) {
   @line_number = 0
   {
     @run_lines(entry)
     @answer_waiting()
   } catch BadLine(line) {
-    var text = "{line.message}\n"
-    if entry.lines()[line.number..].any(later => not later.trim().is_empty()) {
-      text.add("That was line {line.number.with_commas()}. The lines after it weren't run.\n")
-    }
-
-    @show(text)
+    has_more = entry.lines()[line.number..].any(later => not later.trim().is_empty())
+    @refuse(line.message, if has_more { line.number } else { none })
   }
+}
+
+// Reports a mistake at the prompt. `stopped_at` is its line's number, if its entry had more to run.
+pub fn Shell.refuse(edit self, message: Str, stopped_at: Int? = none) {
+  // This comes first, so that nothing that's typed in reply to the message is lost.
+  has_dropped = keyboard.drop_arrived()
+
+  var text = "{message}\n"
+  if stopped_at is some(number) { text.add("That was line {number.with_commas()}. ") }
+  if has_dropped or stopped_at is not none { text.add("The lines after it weren't run.\n") }
+  @show(text)
 }
 
 // Questions at the end are left for `answer_waiting`.
