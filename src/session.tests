@@ -718,6 +718,29 @@ test "a replay reports the harm that it does, and can be asked why" {
   expect answer_to(pinned + "replay log 17") fails replay.AreaTooLarge { heap_size: 16 }
 }
 
+test "a replay only names the blockers of an earlier refusal" {
+  lines = "heap 40\nalloc job 8\nalloc log 2\nalloc job 8\nalloc user 2\nalloc job 8\nalloc log 2\n"
+    + "alloc tag 4\nfree job\nalloc frame 20\nfree log#1\n"
+  expect answer_to(lines + "replay tag why") == """
+    Replaying 12 steps, with the top 4B of the same 40B kept for tag.
+    frame#1 (20B) was refused at step 11, in the main area.
+    That's fragmentation: 30B of 36B is free (83%), but the widest hole is 8B.
+         0 |........LL........UU........LL......|
+            ~~~~~~~~^^~~~~~~~~^^~~~~~~~~
+    The best stretch (~) is split by 2 blocks (^) holding 4B. No fewer would do.
+
+    log#1 (2B) landed at 8B in step 2, right after job#1, freed in step 8.
+      The lowest hole that fit was 28B of memory that had never been used.
+    user#1 (2B) landed at 18B in step 4, right after job#2, freed in step 9.
+      The lowest hole that fit was 18B of memory that had never been used.
+
+    Freeing them before step 11 would have opened a hole of 28B at 0:
+      log#1 user#1
+    That was only a replay. Your session hasn't changed.
+
+    """
+}
+
 test "a request that only the replay grants has its own letter, even among many labels" {
   jobs = "a b c d e g h i j k m n"
   lines = "heap 16\n" + jobs.words().map(job => "alloc {job} 1\n").join("")
