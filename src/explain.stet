@@ -241,8 +241,8 @@ spec fn advises(
 spec fn spellings(names: [Name]) -> [u8] { names.flat_map(name => " " + name.spelling()) }
 
 fn Scene.free_line(self, layout: Layout, blocks: [Block]) -> Text {
-  // Outside a replay it's there to be typed, so it's never printed for an earlier step.
-  proved require @step == @heap.step or @heap.apart is not none
+  // It's there to be typed, so it's only printed for the session's own heap, as it is now.
+  proved require @step == @heap.step and @heap.apart is none
   claim any names: List<Name> {
     naming.are_just(@trace, names, layout.blocks, blocks)
       and result == "\n  free" + spellings(names) + "\n"

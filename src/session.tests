@@ -690,6 +690,20 @@ test "any free line that why prints works if it's typed next, and no fewer would
   }
 }
 
+test "no line of an alternative's answer would change the session if it were typed" (seed: u32) {
+  acts = random_acts(seed)
+  label = acts[0].name[..1]
+  subjects = ["", "7", "16"] + acts.filter(act => act.size is not none).map(act => act.name)
+  questions = subjects.map(subject => "replay {label} 4 why {subject} all")
+  var session = session_after(acts)
+  for question in questions + ["replay {label}", "replay {label} why", "compare"] {
+    for line in session.say(question).lines() {
+      command = (commands.parse(line) catch _ { none }) else continue
+      expect not command.is_change()
+    }
+  }
+}
+
 test "a replay shows that keeping a label apart lets the request in" {
   expect answer_to(pinned + "alloc big 9\nreplay log") == """
     Replaying 7 steps, with the top 3B of the same 16B kept for log.
