@@ -11,8 +11,8 @@
   only there, it prints `free log#1-3 log#5-7`.
 
 ## Rules that must always hold
-1. If I free the blocks that it names, my request fits. Outside a replay, any `free` line that `why`
-   prints is accepted if I type it next, unless it's refused as too long.
+1. If I free the blocks that it names, my request fits. Any `free` line that an answer prints makes
+   my request fit if I type it next, unless it's refused as too long.
 2. No smaller set of blocks would have done. So a `free` line frees no block but those in the way.
 3. If there are too few free bytes, it says so. It never calls that fragmentation, or the reverse.
 4. Trying an alternative, by `replay` or `compare`, never changes my session. No answer depends on
@@ -43,7 +43,7 @@
   the lowest.
 - An earlier refusal, even a shortage, ends with the verdict, hole and blocks that `why SIZE` gives
   now. The ending names up to six blocks without `all`. A replay's answers have no such ending, and
-  their `free` line is for the step that they explain.
+  the blocks that they name are for the step that they explain.
 - More than six blockers are tallied by label, with or without `all`, for earlier refusals and in
   replays, but not in the "Now" ending. The order is most blocks, most bytes, then first use. Labels
   after the sixth are summed as `the rest`, even if there's only one.

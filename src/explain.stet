@@ -43,7 +43,7 @@ pub fn answer(trace: Trace, heap: Heap, question: Question, has_color: Bool) -> 
         and heap.apart is none
         and is_wanted(trace, heap, question.subject, wanted)
         and window.diagnose(present, wanted) is :split(stretch) {
-      advises(trace, question.tells_all, result, present, stretch)
+      advises(trace, question.tells_all, "\n  free", result, present, stretch)
     }
   }
 
@@ -111,7 +111,7 @@ fn Scene.explain(self, wanted: Amount) -> Text {
     :fits(hole) => result.starts_with("It fits, in {hole_text(hole)}.\n")
     :shortage => result.starts_with("That's a plain shortage, and not fragmentation.\n")
     :split(stretch) => result.starts_with("That's fragmentation: ")
-      and (@is_outdated() or advises(@trace, @tells_all, result, shown, stretch))
+      and (@is_outdated() or advises(@trace, @tells_all, @lead(), result, shown, stretch))
   }
 
   layout = @heap.layout(@trace, @area, @step)
@@ -146,13 +146,13 @@ fn Scene.explain(self, wanted: Amount) -> Text {
 
 // Says in brief what a request would meet now, after an earlier refusal has been explained.
 fn Scene.outlook(self, wanted: Amount) -> Text {
-  proved require @step == @heap.step
+  proved require @step == @heap.step and @heap.apart is none
 
   spec shown = @heap.layout(@trace, @area, @step)
   claim match window.diagnose(shown, wanted) {
     :fits(hole) => result.ends_with("it fits, in {hole_text(hole)}.\n")
     :shortage => result.ends_with("it's a plain shortage, and not fragmentation.\n")
-    :split(stretch) => advises(@trace, @tells_all, result, shown, stretch)
+    :split(stretch) => advises(@trace, @tells_all, "\n  free", result, shown, stretch)
   }
 
   layout = @heap.layout(@trace, @area, @step)
@@ -177,7 +177,7 @@ fn hole_text(stretch: Stretch) -> Text {
 
 fn Scene.blame(self, layout: Layout, stretch: Stretch, key: Key, take whole: Picture) -> Text {
   proved require layout.shows(@heap.fates(@trace.steps()[..@step], @area))
-  claim @is_outdated() or advises(@trace, @tells_all, result, layout, stretch)
+  claim @is_outdated() or advises(@trace, @tells_all, @lead(), result, layout, stretch)
 
   blocks = layout.blocks[stretch.first..stretch.last]
   inside = Layout { start: stretch.start, end: stretch.end, blocks }
@@ -213,17 +213,28 @@ fn Scene.blame(self, layout: Layout, stretch: Stretch, key: Key, take whole: Pic
   } else {
     text.add("\nFreeing {if blocks.size == 1 { "it" } else { "them" }} {opens} ")
     text.add(hole_text(stretch))
-    text.add(if @is_outdated() { ".\n" } else { ":" + @free_line(layout, blocks) })
+    if @is_outdated() {
+      text.add(".\n")
+    } else if @heap.apart is none {
+      text.add(":" + @free_line(layout, blocks))
+    } else {
+      text.add(":" + names_line(@trace, "\n ", layout, blocks))
+    }
   }
 
   text
 }
 
-// Unless it only counts them, the answer's last line is the command that frees the stretch's
-// blocks.
+// What comes before the blockers' names. Freeing a replay's might not help in the session.
+spec fn Scene.lead(self) -> [u8] {
+  if @heap.apart is none { "\n  free" } else { "\n " }
+}
+
+// Unless it only counts them, the answer ends with `lead` and the names of the stretch's blocks.
 spec fn advises(
   trace: Trace,
   tells_all: Bool,
+  lead: [u8],
   text: [u8],
   layout: Layout,
   stretch: Stretch,
@@ -233,7 +244,7 @@ spec fn advises(
       blockers = layout.blocks[stretch.first..stretch.last]
       any names: List<Name> {
         naming.are_just(trace, names, layout.blocks, blockers)
-          and text.ends_with("\n  free" + spellings(names) + "\n")
+          and text.ends_with(lead + spellings(names) + "\n")
       }
     }
 }
@@ -248,10 +259,19 @@ fn Scene.free_line(self, layout: Layout, blocks: [Block]) -> Text {
       and result == "\n  free" + spellings(names) + "\n"
   }
 
-  var text = "\n  free"
-  chosen = naming.names(@trace, layout.blocks, blocks)
+  names_line(@trace, "\n  free", layout, blocks)
+}
+
+fn names_line(trace: Trace, lead: Str, layout: Layout, blocks: [Block]) -> Text {
+  claim any names: List<Name> {
+    naming.are_just(trace, names, layout.blocks, blocks)
+      and result == lead + spellings(names) + "\n"
+  }
+
+  var text: Text = lead
+  chosen = naming.names(trace, layout.blocks, blocks)
   for done, name in chosen {
-    invariant text == "\n  free" + spellings(chosen[..done])
+    invariant text == lead + spellings(chosen[..done])
 
     text.add(" {name.text()}")
   }

@@ -300,7 +300,7 @@ test "the ending and a replay have ranges too, which pass over freed blocks" {
       The lowest hole that fit was 16B of memory that had never been used.
 
     Freeing them before step 20 would have opened a hole of 19B at 0:
-      free node#2-6
+      node#2-6
     That was only a replay. Your session hasn't changed.
 
     Wanted: 19B, after step 24.
@@ -334,7 +334,7 @@ test "a range never takes in a live block that isn't in the way" {
 
 test "a replay's range goes by the blocks that were live at the step that it explains" {
   lines = with_bystander(4) + "alloc frame 20\nfree log#4\nalloc late 99\n"
-  expect answer_to(lines + "replay late why frame#1").contains(":\n  free log#1-3 log#5-7\n")
+  expect answer_to(lines + "replay late why frame#1").contains(":\n  log#1-3 log#5-7\n")
   expect answer_to(lines + "why frame#1").ends_with(":\n  free log#1-7\n")
 }
 
@@ -517,9 +517,11 @@ fn Model.ending(self, size: Int, step: Int) -> Text {
   "{now}freeing {blocks} opens {best.text()}:\n  {@free_line(best.names)}\n"
 }
 
+type About = present | past | replay
+
 // Checks an answer to `why ... all`, and returns the line that frees the blocks that it blames.
-// That line isn't printed for the session's past.
-fn Model.check_answer(self, size: Int, answer: Str, is_past: Bool = false) -> Text? {
+// That line isn't printed for the session's past, and a replay only has its names.
+fn Model.check_answer(self, size: Int, answer: Str, about: About = :present) -> Text? {
   is_short = @is_short_of(size)
   expect answer.contains("plain shortage") == is_short
   if is_short {
@@ -539,10 +541,11 @@ fn Model.check_answer(self, size: Int, answer: Str, is_past: Bool = false) -> Te
   expect answer.contains(
     "holding {@bytes_of(best.names)}B. No fewer would do.\n{@tally(best.names)}\n{stories}\nFree"
   )
-  if is_past {
-    expect answer.ends_with("{best.text()}.\n") and not answer.contains("  free ")
-  } else {
-    expect answer.contains("{best.text()}:\n  {advice}\n")
+  expect answer.contains("  free ") == (about is :present)
+  match about {
+    :present => expect answer.contains("{best.text()}:\n  {advice}\n")
+    :past => expect answer.ends_with("{best.text()}.\n")
+    :replay => expect answer.contains("{best.text()}:\n  {advice.trim_prefix("free ")}\n")
   }
 
   advice
@@ -582,8 +585,8 @@ fn session_after(acts: [Act]) -> Session {
 }
 
 // Follows any advice that the answer gives, on a session that has only had these acts.
-fn check_and_follow(acts: [Act], model: Model, size: Int, answer: Str, is_past: Bool = false) {
-  advice = model.check_answer(size, answer, is_past) else return
+fn check_and_follow(acts: [Act], model: Model, size: Int, answer: Str, about: About = :present) {
+  advice = model.check_answer(size, answer, about) else return
   var session = session_after(acts)
   expect session.say("{advice}\nalloc wanted {size}\nwhy wanted#1")
     .starts_with("wanted#1 ({size}B) landed at")
@@ -602,7 +605,8 @@ test "every answer agrees with a model, and its advice works" (seed: u32) {
       ending = if is_past { present.ending(size, acts.size) } else { "" }
       expect answer.starts_with("{act.name} ({size}B) was refused at step {index + 1}.")
       expect answer.ends_with(ending)
-      check_and_follow(acts[..index], model, size, answer[..answer.size - ending.size], is_past)
+      about: About = if is_past { :past } else { :present }
+      check_and_follow(acts[..index], model, size, answer[..answer.size - ending.size], about)
     }
   }
 
@@ -777,7 +781,7 @@ fn check_replay(edit session: Session, acts: [Act], label: Str, command: Str, ar
     if act.size is some(size) and not model.memories.has(act.name) {
       answer = session.say("{command} why {act.name} all")
       expect answer.contains("\n{act.name} ({size}B) was refused at step {index + 1}, in the ")
-      _ = model.check_answer(size, answer)
+      _ = model.check_answer(size, answer, :replay)
     }
   }
 
@@ -810,7 +814,7 @@ fn check_replay(edit session: Session, acts: [Act], label: Str, command: Str, ar
   }
 
   for size in [1, 5, 9] {
-    _ = models[0].check_answer(size, session.say("{command} why {size} all"))
+    _ = models[0].check_answer(size, session.say("{command} why {size} all"), :replay)
   }
 }
 
