@@ -344,6 +344,126 @@ test "a range spans a refused request, and its numbers have no commas" {
   expect answer_to(lines + "why 2000 all").ends_with(":\n  free log#1-1001\n")
 }
 
+// Gives each of the labels a to k one block.
+fn eleven_labels(size: Int) -> Text {
+  "a b c d e f g h i j k".words().map(label => "alloc {label} {size}\n").join("")
+}
+
+test "among many labels, fragmentation is drawn with its own key" {
+  lines = "heap 58\n{eleven_labels(2)}alloc tmp 10\nalloc lock 4\nalloc tmp 10\nalloc log 12\n"
+    + "free tmp\nalloc big 16\nfree lock\n"
+  expect answer_to(lines + "map") + "\n" + answer_to(lines + "why") == """
+    After step 19, 24B of 58B is free (41%). The widest hole is 24B.
+         0 |AABBCCDDEEFFGGHHIIJJKK........................LLLLLLLLLLLL|
+    A cell is 1B: a dot is free, and a small letter is less than half used.
+      A a: 2B in 1 block
+      B b: 2B in 1 block
+      C c: 2B in 1 block
+      D d: 2B in 1 block
+      E e: 2B in 1 block
+      F f: 2B in 1 block
+      G g: 2B in 1 block
+      H h: 2B in 1 block
+      I i: 2B in 1 block
+      J j: 2B in 1 block
+      K k: 2B in 1 block
+      L log: 12B in 1 block
+    Refused: 1 request, most recently big#1 (16B) at step 18. Type why.
+
+    big#1 (16B) was refused at step 18.
+    That's fragmentation: 20B of 58B is free (34%), but the widest hole is 10B.
+         0 |AABBCCDDEEFFGGHHIIJJ##..........LLLL..........OOOOOOOOOOOO|
+                                  ~~~~~~~~~~^^^^~~~~~~~~~~
+      A a: 2B in 1 block
+      B b: 2B in 1 block
+      C c: 2B in 1 block
+      D d: 2B in 1 block
+      E e: 2B in 1 block
+      F f: 2B in 1 block
+      G g: 2B in 1 block
+      H h: 2B in 1 block
+      I i: 2B in 1 block
+      J j: 2B in 1 block
+      L lock: 4B in 1 block
+      O log: 12B in 1 block
+      # the rest: 2B in 1 block
+    The best stretch (~) is split by 1 block (^) holding 4B. No fewer would do.
+
+    lock#1 (4B) landed at 32B in step 13, right after tmp#1, freed in step 16.
+      The lowest hole that fit was 26B of memory that had never been used.
+
+    Freeing it before step 18 would have opened a hole of 24B at 22B.
+
+    Now, after step 19, it fits, in a hole of 24B at 22B.
+
+    """
+}
+
+test "a request that fits is drawn with a key from the thirteenth label on" {
+  lines = "heap 32\n{eleven_labels(2)}alloc l 2\nfree b\n"
+  expect answer_to(lines + "why 2") + "\n" + answer_to(lines + "alloc m 40\nwhy 2") == """
+    Wanted: 2B, after step 13.
+    It fits, in a hole of 2B at 2B.
+         0 |AA..CCDDEEFFGGHHIIJJKKLL........|
+              ~~
+
+    Wanted: 2B, after step 14.
+    It fits, in a hole of 2B at 2B.
+         0 |AA..CCDDEEFFGGHHIIJJKKLL........|
+              ~~
+      A a: 2B in 1 block
+      C c: 2B in 1 block
+      D d: 2B in 1 block
+      E e: 2B in 1 block
+      F f: 2B in 1 block
+      G g: 2B in 1 block
+      H h: 2B in 1 block
+      I i: 2B in 1 block
+      J j: 2B in 1 block
+      K k: 2B in 1 block
+      L l: 2B in 1 block
+
+    """
+}
+
+test "a replay's drawing has that key too, before the one that's up close" {
+  lines = "heap 1K\n{eleven_labels(80)}alloc tmp 20\nalloc lock 4\nalloc tmp 20\nalloc log 100\n"
+  expect answer_to(lines + "free tmp\nreplay log why 30") == """
+    Replaying 17 steps, with the top 100B of the same 1K kept for log.
+    Wanted: 30B, after step 17, in the main area.
+    That's fragmentation: 40B of 924B is free (4%), but the widest hole is 20B.
+         0 |AAAAAAAAAAAAAAAAAAAABBBBBBBBBBBBBBBBBBBBCCCCCCCCCCCCCCCCCCCCDDDD|
+      256B |DDDDDDDDDDDDDDDDEEEEEEEEEEEEEEEEEEEEFFFFFFFFFFFFFFFFFFFFGGGGGGGG|
+      512B |GGGGGGGGGGGGHHHHHHHHHHHHHHHHHHHHIIIIIIIIIIIIIIIIIIIIJJJJJJJJJJJJ|
+      768B |JJJJJJJJKKKKKKKKKKKKKKKKKKKK.....L.....|
+                                        ~~~~~^~~~~~
+      A a: 80B in 1 block
+      B b: 80B in 1 block
+      C c: 80B in 1 block
+      D d: 80B in 1 block
+      E e: 80B in 1 block
+      F f: 80B in 1 block
+      G g: 80B in 1 block
+      H h: 80B in 1 block
+      I i: 80B in 1 block
+      J j: 80B in 1 block
+      K k: 80B in 1 block
+      L lock: 4B in 1 block
+    Up close:
+      880B |....................LLLL....................|
+            ~~~~~~~~~~~~~~~~~~~~^^^^~~~~~~~~~~~~~~~~~~~~
+    The best stretch (~) is split by 1 block (^) holding 4B. No fewer would do.
+
+    lock#1 (4B) landed at 900B in step 13, right after tmp#1, freed in step 16.
+      The lowest hole that fit was 24B of memory that had never been used.
+
+    Freeing it in the replay would open a hole of 44B at 880B:
+      lock#1
+    That was only a replay. Your session hasn't changed.
+
+    """
+}
+
 // A run of bytes, and the names of the blocks that have any of them.
 data Run { start: Int, end: Int, names: List<Text> }
 
