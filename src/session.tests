@@ -1007,6 +1007,61 @@ test "each byte is drawn with its label's letter, in the session and in a replay
   check_drawings(session.say("replay {label} {model_size - border}"), [own.owners, replayed])
 }
 
+// The label that an answer's key gives each glyph, from lines such as "  L log: 3B in 2 blocks".
+fn key_in(answer: Str) -> Map<u8, Text> {
+  var key = Map<u8, Text>()
+  for line in answer.lines() {
+    (entry, some(_)) = line.cut(':') else continue
+    if entry.bytes is [' ', ' ', glyph, ' ', ..] { key[glyph] = entry[4..] }
+  }
+
+  key
+}
+
+// Reads a drawing as a user would, by its own key if it has one, and otherwise by the map's.
+fn check_letters(answer: Str, map: Str, model: Model, label_count: Int) {
+  row = answer.split('|').get(1) else return  // An area with no bytes isn't drawn.
+  own_key = key_in(answer)
+  for at, owner in model.owners[model.start..] {
+    if owner == "" { continue }
+    label = if row[at] == '#' { "the rest" } else { label_in(owner) }
+    if label_count > 12 or answer.contains("\nThat's a plain shortage") {
+      expect own_key.get(row[at]) == label
+    } else {
+      expect own_key.is_empty()
+      if key_in(map).get(row[at]) is some(named) { expect named == label }
+    }
+  }
+}
+
+test "a drawing by why has its own key, or no letter that map gave another label" (seed: u32) {
+  // A capital competes with its small letter.
+  acts = random_acts(seed, "aAbBcCdDeEfFgGhHiIjJ"[..each(12, 13, 20)])
+  (label, border) = (acts[0].name[..1], model_size - 4)
+  label_count = Set.of(acts.map(act => act.name[0])).size
+  var own = Model.new(0, model_size), areas = [Model.new(0, border), Model.new(border, model_size)]
+  var session = session_after(acts)
+  map = session.say("map")
+  for act in acts {
+    edit area = areas[Int(act.name.starts_with(label))]
+    own.perform(act, 0)
+    area.perform(act, 0)
+    if act.size is none { continue }
+    if not own.memories.has(act.name) {
+      check_letters(session.say("why {act.name}"), map, own, label_count)
+    }
+
+    if not area.memories.has(act.name) {
+      check_letters(session.say("replay {label} 4 why {act.name}"), map, area, label_count)
+    }
+  }
+
+  for size in [1, 5, 9] {
+    check_letters(session.say("why {size}"), map, own, label_count)
+    check_letters(session.say("replay {label} 4 why {size}"), map, areas[0], label_count)
+  }
+}
+
 test "questions that are asked together get the answers that they would alone" (seed: u32) {
   acts = random_acts(seed)
   label = acts[0].name[..1]
