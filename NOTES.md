@@ -30,6 +30,7 @@
 12. A trace with no range in it makes the same heap as it did before ranges, and loads as fast.
 13. At the prompt, no line is ever run cut short.
 14. After a mistake in the line editor, no input that had already arrived is run.
+15. A drawing by `why` has its own key, or uses no letter that `map` gave another label.
 
 ## Other rules
 - Decided by the owner: the allocator is first fit, with no headers and no alignment, so that every
@@ -75,6 +76,7 @@
 - A cell is drawn as free only if all of it is. Otherwise it has the letter of the label that holds
   the most of it. Beyond twelve labels, those that hold the least share `#` and `+`. A replay's two
   drawings have the same letters, and there a label counts for the most that it holds in either.
+- A label counts toward the twelve even if it holds nothing. "Up close" shares the key above it.
 - Changes in a file or a pipe print nothing. If the input ends with one, the heap is drawn once.
 - Questions that arrive together, with no change between them, are worked on at once, up to 16 at a
   time. Their answers are printed in order when all are ready. None waits for more input.

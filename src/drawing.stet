@@ -53,6 +53,9 @@ fn Key.by_bytes(trace: Trace, has_color: Bool, count_bytes: fn() -> List<Int>) -
   Key { labels, letters, entry_of, has_color }
 }
 
+// If there are too many labels for each to have a letter, another drawing may choose differently.
+pub fn Key.may_vary(self) -> Bool { @labels.size < @entry_of.size }
+
 fn Key.glyph(self, entry: Size, is_dense: Bool) -> Text {
   (dense, sparse) = if @letters.get(entry) is some(letter) {
     (letter, letter.lower_ascii())

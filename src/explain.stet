@@ -121,7 +121,7 @@ fn Scene.explain(self, wanted: Amount) -> Text {
   match window.diagnose(layout, wanted) {
     :fits(hole) => {
       picture.mark(hole.start, hole.start + wanted, '~')
-      "It fits, in {hole_text(hole)}.\n" + picture.rows(key)
+      "It fits, in {hole_text(hole)}.\n" + picture.rows(key) + @own_legend(picture, key)
     }
     :shortage => {
       reason = if total == 0 {
@@ -183,7 +183,8 @@ fn Scene.blame(self, layout: Layout, stretch: Stretch, key: Key, take whole: Pic
   inside = Layout { start: stretch.start, end: stretch.end, blocks }
   is_legible =
     stretch.end - stretch.start >= legible_cells * whole.cell_size or whole.cell_size == 1
-  var text = marked_rows(whole, inside, key)
+  legend = @own_legend(whole, key)
+  var text = marked_rows(whole, inside, key) + legend
   if not is_legible {
     text += "Up close:\n" + marked_rows(Picture.new(@trace, inside, key, 1), inside, key)
   }
@@ -277,6 +278,11 @@ fn names_line(trace: Trace, lead: Str, layout: Layout, blocks: [Block]) -> Text 
   }
 
   text + "\n"
+}
+
+// A drawing can do without a legend as long as its letters are sure to be the map's.
+fn Scene.own_legend(self, picture: Picture, key: Key) -> Text {
+  if key.may_vary() { picture.legend(@trace, key) } else { "" }
 }
 
 fn marked_rows(take picture: Picture, stretch: Layout, key: Key) -> Text {
