@@ -312,6 +312,36 @@ test "a byte-order mark and CR LF are dropped" with scenarios {
   })
 }
 
+const inner_return = "a carriage return is in the middle of the line: end each line with a newline"
+
+test "a trace with carriage returns for newlines is a mistake, however long" with scenarios {
+  text = "# Two jobs\rheap 64\r" + "alloc job 40\r".repeat(each(2, 50_000))
+  scenarios.run(main, autostart: false, files: [("mac.trace", text)], () => {
+    expect run_command("mac.trace", input: "why\n")
+      == CommandResult { exit_code: 1, stderr: "heapsplit: mac.trace:1: {inner_return}\n" }
+    expect run_command("", input: text)
+      == CommandResult { exit_code: 1, stderr: "heapsplit: standard input:1: {inner_return}\n" }
+  })
+}
+
+test "a carriage return is passed over at either end of a line, but not inside it" with scenarios {
+  lines = "heap 16\r\nalloc a 4 # first\r\r\n\ralloc map 4\r \nmap\r\nfree a\rmap\nmap\n"
+  with_tool(() => {
+    expect run_command("", input: lines) == CommandResult {
+      exit_code: 1,
+      stderr: "heapsplit: standard input:5: {inner_return}\n",
+      stdout: """
+        After step 2, 8B of 16B is free (50%). The widest hole is 8B.
+             0 |AAAAMMMM........|
+        A cell is 1B: a dot is free, and a small letter is less than half used.
+          A a: 4B in 1 block
+          M map: 4B in 1 block
+
+        """,
+    }
+  })
+}
+
 test "a file of several pieces does what it would through a pipe" with scenarios {
   steps = "alloc log 1 # {".".repeat(90)}\nalloc job 2\n".repeat(2500)
   text = "{steps}why job#9\nfree job\n{steps}{each("why 9", "free job#1", "quit")}\n{steps}map"
