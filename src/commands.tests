@@ -78,7 +78,33 @@ test "a comment changes nothing, unless it's a number on a free line" (verb: Ver
   }
 }
 
-fn outcome_of(line: Str) -> Text {
-  command = parse(line) catch mistake { return mistake.message() }
-  "{command else panic("it has a verb")}"
+table Scrap       | bytes: [u8] {
+  carriage_return | "\r"
+  space           | " "
+  tab             | "\t"
+  form_feed       | "\u{c}"
+  command         | "free a"
+  comment         | "#"
+  not_utf8        | [0xff]
+}
+
+fn has_text(bytes: [u8]) -> Bool { bytes.any(byte => byte is not ' ' | '\t' | '\r') }
+
+fn has_inner_return(line: [u8]) -> Bool {
+  any at, byte in line {
+    byte == '\r' and has_text(line[..at]) and has_text(line[at..])
+  }
+}
+
+test "a carriage return is a mistake just when it has text on both sides" (scraps: List<Scrap>) {
+  line = scraps.flat_map(scrap => copy scrap.bytes)
+  expect outcome_of(line).contains("carriage return") == has_inner_return(line)
+  if not has_inner_return(line) {
+    expect outcome_of(line) == outcome_of(line.replace("\r", ""))
+  }
+}
+
+fn outcome_of(line: [u8]) -> Text {
+  parsed = parse(line) catch mistake { return mistake.message() }
+  if parsed is some(command) { "{command}" } else { "no command" }
 }
