@@ -72,6 +72,7 @@
   and sort after any size. At its fullest counts refused requests until they're freed.
 - A size is a whole number from 1 byte to 2^56. Sizes and addresses are shown exactly, and
   percentages are rounded down. A trace has at most 2^32 - 1 steps.
+- Text, on either side of a carriage return, is anything but spaces, tabs and carriage returns.
 - A label is any word without `#` or control characters.
 - A cell is drawn as free only if all of it is. Otherwise it has the letter of the label that holds
   the most of it. Beyond twelve labels, those that hold the least share `#` and `+`. A replay's two

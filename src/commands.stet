@@ -39,6 +39,7 @@ pub table Verb | usage: Str                      | purpose: Str {
 
 pub type Mistake =
   | not_text
+  | inner_return
   | unknown_verb(Text)
   | wrong_words(Verb)
   | bad_size(Text)
@@ -49,6 +50,7 @@ pub type Mistake =
 pub fn Mistake.message(self) -> Text {
   match self {
     :not_text => "the line isn't UTF-8 text, or has a control character"
+    :inner_return => "a carriage return is in the middle of the line: end each line with a newline"
     :unknown_verb(word) => "{word} isn't a command: try help"
     :wrong_words(verb) => "expected: {verb.usage}"
     :bad_size(word) => "{word} isn't a whole size from 1B to 65,536T, such as 512 or 4K"
@@ -58,8 +60,13 @@ pub fn Mistake.message(self) -> Text {
   }
 }
 
+const blanks = ascii_set(" \t\r")
+
 // Returns none if the line is blank or only a comment.
 pub fn parse(line: [u8]) -> Command? {
+  // It was probably meant to end a line, and what follows would be lost in a comment or a command.
+  if line.trim_chars(blanks).has('\r') { fail Mistake.inner_return }
+
   words = words_of(line)
   first = try words.first()
   verb = Verb.from_name(first) else fail Mistake.unknown_verb(first)

@@ -66,7 +66,9 @@ test "a stray space in a block's name never frees its whole label" (number: u16)
 test "a comment changes nothing, unless it's a number on a free line" (verb: Verb, rest: Text) {
   line = "{verb.name} {each("", "8", "log", "log 8", "log#1")}"
   comment = "#{each("", " ", "#", "x", "0", "9", "9\u{1b}")}{rest}"
-  if verb is :free and comment.get(1) is some('0'..='9') {
+  if has_inner_return(comment) {
+    expect parse("{line} {comment}") fails :inner_return
+  } else if verb is :free and comment.get(1) is some('0'..='9') {
     word = comment.words().first() else panic("it has a #")
     if word.chars.any(c => c.is_unsafe_to_print()) {
       expect parse("{line} {comment}") fails :not_text

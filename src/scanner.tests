@@ -76,7 +76,8 @@ test "a line that's almost familiar is read as it would be alone" {
     "4G",
   )
   for suffix in [
-    "", "b", "K", "M", "T", "x", "\r", "K\r", "\r\r", " ", " 1", " # 1", "#1", "-", "-2",
+    "", "b", "K", "M", "T", "x", "\r", "K\r", "\r\r", "\r1", "\rK", " ", " 1", " # 1", "#1", "-",
+    "-2",
   ] {
     expect_plain_steps("alloc a 1\nalloc a 2\n{prefix}{number}{suffix}\n{padding}")
   }
