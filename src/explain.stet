@@ -245,6 +245,7 @@ spec fn advises(
       blockers = layout.blocks[stretch.first..stretch.last]
       any names: List<Name> {
         naming.are_just(trace, names, layout.blocks, blockers)
+          and naming.are_in_order(trace, names, blockers)
           and text.ends_with(lead + spellings(names) + "\n")
       }
     }
@@ -255,8 +256,10 @@ spec fn spellings(names: [Name]) -> [u8] { names.flat_map(name => " " + name.spe
 fn Scene.free_line(self, layout: Layout, blocks: [Block]) -> Text {
   // It's there to be typed, so it's only printed for the session's own heap, as it is now.
   proved require @step == @heap.step and @heap.apart is none
+  proved require naming.are_by_address(blocks)
   claim any names: List<Name> {
     naming.are_just(@trace, names, layout.blocks, blocks)
+      and naming.are_in_order(@trace, names, blocks)
       and result == "\n  free" + spellings(names) + "\n"
   }
 
@@ -264,8 +267,10 @@ fn Scene.free_line(self, layout: Layout, blocks: [Block]) -> Text {
 }
 
 fn names_line(trace: Trace, lead: Str, layout: Layout, blocks: [Block]) -> Text {
+  proved require naming.are_by_address(blocks)
   claim any names: List<Name> {
     naming.are_just(trace, names, layout.blocks, blocks)
+      and naming.are_in_order(trace, names, blocks)
       and result == lead + spellings(names) + "\n"
   }
 

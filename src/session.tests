@@ -257,6 +257,34 @@ test "three blockers of a label are a range, which stands where the first of the
     """
 }
 
+test "a range stands at its lowest address, and not at its lowest number" {
+  blocks = ["user", "slot", "cache", "slot", "slot"].map(label => "alloc job 8\nalloc {label} 1\n")
+  swaps = [3, 2, 1].map(number => "free slot#{number}\nalloc log 1\n")
+  lines = "heap 53\n{blocks.join("")}alloc job 8\n{swaps.join("")}free job\n"
+  expect answer_to(lines + "why 48") == """
+    Wanted: 48B, after step 23.
+    That's fragmentation: 48B of 53B is free (90%), but the widest hole is 8B.
+         0 |........U........L........C........L........L........|
+            ~~~~~~~~^~~~~~~~~^~~~~~~~~^~~~~~~~~^~~~~~~~~^~~~~~~~~
+    The best stretch (~) is split by 5 blocks (^) holding 5B. No fewer would do.
+
+    user#1 (1B) landed at 8B in step 2, right after job#1, freed in step 18.
+      The lowest hole that fit was 45B of memory that had never been used.
+    log#3 (1B) landed at 17B in step 17, right after job#2, freed in step 19.
+      The lowest hole that fit was 1B, last widened by slot#1, freed in step 16.
+    cache#1 (1B) landed at 26B in step 6, right after job#3, freed in step 20.
+      The lowest hole that fit was 27B of memory that had never been used.
+    log#2 (1B) landed at 35B in step 15, right after job#4, freed in step 21.
+      The lowest hole that fit was 1B, last widened by slot#2, freed in step 14.
+    log#1 (1B) landed at 44B in step 13, right after job#5, freed in step 22.
+      The lowest hole that fit was 1B, last widened by slot#3, freed in step 12.
+
+    Freeing them opens a hole of 53B at 0:
+      free user#1 log#1-3 cache#1
+
+    """
+}
+
 test "the ending and a replay have ranges too, which pass over freed blocks" {
   var session = Session.new(false)
   _ = session.say("heap 32\n" + "alloc node 4\nalloc node 1\n".repeat(6) + "alloc log 2")
