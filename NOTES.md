@@ -5,10 +5,6 @@
   program sees it. Stet's only modes that stop that also stop Ctrl-C from being a signal, and Ctrl-C
   is to stay as it is. One gap in rule 13 is left, as at the plain prompt: if I erase part of a cut
   line before the wait is over, by Backspace or Ctrl-W, what's left looks whole, and is run.
-- Is it right to split a range around a block that isn't in the way? The ticket on ranges asks for
-  one from a label's lowest blocker to its highest. But if log#1 to log#7 are all live and log#4 is
-  elsewhere, `free log#1-7` frees seven blocks where six would do, against rule 2. So there, and
-  only there, it prints `free log#1-3 log#5-7`.
 
 ## Rules that must always hold
 1. If I free the blocks that it names, my request fits. Any `free` line that an answer prints makes
@@ -40,6 +36,12 @@
 - Decided by the owner: a shortage names no blocks, although freeing some would make room.
 - Decided by the owner: a long `free` line isn't split. So one of 4,095 bytes or more, which is some
   500 names or ranges, is refused if it's pasted back at the plain prompt, or during a wait.
+- Decided by the owner: an advised range is split around a live block that isn't in the way. It may
+  span blocks that were freed, and refused requests. Typing it frees those requests too, so it can
+  take more steps than the answer counts blocks.
+- Decided by the owner: the labels that share `#` count as one when a cell's letter is chosen.
+- Decided by the owner: `heap` starts again without asking, a last line needs no newline, and
+  `free a # 1-2` ends in a comment.
 - Among stretches with equally few blocks, the one whose blocks hold the fewest bytes wins, and then
   the lowest.
 - An earlier refusal, even a shortage, ends with the verdict, hole and blocks that `why SIZE` gives
@@ -56,8 +58,6 @@
 - In an answer, a label's blockers are cut into runs at each of its other live blocks. A run of
   three or more is a range, which stands where the first of them stood, and a shorter one is named.
   In a replay, live means in the replay, at the step that's explained.
-- A range in an answer may span blocks that were freed, and refused requests, which hold no bytes.
-  Typing it frees those requests too, so it can take more steps than the answer counts blocks.
 - With no size given, the separate area is as large as the label reaches when it has the whole heap
   to itself. Neither area borrows from the other.
 - In a replay, `why SIZE` asks about the main area, and a shortage is that of the area in question.
