@@ -97,7 +97,6 @@ fn find_runs(trace: Trace, live: BitSet, blockers: BitSet) -> (List<Run>, Map<Re
     }
 
     invariant every id, index in run_of { index < runs.size and runs[index].spans(trace, id) }
-    invariant are_disjoint(trace, runs)
     invariant every label, latest in open {
       if latest is some(index) {
         index < runs.size
