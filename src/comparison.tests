@@ -1,27 +1,10 @@
 // These tests ask a session to compare, and read its answers as a user would.
 import random
-import ./commands
-import ./session { Session }
-
-// Runs each line, and returns what the last one answered.
-fn answer_to(lines: Str) -> Text {
-  var session = Session.new(false), answer = ""
-  for line in lines.lines() {
-    command = commands.parse(line) else continue
-    if command.is_change() {
-      session.change(command)
-    } else {
-      answer = session.ask([command])[0].text()
-    }
-  }
-
-  answer
-}
-
-const demo: [u8] = embed "../examples/server.trace"
+import ./testing/asking { answer_to }
+import ./testing/samples { server_trace }
 
 test "the demo's cure is to keep log apart" {
-  expect answer_to(demo.utf8_lossy() + "compare") == """
+  expect answer_to(server_trace + "compare") == """
     Comparing 4 labels over 29 steps, each kept apart in turn in the same 64K.
       Refusals  Widest hole  Heap needed    Area  Kept apart
              1           9K      83,720B       0  (your session)
@@ -37,10 +20,9 @@ test "the demo's cure is to keep log apart" {
     """
 }
 
-const pinned = "alloc job 10\nalloc log 2\nalloc job 10\nalloc log 2\nfree job\nalloc frame 16\n"
-
 test "the heap that's needed may be smaller or larger than the session's" {
-  expect answer_to("heap 32\n{pinned}compare") == """
+  steps = "alloc job 10\nalloc log 2\nalloc job 10\nalloc log 2\nfree job\nalloc frame 16\n"
+  expect answer_to("heap 32\n{steps}compare") == """
     Comparing 3 labels over 7 steps, each kept apart in turn in the same 32B.
       Refusals  Widest hole  Heap needed  Area  Kept apart
              1          10B          40B     0  (your session)
@@ -53,8 +35,8 @@ test "the heap that's needed may be smaller or larger than the session's" {
     That was only a replay. Your session hasn't changed.
 
     """
-  expect answer_to("heap 24\n{pinned}replay log").contains("refusals from 1 to 0.")
-  expect answer_to("heap 23\n{pinned}compare log") == """
+  expect answer_to("heap 24\n{steps}replay log").contains("refusals from 1 to 0.")
+  expect answer_to("heap 23\n{steps}compare log") == """
     Comparing 1 label over 7 steps, each kept apart in turn in the same 23B.
       Refusals  Widest hole  Heap needed  Area  Kept apart
              2          11B          40B     0  (your session)

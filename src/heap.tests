@@ -3,6 +3,7 @@ import ./commands
 import ./landings { Landing }
 import ./plain_arena { Arena }
 import ./seats { Seats }
+import ./testing/samples { server_trace }
 import ./trace { Name }
 
 table Tag | text: Str {
@@ -155,11 +156,9 @@ test "a story reaches back to a hole that lay idle, and to a large block below i
   ]
 }
 
-const demo: [u8] = embed "../examples/server.trace"
-
 test "the demo's trace gives the plain arena's answers" {
   var trace = Trace.new()
-  for line in demo.lines() {
+  for line in server_trace.lines() {
     match commands.parse(line) {
       some(:alloc(label, size)) => _ = trace.ask(label, size)
       some(:free(names)) => trace.free(names)

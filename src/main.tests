@@ -1,7 +1,6 @@
 // These tests run the real main on a simulated machine.
 import server/scenarios { CommandResult, HostProcess, becomes_true, run_command, start_command }
-
-const pinned = "heap 16\nalloc job 6\nalloc log 1\nalloc job 6\nalloc log 2\nfree job\n"
+import ./testing/samples { pinned, server_trace }
 
 const pinned_map = """
   After step 6, 13B of 16B is free (81%). The widest hole is 6B.
@@ -91,11 +90,7 @@ test "a block's number that has come loose is a mistake, in a file or a pipe" wi
 }
 
 fn with_server_trace(scene: fn()) {
-  burst = [(7, 96), (6, 64), (9, 128), (5, 64), (8, 200), (6, 64), (7, 96), (9, 64)]
-  server = burst.map(((job, log)) => "alloc job {job}K\nalloc log {log}\n").join("")
-    + "free job#1 job#2 job#3 job#5 job#6 job#7 job#8\n"
-    + "alloc user 6500\nalloc user 1K\nalloc log 900\nfree job#4 user#1\nalloc frame 24K\n"
-  scenarios.run(main, autostart: false, files: [("server.trace", server)], scene)
+  scenarios.run(main, autostart: false, files: [("server.trace", server_trace)], scene)
 }
 
 test "the range that why gives can be typed next" with scenarios {

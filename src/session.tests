@@ -1,24 +1,7 @@
 // These tests give a session lines of text, and read its answers as a user would.
 import random
-
-// Runs each line, and returns what the last one answered.
-fn Session.say(edit self, lines: Str) -> Text {
-  var answer = ""
-  for line in lines.lines() {
-    command = commands.parse(line) else continue
-    answer = ""
-    if command.is_change() { @change(command) } else { answer = @ask([command])[0].text() }
-  }
-
-  answer
-}
-
-fn answer_to(lines: Str) -> Text {
-  var session = Session.new(false)
-  session.say(lines)
-}
-
-const pinned = "heap 16\nalloc job 6\nalloc log 1\nalloc job 6\nalloc log 2\nfree job\n"
+import ./testing/asking { answer_to, say }
+import ./testing/samples { pinned }
 
 test "a refusal is explained by the blocks that split the heap" {
   expect answer_to(pinned + "alloc big 9\nwhy") == """
@@ -287,12 +270,12 @@ test "a range stands at its lowest address, and not at its lowest number" {
 
 test "the ending and a replay have ranges too, which pass over freed blocks" {
   var session = Session.new(false)
-  _ = session.say("heap 32\n" + "alloc node 4\nalloc node 1\n".repeat(6) + "alloc log 2")
-  _ = session.say("free node#1 node#3 node#5 node#7 node#9 node#11\nalloc frame 19\nfree log")
+  _ = say(edit session, "heap 32\n" + "alloc node 4\nalloc node 1\n".repeat(6) + "alloc log 2")
+  _ = say(edit session, "free node#1 node#3 node#5 node#7 node#9 node#11\nalloc frame 19\nfree log")
   answers = [
-    session.say("why"),
-    session.say("replay log why"),
-    session.say("free node#2-6\nwhy 19"),
+    say(edit session, "why"),
+    say(edit session, "replay log why"),
+    say(edit session, "free node#2-6\nwhy 19"),
   ]
   expect answers.join("\n") == """
     frame#1 (19B) was refused at step 20.
@@ -728,7 +711,7 @@ fn random_acts(seed: u32, labels: Str = "abc") -> List<Act> {
 
 fn session_after(acts: [Act]) -> Session {
   var session = Session.new(false)
-  _ = session.say("heap {model_size}\n" + acts.map(act => act.line()).join("\n") + "\nmap")
+  _ = say(edit session, "heap {model_size}\n" + acts.map(act => act.line()).join("\n") + "\nmap")
   session
 }
 
@@ -736,7 +719,7 @@ fn session_after(acts: [Act]) -> Session {
 fn check_and_follow(acts: [Act], model: Model, size: Int, answer: Str, about: About = :present) {
   advice = model.check_answer(size, answer, about) else return
   var session = session_after(acts)
-  expect session.say("{advice}\nalloc wanted {size}\nwhy wanted#1")
+  expect say(edit session, "{advice}\nalloc wanted {size}\nwhy wanted#1")
     .starts_with("wanted#1 ({size}B) landed at")
 }
 
@@ -748,7 +731,7 @@ test "every answer agrees with a model, and its advice works" (seed: u32) {
   for index, act in acts {
     model.perform(act, index + 1)
     if act.size is some(size) and not model.memories.has(act.name) {
-      answer = session.say("why {act.name} all")
+      answer = say(edit session, "why {act.name} all")
       is_past = index + 1 < acts.size
       ending = if is_past { present.ending(size, acts.size) } else { "" }
       expect answer.starts_with("{act.name} ({size}B) was refused at step {index + 1}.")
@@ -758,9 +741,9 @@ test "every answer agrees with a model, and its advice works" (seed: u32) {
     }
   }
 
-  for name in model.memories.keys() { expect session.say("why {name}") == model.story(name) }
+  for name in model.memories.keys() { expect say(edit session, "why {name}") == model.story(name) }
   for size in 1..=model_size + 1 {
-    check_and_follow(acts, model, size, session.say("why {size} all"))
+    check_and_follow(acts, model, size, say(edit session, "why {size} all"))
   }
 }
 
@@ -778,7 +761,9 @@ test "a tally agrees with a model" (seed: u32) {
   for job in 1..=jobs { acts.push(Act { name: "z#{job}", size: none }) }
   var session = session_after(acts), model = Model.new(0, model_size)
   for index, act in acts { model.perform(act, index + 1) }
-  for size in 14..=27 { _ = model.check_answer(size, session.say("why {size} all")) }
+  for size in 14..=27 {
+    _ = model.check_answer(size, say(edit session, "why {size} all"))
+  }
 }
 
 // Every block is small, and most have one label, so there are long runs with other blocks in them.
@@ -802,11 +787,11 @@ test "ranges agree with a model, now, for an earlier refusal and in a replay" (s
   var session = session_after(acts), model = Model.new(0, model_size)
   for index, act in acts { model.perform(act, index + 1) }
   for size in [8, 12, 16] {
-    check_and_follow(acts, model, size, session.say("why {size} all"))
+    check_and_follow(acts, model, size, say(edit session, "why {size} all"))
   }
 
   if not model.memories.has("z#1") {
-    expect session.say("why z#1 all").ends_with(model.ending(14, acts.size))
+    expect say(edit session, "why z#1 all").ends_with(model.ending(14, acts.size))
   }
 
   check_replay(edit session, acts, "c", "replay c 4", 4)
@@ -823,7 +808,7 @@ test "any free line that why prints works if it's typed next, and no fewer would
   var session = session_after([]), model = Model.new(0, model_size)
   var questions = Map.of([7, 16], size => ("why {size}", size))
   for index, act in acts {
-    _ = session.say(act.line())
+    _ = say(edit session, act.line())
     model.perform(act, index + 1)
     if act.size is some(size) {
       questions["why {act.name} all"] = size
@@ -831,11 +816,13 @@ test "any free line that why prints works if it's typed next, and no fewer would
     }
 
     for question, size in questions {
-      for line in session.say(question).lines().filter(each => each.words().first() == "free") {
+      for line in say(edit session, question)
+          .lines()
+          .filter(each => each.words().first() == "free") {
         var follower = copy session
-        _ = follower.say(line)
+        _ = say(edit follower, line)
         expect session.live_count() - follower.live_count() == model.best_run(size)?.names.size
-        expect follower.say("alloc wanted {size}\nwhy wanted#1")
+        expect say(edit follower, "alloc wanted {size}\nwhy wanted#1")
           .starts_with("wanted#1 ({size}B) landed at")
       }
     }
@@ -849,7 +836,7 @@ test "no line of an alternative's answer would change the session if it were typ
   questions = subjects.map(subject => "replay {label} 4 why {subject} all")
   var session = session_after(acts)
   for question in questions + ["replay {label}", "replay {label} why", "compare"] {
-    for line in session.say(question).lines() {
+    for line in say(edit session, question).lines() {
       command = (commands.parse(line) catch _ { none }) else continue
       expect not command.is_change()
     }
@@ -927,7 +914,7 @@ fn check_replay(edit session: Session, acts: [Act], label: Str, command: Str, ar
     edit model = models[Int(act.name.starts_with(label))]
     model.perform(act, index + 1)
     if act.size is some(size) and not model.memories.has(act.name) {
-      answer = session.say("{command} why {act.name} all")
+      answer = say(edit session, "{command} why {act.name} all")
       expect answer.contains("\n{act.name} ({size}B) was refused at step {index + 1}, in the ")
       _ = model.check_answer(size, answer, :replay)
     }
@@ -939,7 +926,7 @@ fn check_replay(edit session: Session, acts: [Act], label: Str, command: Str, ar
   asked = acts.filter(act => act.size is not none).map(act => act.name)
   before = asked.filter(name => not own.memories.has(name))
   after = asked.filter(name => not models.any(model => model.memories.has(name)))
-  comparison = session.say(command)
+  comparison = say(edit session, command)
   expect comparison.contains(
     "goes from {bytes_text(own.widest_below(model_size))} to {bytes_text(models[0].widest_below(border))} "
       + "in the main area, and refusals from {before.size} to {after.size}.\n"
@@ -957,12 +944,12 @@ fn check_replay(edit session: Session, acts: [Act], label: Str, command: Str, ar
   for model in models {
     for name in model.memories.keys() {
       story = model.story(name) else panic("it was granted")
-      expect session.say("{command} why {name}").contains(".\n{story}That was only a replay.")
+      expect say(edit session, "{command} why {name}").contains(".\n{story}That was only a replay.")
     }
   }
 
   for size in [1, 5, 9] {
-    _ = models[0].check_answer(size, session.say("{command} why {size} all"), :replay)
+    _ = models[0].check_answer(size, say(edit session, "{command} why {size} all"), :replay)
   }
 }
 
@@ -971,7 +958,7 @@ test "a replay agrees with a model, and leaves the session as it was" (seed: u32
   label = acts[0].name[..1]
   area_size = 1 + Int(pick) % model_size
   var session = session_after(acts)
-  _ = session.say("replay {label}\nreplay {label} {area_size}\nreplay {label} why 9")
+  _ = say(edit session, "replay {label}\nreplay {label} {area_size}\nreplay {label} why 9")
   check_replay(edit session, acts, label, "replay {label} {area_size}", area_size)
   expect session == session_after(acts)
 }
@@ -984,7 +971,7 @@ test "the usual area is as far as the label reaches by itself" (seed: u32) {
   reach = model.memories.map((_, memory) => memory.hole.start + memory.size).max() else 0
 
   var session = session_after(acts)
-  expect session.say("replay {label}").contains("with the top {reach}B of")
+  expect say(edit session, "replay {label}").contains("with the top {reach}B of")
   check_replay(edit session, acts, label, "replay {label}", reach)
 }
 
@@ -1031,8 +1018,8 @@ test "each byte is drawn with its label's letter, in the session and in a replay
 
   var session = session_after(acts)
   replayed = areas[0].owners + areas[1].owners[border..]
-  check_drawings(session.say("map"), [own.owners])
-  check_drawings(session.say("replay {label} {model_size - border}"), [own.owners, replayed])
+  check_drawings(say(edit session, "map"), [own.owners])
+  check_drawings(say(edit session, "replay {label} {model_size - border}"), [own.owners, replayed])
 }
 
 // The label that an answer's key gives each glyph, from lines such as "  L log: 3B in 2 blocks".
@@ -1069,24 +1056,24 @@ test "a drawing by why has its own key, or no letter that map gave another label
   label_count = Set.of(acts.map(act => act.name[0])).size
   var own = Model.new(0, model_size), areas = [Model.new(0, border), Model.new(border, model_size)]
   var session = session_after(acts)
-  map = session.say("map")
+  map = say(edit session, "map")
   for act in acts {
     edit area = areas[Int(act.name.starts_with(label))]
     own.perform(act, 0)
     area.perform(act, 0)
     if act.size is none { continue }
     if not own.memories.has(act.name) {
-      check_letters(session.say("why {act.name}"), map, own, label_count)
+      check_letters(say(edit session, "why {act.name}"), map, own, label_count)
     }
 
     if not area.memories.has(act.name) {
-      check_letters(session.say("replay {label} 4 why {act.name}"), map, area, label_count)
+      check_letters(say(edit session, "replay {label} 4 why {act.name}"), map, area, label_count)
     }
   }
 
   for size in [1, 5, 9] {
-    check_letters(session.say("why {size}"), map, own, label_count)
-    check_letters(session.say("replay {label} 4 why {size}"), map, areas[0], label_count)
+    check_letters(say(edit session, "why {size}"), map, own, label_count)
+    check_letters(say(edit session, "replay {label} 4 why {size}"), map, areas[0], label_count)
   }
 }
 
@@ -1104,10 +1091,10 @@ test "questions that are asked together get the answers that they would alone" (
     "compare {label}",
   ]
   var session = Session.new(false)
-  _ = session.say("heap {model_size}\n" + acts.map(act => act.line()).join("\n"))
+  _ = say(edit session, "heap {model_size}\n" + acts.map(act => act.line()).join("\n"))
   replies = session.ask(lines.filter_map(line => commands.parse(line)))
   expect session == session_after(acts)
-  for index, line in lines { expect replies[index].text() == session.say(line) }
+  for index, line in lines { expect replies[index].text() == say(edit session, line) }
 }
 
 // The heap reads its steps in batches, and looks old blocks up ahead, so this trace is long enough
@@ -1124,14 +1111,14 @@ test "no answer depends on the questions that came before it" {
       "free a#{unfreed.swap_remove(rng.below(unfreed.size))}"
     }
 
-    _ = (quiet.say(line), curious.say(line))
+    _ = (say(edit quiet, line), say(edit curious, line))
     if step > 0 and rng.below(2000) == 0 {
-      _ = curious.say(["map", "why", "why 300", "replay a", "help", "compare"][rng.below(6)])
+      _ = say(edit curious, ["map", "why", "why 300", "replay a", "help", "compare"][rng.below(6)])
     }
   }
 
   for line in ["map", "why all", "why 900 all", "why a#{count}", "replay a 60K", "compare"] {
-    expect curious.say(line) == quiet.say(line)
+    expect say(edit curious, line) == say(edit quiet, line)
   }
 
   expect curious.runner.heap == quiet.runner.heap
