@@ -1,7 +1,9 @@
 // These tests ask a session to compare, and read its answers as a user would.
 import random
+import ./testing/acts { Act, draw_acts, label_in, trace_text }
 import ./testing/asking { answer_to }
 import ./testing/samples { server_trace }
+import ./testing/wording { bytes_text, plural }
 
 test "the demo's cure is to keep log apart" {
   expect answer_to(server_trace + "compare") == """
@@ -191,9 +193,7 @@ expect answer_to("help").contains("\n  compare [LABEL...]  ")
 
 // The model is written from the ticket. It runs first fit on a plain list of blocks, and finds the
 // heap that's needed by trying every size.
-data Act { label: Text, number: Int, size: Int, is_free: Bool = false }
-
-data Placed { act: Act, start: Int }
+data Placed { name: Text, start: Int, size: Int }
 
 // `blamed` has the blocks that were live at the last refusal.
 type Area {
@@ -206,19 +206,22 @@ type Area {
 
 // Has the start and size of the gap before each block, and of the one after the last.
 fn Area.gaps(self) -> List<(Int, Int)> {
-  starts = [0] + @blocks.map(block => block.start + block.act.size)
+  starts = [0] + @blocks.map(block => block.start + block.size)
   List.filled_by(starts.size, i => (starts[i], (@blocks.get(i)?.start else @size) - starts[i]))
 }
 
-fn Area.after(acts: [Act], size: Int) -> Area {
-  var area = Area { size }
+fn Area.after(acts: [Act], area_size: Int) -> Area {
+  var area = Area { size: area_size }
   for act in acts {
+    size = act.size else {
+      area.blocks.retain(block => block.name != act.name)
+      continue
+    }
+
     gaps = area.gaps()
-    if act.is_free {
-      area.blocks.retain(block => block.act != Act { ..act, is_free: false })
-    } else if gaps.find_where(gap => gap.1 >= act.size) is some(at) {
-      area.blocks.insert(at, Placed { act, start: gaps[at].0 })
-      area.reach = max(area.reach, gaps[at].0 + act.size)
+    if gaps.find_where(gap => gap.1 >= size) is some(at) {
+      area.blocks.insert(at, Placed { name: act.name, start: gaps[at].0, size })
+      area.reach = max(area.reach, gaps[at].0 + size)
     } else {
       area.refusals += 1
       area.blamed = area.blocks
@@ -230,9 +233,9 @@ fn Area.after(acts: [Act], size: Int) -> Area {
 
 // Returns the refusals, the widest hole and the area. No act has the label "".
 fn plain_replay(acts: [Act], label: Str, heap_size: Int) -> (Int, Int, Int) {
-  own = acts.filter(act => act.label == label)
+  own = acts.filter(act => act.label() == label)
   area_size = Area.after(own, heap_size).reach
-  rest = Area.after(acts.filter(act => act.label != label), heap_size - area_size)
+  rest = Area.after(acts.filter(act => act.label() != label), heap_size - area_size)
   widest = rest.gaps().map(gap => gap.1).max() else panic("there's always a last gap")
   (rest.refusals + Area.after(own, area_size).refusals, widest, area_size)
 }
@@ -246,38 +249,38 @@ fn PlainRow.of(acts: [Act], label: Str, heap_size: Int) -> PlainRow {
   PlainRow { label, refusals, widest, needed, area }
 }
 
-// The model's sizes are all below 1K.
-fn bytes_text(count: Int) -> Text {
-  if count == 0 { "0" } else { "{count}B" }
-}
-
-fn plural(count: Int, noun: Str) -> Text {
-  if count == 1 { "1 {noun}" } else { "{count} {noun}s" }
-}
-
 fn PlainRow.line(self) -> Text {
   "{"{@refusals}".pad_start(10)}{bytes_text(@widest).pad_start(13)}"
     + "{bytes_text(@needed).pad_start(13)}{bytes_text(@area).pad_start(6)}  "
     + if @label == "" { "(your session)\n" } else { "{@label}\n" }
 }
 
+fn plain_fullest(acts: [Act]) -> Int {
+  var unfreed = List<Act>(), most = 0
+  for act in acts {
+    if act.size is none {
+      unfreed.retain(asked => asked.name != act.name)
+    } else {
+      unfreed.push(act)
+    }
+
+    most = max(most, unfreed.filter_map(asked => asked.size).sum())
+  }
+
+  most
+}
+
 fn plain_answer(acts: [Act], heap_size: Int) -> Text {
-  labels = Set.of(acts.map(act => act.label)).keys()
+  labels = Set.of(acts.map(act => act.label())).keys()
   area = Area.after(acts, heap_size)
   live = area.blamed else area.blocks
-  tried = labels.sorted_by(label => -live.count(block => block.act.label == label)).first_items(12)
+  tried =
+    labels.sorted_by(label => -live.count(block => label_in(block.name) == label)).first_items(12)
   own = PlainRow.of(acts, "", heap_size)
   rows = tried
     .map(label => PlainRow.of(acts, label, heap_size))
     .sorted_by(row => (row.refusals, row.needed, labels.find(row.label) else panic("it was used")))
-  fullest = List
-      .filled_by(acts.size, i => acts[..i + 1].sum(act => if act.is_free {
-        -act.size
-      } else {
-        act.size
-      }))
-      .max()
-    else panic("there's a step")
+  fullest = plain_fullest(acts)
   expect ([own] + rows).all(row => row.needed >= fullest)
 
   var text = "Comparing {plural(rows.size, "label")} over {plural(acts.size, "step")}, "
@@ -302,38 +305,23 @@ fn plain_answer(acts: [Act], heap_size: Int) -> Text {
   text + "That was only a replay. Your session hasn't changed.\n"
 }
 
-// Returns a heap's size, some acts, and the lines that make both.
-fn random_session(seed: u32) -> (Int, List<Act>, Text) {
-  var rng = random.new(seed), acts = List<Act>(), unfreed = List<Act>()
-  (heap_size, label_count) = (1 + rng.below(50), 1 + rng.below(24))
-  var lines = "heap {heap_size}\n"
-  for _ in 0..1 + rng.below(45) {
-    if unfreed.is_empty() or rng.below(5) < 3 {
-      label = "t{rng.below(label_count)}"
-      number = 1 + acts.count(act => act.label == label and not act.is_free)
-      act = Act { label, number, size: 1 + rng.below(1 + rng.below(9)) }
-      lines.add("alloc {label} {act.size}\n")
-      acts.push(act)
-      unfreed.push(act)
-    } else {
-      act = unfreed.swap_remove(rng.below(unfreed.size))
-      lines.add("free {act.label}#{act.number}\n")
-      acts.push(Act { ..act, is_free: true })
-    }
-  }
-
-  (heap_size, acts, lines)
+// Returns a heap's size, and acts that are mostly small and may have more labels than are tried.
+fn random_case(seed: u32) -> (Int, List<Act>) {
+  var rng = random.new(seed)
+  heap_size = 1 + rng.below(50)
+  labels = List.filled_by(1 + rng.below(24), index => "t{index}")
+  (heap_size, draw_acts(edit rng, 45, labels, (edit dice, _) => 1 + dice.below(9)))
 }
 
 test "the whole answer agrees with a model" (seed: u32) {
-  (heap_size, acts, lines) = random_session(seed)
-  expect answer_to(lines + "compare") == plain_answer(acts, heap_size)
+  (heap_size, acts) = random_case(seed)
+  expect answer_to(trace_text(heap_size, acts) + "compare") == plain_answer(acts, heap_size)
 }
 
 // This goes by what a user would do with a row.
 test "a row agrees with replay, and its heap is the smallest that refuses nothing" (seed: u32) {
-  (_, _, lines) = random_session(seed)
-  steps = lines.cut('\n').1 else panic("the heap's size comes first")
+  (heap_size, acts) = random_case(seed)
+  lines = trace_text(heap_size, acts)
   rows = answer_to(lines + "compare").lines().map(row => row.words().list())
   [refused, hole, own_need, _, "(your", _] = rows[2] else panic("the session comes first")
   for row in rows {
@@ -345,10 +333,10 @@ test "a row agrees with replay, and its heap is the smallest that refuses nothin
       "from {hole} to {widest} in the main area, and refusals from {refused} to {refusals}.\n"
     )
 
-    expect_smallest(needed, size => answer_to("heap {size}\n{steps}replay {label} why"))
+    expect_smallest(needed, size => answer_to(trace_text(size, acts) + "replay {label} why"))
   }
 
-  expect_smallest(own_need, size => answer_to("heap {size}\n{steps}why"))
+  expect_smallest(own_need, size => answer_to(trace_text(size, acts) + "why"))
 }
 
 fn expect_smallest(needed: Str, why_in: fn(Int) -> Text) {

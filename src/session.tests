@@ -1,7 +1,9 @@
 // These tests give a session lines of text, and read its answers as a user would.
 import random
+import ./testing/acts { Act, label_in, number_in, random_acts, trace_text }
 import ./testing/asking { answer_to, say }
 import ./testing/samples { pinned }
+import ./testing/wording { bytes_text, plural }
 
 test "a refusal is explained by the blocks that split the heap" {
   expect answer_to(pinned + "alloc big 9\nwhy") == """
@@ -547,10 +549,6 @@ fn Model.perform(edit self, act: Act, step: Int) {
   }
 }
 
-fn bytes_text(count: Int) -> Text {
-  if count == 0 { "0" } else { "{count}B" }
-}
-
 fn Run.text(self) -> Text { "a hole of {@end - @start}B at {bytes_text(@start)}" }
 
 fn Model.fate(self, name: Str) -> Text {
@@ -583,14 +581,6 @@ fn Model.story(self, name: Str) -> Text? {
 fn Model.is_short_of(self, size: Int) -> Bool {
   @owners[@start..].count(owner => owner == "") < size
 }
-
-fn plural(count: Int, noun: Str) -> Text {
-  if count == 1 { "1 {noun}" } else { "{count} {noun}s" }
-}
-
-fn label_in(name: Str) -> Str { name.cut('#').0 }
-
-fn number_in(name: Str) -> Int { name.cut('#').1?.to_int() else panic("it's a block's name") }
 
 // Each blocker goes with those of its label that a range could reach without freeing another block.
 fn Model.free_line(self, names: [Text]) -> Text {
@@ -684,34 +674,9 @@ fn Model.check_answer(self, size: Int, answer: Str, about: About = :present) -> 
 
 const model_size = 40
 
-data Act { name: Text, size: Int? }  // With no size, it's a free.
-
-fn Act.line(self) -> Text {
-  if @size is some(size) { "alloc {@name[..1]} {size}" } else { "free {@name}" }
-}
-
-// Each label is one letter.
-fn random_acts(seed: u32, labels: Str = "abc") -> List<Act> {
-  var rng = random.new(seed), acts = List<Act>(), unfreed = List<Text>()
-  var counts = List.filled(labels.size, 0)
-  for _ in 0..1 + rng.below(60) {
-    if unfreed.is_empty() or rng.below(5) < 3 {
-      label = rng.below(labels.size)
-      counts[label] += 1
-      name = "{labels[label..label + 1]}#{counts[label]}"
-      acts.push(Act { name, size: 1 + rng.below(3 + 3 * (label % 3)) })
-      unfreed.push(name)
-    } else {
-      acts.push(Act { name: unfreed.swap_remove(rng.below(unfreed.size)), size: none })
-    }
-  }
-
-  acts
-}
-
 fn session_after(acts: [Act]) -> Session {
   var session = Session.new(false)
-  _ = say(edit session, "heap {model_size}\n" + acts.map(act => act.line()).join("\n") + "\nmap")
+  _ = say(edit session, trace_text(model_size, acts) + "map")
   session
 }
 
@@ -831,7 +796,7 @@ test "any free line that why prints works if it's typed next, and no fewer would
 
 test "no line of an alternative's answer would change the session if it were typed" (seed: u32) {
   acts = random_acts(seed)
-  label = acts[0].name[..1]
+  label = acts[0].label()
   subjects = ["", "7", "16"] + acts.filter(act => act.size is not none).map(act => act.name)
   questions = subjects.map(subject => "replay {label} 4 why {subject} all")
   var session = session_after(acts)
@@ -911,7 +876,7 @@ fn check_replay(edit session: Session, acts: [Act], label: Str, command: Str, ar
   border = model_size - area_size
   var models = [Model.new(0, border), Model.new(border, model_size)]
   for index, act in acts {
-    edit model = models[Int(act.name.starts_with(label))]
+    edit model = models[Int(act.label() == label)]
     model.perform(act, index + 1)
     if act.size is some(size) and not model.memories.has(act.name) {
       answer = say(edit session, "{command} why {act.name} all")
@@ -955,7 +920,7 @@ fn check_replay(edit session: Session, acts: [Act], label: Str, command: Str, ar
 
 test "a replay agrees with a model, and leaves the session as it was" (seed: u32, pick: u8) {
   acts = random_acts(seed)
-  label = acts[0].name[..1]
+  label = acts[0].label()
   area_size = 1 + Int(pick) % model_size
   var session = session_after(acts)
   _ = say(edit session, "replay {label}\nreplay {label} {area_size}\nreplay {label} why 9")
@@ -965,9 +930,9 @@ test "a replay agrees with a model, and leaves the session as it was" (seed: u32
 
 test "the usual area is as far as the label reaches by itself" (seed: u32) {
   acts = random_acts(seed)
-  label = acts[0].name[..1]
+  label = acts[0].label()
   var model = Model.new(0, model_size)
-  for act in acts.filter(each => each.name.starts_with(label)) { model.perform(act, 0) }
+  for act in acts.filter(each => each.label() == label) { model.perform(act, 0) }
   reach = model.memories.map((_, memory) => memory.hole.start + memory.size).max() else 0
 
   var session = session_after(acts)
@@ -1009,11 +974,11 @@ fn check_drawings(answer: Str, heaps: [List<Text>]) {
 
 test "each byte is drawn with its label's letter, in the session and in a replay" (seed: u32) {
   acts = random_acts(seed, "abcdefghijklmnopqrstuvwxyz")
-  (label, border) = (acts[0].name[..1], model_size - each(1, 12))
+  (label, border) = (acts[0].label(), model_size - each(1, 12))
   var own = Model.new(0, model_size), areas = [Model.new(0, border), Model.new(border, model_size)]
   for act in acts {
     own.perform(act, 0)
-    areas[Int(act.name.starts_with(label))].perform(act, 0)
+    areas[Int(act.label() == label)].perform(act, 0)
   }
 
   var session = session_after(acts)
@@ -1052,13 +1017,13 @@ fn check_letters(answer: Str, map: Str, model: Model, label_count: Int) {
 test "a drawing by why has its own key, or no letter that map gave another label" (seed: u32) {
   // A capital competes with its small letter.
   acts = random_acts(seed, "aAbBcCdDeEfFgGhHiIjJ"[..each(12, 13, 20)])
-  (label, border) = (acts[0].name[..1], model_size - 4)
+  (label, border) = (acts[0].label(), model_size - 4)
   label_count = Set.of(acts.map(act => act.name[0])).size
   var own = Model.new(0, model_size), areas = [Model.new(0, border), Model.new(border, model_size)]
   var session = session_after(acts)
   map = say(edit session, "map")
   for act in acts {
-    edit area = areas[Int(act.name.starts_with(label))]
+    edit area = areas[Int(act.label() == label)]
     own.perform(act, 0)
     area.perform(act, 0)
     if act.size is none { continue }
@@ -1079,7 +1044,7 @@ test "a drawing by why has its own key, or no letter that map gave another label
 
 test "questions that are asked together get the answers that they would alone" (seed: u32) {
   acts = random_acts(seed)
-  label = acts[0].name[..1]
+  label = acts[0].label()
   lines = [
     "replay {label}",
     "why",
@@ -1091,7 +1056,7 @@ test "questions that are asked together get the answers that they would alone" (
     "compare {label}",
   ]
   var session = Session.new(false)
-  _ = say(edit session, "heap {model_size}\n" + acts.map(act => act.line()).join("\n"))
+  _ = say(edit session, trace_text(model_size, acts))
   replies = session.ask(lines.filter_map(line => commands.parse(line)))
   expect session == session_after(acts)
   for index, line in lines { expect replies[index].text() == say(edit session, line) }
