@@ -1,7 +1,7 @@
 import random
 import ./commands
 import ./landings { Landing }
-import ./plain_arena { Arena }
+import ./testing/plain_arena { Arena }
 import ./seats { Seats }
 import ./testing/samples { server_trace }
 import ./trace { Name }

@@ -1,5 +1,5 @@
 import random
-import ./plain_arena { Arena }
+import ./testing/plain_arena { Arena }
 
 // Sizes are multiples of `unit`, give or take a byte, so that they fall on both sides of `large`.
 fn compare_with_arena<A: Width>(seed: u32, unit: Int) {

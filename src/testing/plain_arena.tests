@@ -6,8 +6,8 @@
 // that's large enough. Nodes are dropped when they're empty but never merged, which still keeps the
 // height logarithmic in the number of allocations.
 import random
-import ./landings { Landing }
-import ./layout { Amount, Block, Layout, RequestId }
+import ../landings { Landing }
+import ../layout { Amount, Block, Layout, RequestId }
 
 // A block and the hole after it, which may be empty. The first slot of an arena has no block, and
 // stands for the hole at the bottom. It's never removed.
