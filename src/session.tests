@@ -1,9 +1,12 @@
 // These tests give a session lines of text, and read its answers as a user would.
 import random
-import ./testing/acts { Act, label_in, number_in, random_acts, trace_text }
+import ./testing/acts { Act, label_in, random_acts, trace_text }
 import ./testing/asking { answer_to, say }
+import ./testing/byte_model { Model }
+import ./testing/model_checks {
+  About, check_and_follow, check_answer, check_replay, model_size, session_after,
+}
 import ./testing/samples { pinned }
-import ./testing/wording { bytes_text, plural }
 
 test "a refusal is explained by the blocks that split the heap" {
   expect answer_to(pinned + "alloc big 9\nwhy") == """
@@ -477,217 +480,6 @@ test "a replay's drawing has that key too, before the one that's up close" {
     """
 }
 
-// A run of bytes, and the names of the blocks that have any of them.
-data Run { start: Int, end: Int, names: List<Text> }
-
-// What the model saw as it placed a block.
-data Memory { size: Int, step: Int, hole: Run, skipped: Int, below: Text, widener: Text }
-
-// The model is written from the spec, for one area. It keeps the name of each byte's block, or ""
-// if it's free, and the last block whose freeing left that byte in a larger hole.
-type Model {
-  start: Int,
-  owners: List<Text>,
-  wideners: List<Text>,
-  asked: List<Text> = [],
-  memories: Map<Text, Memory> = Map(),
-  freed_at: Map<Text, Int> = Map(),
-}
-
-fn Model.new(start: Int, end: Int) -> Model {
-  Model { start, owners: List<Text>.filled(end, ""), wideners: List<Text>.filled(end, "") }
-}
-
-// The hole that would be left by freeing all that has a byte from `from` up to `to`.
-fn Model.opened(self, from: Int, to: Int) -> Run {
-  names = Set.of(@owners[from..to].filter(owner => owner != "")).keys()
-  var start = from, end = to
-  while start > @start and (@owners[start - 1] == "" or names.has(@owners[start - 1])) {
-    start -= 1
-  }
-
-  while end < @owners.size and (@owners[end] == "" or names.has(@owners[end])) { end += 1 }
-  Run { start, end, names }
-}
-
-fn Model.bytes_of(self, names: [Text]) -> Int { @owners.count(owner => names.has(owner)) }
-
-fn Model.widest_below(self, end: Int) -> Int {
-  @owners[@start..end].split_where(owner => owner != "").map(bytes => bytes.size).max() else 0
-}
-
-// Tries the request at every address, and picks the fewest blocks, then bytes, then the lowest.
-fn Model.best_run(self, size: Int) -> Run? {
-  List
-    .filled_by(
-      max(@owners.size - @start - size + 1, 0),
-      i => @opened(@start + i, @start + i + size),
-    )
-    .min_by(run => (run.names.size, @bytes_of(run.names), run.start))
-}
-
-fn Model.perform(edit self, act: Act, step: Int) {
-  if act.size is some(size) {
-    @asked.push(act.name)
-    hole = @best_run(size) else return
-    if not hole.names.is_empty() { return }
-    @memories[act.name] = Memory {
-      size,
-      step,
-      hole,
-      skipped: @widest_below(hole.start),
-      below: if hole.start == @start { "" } else { @owners[hole.start - 1] },
-      widener: @wideners[hole.start],
-    }
-
-    for at in hole.start..hole.start + size { @owners[at] = act.name }
-  } else {
-    first = @owners.find(act.name) else return
-    hole = @opened(first, first + 1)
-    for at in hole.start..hole.end { (@owners[at], @wideners[at]) = ("", act.name) }
-    @freed_at[act.name] = step
-  }
-}
-
-fn Run.text(self) -> Text { "a hole of {@end - @start}B at {bytes_text(@start)}" }
-
-fn Model.fate(self, name: Str) -> Text {
-  if @freed_at.get(name) is some(step) {
-    "{name}, freed in step {step}"
-  } else {
-    "{name}, still there"
-  }
-}
-
-// Returns none if the request was refused.
-fn Model.story(self, name: Str) -> Text? {
-  Memory { size, step, hole, skipped, below, widener } = try @memories.get(name)
-  place = if below == "" { "at the very bottom" } else { "right after {@fate(below)}" }
-  past = if widener == "" {
-    " of memory that had never been used"
-  } else {
-    ", last widened by {@fate(widener)}"
-  }
-
-  "{name} ({size}B) landed at {bytes_text(hole.start)} in step {step}, {place}.\n"
-    + "  The lowest hole that fit was {hole.end - hole.start}B{past}.\n"
-    + if skipped == 0 {
-      ""
-    } else {
-      "  The holes below it were too small: the widest was {skipped}B.\n"
-    }
-}
-
-fn Model.is_short_of(self, size: Int) -> Bool {
-  @owners[@start..].count(owner => owner == "") < size
-}
-
-// Each blocker goes with those of its label that a range could reach without freeing another block.
-fn Model.free_line(self, names: [Text]) -> Text {
-  var words = List<Text>()
-  for name in names {
-    (label, own) = (label_in(name), number_in(name))
-    others = @owners.filter(owner => label_in(owner) == label and not names.has(owner))
-    run = names
-      .filter(each => label_in(each) == label)
-      .map(each => number_in(each))
-      .filter(
-        number => not others.any(other => min(own, number) < number_in(other) < max(own, number))
-      )
-      .sorted()
-    words.push_unique(if run.size < 3 { name } else { "{label}#{run[0]}-{run[run.size - 1]}" })
-  }
-
-  "free {words.join(" ")}"
-}
-
-// The lines that say whose these blockers are.
-fn Model.tally(self, names: [Text]) -> Text {
-  if names.size <= 6 { return "" }
-  var left = copy names, text = ""
-  while not left.is_empty() {
-    groups = left.map(name => left.filter(other => label_in(other) == label_in(name)))
-    best = groups.min_by(group => {
-      first_use = @asked.find("{label_in(group[0])}#1") else panic("it's in the same area")
-      (-group.size, -@bytes_of(group), first_use)
-    }) else panic("some are left")
-
-    (title, told) = if text.count("\n") < 6 {
-      (label_in(best[0]), best)
-    } else {
-      ("the rest", left)
-    }
-
-    text.add("  {title}: {@bytes_of(told)}B in {plural(told.size, "block")}\n")
-    left = left.filter(name => not told.has(name))
-  }
-
-  text
-}
-
-// How the answer about an earlier refusal ends, if it was asked with `all`.
-fn Model.ending(self, size: Int, step: Int) -> Text {
-  now = "\nNow, after step {step}, "
-  if @is_short_of(size) {
-    return "{now}it's a plain shortage, and not fragmentation.\n"
-  }
-
-  best = @best_run(size) else panic("the area has that many bytes")
-  if best.names.is_empty() { return "{now}it fits, in {best.text()}.\n" }
-  blocks = plural(best.names.size, "block")
-  "{now}freeing {blocks} opens {best.text()}:\n  {@free_line(best.names)}\n"
-}
-
-type About = present | past | replay
-
-// Checks an answer to `why ... all`, and returns the line that frees the blocks that it blames.
-// That line isn't printed for the session's past, and a replay only has its names.
-fn Model.check_answer(self, size: Int, answer: Str, about: About = :present) -> Text? {
-  is_short = @is_short_of(size)
-  expect answer.contains("plain shortage") == is_short
-  if is_short {
-    expect not answer.contains("It fits") and not answer.contains("  free ")
-    return none
-  }
-
-  best = @best_run(size) else panic("the area has that many bytes")
-  if best.names.is_empty() {
-    expect answer.contains("\nIt fits, in {best.text()}.\n") and not answer.contains("  free ")
-    return none
-  }
-
-  stories = best.names.map(name => @story(name) else panic("it has a block")).join("")
-  advice = @free_line(best.names)
-  expect answer.contains("\nThat's fragmentation: ") and not answer.contains("It fits")
-  expect answer.contains(
-    "holding {@bytes_of(best.names)}B. No fewer would do.\n{@tally(best.names)}\n{stories}\nFree"
-  )
-  expect answer.contains("  free ") == (about is :present)
-  match about {
-    :present => expect answer.contains("{best.text()}:\n  {advice}\n")
-    :past => expect answer.ends_with("{best.text()}.\n")
-    :replay => expect answer.contains("{best.text()}:\n  {advice.trim_prefix("free ")}\n")
-  }
-
-  advice
-}
-
-const model_size = 40
-
-fn session_after(acts: [Act]) -> Session {
-  var session = Session.new(false)
-  _ = say(edit session, trace_text(model_size, acts) + "map")
-  session
-}
-
-// Follows any advice that the answer gives, on a session that has only had these acts.
-fn check_and_follow(acts: [Act], model: Model, size: Int, answer: Str, about: About = :present) {
-  advice = model.check_answer(size, answer, about) else return
-  var session = session_after(acts)
-  expect say(edit session, "{advice}\nalloc wanted {size}\nwhy wanted#1")
-    .starts_with("wanted#1 ({size}B) landed at")
-}
-
 test "every answer agrees with a model, and its advice works" (seed: u32) {
   acts = random_acts(seed)
   var session = session_after(acts), model = Model.new(0, model_size)
@@ -727,7 +519,7 @@ test "a tally agrees with a model" (seed: u32) {
   var session = session_after(acts), model = Model.new(0, model_size)
   for index, act in acts { model.perform(act, index + 1) }
   for size in 14..=27 {
-    _ = model.check_answer(size, say(edit session, "why {size} all"))
+    _ = check_answer(model, size, say(edit session, "why {size} all"))
   }
 }
 
@@ -869,53 +661,6 @@ test "a request that only the replay grants has its own letter, even among many 
 test "either area may have no bytes" {
   expect answer_to(pinned + "replay log 16 why").contains("The other area has the whole heap.")
   expect answer_to(pinned + "alloc big 17\nreplay big").contains("the top 0 of the same 16B")
-}
-
-// Checks all that a replay says of each request, given the size that the label's area should have.
-fn check_replay(edit session: Session, acts: [Act], label: Str, command: Str, area_size: Int) {
-  border = model_size - area_size
-  var models = [Model.new(0, border), Model.new(border, model_size)]
-  for index, act in acts {
-    edit model = models[Int(act.label() == label)]
-    model.perform(act, index + 1)
-    if act.size is some(size) and not model.memories.has(act.name) {
-      answer = say(edit session, "{command} why {act.name} all")
-      expect answer.contains("\n{act.name} ({size}B) was refused at step {index + 1}, in the ")
-      _ = model.check_answer(size, answer, :replay)
-    }
-  }
-
-  // With no question, it compares the replay with the session.
-  var own = Model.new(0, model_size)
-  for act in acts { own.perform(act, 0) }
-  asked = acts.filter(act => act.size is not none).map(act => act.name)
-  before = asked.filter(name => not own.memories.has(name))
-  after = asked.filter(name => not models.any(model => model.memories.has(name)))
-  comparison = say(edit session, command)
-  expect comparison.contains(
-    "goes from {bytes_text(own.widest_below(model_size))} to {bytes_text(models[0].widest_below(border))} "
-      + "in the main area, and refusals from {before.size} to {after.size}.\n"
-  )
-
-  for (title, names) in [
-    ("Now granted", before.filter(name => not after.has(name))),
-    ("Still refused", before.filter(name => after.has(name))),
-    ("Newly refused", after.filter(name => not before.has(name))),
-  ] {
-    expect comparison.contains("  {title}: ") == not names.is_empty()
-    if names.last() is some(last) { expect comparison.contains("  {title}: {last} (") }
-  }
-
-  for model in models {
-    for name in model.memories.keys() {
-      story = model.story(name) else panic("it was granted")
-      expect say(edit session, "{command} why {name}").contains(".\n{story}That was only a replay.")
-    }
-  }
-
-  for size in [1, 5, 9] {
-    _ = models[0].check_answer(size, say(edit session, "{command} why {size} all"), :replay)
-  }
 }
 
 test "a replay agrees with a model, and leaves the session as it was" (seed: u32, pick: u8) {
