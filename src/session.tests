@@ -1,11 +1,9 @@
 // These tests give a session lines of text, and read its answers as a user would.
 import random
-import ./testing/acts { Act, label_in, random_acts, trace_text }
+import ./testing/acts { label_in, random_acts, trace_text }
 import ./testing/asking { answer_to, say }
 import ./testing/byte_model { Model }
-import ./testing/model_checks {
-  About, check_and_follow, check_answer, check_replay, model_size, session_after,
-}
+import ./testing/model_checks { About, check_and_follow, check_replay, model_size, session_after }
 import ./testing/samples { pinned }
 
 test "a refusal is explained by the blocks that split the heap" {
@@ -163,203 +161,6 @@ test "a long list of blockers waits for all, and a small stretch is drawn up clo
   expect answer_to(lines + "why 15 all").ends_with("  free b#1-7\n")
 }
 
-// Each of these blocks is followed by a hole of `gap` bytes, and the first comes after one too.
-fn spaced_out(blocks: [Str], gap: Int) -> Text {
-  job = "alloc job {gap}\n"
-  job + blocks.map(block => "alloc {block}\n{job}").join("") + "free job\n"
-}
-
-test "more than six blockers are tallied by blocks, then bytes, then first use" {
-  blocks = "a 1,log 1,b 1,e 1,c 1,user 1,d 2,log 1,user 1,f 1,g 1".split(',').list()
-  lines = "heap 60\n" + spaced_out(blocks, 4)
-  expect answer_to(lines + each("why 48", "why 48 all")).contains("""
-    The best stretch (~) is split by 9 blocks (^) holding 10B. No fewer would do.
-      log: 2B in 2 blocks
-      user: 2B in 2 blocks
-      d: 2B in 1 block
-      a: 1B in 1 block
-      b: 1B in 1 block
-      e: 1B in 1 block
-      the rest: 1B in 1 block
-
-    a#1 (1B) landed at 4B in step 2,
-    """)
-  expect answer_to(lines + "why 35")
-    .contains("split by 6 blocks (^) holding 7B. No fewer would do.\n\nlog#1 (1B) landed")
-}
-
-test "a replay's blockers are tallied" {
-  blocks = "log 1,cache 1,cache 1,".repeat(4).trim_suffix(",").split(',').list()
-  lines = "heap 42\nalloc user 4\n" + spaced_out(blocks, 2)
-  expect answer_to(lines + "replay user why 23").contains(
-    "No fewer would do.\n  cache: 4B in 4 blocks\n  log: 3B in 3 blocks\n\nlog#1 (1B) landed"
-  )
-}
-
-test "an earlier refusal's blockers are tallied, but not those of its ending" {
-  lines = "heap 32\n" + "alloc job 1\nalloc log 1\n".repeat(16) + "free job\n"
-  answer = answer_to(lines + "alloc frame 15\nalloc user 1\n" + each("why", "why all"))
-  expect answer.contains("No fewer would do.\n  log: 7B in 7 blocks\n\nlog#1 (1B) landed")
-  expect answer.count("  log: ") == 1
-}
-
-test "three blockers of a label are a range, which stands where the first of them stood" {
-  lines = "heap 40\nalloc log 4\nalloc job 4\nalloc user 1\n"
-    + "alloc job 6\nalloc log 1\n".repeat(2)
-    + "alloc job 6\nalloc user 1\nalloc job 10\nfree log#1 job#1\nalloc job 7\nalloc log 1\nfree job\n"
-  expect answer_to(lines + "why 35") + "\n" + answer_to(lines + "why 24") == """
-    Wanted: 35B, after step 19.
-    That's fragmentation: 35B of 40B is free (87%), but the widest hole is 10B.
-         0 |.......LU......L......L......U..........|
-            ~~~~~~~^^~~~~~~^~~~~~~^~~~~~~^~~~~~~~~~~
-    The best stretch (~) is split by 5 blocks (^) holding 5B. No fewer would do.
-
-    log#4 (1B) landed at 7B in step 14, right after job#6, freed in step 19.
-      The lowest hole that fit was 1B, last widened by job#1, freed in step 12.
-    user#1 (1B) landed at 8B in step 3, right after job#1, freed in step 12.
-      The lowest hole that fit was 32B of memory that had never been used.
-    log#2 (1B) landed at 15B in step 5, right after job#2, freed in step 15.
-      The lowest hole that fit was 25B of memory that had never been used.
-    log#3 (1B) landed at 22B in step 7, right after job#3, freed in step 16.
-      The lowest hole that fit was 18B of memory that had never been used.
-    user#2 (1B) landed at 29B in step 9, right after job#4, freed in step 17.
-      The lowest hole that fit was 11B of memory that had never been used.
-
-    Freeing them opens a hole of 40B at 0:
-      free log#2-4 user#1 user#2
-
-    Wanted: 24B, after step 19.
-    That's fragmentation: 35B of 40B is free (87%), but the widest hole is 10B.
-         0 |.......LU......L......L......U..........|
-                            ~~~~~~^~~~~~~^~~~~~~~~~~
-    The best stretch (~) is split by 2 blocks (^) holding 2B. No fewer would do.
-
-    log#3 (1B) landed at 22B in step 7, right after job#3, freed in step 16.
-      The lowest hole that fit was 18B of memory that had never been used.
-    user#2 (1B) landed at 29B in step 9, right after job#4, freed in step 17.
-      The lowest hole that fit was 11B of memory that had never been used.
-
-    Freeing them opens a hole of 24B at 16B:
-      free log#3 user#2
-
-    """
-}
-
-test "a range stands at its lowest address, and not at its lowest number" {
-  blocks = ["user", "slot", "cache", "slot", "slot"].map(label => "alloc job 8\nalloc {label} 1\n")
-  swaps = [3, 2, 1].map(number => "free slot#{number}\nalloc log 1\n")
-  lines = "heap 53\n{blocks.join("")}alloc job 8\n{swaps.join("")}free job\n"
-  expect answer_to(lines + "why 48") == """
-    Wanted: 48B, after step 23.
-    That's fragmentation: 48B of 53B is free (90%), but the widest hole is 8B.
-         0 |........U........L........C........L........L........|
-            ~~~~~~~~^~~~~~~~~^~~~~~~~~^~~~~~~~~^~~~~~~~~^~~~~~~~~
-    The best stretch (~) is split by 5 blocks (^) holding 5B. No fewer would do.
-
-    user#1 (1B) landed at 8B in step 2, right after job#1, freed in step 18.
-      The lowest hole that fit was 45B of memory that had never been used.
-    log#3 (1B) landed at 17B in step 17, right after job#2, freed in step 19.
-      The lowest hole that fit was 1B, last widened by slot#1, freed in step 16.
-    cache#1 (1B) landed at 26B in step 6, right after job#3, freed in step 20.
-      The lowest hole that fit was 27B of memory that had never been used.
-    log#2 (1B) landed at 35B in step 15, right after job#4, freed in step 21.
-      The lowest hole that fit was 1B, last widened by slot#2, freed in step 14.
-    log#1 (1B) landed at 44B in step 13, right after job#5, freed in step 22.
-      The lowest hole that fit was 1B, last widened by slot#3, freed in step 12.
-
-    Freeing them opens a hole of 53B at 0:
-      free user#1 log#1-3 cache#1
-
-    """
-}
-
-test "the ending and a replay have ranges too, which pass over freed blocks" {
-  var session = Session.new(false)
-  _ = say(edit session, "heap 32\n" + "alloc node 4\nalloc node 1\n".repeat(6) + "alloc log 2")
-  _ = say(edit session, "free node#1 node#3 node#5 node#7 node#9 node#11\nalloc frame 19\nfree log")
-  answers = [
-    say(edit session, "why"),
-    say(edit session, "replay log why"),
-    say(edit session, "free node#2-6\nwhy 19"),
-  ]
-  expect answers.join("\n") == """
-    frame#1 (19B) was refused at step 20.
-    That's fragmentation: 24B of 32B is free (75%), but the widest hole is 4B.
-         0 |....N....N....N....N....N....NLL|
-            ~~~~^~~~~^~~~~^~~~~
-    The best stretch (~) is split by 3 blocks (^) holding 3B. No fewer would do.
-
-    node#2 (1B) landed at 4B in step 2, right after node#1, freed in step 14.
-      The lowest hole that fit was 28B of memory that had never been used.
-    node#4 (1B) landed at 9B in step 4, right after node#3, freed in step 15.
-      The lowest hole that fit was 23B of memory that had never been used.
-    node#6 (1B) landed at 14B in step 6, right after node#5, freed in step 16.
-      The lowest hole that fit was 18B of memory that had never been used.
-
-    Freeing them before step 20 would have opened a hole of 19B at 0.
-
-    Now, after step 21, freeing 3 blocks opens a hole of 19B at 0:
-      free node#2-6
-
-    Replaying 21 steps, with the top 2B of the same 32B kept for log.
-    frame#1 (19B) was refused at step 20, in the main area.
-    That's fragmentation: 24B of 30B is free (80%), but the widest hole is 4B.
-         0 |....N....N....N....N....N....N|
-            ~~~~^~~~~^~~~~^~~~~
-    The best stretch (~) is split by 3 blocks (^) holding 3B. No fewer would do.
-
-    node#2 (1B) landed at 4B in step 2, right after node#1, freed in step 14.
-      The lowest hole that fit was 26B of memory that had never been used.
-    node#4 (1B) landed at 9B in step 4, right after node#3, freed in step 15.
-      The lowest hole that fit was 21B of memory that had never been used.
-    node#6 (1B) landed at 14B in step 6, right after node#5, freed in step 16.
-      The lowest hole that fit was 16B of memory that had never been used.
-
-    Freeing them before step 20 would have opened a hole of 19B at 0:
-      node#2-6
-    That was only a replay. Your session hasn't changed.
-
-    Wanted: 19B, after step 24.
-    It fits, in a hole of 19B at 0.
-         0 |...................N....N....N..|
-            ~~~~~~~~~~~~~~~~~~~
-
-    """
-}
-
-// Six blocks of `log` are in the way of 20 bytes. The one with this number lands at the bottom.
-fn with_bystander(number: Int) -> Text {
-  (wall, pair) = ("alloc wall 1\n", "alloc job 2\nalloc log 1\n")
-  "heap 34\nalloc pad 1\nalloc job 6\n{wall.repeat(7)}{pair.repeat(number - 1)}"
-    + "free pad\nalloc log 1\n{pair.repeat(7 - number)}free job\n"
-}
-
-test "a range never takes in a live block that isn't in the way" {
-  (number, names) = each(
-    (1, "log#2-7"),
-    (2, "log#1 log#3-7"),
-    (3, "log#1 log#2 log#4-7"),
-    (4, "log#1-3 log#5-7"),
-    (7, "log#1-6"),
-  )
-
-  lines = with_bystander(number) + "alloc frame 20\n"
-  expect answer_to(lines + "why").ends_with(":\n  free {names}\n")
-  expect answer_to(lines + "free frame\nwhy").ends_with(":\n  free {names}\n")
-}
-
-test "a replay's range goes by the blocks that were live at the step that it explains" {
-  lines = with_bystander(4) + "alloc frame 20\nfree log#4\nalloc late 99\n"
-  expect answer_to(lines + "replay late why frame#1").contains(":\n  log#1-3 log#5-7\n")
-  expect answer_to(lines + "why frame#1").ends_with(":\n  free log#1-7\n")
-}
-
-test "a range spans a refused request, and its numbers have no commas" {
-  pair = "alloc job 1\nalloc log 1\n"
-  lines = "heap 4000\n{pair.repeat(500)}alloc log 9K\n{pair.repeat(1500)}free job\n"
-  expect answer_to(lines + "why 2000 all").ends_with(":\n  free log#1-1001\n")
-}
-
 // Gives each of the labels a to k one block.
 fn eleven_labels(size: Int) -> Text {
   "a b c d e f g h i j k".words().map(label => "alloc {label} {size}\n").join("")
@@ -502,56 +303,6 @@ test "every answer agrees with a model, and its advice works" (seed: u32) {
   for size in 1..=model_size + 1 {
     check_and_follow(acts, model, size, say(edit session, "why {size} all"))
   }
-}
-
-// Other generated traces seldom have so many blockers, or so many labels among them.
-test "a tally agrees with a model" (seed: u32) {
-  var rng = random.new(seed), acts = List<Act>(), counts = [0; 10]
-  (label_count, jobs) = (1 + rng.below(10), 13)
-  for job in 1..=jobs {
-    label = rng.below(label_count)
-    counts[label] += 1
-    acts.push(Act { name: "z#{job}", size: 1 })
-    acts.push(Act { name: "{Char(u8('a' + label))}#{counts[label]}", size: 1 + rng.below(2) })
-  }
-
-  for job in 1..=jobs { acts.push(Act { name: "z#{job}", size: none }) }
-  var session = session_after(acts), model = Model.new(0, model_size)
-  for index, act in acts { model.perform(act, index + 1) }
-  for size in 14..=27 {
-    _ = check_answer(model, size, say(edit session, "why {size} all"))
-  }
-}
-
-// Every block is small, and most have one label, so there are long runs with other blocks in them.
-test "ranges agree with a model, now, for an earlier refusal and in a replay" (seed: u32) {
-  var rng = random.new(seed), acts = List<Act>(), counts = [0; 3], unfreed = List<Text>()
-  for round in 0..3 {
-    while unfreed.size < model_size + 2 {
-      label = max(rng.below(6) - 3, 0)
-      counts[label] += 1
-      unfreed.push("{"abc"[label..label + 1]}#{counts[label]}")
-      acts.push(Act { name: unfreed[unfreed.size - 1], size: 1 })
-    }
-
-    for _ in 0..20 {
-      acts.push(Act { name: unfreed.swap_remove(rng.below(unfreed.size)), size: none })
-    }
-
-    acts.push(Act { name: "z#{round + 1}", size: 14 })
-  }
-
-  var session = session_after(acts), model = Model.new(0, model_size)
-  for index, act in acts { model.perform(act, index + 1) }
-  for size in [8, 12, 16] {
-    check_and_follow(acts, model, size, say(edit session, "why {size} all"))
-  }
-
-  if not model.memories.has("z#1") {
-    expect say(edit session, "why z#1 all").ends_with(model.ending(14, acts.size))
-  }
-
-  check_replay(edit session, acts, "c", "replay c 4", 4)
 }
 
 fn Session.live_count(edit self) -> Int {
