@@ -4,7 +4,7 @@ import ./testing/acts { Act }
 import ./testing/asking { answer_to, say }
 import ./testing/byte_model { Model }
 import ./testing/model_checks { check_and_follow, check_replay, model_size, session_after }
-import ./session
+import ./session { Session }
 
 test "three blockers of a label are a range, which stands where the first of them stood" {
   lines = "heap 40\nalloc log 4\nalloc job 4\nalloc user 1\n"
@@ -77,7 +77,7 @@ test "a range stands at its lowest address, and not at its lowest number" {
 }
 
 test "the ending and a replay have ranges too, which pass over freed blocks" {
-  var session = session.Session.new(false)
+  var session = Session.new(false)
   _ = say(edit session, "heap 32\n" + "alloc node 4\nalloc node 1\n".repeat(6) + "alloc log 2")
   _ = say(edit session, "free node#1 node#3 node#5 node#7 node#9 node#11\nalloc frame 19\nfree log")
   answers = [
