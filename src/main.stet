@@ -4,16 +4,11 @@
 import cli
 import io
 import screen_io
-import sockets
 import system
-import tasks
 import terminal
-import extra/prompt
-import ./keyboard { Entry, cut_line_size }
+import ./prompt
 import ./script
 import ./shell { BadLine, OutputLost, Shell, print }
-
-const prompt_text = "heap> "
 
 // Explains a failed allocation by finding the blocks that stand between it and a large enough hole.
 // It runs each trace, and then reads more commands from standard input. `help` lists them.
@@ -26,47 +21,6 @@ data BadScript { message: Text }
 
 fn BadScript.new(name: Str, line: BadLine) -> BadScript {
   BadScript { message: "{name}:{line.number}: {line.message}" }
-}
-
-// Reads a line on a terminal that's too simple for a line editor. There Ctrl-C is a signal.
-fn read_plain_entry() -> Entry {
-  sockets.receive_signals([:int], signals => {
-    print(prompt_text)
-    tasks.cancel_when(() => read_whole_line(), () => { _ = signals.next() })
-  }) catch io.Error { reason: :canceled, .. } {
-    :interrupted
-  }
-}
-
-fn read_whole_line() -> Entry {
-  // This limit counts the newline, which the last line may not have.
-  found = io.read_stdin_line(cut_line_size) catch io.Error { reason: :too_large, .. } {
-    return :may_be_cut
-  }
-
-  line = found else return :eof
-  if line.size < cut_line_size { :text(line) } else { :may_be_cut }
-}
-
-fn converse(edit current: Shell) {
-  current.greet()
-  var editor = prompt.Input.new(prompt_text, [])
-  loop {
-    current.begin_entry()
-    entry = keyboard.read_entry(edit editor) catch terminal.NoTerminal(_) { read_plain_entry() }
-    match entry {
-      :text(typed) => current.run_entry(typed)
-      :may_be_cut => current.refuse(
-        "a line of {cut_line_size.with_commas()} bytes or more may have been cut, "
-          + "so it wasn't run. It can go in a trace file."
-      )
-      :interrupted => {}  // Ctrl-C drops the line, and not the session.
-      :eof => return
-    }
-
-    if current.has_quit { return }
-    current.echo()
-  }
 }
 
 fn run() {
@@ -87,7 +41,7 @@ fn run() {
   }
 
   if Terminal.is_terminal(:input) {
-    converse(edit current)
+    prompt.converse(edit current)
   } else {
     script.run_stream(edit current, io.stdin()) catch BadLine(line) {
       fail BadScript.new("standard input", line)

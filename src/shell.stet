@@ -2,7 +2,6 @@
 import io
 import ./batch { Batch }
 import ./commands
-import ./keyboard
 import ./replay
 import ./scanner { Part }
 import ./session { Session }
@@ -34,7 +33,8 @@ pub fn print(text: Str) {
   io.write_stdout(text) catch error { fail OutputLost { error } }
 }
 
-fn Shell.show(edit self, answer: Str) {
+// Prints an answer, with a blank line between it and the one before.
+pub fn Shell.show(edit self, answer: Str) {
   print(if @needs_gap { "\n{answer}" } else { answer })
   @needs_gap = true
 }
@@ -85,27 +85,11 @@ fn Shell.try_batch(edit self, batch: Batch) -> Bool {
   true
 }
 
-// Runs what was typed or pasted at the prompt, up to its first mistake, which it refuses.
-pub fn Shell.run_entry(edit self, entry: [u8]) {
-  @line_number = 0
-  {
-    @run_lines(entry)
-    @answer_waiting()
-  } catch BadLine(line) {
-    has_more = entry.lines()[line.number..].any(later => not later.trim().is_empty())
-    @refuse(line.message, if has_more { line.number } else { none })
-  }
-}
-
-// Reports a mistake at the prompt. `stopped_at` is its line's number, if its entry had more to run.
-pub fn Shell.refuse(edit self, message: Str, stopped_at: Int? = none) {
-  // This comes first, so that nothing that's typed in reply to the message is lost.
-  has_dropped = keyboard.drop_arrived()
-
-  var text = "{message}\n"
-  if stopped_at is some(number) { text.add("That was line {number.with_commas()}. ") }
-  if has_dropped or stopped_at is not none { text.add("The lines after it weren't run.\n") }
-  @show(text)
+// Runs some lines, which are counted from 1, and answers all of their questions.
+pub fn Shell.run_text(edit self, text: [u8]) {
+  @begin_script()
+  @run_lines(text)
+  @answer_waiting()
 }
 
 // Questions at the end are left for `answer_waiting`.
