@@ -513,6 +513,14 @@ test "a line that may have been cut can't be recalled, but can be pasted again" 
   })
 }
 
+test "a line that may have been cut is refused after Ctrl-Z too" with scenarios {
+  with_logs("xterm", process => {
+    enter(process, "free log#1\u{1a}{as_kept(long_free)}\rfree log", "may have been cut")
+    expect process.wait_for_exit(1s) is none
+    enter(process, "\rwhy 1", "Wanted: 1B, after step 2,000.")
+  })
+}
+
 fn pasted(lines: [Str]) -> Text { "\u{1b}[200~{lines.join("\r")}\u{1b}[201~" }
 
 test "a paste stops at its mistake, even before quit, and says so" with scenarios {

@@ -14,7 +14,7 @@ import ./shell { BadLine, Shell, print }
 
 const prompt_text = "heap> "
 
-// In that mode, Linux cuts a longer line down to this many bytes, and doesn't say so.
+// In the usual mode, Linux cuts a longer line down to this many bytes, and doesn't say so.
 const cut_line_size = 4095
 
 const cut_line_message = "a line of {cut_line_size.with_commas()} bytes or more may have been cut, "
@@ -125,8 +125,14 @@ fn read_edited_entry(edit editor: line_editor.Input) -> Entry {
   terminal.prompt(screen => with ScreenIo = screen, TypedAhead = Keys {} {
     ScreenIo.hold()
     look_ahead()
-    entry = with ScreenIo = KeysFirst {} { editor.read() }
-    if TypedAhead.is_refused() { return :may_be_cut }
+    stop_editing = tasks.Notify.new()
+    entry = tasks.cancel_on_wake(stop_editing, () => {
+      with ScreenIo = KeysFirst { stop_editing } { editor.read() }
+    }) catch canceled {
+      if TypedAhead.is_refused() { return :may_be_cut }
+      fail canceled
+    }
+
     match take entry {
       :text(typed) => :text(typed.into_bytes())
       :interrupted => :interrupted
@@ -136,7 +142,7 @@ fn read_edited_entry(edit editor: line_editor.Input) -> Entry {
 }
 
 // Takes the next line that's waiting, to measure it. Any later one is left where it is, since after
-// `quit` it's meant for the shell.
+// `quit` it's meant for whatever started this program.
 fn look_ahead() {
   var size = 0
   while next_keys(1, glance) is some([key]) {
@@ -168,9 +174,9 @@ fn Keys.pop(edit self) -> u8? { @unread.pop_front() }
 fn Keys.refuse(edit self) { @may_be_cut = true }
 fn Keys.is_refused(self) -> Bool { @may_be_cut }
 
-// Gives the line editor those keys, and then the terminal's. It never sees a line that's refused,
-// so none can come back from its history.
-type KeysFirst {}
+// Gives the line editor those keys, and then the terminal's. If their line was refused, it cancels
+// the editor instead, so that the line can't come back from the editor's history.
+type KeysFirst { stop_editing: tasks.Notify }
 
 KeysFirst is ScreenIo {
   forward size, palette, is_full_screen, release, draw, write, wait_for_resize
@@ -178,7 +184,12 @@ KeysFirst is ScreenIo {
   fn hold(self) {}  // It has been held since the look ahead.
 
   fn read(self, max_bytes: Size) -> ScreenIo.read {
-    if TypedAhead.is_refused() { return :closed }
+    if TypedAhead.is_refused() {
+      @stop_editing.wake_all()
+      _ = tasks.sleep(forever)  // The cancel ends this.
+      return :canceled
+    }
+
     if TypedAhead.pop() is some(key) { :bytes([key]) } else { ScreenIo.read(max_bytes) }
   }
 
