@@ -1,22 +1,19 @@
 // These tests run the real main on a simulated machine.
-import server/scenarios { CommandResult, HostProcess, becomes_true, run_command, start_command }
-import ./testing/samples { pinned, server_trace }
+import server/scenarios { CommandResult, run_command, start_command }
+import ./testing/samples { pinned, pinned_map, server_trace }
 
-const pinned_map = """
-  After step 6, 13B of 16B is free (81%). The widest hole is 6B.
-       0 |......L......LL.|
-  A cell is 1B: a dot is free, and a small letter is less than half used.
-    L log: 3B in 2 blocks
-
-  """
-
-fn with_tool(scene: fn()) {
-  twice = "alloc a 1\n\nfree a#1\nfree a#1\nmap\n"
-  scenarios.run(main, autostart: false, files: [("pinned", pinned), ("twice", twice)], scene)
+// Runs a scene that may start the real main, on a simulated machine that has these files. Other
+// modules' tests use this too, since they can't name main themselves.
+pub fn with_files(files: [(Str, Str)], scene: fn()) {
+  scenarios.run(main, autostart: false, files: files.map(x => (x.0, x.1.bytes)), scene)
 }
 
+pub fn with_pinned(scene: fn()) { with_files([("pinned", pinned)], scene) }
+
+pub fn with_server_trace(scene: fn()) { with_files([("server.trace", server_trace)], scene) }
+
 test "a trace is drawn once, whether it's loaded or piped" with scenarios {
-  with_tool(() => {
+  with_pinned(() => {
     expect run_command("pinned") == CommandResult { stdout: pinned_map }
     expect run_command("", input: pinned) == CommandResult { stdout: pinned_map }
     expect run_command("pinned", input: "map") == CommandResult { stdout: pinned_map }
@@ -26,20 +23,20 @@ test "a trace is drawn once, whether it's loaded or piped" with scenarios {
 }
 
 test "a blank line comes between answers" with scenarios {
-  with_tool(() => {
+  with_pinned(() => {
     expect run_command("pinned", input: "map\nmap").stdout == "{pinned_map}\n{pinned_map}"
   })
 }
 
 test "the map names the last refusal" with scenarios {
-  with_tool(() => {
+  with_pinned(() => {
     expect run_command("pinned", input: "alloc big 9\nalloc big 7").stdout
       .ends_with("Refused: 2 requests, most recently big#2 (7B) at step 8. Type why.\n")
   })
 }
 
 test "each way to go wrong has its message and exit code" with scenarios {
-  with_tool(() => {
+  with_files([("twice", "alloc a 1\n\nfree a#1\nfree a#1\nmap\n")], () => {
     expect run_command("twice") == CommandResult {
       exit_code: 1,
       stderr: "heapsplit: twice:4: a#1 was already freed, at step 2\n",
@@ -56,7 +53,7 @@ test "each way to go wrong has its message and exit code" with scenarios {
 }
 
 test "the answers before a bad line are printed, and none after it" with scenarios {
-  with_tool(() => {
+  with_pinned(() => {
     (bad, message) = each(
       ("why log#3", "the blocks of log are numbered from 1 to 2"),
       ("free log#3", "the blocks of log are numbered from 1 to 2"),
@@ -81,16 +78,12 @@ test "a block's number that has come loose is a mistake, in a file or a pipe" wi
   steps = "alloc log 8\n".repeat(count)
   text = "heap 32\n{steps}{bad}\n{steps}map\n"
   message = "{count + 2}: {word} isn't a block's name, such as log#3\n"
-  scenarios.run(main, autostart: false, files: [("slip", text)], () => {
+  with_files([("slip", text)], () => {
     expect run_command("slip")
       == CommandResult { exit_code: 1, stderr: "heapsplit: slip:{message}" }
     expect run_command("", input: text)
       == CommandResult { exit_code: 1, stderr: "heapsplit: standard input:{message}" }
   })
-}
-
-fn with_server_trace(scene: fn()) {
-  scenarios.run(main, autostart: false, files: [("server.trace", server_trace)], scene)
 }
 
 test "the range that why gives can be typed next" with scenarios {
@@ -197,7 +190,7 @@ test "ranges, names and labels mix on a line" with scenarios {
     + "alloc my-log 2\n".repeat(2)
     + "alloc user 4\n"
     + "free job#2\nfree job#1-4 job#3-4 job#3 my-log#2-2 user\nmap\nalloc next 16\nwhy next#1\n"
-  with_tool(() => {
+  with_pinned(() => {
     expect run_command("", input: lines) == CommandResult {
       stdout: """
         After step 15, 22B of 32B is free (68%). The widest hole is 16B.
@@ -216,7 +209,7 @@ test "ranges, names and labels mix on a line" with scenarios {
 
 test "a range takes in a refused request" with scenarios {
   lines = "heap 16\nalloc a 4\nalloc a 20\nalloc a 4\nalloc a 4\nfree a#1-3\nmap\nfree a#2\n"
-  with_tool(() => {
+  with_pinned(() => {
     expect run_command("", input: lines) == CommandResult {
       exit_code: 1,
       stderr: "heapsplit: standard input:8: a#2 was already freed, at step 6\n",
@@ -234,7 +227,7 @@ test "a range takes in a refused request" with scenarios {
 
 test "a range can't end with a block that was never asked for" with scenarios {
   lines = "heap 16\n" + "alloc log 2\n".repeat(3) + "map\nfree log#2-4\nmap\n"
-  with_tool(() => {
+  with_pinned(() => {
     expect run_command("", input: lines) == CommandResult {
       exit_code: 1,
       stderr: "heapsplit: standard input:6: the blocks of log are numbered from 1 to 3\n",
@@ -251,7 +244,7 @@ test "a range can't end with a block that was never asked for" with scenarios {
 
 test "a range can't run backward" with scenarios {
   lines = "heap 16\n" + "alloc log 2\n".repeat(3) + "free log#3-1\n"
-  with_tool(() => {
+  with_pinned(() => {
     expect run_command("", input: lines) == CommandResult {
       exit_code: 1,
       stderr: "heapsplit: standard input:5: log#3-1 runs backward: a range begins with its lower number\n",
@@ -261,7 +254,7 @@ test "a range can't run backward" with scenarios {
 
 test "a range has to have something left" with scenarios {
   lines = "heap 16\n" + "alloc log 2\n".repeat(4) + "free log#2-3\nmap\nfree log#1 log#2-3\n"
-  with_tool(() => {
+  with_pinned(() => {
     expect run_command("", input: lines) == CommandResult {
       exit_code: 1,
       stderr: "heapsplit: standard input:8: every block of log#2-3 has already been freed\n",
@@ -279,7 +272,7 @@ test "a range has to have something left" with scenarios {
 test "other comments stay comments" with scenarios {
   lines = "#1 of the demos\nheap 32\nalloc log 8 #1\nalloc log 8\nalloc job 8\nalloc user 4\n"
     + "free log#1 # 2 stays\nfree job #done, as in #7\n"
-  with_tool(() => {
+  with_pinned(() => {
     expect run_command("", input: lines) == CommandResult {
       stdout: """
         After step 6, 20B of 32B is free (62%). The widest hole is 8B.
@@ -294,14 +287,14 @@ test "other comments stay comments" with scenarios {
 }
 
 test "a question is answered before the change after it, however many wait" with scenarios {
-  with_tool(() => {
+  with_pinned(() => {
     expect run_command("pinned", input: "map\n".repeat(20) + "free log\nwhy 16\nquit\nmap").stdout
       .starts_with("{pinned_map}\n".repeat(20) + "Wanted: 16B, after step 8.\nIt fits")
   })
 }
 
 test "a byte-order mark and CR LF are dropped" with scenarios {
-  with_tool(() => {
+  with_pinned(() => {
     expect run_command("", input: "\u{feff}" + pinned.replace("\n", "\r\n"))
       == CommandResult { stdout: pinned_map }
   })
@@ -311,7 +304,7 @@ const inner_return = "a carriage return is in the middle of the line: end each l
 
 test "a trace with carriage returns for newlines is a mistake, however long" with scenarios {
   text = "# Two jobs\rheap 64\r" + "alloc job 40\r".repeat(each(2, 50_000))
-  scenarios.run(main, autostart: false, files: [("mac.trace", text)], () => {
+  with_files([("mac.trace", text)], () => {
     expect run_command("mac.trace", input: "why\n")
       == CommandResult { exit_code: 1, stderr: "heapsplit: mac.trace:1: {inner_return}\n" }
     expect run_command("", input: text)
@@ -321,7 +314,7 @@ test "a trace with carriage returns for newlines is a mistake, however long" wit
 
 test "a carriage return is passed over at either end of a line, but not inside it" with scenarios {
   lines = "heap 16\r\nalloc a 4 # first\r\r\n\ralloc map 4\r \nmap\r\nfree a\rmap\nmap\n"
-  with_tool(() => {
+  with_pinned(() => {
     expect run_command("", input: lines) == CommandResult {
       exit_code: 1,
       stderr: "heapsplit: standard input:5: {inner_return}\n",
@@ -340,7 +333,7 @@ test "a carriage return is passed over at either end of a line, but not inside i
 test "a file of several pieces does what it would through a pipe" with scenarios {
   steps = "alloc log 1 # {".".repeat(90)}\nalloc job 2\n".repeat(2500)
   text = "{steps}why job#9\nfree job\n{steps}{each("why 9", "free job#1", "quit")}\n{steps}map"
-  scenarios.run(main, autostart: false, files: [("long", text)], () => {
+  with_files([("long", text)], () => {
     piped = run_command("", input: text)
     expect piped.stdout.starts_with("job#9 (2B) landed at 25B in step 18")
     expect run_command("long")
@@ -349,7 +342,7 @@ test "a file of several pieces does what it would through a pipe" with scenarios
 }
 
 test "--help prints the usage, and runs nothing" with scenarios {
-  with_tool(() => {
+  with_pinned(() => {
     expect run_command(each("--help", "-h", "pinned --help"), input: "map") == CommandResult {
       stdout: """
         usage: heapsplit [TRACE...]
@@ -363,275 +356,9 @@ test "--help prints the usage, and runs nothing" with scenarios {
 }
 
 test "a reader that goes away ends the tool with 141" with scenarios {
-  with_tool(() => {
+  with_pinned(() => {
     process = start_command("pinned", piped_input: "map")
     process.close_output()
     expect process.wait_for_exit(1m) == 141
-  })
-}
-
-// A prompt reads a byte at a time, and each simulated read takes 2 ms.
-fn send(process: HostProcess, keys: Str, expected: Str) {
-  process.type_text(keys)
-  expect becomes_true(1s + 2ms * keys.size, () => process.terminal_output().contains(expected))
-}
-
-fn enter(process: HostProcess, line: Str, expected: Str) { send(process, "{line}\r", expected) }
-
-test "at a terminal, each change is drawn, and a slip doesn't end the session" with scenarios {
-  with_tool(() => {
-    process = start_command("NO_COLOR=1 TERM={each("xterm", "dumb")} pinned", has_terminal: true)
-    expect becomes_true(1s, () => process.terminal_output().contains("heap>"))
-    enter(process, "free log#3", "the blocks of log are numbered from 1 to 2")
-    enter(process, "free log #2", "#2 isn't a block's name, such as log#3")
-    enter(process, "free log#1", "|.............LL.|")
-    enter(process, "alloc big 9", "big#1 (9B) landed at 0.")
-    process.type_text("quit\r")
-    expect process.wait_for_exit(1s) == 0
-  })
-}
-
-test "the prompt recalls a line, takes a paste of several, and outlasts Ctrl-C" with scenarios {
-  with_tool(() => {
-    process = start_command("NO_COLOR=1 pinned", has_terminal: true)
-    expect becomes_true(1s, () => process.terminal_output().contains("heap>"))
-    enter(process, "alloc a 1", "a#1 (1B) landed at 0.")
-    enter(process, "\u{1b}[A", "a#2 (1B) landed at 1B.")
-    process.type_text("free a\u{3}")
-    expect process.wait_for_exit(1s) is none
-    enter(process, "\u{1b}[200~alloc b 1\ralloc c 2\u{1b}[201~", "|AABCC.L......LL.|")
-    process.type_text("\u{4}")
-    expect process.wait_for_exit(1s) == 0
-  })
-}
-
-// Without a line editor, the terminal drops the line itself, and the program only sees a signal.
-test "a prompt with no line editor outlasts Ctrl-C too" with scenarios {
-  with_tool(() => {
-    process = start_command("NO_COLOR=1 TERM=dumb pinned", has_terminal: true)
-    for prompts in 1..=3 {
-      expect becomes_true(1s, () => process.terminal_output().count("heap>") == prompts)
-      process.signal(:int)
-      expect process.wait_for_exit(10s) is none
-    }
-
-    enter(process, "alloc a 1", "|A.....L......LL.|")
-    process.type_text("quit\r")
-    expect process.wait_for_exit(1s) == 0
-  })
-}
-
-// Runs a scene at the prompt, with 2,000 live blocks of `log` that have a byte each. `ahead` is
-// typed while they load.
-fn with_logs(term: Str, ahead: Str = "", scene: fn(HostProcess)) {
-  logs = "heap 2000\n" + "alloc log 1\n".repeat(2000)
-  scenarios.run(main, autostart: false, files: [("logs", logs)], () => {
-    process = start_command("NO_COLOR=1 TERM={term} logs", has_terminal: true)
-    send(process, ahead, "heap>")
-    scene(process)
-  })
-}
-
-const long_free = "free" + List.filled_by(700, index => " log#{11 + index}").join("")
-
-test "the plain prompt refuses a line that the terminal has cut" with scenarios {
-  cut = long_free[..4095]
-  expect cut.ends_with(" log")
-  with_logs("dumb", process => {
-    enter(process, cut, "may have been cut, so it wasn't run. It can go in a trace file.")
-    expect becomes_true(1s, () => process.terminal_output().count("heap>") == 2)
-    enter(process, "free log#11", "After step 2,001, 1B of 2,000B is free")
-  })
-}
-
-// A line of this many bytes that frees log#1. Its start is a byte-order mark or nothing.
-fn padded_free(start: Str, size: Int) -> Text {
-  line = "{start}free log#1 # {"é".repeat(1000)}"
-  line + "x".repeat(size - line.size)
-}
-
-test "the plain prompt runs a line just when it's too short to have been cut" with scenarios {
-  size = each(4094, 4095, 4096, 9000)
-  line = padded_free(each("", "\u{feff}"), size)
-  with_logs("dumb", process => {
-    enter(
-      process,
-      "{line}\rwhy 2",
-      "Wanted: 2B, after step {if size < 4095 { "2,001" } else { "2,000" }}.",
-    )
-    expect process.terminal_output().count("may have been cut") == Int(size >= 4095)
-  })
-}
-
-test "so it does if the input ends with no newline" with scenarios {
-  size = each(4094, 4095, 4096)
-  with_logs("dumb", process => {
-    process.type_text(padded_free("", size))
-    process.close_input()
-    expect process.wait_for_exit(10s) == 0
-    expect process.terminal_output().contains("After step 2,001") == (size < 4095)
-    expect process.terminal_output().contains("may have been cut") == (size >= 4095)
-  })
-}
-
-test "a file, a pipe and the line editor take a longer line" with scenarios {
-  (logs, expected) = ("heap 2000\n" + "alloc log 1\n".repeat(2000), "After step 2,700, 700B of")
-  scenarios.run(main, autostart: false, files: [("long", logs + long_free)], () => {
-    expect run_command("TERM=dumb long").stdout.starts_with(expected)
-    expect run_command("TERM=dumb", input: logs + long_free).stdout.starts_with(expected)
-  })
-
-  with_logs("xterm", process => enter(process, pasted([long_free]), expected))
-}
-
-// What Linux leaves of a line that's typed while the program is busy.
-fn as_kept(line: Str) -> Str { line.first_bytes(4095) }
-
-// What's left of each of these lines, once it's cut, is a right command that frees other blocks.
-test "a line that's typed during a wait is run whole, or refused" with scenarios {
-  set_time_limit(120s)
-  size = each(40, 4094, 4095, 4096, 4097, 9000)
-  line = "free log#1 log#2" + "log#300".pad_start(size - 16)
-  (before, has_newline) = (each("", "free log#9\r"), each(true, false))
-  with_logs("xterm", before + as_kept(line) + if has_newline { "\r" } else { "" }, process => {
-    expect process.wait_for_exit(20s) is none
-    enter(process, "\rwhy 1", "Wanted: 1B")
-
-    is_refused = size >= 4095
-    step = 2000 + before.count("free") + if is_refused { 0 } else { 3 }
-    expect process.terminal_output().contains("Wanted: 1B, after step {step.with_commas()}.")
-    expect process.terminal_output().count("may have been cut") == Int(is_refused)
-  })
-}
-
-test "a line that may have been cut can't be recalled, but can be pasted again" with scenarios {
-  with_logs("xterm", as_kept(long_free) + "\r", process => {
-    expect process.wait_for_exit(20s) is none
-    enter(process, "\u{1b}[A\rwhy 1", "Wanted: 1B, after step 2,000.")
-    expect process.wait_for_exit(1s) is none
-    enter(process, pasted([long_free]), "After step 2,700, 700B of")
-  })
-}
-
-test "a line that may have been cut is refused after Ctrl-Z too" with scenarios {
-  with_logs("xterm", process => {
-    enter(process, "free log#1\u{1a}{as_kept(long_free)}\rfree log", "may have been cut")
-    expect process.wait_for_exit(1s) is none
-    enter(process, "\rwhy 1", "Wanted: 1B, after step 2,000.")
-  })
-}
-
-fn pasted(lines: [Str]) -> Text { "\u{1b}[200~{lines.join("\r")}\u{1b}[201~" }
-
-test "a paste stops at its mistake, even before quit, and says so" with scenarios {
-  with_logs("xterm", process => {
-    enter(
-      process,
-      pasted(["heap 64", "alloc a 8", "why a#9", "quit"]),
-      "numbered from 1 to 1\r\nThat was line 3. The lines after it weren't run.\r\n",
-    )
-
-    expect process.wait_for_exit(1s) is none
-    enter(process, "alloc b 8", "b#1 (8B) landed at 8B.")
-  })
-}
-
-test "the plain prompt can't tell a paste from typing, so it runs each line" with scenarios {
-  with_logs("dumb", process => {
-    enter(process, "heap 64\ralloc a 8\rwhy a#9\ralloc b 8\rquit", "b#1 (8B) landed at 8B.")
-    expect process.wait_for_exit(1s) == 0
-    expect not process.terminal_output().contains("That was line")
-  })
-}
-
-table PastedLine | text: Str        | is_wrong: Bool {
-  request        | "alloc a 1"      | false
-  question       | "map"            | false
-  empty          | ""               | false
-  spaces         | "  "             | false
-  comment        | "# a note"       | false
-  quit           | "quit"           | false
-  bad_words      | "free log #2"    | true
-  bad_change     | "free log#1 job" | true
-  bad_question   | "why log#3"      | true
-  bad_replay     | "replay log 17"  | true
-}
-
-type Paste = List<PastedLine> where it.size <= 6
-
-test "a paste runs just the lines before its first mistake or quit" (paste: Paste) with scenarios {
-  stop = paste.find_where(line => line.is_wrong or line is :quit) else paste.size
-  steps = 7 + paste[..stop].count(line => line is :request)
-  with_tool(() => {
-    process = start_command("NO_COLOR=1 pinned", has_terminal: true)
-    enter(process, "alloc b 1", "After step 7,")  // A paste's lines are counted from its own start.
-    process.type_text(pasted(paste.map(line => line.text)) + "\r")
-    has_quit = paste.get(stop) == :quit
-    expect process.wait_for_exit(2s) == if has_quit { some(0) } else { none }
-
-    output = process.terminal_output()
-    has_dropped =
-      not has_quit and paste[min(stop + 1, paste.size)..].any(line => line is not :empty | :spaces)
-    expect output.count("That was line") == Int(has_dropped)
-    expect output.contains("\nThat was line {stop + 1}. The lines after it weren't run.\r\n")
-      == has_dropped
-    expect output.contains("After step {steps},") and not output.contains("After step {steps + 1},")
-    if not has_quit { enter(process, "why 1", "Wanted: 1B, after step {steps}.") }
-  })
-}
-
-// The ways that lines can come together, other than as one marked paste at the prompt.
-type Arrival = while_loading | unmarked | behind_a_marked_paste
-
-test "no input that came with a mistake is run, however it came" (
-  paste: Paste,
-  arrival: Arrival,
-  ends_midway: Bool,
-) with scenarios {
-  stop = paste.find_where(line => line.is_wrong or line is :quit) else paste.size
-  steps = 6 + paste[..stop].count(line => line is :request)
-  (has_quit, is_wrong) = (paste.get(stop) == :quit, paste.get(stop)?.is_wrong else false)
-  var keys = ""
-  for index, line in paste {
-    keys.add(
-      if index == 0 and arrival is :behind_a_marked_paste { pasted([line.text]) } else { line.text }
-    )
-    keys.add("\r")
-  }
-
-  if ends_midway { keys.add("alloc b 1") }
-  with_tool(() => {
-    process = start_command("NO_COLOR=1 pinned", has_terminal: true)
-    if arrival is not :while_loading { send(process, "", "heap>") }
-    process.type_text(keys)
-    expect process.wait_for_exit(2s) == if has_quit { some(0) } else { none }
-
-    has_dropped =
-      is_wrong and (ends_midway or paste[stop + 1..].any(line => line is not :empty | :spaces))
-    expect process.terminal_output().count("The lines after it weren't run.") == Int(has_dropped)
-    if has_quit { return }
-
-    // Enter only runs the unfinished line if there was no mistake.
-    enter(process, "\rwhy 1", "Wanted: 1B, after step {steps + Int(ends_midway and not is_wrong)}.")
-  })
-}
-
-test "input is dropped after a mistake until it pauses for a tenth of a second" with scenarios {
-  with_logs("xterm", process => {
-    process.type_text("free nope\r")
-    for _ in 0..20 {
-      expect process.wait_for_exit(80ms) is none
-      process.type_text("free log\r")
-    }
-
-    expect process.wait_for_exit(120ms) is none
-    enter(process, "why 1", "Wanted: 1B, after step 2,000.")
-  })
-}
-
-test "keys that are typed ahead still edit, recall and drop lines" with scenarios {
-  with_logs("xterm", process => {
-    keys = "free log#1-99\u{7f}\ralloc a 2\r\u{1b}[A\rfree log\u{3}why 1"
-    enter(process, keys, "Wanted: 1B, after step 2,011.\r\nIt fits, in a hole of 5B at 4B.")
   })
 }
