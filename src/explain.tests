@@ -1,4 +1,6 @@
 // What `why` answers: its verdict, its stories and its advice, for now and for an earlier refusal.
+import server/scenarios { CommandResult, run_command }
+import ./main { with_server_trace }
 import ./session { live_count }
 import ./testing/acts { random_acts }
 import ./testing/asking { answer_to, say }
@@ -211,4 +213,42 @@ test "any free line that why prints works if it's typed next, and no fewer would
       }
     }
   }
+}
+
+test "the range that why gives can be typed next" with scenarios {
+  with_server_trace(() => {
+    expect run_command("server.trace", input: "why\nfree log#6-8\nwhy 24K\n") == CommandResult {
+      stdout: """
+        frame#1 (24K) was refused at step 29.
+        That's fragmentation: 62,836B of 64K is free (95%), but the widest hole is 9K.
+             0 |............................UUUULLLL................l...........|
+           16K |........................ll...................l..................|
+           32K |.............Ll.......................l.........................|
+                              ~~~~~~~~~~~~~~~~~~~~~~~~^~~~~~~~~~~~~~~~~~~~~~~~~~
+           48K |..l...................................ll........................|
+                ~~^~~~~~~~~~~~~~~~~~~~~~~~~~~~~~~~~~~~^^~~~~~~~~~~~~~~~~~~~~~~~~
+        The best stretch (~) is split by 3 blocks (^) holding 224B. No fewer would do.
+
+        log#6 (64B) landed at 42,536B in step 12, right after job#6, freed in step 21.
+          The lowest hole that fit was 23,000B of memory that had never been used.
+        log#7 (96B) landed at 49,768B in step 14, right after job#7, freed in step 22.
+          The lowest hole that fit was 15,768B of memory that had never been used.
+        log#8 (64B) landed at 59,080B in step 16, right after job#8, freed in step 23.
+          The lowest hole that fit was 6,456B of memory that had never been used.
+
+        Freeing them opens a hole of 29,144B at 36,392B:
+          free log#6-8
+
+        Wanted: 24K, after step 32.
+        It fits, in a hole of 29,144B at 36,392B.
+             0 |............................UUUULLLL................l...........|
+           16K |........................ll...................l..................|
+           32K |.............Ll.................................................|
+                              ~~~~~~~~~~~~~~~~~~~~~~~~~~~~~~~~~~~~~~~~~~~~~~~~~~
+           48K |................................................................|
+                ~~~~~~~~~~~~~~~~~~~~~~~~~~~~~~~~~~~~~~~~~~~~~~~
+
+        """,
+    }
+  })
 }

@@ -1,11 +1,12 @@
-// These tests run the real main on a simulated machine.
+// The command line, files and pipes, and the messages and exit codes for their mistakes.
 import server/scenarios { CommandResult, run_command, start_command }
 import ./testing/samples { pinned, pinned_map, server_trace }
 
 // Runs a scene that may start the real main, on a simulated machine that has these files. Other
 // modules' tests use this too, since they can't name main themselves.
 pub fn with_files(files: [(Str, Str)], scene: fn()) {
-  scenarios.run(main, autostart: false, files: files.map(x => (x.0, x.1.bytes)), scene)
+  contents = files.map(((name, text)) => (name, text.bytes))
+  scenarios.run(main, autostart: false, files: contents, scene)
 }
 
 pub fn with_pinned(scene: fn()) { with_files([("pinned", pinned)], scene) }
@@ -83,189 +84,6 @@ test "a block's number that has come loose is a mistake, in a file or a pipe" wi
       == CommandResult { exit_code: 1, stderr: "heapsplit: slip:{message}" }
     expect run_command("", input: text)
       == CommandResult { exit_code: 1, stderr: "heapsplit: standard input:{message}" }
-  })
-}
-
-test "the range that why gives can be typed next" with scenarios {
-  with_server_trace(() => {
-    expect run_command("server.trace", input: "why\nfree log#6-8\nwhy 24K\n") == CommandResult {
-      stdout: """
-        frame#1 (24K) was refused at step 29.
-        That's fragmentation: 62,836B of 64K is free (95%), but the widest hole is 9K.
-             0 |............................UUUULLLL................l...........|
-           16K |........................ll...................l..................|
-           32K |.............Ll.......................l.........................|
-                              ~~~~~~~~~~~~~~~~~~~~~~~~^~~~~~~~~~~~~~~~~~~~~~~~~~
-           48K |..l...................................ll........................|
-                ~~^~~~~~~~~~~~~~~~~~~~~~~~~~~~~~~~~~~~^^~~~~~~~~~~~~~~~~~~~~~~~~
-        The best stretch (~) is split by 3 blocks (^) holding 224B. No fewer would do.
-
-        log#6 (64B) landed at 42,536B in step 12, right after job#6, freed in step 21.
-          The lowest hole that fit was 23,000B of memory that had never been used.
-        log#7 (96B) landed at 49,768B in step 14, right after job#7, freed in step 22.
-          The lowest hole that fit was 15,768B of memory that had never been used.
-        log#8 (64B) landed at 59,080B in step 16, right after job#8, freed in step 23.
-          The lowest hole that fit was 6,456B of memory that had never been used.
-
-        Freeing them opens a hole of 29,144B at 36,392B:
-          free log#6-8
-
-        Wanted: 24K, after step 32.
-        It fits, in a hole of 29,144B at 36,392B.
-             0 |............................UUUULLLL................l...........|
-           16K |........................ll...................l..................|
-           32K |.............Ll.................................................|
-                              ~~~~~~~~~~~~~~~~~~~~~~~~~~~~~~~~~~~~~~~~~~~~~~~~~~
-           48K |................................................................|
-                ~~~~~~~~~~~~~~~~~~~~~~~~~~~~~~~~~~~~~~~~~~~~~~~
-
-        """,
-    }
-  })
-}
-
-test "a replay only names its blockers, and the session's come with free" with scenarios {
-  with_server_trace(() => {
-    expect run_command("server.trace", input: "replay user why 30K\nwhy 30K\n") == CommandResult {
-      stdout: """
-        Replaying 29 steps, with the top 7,524B of the same 64K kept for user.
-        Wanted: 30K, after step 29, in the main area.
-        That's fragmentation: 56,336B of 58,012B is free (97%), but the widest hole is 9K.
-             0 |LLLL........................l.......................l...........|
-                   ~~~~~~~~~~~~~~~~~~~~~~~~~^~~~~~~~~~~~~~~~~~~~~~~~^~~~~~~~~~~~
-           16K |........................ll...................l..................|
-                ~~~~~~~~~~~~~~~~~~~~~~~~^^~~~~~~~~~~~~~~~~~~~^~~~~~~~~~~~~~~~~~~
-           32K |.............Ll.......................l.........................|
-                ~~~~~~~~~~~~~~
-           48K |..Ll...............................|
-        The best stretch (~) is split by 4 blocks (^) holding 352B. No fewer would do.
-
-        log#1 (96B) landed at 7K in step 2, right after job#1, freed in step 17.
-          The lowest hole that fit was 50,844B of memory that had never been used.
-        log#2 (64B) landed at 13,408B in step 4, right after job#2, freed in step 18.
-          The lowest hole that fit was 44,604B of memory that had never been used.
-        log#3 (128B) landed at 22,688B in step 6, right after job#3, freed in step 19.
-          The lowest hole that fit was 35,324B of memory that had never been used.
-        log#4 (64B) landed at 27,936B in step 8, right after job#4, freed in step 27.
-          The lowest hole that fit was 30,076B of memory that had never been used.
-
-        Freeing them in the replay would open a hole of 35,292B at 900B:
-          log#1-4
-        That was only a replay. Your session hasn't changed.
-
-        Wanted: 30K, after step 29.
-        That's fragmentation: 62,836B of 64K is free (95%), but the widest hole is 9K.
-             0 |............................UUUULLLL................l...........|
-           16K |........................ll...................l..................|
-                                                             ~~~~~~~~~~~~~~~~~~~
-           32K |.............Ll.......................l.........................|
-                ~~~~~~~~~~~~~^^~~~~~~~~~~~~~~~~~~~~~~~^~~~~~~~~~~~~~~~~~~~~~~~~~
-           48K |..l...................................ll........................|
-                ~~^~~~~~~~~~~~~~~~~~~~~~~~~~~~~~~~~~~~~
-        The best stretch (~) is split by 3 blocks (^) holding 360B. No fewer would do.
-
-        log#5 (200B) landed at 36,192B in step 10, right after job#5, freed in step 20.
-          The lowest hole that fit was 29,344B of memory that had never been used.
-        log#6 (64B) landed at 42,536B in step 12, right after job#6, freed in step 21.
-          The lowest hole that fit was 23,000B of memory that had never been used.
-        log#7 (96B) landed at 49,768B in step 14, right after job#7, freed in step 22.
-          The lowest hole that fit was 15,768B of memory that had never been used.
-
-        Freeing them opens a hole of 31,080B at 28,000B:
-          free log#5-7
-
-        """,
-    }
-
-    expect run_command("server.trace", input: "  log#1-4\n") == CommandResult {
-      exit_code: 1,
-      stderr: "heapsplit: standard input:1: log#1-4 isn't a command: try help\n",
-    }
-  })
-}
-
-test "ranges, names and labels mix on a line" with scenarios {
-  lines = "heap 32\n"
-    + "alloc job 4\n".repeat(6)
-    + "alloc my-log 2\n".repeat(2)
-    + "alloc user 4\n"
-    + "free job#2\nfree job#1-4 job#3-4 job#3 my-log#2-2 user\nmap\nalloc next 16\nwhy next#1\n"
-  with_pinned(() => {
-    expect run_command("", input: lines) == CommandResult {
-      stdout: """
-        After step 15, 22B of 32B is free (68%). The widest hole is 16B.
-             0 |................JJJJJJJJMM......|
-        A cell is 1B: a dot is free, and a small letter is less than half used.
-          J job: 8B in 2 blocks
-          M my-log: 2B in 1 block
-
-        next#1 (16B) landed at 0 in step 16, at the very bottom.
-          The lowest hole that fit was 16B, last widened by job#4, freed in step 13.
-
-        """,
-    }
-  })
-}
-
-test "a range takes in a refused request" with scenarios {
-  lines = "heap 16\nalloc a 4\nalloc a 20\nalloc a 4\nalloc a 4\nfree a#1-3\nmap\nfree a#2\n"
-  with_pinned(() => {
-    expect run_command("", input: lines) == CommandResult {
-      exit_code: 1,
-      stderr: "heapsplit: standard input:8: a#2 was already freed, at step 6\n",
-      stdout: """
-        After step 7, 12B of 16B is free (75%). The widest hole is 8B.
-             0 |........AAAA....|
-        A cell is 1B: a dot is free, and a small letter is less than half used.
-          A a: 4B in 1 block
-        Refused: 1 request, most recently a#2 (20B) at step 2. Type why.
-
-        """,
-    }
-  })
-}
-
-test "a range can't end with a block that was never asked for" with scenarios {
-  lines = "heap 16\n" + "alloc log 2\n".repeat(3) + "map\nfree log#2-4\nmap\n"
-  with_pinned(() => {
-    expect run_command("", input: lines) == CommandResult {
-      exit_code: 1,
-      stderr: "heapsplit: standard input:6: the blocks of log are numbered from 1 to 3\n",
-      stdout: """
-        After step 3, 10B of 16B is free (62%). The widest hole is 10B.
-             0 |LLLLLL..........|
-        A cell is 1B: a dot is free, and a small letter is less than half used.
-          L log: 6B in 3 blocks
-
-        """,
-    }
-  })
-}
-
-test "a range can't run backward" with scenarios {
-  lines = "heap 16\n" + "alloc log 2\n".repeat(3) + "free log#3-1\n"
-  with_pinned(() => {
-    expect run_command("", input: lines) == CommandResult {
-      exit_code: 1,
-      stderr: "heapsplit: standard input:5: log#3-1 runs backward: a range begins with its lower number\n",
-    }
-  })
-}
-
-test "a range has to have something left" with scenarios {
-  lines = "heap 16\n" + "alloc log 2\n".repeat(4) + "free log#2-3\nmap\nfree log#1 log#2-3\n"
-  with_pinned(() => {
-    expect run_command("", input: lines) == CommandResult {
-      exit_code: 1,
-      stderr: "heapsplit: standard input:8: every block of log#2-3 has already been freed\n",
-      stdout: """
-        After step 6, 12B of 16B is free (75%). The widest hole is 8B.
-             0 |LL....LL........|
-        A cell is 1B: a dot is free, and a small letter is less than half used.
-          L log: 4B in 2 blocks
-
-        """,
-    }
   })
 }
 

@@ -1,4 +1,6 @@
 // What `replay` answers, with and without a question.
+import server/scenarios { CommandResult, run_command }
+import ./main { with_server_trace }
 import ./testing/acts { random_acts }
 import ./testing/asking { answer_to, say }
 import ./testing/byte_model { Model }
@@ -81,4 +83,64 @@ test "the usual area is as far as the label reaches by itself" (seed: u32) {
   var session = session_after(acts)
   expect say(edit session, "replay {label}").contains("with the top {reach}B of")
   check_replay(edit session, acts, label, "replay {label}", reach)
+}
+
+test "a replay only names its blockers, and the session's come with free" with scenarios {
+  with_server_trace(() => {
+    expect run_command("server.trace", input: "replay user why 30K\nwhy 30K\n") == CommandResult {
+      stdout: """
+        Replaying 29 steps, with the top 7,524B of the same 64K kept for user.
+        Wanted: 30K, after step 29, in the main area.
+        That's fragmentation: 56,336B of 58,012B is free (97%), but the widest hole is 9K.
+             0 |LLLL........................l.......................l...........|
+                   ~~~~~~~~~~~~~~~~~~~~~~~~~^~~~~~~~~~~~~~~~~~~~~~~~^~~~~~~~~~~~
+           16K |........................ll...................l..................|
+                ~~~~~~~~~~~~~~~~~~~~~~~~^^~~~~~~~~~~~~~~~~~~~^~~~~~~~~~~~~~~~~~~
+           32K |.............Ll.......................l.........................|
+                ~~~~~~~~~~~~~~
+           48K |..Ll...............................|
+        The best stretch (~) is split by 4 blocks (^) holding 352B. No fewer would do.
+
+        log#1 (96B) landed at 7K in step 2, right after job#1, freed in step 17.
+          The lowest hole that fit was 50,844B of memory that had never been used.
+        log#2 (64B) landed at 13,408B in step 4, right after job#2, freed in step 18.
+          The lowest hole that fit was 44,604B of memory that had never been used.
+        log#3 (128B) landed at 22,688B in step 6, right after job#3, freed in step 19.
+          The lowest hole that fit was 35,324B of memory that had never been used.
+        log#4 (64B) landed at 27,936B in step 8, right after job#4, freed in step 27.
+          The lowest hole that fit was 30,076B of memory that had never been used.
+
+        Freeing them in the replay would open a hole of 35,292B at 900B:
+          log#1-4
+        That was only a replay. Your session hasn't changed.
+
+        Wanted: 30K, after step 29.
+        That's fragmentation: 62,836B of 64K is free (95%), but the widest hole is 9K.
+             0 |............................UUUULLLL................l...........|
+           16K |........................ll...................l..................|
+                                                             ~~~~~~~~~~~~~~~~~~~
+           32K |.............Ll.......................l.........................|
+                ~~~~~~~~~~~~~^^~~~~~~~~~~~~~~~~~~~~~~~^~~~~~~~~~~~~~~~~~~~~~~~~~
+           48K |..l...................................ll........................|
+                ~~^~~~~~~~~~~~~~~~~~~~~~~~~~~~~~~~~~~~~
+        The best stretch (~) is split by 3 blocks (^) holding 360B. No fewer would do.
+
+        log#5 (200B) landed at 36,192B in step 10, right after job#5, freed in step 20.
+          The lowest hole that fit was 29,344B of memory that had never been used.
+        log#6 (64B) landed at 42,536B in step 12, right after job#6, freed in step 21.
+          The lowest hole that fit was 23,000B of memory that had never been used.
+        log#7 (96B) landed at 49,768B in step 14, right after job#7, freed in step 22.
+          The lowest hole that fit was 15,768B of memory that had never been used.
+
+        Freeing them opens a hole of 31,080B at 28,000B:
+          free log#5-7
+
+        """,
+    }
+
+    expect run_command("server.trace", input: "  log#1-4\n") == CommandResult {
+      exit_code: 1,
+      stderr: "heapsplit: standard input:1: log#1-4 isn't a command: try help\n",
+    }
+  })
 }
