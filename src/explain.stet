@@ -23,17 +23,35 @@ const ask_for_all = "Ask again with all at the end to have each one named."
 // A stretch that covers fewer of the map's cells than this is also drawn by itself.
 const legible_cells = 16
 
+// Whose heap a scene shows, and whether the trace has gone on since.
+type Setting =
+  | present      // The session's heap, as it is now.
+  | past         // The session's heap, at an earlier step.
+  | replay_end   // A replay's heap, after the last step.
+  | replay_past  // A replay's heap, at an earlier step.
+
+fn Setting.of(heap: Heap, step: Step) -> Setting {
+  is_earlier = step < heap.step
+  if heap.apart is none {
+    if is_earlier { :past } else { :present }
+  } else {
+    if is_earlier { :replay_past } else { :replay_end }
+  }
+}
+
 // One area of a heap, as it was after some step.
 type Scene {
   trace: read Trace,
   heap: read Heap,
   area: Area,
   step: Step,
+  setting: Setting,
   tells_all: Bool,
   has_color: Bool,
 }
   claim @heap.follows(@trace) and @heap.remembers()
   claim @step <= @trace.steps().size
+  claim @setting == Setting.of(@heap, @step)
 
 pub fn answer(trace: Trace, heap: Heap, question: Question, has_color: Bool) -> Text {
   proved require heap.follows(trace) and heap.remembers()
@@ -45,7 +63,7 @@ pub fn answer(trace: Trace, heap: Heap, question: Question, has_color: Bool) -> 
         and heap.apart is none
         and is_wanted(trace, heap, question.subject, wanted)
         and window.diagnose(present, wanted) is :split(stretch) {
-      advises(trace, question.tells_all, "\n  free", result, present, stretch)
+      advises(trace, question.tells_all, :command, result, present, stretch)
     }
   }
 
@@ -54,6 +72,7 @@ pub fn answer(trace: Trace, heap: Heap, question: Question, has_color: Bool) -> 
     heap,
     area: :main,
     step: heap.step,
+    setting: Setting.of(heap, heap.step),
     tells_all: question.tells_all,
     has_color,
   }
@@ -70,33 +89,19 @@ pub fn answer(trace: Trace, heap: Heap, question: Question, has_color: Bool) -> 
   if heap.offset_of(id) is not none { return now.stories([id]) }
 
   // A refusal changes nothing, so the heap after its step is the one that refused it.
-  then = Scene { ..now, area: heap.area_of(trace.label_of(id)), step: trace.asked_at(id) }
+  (area, step) = (heap.area_of(trace.label_of(id)), trace.asked_at(id))
+  then = Scene { ..now, area, step, setting: Setting.of(heap, step) }
   refusal = "{block_text(trace, id)} was refused at {step_text(then.step)}{then.place()}.\n"
     + then.explain(trace.size_of(id))
-  if then.is_outdated() { refusal + "\n" + now.outlook(trace.size_of(id)) } else { refusal }
-}
-
-// The question is about this size, or about a refused request that had it.
-spec fn is_wanted(trace: Trace, heap: Heap, subject: Subject, wanted: Amount) -> Bool {
-  match subject {
-    :size(size) => size == wanted
-    :request(label, number) => any id: RequestId {
-      trace.is_called(id, Name { label, numbers: :one(number) })
-        and heap.noted_offset(id) is none
-        and trace.act(id, false).size == wanted
-    }
-    :last_refusal => heap.noted_refusals().last() is some(id)
-      and heap.noted_offset(id) is none
-      and trace.act(id, false).size == wanted
-  }
+  if then.setting is :past { refusal + "\n" + now.outlook(trace.size_of(id)) } else { refusal }
 }
 
 fn Scene.place(self) -> Text {
-  if @heap.apart is none { "" } else { ", in the {@area.name} area" }
+  match @setting {
+    :present | :past => ""
+    :replay_end | :replay_past => ", in the {@area.name} area"
+  }
 }
-
-// The session has gone on since, so a `free` line for this scene might not work any more.
-fn Scene.is_outdated(self) -> Bool { @heap.apart is none and @step < @heap.step }
 
 fn Scene.explain(self, wanted: Amount) -> Text {
   spec shown = @heap.layout(@trace, @area, @step)
@@ -112,8 +117,8 @@ fn Scene.explain(self, wanted: Amount) -> Text {
   claim match window.diagnose(shown, wanted) {
     :fits(hole) => result.starts_with("It fits, in {hole_text(hole)}.\n")
     :shortage => result.starts_with("That's a plain shortage, and not fragmentation.\n")
-    :split(stretch) => result.starts_with("That's fragmentation: ")
-      and (@is_outdated() or advises(@trace, @tells_all, @lead(), result, shown, stretch))
+    :split(stretch) =>
+      result.starts_with("That's fragmentation: ") and @gives_advice(result, shown, stretch)
   }
 
   layout = @heap.layout(@trace, @area, @step)
@@ -154,7 +159,7 @@ fn Scene.outlook(self, wanted: Amount) -> Text {
   claim match window.diagnose(shown, wanted) {
     :fits(hole) => result.ends_with("it fits, in {hole_text(hole)}.\n")
     :shortage => result.ends_with("it's a plain shortage, and not fragmentation.\n")
-    :split(stretch) => advises(@trace, @tells_all, "\n  free", result, shown, stretch)
+    :split(stretch) => advises(@trace, @tells_all, :command, result, shown, stretch)
   }
 
   layout = @heap.layout(@trace, @area, @step)
@@ -164,8 +169,8 @@ fn Scene.outlook(self, wanted: Amount) -> Text {
     :split(stretch) => {
       blocks = layout.blocks[stretch.first..stretch.last]
       advice = "freeing {sizes.count(blocks.size, "block")} opens {hole_text(stretch)}"
-      if @tells_all or blocks.size <= usual_stories {
-        advice + ":" + @free_line(layout, blocks)
+      if @names_each(blocks.size) {
+        advice + ":\n" + @free_line(layout, blocks)
       } else {
         "{advice}.\n{ask_for_all}\n"
       }
@@ -177,114 +182,28 @@ fn hole_text(stretch: Stretch) -> Text {
   "a hole of {sizes.text(stretch.end - stretch.start)} at {sizes.text(stretch.start)}"
 }
 
+// Shows the blocks that split the best stretch, and says how they came there and what to do.
 fn Scene.blame(self, layout: Layout, stretch: Stretch, key: Key, take whole: Picture) -> Text {
   proved require layout.shows(@heap.fates(@trace.steps()[..@step], @area))
-  claim @is_outdated() or advises(@trace, @tells_all, @lead(), result, layout, stretch)
+  claim @gives_advice(result, layout, stretch)
 
-  blocks = layout.blocks[stretch.first..stretch.last]
-  inside = Layout { start: stretch.start, end: stretch.end, blocks }
+  blockers = layout.blocks[stretch.first..stretch.last]
+  inside = Layout { start: stretch.start, end: stretch.end, blocks: blockers }
+  @stretch_drawing(inside, key, whole)
+    + summary(@trace, blockers)
+    + "\n"
+    + @blocker_stories(layout, stretch)
+    + "\n"
+    + @remedy(layout, stretch)
+}
+
+fn Scene.stretch_drawing(self, stretch: Layout, key: Key, take whole: Picture) -> Text {
   is_legible =
     stretch.end - stretch.start >= legible_cells * whole.cell_size or whole.cell_size == 1
   legend = @own_legend(whole, key)
-  var text = marked_rows(whole, inside, key) + legend
-  if not is_legible {
-    text += "Up close:\n" + marked_rows(Picture.new(@trace, inside, key, 1), inside, key)
-  }
-
-  bytes = sizes.text(blocks.sum(block => block.size()))
-  text.add("The best stretch (~) is split by {sizes.count(blocks.size, "block")} (^) holding ")
-  text.add("{bytes}. No fewer would do.\n")
-  if blocks.size > usual_stories { text.add(tally.text(@trace, blocks)) }
-  text.add("\n")
-
-  told = if @tells_all { blocks } else { blocks.first_items(usual_stories) }
-  ids = told.map(block => block.request)
-  proof landings.are_together(@trace, @heap, @area, @step, layout, stretch.first, ids)
-  text.add(@stories(ids))
-
-  opens = if @step < @heap.step {
-    "before {step_text(@step)} would have opened"
-  } else if @heap.apart is none {
-    "opens"
-  } else {
-    "in the replay would open"
-  }
-
-  if told.size < blocks.size {
-    text.add("... and {(blocks.size - told.size).with_commas()} more. {ask_for_all}\n\n")
-    text.add("Freeing all {blocks.size.with_commas()} {opens} {hole_text(stretch)}.\n")
-  } else {
-    text.add("\nFreeing {if blocks.size == 1 { "it" } else { "them" }} {opens} ")
-    text.add(hole_text(stretch))
-    if @is_outdated() {
-      text.add(".\n")
-    } else if @heap.apart is none {
-      text.add(":" + @free_line(layout, blocks))
-    } else {
-      text.add(":" + names_line(@trace, "\n ", layout, blocks))
-    }
-  }
-
-  text
-}
-
-// What comes before the blockers' names. Freeing a replay's might not help in the session.
-spec fn Scene.lead(self) -> [u8] {
-  if @heap.apart is none { "\n  free" } else { "\n " }
-}
-
-// Unless it only counts them, the answer ends with `lead` and the names of the stretch's blocks.
-spec fn advises(
-  trace: Trace,
-  tells_all: Bool,
-  lead: [u8],
-  text: [u8],
-  layout: Layout,
-  stretch: Stretch,
-) -> Bool {
-  stretch.first <= stretch.last <= layout.blocks.size
-    and if tells_all or stretch.last - stretch.first <= usual_stories {
-      blockers = layout.blocks[stretch.first..stretch.last]
-      any names: List<Name> {
-        naming.are_just(trace, names, layout.blocks, blockers)
-          and naming.are_in_order(trace, names, blockers)
-          and text.ends_with(lead + spellings(names) + "\n")
-      }
-    }
-}
-
-spec fn spellings(names: [Name]) -> [u8] { names.flat_map(name => " " + name.spelling()) }
-
-fn Scene.free_line(self, layout: Layout, blocks: [Block]) -> Text {
-  // It's there to be typed, so it's only printed for the session's own heap, as it is now.
-  proved require @step == @heap.step and @heap.apart is none
-  proved require naming.are_by_address(blocks)
-  claim any names: List<Name> {
-    naming.are_just(@trace, names, layout.blocks, blocks)
-      and naming.are_in_order(@trace, names, blocks)
-      and result == "\n  free" + spellings(names) + "\n"
-  }
-
-  names_line(@trace, "\n  free", layout, blocks)
-}
-
-fn names_line(trace: Trace, lead: Str, layout: Layout, blocks: [Block]) -> Text {
-  proved require naming.are_by_address(blocks)
-  claim any names: List<Name> {
-    naming.are_just(trace, names, layout.blocks, blocks)
-      and naming.are_in_order(trace, names, blocks)
-      and result == lead + spellings(names) + "\n"
-  }
-
-  var text: Text = lead
-  chosen = naming.names(trace, layout.blocks, blocks)
-  for done, name in chosen {
-    invariant text == lead + spellings(chosen[..done])
-
-    text.add(" {name.text()}")
-  }
-
-  text + "\n"
+  text = marked_rows(whole, stretch, key) + legend
+  if is_legible { return text }
+  text + "Up close:\n" + marked_rows(Picture.new(@trace, stretch, key, 1), stretch, key)
 }
 
 // A drawing can do without a legend as long as its letters are sure to be the map's.
@@ -296,4 +215,165 @@ fn marked_rows(take picture: Picture, stretch: Layout, key: Key) -> Text {
   picture.mark(stretch.start, stretch.end, '~')
   for block in stretch.blocks { picture.mark(block.start, block.end, '^') }
   picture.rows(key)
+}
+
+fn summary(trace: Trace, blockers: [Block]) -> Text {
+  bytes = sizes.text(blockers.sum(block => block.size()))
+  "The best stretch (~) is split by {sizes.count(blockers.size, "block")} (^) holding {bytes}. "
+    + "No fewer would do.\n"
+    + if blockers.size > usual_stories { tally.text(trace, blockers) } else { "" }
+}
+
+// Whether this many blockers are each named, or only counted.
+fn Scene.names_each(self, count: Int) -> Bool { @tells_all or count <= usual_stories }
+
+fn Scene.blocker_stories(self, layout: Layout, stretch: Stretch) -> Text {
+  proved require layout.shows(@heap.fates(@trace.steps()[..@step], @area))
+
+  blockers = layout.blocks[stretch.first..stretch.last]
+  told = if @names_each(blockers.size) { blockers } else { blockers.first_items(usual_stories) }
+  ids = told.map(block => block.request)
+  proof landings.are_together(@trace, @heap, @area, @step, layout, stretch.first, ids)
+  text = @stories(ids)
+  if told.size == blockers.size { return text }
+  text + "... and {(blockers.size - told.size).with_commas()} more. {ask_for_all}\n"
+}
+
+// Says what freeing the blockers would do, and lists them if that's of any use.
+fn Scene.remedy(self, layout: Layout, stretch: Stretch) -> Text {
+  proved require layout.shows(@heap.fates(@trace.steps()[..@step], @area))
+  claim @gives_advice(result, layout, stretch)
+
+  blockers = layout.blocks[stretch.first..stretch.last]
+  effect = "{@opens()} {hole_text(stretch)}"
+  if not @names_each(blockers.size) {
+    return "Freeing all {blockers.size.with_commas()} {effect}.\n"
+  }
+
+  sentence = "Freeing {if blockers.size == 1 { "it" } else { "them" }} {effect}"
+  match @setting {
+    :present => sentence + ":\n" + @free_line(layout, blockers)
+    :past => sentence + ".\n"
+    :replay_end | :replay_past => sentence + ":\n" + @names_line(layout, blockers)
+  }
+}
+
+// The verb "opens", in the scene's tense.
+fn Scene.opens(self) -> Text {
+  match @setting {
+    :present => "opens"
+    :replay_end => "in the replay would open"
+    :past | :replay_past => "before {step_text(@step)} would have opened"
+  }
+}
+
+fn Scene.free_line(self, layout: Layout, blockers: [Block]) -> Text {
+  // It's there to be typed, so it's only printed for the session's own heap, as it is now.
+  proved require @step == @heap.step and @heap.apart is none
+  proved require naming.are_by_address(blockers)
+  claim any names: List<Name> {
+    are_advised(@trace, names, layout, blockers) and result == spelled_line(:command, names)
+  }
+
+  "  free {names_text(@trace, layout, blockers)}\n"
+}
+
+// Freeing a replay's blockers might not help in the session, so this line isn't a command.
+fn Scene.names_line(self, layout: Layout, blockers: [Block]) -> Text {
+  proved require naming.are_by_address(blockers)
+  claim any names: List<Name> {
+    are_advised(@trace, names, layout, blockers) and result == spelled_line(:names_only, names)
+  }
+
+  "  {names_text(@trace, layout, blockers)}\n"
+}
+
+// Gives "log#6-8 user#1".
+fn names_text(trace: Trace, layout: Layout, blockers: [Block]) -> Text {
+  proved require naming.are_by_address(blockers)
+  claim any names: List<Name> {
+    are_advised(trace, names, layout, blockers) and result == spellings(names)
+  }
+
+  var text = ""
+  chosen = naming.names(trace, layout.blocks, blockers)
+  for done, name in chosen {
+    invariant text == spellings(chosen[..done])
+
+    if done > 0 { text.add(" ") }
+    text.add(name.text())
+  }
+
+  text
+}
+
+// The rest is for the claims, and is never compiled.
+
+// The question is about this size, or about a refused request that had it.
+spec fn is_wanted(trace: Trace, heap: Heap, subject: Subject, wanted: Amount) -> Bool {
+  match subject {
+    :size(size) => size == wanted
+    :request(label, number) => any id: RequestId {
+      trace.is_called(id, Name { label, numbers: :one(number) })
+        and heap.noted_offset(id) is none
+        and trace.act(id, false).size == wanted
+    }
+    :last_refusal => heap.noted_refusals().last() is some(id)
+      and heap.noted_offset(id) is none
+      and trace.act(id, false).size == wanted
+  }
+}
+
+// How an answer's last line gives the blockers.
+spec type LineKind = command | names_only
+
+// A replay only names the blockers, and the session's present heap has a command that frees them.
+// This goes by the heap, so it doesn't rely on the scene's setting being right.
+spec fn Scene.gives_advice(self, text: [u8], layout: Layout, stretch: Stretch) -> Bool {
+  if @heap.apart is not none {
+    advises(@trace, @tells_all, :names_only, text, layout, stretch)
+  } else {
+    @step < @heap.step or advises(@trace, @tells_all, :command, text, layout, stretch)
+  }
+}
+
+// Unless it only counts them, the answer's last line has the names of the stretch's blocks.
+spec fn advises(
+  trace: Trace,
+  tells_all: Bool,
+  kind: LineKind,
+  text: [u8],
+  layout: Layout,
+  stretch: Stretch,
+) -> Bool {
+  stretch.first <= stretch.last <= layout.blocks.size
+    and if tells_all or stretch.last - stretch.first <= usual_stories {
+      any names: List<Name> {
+        are_advised(trace, names, layout, layout.blocks[stretch.first..stretch.last])
+          and text.ends_with("\n" + spelled_line(kind, names))
+      }
+    }
+}
+
+spec fn are_advised(trace: Trace, names: [Name], layout: Layout, blockers: [Block]) -> Bool {
+  naming.are_just(trace, names, layout.blocks, blockers)
+    and naming.are_in_order(trace, names, blockers)
+}
+
+spec fn spelled_line(kind: LineKind, names: [Name]) -> [u8] {
+  match kind {
+    :command => "  free " + spellings(names) + "\n"
+    :names_only => "  " + spellings(names) + "\n"
+  }
+}
+
+// The names, with a space between each and the next.
+spec fn spellings(names: [Name]) -> [u8] {
+  decreases names.size
+
+  match names {
+    [] => ""
+    [name] => name.spelling()
+    else => spellings(names[..names.size - 1]) + " " + names[names.size - 1].spelling()
+  }
 }
