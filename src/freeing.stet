@@ -1,8 +1,8 @@
 // Runs a `free` line.
 part of trace
 
-// A label's requests from index `from` up to `to`.
-data Span { label: LabelId, from: Size, to: Size }
+// A label's requests from index `from` up to, but not including, `to`.
+data RequestSlice { label: LabelId, from: Size, to: Size }
 
 // Only an index that's a multiple of this gets a skip, so that they take little memory.
 const skip_spacing = 64
@@ -31,19 +31,19 @@ pub fn Trace.free(edit self, names: [Name]) {
   proof recalls_all(self)
 
   // A line that's refused changes nothing, so its own skips are kept apart until it has been run.
-  var spans = List<Span>(), new_skips: Skips = Map()
+  var slices = List<RequestSlice>(), new_skips: Skips = Map()
   for index, name in names {
-    invariant pass_only_freed(new_skips, @labels, @freed) and spans.size == index
-    invariant every i, span in spans { @can_free(names[i]) and @is_left_of(span, names[i]) }
+    invariant pass_only_freed(new_skips, @labels, @freed) and slices.size == index
+    invariant every i, slice in slices { @can_free(names[i]) and @is_left_of(slice, names[i]) }
 
-    spans.push(@left_of(name, edit new_skips))
+    slices.push(@left_of(name, edit new_skips))
   }
 
   room = Step.max_value() - @last_step()
-  if @request_count() > room and @count_left(spans) > room { fail Problem.too_many_steps }
+  if @request_count() > room and @count_left(slices) > room { fail Problem.too_many_steps }
 
   spec before = self
-  for index, span in spans {
+  for index, slice in slices {
     invariant @only_frees_since(before) and pass_only_freed(new_skips, @labels, @freed)
     invariant every id: Int {
       @freed.has(id)
@@ -56,7 +56,7 @@ pub fn Trace.free(edit self, names: [Name]) {
     }
 
     spec done = @steps().size
-    @free_span(span, edit new_skips)
+    @free_slice(slice, edit new_skips)
     prove every i in done..@steps().size {
       before.first_to_cover(names, @steps()[i].request) == index
     }
@@ -85,7 +85,7 @@ pub spec fn Trace.has_asked_for(self, label: Str, number: Int) -> Bool {
 }
 
 // Returns the requests that a name stands for, from the first that hasn't been freed.
-fn Trace.left_of(self, name: Name, edit new_skips: Skips) -> Span {
+fn Trace.left_of(self, name: Name, edit new_skips: Skips) -> RequestSlice {
   proved require pass_only_freed(new_skips, @labels, @freed)
   claim pass_only_freed(new_skips, @labels, @freed)
   claim succeeds == @can_free(name)
@@ -94,8 +94,10 @@ fn Trace.left_of(self, name: Name, edit new_skips: Skips) -> Span {
   proof recalls_all(self)
   label = @find_label(name.label)
   match name.numbers {
-    :all => @skip_freed(Span { label, from: 0, to: @labels[label].requests.size }, edit new_skips)
-      else fail Problem.nothing_to_free(name.label)
+    :all => @skip_freed(
+      RequestSlice { label, from: 0, to: @labels[label].requests.size },
+      edit new_skips,
+    ) else fail Problem.nothing_to_free(name.label)
     :one(number) => {
       id = @find_request(name.label, number)
       if @freed.has(id) {
@@ -103,56 +105,57 @@ fn Trace.left_of(self, name: Name, edit new_skips: Skips) -> Span {
         fail Problem.already_freed(@name_of(id), step)
       }
 
-      Span { label, from: number - 1, to: number }
+      RequestSlice { label, from: number - 1, to: number }
     }
     :range(first, last) => {
       _ = (@find_request(name.label, first), @find_request(name.label, last))
       if first > last { fail Problem.backward_range(name.text()) }
-      @skip_freed(Span { label, from: first - 1, to: last }, edit new_skips)
+      @skip_freed(RequestSlice { label, from: first - 1, to: last }, edit new_skips)
         else fail Problem.nothing_to_free(name.text())
     }
   }
 }
 
-// Moves a span's start past the requests that have been freed, or returns none if they all have.
+// Moves a slice's start past the requests that have been freed, or returns none if they all have.
 // It adds skips over them, so that the same ones aren't read again for every name that covers them.
-fn Trace.skip_freed(self, span: Span, edit new_skips: Skips) -> Span? {
-  proved require @has_span(span) and pass_only_freed(new_skips, @labels, @freed)
+fn Trace.skip_freed(self, slice: RequestSlice, edit new_skips: Skips) -> RequestSlice? {
+  proved require @has_slice(slice) and pass_only_freed(new_skips, @labels, @freed)
   claim pass_only_freed(new_skips, @labels, @freed)
-  claim every i in span.from..(result?.from else span.to) {
-    @freed.has(@labels[span.label].requests[i])
+  claim every i in slice.from..(result?.from else slice.to) {
+    @freed.has(@labels[slice.label].requests[i])
   }
 
   claim if result is some(left) {
-    left == Span { ..span, from: left.from }
-      and span.from <= left.from < span.to
-      and not @freed.has(@labels[span.label].requests[left.from])
+    left == RequestSlice { ..slice, from: left.from }
+      and slice.from <= left.from < slice.to
+      and not @freed.has(@labels[slice.label].requests[left.from])
   }
 
-  requests = @labels[span.label].requests
-  var at = span.from, passed = List<Size>()
-  while at < span.to and @freed.has(requests[at]) {
-    invariant span.from <= at <= requests.size and every start in passed { span.from <= start < at }
-    invariant every i in span.from..at { @freed.has(requests[i]) }
+  requests = @labels[slice.label].requests
+  var at = slice.from, passed = List<Size>()
+  while at < slice.to and @freed.has(requests[at]) {
+    invariant slice.from <= at <= requests.size
+      and every start in passed { slice.from <= start < at }
+    invariant every i in slice.from..at { @freed.has(requests[i]) }
 
     if at % skip_spacing == 0 {
       passed.push(at)
-      at = new_skips.get((span.label, at)) else @skips.get((span.label, at)) else at + 1
+      at = new_skips.get((slice.label, at)) else @skips.get((slice.label, at)) else at + 1
     } else {
       at += 1
     }
   }
 
-  for start in passed { new_skips[(span.label, start)] = at }
+  for start in passed { new_skips[(slice.label, start)] = at }
 
-  if at < span.to { Span { ..span, from: at } } else { none }
+  if at < slice.to { RequestSlice { ..slice, from: at } } else { none }
 }
 
-// Counts the steps that it would take to free the spans.
-fn Trace.count_left(self, spans: [Span]) -> Size {
+// Counts the steps that it would take to free the slices.
+fn Trace.count_left(self, slices: [RequestSlice]) -> Size {
   var left = BitSet.new()
-  for span in spans {
-    for id in @labels[span.label].requests[span.from..span.to] {
+  for slice in slices {
+    for id in @labels[slice.label].requests[slice.from..slice.to] {
       if not @freed.has(id) { left.add(id) }
     }
   }
@@ -161,18 +164,24 @@ fn Trace.count_left(self, spans: [Span]) -> Size {
 }
 
 // An earlier name on the line may have freed some of it, or all.
-fn Trace.free_span(edit self, span: Span, edit new_skips: Skips) {
-  proved require @has_span(span) and pass_only_freed(new_skips, @labels, @freed)
+fn Trace.free_slice(edit self, slice: RequestSlice, edit new_skips: Skips) {
+  proved require @has_slice(slice) and pass_only_freed(new_skips, @labels, @freed)
   claim @only_frees_since(old self) and pass_only_freed(new_skips, @labels, @freed)
-  claim every id: Int { @freed.has(id) == ((old @freed).has(id) or @is_in(id, span)) }
-  claim @has_freed_upward(old self, span)
+  claim every id: Int {
+    @freed.has(id) == ((old @freed).has(id) or @is_in(id, slice))
+  }
 
-  var rest = span
+  claim @has_freed_upward(old self, slice)
+
+  var rest = slice
   while @skip_freed(rest, edit new_skips) is some(left) {
-    invariant rest.label == span.label and span.from <= rest.from <= rest.to and rest.to == span.to
-    invariant @has_freed_upward(old self, Span { ..span, to: rest.from })
+    invariant rest.label == slice.label
+      and slice.from <= rest.from <= rest.to
+      and rest.to == slice.to
+    invariant @has_freed_upward(old self, RequestSlice { ..slice, to: rest.from })
     invariant every id: Int {
-      @freed.has(id) == ((old @freed).has(id) or @is_in(id, Span { ..span, to: rest.from }))
+      @freed.has(id)
+        == ((old @freed).has(id) or @is_in(id, RequestSlice { ..slice, to: rest.from }))
     }
 
     @add_free(@labels[left.label].requests[left.from])
@@ -197,17 +206,18 @@ spec fn Trace.first_to_cover(self, names: [Name], id: Int) -> Int {
   names.find_where(name => @is_called(id, name)) else names.size
 }
 
-spec fn Trace.has_span(self, span: Span) -> Bool {
-  span.label < @labels.size and span.from <= span.to <= @labels[span.label].requests.size
+spec fn Trace.has_slice(self, slice: RequestSlice) -> Bool {
+  slice.label < @labels.size and slice.from <= slice.to <= @labels[slice.label].requests.size
 }
 
-spec fn Trace.is_in(self, id: Int, span: Span) -> Bool {
-  @has_span(span) and any i in span.from..span.to { @labels[span.label].requests[i] == id }
+spec fn Trace.is_in(self, id: Int, slice: RequestSlice) -> Bool {
+  @has_slice(slice) and any i in slice.from..slice.to { @labels[slice.label].requests[i] == id }
 }
 
-// Of the requests that haven't been freed, the span has just those that the name stands for.
-spec fn Trace.is_left_of(self, span: Span, name: Name) -> Bool {
-  @has_span(span) and every id: Int { @freed.has(id) or @is_in(id, span) == @is_called(id, name) }
+// Of the requests that haven't been freed, the slice has just those that the name stands for.
+spec fn Trace.is_left_of(self, slice: RequestSlice, name: Name) -> Bool {
+  @has_slice(slice)
+    and every id: Int { @freed.has(id) or @is_in(id, slice) == @is_called(id, name) }
 }
 
 spec fn Trace.only_frees_since(self, before: Trace) -> Bool {
@@ -218,11 +228,11 @@ spec fn Trace.only_frees_since(self, before: Trace) -> Bool {
     and every i in before.steps().size..@steps().size { @steps()[i].is_free }
 }
 
-// The steps since then are for requests that were left in the span, from the oldest.
-spec fn Trace.has_freed_upward(self, before: Trace, span: Span) -> Bool {
+// The steps since then are for requests that were left in the slice, from the oldest.
+spec fn Trace.has_freed_upward(self, before: Trace, slice: RequestSlice) -> Bool {
   every j in before.steps().size..@steps().size {
     id = @steps()[j].request
-    @is_in(id, span)
+    @is_in(id, slice)
       and not before.freed.has(id)
       and every i in before.steps().size..j { @steps()[i].request < id }
   }

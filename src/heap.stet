@@ -6,7 +6,7 @@ import ./first_fit { Fate, Fates, no_fates, run }
 import ./history { Act, is_asked, is_freed, picked }
 import ./holes { Holes }
 import ./layout { Amount, Block, Layout, RequestId }
-import ./placer { Placer, Sighting, Span }
+import ./placer { OffsetRange, Placer, Sighting }
 import ./trace { LabelId, Selection, Step, Trace }
 import ./widths { Width }
 
@@ -184,28 +184,34 @@ pub inline fn Heap.offset_of(self, id: RequestId) -> Size? {
   }
 }
 
-// Finds the last of the requests from `first` up to `end` whose block ends in a span of any area.
-pub fn Heap.last_ending_in(self, trace: Trace, span: Span, first: Size, end: Size) -> RequestId? {
-  claim if result is some(found) { first <= found < end and @ends_in(trace, span, found) }
+// Finds the last of the requests from `first` up to `end` whose block ends in a range of any area.
+pub fn Heap.last_ending_in(
+  self,
+  trace: Trace,
+  range: OffsetRange,
+  first: Size,
+  end: Size,
+) -> RequestId? {
+  claim if result is some(found) { first <= found < end and @ends_in(trace, range, found) }
   claim every id in first..end {
-    if @ends_in(trace, span, id) { result is some(found) and id <= found }
+    if @ends_in(trace, range, id) { result is some(found) and id <= found }
   }
 
   match @placer {
-    :narrow(placer) => placer.last_ending_in(trace, span, first, end)
-    :wide(placer) => placer.last_ending_in(trace, span, first, end)
+    :narrow(placer) => placer.last_ending_in(trace, range, first, end)
+    :wide(placer) => placer.last_ending_in(trace, range, first, end)
   }
 }
 
-// Whether any of these requests' blocks starts in a span of any area.
-pub fn Heap.any_starts_in(self, span: Span, ids: [RequestId]) -> Bool {
+// Whether any of these requests' blocks starts in a range of any area.
+pub fn Heap.any_starts_in(self, range: OffsetRange, ids: [RequestId]) -> Bool {
   claim result or every id in ids {
-    not (@noted_offset(id) is some(start) and span.low <= start <= span.high)
+    not (@noted_offset(id) is some(start) and range.low <= start <= range.high)
   }
 
   match @placer {
-    :narrow(placer) => placer.any_starts_in(span, ids)
-    :wide(placer) => placer.any_starts_in(span, ids)
+    :narrow(placer) => placer.any_starts_in(range, ids)
+    :wide(placer) => placer.any_starts_in(range, ids)
   }
 }
 

@@ -8,7 +8,7 @@ import ./heap { Area, Heap, had_fates, has_fates, knows_each }
 import ./history { is_asked, is_freed, is_valid, picked, picks }
 import ./layout { Layout, RequestId }
 import ./past { Past }
-import ./placer { Span }
+import ./placer { OffsetRange }
 import ./trace { Event, Selection, Step, Trace }
 import ./window
 
@@ -98,25 +98,25 @@ fn find_blocks_below(
   }
 
   var found = List<RequestId?>.filled(subjects.size, none), wanted = Map<Int, Size>()
-  var span = no_span, id: RequestId = 0
+  var range = empty_range, id: RequestId = 0
   for at, subject in subjects {
-    invariant are_wanted(wanted, subjects, story, span, id)
+    invariant are_wanted(wanted, subjects, story, range, id)
     invariant every i in 0..at {
       subjects[i].offset == 0 or wanted.get(subjects[i].offset) == i
     }
 
     if subject.offset == 0 { continue }
     wanted[subject.offset] = at
-    (span, id) = (span.widened(subject.offset, subject.offset), max(id, subject.id))
+    (range, id) = (range.widened(subject.offset, subject.offset), max(id, subject.id))
   }
 
   while not wanted.is_empty() {
-    invariant found.size == subjects.size and are_wanted(wanted, subjects, story, span, id)
+    invariant found.size == subjects.size and are_wanted(wanted, subjects, story, range, id)
     invariant every i, subject in subjects {
       wanted.get(subject.offset) == i or found[i] == story.below(subject.id)
     }
 
-    id = heap.last_ending_in(trace, span, 0, id) else panic("a block lands right after another")
+    id = heap.last_ending_in(trace, range, 0, id) else panic("a block lands right after another")
     prove every _, at in wanted { story.below(subjects[at].id) is some(below) and below <= id }
     end = (heap.offset_of(id) else panic("it has a block")) + trace.size_of(id)
     at = wanted.get(end) else continue
@@ -129,16 +129,17 @@ fn find_blocks_below(
   found
 }
 
-const no_span = Span { low: 1 << 56, high: 0 }
+const empty_range = OffsetRange { low: 1 << 56, high: 0 }
 
 // A hole that's being followed back in time, and the places of the subjects that landed in it.
 data Trail { start: Size, places: List<Size> }
 
-// `by_end` has the trails by where their holes end. They all lie in `span`. `found` has the widener
-// of each subject whose trail has ended, and the first `unseen` subjects haven't been reached.
+// `by_end` has the trails by where their holes end. They all lie in `range`. `found` has the
+// widener of each subject whose trail has ended, and the first `unseen` subjects haven't been
+// reached.
 type Trails {
   by_end: SortedMap<Int, Trail> = SortedMap.new(),
-  span: Span = no_span,
+  range: OffsetRange = empty_range,
   found: List<RequestId?>,
   unseen: Size,
 }
@@ -169,7 +170,7 @@ fn find_wideners(
       if trails.unseen == 0 { return take trails.found }
       spec before = trails
       spec count = picked(trace.steps()[..step], area).size
-      (trails.span, step) = (no_span, trace.asked_at(subjects[trails.unseen - 1].id))
+      (trails.range, step) = (empty_range, trace.asked_at(subjects[trails.unseen - 1].id))
       proof jumps(before, trails, subjects, story, trace, heap, area, count, step)
     }
 
@@ -187,8 +188,8 @@ fn find_wideners(
     proof is_a_stretch(story, trace, heap, area, earlier, step)
     freed = frees[trace.frees_by(earlier).size..]
     if (trails.unseen > 0 and subjects[trails.unseen - 1].id >= first)
-        or heap.any_starts_in(trails.span, freed)
-        or heap.last_ending_in(trace, trails.span, first, end) is not none {
+        or heap.any_starts_in(trails.range, freed)
+        or heap.last_ending_in(trace, trails.range, first, end) is not none {
       count = trace.read_events(earlier, step, area, edit events)
       for index in reverse 0..count {
         invariant trails.is_at(subjects, story, from + index)
@@ -251,7 +252,7 @@ fn Trails.follow(edit self, subject: Subject, place: Size) {
   var trail = @by_end.remove(subject.hole_end) else Trail { start: subject.offset, places: [] }
   trail.places.push(place)
   _ = @by_end.put(subject.hole_end, trail)
-  @span = @span.widened(subject.offset, subject.hole_end)
+  @range = @range.widened(subject.offset, subject.hole_end)
 }
 
 // Goes back over a step whose block lies from `start` up to `end`.
@@ -272,7 +273,7 @@ fn Trails.undo(
   claim @has_undone(old self, story, count)
 
   proof touches_the_next(self, story, count, start, end)
-  if not @span.has(end) { return }
+  if not @range.has(end) { return }
   hole_end = first_end_from(@by_end, end) else return
   trail_start = @by_end.get(hole_end)?.start else panic("it was just found")
   if event.is_free and trail_start <= start {
@@ -290,7 +291,7 @@ fn Trails.undo(
     }
   } else if not event.is_free and trail_start == end {
     edit trail = @by_end.get(hole_end) else panic("it was just found")
-    (trail.start, @span.low) = (start, min(@span.low, start))
+    (trail.start, @range.low) = (start, min(@range.low, start))
   }
 }
 

@@ -92,33 +92,33 @@ pub fn Placer.sighting<A: Width>(self, id: RequestId, size: Size) -> Sighting {
 }
 
 // The offsets from `low` up to and including `high`.
-pub data Span { low: Size, high: Size }
+pub data OffsetRange { low: Size, high: Size }
 
-pub inline fn Span.has(self, offset: Int) -> Bool { (@low <= offset) & (offset <= @high) }
+pub inline fn OffsetRange.has(self, offset: Int) -> Bool { (@low <= offset) & (offset <= @high) }
 
-// Returns the least span that has this one and the offsets from `low` to `high`.
-pub fn Span.widened(self, low: Size, high: Size) -> Span {
-  Span { low: min(@low, low), high: max(@high, high) }
+// Returns the least range that has this one and the offsets from `low` to `high`.
+pub fn OffsetRange.widened(self, low: Size, high: Size) -> OffsetRange {
+  OffsetRange { low: min(@low, low), high: max(@high, high) }
 }
 
-// Finds the last of the requests from `first` up to `end` whose block ends in a span.
+// Finds the last of the requests from `first` up to `end` whose block ends in a range.
 pub simd fn Placer.last_ending_in<A: Width>(
   self,
   trace: Trace,
-  span: Span,
+  range: OffsetRange,
   first: Size,
   end: Size,
 ) -> RequestId? {
   require @seats is none
-  claim if result is some(found) { first <= found < end and @ends_in(trace, span, found) }
+  claim if result is some(found) { first <= found < end and @ends_in(trace, range, found) }
   claim every id in first..end {
-    if @ends_in(trace, span, id) { result is some(found) and id <= found }
+    if @ends_in(trace, range, id) { result is some(found) and id <= found }
   }
 
   var rest = end
   while rest > first {
-    // None of the requests that have been passed over ends in the span.
-    invariant every id in max(rest, first)..end { not @ends_in(trace, span, id) }
+    // None of the requests that have been passed over ends in the range.
+    invariant every id in max(rest, first)..end { not @ends_in(trace, range, id) }
 
     // This passes over most requests 32 at a time.
     from = max(rest - 32, first)
@@ -127,7 +127,7 @@ pub simd fn Placer.last_ending_in<A: Width>(
       (starts, sizes) = (@starts[from..from + 32], trace.capped_sizes()[from..from + 32])
       candidates = masks.bitmask_x32(k => {
         (start, size) = (starts[k].int(), Int(sizes[k]))
-        (start < span.high) & ((start >= span.low - size) | (size == u16.max_value()))
+        (start < range.high) & ((start >= range.low - size) | (size == u16.max_value()))
       })
     }
 
@@ -136,7 +136,7 @@ pub simd fn Placer.last_ending_in<A: Width>(
         if has_bit(candidates, lane) {
           from + lane < rest
         } else {
-          from + lane >= rest or not @ends_in(trace, span, from + lane)
+          from + lane >= rest or not @ends_in(trace, range, from + lane)
         }
       }
 
@@ -144,7 +144,7 @@ pub simd fn Placer.last_ending_in<A: Width>(
       prove has_bit(candidates, lane)
         and every higher in lane + 1..32 { not has_bit(candidates, higher) }
       id = RequestId(from + lane)
-      if @start_of(id) is some(start) and span.has(start + trace.size_of(id)) { return id }
+      if @start_of(id) is some(start) and range.has(start + trace.size_of(id)) { return id }
       candidates ^= u32(1) << lane
     }
 
@@ -154,13 +154,13 @@ pub simd fn Placer.last_ending_in<A: Width>(
   none
 }
 
-pub fn Placer.any_starts_in<A: Width>(self, span: Span, ids: [RequestId]) -> Bool {
+pub fn Placer.any_starts_in<A: Width>(self, range: OffsetRange, ids: [RequestId]) -> Bool {
   require @seats is none
   claim result or every id in ids {
-    not (@noted_start(id) is some(start) and span.low <= start <= span.high)
+    not (@noted_start(id) is some(start) and range.low <= start <= range.high)
   }
 
-  ids.any(id => span.has(@starts[id].int()))
+  ids.any(id => range.has(@starts[id].int()))
 }
 
 // Runs the selected steps after `from`, up to the end of the trace. `other` has the fates in any

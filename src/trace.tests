@@ -68,13 +68,13 @@ test "a label passes over a long run of freed blocks, but not over a later block
 test "a line's steps are counted without those that are freed or covered twice" {
   var trace = asked("a b a a a")
   trace.free([one("a", 2)])
-  spans = [(0, 0, 3), (0, 2, 4), (1, 0, 1)].map(((label, from, to)) => Span {
+  slices = [(0, 0, 3), (0, 2, 4), (1, 0, 1)].map(((label, from, to)) => RequestSlice {
     label: LabelId(label),
     from,
     to,
   })
 
-  expect trace.count_left(spans) == 4
+  expect trace.count_left(slices) == 4
 }
 
 test "a range frees what's left of it in rising order, and a wrong one frees nothing" {

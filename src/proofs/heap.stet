@@ -27,8 +27,8 @@ pub spec fn Heap.noted_address(self, trace: Trace, id: Int) -> Int? {
   if @area_at(trace, id) is :main { offset } else { offset + @size - (@apart?.size else 0) }
 }
 
-pub spec fn Heap.ends_in(self, trace: Trace, span: Span, id: Int) -> Bool {
-  @noted_offset(id) is some(start) and span.low <= start + trace.act(id, false).size <= span.high
+pub spec fn Heap.ends_in(self, trace: Trace, range: OffsetRange, id: Int) -> Bool {
+  @noted_offset(id) is some(start) and range.low <= start + trace.act(id, false).size <= range.high
 }
 
 spec fn Heap.has_sighting(self, id: Int, fate: Fate) -> Bool {

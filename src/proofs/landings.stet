@@ -92,13 +92,13 @@ spec fn are_wanted(
   wanted: Map<Int, Size>,
   subjects: [Subject],
   story: Past,
-  span: Span,
+  range: OffsetRange,
   newest: Int,
 ) -> Bool {
   every offset, at in wanted {
     at < subjects.size
       and subjects[at].offset == offset
-      and span.low <= offset <= span.high
+      and range.low <= offset <= range.high
       and story.below(subjects[at].id) is some(below)
       and below < newest
   }
@@ -106,12 +106,12 @@ spec fn are_wanted(
 
 // Finding the wideners.
 
-// Each trail is a whole hole after `count` steps, inside the span.
+// Each trail is a whole hole after `count` steps, inside the range.
 spec fn Trails.are_holes(self, story: Past, count: Int) -> Bool {
   opaque
   @by_end.is_valid() and every end: Int {
     if @by_end.get(end) is some(trail) {
-      story.is_hole(count, trail.start, end) and @span.low <= trail.start and end <= @span.high
+      story.is_hole(count, trail.start, end) and @range.low <= trail.start and end <= @range.high
     }
   }
 }
@@ -208,14 +208,14 @@ spec fn Trails.has_undone(self, before: Trails, story: Past, count: Int) -> Bool
   @by_end.is_valid()
     and @unseen == before.unseen
     and @found.size == before.found.size
-    and @span.low <= before.span.low
-    and @span.high == before.span.high
+    and @range.low <= before.range.low
+    and @range.high == before.range.high
     and (every end: Int {
       if before.by_end.get(end) is some(was) and not story.widens(count, was.start, end) {
         @by_end.get(end) is some(now)
           and now.places == was.places
           and now.start == story.low_before(count, was.start)
-          and @span.low <= now.start
+          and @range.low <= now.start
       } else {
         @by_end.get(end) is none
       }
@@ -249,7 +249,7 @@ proof fn touches_the_next(trails: Trails, story: Past, count: Int, start: Int, e
   claim trails.by_end.is_valid() and start < end
   claim every high: Int {
     if trails.by_end.get(high) is some(trail) {
-      trails.span.low <= trail.start < high <= trails.span.high
+      trails.range.low <= trail.start < high <= trails.range.high
     }
   }
 
@@ -265,11 +265,11 @@ proof fn touches_the_next(trails: Trails, story: Past, count: Int, start: Int, e
   }
 }
 
-// A step whose block is nowhere near the span leaves the trails as they are.
-spec fn is_irrelevant(story: Past, time: Int, span: Span) -> Bool {
+// A step whose block is nowhere near the range leaves the trails as they are.
+spec fn is_irrelevant(story: Past, time: Int, range: OffsetRange) -> Bool {
   story.acts.get(time) is some(act)
     and if story.start_of(act.request) is some(start) {
-      not span.low <= (if act.is_free { start } else { start + act.size }) <= span.high
+      not range.low <= (if act.is_free { start } else { start + act.size }) <= range.high
     }
 }
 
@@ -299,8 +299,8 @@ spec fn Trails.has_followed(self, before: Trails, subject: Subject, place: Size)
   @by_end.is_valid()
     and @found == before.found
     and @unseen == before.unseen
-    and @span.low == min(before.span.low, subject.offset)
-    and @span.high == max(before.span.high, subject.hole_end)
+    and @range.low == min(before.range.low, subject.offset)
+    and @range.high == max(before.range.high, subject.hole_end)
     and (every end: Int {
       end == subject.hole_end or @by_end.get(end) == before.by_end.get(end)
     })
@@ -346,7 +346,7 @@ proof fn jumps(
   require is_past_of(story, trace, heap, area),
     are_subjects(subjects, story),
     before.is_at(subjects, story, count)
-  require identical(after, Trails { ..before, span: after.span }),
+  require identical(after, Trails { ..before, range: after.range }),
     before.unseen > 0,
     every end: Int { before.by_end.get(end) is none }
 
@@ -391,7 +391,7 @@ proof fn is_finished(
 
 proof fn skips_steps(trails: Trails, subjects: [Subject], story: Past, from: Int, to: Int) {
   require is_valid(story.acts), 0 <= from <= to, trails.is_back_at(subjects, story, to)
-  require every time in from..to { is_irrelevant(story, time, trails.span) }
+  require every time in from..to { is_irrelevant(story, time, trails.range) }
   decreases to - from
   claim trails.is_back_at(subjects, story, from)
 
@@ -401,7 +401,7 @@ proof fn skips_steps(trails: Trails, subjects: [Subject], story: Past, from: Int
   }
 }
 
-// A batch can be passed over if it has no subject, and no block that touches the span.
+// A batch can be passed over if it has no subject, and no block that touches the range.
 proof fn skips_batch(
   trails: Trails,
   subjects: [Subject],
@@ -429,10 +429,10 @@ proof fn skips_batch(
   require trace.frees_up_to(earlier).size <= trace.frees_up_to(step).size,
     freed == trace.frees_up_to(step)[trace.frees_up_to(earlier).size..]
   require every id in freed {
-    not (heap.noted_offset(id) is some(start) and trails.span.low <= start <= trails.span.high)
+    not (heap.noted_offset(id) is some(start) and trails.range.low <= start <= trails.range.high)
   }
 
-  require every id in first..end { not heap.ends_in(trace, trails.span, id) }
+  require every id in first..end { not heap.ends_in(trace, trails.range, id) }
 
   claim trails.is_at(subjects, story, from)
 
@@ -448,7 +448,7 @@ proof fn skips_batch(
     prove not is_asked(trace.steps()[..earlier], trace.steps()[i].request)
   }
 
-  prove every time in from..to { is_irrelevant(story, time, trails.span) } by {
+  prove every time in from..to { is_irrelevant(story, time, trails.range) } by {
     knows_act(story, trace, heap, area, time)
   }
 

@@ -41,8 +41,8 @@ pub spec fn Placer.noted_start<A: Width>(self, id: Int) -> Int? {
   if start.int() == A.limit { none } else { start.int() }
 }
 
-pub spec fn Placer.ends_in<A: Width>(self, trace: Trace, span: Span, id: Int) -> Bool {
-  @noted_start(id) is some(start) and span.low <= start + trace.act(id, false).size <= span.high
+pub spec fn Placer.ends_in<A: Width>(self, trace: Trace, range: OffsetRange, id: Int) -> Bool {
+  @noted_start(id) is some(start) and range.low <= start + trace.act(id, false).size <= range.high
 }
 
 spec fn is_small(fate: Fate) -> Bool {
