@@ -44,12 +44,12 @@ pub fn Batch.free(edit self, label: LocalLabel, number: u32) {
   @frees.push(free)
 }
 
-// `value` is an allocation's size, or the number of the block that's freed.
-pub data Step { label: LocalLabel, is_free: Bool, value: u32 } where value >= 1
+// What one step does. `value` is an allocation's size, or the number of the block that's freed.
+pub data Operation { label: LocalLabel, is_free: Bool, value: u32 } where value >= 1
 
 // Adds steps until `next` returns none. Their kinds can't be predicted, so each is written down as
 // both, and only counted as one.
-pub inline fn Batch.extend(edit self, next: fn() -> Step?) {
+pub inline fn Batch.extend(edit self, next: fn() -> Operation?) {
   var kinds = [u8(0); 256], labels = [u8(0); 256], sizes = [u32(0); 256]
   var frees = [Free { number: 0, asks_before: 0, label: 0 }; 256]
   loop {
@@ -68,23 +68,28 @@ pub inline fn Batch.extend(edit self, next: fn() -> Step?) {
       )
       invariant every size in sizes[..asked] { size >= 1 }
 
-      step = next() else break
+      operation = next() else break
       spec (tags_so_far, labels_so_far, frees_so_far) =
         (@tags + kinds[..count], @ask_labels + labels[..asked], @frees + frees[..freed])
-      kinds[count] = 2 * step.label + u8(Int(step.is_free))
-      (labels[asked], sizes[asked]) = (step.label, step.value)
-      frees[freed] = Free { number: step.value, asks_before: first_ask + asked, label: step.label }
-      spec free = frees[freed]
-      asked += u8(Int(not step.is_free))
-      freed += u8(Int(step.is_free))
+      kinds[count] = 2 * operation.label + u8(Int(operation.is_free))
+      (labels[asked], sizes[asked]) = (operation.label, operation.value)
+      frees[freed] = Free {
+        number: operation.value,
+        asks_before: first_ask + asked,
+        label: operation.label,
+      }
 
-      proof adds_ask(tags_so_far, labels_so_far, frees_so_far, step.label)
+      spec free = frees[freed]
+      asked += u8(Int(not operation.is_free))
+      freed += u8(Int(operation.is_free))
+
+      proof adds_ask(tags_so_far, labels_so_far, frees_so_far, operation.label)
       proof adds_free(tags_so_far, labels_so_far, frees_so_far, free)
       prove @tags + kinds[..count + 1] == tags_so_far + [kinds[count]]
       prove @ask_labels + labels[..asked]
-        == if step.is_free { labels_so_far } else { labels_so_far + [step.label] }
+        == if operation.is_free { labels_so_far } else { labels_so_far + [operation.label] }
       prove @frees + frees[..freed]
-        == if step.is_free { frees_so_far + [free] } else { frees_so_far }
+        == if operation.is_free { frees_so_far + [free] } else { frees_so_far }
     }
 
     @tags.extend(kinds[..asked + freed])

@@ -8,12 +8,9 @@ import ./history { Act, picked }
 import ./holes { Holes }
 import ./layout { Amount, RequestId }
 import ./placer { Placer }
-import ./trace { Event, LabelId, Selection, Step, Trace }
+import ./trace { Event, LabelId, Selection, Step, Trace, steps_per_read }
 
 pub const largest_heap = 1 << 56
-
-// Steps are read this many at a time.
-const batch_size = 512
 
 // The smallest heap that refuses nothing, with a label apart as `replay` keeps it, or with none.
 pub fn heap_needed(trace: Trace, apart: LabelId?) -> Size? {
@@ -54,14 +51,14 @@ pub fn fullest(trace: Trace) -> Size? {
     any step in 0..steps.size + 1 { wanted_by(steps[..step]) > largest_heap }
   }
 
-  var events = [Event { request: 0, is_free: false }; batch_size], wanted = 0, most: Size = 0
+  var events = [Event { request: 0, is_free: false }; steps_per_read], wanted = 0, most: Size = 0
   var done: Step = 0
   while done < trace.last_step() {
     invariant done <= steps.size
       and wanted == wanted_by(steps[..done])
       and is_most(steps, done, most)
 
-    last = Step(min(Int(done) + batch_size, trace.last_step()))
+    last = Step(min(Int(done) + steps_per_read, trace.last_step()))
     count = trace.read_events(done, last, :all, edit events)
     prove picked(steps[done..last], :all) == steps[done..last]
     for index, event in events[..count] {

@@ -9,7 +9,7 @@ import ./history { is_asked, is_freed, is_valid, picked, picks }
 import ./layout { Layout, RequestId }
 import ./past { Past }
 import ./placer { OffsetRange }
-import ./trace { Event, Selection, Step, Trace }
+import ./trace { Event, Selection, Step, Trace, steps_per_read }
 import ./window
 
 // Where a block was put, and what the allocator saw at that moment.
@@ -144,8 +144,6 @@ type Trails {
   unseen: Size,
 }
 
-const batch_size = 512
-
 // Between the free that last widened a hole and a subject's landing there, the hole only lost
 // blocks from its start. So each hole is followed back, until a block inside it is freed.
 fn find_wideners(
@@ -160,7 +158,7 @@ fn find_wideners(
     and every i, subject in subjects { result[i] == story.widened_by(subject.id) }
 
   var trails = Trails { found: List<RequestId?>.filled(subjects.size, none), unseen: subjects.size }
-  var events = [Event { request: 0, is_free: false }; batch_size], step = trace.last_step()
+  var events = [Event { request: 0, is_free: false }; steps_per_read], step = trace.last_step()
   proof are_in_order(subjects, story)
   loop {
     invariant step <= trace.steps().size
@@ -181,8 +179,8 @@ fn find_wideners(
       return take trails.found
     }
 
-    // A hole may have lain idle for most of the trace, so a batch is only read if it matters.
-    earlier = Step(max(Int(step) - batch_size, 0))
+    // A hole may have lain idle for most of the trace, so steps are only read if they matter.
+    earlier = Step(max(Int(step) - steps_per_read, 0))
     (first, end) = (trace.requests_by(earlier), trace.requests_by(step))
     spec from = picked(trace.steps()[..earlier], area).size
     proof is_a_stretch(story, trace, heap, area, earlier, step)
@@ -205,9 +203,7 @@ fn find_wideners(
         )
       }
     } else {
-      proof skips_batch(
-        trails, subjects, story, trace, heap, area, earlier, step, first, end, freed,
-      )
+      proof skips_read(trails, subjects, story, trace, heap, area, earlier, step, first, end, freed)
     }
 
     step = earlier

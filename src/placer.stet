@@ -8,11 +8,8 @@ import ./hole_map
 import ./holes { Holes, hint_count }
 import ./layout { Amount, RequestId }
 import ./seats { Seats }
-import ./trace { Event, Selection, Step, Trace }
+import ./trace { Event, Selection, Step, Trace, steps_per_read }
 import ./widths { Width }
-
-// Steps are read this many at a time, so that what the frees need can be fetched ahead.
-const batch_size = 512
 
 // What the allocator saw as it placed a block. The block took the lowest bytes of a hole of
 // `hole_size`, and `widest_skipped` is the widest hole at a lower address, or 0.
@@ -195,7 +192,7 @@ pub fn Placer.run<A: Width>(
   )
 
   spec grown = self
-  var events = [Event { request: 0, is_free: false }; batch_size], first = from
+  var events = [Event { request: 0, is_free: false }; steps_per_read], first = from
   while first < trace.last_step() {
     invariant @is_set_up_like(grown)
       and @starts.size == grown.starts.size
@@ -203,7 +200,7 @@ pub fn Placer.run<A: Width>(
     invariant first <= trace.steps().size
       and @is_at(holes, run(picked(trace.steps()[..first], selection), @area_size), other)
 
-    last = Step(min(Int(first) + batch_size, trace.last_step()))
+    last = Step(min(Int(first) + steps_per_read, trace.last_step()))
     count = trace.read_events(first, last, selection, edit events)
     spec acts = picked(trace.steps(), selection)
     spec done = picked(trace.steps()[..first], selection).size
@@ -259,7 +256,7 @@ pub fn Placer.run_in_new_area<A: Width>(
 }
 
 // Nothing about an old block is in the cache, and the allocator has forgotten where it is. Looking
-// up a batch of them together lets the waits overlap. `placed` requests have been run already.
+// up many of them together lets the waits overlap. `placed` requests have been run already.
 inline fn Placer.prepare_frees<A: Width>(
   self,
   edit holes: Holes<A>,
@@ -267,12 +264,12 @@ inline fn Placer.prepare_frees<A: Width>(
   events: [Event],
   placed: Size,
 ) {
-  require events.size <= batch_size
+  require events.size <= steps_per_read
   proved require holes.is_sound() and every start in @starts { start.int() >= 0 }
   claim holes.is_sound() and identical(holes.sizes, old holes.sizes)
 
-  first_recent = placed + batch_size - hint_count
-  var distant = [RequestId(0); batch_size], count = 0
+  first_recent = placed + steps_per_read - hint_count
+  var distant = [RequestId(0); steps_per_read], count = 0
   for event in events {
     distant[count] = event.request
     count += Int(event.request < first_recent)

@@ -4,7 +4,7 @@
 // `commands.parse` reads the first line that has each label. After that, a line is recognized by
 // its prefix, such as "alloc log " or "free log#", and only its number has to be read.
 import masks
-import ./batch { Batch, LocalLabel, Step, most_labels }
+import ./batch { Batch, LocalLabel, Operation, most_labels }
 import ./commands
 
 // A part of the text, which ends at `end` and begins where the last one ended. If it has a batch,
@@ -135,9 +135,9 @@ simd fn Scanner.read_familiar_lines(edit self, text: [u8]) {
   @batch.extend(() => {
     line = try text.slice(at, at + window)
     size = masks.first_set_bit(masks.bitmask_x64(k => line[k] == '\n'))
-    step = try prefixes.recognize(line, size)
+    operation = try prefixes.recognize(line, size)
     at += size + 1
-    step
+    operation
   })
 
   @at = at
@@ -145,7 +145,7 @@ simd fn Scanner.read_familiar_lines(edit self, text: [u8]) {
 }
 
 // A line is familiar if it's a known prefix and up to eight digits, perhaps with a unit.
-inline fn Prefixes.recognize(self, line: [u8], size: Int) -> Step? {
+inline fn Prefixes.recognize(self, line: [u8], size: Int) -> Operation? {
   if not shortest_prefix < size < window { return none }
   is_free = line[0] == 'f'
   var end = size, unit = 1
@@ -167,10 +167,10 @@ inline fn Prefixes.recognize(self, line: [u8], size: Int) -> Step? {
   label = try @find(line, end - digit_count)
   value = Int(last_digits(bytes, digit_count)) * unit
   if not 1 <= value <= u32.max_value() { return none }
-  Step { label, is_free, value: u32(value) }
+  Operation { label, is_free, value: u32(value) }
 }
 
-// What each letter after a size stands for, or 0. Larger ones wouldn't fit in a step.
+// What each letter after a size stands for, or 0. Larger ones wouldn't fit in an Operation.
 const units = List.filled_by(256, byte => {
   "bkmg".bytes.find(u8(byte).lower_ascii()).map(index => 1 << (10 * index)) else 0
 })

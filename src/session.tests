@@ -44,8 +44,8 @@ test "questions that are asked together get the answers that they would alone" (
   for index, line in lines { expect replies[index].text() == say(edit session, line) }
 }
 
-// The heap reads its steps in batches, and looks old blocks up ahead, so this trace is long enough
-// for a question to change where the batches fall.
+// The heap reads many steps at a time, and looks old blocks up ahead, so this trace is long enough
+// for a question to change where those reads begin.
 test "no answer depends on the questions that came before it" {
   var rng = random.new(each(1, 2, 3)), quiet = Session.new(false), curious = Session.new(false)
   var unfreed = List<Int>(), count = 0

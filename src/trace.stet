@@ -349,6 +349,10 @@ pub fn Trace.freeing_steps(self, ids: [RequestId]) -> Map<RequestId, Step> {
   steps
 }
 
+// Callers of `read_events` read this many steps at a time, so that what the frees need can be
+// fetched ahead.
+pub const steps_per_read = 512
+
 // Reads come in short bursts, which the processor doesn't see as a stream. So each fetches what's
 // about this many steps further on.
 const read_ahead = 1024

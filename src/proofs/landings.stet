@@ -401,8 +401,8 @@ proof fn skips_steps(trails: Trails, subjects: [Subject], story: Past, from: Int
   }
 }
 
-// A batch can be passed over if it has no subject, and no block that touches the range.
-proof fn skips_batch(
+// Steps needn't be read if they have no subject, and no block that touches the range.
+proof fn skips_read(
   trails: Trails,
   subjects: [Subject],
   story: Past,
