@@ -7,7 +7,10 @@ import ./first_fit { run }
 import ./heap { Area, Heap, had_fates, has_fates, knows_each }
 import ./history { is_asked, is_freed, is_valid, picked, picks }
 import ./layout { Layout, RequestId }
-import ./past { Past }
+import ./past {
+  Past, below_is_the_last, goes_back, holes_are_apart, is_asked_once, is_unwidened,
+  landed_in_a_hole,
+}
 import ./placer { OffsetRange }
 import ./trace { Event, Selection, Step, Trace, steps_per_read }
 import ./window
@@ -24,7 +27,7 @@ pub data Landing {
 
 // A block that's being asked about. `index` is its place in the answer, and its hole goes from
 // `offset` up to `hole_end`, counting from the start of the area.
-data Subject { id: RequestId, index: Size, offset: Size, hole_end: Size }
+data Target { id: RequestId, index: Size, offset: Size, hole_end: Size }
 
 // The blocks must all have been in one area at the same time. Asking about many costs little more
 // than asking about one.
@@ -32,14 +35,14 @@ pub fn of(trace: Trace, heap: Heap, ids: [RequestId]) -> List<Landing> {
   proved require heap.follows(trace) and heap.remembers() and can_be_told_together(trace, heap, ids)
   claim result.size == ids.size and every i, id in ids { result[i].is_true_of(trace, heap, id) }
 
-  area = heap.sharing_area_with(trace.label_of(ids.first() else return []))
-  spec story = past_of(trace, heap, heap.area_at(trace, ids[0]))
+  selection = heap.sharing_area_with(trace.label_of(ids.first() else return []))
+  spec past = past_of(trace, heap, heap.area_at(trace, ids[0]))
   proof is_known(trace, heap, ids[0])
-  var landings = List<Landing>(), subjects = List<Subject>()
+  var landings = List<Landing>(), targets = List<Target>()
   for index, id in ids {
-    invariant landings.size == index and subjects.size == index
-    invariant every i, subject in subjects {
-      subject.index == i and subject.id == ids[i] and subject.is_of(story)
+    invariant landings.size == index and targets.size == index
+    invariant every i, target in targets {
+      target.index == i and target.id == ids[i] and target.is_of(past)
     }
 
     invariant every i, landing in landings { landing.was_seen(trace, heap, ids[i]) }
@@ -48,7 +51,7 @@ pub fn of(trace: Trace, heap: Heap, ids: [RequestId]) -> List<Landing> {
     offset = start - heap.bounds(heap.area_of(trace.label_of(id))).0
     seen = heap.sighting(trace, id)
     proof knows_each(heap, trace)
-    subjects.push(Subject { id, index, offset, hole_end: offset + seen.hole_size })
+    targets.push(Target { id, index, offset, hole_end: offset + seen.hole_size })
     landings.push(Landing {
       start,
       hole_size: seen.hole_size,
@@ -58,70 +61,68 @@ pub fn of(trace: Trace, heap: Heap, ids: [RequestId]) -> List<Landing> {
     })
   }
 
-  prove every j in 0..subjects.size {
+  prove every j in 0..targets.size {
     every i in 0..j {
-      subjects[i].offset != subjects[j].offset and subjects[i].id != subjects[j].id
+      targets[i].offset != targets[j].offset and targets[i].id != targets[j].id
     }
   }
 
-  subjects.sort_by_int(subject => subject.id)
-  prove every subject in subjects {
-    subject.index < ids.size and subject.id == ids[subject.index] and subject.is_of(story)
+  targets.sort_by_int(target => target.id)
+  prove every target in targets {
+    target.index < ids.size and target.id == ids[target.index] and target.is_of(past)
   }
 
-  below = find_blocks_below(trace, heap, area, subjects, proof_only(story))
-  wideners = find_wideners(trace, heap, area, subjects, proof_only(story))
-  for at, subject in subjects {
-    invariant every done in subjects[..at] { landings[done.index].has_neighbors(story, done.id) }
+  below = find_blocks_below(trace, heap, selection, targets, proof_only(past))
+  wideners = find_wideners(trace, heap, selection, targets, proof_only(past))
+  for at, target in targets {
+    invariant every done in targets[..at] { landings[done.index].has_neighbors(past, done.id) }
 
-    edit landing = landings[subject.index]
+    edit landing = landings[target.index]
     (landing.below, landing.widened_by) = (below[at], wideners[at])
   }
 
   landings
 }
 
-// The block below a subject is the last one before it to have ended where the subject starts.
+// The block below a target is the last one before it to have ended where the target starts.
 fn find_blocks_below(
   trace: Trace,
   heap: Heap,
-  area: Selection,
-  subjects: [Subject],
-  story: ProofOnly<Past>,
+  selection: Selection,
+  targets: [Target],
+  past: ProofOnly<Past>,
 ) -> List<RequestId?> {
-  proved require is_past_of(story, trace, heap, area) and are_subjects(subjects, story)
-  claim result.size == subjects.size
-    and every i, subject in subjects { result[i] == story.below(subject.id) }
+  proved require is_past_of(past, trace, heap, selection) and are_targets(targets, past)
+  claim result.size == targets.size
+    and every i, target in targets { result[i] == past.below(target.id) }
 
-  prove every subject in subjects { is_last_below(story, subject) } by {
-    past.below_is_the_last(story, subject.id)
+  prove every target in targets { is_last_below(past, target) } by {
+    below_is_the_last(past, target.id)
   }
 
-  var found = List<RequestId?>.filled(subjects.size, none), wanted = Map<Int, Size>()
+  var found = List<RequestId?>.filled(targets.size, none), wanted = Map<Int, Size>()
   var range = empty_range, id: RequestId = 0
-  for at, subject in subjects {
-    invariant are_wanted(wanted, subjects, story, range, id)
-    invariant every i in 0..at {
-      subjects[i].offset == 0 or wanted.get(subjects[i].offset) == i
-    }
+  for at, target in targets {
+    invariant are_wanted(wanted, targets, past, range, id)
+    invariant every i in 0..at { targets[i].offset == 0 or wanted.get(targets[i].offset) == i }
 
-    if subject.offset == 0 { continue }
-    wanted[subject.offset] = at
-    (range, id) = (range.widened(subject.offset, subject.offset), max(id, subject.id))
+    if target.offset == 0 { continue }
+    wanted[target.offset] = at
+    (range, id) = (range.widened(target.offset, target.offset), max(id, target.id))
   }
 
   while not wanted.is_empty() {
-    invariant found.size == subjects.size and are_wanted(wanted, subjects, story, range, id)
-    invariant every i, subject in subjects {
-      wanted.get(subject.offset) == i or found[i] == story.below(subject.id)
+    invariant found.size == targets.size and are_wanted(wanted, targets, past, range, id)
+    invariant every i, target in targets {
+      wanted.get(target.offset) == i or found[i] == past.below(target.id)
     }
 
     id = heap.last_ending_in(trace, range, 0, id) else panic("a block lands right after another")
-    prove every _, at in wanted { story.below(subjects[at].id) is some(below) and below <= id }
+    prove every _, at in wanted { past.below(targets[at].id) is some(below) and below <= id }
     end = (heap.offset_of(id) else panic("it has a block")) + trace.size_of(id)
     at = wanted.get(end) else continue
-    if id > subjects[at].id or not area.has(trace.label_of(id)) { continue }
-    prove story.end_of(id) == end and story.below(subjects[at].id) == id
+    if id > targets[at].id or not selection.has(trace.label_of(id)) { continue }
+    prove past.end_of(id) == end and past.below(targets[at].id) == id
     found[at] = id
     _ = wanted.swap_remove(end)
   }
@@ -131,11 +132,11 @@ fn find_blocks_below(
 
 const empty_range = OffsetRange { low: 1 << 56, high: 0 }
 
-// A hole that's being followed back in time, and the places of the subjects that landed in it.
+// A hole that's being followed back in time, and the places of the targets that landed in it.
 data Trail { start: Size, places: List<Size> }
 
 // `by_end` has the trails by where their holes end. They all lie in `range`. `found` has the
-// widener of each subject whose trail has ended, and the first `unseen` subjects haven't been
+// widener of each target whose trail has ended, and the first `unseen` targets haven't been
 // reached.
 type Trails {
   by_end: SortedMap<Int, Trail> = SortedMap.new(),
@@ -144,66 +145,68 @@ type Trails {
   unseen: Size,
 }
 
-// Between the free that last widened a hole and a subject's landing there, the hole only lost
+// Between the free that last widened a hole and a target's landing there, the hole only lost
 // blocks from its start. So each hole is followed back, until a block inside it is freed.
 fn find_wideners(
   trace: Trace,
   heap: Heap,
-  area: Selection,
-  subjects: [Subject],
-  story: ProofOnly<Past>,
+  selection: Selection,
+  targets: [Target],
+  past: ProofOnly<Past>,
 ) -> List<RequestId?> {
-  proved require is_past_of(story, trace, heap, area) and are_subjects(subjects, story)
-  claim result.size == subjects.size
-    and every i, subject in subjects { result[i] == story.widened_by(subject.id) }
+  proved require is_past_of(past, trace, heap, selection) and are_targets(targets, past)
+  claim result.size == targets.size
+    and every i, target in targets { result[i] == past.widened_by(target.id) }
 
-  var trails = Trails { found: List<RequestId?>.filled(subjects.size, none), unseen: subjects.size }
+  var trails = Trails { found: List<RequestId?>.filled(targets.size, none), unseen: targets.size }
   var events = [Event { request: 0, is_free: false }; steps_per_read], step = trace.last_step()
-  proof are_in_order(subjects, story)
+  proof are_in_order(targets, past)
   loop {
     invariant step <= trace.steps().size
-      and trails.is_at(subjects, story, picked(trace.steps()[..step], area).size)
+      and trails.is_at(targets, past, picked(trace.steps()[..step], selection).size)
 
     if trails.by_end.is_empty() {
       if trails.unseen == 0 { return take trails.found }
       spec before = trails
-      spec count = picked(trace.steps()[..step], area).size
-      (trails.range, step) = (empty_range, trace.asked_at(subjects[trails.unseen - 1].id))
-      proof jumps(before, trails, subjects, story, trace, heap, area, count, step)
+      spec count = picked(trace.steps()[..step], selection).size
+      (trails.range, step) = (empty_range, trace.asked_at(targets[trails.unseen - 1].id))
+      proof jumps(before, trails, targets, past, trace, heap, selection, count, step)
     }
 
     frees = trace.frees_by(step)
     if frees.is_empty() {
       // The holes that are left had never been used.
-      proof is_finished(trails, subjects, story, trace, heap, area, step)
+      proof is_finished(trails, targets, past, trace, heap, selection, step)
       return take trails.found
     }
 
     // A hole may have lain idle for most of the trace, so steps are only read if they matter.
     earlier = Step(max(Int(step) - steps_per_read, 0))
     (first, end) = (trace.requests_by(earlier), trace.requests_by(step))
-    spec from = picked(trace.steps()[..earlier], area).size
-    proof is_a_stretch(story, trace, heap, area, earlier, step)
+    spec from = picked(trace.steps()[..earlier], selection).size
+    proof is_a_stretch(past, trace, heap, selection, earlier, step)
     freed = frees[trace.frees_by(earlier).size..]
-    if (trails.unseen > 0 and subjects[trails.unseen - 1].id >= first)
+    if (trails.unseen > 0 and targets[trails.unseen - 1].id >= first)
         or heap.any_starts_in(trails.range, freed)
         or heap.last_ending_in(trace, trails.range, first, end) is not none {
-      count = trace.read_events(earlier, step, area, edit events)
+      count = trace.read_events(earlier, step, selection, edit events)
       for index in reverse 0..count {
-        invariant trails.is_at(subjects, story, from + index)
+        invariant trails.is_at(targets, past, from + index)
 
         trails.go_back(
           trace,
           heap,
-          subjects,
+          targets,
           events[index],
-          proof_only(story),
+          proof_only(past),
           proof_only(from + index),
-          proof_only(area),
+          proof_only(selection),
         )
       }
     } else {
-      proof skips_read(trails, subjects, story, trace, heap, area, earlier, step, first, end, freed)
+      proof skips_read(
+        trails, targets, past, trace, heap, selection, earlier, step, first, end, freed,
+      )
     }
 
     step = earlier
@@ -215,40 +218,40 @@ inline fn Trails.go_back(
   edit self,
   trace: Trace,
   heap: Heap,
-  subjects: [Subject],
+  targets: [Target],
   event: Event,
-  story: ProofOnly<Past>,
+  past: ProofOnly<Past>,
   time: ProofOnly<Int>,
-  area: ProofOnly<Selection>,
+  selection: ProofOnly<Selection>,
 ) {
-  proved require is_past_of(story, trace, heap, area) and are_subjects(subjects, story)
-  proved require story.acts.get(time) == trace.act(event.request, event.is_free)
-    and @is_at(subjects, story, time + 1)
-  claim @is_at(subjects, story, time)
+  proved require is_past_of(past, trace, heap, selection) and are_targets(targets, past)
+  proved require past.acts.get(time) == trace.act(event.request, event.is_free)
+    and @is_at(targets, past, time + 1)
+  claim @is_at(targets, past, time)
 
   spec before = self
   if heap.offset_of(event.request) is some(start) {
-    @undo(event, start, start + trace.size_of(event.request), story, proof_only(time + 1))
+    @undo(event, start, start + trace.size_of(event.request), past, proof_only(time + 1))
   }
 
-  proof are_in_order(subjects, story)
-  proof steps_back(before, self, subjects, story, time)
-  if @unseen > 0 and event == Event { request: subjects[@unseen - 1].id, is_free: false } {
+  proof are_in_order(targets, past)
+  proof steps_back(before, self, targets, past, time)
+  if @unseen > 0 and event == Event { request: targets[@unseen - 1].id, is_free: false } {
     spec passed = self
     @unseen -= 1
-    @follow(subjects[@unseen], @unseen)
-    proof begins_trail(passed, self, subjects, story, time)
+    @follow(targets[@unseen], @unseen)
+    proof begins_trail(passed, self, targets, past, time)
   }
 }
 
-fn Trails.follow(edit self, subject: Subject, place: Size) {
+fn Trails.follow(edit self, target: Target, place: Size) {
   proved require @by_end.is_valid()
-  claim @has_followed(old self, subject, place)
+  claim @has_followed(old self, target, place)
 
-  var trail = @by_end.remove(subject.hole_end) else Trail { start: subject.offset, places: [] }
+  var trail = @by_end.remove(target.hole_end) else Trail { start: target.offset, places: [] }
   trail.places.push(place)
-  _ = @by_end.put(subject.hole_end, trail)
-  @range = @range.widened(subject.offset, subject.hole_end)
+  _ = @by_end.put(target.hole_end, trail)
+  @range = @range.widened(target.offset, target.hole_end)
 }
 
 // Goes back over a step whose block lies from `start` up to `end`.
@@ -257,18 +260,18 @@ fn Trails.undo(
   event: Event,
   start: Size,
   end: Size,
-  story: ProofOnly<Past>,
+  past: ProofOnly<Past>,
   count: ProofOnly<Int>,
 ) {
-  proved require is_valid(story.acts) and @are_holes(story, count)
-  proved require story.acts.get(count - 1) is some(act)
+  proved require is_valid(past.acts) and @are_holes(past, count)
+  proved require past.acts.get(count - 1) is some(act)
     and act.request == event.request
     and act.is_free == event.is_free
     and start + act.size == end
-  proved require story.start_of(event.request) == start
-  claim @has_undone(old self, story, count)
+  proved require past.start_of(event.request) == start
+  claim @has_undone(old self, past, count)
 
-  proof touches_the_next(self, story, count, start, end)
+  proof touches_the_next(self, past, count, start, end)
   if not @range.has(end) { return }
   hole_end = first_end_from(@by_end, end) else return
   trail_start = @by_end.get(hole_end)?.start else panic("it was just found")
@@ -328,6 +331,6 @@ spec fn Landing.was_seen(self, trace: Trace, heap: Heap, id: Int) -> Bool {
     and fate.widest_skipped == @widest_skipped
 }
 
-spec fn Landing.has_neighbors(self, story: Past, id: Int) -> Bool {
-  @below == story.below(id) and @widened_by == story.widened_by(id)
+spec fn Landing.has_neighbors(self, past: Past, id: Int) -> Bool {
+  @below == past.below(id) and @widened_by == past.widened_by(id)
 }
