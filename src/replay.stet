@@ -22,7 +22,7 @@ pub type Replay { heading: Text, findings: Findings }
 
 type Findings = answer(Text) | outcome(Outcome)
 
-// What's kept of a replayed heap, to compare it with the session's.
+// What's kept of a replayed heap, to show it beside the session's.
 pub data Outcome { layout: Layout, border: Size, widest_main_hole: Size, refusals: List<RequestId> }
 
 pub fn run(trace: Trace, heap_size: Amount, alternative: Alternative, has_color: Bool) -> Replay {
@@ -55,7 +55,7 @@ pub fn Outcome.of(trace: Trace, heap: Heap) -> Outcome {
   Outcome { layout, border, widest_main_hole, refusals: heap.refusals() }
 }
 
-// What a replay is compared with, from the session's own heap.
+// What a replay's outcome is measured against, from the session's own heap.
 pub type Baseline { layout: Layout, widest_hole: Size, refusals: List<RequestId>, has_color: Bool }
 
 pub fn Baseline.of(trace: Trace, heap: Heap, has_color: Bool) -> Baseline {
@@ -69,13 +69,14 @@ pub fn Baseline.of(trace: Trace, heap: Heap, has_color: Bool) -> Baseline {
 pub fn Replay.answer(self, trace: Trace, baseline: Baseline?) -> Text {
   findings = match @findings {
     :answer(text) => text
-    :outcome(outcome) => outcome.comparison(trace, baseline else panic("it has to be compared"))
+    :outcome(outcome) =>
+      outcome.before_and_after(trace, baseline else panic("an outcome needs one"))
   }
 
   @heading + findings + ending
 }
 
-fn Outcome.comparison(self, trace: Trace, baseline: Baseline) -> Text {
+fn Outcome.before_and_after(self, trace: Trace, baseline: Baseline) -> Text {
   key = Key.for_both(trace, baseline.layout, @layout, baseline.has_color)
   var picture = Picture.new(trace, @layout, key, map_rows)
   if @border < @layout.end { picture.mark(@border, @layout.end, '=') }

@@ -82,7 +82,7 @@ pub fn Session.ask(edit self, questions: [Command]) -> List<Reply> {
   )
 
   parallel.filled_by(questions.size, index => Reply {
-    attempt: if is_compared(questions[index]) {
+    attempt: if needs_baseline(questions[index]) {
       finish(trace, replays[index], answers[index], baseline)
     } else {
       finish(trace, replays[index], answers[index], none)
@@ -113,9 +113,9 @@ fn run_replay(
   attempt(() => some(replay.run(trace, heap_size, alternative, has_color)))
 }
 
-fn is_compared(question: Command) -> Bool { question is :replay(it) and it.question is none }
+fn needs_baseline(question: Command) -> Bool { question is :replay(it) and it.question is none }
 
-// Answers the questions that aren't replays, and finds what the replays will be compared with.
+// Answers the questions that aren't replays, and finds the baseline if a replay needs it.
 fn answer_from_heap(
   trace: Trace,
   heap: Heap,
@@ -127,14 +127,14 @@ fn answer_from_heap(
     identical(result.0[i], answer(trace, heap, question, has_color))
   }
 
-  claim if questions.any(question => is_compared(question)) {
+  claim if questions.any(question => needs_baseline(question)) {
     identical(result.1, some(Baseline.of(trace, heap, has_color)))
   }
 
-  needs_baseline = questions.any(question => is_compared(question))
+  any_needs_baseline = questions.any(question => needs_baseline(question))
   parallel.both_complete(
     () => parallel.map(questions, question => answer(trace, heap, question, has_color)),
-    () => if needs_baseline { some(Baseline.of(trace, heap, has_color)) } else { none },
+    () => if any_needs_baseline { some(Baseline.of(trace, heap, has_color)) } else { none },
   )
 }
 

@@ -14,7 +14,7 @@ spec fn attempt_alone(
 ) -> Attempt<Text> {
   require heap.follows(trace) and heap.remembers()
 
-  baseline = if is_compared(question) { some(Baseline.of(trace, heap, has_color)) } else { none }
+  baseline = if needs_baseline(question) { some(Baseline.of(trace, heap, has_color)) } else { none }
   replayed = run_replay(trace, heap.size, question, has_color)
   finish(trace, replayed, answer(trace, heap, question, has_color), baseline)
 }

@@ -76,14 +76,14 @@ pub fn check_replay(edit session: Session, acts: [Act], label: Str, command: Str
     }
   }
 
-  // With no question, it compares the replay with the session.
+  // With no question, it shows the replay beside the session.
   var own = Model.new(0, model_size)
   for act in acts { own.perform(act, 0) }
   asked = acts.filter(act => act.size is not none).map(act => act.name)
   before = asked.filter(name => not own.memories.has(name))
   after = asked.filter(name => not models.any(model => model.memories.has(name)))
-  comparison = say(edit session, command)
-  expect comparison.contains(
+  outcome = say(edit session, command)
+  expect outcome.contains(
     "goes from {bytes_text(own.widest_below(model_size))} to {bytes_text(models[0].widest_below(border))} "
       + "in the main area, and refusals from {before.size} to {after.size}.\n"
   )
@@ -93,8 +93,8 @@ pub fn check_replay(edit session: Session, acts: [Act], label: Str, command: Str
     ("Still refused", before.filter(name => after.has(name))),
     ("Newly refused", after.filter(name => not before.has(name))),
   ] {
-    expect comparison.contains("  {title}: ") == not names.is_empty()
-    if names.last() is some(last) { expect comparison.contains("  {title}: {last} (") }
+    expect outcome.contains("  {title}: ") == not names.is_empty()
+    if names.last() is some(last) { expect outcome.contains("  {title}: {last} (") }
   }
 
   for model in models {
