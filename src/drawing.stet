@@ -1,6 +1,7 @@
 // Draws a layout as rows of cells, with a letter for each label.
 import ./layout { Layout }
 import ./sizes
+import ./tally
 import ./trace { LabelId, Trace }
 
 const row_cells = 64
@@ -13,33 +14,26 @@ const others = inks.size - 1
 pub type Key { labels: List<LabelId>, letters: List<u8>, entry_of: List<u8>, has_color: Bool }
 
 pub fn Key.new(trace: Trace, layout: Layout, has_color: Bool) -> Key {
-  Key.by_bytes(trace, has_color, () => bytes_held(trace, layout))
+  Key.by_bytes(trace, has_color, () => tally.bytes_by_label(trace, layout.blocks))
 }
 
 // Two drawings that are compared share a key, in which a label counts for the most that it holds in
 // either.
 pub fn Key.for_both(trace: Trace, first: Layout, second: Layout, has_color: Bool) -> Key {
   Key.by_bytes(trace, has_color, () => {
-    (in_first, in_second) = (bytes_held(trace, first), bytes_held(trace, second))
+    in_first = tally.bytes_by_label(trace, first.blocks)
+    in_second = tally.bytes_by_label(trace, second.blocks)
     List.filled_by(trace.label_count(), label => max(in_first[label], in_second[label]))
   })
-}
-
-fn bytes_held(trace: Trace, layout: Layout) -> List<Int> {
-  var held = List.filled(trace.label_count(), 0)
-  for block in layout.blocks { held[trace.label_of(block.request)] += block.size() }
-  held
 }
 
 // The labels that hold the most bytes get letters. The earliest of them picks first, so that the
 // letters don't change from one drawing to the next.
 fn Key.by_bytes(trace: Trace, has_color: Bool, count_bytes: fn() -> List<Int>) -> Key {
-  var labels = List.filled_by(trace.label_count(), label => LabelId(label))
-  if labels.size > others {
-    held = count_bytes()
-    labels.sort_by_int(label => -held[label])
-    labels.truncate(others)
-    labels.sort()
+  labels = if trace.label_count() > others {
+    tally.top_labels(count_bytes(), others).sorted()
+  } else {
+    List.filled_by(trace.label_count(), label => LabelId(label))
   }
 
   var letters = List<u8>(), entry_of = List.filled(trace.label_count(), u8(others))
@@ -152,8 +146,8 @@ pub fn Picture.legend(self, trace: Trace, key: Key) -> Text {
   for entry, count in @block_counts {
     if count == 0 { continue }
     name = if key.labels.get(entry) is some(label) { trace.label_name(label) } else { "the rest" }
-    bytes = sizes.text(@cells.sum(held => held[entry]))
-    text.add("  {key.glyph(entry, true)} {name}: {bytes} in {sizes.count(count, "block")}\n")
+    bytes = @cells.sum(held => held[entry])
+    text.add("  {key.glyph(entry, true)} {tally.share_text(name, bytes, count)}\n")
   }
 
   text
