@@ -33,9 +33,15 @@ pub fn Layout.gap_end(self, gap: Size) -> Size {
 
 pub fn Layout.free_bytes(self) -> Int { @end - @start - @blocks.sum(block => block.size()) }
 
-pub fn Layout.widest_gap(self) -> Int {
+pub fn Layout.widest_gap(self) -> Int { @widest_gap_below(@end) }
+
+// A gap that goes past the limit only counts up to it.
+pub fn Layout.widest_gap_below(self, limit: Size) -> Int {
   var widest = 0
-  for gap in 0..=@blocks.size { widest = max(widest, @gap_end(gap) - @gap_start(gap)) }
+  for gap in 0..=@blocks.size {
+    widest = max(widest, min(@gap_end(gap), limit) - @gap_start(gap))
+  }
+
   widest
 }
 

@@ -46,12 +46,7 @@ pub fn Outcome.of(trace: Trace, heap: Heap) -> Outcome {
   proved require heap.follows(trace)
 
   (layout, border) = (heap.whole_layout(trace), heap.bounds(:main).1)
-  var widest_main_hole = 0
-  for gap in 0..=layout.blocks.size {
-    widest_main_hole =
-      max(widest_main_hole, min(layout.gap_end(gap), border) - layout.gap_start(gap))
-  }
-
+  widest_main_hole = layout.widest_gap_below(border)
   Outcome { layout, border, widest_main_hole, refusals: heap.refusals() }
 }
 
