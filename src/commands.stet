@@ -112,19 +112,16 @@ fn parse_label(word: Str) -> Str {
   word
 }
 
-fn parse_name(word: Str) -> Name {
-  (label, digits) = word.cut('#')
-  if digits is some(text) {
-    Name { label, numbers: :one(text.parse_digits(10) else fail Mistake.bad_name(word)) }
-  } else {
-    Name { label, numbers: :all }
-  }
+// `digits` is what follows the # in `word`.
+fn parse_block_number(digits: Str, word: Str) -> Int {
+  digits.parse_digits(10) else fail Mistake.bad_name(word)
 }
 
 // A label may have a hyphen too, so only one after the # makes a range.
 fn parse_name_or_range(word: Str) -> Name {
-  (label, some(digits)) = word.cut('#') else return parse_name(word)
-  (from, some(to)) = digits.cut('-') else return parse_name(word)
+  (label, some(digits)) = word.cut('#') else return Name { label: word, numbers: :all }
+  (from, some(to)) = digits.cut('-')
+    else return Name { label, numbers: :one(parse_block_number(digits, word)) }
   first = from.parse_digits(10) else fail Mistake.bad_range(word)
   last = to.parse_digits(10) else fail Mistake.bad_range(word)
   Name { label, numbers: :range(first, last) }
@@ -134,7 +131,8 @@ fn parse_question(words: [Str]) -> Question {
   tells_all = words.last() == "all"
   subject: Subject = match words[..words.size - Int(tells_all)] {
     [] => :last_refusal
-    [word] if parse_name(word) is Name { label, numbers: :one(number) } => :request(label, number)
+    [word] if word.cut('#') is (label, some(digits)) =>
+      :request(label, parse_block_number(digits, word))
     [word] if word[0].is_digit() => :size(parse_size(word))
     else => fail Mistake.wrong_words(:why)
   }

@@ -205,7 +205,7 @@ pub fn Trace.number_of(self, id: RequestId) -> Size {
 pub fn Trace.name_of(self, id: RequestId) -> Text {
   claim result == @spelling(id)
 
-  "{@label_name(@label_of(id))}#{@number_of(id)}"
+  Name { label: @label_name(@label_of(id)), numbers: :one(@number_of(id)) }.text()
 }
 
 // Names one request, or all of a label's from one to another.
