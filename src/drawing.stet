@@ -17,8 +17,8 @@ pub fn Key.new(trace: Trace, layout: Layout, has_color: Bool) -> Key {
   Key.by_bytes(trace, has_color, () => tally.bytes_by_label(trace, layout.blocks))
 }
 
-// Two drawings that are compared share a key, in which a label counts for the most that it holds in
-// either.
+// Two drawings that are shown together share a key, in which a label counts for the most that it
+// holds in either.
 pub fn Key.for_both(trace: Trace, first: Layout, second: Layout, has_color: Bool) -> Key {
   Key.by_bytes(trace, has_color, () => {
     in_first = tally.bytes_by_label(trace, first.blocks)
@@ -27,8 +27,8 @@ pub fn Key.for_both(trace: Trace, first: Layout, second: Layout, has_color: Bool
   })
 }
 
-// The labels that hold the most bytes get letters. The earliest of them picks first, so that the
-// letters don't change from one drawing to the next.
+// The twelve labels that hold the most bytes get letters, and the earliest of them picks first. So
+// with up to twelve labels, every drawing has the same letters. With more, they can differ.
 fn Key.by_bytes(trace: Trace, has_color: Bool, count_bytes: fn() -> List<Int>) -> Key {
   labels = if trace.label_count() > others {
     tally.top_labels(count_bytes(), others).sorted()

@@ -1,7 +1,7 @@
 #!/bin/sh
-# Asks the built program a talk's questions about ten million steps. The checksum is that of the
-# answers from the plain program, as it was before it was tuned. The earlier refusal's ending has
-# what that program says of the same size, and the tallies of blockers were added later.
+# Asks the built program a talk's questions about ten million steps, from a file on every core and
+# from a pipe on one. The answers are too long to keep here, so they're known by their checksum. If
+# you change an answer on purpose, read the ones that a failure prints before you take the new sum.
 set -eu
 
 # Buffers are freed out of order soon after they're made, and a seventh of the blocks last longer.
@@ -38,13 +38,13 @@ replay reply 6M
 replay log why
 QUESTIONS
 
-expect_plain_answers() {
+expect_known_answers() {
   [ "$(cksum < out)" = "3405283995 11744" ] || { echo "wrong answers $1:"; cat out; exit 1; }
 }
 
 # A run takes about a second.
 timeout 60 "$PROGRAM" trace < questions > out
-expect_plain_answers "from a file"
+expect_known_answers "from a file"
 
 cat trace questions | STET_CORES=1 timeout 60 "$PROGRAM" > out
-expect_plain_answers "from a pipe, on one core"
+expect_known_answers "from a pipe, on one core"
