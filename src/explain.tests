@@ -1,6 +1,6 @@
 // What `why` answers: its verdict, its stories and its advice, for now and for an earlier refusal.
 import server/scenarios { CommandResult, run_command }
-import ./main { with_server_trace }
+import ./main { with_files, with_server_trace }
 import ./session { live_count }
 import ./testing/acts { random_acts }
 import ./testing/asking { answer_to, say }
@@ -163,6 +163,108 @@ test "a long list of blockers waits for all, and a small stretch is drawn up clo
   expect answer_to(lines + "why 15 all").ends_with("  free b#1-7\n")
 }
 
+test "a block has its story whether it's live or freed" with scenarios {
+  lines = "{pinned}alloc a 5\nalloc b 2\nwhy b#1\nwhy job#2\n"
+  with_files([], () => {
+    expect run_command("", input: lines) == CommandResult {
+      stdout: """
+        b#1 (2B) landed at 7B in step 8, right after log#1, still there.
+          The lowest hole that fit was 6B, last widened by job#2, freed in step 6.
+          The holes below it were too small: the widest was 1B.
+
+        job#2 (6B) landed at 7B in step 3, right after log#1, still there.
+          The lowest hole that fit was 9B of memory that had never been used.
+
+        """,
+    }
+  })
+}
+
+test "ties go to the fewest bytes and then the lowest, until too few bytes are free"
+    with scenarios {
+  lines = "heap 14\nalloc gap 2\nalloc a 2\nalloc gap 2\nalloc b 1\nalloc gap 2\nalloc c 1\n"
+    + "alloc gap 2\nalloc d 2\nfree gap\nwhy 5\nwhy 8\nwhy 9"
+  with_files([], () => {
+    expect run_command("", input: lines) == CommandResult {
+      stdout: """
+        Wanted: 5B, after step 12.
+        That's fragmentation: 8B of 14B is free (57%), but the widest hole is 2B.
+             0 |..AA..B..C..DD|
+                    ~~^~~
+        The best stretch (~) is split by 1 block (^) holding 1B. No fewer would do.
+
+        b#1 (1B) landed at 6B in step 4, right after gap#2, freed in step 10.
+          The lowest hole that fit was 8B of memory that had never been used.
+
+        Freeing it opens a hole of 5B at 4B:
+          free b#1
+
+        Wanted: 8B, after step 12.
+        That's fragmentation: 8B of 14B is free (57%), but the widest hole is 2B.
+             0 |..AA..B..C..DD|
+                    ~~^~~^~~
+        The best stretch (~) is split by 2 blocks (^) holding 2B. No fewer would do.
+
+        b#1 (1B) landed at 6B in step 4, right after gap#2, freed in step 10.
+          The lowest hole that fit was 8B of memory that had never been used.
+        c#1 (1B) landed at 9B in step 6, right after gap#3, freed in step 11.
+          The lowest hole that fit was 5B of memory that had never been used.
+
+        Freeing them opens a hole of 8B at 4B:
+          free b#1 c#1
+
+        Wanted: 9B, after step 12.
+        That's a plain shortage, and not fragmentation.
+        Only 8B of 14B is free (57%), which is 1B too little.
+             0 |..AA..B..C..DD|
+          A a: 2B in 1 block
+          B b: 1B in 1 block
+          C c: 1B in 1 block
+          D d: 2B in 1 block
+
+        """,
+    }
+  })
+}
+
+test "the range that why gives can be typed next" with scenarios {
+  with_server_trace(() => {
+    expect run_command("server.trace", input: "why\nfree log#6-8\nwhy 24K\n") == CommandResult {
+      stdout: """
+        frame#1 (24K) was refused at step 29.
+        That's fragmentation: 62,836B of 64K is free (95%), but the widest hole is 9K.
+             0 |............................UUUULLLL................l...........|
+           16K |........................ll...................l..................|
+           32K |.............Ll.......................l.........................|
+                              ~~~~~~~~~~~~~~~~~~~~~~~~^~~~~~~~~~~~~~~~~~~~~~~~~~
+           48K |..l...................................ll........................|
+                ~~^~~~~~~~~~~~~~~~~~~~~~~~~~~~~~~~~~~~^^~~~~~~~~~~~~~~~~~~~~~~~~
+        The best stretch (~) is split by 3 blocks (^) holding 224B. No fewer would do.
+
+        log#6 (64B) landed at 42,536B in step 12, right after job#6, freed in step 21.
+          The lowest hole that fit was 23,000B of memory that had never been used.
+        log#7 (96B) landed at 49,768B in step 14, right after job#7, freed in step 22.
+          The lowest hole that fit was 15,768B of memory that had never been used.
+        log#8 (64B) landed at 59,080B in step 16, right after job#8, freed in step 23.
+          The lowest hole that fit was 6,456B of memory that had never been used.
+
+        Freeing them opens a hole of 29,144B at 36,392B:
+          free log#6-8
+
+        Wanted: 24K, after step 32.
+        It fits, in a hole of 29,144B at 36,392B.
+             0 |............................UUUULLLL................l...........|
+           16K |........................ll...................l..................|
+           32K |.............Ll.................................................|
+                              ~~~~~~~~~~~~~~~~~~~~~~~~~~~~~~~~~~~~~~~~~~~~~~~~~~
+           48K |................................................................|
+                ~~~~~~~~~~~~~~~~~~~~~~~~~~~~~~~~~~~~~~~~~~~~~~~
+
+        """,
+    }
+  })
+}
+
 test "every answer agrees with a model, and its advice works" (seed: u32) {
   acts = random_acts(seed)
   var session = session_after(acts), model = Model.new(0, model_size)
@@ -213,42 +315,4 @@ test "any free line that why prints works if it's typed next, and no fewer would
       }
     }
   }
-}
-
-test "the range that why gives can be typed next" with scenarios {
-  with_server_trace(() => {
-    expect run_command("server.trace", input: "why\nfree log#6-8\nwhy 24K\n") == CommandResult {
-      stdout: """
-        frame#1 (24K) was refused at step 29.
-        That's fragmentation: 62,836B of 64K is free (95%), but the widest hole is 9K.
-             0 |............................UUUULLLL................l...........|
-           16K |........................ll...................l..................|
-           32K |.............Ll.......................l.........................|
-                              ~~~~~~~~~~~~~~~~~~~~~~~~^~~~~~~~~~~~~~~~~~~~~~~~~~
-           48K |..l...................................ll........................|
-                ~~^~~~~~~~~~~~~~~~~~~~~~~~~~~~~~~~~~~~^^~~~~~~~~~~~~~~~~~~~~~~~~
-        The best stretch (~) is split by 3 blocks (^) holding 224B. No fewer would do.
-
-        log#6 (64B) landed at 42,536B in step 12, right after job#6, freed in step 21.
-          The lowest hole that fit was 23,000B of memory that had never been used.
-        log#7 (96B) landed at 49,768B in step 14, right after job#7, freed in step 22.
-          The lowest hole that fit was 15,768B of memory that had never been used.
-        log#8 (64B) landed at 59,080B in step 16, right after job#8, freed in step 23.
-          The lowest hole that fit was 6,456B of memory that had never been used.
-
-        Freeing them opens a hole of 29,144B at 36,392B:
-          free log#6-8
-
-        Wanted: 24K, after step 32.
-        It fits, in a hole of 29,144B at 36,392B.
-             0 |............................UUUULLLL................l...........|
-           16K |........................ll...................l..................|
-           32K |.............Ll.................................................|
-                              ~~~~~~~~~~~~~~~~~~~~~~~~~~~~~~~~~~~~~~~~~~~~~~~~~~
-           48K |................................................................|
-                ~~~~~~~~~~~~~~~~~~~~~~~~~~~~~~~~~~~~~~~~~~~~~~~
-
-        """,
-    }
-  })
 }

@@ -159,6 +159,87 @@ test "a file of several pieces does what it would through a pipe" with scenarios
   })
 }
 
+test "an empty session can be asked questions, and heap forgets every block" with scenarios {
+  lines = "compare\nwhy\nheap 16\nalloc a 4\nwhy 17\nheap 8\nmap\nwhy a#1\n"
+  with_files([], () => {
+    expect run_command("", input: lines) == CommandResult {
+      exit_code: 1,
+      stderr: "heapsplit: standard input:8: nothing has been allocated with the label a\n",
+      stdout: """
+        Nothing has been asked for yet.
+
+        Nothing has been refused. To try a size, type one, as in why 4K.
+
+        Wanted: 17B, after step 1.
+        That's a plain shortage, and not fragmentation.
+        It wouldn't fit even if all 16B were free.
+             0 |AAAA............|
+          A a: 4B in 1 block
+
+        After step 0, 8B of 8B is free (100%). The widest hole is 8B.
+             0 |........|
+        A cell is 1B: a dot is free, and a small letter is less than half used.
+
+        """,
+    }
+  })
+}
+
+test "a size may have a small unit, or commas where they belong" with scenarios {
+  lines = "heap 4k\nalloc a 1,500B\nalloc b 1K\nalloc c 1\nmap\nalloc d 1,5K\nmap\n"
+  with_files([], () => {
+    expect run_command("", input: lines) == CommandResult {
+      exit_code: 1,
+      stderr: "heapsplit: standard input:6: 1,5K isn't a whole size from 1B to 65,536T, such as 512 or 4K\n",
+      stdout: """
+        After step 3, 1,571B of 4K is free (38%). The widest hole is 1,571B.
+             0 |AAAAAAAAAAAAAAAAAAAAAAAAAAAAAAAAAAAAAAAAAAAAAAAAAAAAAAAAAAAAAAAA|
+            1K |AAAAAAAAAAAAAAAAAAAAAAAAAAAAAABBBBBBBBBBBBBBBBBBBBBBBBBBBBBBBBBB|
+            2K |BBBBBBBBBBBBBBBBBBBBBBBBBBBBBB..................................|
+            3K |................................................................|
+        A cell is 16B: a dot is free, and a small letter is less than half used.
+          A a: 1,500B in 1 block
+          B b: 1K in 1 block
+          C c: 1B in 1 block
+
+        """,
+    }
+  })
+}
+
+test "each file goes on from the one before, and then standard input does" with scenarios {
+  lines = "alloc user 3\nquit\nfree log\nmap\n"
+  with_files([("first.trace", "\u{feff}{pinned}"), ("second.trace", "free log#1\n")], () => {
+    expect run_command("first.trace second.trace", input: lines) == CommandResult {
+      stdout: """
+        After step 8, 11B of 16B is free (68%). The widest hole is 10B.
+             0 |UUU..........LL.|
+        A cell is 1B: a dot is free, and a small letter is less than half used.
+          L log: 2B in 1 block
+          U user: 3B in 1 block
+
+        """,
+    }
+  })
+}
+
+test "a missing file ends the run after the answers of the files before it" with scenarios {
+  lines = "why 9\n"
+  with_files([("first.trace", "{pinned}map\n")], () => {
+    expect run_command("first.trace missing.trace", input: lines) == CommandResult {
+      exit_code: 2,
+      stderr: "heapsplit: \"missing.trace\": no such file or folder\n",
+      stdout: """
+        After step 6, 13B of 16B is free (81%). The widest hole is 6B.
+             0 |......L......LL.|
+        A cell is 1B: a dot is free, and a small letter is less than half used.
+          L log: 3B in 2 blocks
+
+        """,
+    }
+  })
+}
+
 test "--help prints the usage, and runs nothing" with scenarios {
   with_pinned(() => {
     expect run_command(each("--help", "-h", "pinned --help"), input: "map") == CommandResult {

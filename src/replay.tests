@@ -1,6 +1,6 @@
 // What `replay` answers, with and without a question.
 import server/scenarios { CommandResult, run_command }
-import ./main { with_server_trace }
+import ./main { with_files, with_server_trace }
 import ./testing/acts { random_acts }
 import ./testing/asking { answer_to, say }
 import ./testing/byte_model { Model }
@@ -63,26 +63,65 @@ test "either area may have no bytes" {
   expect answer_to(pinned + "alloc big 17\nreplay big").contains("the top 0 of the same 16B")
 }
 
-test "a replay agrees with a model, and leaves the session as it was" (seed: u32, pick: u8) {
-  acts = random_acts(seed)
-  label = acts[0].label()
-  area_size = 1 + Int(pick) % model_size
-  var session = session_after(acts)
-  _ = say(edit session, "replay {label}\nreplay {label} {area_size}\nreplay {label} why 9")
-  check_replay(edit session, acts, label, "replay {label} {area_size}", area_size)
-  expect session == session_after(acts)
+test "a separate area can be too small for its label, and the session is still as it was"
+    with scenarios {
+  lines =
+    "{pinned}alloc big 15\nreplay log 2\nreplay log 2 why log#2\nreplay log 2 why log#1\n" + "map\n"
+  with_files([], () => {
+    expect run_command("", input: lines) == CommandResult {
+      stdout: """
+        Replaying 7 steps, with the top 2B of the same 16B kept for log.
+        Your session:
+             0 |......L......LL.|
+        The replay, with the separate area marked (=):
+             0 |..............L.|
+                              ==
+          L log: 1B in 1 block
+        The widest hole goes from 6B to 14B in the main area, and refusals from 1 to 2.
+          Still refused: big#1 (15B) at step 7.
+          Newly refused: log#2 (2B) at step 4.
+        That was only a replay. Your session hasn't changed.
+
+        Replaying 7 steps, with the top 2B of the same 16B kept for log.
+        log#2 (2B) was refused at step 4, in the separate area.
+        That's a plain shortage, and not fragmentation.
+        Only 1B of 2B is free (50%), which is 1B too little.
+           14B |L.|
+          L log: 1B in 1 block
+        That was only a replay. Your session hasn't changed.
+
+        Replaying 7 steps, with the top 2B of the same 16B kept for log.
+        log#1 (1B) landed at 14B in step 2, at the very bottom.
+          The lowest hole that fit was 2B of memory that had never been used.
+        That was only a replay. Your session hasn't changed.
+
+        After step 7, 13B of 16B is free (81%). The widest hole is 6B.
+             0 |......L......LL.|
+        A cell is 1B: a dot is free, and a small letter is less than half used.
+          L log: 3B in 2 blocks
+        Refused: 1 request, most recently big#1 (15B) at step 7. Type why.
+
+        """,
+    }
+  })
 }
 
-test "the usual area is as far as the label reaches by itself" (seed: u32) {
-  acts = random_acts(seed)
-  label = acts[0].label()
-  var model = Model.new(0, model_size)
-  for act in acts.filter(each => each.label() == label) { model.perform(act, 0) }
-  reach = model.memories.map((_, memory) => memory.hole.start + memory.size).max() else 0
+test "the separate area may be the whole heap, but no more" with scenarios {
+  lines = "{pinned}replay log 16 why\nreplay log 17\nmap\n"
+  with_files([], () => {
+    expect run_command("", input: lines) == CommandResult {
+      exit_code: 1,
+      stderr: "heapsplit: standard input:8: the separate area is cut from the heap, so it can't be larger than 16B\n",
+      stdout: """
+        Replaying 6 steps, with the top 16B of the same 16B kept for log.
+        job#2 (6B) was refused at step 3, in the main area.
+        That's a plain shortage, and not fragmentation.
+        The other area has the whole heap.
+        That was only a replay. Your session hasn't changed.
 
-  var session = session_after(acts)
-  expect say(edit session, "replay {label}").contains("with the top {reach}B of")
-  check_replay(edit session, acts, label, "replay {label}", reach)
+        """,
+    }
+  })
 }
 
 test "a replay only names its blockers, and the session's come with free" with scenarios {
@@ -143,4 +182,26 @@ test "a replay only names its blockers, and the session's come with free" with s
       stderr: "heapsplit: standard input:1: log#1-4 isn't a command: try help\n",
     }
   })
+}
+
+test "a replay agrees with a model, and leaves the session as it was" (seed: u32, pick: u8) {
+  acts = random_acts(seed)
+  label = acts[0].label()
+  area_size = 1 + Int(pick) % model_size
+  var session = session_after(acts)
+  _ = say(edit session, "replay {label}\nreplay {label} {area_size}\nreplay {label} why 9")
+  check_replay(edit session, acts, label, "replay {label} {area_size}", area_size)
+  expect session == session_after(acts)
+}
+
+test "the usual area is as far as the label reaches by itself" (seed: u32) {
+  acts = random_acts(seed)
+  label = acts[0].label()
+  var model = Model.new(0, model_size)
+  for act in acts.filter(each => each.label() == label) { model.perform(act, 0) }
+  reach = model.memories.map((_, memory) => memory.hole.start + memory.size).max() else 0
+
+  var session = session_after(acts)
+  expect say(edit session, "replay {label}").contains("with the top {reach}B of")
+  check_replay(edit session, acts, label, "replay {label}", reach)
 }
